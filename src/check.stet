@@ -1,0 +1,71 @@
+// One check: whether two stored colors meet a target, as one kind of vision sees them. Nothing here
+// can reach the terminal, so what that can display has no say in a score.
+import ./color { Light, Rgb }
+
+// Real matrices have weights near 1. The bound keeps infinities and NaN out of every score.
+pub type Weight = F64 where -1000.0 <= it <= 1000.0, "must be from -1000 to 1000"
+
+// Each row gives one of red, green and blue, as a mix of the three.
+pub type Matrix = [[Weight; 3]; 3]
+
+// What a matrix multiplies: amounts of light, or the stored values.
+pub type Space = linear | srgb
+
+pub data Vision { name: Text, matrix: Matrix, space: Space = :linear }
+
+pub const typical = Vision {
+  name: "Typical",
+  matrix: [[1.0, 0.0, 0.0], [0.0, 1.0, 0.0], [0.0, 0.0, 1.0]],
+}
+
+pub fn Vision.sees(self, stored: Rgb) -> Light {
+  match @space {
+    :srgb => Light.from_srgb(transform(@matrix, stored.channels()))
+    :linear => {
+      light = stored.light()
+      [red, green, blue] = transform(@matrix, [light.red, light.green, light.blue])
+      Light { red, green, blue }
+    }
+  }
+}
+
+fn transform(matrix: Matrix, channels: [F64; 3]) -> [F64; 3] {
+  [mix(matrix[0], channels), mix(matrix[1], channels), mix(matrix[2], channels)]
+}
+
+// A screen can't show less than none of a channel, or more than all of it.
+fn mix(row: [Weight; 3], channels: [F64; 3]) -> F64 {
+  (row[0] * channels[0] + row[1] * channels[1] + row[2] * channels[2]).clamp(0.0, 1.0)
+}
+
+pub type Score = Decimal(2) where 0 <= it <= 200
+
+// `lowest` is the score of a color against itself.
+pub table Metric | lowest: Score {
+  contrast       | 1
+  distance       | 0
+}
+
+// The score is rounded down, so 4.499 neither meets a target of 4.5 nor looks as if it did.
+pub fn Metric.score(self, vision: Vision, front: Rgb, back: Rgb) -> Score uses nothing {
+  exact = match self {
+    :contrast => color.contrast(vision.sees(front), vision.sees(back))
+    :distance => color.distance(vision.sees(front), vision.sees(back))
+  }
+
+  Score.units((exact * 100.0).floor().to_int() else panic("both measures are finite"))
+}
+
+pub data Target { metric: Metric, minimum: Score }
+
+pub fn Target.is_met(self, vision: Vision, front: Rgb, back: Rgb) -> Bool {
+  @metric.score(vision, front, back) >= @minimum
+}
+
+// How far a score gets from two equal colors toward this target, in millionths. It lets pairs with
+// different targets be ranked together.
+pub fn Target.progress(self, score: Score) -> Int {
+  if score >= @minimum { return 1_000_000 }
+  if score <= @metric.lowest { return 0 }
+  1_000_000 * (score.units - @metric.lowest.units) / (@minimum.units - @metric.lowest.units)
+}

@@ -1,0 +1,45 @@
+import ./fixtures { deuteranopia, far_apart, hex, protanopia, readable }
+
+test "one step in a stored color decides a check" {
+  expect readable.is_met(typical, hex("#767676"), color.white)
+  expect not readable.is_met(typical, hex("#777777"), color.white)
+}
+
+test "a score is rounded down, and one that equals its target passes" {
+  // Red on white is 3.998.
+  expect Metric.contrast.score(typical, hex("#ff0000"), color.white) == 3.99
+  expect Target { metric: :contrast, minimum: 21 }.is_met(typical, color.black, color.white)
+}
+
+test "red on black is readable, except with protanopia" {
+  expect readable.is_met(typical, hex("#ff0000"), color.black)
+  expect not readable.is_met(protanopia, hex("#ff0000"), color.black)
+}
+
+test "red and green are far apart, except with deuteranopia" {
+  expect far_apart.is_met(typical, hex("#d94040"), hex("#4a9b3f"))
+  expect not far_apart.is_met(deuteranopia, hex("#d94040"), hex("#4a9b3f"))
+}
+
+test "a matrix multiplies light, or the stored values if it says so" {
+  half: Matrix = [[0.5, 0.0, 0.0], [0.0, 0.0, -1.0], [0.0, 2.0, 0.0]]
+  gray = hex("#c8c8c8")
+  expect Vision { name: "Half", matrix: half }.sees(gray).rounded() == hex("#9200ff")
+  expect Vision { name: "Half", matrix: half, space: :srgb }.sees(gray).rounded() == hex("#6400ff")
+}
+
+test "under any matrix, nothing scores less than a color against itself" (
+  metric: Metric,
+  vision: Vision,
+  front: Rgb,
+  back: Rgb,
+) {
+  expect metric.score(vision, front, front) == metric.lowest
+  expect metric.score(vision, front, back) >= metric.lowest
+}
+
+test "progress runs from equal colors to the target, in either metric" {
+  expect readable.progress(1) == 0 and far_apart.progress(0) == 0
+  expect readable.progress(2.75) == 500_000 and far_apart.progress(7.5) == 500_000
+  expect readable.progress(21) == 1_000_000
+}

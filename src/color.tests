@@ -1,0 +1,31 @@
+import ./fixtures { hex }
+
+test "a color reads back as it was written" (color: Rgb) { expect Rgb.parse("{color}") == color }
+
+test "only #rrggbb is a color" {
+  expect Rgb.parse("#FF8000") == Rgb { red: 255, green: 128, blue: 0 }
+  expect Rgb.parse(each("", "#", "ff8000", "#f80", "#ff800080", "#gg0000", "#+12345", "crimson"))
+    is none
+}
+
+test "a color survives the trip through light and through Oklab" (color: Rgb) {
+  expect color.light().rounded() == color
+  expect color.light().oklab().rounded() == color
+}
+
+test "contrast matches WCAG's well-known ratios on white" {
+  (text, ratio) =
+    each(("#000000", 21.0), ("#767676", 4.542), ("#ff0000", 3.998), ("#0000ff", 8.592))
+  expect (contrast(hex(text).light(), white.light()) - ratio).abs() < 0.001
+}
+
+test "red is where CSS Color 4 puts it in Oklab" {
+  red = hex("#ff0000").light().oklab()
+  expect (red.lightness - 0.62796).abs() < 0.0001
+  expect (red.a - 0.22486).abs() < 0.0001 and (red.b - 0.12585).abs() < 0.0001
+}
+
+test "neither measure cares which color is in front" (one: Rgb, other: Rgb) {
+  expect contrast(one.light(), other.light()) == contrast(other.light(), one.light())
+  expect distance(one.light(), other.light()) == distance(other.light(), one.light())
+}
