@@ -1,0 +1,125 @@
+// A game's colors, the places where they meet, and the queue of those that need a decision.
+import ./check { Score, Target, Vision }
+import ./color { Rgb }
+
+pub data NamedColor { name: Text, value: Rgb, is_locked: Bool = false }
+
+// How a pair's swatches are drawn.
+pub type Sample = text | markers
+
+// A tester's request that a pair be told apart by more than color. `excused` has the positions of
+// the visions whose failures the tester saw.
+pub data Symbol { note: Text, excused: List<Size> }
+
+// A place where two colors meet. `front` and `back` are positions in the palette's colors.
+pub data Pair {
+  screen: Text,
+  name: Text,
+  front: Size,
+  back: Size,
+  target: Target,
+  sample: Sample = :text,
+  symbol: Symbol? = none,
+}
+
+pub fn Pair.title(self) -> Text { "{@screen}: {@name}" }
+
+pub fn Pair.is_excused(self, vision: Size) -> Bool {
+  @symbol is some(symbol) and symbol.excused.has(vision)
+}
+
+pub fn Pair.passes(self, colors: [NamedColor], vision: Vision) -> Bool {
+  require @front < colors.size and @back < colors.size
+
+  @target.is_met(vision, colors[@front].value, colors[@back].value)
+}
+
+// An excuse ends as soon as its check passes, so that it can't hide a later failure.
+fn Pair.without_spent_excuses(self, colors: [NamedColor], visions: [Vision]) -> Pair {
+  require @front < colors.size and @back < colors.size
+
+  symbol = @symbol else return self
+  excused =
+    symbol.excused.filter(vision => vision < visions.size and not @passes(colors, visions[vision]))
+  Pair { ..self, symbol: Symbol { note: symbol.note, excused } }
+}
+
+// Colors, visions and pairs are never removed or reordered, so a position names one for good.
+pub type Palette {
+  pub readonly colors: List<NamedColor>,
+  pub readonly visions: List<Vision>,
+  pub readonly pairs: List<Pair>,
+} where visions.size > 0, pairs.all(pair => pair.front < colors.size and pair.back < colors.size)
+  // Only a check that fails now can be excused.
+  claim every pair in @pairs {
+    every at, vision in @visions {
+      if pair.is_excused(at) { not pair.passes(@colors, vision) }
+    }
+  }
+
+pub fn Palette.new(
+  take colors: List<NamedColor>,
+  take visions: List<Vision>,
+  pairs: [Pair],
+) -> Palette {
+  require visions.size > 0, pairs.all(pair => pair.front < colors.size and pair.back < colors.size)
+
+  current = pairs.map(pair => pair.without_spent_excuses(colors, visions))
+  Palette { colors, visions, pairs: current }
+}
+
+pub fn Palette.passes(self, pair: Size, vision: Size) -> Bool {
+  require pair < @pairs.size, vision < @visions.size
+
+  @pairs[pair].passes(@colors, @visions[vision])
+}
+
+// The pair's score under each vision, in order.
+pub fn Palette.scores(self, pair: Size) -> List<Score> {
+  Pair { front, back, target, .. } = @pairs[pair]
+  @visions.map(vision => target.metric.score(vision, @colors[front].value, @colors[back].value))
+}
+
+pub fn Palette.worst_score(self, pair: Size) -> Score {
+  @scores(pair).min() else panic("a palette has a vision")
+}
+
+pub fn Palette.failing_visions(self, pair: Size) -> List<Size> {
+  require pair < @pairs.size
+  claim every vision in 0..@visions.size { result.has(vision) == not @passes(pair, vision) }
+
+  positions(@visions.size).filter(vision => not @passes(pair, vision))
+}
+
+pub fn Palette.needs_review(self, pair: Size) -> Bool {
+  require pair < @pairs.size
+
+  any vision in 0..@visions.size {
+    not @passes(pair, vision) and not @pairs[pair].is_excused(vision)
+  }
+}
+
+// How near the pair comes to its target, under the vision that it's worst for.
+fn Palette.progress(self, pair: Size) -> Int { @pairs[pair].target.progress(@worst_score(pair)) }
+
+// The positions of the pairs that need review, the worst first. Ties keep the file's order.
+pub fn Palette.queue(self) -> List<Size> {
+  claim every pair in result { pair < @pairs.size }
+  claim every pair in 0..@pairs.size { result.has(pair) == @needs_review(pair) }
+
+  waiting = positions(@pairs.size).filter(pair => @needs_review(pair))
+  progress = positions(@pairs.size).map(pair => @progress(pair))
+  waiting.sorted_by(pair => progress[pair])
+}
+
+// Records the request, which excuses the pair's present failures and no others.
+pub fn Palette.with_symbol(self, pair: Size, note: Str) -> Palette {
+  require pair < @pairs.size
+  claim result.colors == @colors
+
+  var pairs = copy @pairs
+  pairs[pair].symbol = Symbol { note, excused: @failing_visions(pair) }
+  Palette.new(@colors, @visions, pairs)
+}
+
+pub fn positions(count: Size) -> List<Size> { List.filled_by(count, at => at) }

@@ -1,0 +1,42 @@
+import ./fixtures { Sketch, ammo, game, health, hint, price, teams }
+
+test "a pair is checked under every vision" {
+  expect game().failing_visions(hint) == [0, 1, 2]
+  expect game().failing_visions(price).is_empty()
+  expect game().failing_visions(health) == [1]
+  expect game().failing_visions(teams) == [2]
+}
+
+test "the queue has the failing pairs, the worst first and ties in order" {
+  expect game().worst_score(health) == 3.2 and game().worst_score(hint) == 3.31
+  expect game().queue() == [teams, health, hint, ammo]
+}
+
+test "no pair in a queue is worse than the one before it, or is there twice" (sketch: Sketch) {
+  generated = sketch.palette()
+  queue = generated.queue()
+  shares = queue.map(pair => {
+    worst = F64(generated.scores(pair).sorted()[0].units) / 100.0
+    if sketch.pairs[pair].is_text { (worst - 1.0) / 3.5 } else { worst / 15.0 }
+  })
+
+  for at in 1..shares.size { expect shares[at - 1] < shares[at] + 0.000001 }
+  expect Set.of(queue).size == queue.size
+}
+
+test "a palette with no pairs has an empty queue" {
+  expect Palette.new([], fixtures.visions, []).queue().is_empty()
+}
+
+test "a symbol takes a pair off the queue, though it still fails" {
+  marked = game().with_symbol(teams, "circle and triangle")
+  expect marked.queue() == [health, hint, ammo]
+  expect marked.failing_visions(teams) == [2]
+}
+
+test "a symbol excuses only failures that the tester saw, and only while they last" {
+  seen = Pair { ..game().pairs[health], symbol: Symbol { note: "heart", excused: [2] } }
+  reopened = Palette.new(game().colors, fixtures.visions, [seen])
+  expect reopened.queue() == [0]
+  expect reopened.pairs[0].symbol == Symbol { note: "heart", excused: [] }
+}
