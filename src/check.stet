@@ -46,20 +46,22 @@ pub table Metric | lowest: Score {
   distance       | 0
 }
 
-// The score is rounded down, so 4.499 neither meets a target of 4.5 nor looks as if it did.
-pub fn Metric.score(self, vision: Vision, front: Rgb, back: Rgb) -> Score uses nothing {
-  exact = match self {
+fn Metric.hundredths(self, vision: Vision, front: Rgb, back: Rgb) -> F64 uses nothing {
+  100.0 * match self {
     :contrast => color.contrast(vision.sees(front), vision.sees(back))
     :distance => color.distance(vision.sees(front), vision.sees(back))
   }
+}
 
-  Score.units((exact * 100.0).floor().to_int() else panic("both measures are finite"))
+// The score is rounded down, so that 4.499 doesn't look as if it met a target of 4.5.
+pub fn Metric.score(self, vision: Vision, front: Rgb, back: Rgb) -> Score {
+  Score.units(@hundredths(vision, front, back).floor().to_int() else panic("a measure is finite"))
 }
 
 pub data Target { metric: Metric, minimum: Score }
 
 pub fn Target.is_met(self, vision: Vision, front: Rgb, back: Rgb) -> Bool {
-  @metric.score(vision, front, back) >= @minimum
+  @metric.hundredths(vision, front, back) >= F64(@minimum.units)
 }
 
 // How far a score gets from two equal colors toward this target, in millionths. It lets pairs with

@@ -43,3 +43,14 @@ test "progress runs from equal colors to the target, in either metric" {
   expect readable.progress(2.75) == 500_000 and far_apart.progress(7.5) == 500_000
   expect readable.progress(21) == 1_000_000
 }
+
+test "a pair meets a target of the score that's shown, and not the next one up" (
+  metric: Metric,
+  vision: Vision,
+  front: Rgb,
+  back: Rgb,
+) {
+  shown = metric.score(vision, front, back)
+  expect Target { metric, minimum: shown }.is_met(vision, front, back)
+  expect not Target { metric, minimum: shown + 0.01 }.is_met(vision, front, back)
+}

@@ -2,6 +2,7 @@
 import ./check { Target, Vision }
 import ./color { Rgb }
 import ./palette { NamedColor, Pair, Palette }
+import ./repair { Repair, Scope, Side, Site }
 
 pub fn hex(text: Str) -> Rgb { Rgb.parse(text) else panic("{text} isn't a color") }
 
@@ -65,6 +66,10 @@ pub fn game() -> Palette {
     },
     Pair { screen: "HUD", name: "Ammo", front: gray, back: panel, target: readable },
   ])
+}
+
+pub fn repaired(before: Palette, pair: Size, side: Side, scope: Scope, value: Str) -> Palette {
+  Repair.new(before, Site { pair, side, scope }, hex(value)).applied_to(before)
 }
 
 pub type OneOfFour = Int where 0 <= it < 4

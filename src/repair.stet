@@ -1,0 +1,157 @@
+// The one way that a color in a palette changes, and the rules that it keeps.
+import ./color { Rgb }
+import ./palette { NamedColor, Pair, Palette }
+
+pub type Side = front | back
+
+// The position of the color on this side of the pair.
+pub fn Side.of(self, pair: Pair) -> Size {
+  match self {
+    :front => pair.front
+    :back => pair.back
+  }
+}
+
+// Which uses get the new value. `shared` changes the color itself. The others split a new color off
+// it, for its uses on the pair's screen or for that pair alone.
+pub type Scope = shared | screen | pair
+
+// What a repair replaces: the color on one side of a pair, as far as the scope goes.
+pub data Site { pair: Size, side: Side, scope: Scope }
+
+pub fn Site.color(self, current: Palette) -> Size {
+  require @pair < current.pairs.size
+
+  @side.of(current.pairs[@pair])
+}
+
+// Whether a repair here gives its value to that side of that pair.
+pub fn Site.reaches(self, current: Palette, pair: Size, side: Side) -> Bool {
+  require @pair < current.pairs.size, pair < current.pairs.size
+
+  side.of(current.pairs[pair]) == @color(current) and match @scope {
+    :shared => true
+    :screen => current.pairs[pair].screen == current.pairs[@pair].screen
+    :pair => pair == @pair and side == @side
+  }
+}
+
+fn Site.leaves_a_use(self, current: Palette) -> Bool {
+  require @pair < current.pairs.size
+
+  any at, pair in current.pairs {
+    Side.all.any(side => side.of(pair) == @color(current) and not @reaches(current, at, side))
+  }
+}
+
+pub type Refusal = locked | last_use | name_taken
+
+// Why no repair can be made here. A split that took every use of a color would be a change of that
+// color by another name, and so a way around its lock.
+pub fn Site.refusal(self, current: Palette) -> Refusal? {
+  require @pair < current.pairs.size
+
+  match @scope {
+    :shared => if current.colors[@color(current)].is_locked { :locked } else { none }
+    :screen | :pair => if @leaves_a_use(current) { none } else { :last_use }
+  }
+}
+
+// `name` is for the color that a split adds. A shared color keeps its own.
+pub data Repair { site: Site, value: Rgb, name: Text }
+
+// Names a split after its color and its screen, as in "gray-hud" or "gray-hud-2".
+pub fn Repair.new(current: Palette, site: Site, value: Rgb) -> Repair {
+  original = current.colors[site.color(current)].name
+  if site.scope is :shared { return Repair { site, value, name: original } }
+
+  stem = "{original}-{current.pairs[site.pair].screen.lower_ascii().replace(" ", "-")}"
+  var name = stem, number = 1
+  while has_color(current, name) {
+    number += 1
+    name = "{stem}-{number}"
+  }
+
+  Repair { site, value, name }
+}
+
+fn has_color(current: Palette, name: Str) -> Bool { current.colors.any(each => each.name == name) }
+
+pub spec fn keeps_locks(before: Palette, after: Palette) -> Bool {
+  every at, named in before.colors {
+    at < after.colors.size and if named.is_locked { after.colors[at] == named }
+  }
+}
+
+spec fn value_at(current: Palette, pair: Size, side: Side) -> Rgb? {
+  current.colors.get(side.of(try current.pairs.get(pair)))?.value
+}
+
+pub fn Repair.applied_to(self, before: Palette) -> Palette {
+  require @site.pair < before.pairs.size
+  claim fails
+    == (@site.refusal(before) is not none
+      or (@site.scope is not :shared and has_color(before, @name)))
+  claim if succeeds { keeps_locks(before, result) }
+
+  // The checks themselves stay as they were, so a repair can't pass by changing the question.
+  claim if succeeds {
+    identical(result.visions, before.visions)
+      and result.pairs.size == before.pairs.size
+      and every at, pair in before.pairs { result.pairs[at].target == pair.target }
+  }
+
+  // The uses in its scope get the new value, and all others keep theirs.
+  claim if succeeds {
+    every pair in 0..before.pairs.size {
+      every side: Side {
+        value_at(result, pair, side)
+          == if @site.reaches(before, pair, side) { @value } else { value_at(before, pair, side) }
+      }
+    }
+  }
+
+  // It excuses nothing new.
+  claim if succeeds {
+    every at, pair in before.pairs {
+      every vision in 0..before.visions.size {
+        if result.pairs[at].is_excused(vision) { pair.is_excused(vision) }
+      }
+    }
+  }
+
+  // A pair that it breaks needs review, whatever was decided about that pair before.
+  claim if succeeds {
+    every pair in 0..before.pairs.size {
+      every vision in 0..before.visions.size {
+        if before.passes(pair, vision) and not result.passes(pair, vision) {
+          result.needs_review(pair)
+        }
+      }
+    }
+  }
+
+  if @site.refusal(before) is some(reason) { fail reason }
+  var colors = copy before.colors
+  if @site.scope is :shared {
+    colors[@site.color(before)].value = @value
+    return Palette.new(colors, before.visions, before.pairs)
+  }
+
+  if has_color(before, @name) { fail Refusal.name_taken }
+  colors.push(NamedColor { name: @name, value: @value })
+  pairs = List.filled_by(before.pairs.size, pair => @site.pair_after_split(before, pair))
+  Palette.new(colors, before.visions, pairs)
+}
+
+// The pair, with each side that's reached pointing to a color added at the palette's end.
+fn Site.pair_after_split(self, before: Palette, at: Size) -> Pair {
+  require @pair < before.pairs.size, at < before.pairs.size
+
+  (pair, added) = (before.pairs[at], before.colors.size)
+  Pair {
+    ..pair,
+    front: if @reaches(before, at, :front) { added } else { pair.front },
+    back: if @reaches(before, at, :back) { added } else { pair.back },
+  }
+}

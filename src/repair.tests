@@ -1,0 +1,61 @@
+import ./fixtures { ammo, game, gray, health, hex, hint, panel, price, repaired, teams }
+
+fn fronts(current: Palette) -> List<Text> {
+  current.pairs.map(pair => current.colors[pair.front].name)
+}
+
+test "changing a shared color fixes some pairs, and queues one that it breaks" {
+  after = repaired(game(), hint, :front, :shared, "#999999")
+  expect after.colors[gray].value == hex("#999999") and after.colors.size == 5
+  expect after.queue() == [teams, price, health]
+}
+
+test "a split for the screen moves that screen's uses" {
+  after = repaired(game(), hint, :front, :screen, "#999999")
+  expect fronts(after) == ["gray-hud", "gray", "red", "red", "gray-hud"]
+  expect after.colors == game().colors + [NamedColor { name: "gray-hud", value: hex("#999999") }]
+  expect after.queue() == [teams, health]
+}
+
+test "a split for the pair moves one use, and each split gets a name of its own" {
+  once = repaired(game(), hint, :front, :pair, "#999999")
+  expect once.queue() == [teams, health, ammo]
+  twice = repaired(once, ammo, :front, :pair, "#aaaaaa")
+  expect fronts(twice) == ["gray-hud", "gray", "red", "red", "gray-hud-2"]
+}
+
+test "a split can't take another color's name" {
+  site = Site { pair: hint, side: :front, scope: :pair }
+  expect Repair { site, value: color.white, name: "panel" }.applied_to(game()) fails :name_taken
+}
+
+test "a locked color can't be changed, but a use can be split off it" {
+  expect repaired(game(), hint, :back, :shared, "#000000") fails :locked
+  after = repaired(game(), hint, :back, :pair, "#000000")
+  expect after.colors[panel] == game().colors[panel]
+  expect after.colors[after.pairs[hint].back]
+    == NamedColor { name: "panel-hud", value: color.black }
+}
+
+test "a split can't take every use of a color" {
+  expect repaired(game(), hint, :back, :screen, "#000000") fails :last_use
+  expect repaired(game(), teams, :back, :pair, "#0000ff") fails :last_use
+}
+
+test "a color that meets itself can be split" {
+  same = Palette.new(game().colors, fixtures.visions, [Pair { ..game().pairs[hint], back: gray }])
+  expect repaired(same, 0, :front, :shared, "#ffffff").queue() == [0]
+  expect repaired(same, 0, :front, :pair, "#ffffff").queue().is_empty()
+}
+
+test "a pair with a symbol rejoins the queue when it fails under another vision" {
+  marked = game().with_symbol(health, "heart")
+  expect not repaired(marked, teams, :front, :shared, "#ff2424").queue().has(health)
+  expect repaired(marked, teams, :front, :shared, "#800000").queue().has(health)
+}
+
+test "a pair with a symbol rejoins the queue if it's fixed, and then broken as it was before" {
+  fixed = repaired(game().with_symbol(hint, "outline"), ammo, :front, :shared, "#999999")
+  broken = repaired(fixed, price, :front, :shared, "#666666")
+  expect broken.queue().has(hint) and broken.pairs[hint].symbol?.note == "outline"
+}
