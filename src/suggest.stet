@@ -1,0 +1,122 @@
+// Searches for nearby colors that fix a pair. The search only proposes: whether a repair is called
+// safe is decided by its Preview.
+import math { tau }
+import ./check { Target, Vision }
+import ./color { Oklab, Rgb }
+import ./palette { Palette }
+import ./preview { Preview }
+import ./repair { Repair, Scope, Side, Site }
+
+// Candidates lie on lines from black to white in Oklab. One goes through the original color, and
+// has steps finer than a stored channel's. The others stand in rings around it.
+const own_line_steps = 400
+const ring_line_steps = 100
+const ring_radii = [0.02, 0.04, 0.07, 0.11, 0.16]
+const lines_per_ring = 8
+
+// These two are distances, as `color.distance` gives them. A value that's much farther off than the
+// nearest fix isn't a small repair, and one that's close to another suggestion isn't a real choice.
+const max_detour = 15.0
+const min_variety = 5.0
+
+const suggestions_per_side = 3
+
+// Repairs that make the pair pass under every vision: the safe ones first, and then the smallest.
+pub fn suggestions(current: Palette, pair: Size, scope: Scope) -> List<Preview> {
+  var previews = List<Preview>()
+  if current.failing_visions(pair).is_empty() { return previews }
+  for side in Side.all {
+    site = Site { pair, side, scope }
+    if site.refusal(current) is not none { continue }
+    for value in best_values(current, site) {
+      previews.push(Preview.new(current, Repair.new(current, site, value)) catch _ {
+        panic("the site isn't refused, and a new repair's name is free")
+      })
+    }
+  }
+
+  previews.sorted_by(each => (not each.is_safe, each.step))
+}
+
+// The nearest fix, the nearest that breaks nothing, and the nearest that also fixes all else that
+// it reaches. Where those coincide, fixes that look different make up the number.
+fn best_values(current: Palette, site: Site) -> List<Rgb> {
+  var reached = reached_checks(current, site)
+  var own = reached.filter(each => each.pair == site.pair)
+  var passing = reached.filter(each => current.passes(each.pair, each.vision))
+
+  original = current.colors[site.color(current)].value
+  all_fixes = candidates(original).filter(value => all_pass(edit own, current.visions, value))
+  nearest = all_fixes.first() else return []
+  limit = gap(original, nearest) + max_detour
+  fixes = all_fixes.filter(value => gap(original, value) <= limit)
+
+  var chosen: List<Rgb> = [nearest]
+  harmless = fixes.first_where(value => all_pass(edit passing, current.visions, value))
+  if harmless is some(value) { chosen.push_unique(value) }
+  complete = fixes.first_where(value => all_pass(edit reached, current.visions, value))
+  if complete is some(value) { chosen.push_unique(value) }
+
+  for value in fixes {
+    if chosen.size >= suggestions_per_side { break }
+    if chosen.any(other => gap(other, value) < min_variety) { continue }
+    if harmless is none or all_pass(edit passing, current.visions, value) { chosen.push(value) }
+  }
+
+  chosen
+}
+
+fn gap(one: Rgb, other: Rgb) -> F64 { color.distance(one.light(), other.light()) }
+
+// Colors that can be stored exactly, the nearest first.
+fn candidates(original: Rgb) -> List<Rgb> {
+  center = original.light().oklab()
+  var found = Set.of([color.black, color.white])
+  found.extend(line(center.a, center.b, own_line_steps))
+  for radius in ring_radii {
+    for spoke in 0..lines_per_ring {
+      angle = tau * F64(spoke) / F64(lines_per_ring)
+      found.extend(
+        line(center.a + radius * angle.cos(), center.b + radius * angle.sin(), ring_line_steps)
+      )
+    }
+  }
+
+  found.map(value => (gap(original, value), value)).sorted_by(each => each.0).map(each => each.1)
+}
+
+fn line(a: F64, b: F64, steps: Size) -> List<Rgb> {
+  List.filled_by(steps + 1, step => Oklab { lightness: F64(step) / F64(steps), a, b }.rounded())
+}
+
+// A check that a repair would affect. A side is none if it would get the new value.
+data Reached { pair: Size, vision: Size, target: Target, front: Rgb?, back: Rgb? }
+
+fn reached_checks(current: Palette, site: Site) -> List<Reached> {
+  var checks = List<Reached>()
+  for at, pair in current.pairs {
+    (front, back) = (kept_value(current, site, at, :front), kept_value(current, site, at, :back))
+    if front is not none and back is not none { continue }
+    for vision in 0..current.visions.size {
+      checks.push(Reached { pair: at, vision, target: pair.target, front, back })
+    }
+  }
+
+  checks
+}
+
+fn kept_value(current: Palette, site: Site, pair: Size, side: Side) -> Rgb? {
+  if site.reaches(current, pair, side) { return none }
+  current.colors[side.of(current.pairs[pair])].value
+}
+
+// A check that rules one value out usually rules out the next, so it's moved to the front. That
+// keeps the search quick when a color has thousands of uses.
+fn all_pass(edit checks: List<Reached>, visions: [Vision], value: Rgb) -> Bool {
+  failed = checks.find_where(each => {
+    not each.target.is_met(visions[each.vision], each.front else value, each.back else value)
+  }) else return true
+
+  for at in reverse 0..failed { checks.swap(at, at + 1) }
+  false
+}

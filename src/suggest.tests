@@ -1,0 +1,65 @@
+import ./fixtures { OneOfFour, Sketch, game, gray, hex, hint, panel, paper, price, readable, teams }
+import ./palette { NamedColor, Pair }
+
+// Text of this color on locked black and on locked white, which need these contrasts.
+fn text_on_both(value: Str, on_black: check.Score, on_white: check.Score) -> Palette {
+  Palette.new(
+    [
+      NamedColor { name: "panel", value: color.black, is_locked: true },
+      NamedColor { name: "paper", value: color.white, is_locked: true },
+      NamedColor { name: "gray", value: hex(value) },
+    ],
+    [check.typical],
+    [text_on(panel, on_black), text_on(paper, on_white)],
+  )
+}
+
+fn text_on(back: Size, minimum: check.Score) -> Pair {
+  Pair { screen: "Menu", name: "Text", front: gray, back, target: Target { ..readable, minimum } }
+}
+
+test "a color that just misses its target gets a tiny repair" {
+  best = suggestions(text_on_both("#777777", 3, 4.5), 1, :shared)[0]
+  expect best.repair.value == hex("#767676") and best.is_safe
+}
+
+test "a safe repair comes before a smaller one that breaks a pair" {
+  offered = suggestions(game(), teams, :shared)
+  expect offered[0].is_safe
+  expect offered.map(each => (not each.is_safe, each.step)).is_sorted()
+  expect offered.any(each => not each.is_safe)
+}
+
+test "a slightly larger repair is offered if it fixes the color's other uses too" {
+  dim = text_on_both("#606060", 4.5, 1)
+  both = Palette.new(dim.colors, dim.visions, [text_on(panel, 4.5), text_on(panel, 7)])
+  offered = suggestions(both, 0, :shared)
+  expect offered[0].others[0].outcome is :improves
+  expect offered.any(each => each.others[0].outcome is :fixes)
+}
+
+test "when two uses pull apart, only a split is safe" {
+  shared = suggestions(game(), hint, :shared)
+  expect shared.size == 3 and shared.all(each => not each.is_safe)
+  split = suggestions(game(), hint, :screen)
+  expect split.size == 3 and split.all(each => each.is_safe)
+}
+
+test "nothing is offered for a pair that passes, or that no color can fix" {
+  expect suggestions(game(), price, each(Scope.all)).is_empty()
+  hopeless = Palette.new(game().colors, fixtures.visions, [text_on(panel, 21)])
+  expect suggestions(hopeless, 0, :shared).is_empty()
+}
+
+test "pure white is found when nothing less will do" {
+  expect suggestions(text_on_both("#0000ff", 21, 1), 0, :shared).map(each => each.repair.value)
+    == [color.white]
+}
+
+test "every suggestion fixes its pair" (sketch: Sketch, pair: OneOfFour, scope: Scope) {
+  set_time_limit(120s)
+  before = sketch.palette()
+  for offered in suggestions(before, pair, scope) {
+    expect offered.repair.applied_to(before).failing_visions(pair).is_empty()
+  }
+}
