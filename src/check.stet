@@ -1,5 +1,6 @@
 // One check: whether two stored colors meet a target, as one kind of vision sees them. Nothing here
 // can reach the terminal, so what that can display has no say in a score.
+import json { Json }
 import ./color { Light, Rgb }
 
 // Real matrices have weights near 1. The bound keeps infinities and NaN out of every score.
@@ -12,6 +13,8 @@ pub type Matrix = [[Weight; 3]; 3]
 pub type Space = linear | srgb
 
 pub data Vision { name: Text, matrix: Matrix, space: Space = :linear }
+
+pub Vision is Json
 
 pub const typical = Vision {
   name: "Typical",

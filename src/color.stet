@@ -18,6 +18,11 @@ pub Rgb is Shown {
   fn text(self) -> Text { "#{@red.hex(2)}{@green.hex(2)}{@blue.hex(2)}" }
 }
 
+pub Rgb is FromText {
+  misfit = "must be a color written as #rrggbb"
+  fn read(text: Str) -> Rgb? { Rgb.parse(text) }
+}
+
 fn from_std(color: colors.Color) -> Rgb {
   Rgb { red: color.red(), green: color.green(), blue: color.blue() }
 }

@@ -4,6 +4,8 @@ import ./color { Rgb }
 import ./palette { NamedColor, Pair, Palette }
 import ./repair { Repair, Scope, Side, Site }
 
+pub const example: [u8] = embed "../examples/skirmish.json"
+
 pub fn hex(text: Str) -> Rgb { Rgb.parse(text) else panic("{text} isn't a color") }
 
 pub const readable = Target { metric: :contrast, minimum: 4.5 }
