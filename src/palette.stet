@@ -99,6 +99,11 @@ pub fn Palette.needs_review(self, pair: Size) -> Bool {
   }
 }
 
+// Whether the pair fails, but only in ways that its symbol excuses.
+pub fn Palette.relies_on_symbol(self, pair: Size) -> Bool {
+  @pairs[pair].symbol is some(symbol) and not symbol.excused.is_empty() and not @needs_review(pair)
+}
+
 // How near the pair comes to its target, under the vision that it's worst for.
 fn Palette.progress(self, pair: Size) -> Int { @pairs[pair].target.progress(@worst_score(pair)) }
 

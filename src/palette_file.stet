@@ -1,19 +1,31 @@
-// The JSON file that a tester supplies. It names colors and visions, where a Palette has positions.
+// The JSON file that a tester supplies, and that a save replaces. The findings are in the same file
+// as the palette, so that one is never saved without the other.
 import json { Json }
 import ./check { Score, Target, Vision }
 import ./color { Rgb }
 import ./palette { NamedColor, Pair, Palette, Sample, Symbol }
 
-data PaletteFile { colors: List<ColorEntry>, visions: List<Vision> = [], pairs: List<PairEntry> }
+// What a file holds. `repairs` has a sentence for each repair that has been made, in order.
+pub data Document { palette: Palette, repairs: List<Text> = [] }
 
-PaletteFile is Json
+// The file names colors and visions, where a Palette has positions. Its findings are only for its
+// readers: each save works them out again.
+data PaletteFile {
+  colors: List<ColorEntry>,
+  visions: List<Vision> = [],
+  pairs: List<PairEntry>,
+  repairs: List<Text> = [],
+  findings: List<Finding> = [],
+}
 
-data ColorEntry { name: Text, value: Rgb, locked: Bool = false }
+PaletteFile is Json { is_saved = true }
+
+data ColorEntry is Json { name: Text, value: Rgb, locked: Bool = false }
 
 type Contrast = Score where 1 <= it <= 21
 type Distance = Score where 0 <= it <= 100
 
-data PairEntry {
+data PairEntry is Json {
   screen: Text,
   name: Text,
   front: Text,
@@ -26,10 +38,22 @@ data PairEntry {
 
 data SymbolEntry { note: Text, excuses: List<Text> }
 
+// A pair that fails, with its score under each vision that it fails under.
+data Finding is Json {
+  pair: Text,
+  status: FindingStatus,
+  symbol: Text?,
+  metric: check.Metric,
+  target: Score,
+  scores: Map<Text, Score>,
+}
+
+type FindingStatus = needs_review | needs_symbol
+
 pub data Invalid { message: Text }
 
 // An unknown field is refused, since a misspelled "locked" would leave its color free to change.
-pub fn parse(bytes: [u8]) -> Palette {
+pub fn parse(bytes: [u8]) -> Document {
   file = json.decode_strict<PaletteFile>(bytes) catch e { fail Invalid { message: "{e}" } }
   if file.visions.any(vision => vision.name == check.typical.name) {
     fail Invalid { message: "the vision \"{check.typical.name}\" is built in, so leave it out" }
@@ -48,7 +72,8 @@ pub fn parse(bytes: [u8]) -> Palette {
     is_locked: entry.locked,
   })
 
-  Palette.new(colors, visions, file.pairs.map(entry => entry.resolve(names)))
+  pairs = file.pairs.map(entry => entry.resolve(names))
+  Document { palette: Palette.new(colors, visions, pairs), repairs: file.repairs }
 }
 
 // The position that each name stands for.
@@ -89,4 +114,64 @@ fn PairEntry.invalid(self, problem: Str) -> Invalid {
 // A vision that has since been taken out of the file has nothing left to excuse.
 fn SymbolEntry.resolve(self, names: Names) -> Symbol {
   Symbol { note: @note, excused: @excuses.filter_map(name => names.visions.get(name)) }
+}
+
+// Each entry gets one line, so that a repair makes a small diff.
+pub fn Document.to_json(self) -> Text {
+  current = @palette
+  colors = current.colors.map(each => ColorEntry {
+    name: each.name,
+    value: each.value,
+    locked: each.is_locked,
+  })
+
+  sections = [
+    section("colors", colors),
+    section("visions", current.visions.filter(vision => vision.name != check.typical.name)),
+    section("pairs", current.pairs.map(pair => pair_entry(current, pair))),
+    section("repairs", @repairs),
+    section("findings", findings(current)),
+  ]
+  "\{\n{sections.join(",\n")}\n}\n"
+}
+
+fn section<T: Json>(name: Str, entries: [T]) -> Text {
+  if entries.is_empty() { return "  \"{name}\": []" }
+  lines = entries.map(entry => "    {json.encode(entry)}")
+  "  \"{name}\": [\n{lines.join(",\n")}\n  ]"
+}
+
+fn pair_entry(current: Palette, pair: Pair) -> PairEntry {
+  PairEntry {
+    screen: pair.screen,
+    name: pair.name,
+    front: current.colors[pair.front].name,
+    back: current.colors[pair.back].name,
+    contrast: if pair.target.metric is :contrast { pair.target.minimum } else { none },
+    distance: if pair.target.metric is :distance { pair.target.minimum } else { none },
+    sample: pair.sample,
+    symbol: pair.symbol.map(symbol => SymbolEntry {
+      note: symbol.note,
+      excuses: symbol.excused.map(vision => current.visions[vision].name),
+    }),
+  }
+}
+
+// The queue, and then the pairs that are waiting for a symbol.
+fn findings(current: Palette) -> List<Finding> {
+  excused = palette.positions(current.pairs.size).filter(pair => current.relies_on_symbol(pair))
+  current.queue().map(pair => finding(current, pair, :needs_review))
+    + excused.map(pair => finding(current, pair, :needs_symbol))
+}
+
+fn finding(current: Palette, at: Size, status: FindingStatus) -> Finding {
+  (pair, scores) = (current.pairs[at], current.scores(at))
+  Finding {
+    pair: pair.title(),
+    status,
+    symbol: pair.symbol?.note,
+    metric: pair.target.metric,
+    target: pair.target.minimum,
+    scores: Map.of(current.failing_visions(at), each => (current.visions[each].name, scores[each])),
+  }
 }

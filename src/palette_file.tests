@@ -1,4 +1,4 @@
-import ./fixtures { example, hex }
+import ./fixtures { Sketch, example, hex }
 
 const small = `
   {
@@ -8,14 +8,16 @@ const small = `
   }
   `
 
+fn palette_in(bytes: [u8]) -> Palette { parse(bytes).palette }
+
 // Why the small file is refused after this edit.
 fn refusal(from: Str, to: Str) -> Text {
-  _ = parse(small.replace(from, to)) catch e { return e.message }
+  _ = palette_in(small.replace(from, to)) catch e { return e.message }
   "accepted"
 }
 
 test "a file gives its colors and pairs, and its visions after typical vision" {
-  parsed = parse(small)
+  parsed = palette_in(small)
   expect parsed.colors == [
     NamedColor { name: "ink", value: hex("#ff0000") },
     NamedColor { name: "sky", value: color.black, is_locked: true },
@@ -28,15 +30,15 @@ test "a file gives its colors and pairs, and its visions after typical vision" {
 }
 
 test "a pair with a distance is drawn as markers" {
-  pair = parse(small.replace(`"contrast": 4.5`, `"distance": 15`)).pairs[0]
+  pair = palette_in(small.replace(`"contrast": 4.5`, `"distance": 15`)).pairs[0]
   expect pair.target == fixtures.far_apart and pair.sample is :markers
 }
 
 test "a symbol in the file doesn't excuse a vision that it doesn't name" {
   marked = small.replace("4.5", `4.5, "symbol": {"note": "star", "excuses": ["Dim"]}`)
-  expect parse(marked).queue().is_empty()
-  expect parse(marked.replace(`["Dim"]`, `["Gone"]`)).queue() == [0]
-  expect parse(marked.replace("#FF0000", "#800000")).queue() == [0]
+  expect palette_in(marked).queue().is_empty()
+  expect palette_in(marked.replace(`["Dim"]`, `["Gone"]`)).queue() == [0]
+  expect palette_in(marked.replace("#FF0000", "#800000")).queue() == [0]
 }
 
 test "a mistake in the names is explained" {
@@ -59,12 +61,34 @@ test "a damaged file is refused or can be checked, and never panics" (position: 
   var bytes = copy small.bytes
   at = Int(position) % bytes.size
   if byte is some(other) { bytes[at] = other } else { bytes.truncate(at) }
-  parsed = parse(bytes) catch _ { return }
+  parsed = palette_in(bytes) catch _ { return }
   expect parsed.queue().size <= 1
 }
 
 test "the example's queue and scores match a separate calculation" {
-  expect parse(example).queue() == [4, 11, 10, 2, 6, 1, 3, 9]
-  expect parse(example).scores(9) == [4.62, 4.46, 4.73, 4.58]
-  expect parse(example).scores(11) == [12.58, 4.19, 1.91, 13.06]
+  expect palette_in(example).queue() == [4, 11, 10, 2, 6, 1, 3, 9]
+  expect palette_in(example).scores(9) == [4.62, 4.46, 4.73, 4.58]
+  expect palette_in(example).scores(11) == [12.58, 4.19, 1.91, 13.06]
+}
+
+test "what's saved reads back the same" (
+  sketch: Sketch,
+  vision: Vision,
+  note: Text,
+  repairs: List<Text>,
+) {
+  plain = sketch.palette().with_symbol(0, note)
+  visions = plain.visions + [Vision { ..vision, name: "Other {vision.name}" }]
+  saved = Document { palette: Palette.new(plain.colors, visions, plain.pairs), repairs }
+  expect parse(saved.to_json()) == saved
+}
+
+test "a save lists what still fails, and the symbols that were asked for" {
+  open = Document { palette: palette_in(small) }
+  expect open.to_json().contains(
+    `{"pair":"HUD: Score","status":"needs_review","metric":"contrast","target":4.50,"scores":{"Dim":1.91}}`
+  )
+  marked = Document { palette: open.palette.with_symbol(0, "star") }
+  expect marked.to_json().contains(`"status":"needs_symbol","symbol":"star"`)
+  expect parse(small.replace("4.5", "1.5")).to_json().contains(`"findings": []`)
 }
