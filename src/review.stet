@@ -1,0 +1,87 @@
+// A tester's decisions about a palette, and undoing them.
+import ./palette { Palette }
+import ./palette_file { Document }
+import ./preview { Outcome, Preview }
+import ./repair { Repair, keeps_locks }
+
+// The pair that a decision was about, and the document as it was before.
+data Decision { pair: Size, before: Frozen<Document> }
+
+pub type Review {
+  opened: Frozen<Document>,
+  decisions: List<Decision>,
+  pub readonly document: Frozen<Document>,
+  pub readonly queue: List<Size>,
+}
+  // A color that was locked when the review began is the same after any decisions and undos.
+  claim keeps_locks(@opened.palette, @document.palette)
+  claim every decision in @decisions { keeps_locks(@opened.palette, decision.before.palette) }
+  claim every method { identical(@opened, old @opened) }
+
+  // The queue is never out of date.
+  claim every pair in 0..@document.palette.pairs.size {
+    @queue.has(pair) == @document.palette.needs_review(pair)
+  }
+
+pub fn Review.new(take opened: Document) -> Review {
+  claim identical(result.opened.palette, opened.palette)
+
+  document = Frozen.of(opened)
+  Review { opened: document, decisions: [], queue: document.palette.queue(), document }
+}
+
+pub fn Review.apply(edit self, repair: Repair) {
+  require repair.site.pair < @document.palette.pairs.size
+  claim if fails { identical(self, old self) }
+  claim if succeeds {
+    identical(@document.palette, repair.applied_to(old @document.palette))
+  }
+
+  after = repair.applied_to(@document.palette)
+  repairs = @document.repairs + [describe(repair, @document.palette)]
+  @decide(repair.site.pair, Document { palette: after, repairs })
+}
+
+pub fn Review.request_symbol(edit self, pair: Size, note: Str) {
+  after = @document.palette.with_symbol(pair, note)
+  @decide(pair, Document { palette: after, repairs: @document.repairs })
+}
+
+fn Review.decide(edit self, pair: Size, take after: Document) {
+  proved require keeps_locks(@document.palette, after.palette)
+
+  @decisions.push(Decision { pair, before: @document })
+  @queue = after.palette.queue()
+  @document = Frozen.of(after)
+}
+
+// Takes back the last decision, and returns the pair that it was about.
+pub fn Review.undo(edit self) -> Size? {
+  last = try @decisions.pop()
+  @queue = last.before.palette.queue()
+  @document = last.before
+  last.pair
+}
+
+// The repair as the saved file tells it.
+fn describe(repair: Repair, before: Palette) -> Text {
+  original = before.colors[repair.site.color(before)]
+  pair = before.pairs[repair.site.pair]
+  split = "Split {repair.name} {repair.value} off {original.name} {original.value}"
+  action = match repair.site.scope {
+    :shared => "Changed {original.name} from {original.value} to {repair.value}."
+    :screen => "{split} for {pair.screen}."
+    :pair => "{split} for {pair.title()}."
+  }
+
+  effects = Preview.new(before, repair)
+  action
+    + list_pairs("Broke", :breaks, effects, before)
+    + list_pairs("Fixed", :fixes, effects, before)
+}
+
+fn list_pairs(verb: Str, outcome: Outcome, effects: Preview, before: Palette) -> Text {
+  matching = ([effects.own] + effects.others).filter(effect => effect.outcome == outcome)
+  if matching.is_empty() { return "" }
+  " {verb} {matching.map(effect => before.pairs[effect.pair].title()).join("; ")}."
+}
