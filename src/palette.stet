@@ -74,10 +74,15 @@ pub fn Palette.passes(self, pair: Size, vision: Size) -> Bool {
   @pairs[pair].passes(@colors, @visions[vision])
 }
 
+// The values of the pair's front and back colors.
+pub fn Palette.values(self, pair: Size) -> (Rgb, Rgb) {
+  (@colors[@pairs[pair].front].value, @colors[@pairs[pair].back].value)
+}
+
 // The pair's score under each vision, in order.
 pub fn Palette.scores(self, pair: Size) -> List<Score> {
-  Pair { front, back, target, .. } = @pairs[pair]
-  @visions.map(vision => target.metric.score(vision, @colors[front].value, @colors[back].value))
+  (front, back) = @values(pair)
+  @visions.map(vision => @pairs[pair].target.metric.score(vision, front, back))
 }
 
 pub fn Palette.worst_score(self, pair: Size) -> Score {

@@ -1,0 +1,78 @@
+// Draws a pair as each kind of vision sees it. Every verdict has a mark or a word as well as a
+// color, since the tester may not see the color either.
+import extra/term_ui as ui
+import extra/tui { Run, Style }
+import ./check { Vision }
+import ./color { Rgb }
+import ./palette { Pair, Palette, Sample }
+
+pub const good = Style { color: :cyan }
+pub const bad = Style { color: :yellow, bold: true }
+pub const muted = Style { dim: true }
+
+// Room for two swatches with "✓ 21.00" below each, the arrow between them and the gap after.
+const min_tile_width = 17
+
+table sample_rows(sample: Sample) -> [Str; 3] {
+  :text    => ["", "Aa 12", ""]
+  :markers => ["▄▄▄▄", "████", "▀▀▀▀"]
+}
+
+// One tile for each vision. If they don't all fit, they're split into pages, the worst first.
+pub fn tiles(current: Palette, pair: Size, edit page: Size) {
+  ui.with_size(height: :fit, (columns, _) => {
+    per_page = max(1, (columns + 2) / min_tile_width)
+    var order = palette.positions(current.visions.size)
+    pages = order.size.ceil_div(per_page)
+    scores = current.scores(pair)
+    if pages > 1 { order.sort_by(vision => scores[vision]) }
+
+    ui.row(gap: 2, () => {
+      for vision in order[page % pages * per_page..].first_items(per_page) {
+        tile(current.pairs[pair], current.visions[vision], current.values(pair))
+      }
+    })
+
+    if pages > 1 {
+      ui.label("v: more visions ({page % pages + 1} of {pages})", style: muted, align: :right)
+      if ui.is_pressed(:char('v')) { page += 1 }
+    }
+  })
+}
+
+fn tile(pair: Pair, vision: Vision, now: (Rgb, Rgb)) {
+  ui.column(width: :fill, () => {
+    ui.label(vision.name, align: :center)
+    swatch(pair, vision, now)
+  })
+}
+
+fn swatch(pair: Pair, vision: Vision, values: (Rgb, Rgb)) {
+  (front, back) = values
+  style = seen_style(vision, values)
+  ui.column(width: :fill, () => {
+    ui.column(style: style, () => {
+      for row in sample_rows(pair.sample) { ui.label(row, style: style, align: :center) }
+    })
+
+    score = pair.target.metric.score(vision, front, back)
+    ui.styled_text(
+      [marked("{score}", pair.target.is_met(vision, front, back))],
+      wraps: false,
+      align: :center,
+    )
+  })
+}
+
+pub fn marked(text: Str, is_good: Bool) -> Run {
+  if is_good { Run { text: "✓ {text}", style: good } } else { Run { text: "✗ {text}", style: bad } }
+}
+
+fn seen_style(vision: Vision, values: (Rgb, Rgb)) -> Style {
+  Style {
+    color: ink(vision.sees(values.0).rounded()),
+    background: ink(vision.sees(values.1).rounded()),
+  }
+}
+
+fn ink(value: Rgb) -> tui.Color { :rgb(value.red, value.green, value.blue) }
