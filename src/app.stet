@@ -1,12 +1,21 @@
 // The state of the interface, and what a tester can do to it. It knows nothing about the screen.
+import ./open_pair { OpenPair }
 import ./palette { Palette }
 import ./palette_file { Document }
+import ./repair { Repair }
 import ./review { Review }
 
-// The pair that's on the screen.
-pub data OpenPair { pair: Size, vision_page: Size = 0 }
+pub type Dialog = confirm_harm | name_split
 
-pub type App { pub readonly review: Review, pub open: OpenPair? = none }
+pub type App {
+  pub readonly review: Review,
+  pub open: OpenPair? = none,
+  pub readonly dialog: Dialog? = none,
+  // What's in the dialog's input.
+  pub typed: Text = "",
+  // What came of the last action.
+  pub notice: Text = "",
+}
 
 pub fn App.new(take document: Document) -> App {
   var app = App { review: Review.new(document) }
@@ -16,10 +25,14 @@ pub fn App.new(take document: Document) -> App {
 
 pub fn App.palette(self) -> read Palette { @review.document.palette }
 
-pub fn App.open_pair(edit self, pair: Size) { @open = OpenPair { pair } }
+pub fn App.open_pair(edit self, pair: Size) {
+  @open = OpenPair.new(@palette(), pair)
+  @close_dialog()
+}
 
 fn App.open_worst(edit self) {
-  if @review.queue.first() is some(worst) { @open_pair(worst) } else { @open = none }
+  @open = @review.queue.first().map(worst => OpenPair.new(@palette(), worst))
+  @close_dialog()
 }
 
 pub fn App.place_in_queue(self) -> Size? { @review.queue.find((try @open).pair) }
@@ -28,4 +41,53 @@ pub fn App.place_in_queue(self) -> Size? { @review.queue.find((try @open).pair) 
 pub fn App.browse(edit self, places: Int) {
   place = @place_in_queue() else return @open_worst()
   @open_pair(@review.queue[(place + places).floor_mod(@review.queue.size)])
+}
+
+pub fn App.ask(edit self, dialog: Dialog, typed: Str = "") {
+  @dialog = dialog
+  @typed = typed
+  @notice.clear()
+}
+
+pub fn App.close_dialog(edit self) {
+  @dialog = none
+  @notice.clear()
+}
+
+// Starts on the selected repair. One that isn't safe has to be confirmed.
+pub fn App.choose_repair(edit self) {
+  chosen = (@open else return).chosen() else return
+  if chosen.is_safe { @accept_repair() } else { @ask(:confirm_harm) }
+}
+
+pub fn App.accept_repair(edit self) {
+  chosen = (@open else return).chosen() else return
+  name = chosen.repair.name
+  if chosen.repair.site.scope is :shared { @apply_repair(name) } else { @ask(:name_split, name) }
+}
+
+pub fn App.submit_split_name(edit self) {
+  name: Text = @typed.trim()
+  if name.is_empty() { @notice = "The new color needs a name." } else { @apply_repair(name) }
+}
+
+fn App.apply_repair(edit self, name: Str) {
+  chosen = (@open else return).chosen() else return
+  @review.apply(Repair { ..chosen.repair, name }) catch refusal {
+    @notice = refusal.message
+    return
+  }
+
+  @open_worst()
+  @notice = @review.document.repairs.last() else panic("a repair was just recorded")
+}
+
+pub fn App.undo(edit self) {
+  pair = @review.undo() else {
+    @notice = "There's nothing to undo."
+    return
+  }
+
+  @open_pair(pair)
+  @notice = "Undone."
 }

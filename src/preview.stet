@@ -1,6 +1,7 @@
 // What a repair would do. It's worked out by making the repair on a copy, so that a preview can't
 // differ from the real thing.
 import ./check { Metric, Score }
+import ./color { Rgb }
 import ./palette { Palette, positions }
 import ./repair { Repair, Side }
 
@@ -17,7 +18,15 @@ pub table Outcome | label: Str     | influence: Influence {
 }
 
 // `before` and `after` are scores under `vision`, which is the one that best explains the outcome.
-pub data Effect { pair: Size, outcome: Outcome, vision: Size, before: Score, after: Score }
+// `values` are the front and back colors that the pair would have.
+pub data Effect {
+  pair: Size,
+  outcome: Outcome,
+  vision: Size,
+  before: Score,
+  after: Score,
+  values: (Rgb, Rgb),
+}
 
 fn effect_on(pair: Size, before: Palette, after: Palette) -> Effect {
   (was, now) = (before.scores(pair), after.scores(pair))
@@ -39,7 +48,14 @@ fn effect_on(pair: Size, before: Palette, after: Palette) -> Effect {
     (Outcome.still_fails, worst_now)
   }
 
-  Effect { pair, outcome, vision, before: was[vision], after: now[vision] }
+  Effect {
+    pair,
+    outcome,
+    vision,
+    before: was[vision],
+    after: now[vision],
+    values: after.values(pair),
+  }
 }
 
 pub fn breaks_nothing(before: Palette, after: Palette) -> Bool {
@@ -94,4 +110,10 @@ pub fn Preview.new(before: Palette, repair: Repair) -> Preview {
 pub fn Preview.screens(self, before: Palette, influence: Influence) -> List<Text> {
   affected = @others.filter(effect => effect.outcome.influence == influence)
   Set.of(affected.map(effect => before.pairs[effect.pair].screen)).keys()
+}
+
+// The titles of the pairs that would have this outcome, its own included.
+pub fn Preview.titles(self, before: Palette, outcome: Outcome) -> List<Text> {
+  matching = ([@own] + @others).filter(effect => effect.outcome == outcome)
+  matching.map(effect => before.pairs[effect.pair].title())
 }

@@ -44,7 +44,11 @@ fn Site.leaves_a_use(self, current: Palette) -> Bool {
   }
 }
 
-pub type Refusal = locked | last_use | name_taken
+pub table Refusal | message: Str {
+  locked          | "That color is locked."
+  last_use        | "That would leave the color with no use, so it can't be split here."
+  name_taken      | "Another color has that name."
+}
 
 // Why no repair can be made here. A split that took every use of a color would be a change of that
 // color by another name, and so a way around its lock.

@@ -75,13 +75,10 @@ fn describe(repair: Repair, before: Palette) -> Text {
   }
 
   effects = Preview.new(before, repair)
-  action
-    + list_pairs("Broke", :breaks, effects, before)
-    + list_pairs("Fixed", :fixes, effects, before)
+  broken = sentence("Broke", effects.titles(before, :breaks))
+  action + broken + sentence("Fixed", effects.titles(before, :fixes))
 }
 
-fn list_pairs(verb: Str, outcome: Outcome, effects: Preview, before: Palette) -> Text {
-  matching = ([effects.own] + effects.others).filter(effect => effect.outcome == outcome)
-  if matching.is_empty() { return "" }
-  " {verb} {matching.map(effect => before.pairs[effect.pair].title()).join("; ")}."
+fn sentence(verb: Str, titles: [Text]) -> Text {
+  if titles.is_empty() { "" } else { " {verb} {titles.join("; ")}." }
 }

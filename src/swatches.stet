@@ -18,8 +18,9 @@ table sample_rows(sample: Sample) -> [Str; 3] {
   :markers => ["▄▄▄▄", "████", "▀▀▀▀"]
 }
 
-// One tile for each vision. If they don't all fit, they're split into pages, the worst first.
-pub fn tiles(current: Palette, pair: Size, edit page: Size) {
+// One tile for each vision, with the pair as it is and as it's proposed. If the tiles don't all
+// fit, they're split into pages, the worst first.
+pub fn tiles(current: Palette, pair: Size, proposed: (Rgb, Rgb)?, edit page: Size) {
   ui.with_size(height: :fit, (columns, _) => {
     per_page = max(1, (columns + 2) / min_tile_width)
     var order = palette.positions(current.visions.size)
@@ -29,7 +30,7 @@ pub fn tiles(current: Palette, pair: Size, edit page: Size) {
 
     ui.row(gap: 2, () => {
       for vision in order[page % pages * per_page..].first_items(per_page) {
-        tile(current.pairs[pair], current.visions[vision], current.values(pair))
+        tile(current.pairs[pair], current.visions[vision], current.values(pair), proposed)
       }
     })
 
@@ -40,10 +41,16 @@ pub fn tiles(current: Palette, pair: Size, edit page: Size) {
   })
 }
 
-fn tile(pair: Pair, vision: Vision, now: (Rgb, Rgb)) {
+fn tile(pair: Pair, vision: Vision, now: (Rgb, Rgb), proposed: (Rgb, Rgb)?) {
   ui.column(width: :fill, () => {
     ui.label(vision.name, align: :center)
-    swatch(pair, vision, now)
+    ui.row(() => {
+      swatch(pair, vision, now)
+      if proposed is some(values) {
+        ui.column(padding: (0, 1), () => ui.label("→"))
+        swatch(pair, vision, values)
+      }
+    })
   })
 }
 
@@ -62,6 +69,16 @@ fn swatch(pair: Pair, vision: Vision, values: (Rgb, Rgb)) {
       align: :center,
     )
   })
+}
+
+// A swatch that fits in a line of text.
+pub fn small(sample: Sample, vision: Vision, values: (Rgb, Rgb)) -> Run {
+  Run { text: if sample is :text { " Aa " } else { " ▐▌ " }, style: seen_style(vision, values) }
+}
+
+// It's the same color in front and behind, so that a selected row's reverse video leaves it alone.
+pub fn chip(value: Rgb) -> Run {
+  Run { text: "  ", style: Style { color: ink(value), background: ink(value) } }
 }
 
 pub fn marked(text: Str, is_good: Bool) -> Run {

@@ -1,8 +1,11 @@
 // What the screen shows, and what each key does.
 import extra/term_ui as ui
 import extra/tui { Style }
-import ./app { App, OpenPair }
+import ./app { App }
+import ./dialogs
+import ./open_pair { OpenPair }
 import ./palette { NamedColor, Palette }
+import ./repair_panels
 import ./review { Review }
 import ./swatches { muted }
 
@@ -11,21 +14,25 @@ pub fn show(edit app: App, has_true_color: Bool) {
   header(app)
   if edit app.open is some(open) {
     pair_panel(app.review, edit open)
-    ui.spacer()
+    repair_panels.offers(app.review.document.palette, edit open)
+    repair_panels.effects(app.review.document.palette, open)
   } else {
     ui.panel("The queue is empty", height: :fill, padding: (2, 1), () => {
       ui.text("Every pair passes under every vision, or has a symbol requested.")
     })
   }
 
-  status_line(has_true_color)
+  status_line(app, has_true_color)
   handle_keys(edit app)
   ui.key_help()
+  dialogs.show(edit app)
 }
 
 fn handle_keys(edit app: App) {
+  if ui.is_pressed(:enter, help: "apply") { app.choose_repair() }
   if ui.is_pressed(:char('n'), help: "next") { app.browse(1) }
   if ui.is_pressed(:char('p')) { app.browse(-1) }
+  if ui.is_pressed(:char('u'), help: "undo") { app.undo() }
   if ui.is_pressed(:char('q'), help: "quit") { ui.quit() }
 }
 
@@ -50,7 +57,8 @@ fn pair_panel(review: Review, edit open: OpenPair) {
       ui.label("{pair.target.metric.name} ≥ {pair.target.minimum}")
     })
 
-    swatches.tiles(current, open.pair, edit open.vision_page)
+    proposed = open.chosen()?.own.values
+    swatches.tiles(current, open.pair, proposed, edit open.vision_page)
     if pair.symbol is some(symbol) { ui.label("◆ Symbol requested: {symbol.note}") }
   })
 }
@@ -64,7 +72,8 @@ fn describe(named: NamedColor) -> Text {
   "{named.name} {named.value}{if named.is_locked { " (locked)" } else { "" }}"
 }
 
-fn status_line(has_true_color: Bool) {
+fn status_line(app: App, has_true_color: Bool) {
+  if app.dialog is none and not app.notice.is_empty() { return ui.label(app.notice) }
   warning = "This terminal's swatches aren't exact. Scores use the stored colors."
   ui.label(if has_true_color { "" } else { warning }, style: muted)
 }

@@ -1,7 +1,14 @@
 // A Session runs the view with no terminal.
 import ./check { Vision }
-import ./fixtures { game }
+import ./fixtures { game, gray, hint, price, teams }
 import ./palette_file { Document }
+import ./suggest
+
+const down = "\x1b[B"
+const right = "\x1b[C"
+const left = "\x1b[D"
+const escape = "\x1b"
+const erase_line = "\x15"
 
 type Tester { app: App, session: ui.Session }
 
@@ -57,4 +64,58 @@ test "visions that don't fit are on further pages, and the worst is on the first
 test "with nothing to review, the screen says so" {
   var tester = Tester.new(Palette.new([], fixtures.visions, []))
   expect tester.press("np").contains("The queue is empty")
+}
+
+test "Enter applies a safe repair, and the next pair comes up" {
+  var tester = Tester.new(game())
+  expect tester.press("").contains("[Change shared: ")
+  expect tester.press("\r").contains("Fixed Map: Teams")
+  expect not tester.app.review.queue.has(teams) and tester.app.place_in_queue() == 0
+}
+
+test "the repair that's applied is the one that's selected" {
+  var tester = Tester.new(game())
+  second = suggest.suggestions(game(), teams, :shared)[1]
+  _ = tester.press("{down}\r")
+  expect tester.app.palette() == second.repair.applied_to(game())
+}
+
+test "a repair shows the screens that it harms and helps, and each other use" {
+  lines = screen_after("nn{left}").lines()
+  expect lines.any(line => line.contains("✗ unsafe") and line.contains("harms Shop · helps HUD"))
+  expect lines.any(line => line.contains("BREAKS") and line.contains("Shop: Price"))
+  expect lines.any(line => line.contains("fixed") and line.contains("HUD: Ammo"))
+}
+
+test "an unsafe repair waits for a y, and then queues the pair that it broke" {
+  var tester = Tester.new(game())
+  expect tester.press("nn{left}\r\r").contains("✗ Shop: Price")
+  _ = tester.press(escape)
+  expect tester.app.palette() == game()
+  expect tester.press("\ry").contains("Broke Shop: Price")
+  expect tester.app.review.queue.has(price)
+}
+
+test "a split is offered first if no shared change is safe, and needs a free name" {
+  var tester = Tester.new(game())
+  expect tester.press("nn").contains("[Split for screen: 3 safe]")
+  expect tester.press("\r").contains("gray-hud")
+  expect tester.press("{erase_line} \r").contains("needs a name")
+  expect tester.press("{erase_line}paper\r").contains("Another color has that name")
+  expect tester.press("{erase_line}quiet\r").contains("Split quiet")
+  after = tester.app.palette()
+  expect after.colors[after.pairs[hint].front].name == "quiet" and after.pairs[price].front == gray
+}
+
+test "a scope with nothing to offer says why" {
+  locked = game().colors.map(each => NamedColor { ..each, is_locked: true })
+  var tester = Tester.new(Palette.new(locked, fixtures.visions, [game().pairs[teams]]))
+  expect tester.press("\r").contains("red: That color is locked.")
+  expect tester.press("{right}\r").contains("green: That would leave the color with no use")
+}
+
+test "u takes a repair back, and returns to its pair" {
+  var tester = Tester.new(game())
+  expect tester.press("nn\r\ru").contains("HUD: Hint · 3 of 4") and tester.app.palette() == game()
+  expect tester.press("u").contains("nothing to undo")
 }

@@ -1,0 +1,44 @@
+// The questions that are asked in front of the main screen.
+import extra/term_ui as ui
+import ./app { App }
+import ./swatches { bad }
+
+pub fn show(edit app: App) {
+  match app.dialog else return {
+    :confirm_harm => confirm_harm(edit app)
+    :name_split => if ask_for_text(edit app, "Name the new color") { app.submit_split_name() }
+  }
+}
+
+fn confirm_harm(edit app: App) {
+  chosen = (app.open else return).chosen() else return
+  broken = chosen.titles(app.palette(), :breaks)
+  ui.dialog("harm", "This repair isn't safe", width: :fixed(60), () => {
+    ui.text("These pairs would fail where they pass now, and be queued:")
+    ui.scroll_list(
+      "broken",
+      broken.size,
+      height: :fixed(min(broken.size, 8)),
+      at => ui.label("✗ {broken[at]}", style: bad),
+    )
+    if ui.is_pressed(:char('y'), help: "apply anyway") { app.accept_repair() }
+    footer(edit app)
+  })
+}
+
+// Returns true when the text is submitted.
+fn ask_for_text(edit app: App, title: Str, placeholder: Str = "") -> Bool {
+  var is_submitted = false
+  ui.dialog(title, title, width: :fixed(60), () => {
+    is_submitted = ui.text_input("answer", edit app.typed, placeholder)
+    footer(edit app)
+  })
+
+  is_submitted
+}
+
+fn footer(edit app: App) {
+  ui.text(app.notice, style: bad)
+  if ui.is_pressed(:escape, help: "go back") { app.close_dialog() }
+  ui.key_help()
+}

@@ -1,0 +1,33 @@
+// The pair that's on the screen, and the repairs on offer for it.
+import ./palette { Palette }
+import ./preview { Preview }
+import ./repair { Scope }
+import ./suggest
+
+// It describes one palette, so it has to be made again after every decision.
+pub type OpenPair {
+  pub readonly pair: Size,
+  pub readonly scope: Scope,
+  pub selected: Size = 0,
+  pub vision_page: Size = 0,
+  // It's frozen since the state is copied at each key, and a preview can have thousands of effects.
+  by_scope: Frozen<Map<Scope, List<Preview>>>,
+}
+
+// It starts on the widest scope that has a safe repair, which keeps the palette small.
+pub fn OpenPair.new(current: Palette, pair: Size) -> OpenPair {
+  by_scope = Map.of(Scope.all, scope => (scope, suggest.suggestions(current, pair, scope)))
+  scope = Scope.all.first_where(each => by_scope[each].any(offer => offer.is_safe))
+    else Scope.all.first_where(each => not by_scope[each].is_empty())
+    else Scope.shared
+  OpenPair { pair, scope, by_scope: Frozen.of(by_scope) }
+}
+
+pub fn OpenPair.offers(self, scope: Scope) -> [Preview] { @by_scope.value[scope] }
+
+pub fn OpenPair.chosen(self) -> read Preview? { @offers(@scope).get(@selected) }
+
+pub fn OpenPair.shift_scope(edit self, places: Int) {
+  @scope = Scope.all[(Int(@scope) + places).floor_mod(Scope.all.size)]
+  @selected = 0
+}

@@ -1,0 +1,122 @@
+// The panels that list the repairs on offer, and what the selected one does to every other use.
+import extra/term_ui as ui
+import extra/tui { Run, Style }
+import ./open_pair { OpenPair }
+import ./palette { Palette }
+import ./preview { Effect, Influence, Preview }
+import ./repair { Scope, Side, Site }
+import ./swatches { bad, chip, good, marked, muted }
+
+table scope_title(scope: Scope) -> Str {
+  :shared => "Change shared"
+  :screen => "Split for screen"
+  :pair   => "Split for pair"
+}
+
+table influence_style(influence: Influence) -> Style {
+  :harms   => bad
+  :helps   => good
+  :neither => muted
+}
+
+const arrow = Run { text: "→" }
+
+pub fn offers(current: Palette, edit open: OpenPair) {
+  if ui.is_pressed(:left) { open.shift_scope(-1) }
+  if ui.is_pressed(:right) { open.shift_scope(1) }
+  ui.panel("Repairs", height: :fill, padding: (1, 0), () => {
+    scope_tabs(open)
+    offered = open.offers(open.scope)
+    if offered.is_empty() { explain_no_offers(current, open) }
+    open.selected =
+      ui.list("offers", offered.size, open.selected, at => offer_row(current, offered[at]))
+  })
+}
+
+fn scope_tabs(open: OpenPair) {
+  ui.row(gap: 1, () => {
+    for scope in Scope.all {
+      title = "{scope_title(scope)}: {open.offers(scope).count(each => each.is_safe)} safe"
+      if scope == open.scope {
+        ui.label("[{title}]", style: Style { bold: true })
+      } else {
+        ui.label(" {title} ", style: muted)
+      }
+    }
+  })
+}
+
+fn explain_no_offers(current: Palette, open: OpenPair) {
+  if current.failing_visions(open.pair).is_empty() {
+    return ui.label("This pair passes under every vision.")
+  }
+
+  for side in Side.all {
+    site = Site { pair: open.pair, side, scope: open.scope }
+    reason = site.refusal(current)?.message else "No value was found that fixes this pair."
+    ui.label("{current.colors[site.color(current)].name}: {reason}")
+  }
+}
+
+fn offer_row(current: Palette, offer: Preview) {
+  original = current.colors[offer.repair.site.color(current)]
+  ui.row(gap: 1, () => {
+    ui.styled_text(
+      [marked(if offer.is_safe { "safe" } else { "unsafe" }, offer.is_safe)],
+      wraps: false,
+      width: :fixed(8),
+    )
+    ui.label(original.name, width: :percent(16))
+    ui.styled_text(
+      [chip(original.value), arrow, chip(offer.repair.value)],
+      wraps: false,
+      width: :fixed(5),
+    )
+    ui.label("{offer.repair.value} Δ{offer.step}", width: :fixed(15))
+    ui.label(summary(current, offer), width: :fill)
+  })
+}
+
+// Which screens the repair harms and which it helps.
+fn summary(current: Palette, offer: Preview) -> Text {
+  var parts = List<Text>()
+  for influence in [Influence.harms, Influence.helps] {
+    screens = offer.screens(current, influence)
+    if not screens.is_empty() { parts.push("{influence.name} {screens.join(", ")}") }
+  }
+
+  parts.join(" · ")
+}
+
+pub fn effects(current: Palette, open: OpenPair) {
+  chosen = open.chosen() else return
+  ui.panel(
+    "Effect on {chosen.others.size.with_noun("other use", "other uses")}",
+    height: :fill,
+    padding: (1, 0),
+    () => {
+      if chosen.others.is_empty() { ui.label("No other pair would change.") }
+
+      // A list with another name starts at its top, which is where the harm is.
+      name = "effects of {chosen.repair}"
+      ui.scroll_list(name, chosen.others.size, at => effect_row(current, chosen.others[at]))
+    },
+  )
+}
+
+fn effect_row(current: Palette, effect: Effect) {
+  (pair, vision) = (current.pairs[effect.pair], current.visions[effect.vision])
+  was = swatches.small(pair.sample, vision, current.values(effect.pair))
+  now = swatches.small(pair.sample, vision, effect.values)
+  ui.row(gap: 1, () => {
+    ui.label(
+      effect.outcome.label,
+      style: influence_style(effect.outcome.influence),
+      width: :fixed(12),
+    )
+    ui.label(pair.title(), width: :fill)
+    ui.styled_text([was, arrow, now], wraps: false, width: :fixed(9))
+    ui.label("{"{effect.before}".pad_start(5)}→{effect.after}", width: :fixed(11))
+    ui.label(vision.name, style: muted, width: :percent(16))
+  })
+}
