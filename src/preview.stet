@@ -8,13 +8,13 @@ import ./repair { Repair, Side }
 pub type Influence = harms | helps | neither
 
 // What happens to one pair, from the most pressing to the least.
-pub table Outcome | label: Str     | influence: Influence {
-  breaks          | "BREAKS"       | :harms
-  worsens         | "fails worse"  | :harms
-  fixes           | "fixed"        | :helps
-  improves        | "fails less"   | :helps
-  still_fails     | "still fails"  | :neither
-  still_passes    | "still passes" | :neither
+pub table Outcome | label: Str | influence: Influence {
+  breaks          | "✗ BREAKS" | :harms
+  worsens         | "✗ worse"  | :harms
+  fixes           | "✓ fixed"  | :helps
+  improves        | "✗ better" | :helps
+  still_fails     | "✗ same"   | :neither
+  still_passes    | "✓ passes" | :neither
 }
 
 // `before` and `after` are scores under `vision`, which is the one that best explains the outcome.
@@ -33,6 +33,7 @@ fn effect_on(pair: Size, before: Palette, after: Palette) -> Effect {
   worst_was = was.find_min_by(score => score) else panic("a palette has a vision")
   worst_now = now.find_min_by(score => score) else panic("a palette has a vision")
   newly_failing = after.failing_visions(pair).filter(each => before.passes(pair, each))
+  sinking = after.failing_visions(pair).filter(each => now[each] < was[each])
 
   (outcome, vision) = if newly_failing.min_by(each => now[each]) is some(broken) {
     (Outcome.breaks, broken)
@@ -40,10 +41,10 @@ fn effect_on(pair: Size, before: Palette, after: Palette) -> Effect {
     (Outcome.still_passes, worst_now)
   } else if after.passes(pair, worst_now) {
     (Outcome.fixes, worst_was)
-  } else if now[worst_now] < was[worst_was] {
-    (Outcome.worsens, worst_now)
-  } else if now[worst_now] > was[worst_was] {
-    (Outcome.improves, worst_was)
+  } else if sinking.min_by(each => now[each]) is some(lowered) {
+    (Outcome.worsens, lowered)
+  } else if before.failing_visions(pair).any(each => now[each] > was[each]) {
+    (Outcome.improves, worst_now)
   } else {
     (Outcome.still_fails, worst_now)
   }

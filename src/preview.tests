@@ -39,6 +39,18 @@ test "it isn't safe to make a failing pair fail under one more vision" {
   expect darker.others[0].pair == health and darker.others[0].after < 4.5 <= darker.others[0].before
 }
 
+test "a failing pair that sinks under one vision is harmed, even if its worst score rises" {
+  strict = palette.Pair {
+    ..game().pairs[health],
+    target: check.Target { metric: :contrast, minimum: 7 },
+  }
+
+  before = Palette.new(game().colors, fixtures.visions, [strict])
+  grayed = Repair.new(before, Site { pair: 0, side: :front, scope: :shared }, hex("#777777"))
+  expect grayed.applied_to(before).worst_score(0) > before.worst_score(0)
+  expect Preview.new(before, grayed).own.outcome is :worsens
+}
+
 test "a repair that breaks only its own pair isn't safe" {
   expect not recolor_front(price, :pair, "#ffffff").is_safe
 }
