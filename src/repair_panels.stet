@@ -24,7 +24,7 @@ const arrow = Run { text: "→" }
 pub fn offers(current: Palette, edit open: OpenPair) {
   if ui.is_pressed(:left) { open.shift_scope(-1) }
   if ui.is_pressed(:right) { open.shift_scope(1) }
-  ui.panel("Repairs", height: :fill, padding: (1, 0), () => {
+  ui.panel("Repairs · ↑↓ color · ←→ where", height: :weighted(7), padding: (1, 0), () => {
     scope_tabs(open)
     offered = open.offers(open.scope)
     if offered.is_empty() { explain_no_offers(current, open) }
@@ -92,7 +92,7 @@ pub fn effects(current: Palette, open: OpenPair) {
   chosen = open.chosen() else return
   ui.panel(
     "Effect on {chosen.others.size.with_noun("other use", "other uses")}",
-    height: :fill,
+    height: :weighted(6),
     padding: (1, 0),
     () => {
       if chosen.others.is_empty() { ui.label("No other pair would change.") }
@@ -108,15 +108,17 @@ fn effect_row(current: Palette, effect: Effect) {
   (pair, vision) = (current.pairs[effect.pair], current.visions[effect.vision])
   was = swatches.small(pair.sample, vision, current.values(effect.pair))
   now = swatches.small(pair.sample, vision, effect.values)
+  minimum = pair.target.minimum.text().without_trailing_zeros()
   ui.row(gap: 1, () => {
     ui.label(
       effect.outcome.label,
       style: influence_style(effect.outcome.influence),
-      width: :fixed(12),
+      width: :fixed(8),
     )
     ui.label(pair.title(), width: :fill)
     ui.styled_text([was, arrow, now], wraps: false, width: :fixed(9))
-    ui.label("{"{effect.before}".pad_start(5)}→{effect.after}", width: :fixed(11))
-    ui.label(vision.name, style: muted, width: :percent(16))
+    ui.label("{effect.before.text().pad_start(5)}→{effect.after}", width: :fixed(11))
+    ui.label("≥{minimum.pad_end(3)}", style: muted)
+    ui.label(vision.name, style: muted, width: :percent(18))
   })
 }

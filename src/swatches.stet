@@ -18,19 +18,21 @@ table sample_rows(sample: Sample) -> [Str; 3] {
   :markers => ["▄▄▄▄", "████", "▀▀▀▀"]
 }
 
-// One tile for each vision, with the pair as it is and as it's proposed. If the tiles don't all
-// fit, they're split into pages, the worst first.
-pub fn tiles(current: Palette, pair: Size, proposed: (Rgb, Rgb)?, edit page: Size) {
+// A pair as it is, and as it's proposed. A flat swatch has only the middle row of its sample.
+pub data Comparison { pair: Size, proposed: (Rgb, Rgb)?, is_flat: Bool }
+
+// One tile for each vision. If they don't all fit, they're split into pages, the worst first.
+pub fn Comparison.show(self, current: Palette, edit page: Size) {
   ui.with_size(height: :fit, (columns, _) => {
     per_page = max(1, (columns + 2) / min_tile_width)
     var order = palette.positions(current.visions.size)
     pages = order.size.ceil_div(per_page)
-    scores = current.scores(pair)
+    scores = current.scores(@pair)
     if pages > 1 { order.sort_by(vision => scores[vision]) }
 
     ui.row(gap: 2, () => {
       for vision in order[page % pages * per_page..].first_items(per_page) {
-        tile(current.pairs[pair], current.visions[vision], current.values(pair), proposed)
+        @tile(current, current.visions[vision])
       }
     })
 
@@ -41,33 +43,32 @@ pub fn tiles(current: Palette, pair: Size, proposed: (Rgb, Rgb)?, edit page: Siz
   })
 }
 
-fn tile(pair: Pair, vision: Vision, now: (Rgb, Rgb), proposed: (Rgb, Rgb)?) {
+fn Comparison.tile(self, current: Palette, vision: Vision) {
   ui.column(width: :fill, () => {
     ui.label(vision.name, align: :center)
     ui.row(() => {
-      swatch(pair, vision, now)
-      if proposed is some(values) {
-        ui.column(padding: (0, 1), () => ui.label("→"))
-        swatch(pair, vision, values)
+      @swatch(current.pairs[@pair], vision, current.values(@pair))
+      if @proposed is some(values) {
+        ui.column(padding: (0, if @is_flat { 0 } else { 1 }), () => ui.label("→"))
+        @swatch(current.pairs[@pair], vision, values)
       }
     })
   })
 }
 
-fn swatch(pair: Pair, vision: Vision, values: (Rgb, Rgb)) {
+fn Comparison.swatch(self, pair: Pair, vision: Vision, values: (Rgb, Rgb)) {
   (front, back) = values
-  style = seen_style(vision, values)
+  (rows, style) = (sample_rows(pair.sample), seen_style(vision, values))
+  score = pair.target.metric.score(vision, front, back)
+  verdict = marked("{score}", pair.target.is_met(vision, front, back))
   ui.column(width: :fill, () => {
     ui.column(style: style, () => {
-      for row in sample_rows(pair.sample) { ui.label(row, style: style, align: :center) }
+      for at, row in rows {
+        if at == 1 or not @is_flat { ui.label(row, style: style, align: :center) }
+      }
     })
 
-    score = pair.target.metric.score(vision, front, back)
-    ui.styled_text(
-      [marked("{score}", pair.target.is_met(vision, front, back))],
-      wraps: false,
-      align: :center,
-    )
+    ui.styled_text([verdict], wraps: false, align: :center)
   })
 }
 

@@ -7,15 +7,15 @@ import ./open_pair { OpenPair }
 import ./palette { NamedColor, Palette }
 import ./repair_panels
 import ./review { Review }
-import ./swatches { muted }
+import ./swatches { Comparison, muted }
+
+const min_rows_for_tall_swatches = 20
 
 // This runs again after every key, so change the state only inside a handler.
 pub fn show(edit app: App, has_true_color: Bool) {
   header(app)
   if edit app.open is some(open) {
-    pair_panel(app.review, edit open)
-    repair_panels.offers(app.review.document.palette, edit open)
-    repair_panels.effects(app.review.document.palette, open)
+    workbench(app.review, edit open)
   } else {
     ui.panel("The queue is empty", height: :fill, padding: (2, 1), () => {
       ui.text("Every pair passes under every vision, or has a symbol requested.")
@@ -45,7 +45,15 @@ fn header(app: App) {
   })
 }
 
-fn pair_panel(review: Review, edit open: OpenPair) {
+fn workbench(review: Review, edit open: OpenPair) {
+  ui.with_size((_, rows) => {
+    pair_panel(review, edit open, is_flat: rows < min_rows_for_tall_swatches)
+    repair_panels.offers(review.document.palette, edit open)
+    repair_panels.effects(review.document.palette, open)
+  })
+}
+
+fn pair_panel(review: Review, edit open: OpenPair, is_flat: Bool) {
   current = review.document.palette
   pair = current.pairs[open.pair]
   ui.panel("{pair.title()} · {standing(review, open.pair)}", padding: (1, 0), () => {
@@ -57,8 +65,8 @@ fn pair_panel(review: Review, edit open: OpenPair) {
       ui.label("{pair.target.metric.name} ≥ {pair.target.minimum}")
     })
 
-    proposed = open.chosen()?.own.values
-    swatches.tiles(current, open.pair, proposed, edit open.vision_page)
+    comparison = Comparison { pair: open.pair, proposed: open.chosen()?.own.values, is_flat }
+    comparison.show(current, edit open.vision_page)
     if pair.symbol is some(symbol) { ui.label("◆ Symbol requested: {symbol.note}") }
   })
 }

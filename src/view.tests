@@ -119,3 +119,10 @@ test "u takes a repair back, and returns to its pair" {
   expect tester.press("nn\r\ru").contains("HUD: Hint · 3 of 4") and tester.app.palette() == game()
   expect tester.press("u").contains("nothing to undo")
 }
+
+test "a short terminal still has room for the repairs and their effects" {
+  var tester = Tester.new(game(), (80, 17))
+  screen = tester.press("nn{left}")
+  expect screen.contains("Aa 12") and screen.contains("✗ unsafe") and screen.contains("BREAKS")
+  expect screen.contains("≥4.5")
+}
