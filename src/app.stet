@@ -1,11 +1,12 @@
 // The state of the interface, and what a tester can do to it. It knows nothing about the screen.
+import ./color { Rgb }
 import ./open_pair { OpenPair }
 import ./palette { Palette }
 import ./palette_file { Document }
-import ./repair { Repair }
+import ./repair { Repair, Side }
 import ./review { Review }
 
-pub type Dialog = confirm_harm | name_split
+pub type Dialog = confirm_harm | name_split | type_value(Side) | describe_symbol
 
 pub type App {
   pub readonly review: Review,
@@ -80,6 +81,45 @@ fn App.apply_repair(edit self, name: Str) {
 
   @open_worst()
   @notice = @review.document.repairs.last() else panic("a repair was just recorded")
+}
+
+pub fn App.ask_for_value(edit self, side: Side) {
+  site = (@open else return).site(side)
+  if site.refusal(@palette()) is some(refusal) {
+    @notice = refusal.message
+  } else {
+    @ask(:type_value(side))
+  }
+}
+
+pub fn App.submit_value(edit self, side: Side) {
+  value = Rgb.parse("#{@typed.trim().trim_prefix("#")}") else {
+    @notice = "Write the color as #rrggbb."
+    return
+  }
+
+  edit open = @open else return
+  open.try_value(@review.document.palette, side, value) catch _ {
+    panic("the site wasn't refused when the dialog opened")
+  }
+
+  @close_dialog()
+}
+
+pub fn App.ask_for_symbol(edit self) {
+  pair = (@open else return).pair
+  if @palette().failing_visions(pair).is_empty() {
+    @notice = "This pair passes, so it doesn't need a symbol."
+  } else {
+    @ask(:describe_symbol, @palette().pairs[pair].symbol?.note else "")
+  }
+}
+
+pub fn App.submit_symbol(edit self) {
+  pair = (@open else return).pair
+  @review.request_symbol(pair, if @typed.is_blank() { "any symbol" } else { @typed.trim() })
+  @open_worst()
+  @notice = "Requested a symbol for {@palette().pairs[pair].title()}."
 }
 
 pub fn App.undo(edit self) {

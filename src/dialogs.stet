@@ -7,6 +7,12 @@ pub fn show(edit app: App) {
   match app.dialog else return {
     :confirm_harm => confirm_harm(edit app)
     :name_split => if ask_for_text(edit app, "Name the new color") { app.submit_split_name() }
+    :type_value(side) => if ask_for_text(edit app, "Try a {side.name} color", "#rrggbb") {
+      app.submit_value(side)
+    }
+    :describe_symbol => if ask_for_text(edit app, "Request a symbol", "what it should be") {
+      app.submit_symbol()
+    }
   }
 }
 

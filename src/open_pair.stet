@@ -1,7 +1,8 @@
 // The pair that's on the screen, and the repairs on offer for it.
+import ./color { Rgb }
 import ./palette { Palette }
 import ./preview { Preview }
-import ./repair { Scope }
+import ./repair { Repair, Scope, Side, Site }
 import ./suggest
 
 // It describes one palette, so it has to be made again after every decision.
@@ -29,5 +30,15 @@ pub fn OpenPair.chosen(self) -> read Preview? { @offers(@scope).get(@selected) }
 
 pub fn OpenPair.shift_scope(edit self, places: Int) {
   @scope = Scope.all[(Int(@scope) + places).floor_mod(Scope.all.size)]
+  @selected = 0
+}
+
+pub fn OpenPair.site(self, side: Side) -> Site { Site { pair: @pair, side, scope: @scope } }
+
+// Puts a value of the tester's own at the top of the offers, and selects it.
+pub fn OpenPair.try_value(edit self, current: Palette, side: Side, value: Rgb) {
+  offer = Preview.new(current, Repair.new(current, @site(side), value))
+  scope = @scope
+  @by_scope.edit_value(offers => offers[scope].insert(0, offer))
   @selected = 0
 }

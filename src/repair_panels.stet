@@ -4,7 +4,7 @@ import extra/tui { Run, Style }
 import ./open_pair { OpenPair }
 import ./palette { Palette }
 import ./preview { Effect, Influence, Preview }
-import ./repair { Scope, Side, Site }
+import ./repair { Scope, Side }
 import ./swatches { bad, chip, good, marked, muted }
 
 table scope_title(scope: Scope) -> Str {
@@ -52,7 +52,7 @@ fn explain_no_offers(current: Palette, open: OpenPair) {
   }
 
   for side in Side.all {
-    site = Site { pair: open.pair, side, scope: open.scope }
+    site = open.site(side)
     reason = site.refusal(current)?.message else "No value was found that fixes this pair."
     ui.label("{current.colors[site.color(current)].name}: {reason}")
   }

@@ -126,3 +126,25 @@ test "a short terminal still has room for the repairs and their effects" {
   expect screen.contains("Aa 12") and screen.contains("✗ unsafe") and screen.contains("BREAKS")
   expect screen.contains("≥4.5")
 }
+
+test "r requests a symbol, and the pair comes back with it if a repair breaks it further" {
+  var tester = Tester.new(game())
+  expect tester.press("nrquiet heart\r").contains("3 to review · 1 with a symbol · 1 passing")
+  _ = tester.press("f#800000\r\ry")
+  expect tester.press("").contains("HUD: Health · 1 of 3")
+  expect tester.press("").contains("Symbol requested: quiet heart")
+}
+
+test "a color that's typed in is previewed like any other, and isn't applied yet" {
+  var tester = Tester.new(game())
+  expect tester.press("nn{left}fsilver\r").contains("Write the color as #rrggbb.")
+  lines = tester.press("{erase_line}999999\r").lines()
+  expect lines.any(line => line.contains("✗ unsafe") and line.contains("#999999"))
+  expect tester.app.palette() == game()
+  _ = tester.press("\ry")
+  expect tester.app.palette().colors[gray].value == fixtures.hex("#999999")
+}
+
+test "a value can't be typed for a locked color" {
+  expect screen_after("nn{left}b").contains("That color is locked.")
+}
