@@ -2,13 +2,20 @@
 import ./color { Rgb }
 import ./open_pair { OpenPair }
 import ./palette { Palette }
-import ./palette_file { Document }
 import ./repair { Repair, Side }
 import ./review { Review }
+import ./source { Source }
 
-pub type Dialog = confirm_harm | name_split | type_value(Side) | describe_symbol
+pub type Dialog =
+  | confirm_harm
+  | name_split
+  | type_value(Side)
+  | describe_symbol
+  | confirm_quit
+  | confirm_overwrite
 
 pub type App {
+  source: Source,
   pub readonly review: Review,
   pub open: OpenPair? = none,
   pub readonly dialog: Dialog? = none,
@@ -18,8 +25,8 @@ pub type App {
   pub notice: Text = "",
 }
 
-pub fn App.new(take document: Document) -> App {
-  var app = App { review: Review.new(document) }
+pub fn App.new(take source: Source) -> App {
+  var app = App { review: Review.new(source.saved.value), source }
   app.open_worst()
   app
 }
@@ -130,4 +137,18 @@ pub fn App.undo(edit self) {
 
   @open_pair(pair)
   @notice = "Undone."
+}
+
+pub fn App.has_unsaved_work(self) -> Bool { @review.document != @source.saved }
+
+// Returns whether it saved. If it didn't, the screen says why.
+pub fn App.save(edit self, overwrites: Bool = false) -> Bool {
+  @close_dialog()
+  @source.save(@review.document, overwrites) catch e {
+    if e.reason is :changed { @ask(:confirm_overwrite) } else { @notice = "Not saved: {e.reason}" }
+    return false
+  }
+
+  @notice = "Saved the palette and the findings."
+  true
 }

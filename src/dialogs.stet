@@ -3,9 +3,13 @@ import extra/term_ui as ui
 import ./app { App }
 import ./swatches { bad }
 
+const width = ui.Length.fixed(64)
+
 pub fn show(edit app: App) {
   match app.dialog else return {
     :confirm_harm => confirm_harm(edit app)
+    :confirm_quit => confirm_quit(edit app)
+    :confirm_overwrite => confirm_overwrite(edit app)
     :name_split => if ask_for_text(edit app, "Name the new color") { app.submit_split_name() }
     :type_value(side) => if ask_for_text(edit app, "Try a {side.name} color", "#rrggbb") {
       app.submit_value(side)
@@ -19,7 +23,7 @@ pub fn show(edit app: App) {
 fn confirm_harm(edit app: App) {
   chosen = (app.open else return).chosen() else return
   broken = chosen.titles(app.palette(), :breaks)
-  ui.dialog("harm", "This repair isn't safe", width: :fixed(60), () => {
+  ui.dialog("harm", "This repair isn't safe", width, () => {
     ui.text("These pairs would fail where they pass now, and be queued:")
     ui.scroll_list(
       "broken",
@@ -32,10 +36,27 @@ fn confirm_harm(edit app: App) {
   })
 }
 
+fn confirm_quit(edit app: App) {
+  ui.dialog("quit", "Save before you quit?", width, () => {
+    ui.text("You've made decisions since the last save.")
+    if ui.is_pressed(:char('s'), help: "save and quit") and app.save() { ui.quit() }
+    if ui.is_pressed(:char('d'), help: "discard and quit") { ui.quit() }
+    footer(edit app)
+  })
+}
+
+fn confirm_overwrite(edit app: App) {
+  ui.dialog("overwrite", "Not saved", width, () => {
+    ui.text("Something else has changed the file. Saving over it would lose those changes.")
+    if ui.is_pressed(:char('o'), help: "overwrite") { _ = app.save(overwrites: true) }
+    footer(edit app)
+  })
+}
+
 // Returns true when the text is submitted.
 fn ask_for_text(edit app: App, title: Str, placeholder: Str = "") -> Bool {
   var is_submitted = false
-  ui.dialog(title, title, width: :fixed(60), () => {
+  ui.dialog(title, title, width, () => {
     is_submitted = ui.text_input("answer", edit app.typed, placeholder)
     footer(edit app)
   })

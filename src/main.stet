@@ -9,9 +9,10 @@ import terminal
 import extra/term_ui as ui
 import ./app { App }
 import ./palette_file
+import ./source { Source }
 import ./view
 
-// Reviews the color pairs in FILE, which is a palette in JSON.
+// Reviews the color pairs in FILE, a palette in JSON, and saves your decisions there.
 data Options { file: cli.File }
 
 Options is cli.Cli { file as "FILE" }
@@ -33,21 +34,40 @@ fn run_on_screen(edit app: App) -> ui.Ending {
   ending
 }
 
+// The tester didn't ask for this work to replace their palette, so it goes in a new file.
+fn rescue(document: palette_file.Document) {
+  var number = 0
+  loop {
+    number += 1
+    io.save_new("./tooclose-unsaved-{number}.json", document.to_json()) catch e {
+      if e.reason is :exists { continue }
+      return Log.line("tooclose: your unsaved work was lost: {e}")
+    }
+
+    return Log.line("tooclose: your unsaved work is in tooclose-unsaved-{number}.json")
+  }
+}
+
 fn main() -> u8 {
   options = cli.read<Options>("tooclose") catch e { return cli.report(e) }
-  path = options.file.path()
-  bytes = io.read(path) catch e { return io.report(1, "tooclose: {e}") }
-  document = palette_file.parse(bytes) catch e {
-    return io.report(1, "tooclose: that isn't a valid palette: {system.unquoted_line(e.message)}")
+  source = Source.open(options.file.path()) catch e {
+    return io.report(1, match e {
+      io.Error(problem) => "tooclose: {problem}"
+      palette_file.Invalid(problem) =>
+        "tooclose: that isn't a valid palette: {system.unquoted_line(problem.message)}"
+    })
   }
 
-  var app = App.new(document)
+  var app = App.new(source)
   ending = run_on_screen(edit app) catch e {
     return io.report(1, "tooclose: can't use the terminal: {e}")
   }
 
   match ending {
     :quit => 0
-    :interrupted => 130  // as a shell reports Ctrl-C
+    :interrupted => {
+      if app.has_unsaved_work() { rescue(app.review.document) }
+      130  // as a shell reports Ctrl-C
+    }
   }
 }

@@ -3,11 +3,12 @@ import extra/tui
 import server/scenarios { CommandResult, HostProcess, becomes_true, run_command, start_command }
 import ./fixtures
 
-fn with_example(scene: fn()) {
+fn with_example(settings: [Str] = [], scene: fn()) {
   scenarios.run(
     main,
     autostart: false,
-    files: [("game.json", fixtures.example.utf8_lossy())],
+    settings: settings,
+    files: [("game.json", fixtures.example)],
     scene,
   )
 }
@@ -71,6 +72,89 @@ test "it says why it can't start" with scenarios {
     expect run_command("x") == CommandResult {
       exit_code: 1,
       stderr: "tooclose: that isn't a valid palette: \"pairs\": is needed\n",
+    }
+  })
+}
+
+fn queue_size(name: Str) -> Int? {
+  saved = palette_file.parse(try scenarios.read_file(name)) catch _ { return none }
+  saved.palette.queue().size
+}
+
+test "a saved review carries on where it stopped" with scenarios {
+  with_example(() => {
+    first = start()
+    press(first, "rshapes\rs", "Saved")
+    first.signal(:kill)
+    press(start(), "", "7 to review · 1 with a symbol")
+  })
+}
+
+test "one tester's save doesn't replace another's unless they say so" with scenarios {
+  with_example(() => {
+    (first, second) = (start(), start())
+    press(first, "r\r", "7 to review")
+    press(second, "r\rr\r", "6 to review")
+    first.type_text("s")
+    second.type_text("s")
+    expect becomes_true(
+      5s,
+      () => [first, second].all(
+        each => screen(each).contains("Saved") or screen(each).contains("Not saved")
+      ),
+    )
+    (late, kept, refused) = if screen(first).contains("Saved") {
+      (second, 7, 6)
+    } else {
+      (first, 6, 7)
+    }
+
+    expect screen(late).contains("has changed the file") and queue_size("game.json") == kept
+    press(late, "o", "Saved")
+    expect queue_size("game.json") == refused
+  })
+}
+
+test "interrupted work goes in a new file each time, and the palette is left alone" with scenarios {
+  with_example(() => {
+    first = start()
+    press(first, "r\r", "7 to review")
+    first.signal(:hup)
+    expect first.wait_for_exit(5s) == 129
+
+    second = start()
+    second.type_text("r\rr\r\x03")
+    expect second.wait_for_exit(5s) == 130
+    expect queue_size("tooclose-unsaved-1.json") == 7 and queue_size("tooclose-unsaved-2.json") == 6
+    expect scenarios.read_file("game.json") == fixtures.example.utf8_lossy()
+  })
+}
+
+test "the scores and the findings are the same whatever the terminal can show" with scenarios {
+  setting = each("COLORTERM=truecolor", "TERM=xterm-256color", "TERM=xterm", "NO_COLOR=1")
+  with_example(["TERM=xterm", setting], () => {
+    program = start()
+    press(program, "", "✗ 0.44")
+    expect screen(program).contains("swatches aren't exact") == (setting != "COLORTERM=truecolor")
+    press(program, "s", "Saved")
+    expect scenarios.read_file("game.json") == palette_file.parse(fixtures.example).to_json()
+  })
+}
+
+test "whatever fails, the file is the old one or the new, and the new if it says so"
+    with scenarios {
+  with_example(() => {
+    program = start()
+    press(program, "r\r", "7 to review")
+    simulate(() => {
+      program.type_text("s")
+      _ = becomes_true(5s, () => screen(program).contains("Saved"))
+    })
+
+    if screen(program).contains("Saved") {
+      expect queue_size("game.json") == 7
+    } else {
+      expect queue_size("game.json") is some(7 | 8)
     }
   })
 }

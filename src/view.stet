@@ -36,7 +36,10 @@ fn handle_keys(edit app: App) {
   if ui.is_pressed(:char('n'), help: "next") { app.browse(1) }
   if ui.is_pressed(:char('p')) { app.browse(-1) }
   if ui.is_pressed(:char('u'), help: "undo") { app.undo() }
-  if ui.is_pressed(:char('q'), help: "quit") { ui.quit() }
+  if ui.is_pressed(:char('s'), help: "save") { _ = app.save() }
+  if ui.is_pressed(:char('q'), help: "quit") {
+    if app.has_unsaved_work() { app.ask(:confirm_quit) } else { ui.quit() }
+  }
 }
 
 fn header(app: App) {
@@ -44,6 +47,7 @@ fn header(app: App) {
   excused = palette.positions(total).count(pair => app.palette().relies_on_symbol(pair))
   ui.row(gap: 1, padding: (1, 0), () => {
     ui.label("Colors Too Close to Call", style: Style { bold: true }, width: :fill)
+    if app.has_unsaved_work() { ui.label("unsaved ·") }
     ui.label("{waiting} to review · {excused} with a symbol · {total - waiting - excused} passing")
   })
 }

@@ -1,8 +1,13 @@
 // A Session runs the view with no terminal.
+import io
+import system { FakeDisk, FakeLog }
 import ./check { Vision }
 import ./fixtures { game, gray, hint, price, teams }
 import ./palette_file { Document }
+import ./source { Source }
 import ./suggest
+
+with Fs, Disk, FileInfo, FileControl = FakeDisk.new(), Log = FakeLog.new()
 
 const down = "\x1b[B"
 const right = "\x1b[C"
@@ -13,7 +18,8 @@ const erase_line = "\x15"
 type Tester { app: App, session: ui.Session }
 
 fn Tester.new(opened: Palette, size: (Int, Int) = (80, 24)) -> Tester {
-  Tester { app: App.new(Document { palette: opened }), session: ui.Session.new(size) }
+  io.save("game.json", Document { palette: opened }.to_json())
+  Tester { app: App.new(Source.open("game.json")), session: ui.Session.new(size) }
 }
 
 fn Tester.frame(edit self) -> tui.Frame {
@@ -147,4 +153,29 @@ test "a color that's typed in is previewed like any other, and isn't applied yet
 
 test "a value can't be typed for a locked color" {
   expect screen_after("nn{left}b").contains("That color is locked.")
+}
+
+fn saved_palette() -> Palette { Source.open("game.json").saved.palette }
+
+test "nothing is saved until s is pressed, and it can be pressed again" {
+  var tester = Tester.new(game())
+  expect tester.press("\r").contains("unsaved") and saved_palette() == game()
+  expect not tester.press("sr\rs").contains("unsaved") and saved_palette() == tester.app.palette()
+  expect tester.press("u").contains("unsaved")
+}
+
+test "q asks what to do with unsaved work" {
+  (key, saves, quits) = each(("s", true, true), ("d", false, true), (escape, false, false))
+  var tester = Tester.new(game())
+  expect tester.press("\rq").contains("Save before you quit?")
+  _ = tester.press(key)
+  expect tester.session.has_quit() == quits and (saved_palette() != game()) == saves
+}
+
+test "a save that fails says so, and doesn't quit" {
+  var tester = Tester.new(game())
+  Fs.free_bytes = 0
+  screen = tester.press("\rqs")
+  expect screen.contains("Not saved") and screen.contains("unsaved")
+  expect not tester.session.has_quit() and saved_palette() == game()
 }
