@@ -13,6 +13,8 @@ pub type Dialog =
   | describe_symbol
   | confirm_quit
   | confirm_overwrite
+  | all_pairs
+  | help
 
 pub type App {
   source: Source,
@@ -21,6 +23,8 @@ pub type App {
   pub readonly dialog: Dialog? = none,
   // What's in the dialog's input.
   pub typed: Text = "",
+  // The selection in the list of all pairs.
+  pub listed_pair: Size = 0,
   // What came of the last action.
   pub notice: Text = "",
 }
@@ -49,6 +53,11 @@ pub fn App.place_in_queue(self) -> Size? { @review.queue.find((try @open).pair) 
 pub fn App.browse(edit self, places: Int) {
   place = @place_in_queue() else return @open_worst()
   @open_pair(@review.queue[(place + places).floor_mod(@review.queue.size)])
+}
+
+pub fn App.list_pairs(edit self) {
+  @listed_pair = @open?.pair else 0
+  @ask(:all_pairs)
 }
 
 pub fn App.ask(edit self, dialog: Dialog, typed: Str = "") {

@@ -1,12 +1,30 @@
-// The questions that are asked in front of the main screen.
+// The questions and lists that open in front of the main screen.
 import extra/term_ui as ui
 import ./app { App }
-import ./swatches { bad }
+import ./review { Review }
+import ./swatches { bad, chip }
 
 const width = ui.Length.fixed(64)
 
+const help_text = """
+  ↑ ↓   choose a replacement color
+  ← →   change the shared color, or split a new one off
+  Enter apply the repair
+  f b   try a front or a back color of your own
+  r     request a symbol instead
+  Tab   move to the effects, to scroll them
+  n p   go to the next or the previous pair in the queue
+  a     list all pairs, and open any of them
+  u s q undo, save, quit
+
+  A safe repair makes no pair fail under any vision where it passed. It may still harm a pair that fails already.
+  Δ is how far the color moves. Black to white is about 100.
+  """
+
 pub fn show(edit app: App) {
   match app.dialog else return {
+    :help => help(edit app)
+    :all_pairs => all_pairs(edit app)
     :confirm_harm => confirm_harm(edit app)
     :confirm_quit => confirm_quit(edit app)
     :confirm_overwrite => confirm_overwrite(edit app)
@@ -18,6 +36,36 @@ pub fn show(edit app: App) {
       app.submit_symbol()
     }
   }
+}
+
+fn help(edit app: App) {
+  ui.dialog("help", "Help", width, () => {
+    ui.text(help_text)
+    footer(edit app)
+  })
+}
+
+fn all_pairs(edit app: App) {
+  count = app.palette().pairs.size
+  ui.dialog("pairs", "All pairs, with their worst scores", :percent(95), :percent(90), () => {
+    app.listed_pair = ui.list("pairs", count, app.listed_pair, at => pair_row(app.review, at))
+    if count > 0 and ui.is_pressed(:enter, help: "open") { app.open_pair(app.listed_pair) }
+    footer(edit app)
+  })
+}
+
+fn pair_row(review: Review, at: Size) {
+  current = review.document.palette
+  (front, back) = current.values(at)
+  (target, worst) = (current.pairs[at].target, current.worst_score(at))
+  passes = worst >= target.minimum
+  verdict = swatches.marked("{worst} {if passes { "≥" } else { "<" }} {target.minimum}", passes)
+  ui.row(gap: 1, () => {
+    ui.styled_text([chip(front), chip(back)], wraps: false, width: :fixed(4))
+    ui.label(current.pairs[at].title(), width: :fill)
+    ui.styled_text([verdict], wraps: false, width: :fixed(16))
+    ui.label(review.standing(at), width: :fixed(16))
+  })
 }
 
 fn confirm_harm(edit app: App) {

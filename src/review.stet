@@ -30,6 +30,12 @@ pub fn Review.new(take opened: Document) -> Review {
   Review { opened: document, decisions: [], queue: document.palette.queue(), document }
 }
 
+// Where the pair stands, in words.
+pub fn Review.standing(self, pair: Size) -> Text {
+  if @queue.find(pair) is some(place) { return "{place + 1} of {@queue.size}" }
+  if @document.palette.relies_on_symbol(pair) { "needs its symbol" } else { "passes" }
+}
+
 pub fn Review.apply(edit self, repair: Repair) {
   require repair.site.pair < @document.palette.pairs.size
   claim if fails { identical(self, old self) }

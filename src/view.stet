@@ -35,8 +35,10 @@ fn handle_keys(edit app: App) {
   if ui.is_pressed(:char('r'), help: "symbol") { app.ask_for_symbol() }
   if ui.is_pressed(:char('n'), help: "next") { app.browse(1) }
   if ui.is_pressed(:char('p')) { app.browse(-1) }
+  if ui.is_pressed(:char('a'), help: "all") { app.list_pairs() }
   if ui.is_pressed(:char('u'), help: "undo") { app.undo() }
   if ui.is_pressed(:char('s'), help: "save") { _ = app.save() }
+  if ui.is_pressed(:char('?'), help: "help") { app.ask(:help) }
   if ui.is_pressed(:char('q'), help: "quit") {
     if app.has_unsaved_work() { app.ask(:confirm_quit) } else { ui.quit() }
   }
@@ -63,7 +65,7 @@ fn workbench(review: Review, edit open: OpenPair) {
 fn pair_panel(review: Review, edit open: OpenPair, is_flat: Bool) {
   current = review.document.palette
   pair = current.pairs[open.pair]
-  ui.panel("{pair.title()} · {standing(review, open.pair)}", padding: (1, 0), () => {
+  ui.panel("{pair.title()} · {review.standing(open.pair)}", padding: (1, 0), () => {
     ui.row(gap: 2, () => {
       ui.label(
         "{describe(current.colors[pair.front])} on {describe(current.colors[pair.back])}",
@@ -76,11 +78,6 @@ fn pair_panel(review: Review, edit open: OpenPair, is_flat: Bool) {
     comparison.show(current, edit open.vision_page)
     if pair.symbol is some(symbol) { ui.label("◆ Symbol requested: {symbol.note}") }
   })
-}
-
-fn standing(review: Review, pair: Size) -> Text {
-  if review.queue.find(pair) is some(place) { return "{place + 1} of {review.queue.size}" }
-  if review.document.palette.relies_on_symbol(pair) { "needs its symbol" } else { "passes" }
 }
 
 fn describe(named: NamedColor) -> Text {

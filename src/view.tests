@@ -4,11 +4,14 @@ import system { FakeDisk, FakeLog }
 import ./check { Vision }
 import ./fixtures { game, gray, hint, price, teams }
 import ./palette_file { Document }
+import ./preview
 import ./source { Source }
 import ./suggest
+import ./color
 
 with Fs, Disk, FileInfo, FileControl = FakeDisk.new(), Log = FakeLog.new()
 
+const up = "\x1b[A"
 const down = "\x1b[B"
 const right = "\x1b[C"
 const left = "\x1b[D"
@@ -178,4 +181,89 @@ test "a save that fails says so, and doesn't quit" {
   screen = tester.press("\rqs")
   expect screen.contains("Not saved") and screen.contains("unsaved")
   expect not tester.session.has_quit() and saved_palette() == game()
+}
+
+test "the list of all pairs opens one that isn't in the queue" {
+  var tester = Tester.new(game())
+  lines = tester.press("r\ra").lines()
+  expect lines.any(line => line.contains("Map: Teams") and line.contains("needs its symbol"))
+  expect lines.any(line => line.contains("HUD: Hint") and line.contains("✗ 3.31 < 4.50"))
+  expect tester.press("{up}\r").contains("Shop: Price · passes")
+  expect tester.press("r").contains("doesn't need a symbol")
+  expect tester.press("n").contains("HUD: Health · 1 of 3")
+}
+
+test "? explains the keys and the words" {
+  expect screen_after("?").contains("A safe repair makes")
+}
+
+test "a name from the file can't send codes to the terminal" {
+  sly = palette.Pair { ..game().pairs[teams], name: "\x1b]0;title\x07" }
+  var tester = Tester.new(Palette.new(game().colors, fixtures.visions, [sly]))
+  expect not tester.press(each("", "a", "\r")).contains(escape)
+}
+
+test "every screen can be drawn at any size" {
+  var tester = Tester.new(game(), each((1, 1), (16, 6), (40, 12), (300, 90)))
+  _ = tester.press("v?{escape}a{escape}r\rq{escape}")
+  expect tester.app.review.queue.size == 3
+}
+
+type Move =
+  | browse
+  | shift_scope
+  | select
+  | apply
+  | symbol
+  | undo
+  | try_front(color.Rgb)
+  | open_above
+
+fn Move.keys(self) -> Text {
+  match self {
+    :browse => "n"
+    :shift_scope => right
+    :select => down
+    // The y confirms an unsafe repair, and ends up in the name of a safe split.
+    :apply => "\ry"
+    :symbol => "r"
+    :undo => "u"
+    :try_front(_) => "f"
+    :open_above => "a{up}\r"
+  }
+}
+
+fn Tester.make(edit self, move: Move) {
+  _ = @press(move.keys())
+  if @app.dialog is none { return }
+  if move is :try_front(value) { _ = @press("{value}") }
+  _ = @press("\r{escape}")
+}
+
+test "whatever the tester does, the rules hold" (sketch: fixtures.Sketch, moves: [Move; 10]) {
+  set_time_limit(120s)
+  var tester = Tester.new(sketch.palette())
+  for move in moves {
+    before = copy tester.app.palette()
+    was_called_safe = tester.app.open is some(open) and open.chosen()?.is_safe == true
+    tester.make(move)
+
+    after = tester.app.palette()
+    for at, (value, is_locked) in sketch.colors {
+      if is_locked { expect after.colors[at].value == value }
+    }
+
+    for pair in 0..4 {
+      if move is not :undo and after.failing_visions(pair).any(each => before.passes(pair, each)) {
+        expect move is :apply and not was_called_safe and tester.app.review.queue.has(pair)
+      }
+    }
+
+    if tester.app.open is some(open) and open.chosen() is some(offer) {
+      expect offer == preview.Preview.new(after, offer.repair)
+    }
+  }
+
+  _ = tester.press("s")
+  expect saved_palette() == tester.app.palette()
 }
