@@ -107,6 +107,8 @@ pub fn Preview.new(before: Palette, repair: Repair) -> Preview {
   }
 }
 
+pub fn Preview.harms_others(self) -> Bool { @others.any(each => each.outcome.influence is :harms) }
+
 // The screens of the other pairs that it helps, or of those that it harms.
 pub fn Preview.screens(self, before: Palette, influence: Influence) -> List<Text> {
   affected = @others.filter(effect => effect.outcome.influence == influence)

@@ -21,7 +21,8 @@ const min_variety = 5.0
 
 const suggestions_per_side = 3
 
-// Repairs that make the pair pass under every vision: the safe ones first, and then the smallest.
+// Repairs that make the pair pass under every vision. Safe ones come first, with those that harm
+// nothing ahead of those that make a failing pair worse. Within each group the smallest is first.
 pub fn suggestions(current: Palette, pair: Size, scope: Scope) -> List<Preview> {
   var previews = List<Preview>()
   if current.failing_visions(pair).is_empty() { return previews }
@@ -35,7 +36,7 @@ pub fn suggestions(current: Palette, pair: Size, scope: Scope) -> List<Preview> 
     }
   }
 
-  previews.sorted_by(each => (not each.is_safe, each.step))
+  previews.sorted_by(each => (not each.is_safe, each.harms_others(), each.step))
 }
 
 // The nearest fix, the nearest that breaks nothing, and the nearest that also fixes all else that

@@ -1,5 +1,6 @@
 import ./fixtures { OneOfFour, Sketch, game, gray, hex, hint, panel, paper, price, readable, teams }
 import ./palette { NamedColor, Pair }
+import ./palette_file
 
 // Text of this color on locked black and on locked white, which need these contrasts.
 fn text_on_both(value: Str, on_black: check.Score, on_white: check.Score) -> Palette {
@@ -28,6 +29,12 @@ test "a safe repair comes before a smaller one that breaks a pair" {
   expect offered[0].is_safe
   expect offered.map(each => (not each.is_safe, each.step)).is_sorted()
   expect offered.any(each => not each.is_safe)
+}
+
+test "a safe repair that makes a failing pair worse comes after the harmless ones" {
+  skirmish = palette_file.parse(fixtures.example).palette
+  safe = suggestions(skirmish, skirmish.queue()[0], :shared).filter(each => each.is_safe)
+  expect safe.map(each => each.harms_others()) == [false, false, false, false, true]
 }
 
 test "a slightly larger repair is offered if it fixes the color's other uses too" {
