@@ -117,6 +117,13 @@ pub fn Palette.queue(self) -> List<Size> {
   claim every pair in result { pair < @pairs.size }
   claim every pair in 0..@pairs.size { result.has(pair) == @needs_review(pair) }
 
+  // No failure goes unseen: it's queued, or a symbol was requested for it.
+  claim every at, pair in @pairs {
+    every vision in 0..@visions.size {
+      @passes(at, vision) or result.has(at) or pair.is_excused(vision)
+    }
+  }
+
   waiting = positions(@pairs.size).filter(pair => @needs_review(pair))
   progress = positions(@pairs.size).map(pair => @progress(pair))
   waiting.sorted_by(pair => progress[pair])
@@ -125,7 +132,12 @@ pub fn Palette.queue(self) -> List<Size> {
 // Records the request, which excuses the pair's present failures and no others.
 pub fn Palette.with_symbol(self, pair: Size, note: Str) -> Palette {
   require pair < @pairs.size
-  claim result.colors == @colors
+  claim result.colors == @colors and result.pairs.size == @pairs.size
+  claim every at, other in @pairs {
+    every vision in 0..@visions.size {
+      if at != pair and result.pairs[at].is_excused(vision) { other.is_excused(vision) }
+    }
+  }
 
   var pairs = copy @pairs
   pairs[pair].symbol = Symbol { note, excused: @failing_visions(pair) }

@@ -59,12 +59,24 @@ fn effect_on(pair: Size, before: Palette, after: Palette) -> Effect {
   }
 }
 
-pub fn breaks_nothing(before: Palette, after: Palette) -> Bool {
+fn breaks_nothing(before: Palette, after: Palette) -> Bool {
   require after.pairs.size == before.pairs.size, after.visions.size == before.visions.size
+  claim result == not some_passing_pair_fails(before, after)
 
   every pair in 0..before.pairs.size {
     every vision in 0..before.visions.size {
       after.passes(pair, vision) or not before.passes(pair, vision)
+    }
+  }
+}
+
+// The rule for a safe repair, as SPEC.md words it.
+spec fn some_passing_pair_fails(before: Palette, after: Palette) -> Bool {
+  require after.pairs.size == before.pairs.size, after.visions.size == before.visions.size
+
+  any pair in 0..before.pairs.size {
+    any vision in 0..before.visions.size {
+      before.passes(pair, vision) and not after.passes(pair, vision)
     }
   }
 }
@@ -81,9 +93,16 @@ pub type Preview {
 
 pub fn Preview.new(before: Palette, repair: Repair) -> Preview {
   require repair.site.pair < before.pairs.size
-  claim if succeeds { result.repair == repair }
   claim if succeeds {
-    result.is_safe == breaks_nothing(before, repair.applied_to(before))
+    result.repair == repair
+      and result.is_safe == not some_passing_pair_fails(before, repair.applied_to(before))
+  }
+
+  // A safe repair never gives the tester more to review.
+  claim if succeeds and result.is_safe {
+    every pair in 0..before.pairs.size {
+      if repair.applied_to(before).needs_review(pair) { before.needs_review(pair) }
+    }
   }
 
   site = repair.site

@@ -115,11 +115,12 @@ pub fn Repair.applied_to(self, before: Palette) -> Palette {
     }
   }
 
-  // It excuses nothing new.
+  // It excuses nothing new, and ends only the excuses for checks that now pass.
   claim if succeeds {
     every at, pair in before.pairs {
       every vision in 0..before.visions.size {
-        if result.pairs[at].is_excused(vision) { pair.is_excused(vision) }
+        result.pairs[at].is_excused(vision)
+          == (pair.is_excused(vision) and not result.passes(at, vision))
       }
     }
   }

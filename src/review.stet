@@ -43,6 +43,15 @@ pub fn Review.apply(edit self, repair: Repair) {
     identical(@document.palette, repair.applied_to(old @document.palette))
   }
 
+  // Every pair that it breaks is in the queue.
+  claim every pair in 0..@document.palette.pairs.size {
+    every vision in 0..@document.palette.visions.size {
+      if (old @document.palette).passes(pair, vision) {
+        @document.palette.passes(pair, vision) or @queue.has(pair)
+      }
+    }
+  }
+
   after = repair.applied_to(@document.palette)
   repairs = @document.repairs + [describe(repair, @document.palette)]
   @decide(repair.site.pair, Document { palette: after, repairs })
