@@ -12,3 +12,16 @@
 5. Scores come from the exact colors in my file, whatever my terminal can show.
 6. A repair does what its preview showed, and touches nothing else.
 7. What I save is what I get back, and a save that fails leaves my file as it was.
+
+## Other rules
+- The worst pair is the one whose lowest score is the smallest share of the way from two equal colors to its target. Ties keep the file's order, and the worst pair comes up after each decision.
+- Scores are shown rounded down, and a score that equals its target passes. A transformed color is clipped to what a screen can show, but isn't rounded before it's measured.
+- A repair harms a pair if it breaks it, or lowers a score that fails. It helps if it fixes it, or raises a failing score and lowers none. So a safe repair can harm a pair that already fails.
+- Each side of a pair gets up to three suggestions in each scope, none more than 15 farther off than that side's nearest fix. They're listed harmless first, then safe, then unsafe, and by size within those. A pair opens on the widest scope that has a safe one.
+- A color that's split off is unlocked, and needs a name that no other color has.
+- A symbol excuses the visions that its pair failed under when it was requested, each until the pair passes under it. The request itself stays on the pair, and one left blank reads "any symbol".
+- Undo goes back exactly, so it also restores what a symbol excused. It reaches past a save, but not into an earlier run.
+- A file with an unknown field, a color that isn't #rrggbb, two colors or two visions of one name, or a matrix weight beyond ±1000 is refused. Its `findings` have no effect on a review.
+- A save asks before it replaces a file that something else has changed, and quitting asks about unsaved work.
+- After Ctrl-C, a hangup or SIGTERM, unsaved work goes to a new tooclose-unsaved-N.json in the working folder.
+- The exit code is 0 after a quit, 1 if the file or the terminal can't be used, 2 for a wrong command line and 130 after Ctrl-C.
