@@ -38,11 +38,12 @@ fn run_on_screen(edit app: App) -> ui.Ending {
 }
 
 // The tester didn't ask for this work to replace their palette, so it goes in a new file.
-fn rescue(document: palette_file.Document) {
+fn rescue_unsaved_work(app: App) {
+  if not app.has_unsaved_work() { return }
   var number = 0
   loop {
     number += 1
-    io.save_new("./tooclose-unsaved-{number}.json", document.to_json()) catch e {
+    io.save_new("./tooclose-unsaved-{number}.json", app.review.document.to_json()) catch e {
       if e.reason is :exists { continue }
       return Log.line("tooclose: your unsaved work was lost: {e}")
     }
@@ -63,13 +64,14 @@ fn main() -> u8 {
 
   var app = App.new(source)
   ending = run_on_screen(edit app) catch e {
+    rescue_unsaved_work(app)
     return io.report(1, "tooclose: can't use the terminal: {e}")
   }
 
   match ending {
     :quit => 0
     :interrupted => {
-      if app.has_unsaved_work() { rescue(app.review.document) }
+      rescue_unsaved_work(app)
       130  // as a shell reports Ctrl-C
     }
   }
