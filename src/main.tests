@@ -141,20 +141,29 @@ test "the scores and the findings are the same whatever the terminal can show" w
   })
 }
 
+// It has no repairs to search for, which keeps each simulated run short.
+const one_locked_pair = `
+  {
+    "colors": [{"name": "a", "value": "#000000", "locked": true}, {"name": "b", "value": "#111111", "locked": true}],
+    "pairs": [{"screen": "HUD", "name": "Score", "front": "a", "back": "b", "contrast": 3}]
+  }
+  `
+
 test "whatever fails, the file is the old one or the new, and the new if it says so"
     with scenarios {
   with_example(() => {
+    scenarios.write_file("game.json", one_locked_pair)
     program = start()
-    press(program, "r\r", "7 to review")
+    press(program, "r\r", "0 to review")
     simulate(() => {
       program.type_text("s")
       _ = becomes_true(5s, () => screen(program).contains("Saved"))
     })
 
     if screen(program).contains("Saved") {
-      expect queue_size("game.json") == 7
+      expect queue_size("game.json") == 0
     } else {
-      expect queue_size("game.json") is some(7 | 8)
+      expect queue_size("game.json") is some(0 | 1)
     }
   })
 }
