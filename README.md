@@ -15,7 +15,7 @@ It's laid out for 80 by 24 or larger.
 | Enter | Apply it. One that isn't safe lists what it breaks, and waits for `y`. |
 | f, b | Preview a front or a back color of your own. |
 | r | Request a symbol instead. |
-| Tab | Move to the list of effects, to scroll it. |
+| Tab | Move to the list of effects to scroll it, or back. |
 | n, p | Go to the next or the previous pair in the queue. |
 | v | Show more visions, if they don't all fit. |
 | a | List all pairs, and open any of them. |

@@ -267,3 +267,10 @@ test "whatever the tester does, the rules hold" (sketch: fixtures.Sketch, moves:
   _ = tester.press("s")
   expect saved_palette() == tester.app.palette()
 }
+
+test "the arrows choose a color again after a dialog, or a visit to the effects" {
+  var tester = Tester.new(game())
+  _ = tester.press(each("?{escape}", "\t\t", "\t{right}", "\tn", "\tr\r"))
+  _ = tester.press(down)
+  expect tester.app.open?.selected == 1
+}
