@@ -3,6 +3,7 @@
 ## Open questions
 - **What is a "passing pair" when it passes under only some visions?** The stricter reading is used: a repair isn't safe if it makes any pair fail under a vision where it passed, even a pair that already failed under another.
 - **May a use be split off a locked color?** Yes. The lock is on the palette's entry, which keeps its value and its other uses. A split that would take its last use is refused.
+- **What if the disk fails after a save has replaced the file?** The old file is put back. If the disk fails again during that, rule 7 can't be kept: the screen says that the file may be the old one or the new, and the work counts as unsaved until a save succeeds.
 
 ## Rules that always hold
 1. A repair that's called safe makes no pair fail under any vision where it passed.

@@ -148,13 +148,22 @@ pub fn App.undo(edit self) {
   @notice = "Undone."
 }
 
-pub fn App.has_unsaved_work(self) -> Bool { @review.document != @source.saved }
+pub fn App.has_unsaved_work(self) -> Bool {
+  @source.is_in_doubt() or @review.document != @source.saved
+}
 
 // Returns whether it saved. If it didn't, the screen says why.
 pub fn App.save(edit self, overwrites: Bool = false) -> Bool {
   @close_dialog()
   @source.save(@review.document, overwrites) catch e {
-    if e.reason is :changed { @ask(:confirm_overwrite) } else { @notice = "Not saved: {e.reason}" }
+    if e.reason is :changed {
+      @ask(:confirm_overwrite)
+    } else if @source.is_in_doubt() {
+      @notice = "The file may be the old one or the new, so save again: {e.reason}"
+    } else {
+      @notice = "Not saved: {e.reason}"
+    }
+
     return false
   }
 

@@ -149,21 +149,43 @@ const one_locked_pair = `
   }
   `
 
-test "whatever fails, the file is the old one or the new, and the new if it says so"
-    with scenarios {
+fn start_with_unsaved_symbol() -> HostProcess {
+  scenarios.write_file("game.json", one_locked_pair)
+  program = start()
+  press(program, "rstar\r", "0 to review")
+  program
+}
+
+test "whatever fails, the file is whole, and is the one that the screen says" with scenarios {
   with_example(() => {
-    scenarios.write_file("game.json", one_locked_pair)
-    program = start()
-    press(program, "r\r", "0 to review")
+    program = start_with_unsaved_symbol()
     simulate(() => {
       program.type_text("s")
       _ = becomes_true(5s, () => screen(program).contains("Saved"))
     })
 
-    if screen(program).contains("Saved") {
-      expect queue_size("game.json") == 0
+    marked = palette_file.parse(one_locked_pair).palette.with_symbol(0, "star")
+    is_new = scenarios.read_file("game.json") == palette_file.Document { palette: marked }.to_json()
+    is_old = scenarios.read_file("game.json") == one_locked_pair
+    shown = screen(program)
+    if shown.contains("Saved") {
+      expect is_new
+    } else if shown.contains("Not saved") {
+      expect is_old
     } else {
-      expect queue_size("game.json") is some(0 | 1)
+      // Only a crash, a panic or a second failure can leave it open which of the two is there.
+      expect program.exit_code() is not none
+        or shown.contains("A bug stopped the last change")
+        or shown.contains("may be the old one or the new")
+      expect is_old or is_new
     }
+  })
+}
+
+test "a save that's canceled can still tell that the file is as it was" with scenarios {
+  with_example(() => {
+    program = start_with_unsaved_symbol()
+    simulate(replay: "cancel(Disk.sync_yielding, 1)", () => press(program, "s", "Not saved"))
+    expect scenarios.read_file("game.json") == one_locked_pair
   })
 }

@@ -183,6 +183,17 @@ test "a save that fails says so, and doesn't quit" {
   expect not tester.session.has_quit() and saved_palette() == game()
 }
 
+test "a failed save that can't be taken back says so, and an undo doesn't hide it" {
+  var tester = Tester.new(game())
+  Fs.syncs_before_failure = 1
+  expect tester.press("\rs").contains("may be the old one or the new") and saved_palette() != game()
+
+  Fs.syncs_before_failure = none
+  expect tester.press("uq").contains("Save before you quit?")
+  _ = tester.press("s")
+  expect tester.session.has_quit() and saved_palette() == game()
+}
+
 test "the list of all pairs opens one that isn't in the queue" {
   var tester = Tester.new(game())
   lines = tester.press("r\ra").lines()
