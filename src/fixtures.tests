@@ -1,7 +1,8 @@
 // Values that several modules' tests share.
-import ./check { Target, Vision }
+import arrays
+import ./check { Matrix, Metric, Score, Space, Target, Vision }
 import ./color { Rgb }
-import ./palette { NamedColor, Pair, Palette }
+import ./palette { NamedColor, Pair, Palette, Sample, Symbol }
 import ./repair { Repair, Scope, Side, Site }
 
 pub const example: [u8] = embed "../examples/skirmish.json"
@@ -74,38 +75,100 @@ pub fn repaired(before: Palette, pair: Size, side: Side, scope: Scope, value: St
   Repair.new(before, Site { pair, side, scope }, hex(value)).applied_to(before)
 }
 
-pub type OneOfFour = Int where 0 <= it < 4
+// A generated choice from a list whose size is generated too.
+pub data Pick { number: u8 }
 
-pub data PairSketch {
-  is_on_map: Bool,
-  front: OneOfFour,
-  back: OneOfFour,
-  is_text: Bool,
-  has_symbol: Bool,
+pub fn Pick.among(self, count: Size) -> Size { Int(@number) % count }
+
+// Generated bytes lean toward zero, so half of the colors are scattered, or most would be dark.
+pub type Paint = exactly(Rgb) | scattered(u32)
+
+pub fn Paint.value(self) -> Rgb {
+  match self {
+    :exactly(value) => value
+    :scattered(seed) => {
+      bytes = (seed *% 0x9e3779b1).be_bytes()
+      Rgb { red: bytes[0], green: bytes[1], blue: bytes[2] }
+    }
+  }
 }
 
+// A wild matrix clips nearly every color, so a mild one has weights from -1 to 2, in tenths.
+pub type MatrixSketch = red_blind | green_blind | mild([[Tenths; 3]; 3]) | wild(Matrix)
+pub type Tenths = Int where -10 <= it <= 20
+
+fn MatrixSketch.matrix(self) -> Matrix {
+  match self {
+    :red_blind => protanopia.matrix
+    :green_blind => deuteranopia.matrix
+    :mild(rows) => arrays.map(rows, row => arrays.map(row, each => check.Weight(F64(each) / 10.0)))
+    :wild(matrix) => matrix
+  }
+}
+
+// A target that's just met, or just missed, is so under typical vision.
+pub type Strictness = usual | just_met | just_missed | anywhere(u16)
+
+fn Strictness.target(self, metric: Metric, front: Rgb, back: Rgb) -> Target {
+  (usual, highest) = if metric is :contrast { (readable, 2100) } else { (far_apart, 10_000) }
+  score = metric.score(check.typical, front, back)
+  hundredths = match self {
+    :usual => return usual
+    :just_met => score.units
+    :just_missed => score.units + 1
+    :anywhere(above) => metric.lowest.units + above
+  }
+
+  Target { metric, minimum: Score.units(min(hundredths, highest)) }
+}
+
+pub type Screen = hud | map | shop
+
+// `excuses` gives the pair a symbol, and says which visions that excuses.
+pub data PairSketch {
+  screen: Screen,
+  front: Pick,
+  back: Pick,
+  metric: Metric,
+  strictness: Strictness,
+  sample: Sample,
+  excuses: [Bool; 5]?,
+}
+
+fn PairSketch.pair(self, name: Str, colors: [NamedColor]) -> Pair {
+  (front, back) = (@front.among(colors.size), @back.among(colors.size))
+  Pair {
+    screen: @screen.name,
+    name,
+    front,
+    back,
+    target: @strictness.target(@metric, colors[front].value, colors[back].value),
+    sample: @sample,
+    symbol: @excuses.map(excuses => Symbol {
+      note: "icon",
+      excused: palette.positions(excuses.size).filter(vision => excuses[vision]),
+    }),
+  }
+}
+
+pub type ColorSketches = List<(Paint, Bool)> where 1 <= it.size <= 6
+pub type VisionSketches = List<(MatrixSketch, Space)> where it.size <= 4
+pub type PairSketches = List<PairSketch> where 1 <= it.size <= 10
+
 // A generated palette. It has few colors and screens, so that its pairs often share them.
-pub data Sketch { colors: [(Rgb, Bool); 4], pairs: [PairSketch; 4] }
+pub data Sketch { colors: ColorSketches, visions: VisionSketches, pairs: PairSketches }
 
 pub fn Sketch.palette(self) -> Palette {
-  colors = List.filled_by(4, at => NamedColor {
-    name: "color {at}",
-    value: @colors[at].0,
-    is_locked: @colors[at].1,
+  colors = List.filled_by(@colors.size, at => {
+    (paint, is_locked) = @colors[at]
+    NamedColor { name: "color {at}", value: paint.value(), is_locked }
   })
 
-  pairs = List.filled_by(4, at => Pair {
-    screen: if @pairs[at].is_on_map { "Map" } else { "HUD" },
-    name: "pair {at}",
-    front: @pairs[at].front,
-    back: @pairs[at].back,
-    target: if @pairs[at].is_text { readable } else { far_apart },
-    symbol: if @pairs[at].has_symbol {
-      palette.Symbol { note: "icon", excused: [0, 1, 2] }
-    } else {
-      none
-    },
+  supplied = List.filled_by(@visions.size, at => {
+    (weights, space) = @visions[at]
+    Vision { name: "vision {at}", matrix: weights.matrix(), space }
   })
 
-  Palette.new(colors, visions, pairs)
+  pairs = List.filled_by(@pairs.size, at => @pairs[at].pair("pair {at}", colors))
+  Palette.new(colors, [check.typical] + supplied, pairs)
 }

@@ -17,7 +17,9 @@ test "no pair in a queue is worse than the one before it, or is there twice" (sk
   queue = generated.queue()
   shares = queue.map(pair => {
     worst = F64(generated.scores(pair).sorted()[0].units) / 100.0
-    if sketch.pairs[pair].is_text { (worst - 1.0) / 3.5 } else { worst / 15.0 }
+    target = generated.pairs[pair].target
+    lowest = if target.metric is :contrast { 1.0 } else { 0.0 }
+    (worst - lowest) / (F64(target.minimum.units) / 100.0 - lowest)
   })
 
   for at in 1..shares.size { expect shares[at - 1] < shares[at] + 0.000001 }

@@ -1,5 +1,5 @@
 import ./color { Rgb }
-import ./fixtures { OneOfFour, Sketch, ammo, game, health, hex, hint, price, teams }
+import ./fixtures { Paint, Pick, Sketch, ammo, game, health, hex, hint, price, teams }
 import ./repair { Scope, Site }
 
 fn recolor_front(pair: Size, scope: Scope, value: Str) -> Preview {
@@ -56,37 +56,37 @@ test "a repair that breaks only its own pair isn't safe" {
 }
 
 // Whether each check passes, as a row for each pair, with `recolor` choosing each use's value.
-fn model_checks(sketch: Sketch, recolor: fn(Size, Side, Size) -> Rgb) -> List<List<Bool>> {
-  List.filled_by(4, at => {
-    pair = sketch.pairs[at]
-    target = if pair.is_text { fixtures.readable } else { fixtures.far_apart }
+fn model_checks(before: Palette, recolor: fn(Size, Side, Size) -> Rgb) -> List<List<Bool>> {
+  List.filled_by(before.pairs.size, at => {
+    pair = before.pairs[at]
     (front, back) = (recolor(at, :front, pair.front), recolor(at, :back, pair.back))
-    fixtures.visions.map(vision => target.is_met(vision, front, back))
+    before.visions.map(vision => pair.target.is_met(vision, front, back))
   })
 }
 
 test "a preview agrees with a plain model" (
   sketch: Sketch,
-  pair: OneOfFour,
+  pick: Pick,
   side: Side,
   scope: Scope,
-  value: Rgb,
+  paint: Paint,
 ) {
-  before = sketch.palette()
+  (before, pair, value) = (sketch.palette(), pick.among(sketch.pairs.size), paint.value())
   site = Site { pair, side, scope }
   if site.refusal(before) is not none { return }
 
-  chosen = if side is :front { sketch.pairs[pair].front } else { sketch.pairs[pair].back }
-  was = model_checks(sketch, (_, _, used) => sketch.colors[used].0)
-  now = model_checks(sketch, (at, at_side, used) => {
-    is_on_screen = sketch.pairs[at].is_on_map == sketch.pairs[pair].is_on_map
+  chosen = if side is :front { before.pairs[pair].front } else { before.pairs[pair].back }
+  was = model_checks(before, (_, _, used) => before.colors[used].value)
+  now = model_checks(before, (at, at_side, used) => {
+    is_on_screen = sketch.pairs[at].screen == sketch.pairs[pair].screen
     is_reached =
       scope is :shared or (scope is :screen and is_on_screen) or (at == pair and at_side == side)
-    if used == chosen and is_reached { value } else { sketch.colors[used].0 }
+    if used == chosen and is_reached { value } else { before.colors[used].value }
   })
 
-  broken = positions(4).filter(at => any vision in 0..3 { was[at][vision] and not now[at][vision] })
-  fixed = positions(4).filter(at => was[at].has(false) and not now[at].has(false))
+  broken = positions(was.size)
+    .filter(at => any vision, passed in was[at] { passed and not now[at][vision] })
+  fixed = positions(was.size).filter(at => was[at].has(false) and not now[at].has(false))
 
   shown = Preview.new(before, Repair.new(before, site, value))
   effects = shown.others + [shown.own]

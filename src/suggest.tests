@@ -1,4 +1,4 @@
-import ./fixtures { OneOfFour, Sketch, game, gray, hex, hint, panel, paper, price, readable, teams }
+import ./fixtures { Pick, Sketch, game, gray, hex, hint, panel, paper, price, readable, teams }
 import ./palette { NamedColor, Pair }
 import ./palette_file
 
@@ -63,9 +63,9 @@ test "pure white is found when nothing less will do" {
     == [color.white]
 }
 
-test "every suggestion fixes its pair" (sketch: Sketch, pair: OneOfFour, scope: Scope) {
+test "every suggestion fixes its pair" (sketch: Sketch, pick: Pick, scope: Scope) {
   set_time_limit(120s)
-  before = sketch.palette()
+  (before, pair) = (sketch.palette(), pick.among(sketch.pairs.size))
   for offered in suggestions(before, pair, scope) {
     expect offered.repair.applied_to(before).failing_visions(pair).is_empty()
   }

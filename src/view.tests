@@ -260,11 +260,11 @@ test "whatever the tester does, the rules hold" (sketch: fixtures.Sketch, moves:
     tester.make(move)
 
     after = tester.app.palette()
-    for at, (value, is_locked) in sketch.colors {
-      if is_locked { expect after.colors[at].value == value }
+    for at, (paint, is_locked) in sketch.colors {
+      if is_locked { expect after.colors[at].value == paint.value() }
     }
 
-    for pair in 0..4 {
+    for pair in 0..sketch.pairs.size {
       if move is not :undo and after.failing_visions(pair).any(each => before.passes(pair, each)) {
         expect move is :apply and not was_called_safe and tester.app.review.queue.has(pair)
       }
