@@ -56,21 +56,57 @@ fn Metric.hundredths(self, vision: Vision, front: Rgb, back: Rgb) -> F64 uses no
   }
 }
 
-// The score is rounded down, so that 4.499 doesn't look as if it met a target of 4.5.
+// The score is rounded down, so that 4.499 doesn't look as if it met a target of 4.5. No measure
+// needs the clamp, as a test checks, but proofs can't follow the floats that far.
 pub fn Metric.score(self, vision: Vision, front: Rgb, back: Rgb) -> Score {
-  Score.units(@hundredths(vision, front, back).floor().to_int() else panic("a measure is finite"))
+  Score.units(@hundredths(vision, front, back).to_int_clamped(0, 20_000))
 }
 
 pub data Target { metric: Metric, minimum: Score }
 
 pub fn Target.is_met(self, vision: Vision, front: Rgb, back: Rgb) -> Bool {
-  @metric.hundredths(vision, front, back) >= F64(@minimum.units)
+  @metric.score(vision, front, back) >= @minimum
 }
 
-// How far a score gets from two equal colors toward this target, in millionths. It lets pairs with
-// different targets be ranked together.
+// Two different shares are at least 1 / 20,000² apart, so billionths never make a tie of them.
+const whole_way = 1_000_000_000
+
+// How far a score gets from two equal colors toward this target, out of `whole_way`. It lets pairs
+// with different targets be ranked together.
 pub fn Target.progress(self, score: Score) -> Int {
-  if score >= @minimum { return 1_000_000 }
+  claim if score < @minimum { result == @share(score).rounded() }
+
+  if score >= @minimum { return whole_way }
   if score <= @metric.lowest { return 0 }
-  1_000_000 * (score.units - @metric.lowest.units) / (@minimum.units - @metric.lowest.units)
+  whole_way * (score.units - @metric.lowest.units) / (@minimum.units - @metric.lowest.units)
+}
+
+// The exact fraction that `progress` stands for, if the score misses the target.
+pub data Share { part: Int, whole: Int } where 0 <= part <= 20_000, 1 <= whole <= 20_000
+
+pub spec fn Target.share(self, score: Score) -> Share {
+  Share {
+    part: max(score.units - @metric.lowest.units, 0),
+    whole: max(@minimum.units - @metric.lowest.units, 1),
+  }
+}
+
+pub spec fn Share.is_below(self, other: Share) -> Bool { @part * other.whole < other.part * @whole }
+
+pub spec fn Share.rounded(self) -> Int { whole_way * @part / @whole }
+
+pub proof fn rounding_keeps_order(one: Share, other: Share) {
+  claim (one.rounded() < other.rounded()) == one.is_below(other)
+
+  prove one.rounded() * one.whole <= whole_way * one.part < (one.rounded() + 1) * one.whole
+  prove other.rounded() * other.whole
+    <= whole_way * other.part
+    < (other.rounded() + 1) * other.whole
+
+  both = one.whole * other.whole
+  prove 1 <= both <= 400_000_000
+  prove one.rounded() * both <= whole_way * one.part * other.whole < (one.rounded() + 1) * both
+  prove other.rounded() * both <= whole_way * other.part * one.whole < (other.rounded() + 1) * both
+  prove if one.rounded() < other.rounded() { (one.rounded() + 1) * both <= other.rounded() * both }
+  prove if one.rounded() >= other.rounded() { one.rounded() * both >= other.rounded() * both }
 }

@@ -38,10 +38,20 @@ test "under any matrix, nothing scores less than a color against itself" (
   expect metric.score(vision, front, back) >= metric.lowest
 }
 
+test "under any matrix, a score is its measure rounded down, and is never clamped" (
+  metric: Metric,
+  vision: Vision,
+  front: Rgb,
+  back: Rgb,
+) {
+  measured = metric.hundredths(vision, front, back)
+  expect F64(metric.score(vision, front, back).units) == measured.floor()
+}
+
 test "progress runs from equal colors to the target, in either metric" {
   expect readable.progress(1) == 0 and far_apart.progress(0) == 0
-  expect readable.progress(2.75) == 500_000 and far_apart.progress(7.5) == 500_000
-  expect readable.progress(21) == 1_000_000
+  expect readable.progress(2.75) == 500_000_000 and far_apart.progress(7.5) == 500_000_000
+  expect readable.progress(21) == 1_000_000_000
 }
 
 test "a pair meets a target of the score that's shown, and not the next one up" (

@@ -81,11 +81,20 @@ pub fn Palette.values(self, pair: Size) -> (Rgb, Rgb) {
 
 // The pair's score under each vision, in order.
 pub fn Palette.scores(self, pair: Size) -> List<Score> {
+  require pair < @pairs.size
+  claim result.size == @visions.size
+  claim every vision, score in result {
+    @passes(pair, vision) == (score >= @pairs[pair].target.minimum)
+  }
+
   (front, back) = @values(pair)
   @visions.map(vision => @pairs[pair].target.metric.score(vision, front, back))
 }
 
 pub fn Palette.worst_score(self, pair: Size) -> Score {
+  require pair < @pairs.size
+  claim @scores(pair).has(result) and every score in @scores(pair) { result <= score }
+
   @scores(pair).min() else panic("a palette has a vision")
 }
 
@@ -112,6 +121,18 @@ pub fn Palette.relies_on_symbol(self, pair: Size) -> Bool {
 // How near the pair comes to its target, under the vision that it's worst for.
 fn Palette.progress(self, pair: Size) -> Int { @pairs[pair].target.progress(@worst_score(pair)) }
 
+spec fn Palette.share(self, pair: Size) -> check.Share {
+  require pair < @pairs.size
+
+  @pairs[pair].target.share(@worst_score(pair))
+}
+
+spec fn Palette.goes_before(self, one: Size, other: Size) -> Bool {
+  require one < @pairs.size, other < @pairs.size
+
+  @share(one).is_below(@share(other)) or (one < other and not @share(other).is_below(@share(one)))
+}
+
 // The positions of the pairs that need review, the worst first. Ties keep the file's order.
 pub fn Palette.queue(self) -> List<Size> {
   claim every pair in result { pair < @pairs.size }
@@ -124,8 +145,21 @@ pub fn Palette.queue(self) -> List<Size> {
     }
   }
 
+  // Each pair is worse than all that follow it, or else is as bad and comes first in the file.
+  claim every later in 0..result.size {
+    every earlier in 0..later { @goes_before(result[earlier], result[later]) }
+  }
+
   waiting = positions(@pairs.size).filter(pair => @needs_review(pair))
   progress = positions(@pairs.size).map(pair => @progress(pair))
+  prove every one in waiting {
+    every other in waiting {
+      (progress[one] < progress[other]) == @share(one).is_below(@share(other))
+    }
+  } by {
+    check.rounding_keeps_order(@share(one), @share(other))
+  }
+
   waiting.sorted_by(pair => progress[pair])
 }
 

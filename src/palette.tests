@@ -1,4 +1,4 @@
-import ./fixtures { Sketch, ammo, game, health, hint, price, teams }
+import ./fixtures { Sketch, ammo, game, health, hex, hint, price, teams }
 
 test "a pair is checked under every vision" {
   expect game().failing_visions(hint) == [0, 1, 2]
@@ -41,4 +41,17 @@ test "a symbol excuses only failures that the tester saw, and only while they la
   reopened = Palette.new(game().colors, fixtures.visions, [seen])
   expect reopened.queue() == [0]
   expect reopened.pairs[0].symbol == Symbol { note: "heart", excused: [] }
+}
+
+test "shares that differ by less than a millionth aren't a tie" {
+  colors =
+    ["#ffffff", "#0a0a0a", "#090909"].map(value => NamedColor { name: value, value: hex(value) })
+  pairs = [1, 2].map(front => {
+    score = check.Metric.distance.score(check.typical, colors[front].value, color.white)
+    target = Target { metric: :distance, minimum: score + 0.01 }
+    Pair { screen: "Map", name: "Teams", front, back: 0, target }
+  })
+
+  // Each misses by 0.01, which is a larger part of the lighter color's target.
+  expect Palette.new(colors, [check.typical], pairs.reversed()).queue() == [1, 0]
 }

@@ -18,7 +18,8 @@ pub type Review {
   claim every decision in @decisions { keeps_locks(@opened.palette, decision.before.palette) }
   claim every method { identical(@opened, old @opened) }
 
-  // The queue is never out of date.
+  // The queue is never out of date, or out of order.
+  claim @queue == @document.palette.queue()
   claim every pair in 0..@document.palette.pairs.size {
     @queue.has(pair) == @document.palette.needs_review(pair)
   }
