@@ -24,6 +24,14 @@ pub data Pair {
 
 pub fn Pair.title(self) -> Text { "{@screen}: {@name}" }
 
+// Whether they agree in all that no decision changes.
+pub spec fn Pair.is_same_place(self, other: Pair) -> Bool {
+  @screen == other.screen
+    and @name == other.name
+    and @target == other.target
+    and @sample == other.sample
+}
+
 pub fn Pair.is_excused(self, vision: Size) -> Bool {
   @symbol is some(symbol) and symbol.excused.has(vision)
 }

@@ -28,6 +28,12 @@ pub fn Site.color(self, current: Palette) -> Size {
 // Whether a repair here gives its value to that side of that pair.
 pub fn Site.reaches(self, current: Palette, pair: Size, side: Side) -> Bool {
   require @pair < current.pairs.size, pair < current.pairs.size
+  spec is_own_use = pair == @pair and side == @side
+  spec is_same_color = side.of(current.pairs[pair]) == @side.of(current.pairs[@pair])
+  spec is_same_screen = current.pairs[pair].screen == current.pairs[@pair].screen
+  claim if @scope is :shared { result == is_same_color }
+  claim if @scope is :screen { result == (is_same_color and is_same_screen) }
+  claim if @scope is :pair { result == is_own_use }
 
   side.of(current.pairs[pair]) == @color(current) and match @scope {
     :shared => true
@@ -44,6 +50,15 @@ fn Site.leaves_a_use(self, current: Palette) -> Bool {
   }
 }
 
+spec fn Site.takes_every_use(self, current: Palette) -> Bool {
+  require @pair < current.pairs.size
+
+  every at, pair in current.pairs {
+    (pair.front != @color(current) or @reaches(current, at, :front))
+      and (pair.back != @color(current) or @reaches(current, at, :back))
+  }
+}
+
 pub table Refusal | message: Str {
   locked          | "That color is locked."
   last_use        | "That would leave the color with no use, so it can't be split here."
@@ -54,6 +69,9 @@ pub table Refusal | message: Str {
 // color by another name, and so a way around its lock.
 pub fn Site.refusal(self, current: Palette) -> Refusal? {
   require @pair < current.pairs.size
+  claim (result == :locked) == (@scope is :shared and current.colors[@color(current)].is_locked)
+  claim (result == :last_use) == (@scope is not :shared and @takes_every_use(current))
+  claim result != :name_taken
 
   match @scope {
     :shared => if current.colors[@color(current)].is_locked { :locked } else { none }
@@ -81,9 +99,17 @@ pub fn Repair.new(current: Palette, site: Site, value: Rgb) -> Repair {
 
 fn has_color(current: Palette, name: Str) -> Bool { current.colors.any(each => each.name == name) }
 
+spec fn is_used(current: Palette, color: Int) -> Bool {
+  any pair in current.pairs { pair.front == color or pair.back == color }
+}
+
+// Each locked color is as it was, and still has a use if it had one.
 pub spec fn keeps_locks(before: Palette, after: Palette) -> Bool {
   every at, named in before.colors {
-    at < after.colors.size and if named.is_locked { after.colors[at] == named }
+    at < after.colors.size
+      and if named.is_locked {
+        after.colors[at] == named and if is_used(before, at) { is_used(after, at) }
+      }
   }
 }
 
@@ -112,6 +138,31 @@ pub fn Repair.applied_to(self, before: Palette) -> Palette {
         value_at(result, pair, side)
           == if @site.reaches(before, pair, side) { @value } else { value_at(before, pair, side) }
       }
+    }
+  }
+
+  // A split changes nothing on another screen.
+  claim if succeeds and @site.scope is not :shared {
+    every at, pair in before.pairs {
+      if pair.screen != before.pairs[@site.pair].screen { result.values(at) == before.values(at) }
+    }
+  }
+
+  // It changes one color's value, or adds one unlocked color.
+  claim if succeeds {
+    changed = @site.color(before)
+    result.colors
+      == if @site.scope is :shared {
+        before.colors.with_item_at(changed, NamedColor { ..before.colors[changed], value: @value })
+      } else {
+        before.colors + [NamedColor { name: @name, value: @value, is_locked: false }]
+      }
+  }
+
+  // Each pair keeps its description and its symbol.
+  claim if succeeds {
+    every at, pair in before.pairs {
+      result.pairs[at].is_same_place(pair) and result.pairs[at].symbol?.note == pair.symbol?.note
     }
   }
 

@@ -42,6 +42,12 @@ test "a split can't take every use of a color" {
   expect repaired(game(), teams, :back, :pair, "#0000ff") fails :last_use
 }
 
+test "splits of one use at a time stop short of a locked color's last" {
+  once = repaired(game(), hint, :back, :pair, "#000000")
+  twice = repaired(once, ammo, :back, :pair, "#000000")
+  expect repaired(twice, health, :back, each(Scope.screen, Scope.pair), "#000000") fails :last_use
+}
+
 test "a color that meets itself can be split" {
   same = Palette.new(game().colors, fixtures.visions, [Pair { ..game().pairs[hint], back: gray }])
   expect repaired(same, 0, :front, :shared, "#ffffff").queue() == [0]

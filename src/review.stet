@@ -13,7 +13,8 @@ pub type Review {
   pub readonly document: Frozen<Document>,
   pub readonly queue: List<Size>,
 }
-  // A color that was locked when the review began is the same after any decisions and undos.
+  // A color that was locked when the review began is the same after any decisions and undos, and
+  // no series of splits takes its last use.
   claim keeps_locks(@opened.palette, @document.palette)
   claim every decision in @decisions { keeps_locks(@opened.palette, decision.before.palette) }
   claim every method { identical(@opened, old @opened) }
