@@ -58,7 +58,12 @@ pub type Palette {
   pub readonly visions: List<Vision>,
   pub readonly pairs: List<Pair>,
 } where visions.size > 0, pairs.all(pair => pair.front < colors.size and pair.back < colors.size)
-  // Only a check that fails now can be excused.
+  // Only a check that exists, and fails now, can be excused.
+  claim every pair in @pairs {
+    if pair.symbol is some(symbol) {
+      every vision in symbol.excused { vision < @visions.size }
+    }
+  }
   claim every pair in @pairs {
     every at, vision in @visions {
       if pair.is_excused(at) { not pair.passes(@colors, vision) }
@@ -174,11 +179,23 @@ pub fn Palette.queue(self) -> List<Size> {
 // Records the request, which excuses the pair's present failures and no others.
 pub fn Palette.with_symbol(self, pair: Size, note: Str) -> Palette {
   require pair < @pairs.size
-  claim result.colors == @colors and result.pairs.size == @pairs.size
+  claim result.colors == @colors and identical(result.visions, @visions)
+
+  // It changes nothing about any pair, apart from this one's symbol.
+  claim result.pairs.size == @pairs.size
   claim every at, other in @pairs {
-    every vision in 0..@visions.size {
-      if at != pair and result.pairs[at].is_excused(vision) { other.is_excused(vision) }
-    }
+    result.pairs[at]
+      == if at == pair { Pair { ..other, symbol: result.pairs[at].symbol } } else { other }
+  }
+
+  claim result.pairs[pair].symbol is some(symbol) and symbol.note == note
+  claim every vision in 0..@visions.size {
+    result.pairs[pair].is_excused(vision) == not @passes(pair, vision)
+  }
+
+  // It takes this pair off the queue, and neither hides another nor adds one.
+  claim every at in 0..@pairs.size {
+    result.needs_review(at) == (at != pair and @needs_review(at))
   }
 
   var pairs = copy @pairs

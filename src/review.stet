@@ -38,11 +38,26 @@ pub fn Review.standing(self, pair: Size) -> Text {
   if @document.palette.relies_on_symbol(pair) { "needs its symbol" } else { "passes" }
 }
 
+// Whether this review is `earlier` and one more decision, about this pair, for `undo` to take back.
+pub spec fn Review.follows(self, earlier: Review, pair: Size) -> Bool {
+  identical(@opened, earlier.opened)
+    and identical(@decisions, earlier.decisions + [Decision { pair, before: earlier.document }])
+}
+
 pub fn Review.apply(edit self, repair: Repair) {
   require repair.site.pair < @document.palette.pairs.size
   claim if fails { identical(self, old self) }
   claim if succeeds {
     identical(@document.palette, repair.applied_to(old @document.palette))
+  }
+
+  claim if repair.applied_to(old @document.palette) succeeds { succeeds }
+  claim if succeeds { @follows(old self, repair.site.pair) }
+
+  // The record of repairs gains one entry, and loses none.
+  claim if succeeds {
+    @document.repairs.size == old @document.repairs.size + 1
+      and (old @document.repairs).is_prefix_of(@document.repairs)
   }
 
   // Every pair that it breaks is in the queue.
@@ -60,6 +75,11 @@ pub fn Review.apply(edit self, repair: Repair) {
 }
 
 pub fn Review.request_symbol(edit self, pair: Size, note: Str) {
+  require pair < @document.palette.pairs.size
+  claim identical(@document.palette, (old @document.palette).with_symbol(pair, note))
+  claim @document.repairs == old @document.repairs
+  claim @follows(old self, pair)
+
   after = @document.palette.with_symbol(pair, note)
   @decide(pair, Document { palette: after, repairs: @document.repairs })
 }
@@ -74,6 +94,16 @@ fn Review.decide(edit self, pair: Size, take after: Document) {
 
 // Takes back the last decision, and returns the pair that it was about.
 pub fn Review.undo(edit self) -> Size? {
+  claim (result is none) == (old @decisions).is_empty()
+  claim if result is none { identical(self, old self) }
+
+  // It goes back exactly: the palette, the excuses, the record, the queue and what's left to undo.
+  claim every earlier: Review {
+    every pair: Size {
+      if (old self).follows(earlier, pair) { result == pair and identical(self, earlier) }
+    }
+  }
+
   last = try @decisions.pop()
   @queue = last.before.palette.queue()
   @document = last.before
