@@ -75,6 +75,15 @@ pub fn repaired(before: Palette, pair: Size, side: Side, scope: Scope, value: St
   Repair.new(before, Site { pair, side, scope }, hex(value)).applied_to(before)
 }
 
+// Every site where a repair is allowed.
+pub fn open_sites(current: Palette) -> List<Site> {
+  sites = palette.positions(current.pairs.size).flat_map(pair => {
+    Side.all.flat_map(side => Scope.all.map(scope => Site { pair, side, scope }))
+  })
+
+  sites.filter(site => site.refusal(current) is none)
+}
+
 // A generated choice from a list whose size is generated too.
 pub data Pick { number: u8 }
 

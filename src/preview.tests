@@ -1,5 +1,6 @@
 import ./color { Rgb }
-import ./fixtures { Paint, Pick, Sketch, ammo, game, health, hex, hint, price, teams }
+import ./fixtures { Paint, Sketch, ammo, game, health, hex, hint, price, teams }
+import ./palette_file
 import ./repair { Scope, Site }
 
 fn recolor_front(pair: Size, scope: Scope, value: Str) -> Preview {
@@ -55,42 +56,99 @@ test "a repair that breaks only its own pair isn't safe" {
   expect not recolor_front(price, :pair, "#ffffff").is_safe
 }
 
-// Whether each check passes, as a row for each pair, with `recolor` choosing each use's value.
-fn model_checks(before: Palette, recolor: fn(Size, Side, Size) -> Rgb) -> List<List<Bool>> {
-  List.filled_by(before.pairs.size, at => {
-    pair = before.pairs[at]
-    (front, back) = (recolor(at, :front, pair.front), recolor(at, :back, pair.back))
-    before.visions.map(vision => pair.target.is_met(vision, front, back))
-  })
+// One vision's view of a pair, before and after a repair.
+data ModelCheck { vision: Size, was: Score, now: Score, passed: Bool, passes: Bool }
+
+fn model_outcome(checks: [ModelCheck]) -> Outcome {
+  if checks.any(each => each.passed and not each.passes) { return :breaks }
+  if checks.all(each => each.passed) { return :still_passes }
+  if checks.all(each => each.passes) { return :fixes }
+  if checks.any(each => not each.passed and each.now < each.was) { return :worsens }
+  if checks.all(each => each.passed or each.now == each.was) { :still_fails } else { :improves }
 }
 
-test "a preview agrees with a plain model" (
-  sketch: Sketch,
-  pick: Pick,
-  side: Side,
-  scope: Scope,
-  paint: Paint,
-) {
-  (before, pair, value) = (sketch.palette(), pick.among(sketch.pairs.size), paint.value())
-  site = Site { pair, side, scope }
-  if site.refusal(before) is not none { return }
-
-  chosen = if side is :front { before.pairs[pair].front } else { before.pairs[pair].back }
-  was = model_checks(before, (_, _, used) => before.colors[used].value)
-  now = model_checks(before, (at, at_side, used) => {
-    is_on_screen = sketch.pairs[at].screen == sketch.pairs[pair].screen
-    is_reached =
-      scope is :shared or (scope is :screen and is_on_screen) or (at == pair and at_side == side)
-    if used == chosen and is_reached { value } else { before.colors[used].value }
+fn model_effect(before: Palette, at: Size, values: (Rgb, Rgb)) -> Effect {
+  pair = before.pairs[at]
+  (front, back) = (before.colors[pair.front].value, before.colors[pair.back].value)
+  (metric, minimum) = (pair.target.metric, pair.target.minimum)
+  checks = List.filled_by(before.visions.size, vision => {
+    was = metric.score(before.visions[vision], front, back)
+    now = metric.score(before.visions[vision], values.0, values.1)
+    ModelCheck { vision, was, now, passed: was >= minimum, passes: now >= minimum }
   })
 
-  broken = positions(was.size)
-    .filter(at => any vision, passed in was[at] { passed and not now[at][vision] })
-  fixed = positions(was.size).filter(at => was[at].has(false) and not now[at].has(false))
+  outcome = model_outcome(checks)
+  lowest_first = checks.sorted_by(each => if outcome is :fixes { each.was } else { each.now })
+  shown = lowest_first.filter(each => match outcome {
+    :breaks => each.passed
+    :worsens => each.now < each.was
+    else => true
+  })[0]
 
-  shown = Preview.new(before, Repair.new(before, site, value))
-  effects = shown.others + [shown.own]
-  expect shown.is_safe == broken.is_empty()
-  expect effects.filter(each => each.outcome is :breaks).map(each => each.pair).sorted() == broken
-  expect effects.filter(each => each.outcome is :fixes).map(each => each.pair).sorted() == fixed
+  Effect { pair: at, outcome, vision: shown.vision, before: shown.was, after: shown.now, values }
+}
+
+// The effect on each pair that the repair reaches, in the file's order.
+fn model_effects(before: Palette, site: Site, value: Rgb) -> List<Effect> {
+  own = before.pairs[site.pair]
+  changed = if site.side is :front { own.front } else { own.back }
+  var effects = List<Effect>()
+  for at, pair in before.pairs {
+    (covers_front, covers_back) = match site.scope {
+      :shared => (true, true)
+      :screen => (pair.screen == own.screen, pair.screen == own.screen)
+      :pair => (at == site.pair and site.side is :front, at == site.pair and site.side is :back)
+    }
+
+    (gets_front, gets_back) =
+      (covers_front and pair.front == changed, covers_back and pair.back == changed)
+    front = if gets_front { value } else { before.colors[pair.front].value }
+    back = if gets_back { value } else { before.colors[pair.back].value }
+    if gets_front or gets_back { effects.push(model_effect(before, at, (front, back))) }
+  }
+
+  effects
+}
+
+// Compares the previews of this value at every site with the model, and returns the outcomes met.
+fn compare_with_model(before: Palette, value: Rgb) -> Set<Outcome> {
+  var outcomes = Set<Outcome>()
+  for site in fixtures.open_sites(before) {
+    shown = Preview.new(before, Repair.new(before, site, value))
+    effects = model_effects(before, site, value)
+    others = effects.filter(each => each.pair != site.pair)
+    expect [shown.own] == effects.filter(each => each.pair == site.pair)
+    expect shown.others
+      == Outcome.all.flat_map(outcome => others.filter(each => each.outcome == outcome))
+    expect shown.is_safe == effects.all(each => each.outcome is not :breaks)
+
+    harmed = others.filter(each => each.outcome is :breaks | :worsens)
+    helped = others.filter(each => each.outcome is :fixes | :improves)
+    expect shown.harms_others() == not harmed.is_empty()
+    expect Set.of(shown.screens(before, :harms)) == screens_of(before, harmed)
+    expect Set.of(shown.screens(before, :helps)) == screens_of(before, helped)
+    outcomes.extend(others.map(each => each.outcome))
+  }
+
+  outcomes
+}
+
+fn screens_of(before: Palette, effects: [Effect]) -> Set<Text> {
+  Set.of(effects.map(each => before.pairs[each.pair].screen))
+}
+
+test "a preview agrees with a plain model" (sketch: Sketch, paint: Paint) {
+  _ = compare_with_model(sketch.palette(), paint.value())
+}
+
+test "the example's previews agree with the model, and between them have every outcome" {
+  skirmish = palette_file.parse(fixtures.example).palette
+  var outcomes = Set<Outcome>()
+  for named in skirmish.colors { outcomes.add_all(compare_with_model(skirmish, named.value)) }
+  expect outcomes == Set.of(Outcome.all)
+}
+
+test "a repair's size is the distance from the old value, under typical vision" {
+  expect recolor_front(hint, :shared, "#666666").step == 0
+  expect recolor_front(teams, :shared, "#40b030").step == game().scores(teams)[0]
 }
