@@ -89,7 +89,16 @@ pub fn Palette.passes(self, pair: Size, vision: Size) -> Bool {
 
 // The values of the pair's front and back colors.
 pub fn Palette.values(self, pair: Size) -> (Rgb, Rgb) {
+  require pair < @pairs.size
+
   (@colors[@pairs[pair].front].value, @colors[@pairs[pair].back].value)
+}
+
+pub spec fn Palette.score(self, pair: Size, vision: Size) -> Score {
+  require pair < @pairs.size, vision < @visions.size
+
+  place = @pairs[pair]
+  place.target.metric.score(@visions[vision], @colors[place.front].value, @colors[place.back].value)
 }
 
 // The pair's score under each vision, in order.
@@ -97,7 +106,8 @@ pub fn Palette.scores(self, pair: Size) -> List<Score> {
   require pair < @pairs.size
   claim result.size == @visions.size
   claim every vision, score in result {
-    @passes(pair, vision) == (score >= @pairs[pair].target.minimum)
+    score == @score(pair, vision)
+      and @passes(pair, vision) == (score >= @pairs[pair].target.minimum)
   }
 
   (front, back) = @values(pair)
@@ -113,6 +123,7 @@ pub fn Palette.worst_score(self, pair: Size) -> Score {
 
 pub fn Palette.failing_visions(self, pair: Size) -> List<Size> {
   require pair < @pairs.size
+  claim every vision in result { vision < @visions.size }
   claim every vision in 0..@visions.size { result.has(vision) == not @passes(pair, vision) }
 
   positions(@visions.size).filter(vision => not @passes(pair, vision))

@@ -3,7 +3,7 @@
 import ./check { Metric, Score }
 import ./color { Rgb }
 import ./palette { Palette, positions }
-import ./repair { Repair, Side }
+import ./repair { Repair, Site, asks_the_same, value_at }
 
 pub type Influence = harms | helps | neither
 
@@ -28,12 +28,79 @@ pub data Effect {
   values: (Rgb, Rgb),
 }
 
+// The rules for harm and help, as NOTES.md words them.
+spec fn true_outcome(pair: Size, before: Palette, after: Palette) -> Outcome {
+  require pair < before.pairs.size,
+    pair < after.pairs.size,
+    after.visions.size == before.visions.size
+
+  count = before.visions.size
+  if any at in 0..count { before.passes(pair, at) and not after.passes(pair, at) } {
+    return :breaks
+  }
+
+  if every at in 0..count { before.passes(pair, at) } { return :still_passes }
+  if every at in 0..count { after.passes(pair, at) } { return :fixes }
+
+  lowers_a_failure = any at in 0..count {
+    not before.passes(pair, at) and after.score(pair, at) < before.score(pair, at)
+  }
+
+  raises_a_failure = any at in 0..count {
+    not before.passes(pair, at) and after.score(pair, at) > before.score(pair, at)
+  }
+
+  if lowers_a_failure { :worsens } else if raises_a_failure { :improves } else { :still_fails }
+}
+
+// Whether its outcome, scores and colors are the real ones.
+spec fn Effect.is_true_of(self, before: Palette, after: Palette) -> Bool {
+  @pair < before.pairs.size
+    and @pair < after.pairs.size
+    and @vision < before.visions.size
+    and after.visions.size == before.visions.size
+    and @outcome == true_outcome(@pair, before, after)
+    and @before == before.score(@pair, @vision)
+    and @after == after.score(@pair, @vision)
+    and @values == after.values(@pair)
+    and @is_borne_out(before.pairs[@pair].target.minimum)
+}
+
+// Whether a reader of its row would find the scores in keeping with the outcome.
+spec fn Effect.is_borne_out(self, minimum: Score) -> Bool {
+  match @outcome {
+    :breaks => @after < minimum <= @before
+    :worsens => @after < @before < minimum
+    :fixes => @before < minimum <= @after
+    :improves => @before <= @after < minimum
+    :still_fails => @before == @after and @after < minimum
+    :still_passes => @before >= minimum and @after >= minimum
+  }
+}
+
 fn effect_on(pair: Size, before: Palette, after: Palette) -> Effect {
+  require pair < before.pairs.size,
+    pair < after.pairs.size,
+    after.visions.size == before.visions.size
+  proved require after.pairs[pair].target == before.pairs[pair].target
+  claim result.pair == pair and result.is_true_of(before, after)
+
   (was, now) = (before.scores(pair), after.scores(pair))
   worst_was = was.find_min_by(score => score) else panic("a palette has a vision")
   worst_now = now.find_min_by(score => score) else panic("a palette has a vision")
   newly_failing = after.failing_visions(pair).filter(each => before.passes(pair, each))
   sinking = after.failing_visions(pair).filter(each => now[each] < was[each])
+
+  prove before.passes(pair, worst_was) == every at in 0..was.size { before.passes(pair, at) }
+  prove after.passes(pair, worst_now) == every at in 0..was.size { after.passes(pair, at) }
+  prove every at in 0..was.size {
+    newly_failing.has(at) == (before.passes(pair, at) and not after.passes(pair, at))
+  }
+
+  prove every at in 0..was.size {
+    sinking.has(at)
+      == (not after.passes(pair, at) and after.score(pair, at) < before.score(pair, at))
+  }
 
   (outcome, vision) = if newly_failing.min_by(each => now[each]) is some(broken) {
     (Outcome.breaks, broken)
@@ -57,6 +124,31 @@ fn effect_on(pair: Size, before: Palette, after: Palette) -> Effect {
     after: now[vision],
     values: after.values(pair),
   }
+}
+
+fn reaches_pair(site: Site, current: Palette, pair: Size) -> Bool {
+  require site.pair < current.pairs.size, pair < current.pairs.size
+
+  site.reaches(current, pair, :front) or site.reaches(current, pair, :back)
+}
+
+fn effects_on_others(site: Site, before: Palette, after: Palette) -> List<Effect> {
+  require site.pair < before.pairs.size
+  proved require asks_the_same(before, after)
+  claim every effect in result {
+    effect.pair != site.pair and effect.is_true_of(before, after)
+  }
+
+  claim every pair in 0..before.pairs.size {
+    if pair != site.pair and reaches_pair(site, before, pair) {
+      any effect in result { effect.pair == pair }
+    }
+  }
+
+  positions(before.pairs.size)
+    .filter(pair => pair != site.pair and reaches_pair(site, before, pair))
+    .map(pair => effect_on(pair, before, after))
+    .sorted_by(each => Int(each.outcome))
 }
 
 fn breaks_nothing(before: Palette, after: Palette) -> Bool {
@@ -105,11 +197,50 @@ pub fn Preview.new(before: Palette, repair: Repair) -> Preview {
     }
   }
 
+  // Each effect that it lists is what the repair does to that pair.
+  claim if succeeds {
+    applied = repair.applied_to(before)
+    result.own.pair == repair.site.pair
+      and result.own.is_true_of(before, applied)
+      and every effect in result.others {
+        effect.pair != repair.site.pair and effect.is_true_of(before, applied)
+      }
+  }
+
+  // No pair's colors change without its being listed.
+  claim if succeeds {
+    every pair in 0..before.pairs.size {
+      pair == repair.site.pair
+        or repair.applied_to(before).values(pair) == before.values(pair)
+        or any effect in result.others { effect.pair == pair }
+    }
+  }
+
+  // It's unsafe exactly when it lists a pair that breaks, so a warning always has one to name.
+  claim if succeeds {
+    result.is_safe
+      == (result.own.outcome is not :breaks
+        and every effect in result.others { effect.outcome is not :breaks })
+  }
+
   site = repair.site
   after = repair.applied_to(before)
-  reached = positions(before.pairs.size).filter(pair => {
-    pair != site.pair and Side.all.any(side => site.reaches(before, pair, side))
-  })
+  others = effects_on_others(site, before, after)
+  prove every pair in 0..before.pairs.size {
+    if not reaches_pair(site, before, pair) {
+      value_at(after, pair, :front) == value_at(before, pair, :front)
+        and value_at(after, pair, :back) == value_at(before, pair, :back)
+        and after.values(pair) == before.values(pair)
+    }
+  }
+
+  prove every pair in 0..before.pairs.size {
+    every vision in 0..before.visions.size {
+      if before.passes(pair, vision) and not after.passes(pair, vision) {
+        reaches_pair(site, before, pair) and true_outcome(pair, before, after) is :breaks
+      }
+    }
+  }
 
   Preview {
     repair,
@@ -120,9 +251,7 @@ pub fn Preview.new(before: Palette, repair: Repair) -> Preview {
       repair.value,
     ),
     own: effect_on(site.pair, before, after),
-    others: reached
-      .map(pair => effect_on(pair, before, after))
-      .sorted_by(each => Int(each.outcome)),
+    others,
   }
 }
 

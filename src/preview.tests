@@ -1,7 +1,7 @@
 import ./color { Rgb }
 import ./fixtures { Paint, Sketch, ammo, game, health, hex, hint, price, teams }
 import ./palette_file
-import ./repair { Scope, Site }
+import ./repair { Scope }
 
 fn recolor_front(pair: Size, scope: Scope, value: Str) -> Preview {
   Preview.new(game(), Repair.new(game(), Site { pair, side: :front, scope }, hex(value)))

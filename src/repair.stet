@@ -113,7 +113,14 @@ pub spec fn keeps_locks(before: Palette, after: Palette) -> Bool {
   }
 }
 
-spec fn value_at(current: Palette, pair: Size, side: Side) -> Rgb? {
+// Whether they have the same visions, and the same target for each pair.
+pub spec fn asks_the_same(before: Palette, after: Palette) -> Bool {
+  identical(after.visions, before.visions)
+    and after.pairs.size == before.pairs.size
+    and every at, pair in before.pairs { after.pairs[at].target == pair.target }
+}
+
+pub spec fn value_at(current: Palette, pair: Size, side: Side) -> Rgb? {
   current.colors.get(side.of(try current.pairs.get(pair)))?.value
 }
 
@@ -125,11 +132,7 @@ pub fn Repair.applied_to(self, before: Palette) -> Palette {
   claim if succeeds { keeps_locks(before, result) }
 
   // The checks themselves stay as they were, so a repair can't pass by changing the question.
-  claim if succeeds {
-    identical(result.visions, before.visions)
-      and result.pairs.size == before.pairs.size
-      and every at, pair in before.pairs { result.pairs[at].target == pair.target }
-  }
+  claim if succeeds { asks_the_same(before, result) }
 
   // The uses in its scope get the new value, and all others keep theirs.
   claim if succeeds {
