@@ -19,7 +19,8 @@ pub type Dialog =
 pub type App {
   source: Source,
   pub readonly review: Review,
-  pub open: OpenPair? = none,
+  pub readonly open: OpenPair?,
+  pub vision_page: Size = 0,
   pub readonly dialog: Dialog? = none,
   // What's in the dialog's input.
   pub typed: Text = "",
@@ -28,22 +29,27 @@ pub type App {
   // What came of the last action.
   pub notice: Text = "",
 }
+  // No preview is left over from an earlier palette.
+  claim if @open is some(open) { open.describes(@review.document.palette) }
 
 pub fn App.new(take source: Source) -> App {
-  var app = App { review: Review.new(source.saved.value), source }
-  app.open_worst()
-  app
+  review = Review.new(source.saved.value)
+  App { open: worst_pair(review), review, source }
+}
+
+fn worst_pair(review: Review) -> OpenPair? {
+  OpenPair.new(review.document.palette, try review.queue.first())
 }
 
 pub fn App.palette(self) -> read Palette { @review.document.palette }
 
 pub fn App.open_pair(edit self, pair: Size) {
   @open = OpenPair.new(@palette(), pair)
-  @close_dialog()
+  @reset_view()
 }
 
-fn App.open_worst(edit self) {
-  @open = @review.queue.first().map(worst => OpenPair.new(@palette(), worst))
+fn App.reset_view(edit self) {
+  @vision_page = 0
   @close_dialog()
 }
 
@@ -51,8 +57,20 @@ pub fn App.place_in_queue(self) -> Size? { @review.queue.find((try @open).pair) 
 
 // Moves along the queue, and around its ends.
 pub fn App.browse(edit self, places: Int) {
-  place = @place_in_queue() else return @open_worst()
-  @open_pair(@review.queue[(place + places).floor_mod(@review.queue.size)])
+  if @place_in_queue() is some(place) {
+    return @open_pair(@review.queue[(place + places).floor_mod(@review.queue.size)])
+  }
+
+  @open = worst_pair(@review)
+  @reset_view()
+}
+
+pub fn App.select(edit self, offer: Size) {
+  if edit @open is some(open) { open.selected = offer }
+}
+
+pub fn App.shift_scope(edit self, places: Int) {
+  if edit @open is some(open) { open.shift_scope(places) }
 }
 
 pub fn App.list_pairs(edit self) {
@@ -95,7 +113,8 @@ fn App.apply_repair(edit self, name: Str) {
     return
   }
 
-  @open_worst()
+  @open = worst_pair(@review)
+  @reset_view()
   @notice = @review.document.repairs.last() else panic("a repair was just recorded")
 }
 
@@ -134,7 +153,8 @@ pub fn App.ask_for_symbol(edit self) {
 pub fn App.submit_symbol(edit self) {
   pair = (@open else return).pair
   @review.request_symbol(pair, if @typed.is_blank() { "any symbol" } else { @typed.trim() })
-  @open_worst()
+  @open = worst_pair(@review)
+  @reset_view()
   @notice = "Requested a symbol for {@palette().pairs[pair].title()}."
 }
 
@@ -144,7 +164,8 @@ pub fn App.undo(edit self) {
     return
   }
 
-  @open_pair(pair)
+  @open = OpenPair.new(@review.document.palette, pair)
+  @reset_view()
   @notice = "Undone."
 }
 

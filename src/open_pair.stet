@@ -10,13 +10,24 @@ pub type OpenPair {
   pub readonly pair: Size,
   pub readonly scope: Scope,
   pub selected: Size = 0,
-  pub vision_page: Size = 0,
   // It's frozen since the state is copied at each key, and a preview can have thousands of effects.
   by_scope: Frozen<Map<Scope, List<Preview>>>,
 }
 
+// Whether each offer was worked out on this palette, for this pair and the scope that it's under.
+pub spec fn OpenPair.describes(self, current: Palette) -> Bool {
+  @pair < current.pairs.size and every scope: Scope {
+    @by_scope.get(scope) is some(offers) and every offer in offers {
+      offer.is_of(current) and offer.repair.site.is_for(@pair, scope)
+    }
+  }
+}
+
 // It starts on the widest scope that has a safe repair, which keeps the palette small.
 pub fn OpenPair.new(current: Palette, pair: Size) -> OpenPair {
+  require pair < current.pairs.size
+  claim result.pair == pair and result.describes(current)
+
   by_scope = Map.of(Scope.all, scope => (scope, suggest.suggestions(current, pair, scope)))
   scope = Scope.all.first_where(each => by_scope[each].any(offer => offer.is_safe))
     else Scope.all.first_where(each => not by_scope[each].is_empty())
@@ -37,7 +48,10 @@ pub fn OpenPair.site(self, side: Side) -> Site { Site { pair: @pair, side, scope
 
 // Puts a value of the tester's own at the top of the offers, and selects it.
 pub fn OpenPair.try_value(edit self, current: Palette, side: Side, value: Rgb) {
+  claim if (old self).describes(current) { @describes(current) }
+
   offer = Preview.new(current, Repair.new(current, @site(side), value))
+  prove offer.is_of(current)
   scope = @scope
   @by_scope.edit_value(offers => offers[scope].insert(0, offer))
   @selected = 0

@@ -255,6 +255,13 @@ pub fn Preview.new(before: Palette, repair: Repair) -> Preview {
   }
 }
 
+// Whether this is what `Preview.new` gives for that palette, so that all of its claims apply.
+pub spec fn Preview.is_of(self, current: Palette) -> Bool {
+  @repair.site.pair < current.pairs.size
+    and Preview.new(current, @repair) returns fresh
+    and fresh == self
+}
+
 pub fn Preview.harms_others(self) -> Bool { @others.any(each => each.outcome.influence is :harms) }
 
 // The screens of the other pairs that it helps, or of those that it harms.

@@ -19,6 +19,10 @@ pub type Scope = shared | screen | pair
 // What a repair replaces: the color on one side of a pair, as far as the scope goes.
 pub data Site { pair: Size, side: Side, scope: Scope }
 
+pub spec fn Site.is_for(self, pair: Size, scope: Scope) -> Bool {
+  @pair == pair and @scope == scope
+}
+
 pub fn Site.color(self, current: Palette) -> Size {
   require @pair < current.pairs.size
 
@@ -84,6 +88,8 @@ pub data Repair { site: Site, value: Rgb, name: Text }
 
 // Names a split after its color and its screen, as in "gray-hud" or "gray-hud-2".
 pub fn Repair.new(current: Palette, site: Site, value: Rgb) -> Repair {
+  claim result.site == site and result.value == value
+
   original = current.colors[site.color(current)].name
   if site.scope is :shared { return Repair { site, value, name: original } }
 

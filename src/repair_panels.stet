@@ -1,6 +1,7 @@
 // The panels that list the repairs on offer, and what the selected one does to every other use.
 import extra/term_ui as ui
 import extra/tui { Run, Style }
+import ./app { App }
 import ./open_pair { OpenPair }
 import ./palette { Palette }
 import ./preview { Effect, Influence, Preview }
@@ -21,15 +22,17 @@ table influence_style(influence: Influence) -> Style {
 
 const arrow = Run { text: "→" }
 
-pub fn offers(current: Palette, edit open: OpenPair) {
-  if ui.is_pressed(:left) { open.shift_scope(-1) }
-  if ui.is_pressed(:right) { open.shift_scope(1) }
+pub fn offers(edit app: App) {
+  if ui.is_pressed(:left) { app.shift_scope(-1) }
+  if ui.is_pressed(:right) { app.shift_scope(1) }
   ui.panel("Repairs · ↑↓ color · ←→ where", height: :weighted(7), padding: (1, 0), () => {
+    open = app.open else return
+    current = app.palette()
     scope_tabs(open)
     offered = open.offers(open.scope)
     if offered.is_empty() { explain_no_offers(current, open) }
-    open.selected =
-      ui.list("offers", offered.size, open.selected, at => offer_row(current, offered[at]))
+    selected = ui.list("offers", offered.size, open.selected, at => offer_row(current, offered[at]))
+    app.select(selected)
   })
 }
 
@@ -88,8 +91,9 @@ fn summary(current: Palette, offer: Preview) -> Text {
   parts.join(" · ")
 }
 
-pub fn effects(current: Palette, open: OpenPair) {
-  chosen = open.chosen() else return
+pub fn effects(app: App) {
+  chosen = (app.open else return).chosen() else return
+  current = app.palette()
   ui.panel(
     "Effect on {chosen.others.size.with_noun("other use", "other uses")}",
     height: :weighted(6),

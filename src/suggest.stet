@@ -24,12 +24,25 @@ const suggestions_per_side = 3
 // Repairs that make the pair pass under every vision. Safe ones come first, with those that harm
 // nothing ahead of those that make a failing pair worse. Within each group the smallest is first.
 pub fn suggestions(current: Palette, pair: Size, scope: Scope) -> List<Preview> {
+  require pair < current.pairs.size
+  claim every offer in result {
+    offer.is_of(current) and offer.repair.site.is_for(pair, scope)
+  }
+
   var previews = List<Preview>()
   if current.failing_visions(pair).is_empty() { return previews }
   for side in Side.all {
+    invariant every offer in previews {
+      offer.is_of(current) and offer.repair.site.is_for(pair, scope)
+    }
+
     site = Site { pair, side, scope }
     if site.refusal(current) is not none { continue }
     for value in best_values(current, site) {
+      invariant every offer in previews {
+        offer.is_of(current) and offer.repair.site.is_for(pair, scope)
+      }
+
       previews.push(Preview.new(current, Repair.new(current, site, value)) catch _ {
         panic("the site isn't refused, and a new repair's name is free")
       })

@@ -14,8 +14,8 @@ const min_rows_for_tall_swatches = 20
 // This runs again after every key, so change the state only inside a handler.
 pub fn show(edit app: App, has_true_color: Bool) {
   header(app)
-  if edit app.open is some(open) {
-    workbench(app.review, edit open)
+  if app.open is not none {
+    workbench(edit app)
   } else {
     ui.panel("The queue is empty", height: :fill, padding: (2, 1), () => {
       ui.text("Every pair passes under every vision, or has a symbol requested.")
@@ -54,15 +54,16 @@ fn header(app: App) {
   })
 }
 
-fn workbench(review: Review, edit open: OpenPair) {
+fn workbench(edit app: App) {
   ui.with_size((_, rows) => {
-    pair_panel(review, edit open, is_flat: rows < min_rows_for_tall_swatches)
-    repair_panels.offers(review.document.palette, edit open)
-    repair_panels.effects(review.document.palette, open)
+    open = app.open else return
+    pair_panel(app.review, open, edit app.vision_page, is_flat: rows < min_rows_for_tall_swatches)
+    repair_panels.offers(edit app)
+    repair_panels.effects(app)
   })
 }
 
-fn pair_panel(review: Review, edit open: OpenPair, is_flat: Bool) {
+fn pair_panel(review: Review, open: OpenPair, edit vision_page: Size, is_flat: Bool) {
   current = review.document.palette
   pair = current.pairs[open.pair]
   ui.panel("{pair.title()} · {review.standing(open.pair)}", padding: (1, 0), () => {
@@ -75,7 +76,7 @@ fn pair_panel(review: Review, edit open: OpenPair, is_flat: Bool) {
     })
 
     comparison = Comparison { pair: open.pair, proposed: open.chosen()?.own.values, is_flat }
-    comparison.show(current, edit open.vision_page)
+    comparison.show(current, edit vision_page)
     if pair.symbol is some(symbol) { ui.label("◆ Symbol requested: {symbol.note}") }
   })
 }
