@@ -2,6 +2,7 @@
 import ./color { Rgb }
 import ./open_pair { OpenPair }
 import ./palette { Palette }
+import ./preview { Preview, breaks_no_pair }
 import ./repair { Repair, Side }
 import ./review { Review }
 import ./source { Source }
@@ -32,16 +33,55 @@ pub type App {
   // No preview is left over from an earlier palette.
   claim if @open is some(open) { open.describes(@review.document.palette) }
 
+  // Until the tester confirms the harm, nothing but an undo makes a passing pair fail.
+  claim every pub method except [confirm_harm, undo] {
+    is_naming_unsafe_split(old @dialog, old @open)
+      or breaks_no_pair(old @review.document.palette, @review.document.palette)
+  }
+
+  // An unsafe split gets as far as its name only once it's confirmed, and then can't be swapped.
+  claim every pub method except [confirm_harm] {
+    if is_naming_unsafe_split(@dialog, @open) {
+      is_naming_unsafe_split(old @dialog, old @open) and identical(@open, old @open)
+    }
+  }
+
+  // No other action changes the palette or its history.
+  claim every pub method except [
+    choose_repair,
+    confirm_harm,
+    submit_split_name,
+    submit_symbol,
+    undo,
+  ] { identical(@review, old @review) }
+
+spec fn is_naming_unsafe_split(dialog: Dialog?, open: OpenPair?) -> Bool {
+  dialog == :name_split
+    and open is some(pair)
+    and pair.chosen() is some(offer)
+    and not offer.is_safe
+}
+
 pub fn App.new(take source: Source) -> App {
   review = Review.new(source.saved.value)
   App { open: worst_pair(review), review, source }
 }
 
 fn worst_pair(review: Review) -> OpenPair? {
+  claim result?.pair == review.queue.first()
+  claim if result is some(open) { open.describes(review.document.palette) }
+
   OpenPair.new(review.document.palette, try review.queue.first())
 }
 
 pub fn App.palette(self) -> read Palette { @review.document.palette }
+
+// The preview that's selected.
+pub fn App.chosen(self) -> read Preview? {
+  claim if result is some(offer) { offer.is_of(@review.document.palette) }
+
+  (try @open).chosen()
+}
 
 pub fn App.open_pair(edit self, pair: Size) {
   @open = OpenPair.new(@palette(), pair)
@@ -49,6 +89,8 @@ pub fn App.open_pair(edit self, pair: Size) {
 }
 
 fn App.reset_view(edit self) {
+  claim identical(self, App { ..old self, vision_page: 0, dialog: none, notice: "" })
+
   @vision_page = 0
   @close_dialog()
 }
@@ -65,12 +107,13 @@ pub fn App.browse(edit self, places: Int) {
   @reset_view()
 }
 
+// The selection stays put behind a dialog, which may be asking about it.
 pub fn App.select(edit self, offer: Size) {
-  if edit @open is some(open) { open.selected = offer }
+  if @dialog is none and edit @open is some(open) { open.selected = offer }
 }
 
 pub fn App.shift_scope(edit self, places: Int) {
-  if edit @open is some(open) { open.shift_scope(places) }
+  if @dialog is none and edit @open is some(open) { open.shift_scope(places) }
 }
 
 pub fn App.list_pairs(edit self) {
@@ -79,6 +122,13 @@ pub fn App.list_pairs(edit self) {
 }
 
 pub fn App.ask(edit self, dialog: Dialog, typed: Str = "") {
+  // That one has to come after the warning, if there is one.
+  proved require dialog is not :name_split
+
+  @open_dialog(dialog, typed)
+}
+
+fn App.open_dialog(edit self, dialog: Dialog, typed: Str) {
   @dialog = dialog
   @typed = typed
   @notice.clear()
@@ -89,25 +139,85 @@ pub fn App.close_dialog(edit self) {
   @notice.clear()
 }
 
+// Whether the palette is what the repair that was selected in `earlier` makes, with this name.
+spec fn App.has_applied(self, earlier: App, name: Str) -> Bool {
+  earlier.chosen() is some(offer)
+    and Repair { ..offer.repair, name }.applied_to(earlier.review.document.palette) returns after
+    and identical(@review.document.palette, after)
+}
+
+// Whether the selected change of a shared color was made, or the selected split awaits its name.
+spec fn App.has_accepted(self, earlier: App) -> Bool {
+  earlier.chosen() is some(offer)
+    and if offer.repair.site.scope is :shared {
+      @has_applied(earlier, offer.repair.name)
+    } else {
+      @only_asks(earlier, :name_split)
+    }
+}
+
+spec fn App.only_asks(self, earlier: App, dialog: Dialog) -> Bool {
+  @dialog == dialog and identical(@review, earlier.review) and identical(@open, earlier.open)
+}
+
 // Starts on the selected repair. One that isn't safe has to be confirmed.
 pub fn App.choose_repair(edit self) {
-  chosen = (@open else return).chosen() else return
+  claim match (old self).chosen() {
+    none => identical(self, old self)
+    some(offer) if offer.is_safe => @has_accepted(old self)
+    some(_) => @only_asks(old self, :confirm_harm)
+  }
+
+  chosen = @chosen() else return
   if chosen.is_safe { @accept_repair() } else { @ask(:confirm_harm) }
 }
 
-pub fn App.accept_repair(edit self) {
-  chosen = (@open else return).chosen() else return
+pub fn App.confirm_harm(edit self) {
+  spec was_asked = old @dialog == :confirm_harm and (old self).chosen() is not none
+  claim if was_asked { @has_accepted(old self) } else { identical(self, old self) }
+
+  if @dialog == :confirm_harm { @accept_repair() }
+}
+
+fn App.accept_repair(edit self) {
+  chosen = @chosen() else return
   name = chosen.repair.name
-  if chosen.repair.site.scope is :shared { @apply_repair(name) } else { @ask(:name_split, name) }
+  if chosen.repair.site.scope is :shared {
+    @apply_repair(name)
+  } else {
+    @open_dialog(:name_split, name)
+  }
+}
+
+spec fn App.can_apply(self, name: Str) -> Bool {
+  @chosen() is some(offer)
+    and Repair { ..offer.repair, name }.applied_to(@review.document.palette) succeeds
 }
 
 pub fn App.submit_split_name(edit self) {
+  spec given = (old @typed).trim()
+  spec is_usable =
+    old @dialog == :name_split and not given.is_empty() and (old self).can_apply(given)
+  claim if is_usable { @has_applied(old self, given) } else { identical(@review, old @review) }
+
+  if @dialog != :name_split { return }
   name: Text = @typed.trim()
   if name.is_empty() { @notice = "The new color needs a name." } else { @apply_repair(name) }
 }
 
 fn App.apply_repair(edit self, name: Str) {
-  chosen = (@open else return).chosen() else return
+  claim if (old self).can_apply(name) {
+    @has_applied(old self, name) and @dialog is none
+  } else {
+    identical(self, App { ..old self, notice: @notice })
+  }
+
+  claim if (old self).chosen() is some(offer) and offer.is_safe {
+    breaks_no_pair(old @review.document.palette, @review.document.palette)
+  }
+
+  chosen = @chosen() else return
+  proof preview.is_safe_by_any_name(chosen, name, @review.document.palette)
   @review.apply(Repair { ..chosen.repair, name }) catch refusal {
     @notice = refusal.message
     return

@@ -69,7 +69,7 @@ fn pair_row(review: Review, at: Size) {
 }
 
 fn confirm_harm(edit app: App) {
-  chosen = (app.open else return).chosen() else return
+  chosen = app.chosen() else return
   broken = chosen.titles(app.palette(), :breaks)
   ui.dialog("harm", "This repair isn't safe", width, () => {
     ui.text("These pairs would fail where they pass now, and be queued:")
@@ -79,7 +79,7 @@ fn confirm_harm(edit app: App) {
       height: :fixed(min(broken.size, 8)),
       at => ui.label("✗ {broken[at]}", style: bad),
     )
-    if ui.is_pressed(:char('y'), help: "apply anyway") { app.accept_repair() }
+    if ui.is_pressed(:char('y'), help: "apply anyway") { app.confirm_harm() }
     footer(edit app)
   })
 }

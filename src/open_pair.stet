@@ -13,6 +13,7 @@ pub type OpenPair {
   // It's frozen since the state is copied at each key, and a preview can have thousands of effects.
   by_scope: Frozen<Map<Scope, List<Preview>>>,
 }
+  claim every scope: Scope { @by_scope.has(scope) }
 
 // Whether each offer was worked out on this palette, for this pair and the scope that it's under.
 pub spec fn OpenPair.describes(self, current: Palette) -> Bool {

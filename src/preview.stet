@@ -262,6 +262,19 @@ pub spec fn Preview.is_of(self, current: Palette) -> Bool {
     and fresh == self
 }
 
+pub spec fn breaks_no_pair(before: Palette, after: Palette) -> Bool {
+  asks_the_same(before, after) and not some_passing_pair_fails(before, after)
+}
+
+pub proof fn is_safe_by_any_name(offer: Preview, name: Str, before: Palette) {
+  require offer.is_of(before)
+  claim if offer.is_safe and Repair { ..offer.repair, name }.applied_to(before) returns after {
+    breaks_no_pair(before, after)
+  }
+
+  repair.name_changes_no_check(offer.repair, name, before)
+}
+
 pub fn Preview.harms_others(self) -> Bool { @others.any(each => each.outcome.influence is :harms) }
 
 // The screens of the other pairs that it helps, or of those that it harms.

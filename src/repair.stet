@@ -209,6 +209,19 @@ pub fn Repair.applied_to(self, before: Palette) -> Palette {
   Palette.new(colors, before.visions, pairs)
 }
 
+// A split is previewed before the tester names it, so the name mustn't matter.
+pub proof fn name_changes_no_check(repair: Repair, name: Str, before: Palette) {
+  require repair.site.pair < before.pairs.size
+  claim if repair.applied_to(before) returns previewed
+      and Repair { ..repair, name }.applied_to(before) returns named {
+    every pair in 0..before.pairs.size {
+      named.values(pair) == previewed.values(pair) and every vision in 0..before.visions.size {
+        named.passes(pair, vision) == previewed.passes(pair, vision)
+      }
+    }
+  }
+}
+
 // The pair, with each side that's reached pointing to a color added at the palette's end.
 fn Site.pair_after_split(self, before: Palette, at: Size) -> Pair {
   require @pair < before.pairs.size, at < before.pairs.size

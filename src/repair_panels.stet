@@ -92,7 +92,7 @@ fn summary(current: Palette, offer: Preview) -> Text {
 }
 
 pub fn effects(app: App) {
-  chosen = (app.open else return).chosen() else return
+  chosen = app.chosen() else return
   current = app.palette()
   ui.panel(
     "Effect on {chosen.others.size.with_noun("other use", "other uses")}",

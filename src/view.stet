@@ -13,6 +13,11 @@ const min_rows_for_tall_swatches = 20
 
 // This runs again after every key, so change the state only inside a handler.
 pub fn show(edit app: App, has_true_color: Bool) {
+  // Only the y key confirms an unsafe repair.
+  claim before App.confirm_harm(_) {
+    last ui.is_pressed(key, _, _) returned true and key == :char('y')
+  }
+
   header(app)
   if app.open is not none {
     workbench(edit app)

@@ -105,6 +105,26 @@ test "an unsafe repair waits for a y, and then queues the pair that it broke" {
   expect tester.app.review.queue.has(price)
 }
 
+test "no key but y gets an unsafe repair past its warning, or changes which it is" {
+  var tester = Tester.new(game())
+  _ = tester.press("nn{left}\r")
+  warned = copy tester.app.chosen() else panic("the hint has repairs")
+  for key in [up, down, left, right, "\t", "\r", " ", "n", "u", "Y"] { _ = tester.press(key) }
+  expect tester.app.palette() == game()
+  _ = tester.press("y")
+  expect tester.app.palette() == warned.repair.applied_to(game())
+}
+
+test "an unsafe split is confirmed before it's named, and again if its name is abandoned" {
+  var tester = Tester.new(game())
+  expect tester.press("a{up}{up}\r{left}f#ffffff\r\r\r").contains("This repair isn't safe")
+  expect tester.press("y").contains("Name the new color")
+  expect tester.press("{escape}\r\r").contains("This repair isn't safe")
+  expect tester.app.palette() == game()
+  expect tester.press("y\r").contains("Split gray-shop #ffffff")
+    and tester.app.review.queue.has(price)
+}
+
 test "a split is offered first if no shared change is safe, and needs a free name" {
   var tester = Tester.new(game())
   expect tester.press("nn").contains("[Split for screen: 3 safe]")
