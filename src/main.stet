@@ -12,6 +12,9 @@ import ./palette_file
 import ./source { Source }
 import ./view
 
+// A save is the only thing that can replace a file.
+claim never uses files except [files.read, Source.save, io.save_new]
+
 // Reviews the color pairs in FILE, a palette in JSON, and saves your decisions there.
 data Options { file: cli.File }
 

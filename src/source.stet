@@ -26,6 +26,17 @@ pub fn Source.is_in_doubt(self) -> Bool { @expected.size > 1 }
 
 // Unless it overwrites, this fails with `changed` if something else has changed the file.
 pub fn Source.save(edit self, document: Frozen<Document>, overwrites: Bool) {
+  // Only a document that has been written whole counts as saved.
+  claim if succeeds {
+    identical(@saved, document)
+      and not @is_in_doubt()
+      and last Snapshot.replace_if_unchanged(_, path, contents, _) returned _
+      and path == @path
+      and contents == document.to_json().bytes
+  } else {
+    identical(@saved, old @saved)
+  }
+
   found = file_changes.snapshot(@path)
   if not overwrites and not @expected.has(found) { fail io.error(@path, :changed) }
 
