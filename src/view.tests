@@ -1,13 +1,14 @@
 // A Session runs the view with no terminal.
 import io
+import random
 import system { FakeDisk, FakeLog }
 import ./check { Vision }
-import ./fixtures { game, gray, hint, price, teams }
+import ./fixtures { Paint, game, gray, hint, price, teams }
 import ./palette_file { Document }
-import ./preview
+import ./preview { Preview }
+import ./repair { Side }
 import ./source { Source }
 import ./suggest
-import ./color
 
 with Fs, Disk, FileInfo, FileControl = FakeDisk.new(), Log = FakeLog.new()
 
@@ -94,6 +95,31 @@ test "a repair shows the screens that it harms and helps, and each other use" {
   expect lines.any(line => line.contains("✗ unsafe") and line.contains("harms Shop · helps HUD"))
   expect lines.any(line => line.contains("BREAKS") and line.contains("Shop: Price"))
   expect lines.any(line => line.contains("fixed") and line.contains("HUD: Ammo"))
+}
+
+test "the rows show the selected preview's value, outcomes, scores and visions" {
+  var tester = Tester.new(palette_file.parse(fixtures.example).palette, (120, 40))
+  lines = tester.press(each("", "n", "nnn{left}") + down.repeat(each(0..4))).lines()
+  current = tester.app.palette()
+  chosen = tester.app.chosen() else panic("each of these pairs has repairs")
+  verdict = if chosen.is_safe { "✓ safe" } else { "✗ unsafe" }
+  expect lines.any(
+    line => line.contains(verdict) and line.contains("{chosen.repair.value} Δ{chosen.step}")
+  )
+
+  pair = chosen.own.pair
+  (was, now) = (current.scores(pair), chosen.repair.applied_to(current).scores(pair))
+  scores = palette.positions(was.size).flat_map(vision => ["{was[vision]}", "{now[vision]}"])
+  expect lines.any(line => line.words().filter(word => word.has('.')).join(" ") == scores.join(" "))
+
+  rows = lines.filter(line => line.contains("→") and line.contains("≥"))
+  expect rows.size == chosen.others.size
+  for at, effect in chosen.others {
+    expect rows[at].contains(effect.outcome.label)
+    expect rows[at].contains(current.pairs[effect.pair].title())
+    expect rows[at].contains("{effect.before}→{effect.after}")
+    expect rows[at].contains(current.visions[effect.vision].name)
+  }
 }
 
 test "an unsafe repair waits for a y, and then queues the pair that it broke" {
@@ -247,7 +273,8 @@ type Move =
   | apply
   | symbol
   | undo
-  | try_front(color.Rgb)
+  | try_value(Side, Paint)
+  | save
   | open_above
 
 fn Move.keys(self) -> Text {
@@ -255,48 +282,97 @@ fn Move.keys(self) -> Text {
     :browse => "n"
     :shift_scope => right
     :select => down
-    // The y confirms an unsafe repair, and ends up in the name of a safe split.
-    :apply => "\ry"
+    :apply => "\r"
     :symbol => "r"
     :undo => "u"
-    :try_front(_) => "f"
+    :try_value(:front, _) => "f"
+    :try_value(:back, _) => "b"
+    :save => "s"
     :open_above => "a{up}\r"
   }
 }
 
 fn Tester.make(edit self, move: Move) {
-  _ = @press(move.keys())
+  needs_warning = move is :apply and @app.chosen()?.is_safe == false
+  expect @press(move.keys()).contains("This repair isn't safe") == needs_warning
+  if needs_warning { _ = @press("y") }
   if @app.dialog is none { return }
-  if move is :try_front(value) { _ = @press("{value}") }
+  if move is :try_value(_, paint) { _ = @press("{paint.value()}") }
   _ = @press("\r{escape}")
+}
+
+// Each pair has the colors and the score that the preview gave it, or else those that it had.
+fn expect_as_previewed(offer: Preview, before: Palette, after: Palette) {
+  effects = offer.others + [offer.own]
+  for pair in 0..before.pairs.size {
+    if effects.first_where(each => each.pair == pair) is some(effect) {
+      expect after.values(pair) == effect.values
+        and after.scores(pair)[effect.vision] == effect.after
+    } else {
+      expect after.values(pair) == before.values(pair)
+    }
+  }
+}
+
+// Checks the rules after each move, and returns how many pairs were broken along the way.
+fn play(opened: Palette, moves: [Move]) -> Int {
+  var tester = Tester.new(opened), earlier = List<Review>(), broken = 0
+  var saved = tester.app.review.document
+  for move in moves + [Move.save] {
+    (before, offer) = (copy tester.app.review, copy tester.app.chosen())
+    tester.make(move)
+    after = tester.app.review
+    (was, now) = (before.document.palette, after.document.palette)
+
+    if move is :undo {
+      expect after == (earlier.pop() else before)
+    } else if after != before {
+      expect move is :apply | :symbol and tester.app.open?.pair == after.queue.first()
+      earlier.push(before)
+    }
+
+    if move is :apply and offer is some(shown) { expect_as_previewed(shown, was, now) }
+    for at, named in opened.colors {
+      if named.is_locked { expect now.colors[at] == named }
+    }
+
+    for pair in 0..now.pairs.size {
+      if move is not :undo and now.failing_visions(pair).any(each => was.passes(pair, each)) {
+        expect move is :apply and offer?.is_safe == false and after.queue.has(pair)
+        broken += 1
+      }
+    }
+
+    if tester.app.chosen() is some(next) { expect next == Preview.new(now, next.repair) }
+    if move is :save { saved = after.document }
+    expect Source.open("game.json").saved == saved
+    expect tester.press("").contains("unsaved") == (after.document != saved)
+  }
+
+  broken
 }
 
 test "whatever the tester does, the rules hold" (sketch: fixtures.Sketch, moves: [Move; 10]) {
   set_time_limit(120s)
-  var tester = Tester.new(sketch.palette())
-  for move in moves {
-    before = copy tester.app.palette()
-    was_called_safe = tester.app.open is some(open) and open.chosen()?.is_safe == true
-    tester.make(move)
+  _ = play(sketch.palette(), moves)
+}
 
-    after = tester.app.palette()
-    for at, (paint, is_locked) in sketch.colors {
-      if is_locked { expect after.colors[at].value == paint.value() }
-    }
-
-    for pair in 0..sketch.pairs.size {
-      if move is not :undo and after.failing_visions(pair).any(each => before.passes(pair, each)) {
-        expect move is :apply and not was_called_safe and tester.app.review.queue.has(pair)
-      }
-    }
-
-    if tester.app.open is some(open) and open.chosen() is some(offer) {
-      expect offer == preview.Preview.new(after, offer.repair)
-    }
+// Short generated sessions seldom break a pair.
+test "the rules hold through a long and reckless session" {
+  set_time_limit(120s)
+  var rng = random.new(each(1, 2)), moves = List<Move>()
+  asides = [Move.browse, :shift_scope, :symbol, :undo, :save, :open_above]
+  for _ in 0..25 {
+    paint = Paint.scattered(u32(rng.below(1000)))
+    moves.extend([
+      asides[rng.below(asides.size)],
+      :try_value(Side.all[rng.below(2)], paint),
+      :apply,
+    ])
   }
 
-  _ = tester.press("s")
-  expect saved_palette() == tester.app.palette()
+  moves.grow_by(50, :undo)
+  expect play(palette_file.parse(fixtures.example).palette, moves) >= 3
 }
 
 test "the arrows choose a color again after a dialog, or a visit to the effects" {
