@@ -43,6 +43,8 @@ test "a symbol in the file doesn't excuse a vision that it doesn't name" {
 
 test "a mistake in the names is explained" {
   expect refusal(`"name": "sky"`, `"name": "ink"`) == `two colors are named "ink"`
+  twin = `{"name": "Dim", "matrix": [[1, 0, 0], [0, 1, 0], [0, 0, 1]]}`
+  expect refusal(`"srgb"}`, `"srgb"}, ` + twin) == `two visions are named "Dim"`
   expect refusal("Dim", "Typical") == `the vision "Typical" is built in, so leave it out`
   expect refusal(`"back": "sky"`, `"back": "sea"`)
     == `the pair "HUD: Score" uses an unknown color, "sea"`
@@ -55,6 +57,16 @@ test "a mistake in a field says which one" {
   expect refusal("locked", "lokced").contains("lokced")
   expect refusal("4.5", each("0.9", "22", "4.505")).contains("pairs[0].contrast")
   expect refusal("0.5", each("1e308", `"NaN"`, "0.5, 0")).contains("visions[0].matrix[0]")
+}
+
+test "a lock can't be canceled by a second field of that name" {
+  expect refusal(`"locked": true`, `"locked": true, "locked": false`).contains("colors[1]")
+}
+
+test "a file's findings have no say in its review" {
+  saved = parse(small).to_json()
+  expect saved.contains("needs_review")
+  expect parse(saved.replace("needs_review", "needs_symbol")) == parse(small)
 }
 
 test "a damaged file is refused or can be checked, and never panics" (position: u16, byte: u8?) {
@@ -80,6 +92,14 @@ test "what's saved reads back the same" (
   plain = sketch.palette().with_symbol(0, note)
   visions = plain.visions + [Vision { ..vision, name: "Other {vision.name}" }]
   saved = Document { palette: Palette.new(plain.colors, visions, plain.pairs), repairs }
+  expect parse(saved.to_json()) == saved
+}
+
+test "any names survive a save" (sketch: Sketch, name: Text) {
+  plain = sketch.palette()
+  colors = plain.colors.map(each => NamedColor { ..each, name: each.name + name })
+  pairs = plain.pairs.map(pair => Pair { ..pair, screen: name, name })
+  saved = Document { palette: Palette.new(colors, plain.visions, pairs) }
   expect parse(saved.to_json()) == saved
 }
 

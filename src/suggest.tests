@@ -63,10 +63,37 @@ test "pure white is found when nothing less will do" {
     == [color.white]
 }
 
-test "every suggestion fixes its pair" (sketch: Sketch, pick: Pick, scope: Scope) {
-  set_time_limit(120s)
-  (before, pair) = (sketch.palette(), pick.among(sketch.pairs.size))
-  for offered in suggestions(before, pair, scope) {
-    expect offered.repair.applied_to(before).failing_visions(pair).is_empty()
+// The rules for suggestions in NOTES.md, with its numbers.
+fn expect_good_suggestions(before: Palette, pair: Size, scope: Scope) {
+  offered = suggestions(before, pair, scope)
+  for offer in offered {
+    expect offer.repair.applied_to(before).failing_visions(pair).is_empty()
   }
+
+  groups = offered.map(offer => {
+    worsens = offer.others.any(each => each.outcome is :worsens)
+    (if not offer.is_safe { 2 } else if worsens { 1 } else { 0 }, offer.step)
+  })
+
+  expect groups.is_sorted()
+  for side in Side.all {
+    on_side = offered.filter(offer => offer.repair.site.side == side)
+    expect on_side.size <= 3
+      and Set.of(on_side.map(offer => offer.repair.value)).size == on_side.size
+    expect on_side.all(far => on_side.all(near => far.step.units <= near.step.units + 1500))
+  }
+}
+
+test "suggestions fix their pair, and are few, near and in order" (
+  sketch: Sketch,
+  pick: Pick,
+  scope: Scope,
+) {
+  set_time_limit(120s)
+  expect_good_suggestions(sketch.palette(), pick.among(sketch.pairs.size), scope)
+}
+
+test "the example's suggestions keep those rules too" {
+  skirmish = palette_file.parse(fixtures.example).palette
+  expect_good_suggestions(skirmish, each(skirmish.queue()), each(Scope.all))
 }
