@@ -2,6 +2,7 @@
 """Reviews a large palette in the built program, and checks what it saves by its own arithmetic."""
 import fcntl
 import json
+import math
 import os
 import pty
 import random
@@ -9,54 +10,123 @@ import signal
 import struct
 import subprocess
 import termios
+from fractions import Fraction
+from functools import cache
 
 PAIR_COUNT = 5000
-MATRICES = {
-    "Typical": [[1, 0, 0], [0, 1, 0], [0, 0, 1]],
-    "Protanopia": [[0.152, 1.053, -0.205], [0.115, 0.786, 0.099], [-0.004, -0.048, 1.052]],
-    "Deuteranopia": [[0.367, 0.861, -0.228], [0.280, 0.673, 0.047], [-0.012, 0.043, 0.969]],
-    "Tritanopia": [[1.256, -0.077, -0.179], [-0.078, 0.931, 0.148], [0.005, 0.691, 0.304]],
+VISIONS = {
+    "Typical": ("linear", [[1, 0, 0], [0, 1, 0], [0, 0, 1]]),
+    "Protanopia": ("linear", [[0.152, 1.053, -0.205], [0.115, 0.786, 0.099], [-0.004, -0.048, 1.052]]),
+    "Deuteranopia": ("linear", [[0.367, 0.861, -0.228], [0.28, 0.673, 0.047], [-0.012, 0.043, 0.969]]),
+    "Tritanopia": ("linear", [[1.256, -0.077, -0.179], [-0.078, 0.931, 0.148], [0.005, 0.691, 0.304]]),
+    "Washed out": ("srgb", [[0.817, 0.183, 0], [0.333, 0.667, 0], [0, 0.125, 0.875]]),
+    "Oversaturated": ("srgb", [[1.3, -0.2, -0.1], [-0.1, 1.2, -0.1], [-0.1, -0.2, 1.3]]),
 }
+
+# These two are from Björn Ottosson's definition of Oklab.
+LIGHT_TO_CONES = [
+    [0.4122214708, 0.5363325363, 0.0514459929],
+    [0.2119034982, 0.6806995451, 0.1073969566],
+    [0.0883024619, 0.2817188376, 0.6299787005],
+]
+CONES_TO_OKLAB = [
+    [0.2104542553, 0.7936177850, -0.0040720468],
+    [1.9779984951, -2.4285922050, 0.4505937099],
+    [0.0259040371, 0.7827717662, -0.8086757660],
+]
 
 
 def large_palette():
     """A few colors each have a thousand uses, which is the hardest case for the search."""
     rng = random.Random(1)
+    targets = [{"contrast": 1.5}, {"contrast": 3}, {"distance": 12}, {"distance": 20.25}]
     return {
         "colors": [
             {"name": f"c{at}", "value": f"#{rng.randrange(1 << 24):06x}", "locked": at % 3 == 0}
             for at in range(500)
         ],
-        "visions": [{"name": name, "matrix": MATRICES[name]} for name in list(MATRICES)[1:]],
+        "visions": [
+            {"name": name, "matrix": matrix, "space": space}
+            for name, (space, matrix) in VISIONS.items()
+            if name != "Typical"
+        ],
         "pairs": [
             {
                 "screen": f"Screen {at % 101}",
                 "name": f"Pair {at}",
                 "front": f"c{rng.randrange(5, 500)}",
                 "back": f"c{rng.randrange(5)}",
-                "contrast": rng.choice([1.5, 3]),
+                **rng.choice(targets),
             }
             for at in range(PAIR_COUNT)
         ],
     }
 
 
-def luminance(value, matrix):
-    channels = [byte / 255 for byte in bytes.fromhex(value[1:])]
-    light = [c / 12.92 if c <= 0.04045 else ((c + 0.055) / 1.055) ** 2.4 for c in channels]
-    red, green, blue = (min(1, max(0, sum(w * c for w, c in zip(row, light)))) for row in matrix)
-    return 0.2126 * red + 0.7152 * green + 0.0722 * blue
+def times(matrix, channels):
+    return [sum(weight * channel for weight, channel in zip(row, channels)) for row in matrix]
+
+
+def clipped(channels):
+    return [min(1, max(0, channel)) for channel in channels]
+
+
+def to_light(channels):
+    return [c / 12.92 if c <= 0.04045 else ((c + 0.055) / 1.055) ** 2.4 for c in channels]
+
+
+@cache
+def seen(value, vision):
+    space, matrix = VISIONS[vision]
+    stored = [byte / 255 for byte in bytes.fromhex(value[1:])]
+    if space == "srgb":
+        return to_light(clipped(times(matrix, stored)))
+    return clipped(times(matrix, to_light(stored)))
+
+
+def contrast(*lights):
+    low, high = sorted(0.2126 * red + 0.7152 * green + 0.0722 * blue for red, green, blue in lights)
+    return (high + 0.05) / (low + 0.05)
+
+
+def oklab(light):
+    return times(CONES_TO_OKLAB, [cone ** (1 / 3) for cone in times(LIGHT_TO_CONES, light)])
+
+
+def distance(one, other):
+    return 100 * math.dist(oklab(one), oklab(other))
+
+
+def share_of_target(finding):
+    lowest = 1 if finding["metric"] == "contrast" else 0
+    worst, target = Fraction(str(min(finding["scores"].values()))), Fraction(str(finding["target"]))
+    return (worst - lowest) / (target - lowest)
+
+
+def findings(palette):
+    """What a save should list for a palette that has no symbols, the worst first."""
+    values = {color["name"]: color["value"] for color in palette["colors"]}
+    found = []
+    for pair in palette["pairs"]:
+        metric, measure = ("contrast", contrast) if "contrast" in pair else ("distance", distance)
+        scores = {}
+        for vision in VISIONS:
+            score = measure(seen(values[pair["front"]], vision), seen(values[pair["back"]], vision))
+            if score < pair[metric]:
+                scores[vision] = math.floor(100 * score) / 100
+        if scores:
+            found.append({
+                "pair": f"{pair['screen']}: {pair['name']}",
+                "status": "needs_review",
+                "metric": metric,
+                "target": pair[metric],
+                "scores": scores,
+            })
+    return sorted(found, key=share_of_target)
 
 
 def failing_checks(palette):
-    values = {color["name"]: color["value"] for color in palette["colors"]}
-    failing = set()
-    for pair in palette["pairs"]:
-        for vision, matrix in MATRICES.items():
-            low, high = sorted(luminance(values[pair[side]], matrix) for side in ("front", "back"))
-            if (high + 0.05) / (low + 0.05) < pair["contrast"]:
-                failing.add((f"{pair['screen']}: {pair['name']}", vision))
-    return failing
+    return {(each["pair"], vision) for each in findings(palette) for vision in each["scores"]}
 
 
 def review(palette, keys):
@@ -95,5 +165,9 @@ after = review(before, b"\r" * 20 + b"\x1bsq")
 assert len(after["repairs"]) >= 10, after["repairs"]
 assert failing_checks(after) < failing_checks(before)
 assert all(color in after["colors"] for color in before["colors"] if color["locked"])
-found = {(each["pair"], vision) for each in after["findings"] for vision in each["scores"]}
-assert found == failing_checks(after)
+assert after["visions"] == before["visions"]
+for saved, expected in zip(after["findings"], findings(after), strict=True):
+    assert saved == expected, (saved, expected)
+
+# The saved file opens again, and a second save changes nothing.
+assert review(after, b"sq") == after
