@@ -45,11 +45,12 @@ test "q quits, and the terminal is put back" with scenarios {
   })
 }
 
-test "Ctrl-C isn't a success" with scenarios {
+test "Ctrl-C isn't a success, and leaves no file if there's nothing to keep" with scenarios {
   with_example(() => {
     program = start()
     program.type_text("\x03")
     expect program.wait_for_exit(5s) == 130
+    expect scenarios.read_file("tooclose-unsaved-1.json") is none
   })
 }
 

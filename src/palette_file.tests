@@ -112,3 +112,16 @@ test "a save lists what still fails, and the symbols that were asked for" {
   expect marked.to_json().contains(`"status":"needs_symbol","symbol":"star"`)
   expect parse(small.replace("4.5", "1.5")).to_json().contains(`"findings": []`)
 }
+
+test "the findings have each failing pair once, and none that passes" (sketch: Sketch) {
+  current = sketch.palette()
+  queue = current.queue()
+  excused = palette.positions(current.pairs.size).filter(pair => {
+    not queue.has(pair) and not current.failing_visions(pair).is_empty()
+  })
+
+  saved = json.decode<PaletteFile>(Document { palette: current }.to_json())
+  expect saved.findings.map(each => (each.pair, each.status))
+    == queue.map(pair => (current.pairs[pair].title(), FindingStatus.needs_review))
+      + excused.map(pair => (current.pairs[pair].title(), FindingStatus.needs_symbol))
+}

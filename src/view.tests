@@ -63,6 +63,28 @@ test "each swatch is drawn as its vision sees it, above its score" {
   expect samples.any(run => run.style.color == :rgb(113, 100, 26))
 }
 
+test "a score that equals its target is shown as passing" {
+  exact = palette.Pair {
+    ..game().pairs[hint],
+    target: check.Target { metric: :contrast, minimum: 3.31 },
+  }
+
+  var tester = Tester.new(Palette.new(game().colors, [check.typical], [exact]))
+  expect tester.press("a").contains("✓ 3.31 ≥ 3.31")
+  screen = tester.press("\r")
+  expect screen.contains("HUD: Hint · passes") and screen.contains("✓ 3.31")
+}
+
+test "the previewed color is drawn after the old one, for the pair, the repair and each effect" {
+  var tester = Tester.new(Palette.new(game().colors, [check.typical], game().pairs))
+  _ = tester.press("{left}f#999999\r")
+  runs = tester.frame().runs().flat_map(row => row)
+  inks: List<tui.Color> = [:rgb(0x66, 0x66, 0x66), :rgb(0x99, 0x99, 0x99)]
+  expect runs.filter(run => run.text.contains("Aa 12")).map(run => run.style.color) == inks
+  expect runs.filter(run => run.text == " Aa ").map(run => run.style.color) == inks + inks
+  expect runs.any(run => run.style.background == inks[1])
+}
+
 test "visions that don't fit are on further pages, and the worst is on the first" {
   copies = List.filled_by(4, at => Vision { ..check.typical, name: "Copy {at}" })
   var tester = Tester.new(Palette.new(game().colors, copies + fixtures.visions, game().pairs))
@@ -198,6 +220,18 @@ test "a color that's typed in is previewed like any other, and isn't applied yet
   expect tester.app.palette() == game()
   _ = tester.press("\ry")
   expect tester.app.palette().colors[gray].value == fixtures.hex("#999999")
+}
+
+test "a color that's typed in is selected, whichever was before" {
+  var tester = Tester.new(game())
+  _ = tester.press("{down}{down}f#123456\r")
+  expect tester.app.chosen()?.repair.value == fixtures.hex("#123456")
+}
+
+test "a request that's left blank is for any symbol" {
+  var tester = Tester.new(game())
+  _ = tester.press("r \r")
+  expect tester.app.palette().pairs[teams].symbol?.note == "any symbol"
 }
 
 test "a value can't be typed for a locked color" {
