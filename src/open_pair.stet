@@ -28,6 +28,16 @@ pub spec fn OpenPair.describes(self, current: Palette) -> Bool {
 pub fn OpenPair.new(current: Palette, pair: Size) -> OpenPair {
   require pair < current.pairs.size
   claim result.pair == pair and result.describes(current)
+  claim every other: Scope {
+    if result.offers(other).any(offer => offer.is_safe) {
+      result.offers(result.scope).any(offer => offer.is_safe) and Int(result.scope) <= Int(other)
+    }
+  }
+
+  // If there's any repair at all, one is selected.
+  claim every other: Scope {
+    result.offers(other).is_empty() or result.chosen() is not none
+  }
 
   by_scope = Map.of(Scope.all, scope => (scope, suggest.suggestions(current, pair, scope)))
   scope = Scope.all.first_where(each => by_scope[each].any(offer => offer.is_safe))
