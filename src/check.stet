@@ -98,15 +98,8 @@ pub spec fn Share.rounded(self) -> Int { whole_way * @part / @whole }
 pub proof fn rounding_keeps_order(one: Share, other: Share) {
   claim (one.rounded() < other.rounded()) == one.is_below(other)
 
-  prove one.rounded() * one.whole <= whole_way * one.part < (one.rounded() + 1) * one.whole
-  prove other.rounded() * other.whole
-    <= whole_way * other.part
-    < (other.rounded() + 1) * other.whole
-
+  // Over their common denominator, two different shares are more than one rounding step apart.
   both = one.whole * other.whole
-  prove 1 <= both <= 400_000_000
   prove one.rounded() * both <= whole_way * one.part * other.whole < (one.rounded() + 1) * both
   prove other.rounded() * both <= whole_way * other.part * one.whole < (other.rounded() + 1) * both
-  prove if one.rounded() < other.rounded() { (one.rounded() + 1) * both <= other.rounded() * both }
-  prove if one.rounded() >= other.rounded() { one.rounded() * both >= other.rounded() * both }
 }

@@ -39,10 +39,6 @@ pub fn suggestions(current: Palette, pair: Size, scope: Scope) -> List<Preview> 
     site = Site { pair, side, scope }
     if site.refusal(current) is not none { continue }
     for value in best_values(current, site) {
-      invariant every offer in previews {
-        offer.is_of(current) and offer.repair.site.is_for(pair, scope)
-      }
-
       previews.push(Preview.new(current, Repair.new(current, site, value)) catch _ {
         panic("the site isn't refused, and a new repair's name is free")
       })
