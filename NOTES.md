@@ -7,7 +7,7 @@
 
 ## Rules that always hold
 1. A repair that's called safe makes no pair fail under any vision where it passed.
-2. A locked color never changes.
+2. A locked color never changes, and never loses its last use.
 3. A pair that a repair breaks is back in the queue, even if I'd asked for a symbol for it.
 4. The queue has every failing pair that I haven't dealt with, the worst first.
 5. Scores come from the exact colors in my file, whatever my terminal can show.

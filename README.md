@@ -46,18 +46,37 @@ It's laid out for 80 by 24 or larger.
 
 ## What's proved
 
-These hold for any palette. They take as given whether two colors meet a target, since that arithmetic is only tested.
+These hold for any palette, and for every action that finishes. They take the score of two colors as given, since that arithmetic is only tested. They stop at the program's state, so drawing it is only tested too.
 
-- A repair's preview calls it safe exactly when it makes no pair fail under a vision where that pair passed. A safe repair adds nothing to the queue.
-- A color that's locked when a review begins keeps its name, value and lock through any repairs, symbols and undos.
-- A pair that a repair breaks is in the queue afterward, even if it had a symbol.
-- A pair is in the queue exactly when it has a failure that no symbol excuses.
-- A repair gives its value to the uses in its scope, and changes no other use's value, no target and no vision. Which uses a scope covers is only tested.
+**Repairs and locks**
+- A repair gives its value to every use of the color, to its uses on that screen, or to that one use, as you chose. It changes no other use's value, no target and no vision.
+- A color that's locked when a review begins keeps its name, value and lock through any repairs, symbols and undos. No series of splits takes its last use.
+
+**Previews**
+- A preview calls a repair safe exactly when it makes no pair fail under a vision where that pair passed. A safe repair adds nothing to the queue.
+- It lists every pair whose colors would change. Each has its true outcome and colors, and its true scores under the vision that's named.
+- The previews on offer are always of the current palette.
+- Applying makes the very repair that's selected, and the name that you give a split changes no pair's colors. An unsafe one waits for `y`. Apart from an undo, nothing else makes a passing pair fail.
+
+**The queue**
+- A pair is in it exactly when it has a failure that no symbol excuses. It runs from the worst pair to the least bad, with ties in the file's order.
+- A pair that a repair breaks is in it afterward, even if it had a symbol.
+
+**Symbols, undo and saving**
+- Requesting a symbol excuses that pair's present failures, and changes no color, target, vision or other pair.
+- Undo restores the palette, the symbols, the record of repairs and the queue exactly.
+- Only a save replaces a file, and a save counts only once its write has succeeded.
+
+## What's checked as it runs
+
+Each time a palette is made, it's checked to have a vision, and every color that its pairs use.
 
 ## What's only tested
 
-- The scores, against published values and separate arithmetic, and that they're the same on terminals with fewer colors.
-- The queue's order, the helps and harms that are listed, and that each suggestion fixes its pair. The search samples a few thousand colors, so it can miss a nearer fix, or a safe one.
-- The screen and its keys, including that they show and apply the selected preview.
-- Loading and saving, including damaged files, a failing disk and two testers who save at once.
+- The scores, in both metrics and both spaces, against published values and separate arithmetic, and that they're the same on terminals with fewer colors.
+- The order of a preview's rows, that each names the worst vision for its outcome, the summary of screens helped and harmed, and Δ.
+- That each suggestion fixes its pair, and their order. The search samples a few thousand colors, so it can miss a nearer fix, or a safe one.
+- That the screen shows the selected preview, and that each key starts the action listed above.
+- That what's saved reads back the same, with the right findings, and that damaged files are handled.
+- That a failed save leaves the file as it was, whichever disk call fails, and that two testers can't overwrite each other unasked. A crash during a save leaves the old file or the new one, whole. So does a disk that fails again while the old file is being put back, and then the screen says so.
 - Size: with 5,000 pairs, a decision takes about a third of a second.
