@@ -157,6 +157,11 @@ fn start_with_unsaved_symbol() -> HostProcess {
   program
 }
 
+fn has_finished_saving(program: HostProcess) -> Bool {
+  reports = ["Saved", "Not saved", "may be the old one or the new", "A bug stopped the last change"]
+  program.exit_code() is not none or reports.any(report => screen(program).contains(report))
+}
+
 test "whatever fails, the file is whole, and is the one that the screen says" with scenarios {
   with_example(() => {
     program = start_with_unsaved_symbol()
@@ -165,6 +170,8 @@ test "whatever fails, the file is whole, and is the one that the screen says" wi
       _ = becomes_true(5s, () => screen(program).contains("Saved"))
     })
 
+    // The simulation can hold the save up for as long as it lasts.
+    expect becomes_true(5s, () => has_finished_saving(program))
     marked = palette_file.parse(one_locked_pair).palette.with_symbol(0, "star")
     is_new = scenarios.read_file("game.json") == palette_file.Document { palette: marked }.to_json()
     is_old = scenarios.read_file("game.json") == one_locked_pair
@@ -175,9 +182,6 @@ test "whatever fails, the file is whole, and is the one that the screen says" wi
       expect is_old
     } else {
       // Only a crash, a panic or a second failure can leave it open which of the two is there.
-      expect program.exit_code() is not none
-        or shown.contains("A bug stopped the last change")
-        or shown.contains("may be the old one or the new")
       expect is_old or is_new
     }
   })
