@@ -1,5 +1,4 @@
 // Values that several modules' tests share.
-import arrays
 import ./check { Matrix, Metric, Score, Space, Target, Vision }
 import ./color { Rgb }
 import ./palette { NamedColor, Pair, Palette, Sample, Symbol }
@@ -106,11 +105,15 @@ pub fn Paint.value(self) -> Rgb {
 pub type MatrixSketch = red_blind | green_blind | mild([[Tenths; 3]; 3]) | wild(Matrix)
 pub type Tenths = Int where -10 <= it <= 20
 
+fn weights_of(row: [Tenths; 3]) -> [check.Weight; 3] {
+  [F64(row[0]) / 10.0, F64(row[1]) / 10.0, F64(row[2]) / 10.0]
+}
+
 fn MatrixSketch.matrix(self) -> Matrix {
   match self {
     :red_blind => protanopia.matrix
     :green_blind => deuteranopia.matrix
-    :mild(rows) => arrays.map(rows, row => arrays.map(row, each => check.Weight(F64(each) / 10.0)))
+    :mild(rows) => [weights_of(rows[0]), weights_of(rows[1]), weights_of(rows[2])]
     :wild(matrix) => matrix
   }
 }
