@@ -1,0 +1,93 @@
+"""Runs the built program on a terminal of its own, for the scripts in this folder."""
+import fcntl
+import json
+import os
+import pty
+import select
+import shutil
+import signal
+import struct
+import subprocess
+import tempfile
+import termios
+import time
+from pathlib import Path
+
+EXAMPLE = Path(__file__).resolve().parent.parent / "examples/skirmish.json"
+TOP = Path.cwd()
+PATIENCE_SECONDS = 20
+
+
+def enter_new_folder():
+    """Moves to a folder that has only the example, as game.json."""
+    os.chdir(tempfile.mkdtemp(dir=TOP))
+    shutil.copyfile(EXAMPLE, "game.json")
+    return Path.cwd()
+
+
+def symbols_in(path):
+    pairs = json.loads(Path(path).read_text())["pairs"]
+    return [pair["symbol"]["note"] for pair in pairs if "symbol" in pair]
+
+
+def start_as_a_shell_would():
+    fcntl.ioctl(0, termios.TIOCSCTTY, 0)
+    for number in signal.SIGINT, signal.SIGHUP, signal.SIGTERM:
+        signal.signal(number, signal.SIG_DFL)
+
+
+class Session:
+    """A review that has one unsaved decision: a symbol, "star"."""
+
+    def __init__(self, path="game.json"):
+        keyboard, terminal = pty.openpty()
+        fcntl.ioctl(terminal, termios.TIOCSWINSZ, struct.pack("4H", 24, 80, 0, 0))
+        self.keyboard = os.fdopen(keyboard, "r+b", buffering=0)
+        self.output = b""
+        self.program = subprocess.Popen(
+            [os.environ["PROGRAM"], path],
+            stdin=terminal,
+            stdout=terminal,
+            stderr=terminal,
+            start_new_session=True,
+            preexec_fn=start_as_a_shell_would,
+        )
+        os.close(terminal)
+
+    def __enter__(self):
+        self.wait_for(b"review")
+        self.type(b"rstar\r")
+        self.wait_for(b"Requested")
+        return self
+
+    def __exit__(self, *_):
+        self.program.kill()
+        self.program.wait()
+        self.keyboard.close()
+
+    def type(self, keys):
+        self.keyboard.write(keys)
+
+    def read(self):
+        if self.keyboard.closed:
+            return time.sleep(0.01)
+        try:
+            if select.select([self.keyboard], [], [], 0.01)[0]:
+                self.output += self.keyboard.read(65536)
+        except OSError:
+            pass  # The program has closed the terminal.
+
+    def wait_until(self, is_done):
+        deadline = time.monotonic() + PATIENCE_SECONDS
+        while not is_done():
+            assert time.monotonic() < deadline, f"still waiting, after {self.output[-200:]}"
+            self.read()
+
+    def wait_for(self, text):
+        self.wait_until(lambda: text in self.output)
+
+    def wait_for_exit(self):
+        """Returns the exit code as a shell reports it."""
+        self.wait_until(lambda: self.program.poll() is not None)
+        code = self.program.returncode
+        return code if code >= 0 else 128 - code
