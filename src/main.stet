@@ -5,6 +5,7 @@ import cli
 import io
 import screen_io { ScreenIo }
 import system
+import tasks
 import terminal
 import extra/term_ui as ui
 import ./app { App }
@@ -31,7 +32,9 @@ fn run_on_screen(edit app: App) -> ui.Ending {
   has_true_color = terminal.palette(:output) is :true_color
   (ending, received) = terminal.full_screen(time_to_stop, screen => with ScreenIo = screen.io() {
     ui.run(edit app, ui_options, (edit draft, edit provider) => with ui.View = edit provider {
-      view.show(edit draft, has_true_color)
+      // A signal is only noticed at a wait. Any keys that are left are then dropped, since they
+      // could use up the time to stop.
+      if tasks.yield_now() { view.show(edit draft, has_true_color) }
     })
   })
 
