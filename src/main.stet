@@ -32,15 +32,23 @@ fn run_on_screen(edit app: App) -> ui.Ending {
   has_true_color = terminal.palette(:output) is :true_color
   (ending, received) = terminal.full_screen(time_to_stop, screen => with ScreenIo = screen.io() {
     ui.run(edit app, ui_options, (edit draft, edit provider) => with ui.View = edit provider {
-      // A signal is only noticed at a wait. Any keys that are left are then dropped, since they
-      // could use up the time to stop.
-      if tasks.yield_now() { view.show(edit draft, has_true_color) }
+      ui.intercept_keys(_ => quit_if_signaled())
+      view.show(edit draft, has_true_color)
     })
   })
 
   // If a signal stopped the program, it exits by that signal once main has returned.
-  if received is some(signal) { Signals.exit_with_signal(signal) }
-  ending
+  signal = received else return ending
+  Signals.exit_with_signal(signal)
+  :interrupted
+}
+
+// A signal is only noticed at a wait, and keys that were typed ahead are handled without one.
+// Quitting drops them, or they could use up the time to stop.
+fn quit_if_signaled() -> Bool {
+  if tasks.yield_now() { return false }
+  ui.quit()
+  true
 }
 
 // The tester didn't ask for this work to replace their palette, so it goes in a new file.
