@@ -36,6 +36,8 @@ pub fn Pair.is_excused(self, vision: Size) -> Bool {
   @symbol is some(symbol) and symbol.excused.has(vision)
 }
 
+pub fn Pair.has_excuse(self) -> Bool { @symbol is some(symbol) and not symbol.excused.is_empty() }
+
 pub fn Pair.passes(self, colors: [NamedColor], vision: Vision) -> Bool {
   require @front < colors.size and @back < colors.size
 
@@ -139,7 +141,7 @@ pub fn Palette.needs_review(self, pair: Size) -> Bool {
 
 // Whether the pair fails, but only in ways that its symbol excuses.
 pub fn Palette.relies_on_symbol(self, pair: Size) -> Bool {
-  @pairs[pair].symbol is some(symbol) and not symbol.excused.is_empty() and not @needs_review(pair)
+  @pairs[pair].has_excuse() and not @needs_review(pair)
 }
 
 // How near the pair comes to its target, under the vision that it's worst for.

@@ -32,6 +32,12 @@ pub fn Review.new(take opened: Document) -> Review {
   Review { opened: document, decisions: [], queue: document.palette.queue(), document }
 }
 
+// How many pairs rely on a symbol. It's asked at every event, so it doesn't score them again.
+pub fn Review.excused_count(self) -> Int {
+  pairs = @document.palette.pairs
+  pairs.count(pair => pair.has_excuse()) - @queue.count(at => pairs[at].has_excuse())
+}
+
 // Where the pair stands, in words.
 pub fn Review.standing(self, pair: Size) -> Text {
   if @queue.find(pair) is some(place) { return "{place + 1} of {@queue.size}" }

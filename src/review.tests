@@ -1,4 +1,4 @@
-import ./fixtures { ammo, game, health, hex, hint, price, teams }
+import ./fixtures { Sketch, ammo, game, health, hex, hint, price, teams }
 import ./repair { Scope, Side, Site }
 
 fn fresh() -> Review { Review.new(Document { palette: game() }) }
@@ -40,4 +40,14 @@ test "decisions are undone one at a time, the latest first" {
   expect review.queue == [health, hint, ammo]
   expect review.undo() == teams
   expect review == fresh()
+}
+
+test "the pairs that are counted as excused are those that fail and aren't queued" (
+  sketch: Sketch,
+) {
+  current = sketch.palette()
+  review = Review.new(Document { palette: current })
+  failing = palette.positions(current.pairs.size)
+    .count(pair => not current.failing_visions(pair).is_empty())
+  expect review.excused_count() == failing - review.queue.size
 }

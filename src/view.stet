@@ -51,7 +51,7 @@ fn handle_keys(edit app: App) {
 
 fn header(app: App) {
   (total, waiting) = (app.palette().pairs.size, app.review.queue.size)
-  excused = palette.positions(total).count(pair => app.palette().relies_on_symbol(pair))
+  excused = app.review.excused_count()
   ui.row(gap: 1, padding: (1, 0), () => {
     ui.label("Colors Too Close to Call", style: Style { bold: true }, width: :fill)
     if app.has_unsaved_work() { ui.label("unsaved ·") }
