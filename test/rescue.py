@@ -1,14 +1,18 @@
 #!/usr/bin/env python3
 """Stops the built program at bad moments, which a simulation can't, as its work takes no time."""
 import itertools
+import json
 import signal
 import time
+from pathlib import Path
 
 from session import Session, enter_new_folder, symbols_in
 
 RESCUE = "tooclose-unsaved-1.json"
 SIGNALS = [signal.SIGTERM, signal.SIGINT, signal.SIGHUP]
 CLOSED_WINDOW = "a closed window"
+CTRL_C = b"\x03"
+LEAVE_FULL_SCREEN = b"\x1b[?1049l"
 
 # Each of these starts a search for repairs, and leaves the first decision in place.
 SLOW_KEYS = [b"n", b"p", b"a\r", b"r\ru"]
@@ -16,6 +20,9 @@ SLOW_KEYS = [b"n", b"p", b"a\r", b"r\ru"]
 
 def stop(session, how):
     """Returns the exit code that should follow."""
+    if how == CTRL_C:
+        session.type(CTRL_C)
+        return 128 + signal.SIGINT
     if how == CLOSED_WINDOW:
         session.keyboard.close()
         return 128 + signal.SIGHUP
@@ -34,5 +41,21 @@ def check_stop_while_busy(how, keys):
         assert "star" in symbols_in(RESCUE), (how, keys)
 
 
+def check_stop_during_rescue(first, second):
+    enter_new_folder()
+
+    # A long record makes the rescue last long enough to aim at.
+    game = Path("game.json")
+    game.write_text(json.dumps(json.loads(game.read_text()) | {"repairs": ["Changed."] * 100_000}))
+    with Session() as session:
+        expected = stop(session, first)
+        session.wait_for(LEAVE_FULL_SCREEN)
+        if_after_rescue = stop(session, second)
+        assert session.wait_for_exit() in (expected, if_after_rescue), (first, second)
+        assert symbols_in(RESCUE) == ["star"], (first, second)
+
+
 for how, keys in itertools.product(SIGNALS + [CLOSED_WINDOW], SLOW_KEYS):
     check_stop_while_busy(how, keys)
+
+check_stop_during_rescue(CTRL_C, CTRL_C)
