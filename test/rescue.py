@@ -58,4 +58,5 @@ def check_stop_during_rescue(first, second):
 for how, keys in itertools.product(SIGNALS + [CLOSED_WINDOW], SLOW_KEYS):
     check_stop_while_busy(how, keys)
 
-check_stop_during_rescue(CTRL_C, CTRL_C)
+for first, second in itertools.product([CTRL_C] + SIGNALS, [CTRL_C] + SIGNALS + [CLOSED_WINDOW]):
+    check_stop_during_rescue(first, second)
