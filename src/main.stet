@@ -4,6 +4,7 @@
 import cli
 import io
 import screen_io { ScreenIo }
+import sockets
 import system
 import tasks
 import terminal
@@ -66,17 +67,8 @@ fn rescue_unsaved_work(app: App) {
   }
 }
 
-fn main() -> u8 {
-  options = cli.read<Options>("tooclose") catch e { return cli.report(e) }
-  source = Source.open(options.file.path()) catch e {
-    return io.report(1, match e {
-      io.Error(problem) => "tooclose: {problem}"
-      palette_file.Invalid(problem) =>
-        "tooclose: that isn't a valid palette: {system.unquoted_line(problem.message)}"
-    })
-  }
-
-  var app = App.new(source)
+// Returns the exit code.
+fn run_and_rescue(edit app: App) -> u8 {
   ending = run_on_screen(edit app) catch e {
     rescue_unsaved_work(app)
     return io.report(1, "tooclose: can't use the terminal: {e}")
@@ -89,4 +81,19 @@ fn main() -> u8 {
       130  // as a shell reports Ctrl-C
     }
   }
+}
+
+fn main() -> u8 {
+  options = cli.read<Options>("tooclose") catch e { return cli.report(e) }
+  source = Source.open(options.file.path()) catch e {
+    return io.report(1, match e {
+      io.Error(problem) => "tooclose: {problem}"
+      palette_file.Invalid(problem) =>
+        "tooclose: that isn't a valid palette: {system.unquoted_line(problem.message)}"
+    })
+  }
+
+  // A signal still stops the screen. After that, none may cut the rescue short.
+  var app = App.new(source)
+  sockets.ignore_signals([:int, :term, :hup, :quit], () => run_and_rescue(edit app))
 }
