@@ -1,13 +1,28 @@
 #!/usr/bin/env python3
 """Names the palette in ways that only the built program's limits, and a real disk, can judge."""
+import itertools
 import os
 
 from session import Session, enter_new_folder, symbols_in
 
-elsewhere = enter_new_folder()
-enter_new_folder()
-os.symlink(elsewhere, "assets")
-with Session("assets/game.json") as session:
-    session.type(b"sq")
-    assert session.wait_for_exit() == 0
-assert symbols_in(elsewhere / "game.json") == ["star"]
+
+def check_save_through(name, is_elsewhere, spell):
+    """However the palette is reached, it's the file that's saved, and links to it stay."""
+    folder = enter_new_folder()
+    if is_elsewhere:
+        enter_new_folder()
+    links = {"link.json": folder / "game.json", "chain.json": "link.json", "assets": folder}
+    for link, target in links.items():
+        os.symlink(target, link)
+
+    path = spell(name.format(folder=folder))
+    with Session(path) as session:
+        session.type(b"sq")
+        assert session.wait_for_exit() == 0, path
+    assert symbols_in(folder / "game.json") == ["star"], path
+    assert all(os.path.islink(link) for link in links), path
+
+
+names = ["{folder}/game.json", "link.json", "chain.json", "assets/game.json"]
+for case in itertools.product(names, [False, True], [os.path.relpath, os.path.abspath]):
+    check_save_through(*case)
