@@ -2,8 +2,10 @@
 """Names the palette in ways that only the built program's limits, and a real disk, can judge."""
 import itertools
 import os
+import threading
+from pathlib import Path
 
-from session import Session, enter_new_folder, symbols_in
+from session import EXAMPLE, Session, enter_new_folder, symbols_in
 
 
 def check_save_through(name, is_elsewhere, spell):
@@ -23,6 +25,18 @@ def check_save_through(name, is_elsewhere, spell):
     assert all(os.path.islink(link) for link in links), path
 
 
+def check_save_to_named_pipe():
+    enter_new_folder()
+    os.mkfifo("pipe")
+    threading.Thread(target=Path("pipe").write_bytes, args=[EXAMPLE.read_bytes()], daemon=True).start()
+    with Session("pipe") as session:
+        session.type(b"s\x03")
+        assert session.wait_for_exit() == 130
+    assert symbols_in("tooclose-unsaved-1.json") == ["star"]
+
+
 names = ["{folder}/game.json", "link.json", "chain.json", "assets/game.json"]
 for case in itertools.product(names, [False, True], [os.path.relpath, os.path.abspath]):
     check_save_through(*case)
+
+check_save_to_named_pipe()
