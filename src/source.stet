@@ -37,6 +37,9 @@ pub fn Source.save(edit self, document: Frozen<Document>, overwrites: Bool) {
     identical(@saved, old @saved)
   }
 
+  // A pipe can be opened as a palette, but a second read of it would wait for ever.
+  if io.stat(@path) is some(stat) and stat.kind is not :file { fail io.error(@path, :not_file) }
+
   found = file_changes.snapshot(@path)
   if not overwrites and not @expected.has(found) { fail io.error(@path, :changed) }
 
