@@ -64,3 +64,13 @@ test "a pair meets a target of the score that's shown, and not the next one up" 
   expect Target { metric, minimum: shown }.is_met(vision, front, back)
   expect not Target { metric, minimum: shown + 0.01 }.is_met(vision, front, back)
 }
+
+fn dimmed_to(percent: Int) -> Vision {
+  share = F64(percent) / 100.0
+  Vision { name: "Dim", matrix: [[share, 0.0, 0.0], [0.0, share, 0.0], [0.0, 0.0, share]] }
+}
+
+test "white on black meets a target of 7 when it's dimmed to exactly that" {
+  // (0.3 + 0.05) / 0.05 is 7.
+  expect Target { metric: :contrast, minimum: 7 }.is_met(dimmed_to(30), color.white, color.black)
+}
