@@ -74,3 +74,26 @@ test "white on black meets a target of 7 when it's dimmed to exactly that" {
   // (0.3 + 0.05) / 0.05 is 7.
   expect Target { metric: :contrast, minimum: 7 }.is_met(dimmed_to(30), color.white, color.black)
 }
+
+// With each channel full or off, the light is a whole number of millionths.
+fn millionths_of_light(value: Rgb, percent: Int) -> Int {
+  percent * (2126 * Int(value.red) + 7152 * Int(value.green) + 722 * Int(value.blue)) / 255
+}
+
+test "where whole numbers give a contrast exactly, the score agrees with them" {
+  corners = ["#000000", "#ff0000", "#00ff00", "#0000ff", "#ffff00", "#ff00ff", "#00ffff", "#ffffff"]
+  (front, back) = (hex(each(corners)), hex(each(corners)))
+  for percent in 0..=100 {
+    one = millionths_of_light(front, percent) + 50_000
+    other = millionths_of_light(back, percent) + 50_000
+    expect Metric.contrast.score(dimmed_to(percent), front, back).units
+      == 100 * max(one, other) / min(one, other)
+  }
+}
+
+// A search of all pairs of colors, in extended precision, found these. The first misses by 6e-14.
+test "the colors that come nearest to each of WCAG's targets from below still fail it" {
+  expect Metric.contrast.score(typical, hex("#8212db"), hex("#89bb09")) == 2.99
+  expect Metric.contrast.score(typical, hex("#3e2217"), hex("#898cb8")) == 4.49
+  expect Metric.contrast.score(typical, hex("#013740"), hex("#63d2ad")) == 6.99
+}
