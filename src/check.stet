@@ -49,8 +49,12 @@ pub table Metric | lowest: Score {
   distance       | 0
 }
 
+// Floats can put an exact 7 just below 7, which would round down to 6.99. This is several times
+// their error, and a fifth of the least by which two stored colors miss a WCAG target.
+const float_allowance = 1.0 + 16.0 * F64.epsilon()
+
 fn Metric.hundredths(self, vision: Vision, front: Rgb, back: Rgb) -> F64 uses nothing {
-  100.0 * match self {
+  100.0 * float_allowance * match self {
     :contrast => color.contrast(vision.sees(front), vision.sees(back))
     :distance => color.distance(vision.sees(front), vision.sees(back))
   }
