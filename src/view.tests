@@ -415,3 +415,17 @@ test "the arrows choose a color again after a dialog, or a visit to the effects"
   _ = tester.press(down)
   expect tester.app.open?.selected == 1
 }
+
+// The worst pair of `game`, with these names for its colors. The back one is locked.
+fn teams_named(front: Str, back: Str) -> Tester {
+  var colors = copy game().colors
+  colors[fixtures.red].name = front
+  colors[fixtures.green] = NamedColor { ..colors[fixtures.green], name: back, is_locked: true }
+  Tester.new(Palette.new(colors, fixtures.visions, [game().pairs[teams], game().pairs[teams]]))
+}
+
+test "long names don't hide a lock, or which color a repair replaces" {
+  var tester = teams_named("minimap.marker.team-red", "minimap.marker.team-green")
+  screen = tester.press("{left}b#123456\r")
+  expect screen.contains(each("#40b030 (locked)", "minimap.marker.team-green"))
+}
