@@ -429,3 +429,13 @@ test "long names don't hide a lock, or which color a repair replaces" {
   screen = tester.press("{left}b#123456\r")
   expect screen.contains(each("#40b030 (locked)", "minimap.marker.team-green"))
 }
+
+test "whatever the names, the screen has both values, the lock and the side that's replaced" {
+  letter = each("x", "色")
+  var tester =
+    teams_named(letter.repeat(each(1, 30, 90)) + "1", letter.repeat(each(1, 30, 90)) + "2")
+  (key, replaced, kept) = each(("f", "front", "back"), ("b", "back", "front"))
+  screen = tester.press("{left}{key}#123456\r")
+  expect screen.contains("#ff2020 on ") and screen.contains("#40b030 (locked)")
+  expect screen.contains("{replaced} color") and not screen.contains("{kept} color")
+}
