@@ -1,4 +1,5 @@
 // The panels that list the repairs on offer, and what the selected one does to every other use.
+import unicode
 import extra/term_ui as ui
 import extra/tui { Run, Style }
 import ./app { App }
@@ -69,7 +70,10 @@ fn offer_row(current: Palette, offer: Preview) {
       wraps: false,
       width: :fixed(8),
     )
-    ui.label(original.name, width: :percent(16))
+    ui.with_size(width: :percent(16), height: :fit, (columns, _) => {
+      ui.label(unicode.truncate_start(original.name, columns))
+    })
+
     ui.styled_text(
       [chip(original.value), arrow, chip(offer.repair.value)],
       wraps: false,
@@ -94,8 +98,11 @@ fn summary(current: Palette, offer: Preview) -> Text {
 pub fn effects(app: App) {
   chosen = app.chosen() else return
   current = app.palette()
+  site = chosen.repair.site
+  original = current.colors[site.color(current)]
+  other_uses = chosen.others.size.with_noun("other use", "other uses")
   ui.panel(
-    "Effect on {chosen.others.size.with_noun("other use", "other uses")}",
+    "Effect on {other_uses} of the {site.side.name} color, {original.name}",
     height: :weighted(6),
     padding: (1, 0),
     () => {

@@ -1,4 +1,5 @@
 // What the screen shows, and what each key does.
+import unicode
 import extra/term_ui as ui
 import extra/tui { Style }
 import ./app { App }
@@ -73,10 +74,10 @@ fn pair_panel(review: Review, open: OpenPair, edit vision_page: Size, is_flat: B
   pair = current.pairs[open.pair]
   ui.panel("{pair.title()} · {review.standing(open.pair)}", padding: (1, 0), () => {
     ui.row(gap: 2, () => {
-      ui.label(
-        "{describe(current.colors[pair.front])} on {describe(current.colors[pair.back])}",
-        width: :fill,
-      )
+      ui.with_size(height: :fit, (columns, _) => {
+        ui.label(describe(current.colors[pair.front], current.colors[pair.back], columns))
+      })
+
       ui.label("{pair.target.metric.name} ≥ {pair.target.minimum}")
     })
 
@@ -86,8 +87,18 @@ fn pair_panel(review: Review, open: OpenPair, edit vision_page: Size, is_flat: B
   })
 }
 
-fn describe(named: NamedColor) -> Text {
-  "{named.name} {named.value}{if named.is_locked { " (locked)" } else { "" }}"
+// If there's too little room, only the names are cut, and at the start, which they often share.
+fn describe(front: NamedColor, back: NamedColor, columns: Int) -> Text {
+  (middle, end) = (" {value_and_lock(front)} on ", " {value_and_lock(back)}")
+  room = columns - middle.size - end.size
+  front_name =
+    unicode.truncate_start(front.name, max(room / 2, room - unicode.display_width(back.name)))
+  back_name = unicode.truncate_start(back.name, room - unicode.display_width(front_name))
+  front_name + middle + back_name + end
+}
+
+fn value_and_lock(named: NamedColor) -> Text {
+  "{named.value}{if named.is_locked { " (locked)" } else { "" }}"
 }
 
 fn status_line(app: App, has_true_color: Bool) {
