@@ -139,11 +139,12 @@ pub fn App.close_dialog(edit self) {
   @notice.clear()
 }
 
-// Whether the palette is what the repair that was selected in `earlier` makes, with this name.
+// Whether the one decision since `earlier` is the repair that was selected there, with this name.
 spec fn App.has_applied(self, earlier: App, name: Str) -> Bool {
   earlier.chosen() is some(offer)
     and Repair { ..offer.repair, name }.applied_to(earlier.review.document.palette) returns after
     and identical(@review.document.palette, after)
+    and @review.follows(earlier.review, offer.repair.site.pair)
 }
 
 // Whether the selected change of a shared color was made, or the selected split awaits its name.
@@ -261,6 +262,16 @@ pub fn App.ask_for_symbol(edit self) {
 }
 
 pub fn App.submit_symbol(edit self) {
+  // It's for the pair on the screen, and is one decision to undo.
+  claim if old @open is some(open) {
+    @review.follows(old @review, open.pair)
+      and @review.document.palette.pairs[open.pair].symbol is some(symbol)
+      and identical(
+        @review.document.palette,
+        (old @review.document.palette).with_symbol(open.pair, symbol.note),
+      )
+  }
+
   pair = (@open else return).pair
   @review.request_symbol(pair, if @typed.is_blank() { "any symbol" } else { @typed.trim() })
   @open = worst_pair(@review)
@@ -269,6 +280,15 @@ pub fn App.submit_symbol(edit self) {
 }
 
 pub fn App.undo(edit self) {
+  // It takes back just the last decision, and shows its pair.
+  claim every earlier: Review {
+    every decided: Size {
+      if (old @review).follows(earlier, decided) {
+        identical(@review, earlier) and @open?.pair == decided
+      }
+    }
+  }
+
   pair = @review.undo() else {
     @notice = "There's nothing to undo."
     return
@@ -285,6 +305,11 @@ pub fn App.has_unsaved_work(self) -> Bool {
 
 // Returns whether it saved. If it didn't, the screen says why.
 pub fn App.save(edit self, overwrites: Bool = false) -> Bool {
+  // Saving and quitting never leaves work behind.
+  claim if result {
+    identical(@source.saved, @review.document) and not @source.is_in_doubt()
+  }
+
   @close_dialog()
   @source.save(@review.document, overwrites) catch e {
     if e.reason is :changed {
