@@ -2,7 +2,10 @@
 
 ## Open questions
 - **What is a "passing pair" when it passes under only some visions?** The stricter reading is used: a repair isn't safe if it makes any pair fail under a vision where it passed, even a pair that already failed under another.
-- **May a use be split off a locked color?** Yes. The lock is on the palette's entry, which keeps its value and its other uses. A split that would take its last use is refused.
+- **May a use be split off a locked color?** Yes. The lock is on the palette's entry, which keeps its value and its other uses. A split that would take its last use is refused. So in the example, the first offer for Shop: Prices replaces its locked brand gold. The alternative is to refuse any split of a locked color.
+- **Should a symbol still excuse a failure that gets worse?** It does. A safe repair, or an edit of the file, can take excused text from 2.75 to 1.00, and it stays out of the queue, though the findings have its score. The alternative is to queue it again when its score falls.
+- **Is a quick search enough?** It samples colors, so "0 safe" means that none was found. It looks for fixes that break nothing, but not for ones that also lower no failing score. The alternative is a slower, fuller search.
+- **What if interrupted work can't be written to the working folder?** It's lost, and a message says so. The alternative is to let the program write somewhere else too, such as the temporary folder.
 - **What if the disk fails after a save has replaced the file?** The old file is put back. If the disk fails again during that, rule 7 can't be kept: the screen says that the file may be the old one or the new, and the work counts as unsaved until a save succeeds.
 
 ## Rules that always hold
@@ -16,7 +19,7 @@
 
 ## Other rules
 - The worst pair is the one whose lowest score is the smallest share of the way from two equal colors to its target. Ties keep the file's order, and the worst pair comes up after each decision.
-- Scores are shown rounded down, and a score that equals its target passes. A transformed color is clipped to what a screen can show, but isn't rounded before it's measured.
+- Scores are shown rounded down, and a score that equals its target, to about 14 digits, passes. A transformed color is clipped to what a screen can show, but isn't rounded before it's measured.
 - A repair harms a pair if it breaks it, or lowers a score that fails. It helps if it fixes it, or raises a failing score and lowers none. So a safe repair can harm a pair that already fails.
 - An effect's row shows one vision: the lowest-scoring of those that break or worsen, the one that was worst if the pair is fixed, and otherwise the one that's worst afterward. So a row can say "better" beside a score that didn't move.
 - Each side of a pair gets up to three suggestions in each scope, none more than 15 farther off than that side's nearest fix. They're listed harmless first, then safe, then unsafe, and by size within those. A pair opens on the widest scope that has a safe one.
@@ -24,6 +27,7 @@
 - A symbol excuses the visions that its pair failed under when it was requested, each until the pair passes under it. The request itself stays on the pair, and one left blank reads "any symbol".
 - Undo goes back exactly, so it also restores what a symbol excused. It reaches past a save, but not into an earlier run.
 - A file with an unknown field, a color that isn't #rrggbb, two colors or two visions of one name, or a matrix weight beyond ±1000 is refused. Its `findings` have no effect on a review.
-- A save asks before it replaces a file that something else has changed, and quitting asks about unsaved work.
-- After Ctrl-C, a hangup or SIGTERM, unsaved work goes to a new tooclose-unsaved-N.json in the working folder.
+- A save asks before it replaces a file that something else has changed, and quitting asks about unsaved work. A save follows symbolic links, refuses a pipe or a device, and leaves a file's other hard links with the old contents.
+- A color's name that doesn't fit beside its value loses its start. The title of the effects says which side the selected repair replaces.
+- After Ctrl-C, a hangup or SIGTERM, unsaved work goes to a new tooclose-unsaved-N.json in the working folder. A signal drops any keys that are still waiting, and a second one doesn't stop that file from being written.
 - The exit code is 0 after a quit, 1 if the file or the terminal can't be used, 2 for a wrong command line and 130 after Ctrl-C.

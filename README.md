@@ -50,7 +50,7 @@ These hold for any palette, and for every action that finishes. They take the sc
 
 **Repairs and locks**
 - A repair gives its value to every use of the color, to its uses on that screen, or to that one use, as you chose. It changes no other use's value, no target and no vision.
-- A color that's locked when a review begins keeps its name, value and lock through any repairs, symbols and undos. No series of splits takes its last use.
+- A color that's locked when a review begins keeps its name, value and lock through any repairs, symbols and undos. Its uses can be split off, but no series of splits takes the last.
 
 **Previews**
 - A preview calls a repair safe exactly when it makes no pair fail under a vision where that pair passed. A safe repair adds nothing to the queue.
@@ -63,8 +63,8 @@ These hold for any palette, and for every action that finishes. They take the sc
 - A pair that a repair breaks is in it afterward, even if it had a symbol.
 
 **Symbols, undo and saving**
-- Requesting a symbol excuses that pair's present failures, and changes no color, target, vision or other pair.
-- Undo restores the palette, the symbols, the record of repairs and the queue exactly.
+- Requesting a symbol excuses the open pair under the visions that it fails now, and changes no color, target, vision or other pair.
+- Undo takes back one decision, and restores the palette, the symbols, the record of repairs and the queue exactly.
 - Only a save replaces a file, and a save counts only once its write has succeeded.
 
 ## What's checked as it runs
@@ -79,4 +79,5 @@ Each time a palette is made, it's checked to have a vision, and every color that
 - That the screen shows the selected preview, and that each key starts the action listed above.
 - That what's saved reads back the same, with the right findings, and that damaged files are handled.
 - That a failed save leaves the file as it was, whichever disk call fails, and that two testers can't overwrite each other unasked. A crash during a save leaves the old file or the new one, whole. So does a disk that fails again while the old file is being put back, and then the screen says so.
+- That quitting asks about unsaved work, and that Ctrl-C or a signal puts it in a new file, even if the program is busy or is stopped twice.
 - Size: with 5,000 pairs, a decision takes about a third of a second.
