@@ -22,7 +22,11 @@ const erase_line = "\x15"
 type Tester { app: App, session: ui.Session }
 
 fn Tester.new(opened: Palette, size: (Int, Int) = (80, 24)) -> Tester {
-  io.save("game.json", Document { palette: opened }.to_json())
+  Tester.open(Document { palette: opened }.to_json(), size)
+}
+
+fn Tester.open(file: [u8], size: (Int, Int) = (80, 24)) -> Tester {
+  io.save("game.json", file)
   Tester { app: App.new(Source.open("game.json")), session: ui.Session.new(size) }
 }
 
@@ -438,4 +442,84 @@ test "whatever the names, the screen has both values, the lock and the side that
   screen = tester.press("{left}{key}#123456\r")
   expect screen.contains("#ff2020 on ") and screen.contains("#40b030 (locked)")
   expect screen.contains("{replaced} color") and not screen.contains("{kept} color")
+}
+
+// HUD: Hints has a contrast of 2.68.
+const dim_hints = `
+  {
+    "colors": [
+      {"name": "panel", "value": "#000000"},
+      {"name": "hint", "value": "#525252"},
+      {"name": "ink", "value": "#000001", "locked": true}
+    ],
+    "pairs": [
+      {"screen": "HUD", "name": "Hints", "front": "hint", "back": "panel", "contrast": 4.5},
+      {"screen": "Shop", "name": "Prices", "front": "ink", "back": "panel", "contrast": 2.5}
+    ]
+  }
+  `
+
+fn with_symbol_for_hints() -> Tester {
+  var tester = Tester.open(dim_hints)
+  expect tester.press("nrstar\r").contains("Shop: Prices · 1 of 1")
+  tester
+}
+
+// Previews a value for the open pair's shared color. The key is f or b.
+fn Tester.try_shared(edit self, key: Str, value: Str) -> Text {
+  while not @press("").contains("[Change shared") { _ = @press(left) }
+  @press("{key}{value}\r")
+}
+
+fn Tester.try_hint(edit self, value: Str) -> Text {
+  _ = @press("a{up}\r")
+  @try_shared("f", value)
+}
+
+fn Tester.change_hint(edit self, value: Str) -> Text {
+  _ = @try_hint(value)
+  @press("\r")
+}
+
+test "a safe repair that makes a pair with a symbol worse returns it to the queue" {
+  var tester = with_symbol_for_hints()
+  lines = tester.try_shared("b", "#525252").lines()
+  expect lines.any(line => line.contains("✓ safe") and line.contains("#525252"))
+  expect lines.any(line => ["worse", "HUD: Hints", "2.68→1.00"].all(part => line.contains(part)))
+
+  screen = tester.press("\rs")
+  expect screen.contains("HUD: Hints · 1 of 1") and screen.contains("Symbol requested: star")
+  expect io.read_text("game.json").contains(`{"pair":"HUD: Hints","status":"needs_review"`)
+
+  expect tester.press("u").contains("Shop: Prices · 1 of 1")
+  expect tester.press("").contains("1 to review · 1 with a symbol")
+}
+
+test "an excuse lasts down to the score at the request, and once ended needs a new request" {
+  var tester = with_symbol_for_hints()
+  for value in ["#666666", "#5a5a5a", "#525252"] {
+    expect tester.change_hint(value).contains("1 to review · 1 with a symbol")
+  }
+
+  for value in ["#515151", "#525252"] {
+    expect tester.change_hint(value).contains("2 to review · 0 with a symbol")
+  }
+
+  expect tester.press("nr\r").contains("1 to review · 1 with a symbol")
+}
+
+test "a color that's edited by hand is held to the score at the request" {
+  (value, count) = each(("#5a5a5a", "1 to review"), ("#515151", "2 to review"))
+  var tester = with_symbol_for_hints()
+  _ = tester.change_hint("#666666")
+  _ = tester.press("qs")
+  var reopened = Tester.open(io.read_text("game.json").replace("#666666", value))
+  expect reopened.press("").contains(count)
+}
+
+test "an older file's excuses take the scores that it opens with" {
+  symbol = `"symbol": {"note": "any symbol", "excuses": ["Typical"]}`
+  var tester = Tester.open(dim_hints.replace("4.5", "4.5, {symbol}"))
+  expect tester.press("").contains("1 to review") and not tester.press("").contains("unsaved")
+  expect tester.change_hint("#515151").contains("2 to review")
 }
