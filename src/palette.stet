@@ -216,4 +216,15 @@ pub fn Palette.with_symbol(self, pair: Size, note: Str) -> Palette {
   Palette.new(@colors, @visions, pairs)
 }
 
+// Whatever becomes of the colors after a request, the symbol hides no lower score than it was for.
+pub proof fn symbol_hides_nothing_worse(seen: Palette, pair: Size, note: Str, colors: [NamedColor]) {
+  require pair < seen.pairs.size, colors.size == seen.colors.size
+  claim if Palette.new(colors, seen.visions, seen.with_symbol(pair, note).pairs) returns later {
+    every vision in 0..seen.visions.size {
+      later.needs_review(pair) or later.score(pair, vision) >= seen.score(pair, vision)
+        or later.passes(pair, vision)
+    }
+  }
+}
+
 pub fn positions(count: Size) -> List<Size> { List.filled_by(count, at => at) }

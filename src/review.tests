@@ -1,4 +1,7 @@
-import ./fixtures { Sketch, ammo, game, health, hex, hint, price, teams }
+import random
+import ./check { Score }
+import ./color { Rgb }
+import ./fixtures { Paint, Pick, Sketch, ammo, game, health, hex, hint, price, teams }
 import ./repair { Scope, Side, Site }
 
 fn fresh() -> Review { Review.new(Document { palette: game() }) }
@@ -50,4 +53,94 @@ test "the pairs that are counted as excused are those that fail and aren't queue
   failing = palette.positions(current.pairs.size)
     .count(pair => not current.failing_visions(pair).is_empty())
   expect review.excused_count() == failing - review.queue.size
+}
+
+type Step = request(Pick) | repair(Pick, Paint) | undo | reopen | edit_by_hand(Pick, Paint)
+
+// The score that the tester accepted for a pair under a vision, for as long as that stands.
+type Accepted = Map<(Size, Size), Score>
+
+// The review that opens from a save, once this color has been given that value in the file.
+fn Review.reopened(self, color: Size, value: Rgb) -> Review {
+  named = @document.palette.colors[color]
+  entry = `"name":"` + named.name + `","value":"`
+  file = @document.to_json().replace("{entry}{named.value}", "{entry}{value}")
+  Review.new(palette_file.parse(file))
+}
+
+// Checks the queue against a plain model after each step, and returns how many excuses were ended
+// by a lower score.
+fn follow_excuses(opened: Palette, steps: [Step]) -> Int {
+  var review = Review.new(Document { palette: opened })
+  var accepted = Accepted(), earlier = List<Accepted>(), lowered = 0
+  for at, pair in opened.pairs {
+    for vision, score in opened.scores(at) {
+      if pair.is_excused(vision) { accepted[(at, vision)] = score }
+    }
+  }
+
+  for step in steps {
+    was = copy review.document.palette
+    match step {
+      :request(pick) => {
+        pair = pick.among(was.pairs.size)
+        review.request_symbol(pair, "star")
+        earlier.push(accepted)
+        for vision, score in was.scores(pair) { accepted[(pair, vision)] = score }
+      }
+      :repair(pick, paint) => {
+        sites = fixtures.open_sites(was)
+        if sites.is_empty() { continue }
+        review.apply(Repair.new(was, sites[pick.among(sites.size)], paint.value()))
+        earlier.push(accepted)
+      }
+      :undo => {
+        _ = review.undo()
+        accepted = earlier.pop() else accepted
+      }
+      :reopen => {
+        review = review.reopened(0, was.colors[0].value)
+        earlier.clear()
+      }
+      :edit_by_hand(pick, paint) => {
+        review = review.reopened(pick.among(was.colors.size), paint.value())
+        earlier.clear()
+      }
+    }
+
+    now = review.document.palette
+    for at, pair in now.pairs {
+      var is_due = false
+      for vision, score in now.scores(at) {
+        is_lower = accepted.get((at, vision)) is some(lowest) and score < lowest
+        is_failing = score < pair.target.minimum
+        if is_lower { lowered += 1 }
+        if is_lower or not is_failing { _ = accepted.swap_remove((at, vision)) }
+        if is_failing and not accepted.has((at, vision)) { is_due = true }
+      }
+
+      expect review.queue.has(at) == is_due
+    }
+  }
+
+  lowered
+}
+
+test "a failure is out of the queue just while it's no worse than was accepted" (
+  sketch: Sketch,
+  steps: [Step; 12],
+) {
+  _ = follow_excuses(sketch.palette(), steps)
+}
+
+test "that holds through a long review of the example, in which many excuses end" {
+  var rng = random.new(each(1, 2)), steps = List<Step>()
+  for _ in 0..300 {
+    pick = Pick { number: u8(rng.below(256)) }
+    paint = Paint.scattered(u32(rng.below(1000)))
+    kinds = [Step.request(pick), :repair(pick, paint), :undo, :reopen, :edit_by_hand(pick, paint)]
+    steps.push(kinds[rng.below(kinds.size)])
+  }
+
+  expect follow_excuses(palette_file.parse(fixtures.example).palette, steps) >= 10
 }
