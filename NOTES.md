@@ -3,7 +3,6 @@
 ## Open questions
 - **What is a "passing pair" when it passes under only some visions?** The stricter reading is used: a repair isn't safe if it makes any pair fail under a vision where it passed, even a pair that already failed under another.
 - **May a use be split off a locked color?** Yes. The lock is on the palette's entry, which keeps its value and its other uses. A split that would take its last use is refused. So in the example, the first offer for Shop: Prices replaces its locked brand gold. The alternative is to refuse any split of a locked color.
-- **Should a symbol still excuse a failure that gets worse?** It does. A safe repair, or an edit of the file, can take excused text from 2.75 to 1.00, and it stays out of the queue, though the findings have its score. The alternative is to queue it again when its score falls.
 - **Is a quick search enough?** It samples colors, so "0 safe" means that none was found. It looks for fixes that break nothing, but not for ones that also lower no failing score. The alternative is a slower, fuller search.
 - **What if interrupted work can't be written to the working folder?** It's lost, and a message says so. The alternative is to let the program write somewhere else too, such as the temporary folder.
 - **What if the disk fails after a save has replaced the file?** The old file is put back. If the disk fails again during that, rule 7 can't be kept: the screen says that the file may be the old one or the new, and the work counts as unsaved until a save succeeds.
@@ -16,6 +15,7 @@
 5. Scores come from the exact colors in my file, whatever my terminal can show.
 6. A repair does what its preview showed, and touches nothing else.
 7. What I save is what I get back, and a save that fails leaves my file as it was.
+8. A failure is out of the queue only while its score is no lower than the one that I accepted, also after an undo, or saving and reopening.
 
 ## Other rules
 - The worst pair is the one whose lowest score is the smallest share of the way from two equal colors to its target. Ties keep the file's order, and the worst pair comes up after each decision.
@@ -24,7 +24,8 @@
 - An effect's row shows one vision: the lowest-scoring of those that break or worsen, the one that was worst if the pair is fixed, and otherwise the one that's worst afterward. So a row can say "better" beside a score that didn't move.
 - Each side of a pair gets up to three suggestions in each scope, none more than 15 farther off than that side's nearest fix. They're listed harmless first, then safe, then unsafe, and by size within those. A pair opens on the widest scope that has a safe one.
 - A color that's split off is unlocked, and needs a name that no other color has.
-- A symbol excuses the visions that its pair failed under when it was requested, each until the pair passes under it. The request itself stays on the pair, and one left blank reads "any symbol".
+- A symbol excuses the visions that its pair failed under when it was requested, each down to the score that was shown then. A lower score ends that excuse, and so does passing. Only a new request, which excuses the present scores, or an undo brings it back. The request itself stays on the pair, and one left blank reads "any symbol".
+- A symbol in the file that has no `scores`, as in an older file, takes the scores that the file opens with, and that isn't unsaved work. If it has `scores`, a vision that's missing from them isn't excused.
 - Undo goes back exactly, so it also restores what a symbol excused. It reaches past a save, but not into an earlier run.
 - A file with an unknown field, a color that isn't #rrggbb, two colors or two visions of one name, or a matrix weight beyond ±1000 is refused. Its `findings` have no effect on a review.
 - A save asks before it replaces a file that something else has changed, and quitting asks about unsaved work. A save follows symbolic links, refuses a pipe or a device, and leaves a file's other hard links with the old contents.

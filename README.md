@@ -43,6 +43,7 @@ It's laid out for 80 by 24 or larger.
 - **A pair has one target,** with at most two decimals. `contrast` is WCAG 2's ratio, from 1 to 21. `distance` is measured in Oklab, where black to white is about 100. It counts hue too, so it suits rival markers. `"sample": "text"` or `"markers"` chooses how the swatches look.
 - **A vision is a matrix** whose rows give red, green and blue. It multiplies linear light, or with `"space": "srgb"` the stored values. The untransformed colors are always checked too, as "Typical". The example's matrices are from Machado, Oliveira and Fernandes (2009).
 - **Saving rewrites this file.** It adds `repairs`, a record of what you changed, and `findings`, each pair that still fails with its scores and any symbol requested. Open it again to carry on.
+- **A symbol is saved on its pair,** with the scores that you accepted: `"symbol": {"note": "star", "excuses": ["Typical"], "scores": {"Typical": 2.68}}`. If a repair or an edit by hand takes one lower, the pair is back in the queue.
 
 ## What's proved
 
@@ -53,7 +54,7 @@ These hold for any palette, and for every action that finishes. They take the sc
 - A color that's locked when a review begins keeps its name, value and lock through any repairs, symbols and undos. Its uses can be split off, but no series of splits takes the last.
 
 **Previews**
-- A preview calls a repair safe exactly when it makes no pair fail under a vision where that pair passed. A safe repair adds nothing to the queue.
+- A preview calls a repair safe exactly when it makes no pair fail under a vision where that pair passed. A safe repair queues no pair but one that it takes below a score that you accepted with a symbol.
 - It lists every pair whose colors would change. Each has its true outcome and colors, and its true scores under the vision that's named.
 - The previews on offer are always of the current palette.
 - Applying makes the very repair that's selected, and the name that you give a split changes no pair's colors. An unsafe one waits for `y`. Apart from an undo, nothing else makes a passing pair fail.
@@ -61,9 +62,10 @@ These hold for any palette, and for every action that finishes. They take the sc
 **The queue**
 - A pair is in it exactly when it has a failure that no symbol excuses. It runs from the worst pair to the least bad, with ties in the file's order.
 - A pair that a repair breaks is in it afterward, even if it had a symbol.
+- A failure is excused only while its score is no lower than the accepted one. A repair ends just the excuses whose checks it fixes or takes lower than that, and changes no accepted score.
 
 **Symbols, undo and saving**
-- Requesting a symbol excuses the open pair under the visions that it fails now, and changes no color, target, vision or other pair.
+- Requesting a symbol excuses the open pair under the visions that it fails now, at their present scores, and changes no color, target, vision or other pair.
 - Undo takes back one decision, and restores the palette, the symbols, the record of repairs and the queue exactly.
 - Only a save replaces a file, and a save counts only once its write has succeeded.
 
@@ -77,7 +79,7 @@ Each time a palette is made, it's checked to have a vision, and every color that
 - The order of a preview's rows, that each names the worst vision for its outcome, the summary of screens helped and harmed, and Δ.
 - That each suggestion fixes its pair, and their order. The search samples a few thousand colors, so it can miss a nearer fix, or a safe one.
 - That the screen shows the selected preview, and that each key starts the action listed above.
-- That what's saved reads back the same, with the right findings, and that damaged files are handled.
+- That what's saved reads back the same, with the right findings and accepted scores, that an older file's excuses take the scores that it opens with, and that damaged files are handled.
 - That a failed save leaves the file as it was, whichever disk call fails, and that two testers can't overwrite each other unasked. A crash during a save leaves the old file or the new one, whole. So does a disk that fails again while the old file is being put back, and then the screen says so.
 - That quitting asks about unsaved work, and that Ctrl-C or a signal puts it in a new file, even if the program is busy or is stopped twice.
 - Size: with 5,000 pairs, a decision takes about a third of a second.

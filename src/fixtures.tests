@@ -136,7 +136,8 @@ fn Strictness.target(self, metric: Metric, front: Rgb, back: Rgb) -> Target {
 
 pub type Screen = hud | map | shop
 
-// `excuses` gives the pair a symbol, and says which visions that excuses.
+// `excuses` gives the pair a symbol, and says which visions that excuses. Each was accepted at a
+// score that's so many hundredths below the present one.
 pub data PairSketch {
   screen: Screen,
   front: Pick,
@@ -144,23 +145,28 @@ pub data PairSketch {
   metric: Metric,
   strictness: Strictness,
   sample: Sample,
-  excuses: [Bool; 5]?,
+  excuses: [u8?; 5]?,
 }
 
-fn PairSketch.pair(self, name: Str, colors: [NamedColor]) -> Pair {
+fn PairSketch.pair(self, name: Str, colors: [NamedColor], all_visions: [Vision]) -> Pair {
   (front, back) = (@front.among(colors.size), @back.among(colors.size))
-  Pair {
+  plain = Pair {
     screen: @screen.name,
     name,
     front,
     back,
     target: @strictness.target(@metric, colors[front].value, colors[back].value),
     sample: @sample,
-    symbol: @excuses.map(excuses => Symbol {
-      note: "icon",
-      excused: palette.positions(excuses.size).filter(vision => excuses[vision]),
-    }),
   }
+
+  excuses = @excuses else return plain
+  var excused = Map<Size, Score>()
+  for at, vision in all_visions {
+    margin = excuses[at] else continue
+    excused[at] = Score.units(max(plain.score(colors, vision).units - margin, 0))
+  }
+
+  Pair { ..plain, symbol: Symbol { note: "icon", excused } }
 }
 
 pub type ColorSketches = List<(Paint, Bool)> where 1 <= it.size <= 6
@@ -181,6 +187,7 @@ pub fn Sketch.palette(self) -> Palette {
     Vision { name: "vision {at}", matrix: weights.matrix(), space }
   })
 
-  pairs = List.filled_by(@pairs.size, at => @pairs[at].pair("pair {at}", colors))
-  Palette.new(colors, [check.typical] + supplied, pairs)
+  all_visions = [check.typical] + supplied
+  pairs = List.filled_by(@pairs.size, at => @pairs[at].pair("pair {at}", colors, all_visions))
+  Palette.new(colors, all_visions, pairs)
 }

@@ -8,8 +8,8 @@ pub data NamedColor { name: Text, value: Rgb, is_locked: Bool = false }
 pub type Sample = text | markers
 
 // A tester's request that a pair be told apart by more than color. `excused` has the positions of
-// the visions whose failures the tester saw.
-pub data Symbol { note: Text, excused: List<Size> }
+// the visions whose failures the tester saw, each with the score that they accepted.
+pub data Symbol { note: Text, excused: Map<Size, Score> }
 
 // A place where two colors meet. `front` and `back` are positions in the palette's colors.
 pub data Pair {
@@ -32,9 +32,10 @@ pub spec fn Pair.is_same_place(self, other: Pair) -> Bool {
     and @sample == other.sample
 }
 
-pub fn Pair.is_excused(self, vision: Size) -> Bool {
-  @symbol is some(symbol) and symbol.excused.has(vision)
-}
+// The lowest score that its symbol excuses under this vision.
+pub fn Pair.accepted(self, vision: Size) -> Score? { (try @symbol).excused.get(vision) }
+
+pub fn Pair.is_excused(self, vision: Size) -> Bool { @accepted(vision) is not none }
 
 pub fn Pair.has_excuse(self) -> Bool { @symbol is some(symbol) and not symbol.excused.is_empty() }
 
@@ -44,13 +45,23 @@ pub fn Pair.passes(self, colors: [NamedColor], vision: Vision) -> Bool {
   @target.is_met(vision, colors[@front].value, colors[@back].value)
 }
 
-// An excuse ends as soon as its check passes, so that it can't hide a later failure.
+pub fn Pair.score(self, colors: [NamedColor], vision: Vision) -> Score {
+  require @front < colors.size and @back < colors.size
+
+  @target.metric.score(vision, colors[@front].value, colors[@back].value)
+}
+
+// An excuse ends as soon as its check passes or scores lower than was accepted, so that it can't
+// hide a later failure or a worse one.
 fn Pair.without_spent_excuses(self, colors: [NamedColor], visions: [Vision]) -> Pair {
   require @front < colors.size and @back < colors.size
 
   symbol = @symbol else return self
-  excused =
-    symbol.excused.filter(vision => vision < visions.size and not @passes(colors, visions[vision]))
+  var excused = copy symbol.excused
+  excused.retain((vision, accepted) => {
+    vision < visions.size and accepted <= @score(colors, visions[vision]) < @target.minimum
+  })
+
   Pair { ..self, symbol: Symbol { note: symbol.note, excused } }
 }
 
@@ -60,15 +71,17 @@ pub type Palette {
   pub readonly visions: List<Vision>,
   pub readonly pairs: List<Pair>,
 } where visions.size > 0, pairs.all(pair => pair.front < colors.size and pair.back < colors.size)
-  // Only a check that exists, and fails now, can be excused.
+  // Only a check that exists, and fails now, but no worse than was accepted, can be excused.
   claim every pair in @pairs {
     if pair.symbol is some(symbol) {
-      every vision in symbol.excused { vision < @visions.size }
+      every vision, _ in symbol.excused { vision < @visions.size }
     }
   }
   claim every pair in @pairs {
     every at, vision in @visions {
-      if pair.is_excused(at) { not pair.passes(@colors, vision) }
+      if pair.accepted(at) is some(accepted) {
+        not pair.passes(@colors, vision) and pair.score(@colors, vision) >= accepted
+      }
     }
   }
 
@@ -164,10 +177,12 @@ pub fn Palette.queue(self) -> List<Size> {
   claim every pair in result { pair < @pairs.size }
   claim every pair in 0..@pairs.size { result.has(pair) == @needs_review(pair) }
 
-  // No failure goes unseen: it's queued, or a symbol was requested for it.
+  // No failure goes unseen: it's queued, or a symbol was requested for it at no higher a score.
   claim every at, pair in @pairs {
     every vision in 0..@visions.size {
-      @passes(at, vision) or result.has(at) or pair.is_excused(vision)
+      @passes(at, vision)
+        or result.has(at)
+        or (pair.accepted(vision) is some(accepted) and @score(at, vision) >= accepted)
     }
   }
 
@@ -189,7 +204,7 @@ pub fn Palette.queue(self) -> List<Size> {
   waiting.sorted_by(pair => progress[pair])
 }
 
-// Records the request, which excuses the pair's present failures and no others.
+// Records the request, which excuses the pair's present failures at their present scores.
 pub fn Palette.with_symbol(self, pair: Size, note: Str) -> Palette {
   require pair < @pairs.size
   claim result.colors == @colors and identical(result.visions, @visions)
@@ -203,7 +218,8 @@ pub fn Palette.with_symbol(self, pair: Size, note: Str) -> Palette {
 
   claim result.pairs[pair].symbol is some(symbol) and symbol.note == note
   claim every vision in 0..@visions.size {
-    result.pairs[pair].is_excused(vision) == not @passes(pair, vision)
+    result.pairs[pair].accepted(vision)
+      == if @passes(pair, vision) { none } else { @score(pair, vision) }
   }
 
   // It takes this pair off the queue, and neither hides another nor adds one.
@@ -211,17 +227,25 @@ pub fn Palette.with_symbol(self, pair: Size, note: Str) -> Palette {
     result.needs_review(at) == (at != pair and @needs_review(at))
   }
 
+  scores = @scores(pair)
+  excused = Map.of(@failing_visions(pair), vision => (vision, scores[vision]))
   var pairs = copy @pairs
-  pairs[pair].symbol = Symbol { note, excused: @failing_visions(pair) }
+  pairs[pair].symbol = Symbol { note, excused }
   Palette.new(@colors, @visions, pairs)
 }
 
 // Whatever becomes of the colors after a request, the symbol hides no lower score than it was for.
-pub proof fn symbol_hides_nothing_worse(seen: Palette, pair: Size, note: Str, colors: [NamedColor]) {
+pub proof fn symbol_hides_nothing_worse(
+  seen: Palette,
+  pair: Size,
+  note: Str,
+  colors: [NamedColor],
+) {
   require pair < seen.pairs.size, colors.size == seen.colors.size
   claim if Palette.new(colors, seen.visions, seen.with_symbol(pair, note).pairs) returns later {
     every vision in 0..seen.visions.size {
-      later.needs_review(pair) or later.score(pair, vision) >= seen.score(pair, vision)
+      later.needs_review(pair)
+        or later.score(pair, vision) >= seen.score(pair, vision)
         or later.passes(pair, vision)
     }
   }

@@ -37,10 +37,14 @@ test "a symbol takes a pair off the queue, though it still fails" {
 }
 
 test "a symbol excuses only failures that the tester saw, and only while they last" {
-  seen = Pair { ..game().pairs[health], symbol: Symbol { note: "heart", excused: [2] } }
+  seen = Pair {
+    ..game().pairs[health],
+    symbol: Symbol { note: "heart", excused: Map.of_pairs([(2, 1)]) },
+  }
+
   reopened = Palette.new(game().colors, fixtures.visions, [seen])
   expect reopened.queue() == [0]
-  expect reopened.pairs[0].symbol == Symbol { note: "heart", excused: [] }
+  expect reopened.pairs[0].symbol == Symbol { note: "heart", excused: Map() }
 }
 
 test "shares that differ by less than a millionth aren't a tie" {

@@ -36,7 +36,8 @@ data PairEntry is Json {
   symbol: SymbolEntry?,
 }
 
-data SymbolEntry { note: Text, excuses: List<Text> }
+// `scores` has the score that was accepted under each vision in `excuses`. Older files lack it.
+data SymbolEntry { note: Text, excuses: List<Text>, scores: Map<Text, Score>? }
 
 // A pair that fails, with its score under each vision that it fails under.
 data Finding is Json {
@@ -72,7 +73,12 @@ pub fn parse(bytes: [u8]) -> Document {
     is_locked: entry.locked,
   })
 
-  pairs = file.pairs.map(entry => entry.resolve(names))
+  pairs = file.pairs.map(entry => {
+    pair = entry.resolve(names)
+    symbol = entry.symbol else return pair
+    Pair { ..pair, symbol: symbol.resolve(names, vision => pair.score(colors, visions[vision])) }
+  })
+
   Document { palette: Palette.new(colors, visions, pairs), repairs: file.repairs }
 }
 
@@ -103,7 +109,6 @@ fn PairEntry.resolve(self, names: Names) -> Pair {
     back: names.colors.get(@back) else fail @invalid("uses an unknown color, \"{@back}\""),
     target,
     sample: @sample else if target.metric is :distance { :markers } else { :text },
-    symbol: @symbol.map(symbol => symbol.resolve(names)),
   }
 }
 
@@ -111,9 +116,14 @@ fn PairEntry.invalid(self, problem: Str) -> Invalid {
   Invalid { message: "the pair \"{@screen}: {@name}\" {problem}" }
 }
 
-// A vision that has since been taken out of the file has nothing left to excuse.
-fn SymbolEntry.resolve(self, names: Names) -> Symbol {
-  Symbol { note: @note, excused: @excuses.filter_map(name => names.visions.get(name)) }
+// A vision that has since been taken out of the file, or out of the scores, isn't excused.
+fn SymbolEntry.resolve(self, names: Names, present_score: fn(Size) -> Score) -> Symbol {
+  excuses = @excuses.filter_map(name => {
+    vision = try names.visions.get(name)
+    (vision, if @scores is some(scores) { try scores.get(name) } else { present_score(vision) })
+  })
+
+  Symbol { note: @note, excused: Map.of_pairs(excuses) }
 }
 
 // Each entry gets one line, so that a repair makes a small diff.
@@ -150,11 +160,14 @@ fn pair_entry(current: Palette, pair: Pair) -> PairEntry {
     contrast: if pair.target.metric is :contrast { pair.target.minimum } else { none },
     distance: if pair.target.metric is :distance { pair.target.minimum } else { none },
     sample: pair.sample,
-    symbol: pair.symbol.map(symbol => SymbolEntry {
-      note: symbol.note,
-      excuses: symbol.excused.map(vision => current.visions[vision].name),
-    }),
+    symbol: pair.symbol.map(symbol => symbol_entry(current, symbol)),
   }
+}
+
+fn symbol_entry(current: Palette, symbol: Symbol) -> SymbolEntry {
+  scores =
+    Map.of_pairs(symbol.excused.map((vision, score) => (current.visions[vision].name, score)))
+  SymbolEntry { note: symbol.note, excuses: scores.keys(), scores }
 }
 
 // The queue, and then the pairs that are waiting for a symbol.

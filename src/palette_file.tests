@@ -41,6 +41,15 @@ test "a symbol in the file doesn't excuse a vision that it doesn't name" {
   expect palette_in(marked.replace("#FF0000", "#800000")).queue() == [0]
 }
 
+test "a symbol's scores are saved, and a vision that's missing from them isn't excused" {
+  saved = Document { palette: palette_in(small).with_symbol(0, "star") }.to_json()
+  symbol = `{"note":"star","excuses":["Dim"],"scores":{"Dim":1.91}}`
+  expect saved.contains(symbol) and palette_in(saved).queue().is_empty()
+
+  edited = symbol.replace(`"Dim":1.91`, each(`"Dim":1.92`, `"Gone":1.91`, ""))
+  expect palette_in(saved.replace(symbol, edited)).queue() == [0]
+}
+
 test "a mistake in the names is explained" {
   expect refusal(`"name": "sky"`, `"name": "ink"`) == `two colors are named "ink"`
   twin = `{"name": "Dim", "matrix": [[1, 0, 0], [0, 1, 0], [0, 0, 1]]}`

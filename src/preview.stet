@@ -190,10 +190,16 @@ pub fn Preview.new(before: Palette, repair: Repair) -> Preview {
       and result.is_safe == not some_passing_pair_fails(before, repair.applied_to(before))
   }
 
-  // A safe repair never gives the tester more to review.
+  // A safe repair queues only a pair that it takes below a score that was accepted.
   claim if succeeds and result.is_safe {
+    applied = repair.applied_to(before)
     every pair in 0..before.pairs.size {
-      if repair.applied_to(before).needs_review(pair) { before.needs_review(pair) }
+      if applied.needs_review(pair) and not before.needs_review(pair) {
+        any vision in 0..before.visions.size {
+          before.pairs[pair].accepted(vision) is some(accepted)
+            and applied.score(pair, vision) < accepted
+        }
+      }
     }
   }
 

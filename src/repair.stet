@@ -175,12 +175,15 @@ pub fn Repair.applied_to(self, before: Palette) -> Palette {
     }
   }
 
-  // It excuses nothing new, and ends only the excuses for checks that now pass.
+  // It excuses nothing new, and ends just the excuses for checks that now pass, or that score lower
+  // than was accepted.
   claim if succeeds {
     every at, pair in before.pairs {
       every vision in 0..before.visions.size {
-        result.pairs[at].is_excused(vision)
-          == (pair.is_excused(vision) and not result.passes(at, vision))
+        still_stands = pair.accepted(vision) is some(accepted)
+          and result.score(at, vision) >= accepted
+          and not result.passes(at, vision)
+        result.pairs[at].accepted(vision) == if still_stands { pair.accepted(vision) } else { none }
       }
     }
   }

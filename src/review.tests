@@ -74,8 +74,8 @@ fn follow_excuses(opened: Palette, steps: [Step]) -> Int {
   var review = Review.new(Document { palette: opened })
   var accepted = Accepted(), earlier = List<Accepted>(), lowered = 0
   for at, pair in opened.pairs {
-    for vision, score in opened.scores(at) {
-      if pair.is_excused(vision) { accepted[(at, vision)] = score }
+    for vision in 0..opened.visions.size {
+      if pair.accepted(vision) is some(score) { accepted[(at, vision)] = score }
     }
   }
 
