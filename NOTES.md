@@ -21,6 +21,7 @@
 - The worst pair is the one whose lowest score is the smallest share of the way from two equal colors to its target. Ties keep the file's order, and the worst pair comes up after each decision.
 - Scores are shown rounded down, and a score that equals its target, to about 14 digits, passes. A transformed color is clipped to what a screen can show, but isn't rounded before it's measured.
 - A repair harms a pair if it breaks it, or lowers a score that fails. It helps if it fixes it, or raises a failing score and lowers none. So a safe repair can harm a pair that already fails.
+- Above its rows, a preview counts and names the pairs that rely on a symbol and would return to the queue, the open pair among them. Their rows are marked ◆.
 - An effect's row shows one vision: the lowest-scoring of those that break or worsen, the one that was worst if the pair is fixed, and otherwise the one that's worst afterward. So a row can say "better" beside a score that didn't move.
 - Each side of a pair gets up to three suggestions in each scope, none more than 15 farther off than that side's nearest fix. They're listed harmless first, then safe, then unsafe, and by size within those. A pair opens on the widest scope that has a safe one.
 - A color that's split off is unlocked, and needs a name that no other color has.

@@ -17,7 +17,7 @@ const help_text = """
   a     list all pairs, and open any of them
   u s q undo, save, quit
 
-  A safe repair makes no pair fail under any vision where it passed. It may still harm a pair that fails already.
+  A safe repair makes no pair fail under any vision where it passed. It may still harm a pair that fails already, and so return one with a symbol to the queue.
   Δ is how far the color moves. Black to white is about 100.
   """
 
@@ -70,7 +70,7 @@ fn pair_row(review: Review, at: Size) {
 
 fn confirm_harm(edit app: App) {
   chosen = app.chosen() else return
-  broken = chosen.titles(app.palette(), :breaks)
+  broken = chosen.titles(app.palette(), each => each.outcome is :breaks)
   ui.dialog("harm", "This repair isn't safe", width, () => {
     ui.text("These pairs would fail where they pass now, and be queued:")
     ui.scroll_list(

@@ -18,7 +18,8 @@ pub table Outcome | label: Str | influence: Influence {
 }
 
 // `before` and `after` are scores under `vision`, which is the one that best explains the outcome.
-// `values` are the front and back colors that the pair would have.
+// `values` are the front and back colors that the pair would have. `returns_to_queue` says that it
+// relies on a symbol now, and would need review again.
 pub data Effect {
   pair: Size,
   outcome: Outcome,
@@ -26,6 +27,7 @@ pub data Effect {
   before: Score,
   after: Score,
   values: (Rgb, Rgb),
+  returns_to_queue: Bool,
 }
 
 // The rules for harm and help, as NOTES.md words them.
@@ -53,7 +55,7 @@ spec fn true_outcome(pair: Size, before: Palette, after: Palette) -> Outcome {
   if lowers_a_failure { :worsens } else if raises_a_failure { :improves } else { :still_fails }
 }
 
-// Whether its outcome, scores and colors are the real ones.
+// Whether all that it says of its pair is so.
 spec fn Effect.is_true_of(self, before: Palette, after: Palette) -> Bool {
   @pair < before.pairs.size
     and @pair < after.pairs.size
@@ -63,6 +65,7 @@ spec fn Effect.is_true_of(self, before: Palette, after: Palette) -> Bool {
     and @before == before.score(@pair, @vision)
     and @after == after.score(@pair, @vision)
     and @values == after.values(@pair)
+    and @returns_to_queue == (before.relies_on_symbol(@pair) and after.needs_review(@pair))
     and @is_borne_out(before.pairs[@pair].target.minimum)
 }
 
@@ -76,6 +79,10 @@ spec fn Effect.is_borne_out(self, minimum: Score) -> Bool {
     :still_fails => @before == @after and @after < minimum
     :still_passes => @before >= minimum and @after >= minimum
   }
+}
+
+spec fn Effect.warns_of(self, pair: Size) -> Bool {
+  @pair == pair and (@outcome is :breaks or @returns_to_queue)
 }
 
 fn effect_on(pair: Size, before: Palette, after: Palette) -> Effect {
@@ -123,6 +130,7 @@ fn effect_on(pair: Size, before: Palette, after: Palette) -> Effect {
     before: was[vision],
     after: now[vision],
     values: after.values(pair),
+    returns_to_queue: before.relies_on_symbol(pair) and after.needs_review(pair),
   }
 }
 
@@ -203,6 +211,15 @@ pub fn Preview.new(before: Palette, repair: Repair) -> Preview {
     }
   }
 
+  // No pair joins the queue without a warning: it's listed as breaking, or as returning there.
+  claim if succeeds {
+    every pair in 0..before.pairs.size {
+      if repair.applied_to(before).needs_review(pair) and not before.needs_review(pair) {
+        result.own.warns_of(pair) or any effect in result.others { effect.warns_of(pair) }
+      }
+    }
+  }
+
   // Each effect that it lists is what the repair does to that pair.
   claim if succeeds {
     applied = repair.applied_to(before)
@@ -248,6 +265,13 @@ pub fn Preview.new(before: Palette, repair: Repair) -> Preview {
     }
   }
 
+  prove every pair in 0..before.pairs.size {
+    if after.needs_review(pair) and not before.needs_review(pair) {
+      reaches_pair(site, before, pair)
+        and (true_outcome(pair, before, after) is :breaks or before.relies_on_symbol(pair))
+    }
+  }
+
   Preview {
     repair,
     is_safe: breaks_nothing(before, after),
@@ -289,8 +313,7 @@ pub fn Preview.screens(self, before: Palette, influence: Influence) -> List<Text
   Set.of(affected.map(effect => before.pairs[effect.pair].screen)).keys()
 }
 
-// The titles of the pairs that would have this outcome, its own included.
-pub fn Preview.titles(self, before: Palette, outcome: Outcome) -> List<Text> {
-  matching = ([@own] + @others).filter(effect => effect.outcome == outcome)
-  matching.map(effect => before.pairs[effect.pair].title())
+// The titles of the pairs whose effects match, its own included.
+pub fn Preview.titles(self, before: Palette, matches: fn(Effect) -> Bool) -> List<Text> {
+  ([@own] + @others).filter(matches).map(effect => before.pairs[effect.pair].title())
 }

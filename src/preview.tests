@@ -85,7 +85,19 @@ fn model_effect(before: Palette, at: Size, values: (Rgb, Rgb)) -> Effect {
     else => true
   })[0]
 
-  Effect { pair: at, outcome, vision: shown.vision, before: shown.was, after: shown.now, values }
+  failing = checks.filter(each => not each.passed)
+  returns_to_queue = not failing.is_empty()
+    and failing.all(each => pair.is_excused(each.vision))
+    and checks.any(each => not each.passes and each.now < (pair.accepted(each.vision) else minimum))
+  Effect {
+    pair: at,
+    outcome,
+    vision: shown.vision,
+    before: shown.was,
+    after: shown.now,
+    values,
+    returns_to_queue,
+  }
 }
 
 // The effect on each pair that the repair reaches, in the file's order.

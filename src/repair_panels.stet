@@ -106,12 +106,24 @@ pub fn effects(app: App) {
     height: :weighted(6),
     padding: (1, 0),
     () => {
+      returning_pairs(current, chosen)
       if chosen.others.is_empty() { ui.label("No other pair would change.") }
 
       // A list with another name starts at its top, which is where the harm is.
       name = "effects of {chosen.repair}"
       ui.scroll_list(name, chosen.others.size, at => effect_row(current, chosen.others[at]))
     },
+  )
+}
+
+// This stays above the rows, which leave out the open pair and may not all fit. If the titles don't
+// fit here, the count still does, and the rows have the same mark.
+fn returning_pairs(current: Palette, offer: Preview) {
+  titles = offer.titles(current, each => each.returns_to_queue)
+  if titles.is_empty() { return }
+  ui.label(
+    "◆ {titles.size} with a symbol would return to the queue: {titles.join("; ")}",
+    style: bad,
   )
 }
 
@@ -126,7 +138,7 @@ fn effect_row(current: Palette, effect: Effect) {
       style: influence_style(effect.outcome.influence),
       width: :fixed(8),
     )
-    ui.label(pair.title(), width: :fill)
+    ui.label(if effect.returns_to_queue { "◆ {pair.title()}" } else { pair.title() }, width: :fill)
     ui.styled_text([was, arrow, now], wraps: false, width: :fixed(9))
     ui.label("{effect.before.text().pad_start(5)}→{effect.after}", width: :fixed(11))
     ui.label("≥{minimum.pad_end(3)}", style: muted)

@@ -128,8 +128,8 @@ fn describe(repair: Repair, before: Palette) -> Text {
   }
 
   effects = Preview.new(before, repair)
-  broken = sentence("Broke", effects.titles(before, :breaks))
-  action + broken + sentence("Fixed", effects.titles(before, :fixes))
+  broken = sentence("Broke", effects.titles(before, each => each.outcome is :breaks))
+  action + broken + sentence("Fixed", effects.titles(before, each => each.outcome is :fixes))
 }
 
 fn sentence(verb: Str, titles: [Text]) -> Text {

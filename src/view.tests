@@ -358,6 +358,7 @@ fn play(opened: Palette, moves: [Move]) -> Int {
   var saved = tester.app.review.document
   for move in moves + [Move.save] {
     (before, offer) = (copy tester.app.review, copy tester.app.chosen())
+    screen = tester.press("")
     tester.make(move)
     after = tester.app.review
     (was, now) = (before.document.palette, after.document.palette)
@@ -369,7 +370,17 @@ fn play(opened: Palette, moves: [Move]) -> Int {
       earlier.push(before)
     }
 
-    if move is :apply and offer is some(shown) { expect_as_previewed(shown, was, now) }
+    if move is :apply and offer is some(shown) {
+      expect_as_previewed(shown, was, now)
+      returned = after.queue.count(pair => was.relies_on_symbol(pair))
+      warning = "{returned} with a symbol would return to the queue"
+      expect if returned > 0 {
+        screen.contains(warning)
+      } else {
+        not screen.contains("would return")
+      }
+    }
+
     for at, named in opened.colors {
       if named.is_locked { expect now.colors[at] == named }
     }
@@ -485,7 +496,8 @@ test "a safe repair that makes a pair with a symbol worse returns it to the queu
   var tester = with_symbol_for_hints()
   lines = tester.try_shared("b", "#525252").lines()
   expect lines.any(line => line.contains("✓ safe") and line.contains("#525252"))
-  expect lines.any(line => ["worse", "HUD: Hints", "2.68→1.00"].all(part => line.contains(part)))
+  expect lines.any(line => ["worse", "◆ HUD: Hints", "2.68→1.00"].all(part => line.contains(part)))
+  expect tester.press("").contains("◆ 1 with a symbol would return to the queue: HUD: Hints")
 
   screen = tester.press("\rs")
   expect screen.contains("HUD: Hints · 1 of 1") and screen.contains("Symbol requested: star")
@@ -493,6 +505,15 @@ test "a safe repair that makes a pair with a symbol worse returns it to the queu
 
   expect tester.press("u").contains("Shop: Prices · 1 of 1")
   expect tester.press("").contains("1 to review · 1 with a symbol")
+}
+
+test "a preview says that its own pair would return to the queue, but only if it would" {
+  var tester = with_symbol_for_hints()
+  _ = tester.change_hint("#666666")
+  expect not tester.try_hint("#525252").contains("return to the queue")
+  expect tester.try_hint("#515151").contains("would return to the queue: HUD: Hints")
+  _ = tester.press("\r")
+  expect not tester.try_hint("#505050").contains("return to the queue")
 }
 
 test "an excuse lasts down to the score at the request, and once ended needs a new request" {
