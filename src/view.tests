@@ -544,3 +544,48 @@ test "an older file's excuses take the scores that it opens with" {
   expect tester.press("").contains("1 to review") and not tester.press("").contains("unsaved")
   expect tester.change_hint("#515151").contains("2 to review")
 }
+
+// The example, at a pair whose front color is the locked brand-gold.
+fn at_shop_prices() -> Tester {
+  var tester = Tester.open(fixtures.example)
+  expect tester.press("\r\r").contains("Shop: Prices · 1 of")
+  tester
+}
+
+test "a pair opens on a safe repair of an unlocked color, and a locked color's come after" {
+  var tester = at_shop_prices()
+  expect tester.press("").contains("[Split for pair")
+  for name in ["parchment", "brand-gold"] {
+    for _ in 0..3 {
+      chosen = copy tester.app.chosen() else panic("it has six offers")
+      row = tester.press("").lines().first_where(line => line.contains("{chosen.repair.value} Δ"))
+        else panic("the selected offer isn't in sight")
+      expect row.contains(name) and row.contains("locked") == (name == "brand-gold")
+      _ = tester.press(down)
+    }
+  }
+}
+
+test "a split off a locked color waits for a y before its name" {
+  var tester = at_shop_prices()
+  before = copy tester.app.palette()
+  screen = tester.press(each(down.repeat(3), down.repeat(5), "f#000000\r") + "\r\r")
+  expect screen.contains("brand-gold is locked") and screen.contains("y split anyway")
+  expect not screen.contains("isn't safe") and not screen.contains("Name the new color")
+  expect not tester.press(escape).contains("is locked") and tester.app.palette() == before
+
+  expect tester.press("\ry").contains("Name the new color")
+  expect tester.press("\r").contains("Split brand-gold-shop")
+  after = tester.app.palette()
+  logo = after.pairs.first_where(pair => pair.title() == "Title: Logo") else panic("it's gone")
+  expect after.colors[logo.front]
+    == NamedColor { name: "brand-gold", value: fixtures.hex("#e8b030"), is_locked: true }
+}
+
+test "one question says that a split is of a locked color and isn't safe" {
+  var tester = Tester.new(game())
+  screen = tester.press("n{left}b#ff2020\r\r")
+  expect screen.contains("panel is locked") and screen.contains("This repair isn't safe")
+  expect screen.contains("✗ HUD: Health")
+  expect tester.press("y").contains("Name the new color")
+}
