@@ -3,7 +3,7 @@ import ./color { Rgb }
 import ./open_pair { OpenPair }
 import ./palette { Palette }
 import ./preview { Preview, breaks_no_pair }
-import ./repair { Repair, Side }
+import ./repair { Repair, Side, keeps_locked_uses }
 import ./review { Review }
 import ./source { Source }
 
@@ -46,6 +46,17 @@ pub type App {
     }
   }
 
+  // In the same way, no use leaves a locked color until the tester confirms that very split.
+  claim every pub method except [confirm_harm, undo] {
+    is_naming_locked_split(old @dialog, old @open, old @review.document.palette)
+      or keeps_locked_uses(old @review.document.palette, @review.document.palette)
+  }
+  claim every pub method except [confirm_harm] {
+    if is_naming_locked_split(@dialog, @open, @review.document.palette) {
+      is_naming_locked_split(old @dialog, old @open, old @review.document.palette) and identical(@open, old @open)
+    }
+  }
+
   // No other action changes the palette or its history.
   claim every pub method except [
     choose_repair,
@@ -60,6 +71,14 @@ spec fn is_naming_unsafe_split(dialog: Dialog?, open: OpenPair?) -> Bool {
     and open is some(pair)
     and pair.chosen() is some(offer)
     and not offer.is_safe
+}
+
+spec fn is_naming_locked_split(dialog: Dialog?, open: OpenPair?, current: Palette) -> Bool {
+  dialog == :name_split
+    and open is some(pair)
+    and pair.chosen() is some(offer)
+    and offer.repair.site.pair < current.pairs.size
+    and current.colors[offer.repair.site.color(current)].is_locked
 }
 
 pub fn App.new(take source: Source) -> App {

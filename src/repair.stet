@@ -119,6 +119,15 @@ pub spec fn keeps_locks(before: Palette, after: Palette) -> Bool {
   }
 }
 
+// Each use of a locked color is still a use of that color.
+pub spec fn keeps_locked_uses(before: Palette, after: Palette) -> Bool {
+  after.pairs.size == before.pairs.size and every at, pair in before.pairs {
+    every side: Side {
+      if before.colors[side.of(pair)].is_locked { side.of(after.pairs[at]) == side.of(pair) }
+    }
+  }
+}
+
 // Whether they have the same visions, and the same target for each pair.
 pub spec fn asks_the_same(before: Palette, after: Palette) -> Bool {
   identical(after.visions, before.visions)

@@ -330,10 +330,31 @@ fn Move.keys(self) -> Text {
   }
 }
 
+// The names of the locked colors that the selected repair would take a use from.
+fn Tester.locks_at_stake(self) -> List<Text> {
+  was = @app.palette()
+  now = (@app.chosen() else return []).repair.applied_to(was)
+  var names = List<Text>()
+  for at, pair in was.pairs {
+    for side in Side.all {
+      named = was.colors[side.of(pair)]
+      if named.is_locked and side.of(now.pairs[at]) != side.of(pair) { names.push(named.name) }
+    }
+  }
+
+  names
+}
+
 fn Tester.make(edit self, move: Move) {
-  needs_warning = move is :apply and @app.chosen()?.is_safe == false
-  expect @press(move.keys()).contains("This repair isn't safe") == needs_warning
-  if needs_warning { _ = @press("y") }
+  is_unsafe = move is :apply and @app.chosen()?.is_safe == false
+  locked = if move is :apply { @locks_at_stake() } else { [] }
+  screen = @press(move.keys())
+  expect screen.contains("This repair isn't safe") == is_unsafe
+  expect locked.all(name => screen.contains("{name} is locked"))
+
+  needs_yes = is_unsafe or not locked.is_empty()
+  expect (@app.dialog == :confirm_harm) == needs_yes
+  if needs_yes { _ = @press("y") }
   if @app.dialog is none { return }
   if move is :try_value(_, paint) { _ = @press("{paint.value()}") }
   _ = @press("\r{escape}")
