@@ -2,7 +2,6 @@
 
 ## Open questions
 - **What is a "passing pair" when it passes under only some visions?** The stricter reading is used: a repair isn't safe if it makes any pair fail under a vision where it passed, even a pair that already failed under another.
-- **May a use be split off a locked color?** Yes. The lock is on the palette's entry, which keeps its value and its other uses. A split that would take its last use is refused. So in the example, the first offer for Shop: Prices replaces its locked brand gold. The alternative is to refuse any split of a locked color.
 - **Is a quick search enough?** It samples colors, so "0 safe" means that none was found. It looks for fixes that break nothing, but not for ones that also lower no failing score. The alternative is a slower, fuller search.
 - **What if interrupted work can't be written to the working folder?** It's lost, and a message says so. The alternative is to let the program write somewhere else too, such as the temporary folder.
 - **What if the disk fails after a save has replaced the file?** The old file is put back. If the disk fails again during that, rule 7 can't be kept: the screen says that the file may be the old one or the new, and the work counts as unsaved until a save succeeds.
@@ -16,6 +15,7 @@
 6. A repair does what its preview showed, and touches nothing else.
 7. What I save is what I get back, and a save that fails leaves my file as it was.
 8. A failure is out of the queue only while its score is no lower than the one that I accepted, also after an undo, or saving and reopening.
+9. No use leaves a locked color without my `y`.
 
 ## Other rules
 - The worst pair is the one whose lowest score is the smallest share of the way from two equal colors to its target. Ties keep the file's order, and the worst pair comes up after each decision.
@@ -23,7 +23,9 @@
 - A repair harms a pair if it breaks it, or lowers a score that fails. It helps if it fixes it, or raises a failing score and lowers none. So a safe repair can harm a pair that already fails.
 - Above its rows, a preview counts and names the pairs that rely on a symbol and would return to the queue, the open pair among them. Their rows are marked ◆.
 - An effect's row shows one vision: the lowest-scoring of those that break or worsen, the one that was worst if the pair is fixed, and otherwise the one that's worst afterward. So a row can say "better" beside a score that didn't move.
-- Each side of a pair gets up to three suggestions in each scope, none more than 15 farther off than that side's nearest fix. They're listed harmless first, then safe, then unsafe, and by size within those. A pair opens on the widest scope that has a safe one.
+- Each side of a pair gets up to three suggestions in each scope, none more than 15 farther off than that side's nearest fix. The safe ones are listed first. Among those, and again among the unsafe, splits off a locked color come last. Within each group the harmless come first, and then the smallest.
+- A pair opens on the widest scope that has a safe repair of an unlocked color. Failing that, it's the widest with a safe repair, and then the widest with any.
+- A use may be split off a locked color. The offer's row says "locked", and the split, suggested or typed, waits for `y` before it asks for a name. The question names the color, and if the split is also unsafe, one question says both.
 - A color that's split off is unlocked, and needs a name that no other color has.
 - A symbol excuses the visions that its pair failed under when it was requested, each down to the score that was shown then. A lower score ends that excuse, and so does passing. Only a new request, which excuses the present scores, or an undo brings it back. The request itself stays on the pair, and one left blank reads "any symbol".
 - A symbol in the file that has no `scores`, as in an older file, takes the scores that the file opens with, and that isn't unsaved work. If it has `scores`, a vision that's missing from them isn't excused.

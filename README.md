@@ -12,7 +12,7 @@ It's laid out for 80 by 24 or larger.
 |-|-|
 | ↑ ↓ | Choose a replacement color. Δ is how far it is from the old one. |
 | ← → | Choose where it goes: the shared color, a new color for this screen, or a new one for this pair. |
-| Enter | Apply it. One that isn't safe lists what it breaks, and waits for `y`. |
+| Enter | Apply it. One that isn't safe lists what it breaks, and waits for `y`. A split off a locked color says "locked", and waits for `y` too. |
 | f, b | Preview a front or a back color of your own. |
 | r | Request a symbol instead. |
 | Tab | Move to the list of effects to scroll it, or back. |
@@ -52,6 +52,7 @@ These hold for any palette, and for every action that finishes. They take the sc
 **Repairs and locks**
 - A repair gives its value to every use of the color, to its uses on that screen, or to that one use, as you chose. It changes no other use's value, no target and no vision.
 - A color that's locked when a review begins keeps its name, value and lock through any repairs, symbols and undos. Its uses can be split off, but no series of splits takes the last.
+- A split off a locked color waits for `y`. No other repair, and no symbol, takes a use from a locked color.
 
 **Previews**
 - A preview calls a repair safe exactly when it makes no pair fail under a vision where that pair passed. A safe repair queues no pair but one that it takes below a score that you accepted with a symbol.

@@ -8,7 +8,7 @@ import ./review { Review }
 import ./source { Source }
 
 pub type Dialog =
-  | confirm_harm
+  | confirm_repair
   | name_split
   | type_value(Side)
   | describe_symbol
@@ -34,33 +34,33 @@ pub type App {
   claim if @open is some(open) { open.describes(@review.document.palette) }
 
   // Until the tester confirms the harm, nothing but an undo makes a passing pair fail.
-  claim every pub method except [confirm_harm, undo] {
+  claim every pub method except [confirm_repair, undo] {
     is_naming_unsafe_split(old @dialog, old @open)
       or breaks_no_pair(old @review.document.palette, @review.document.palette)
   }
 
   // An unsafe split gets as far as its name only once it's confirmed, and then can't be swapped.
-  claim every pub method except [confirm_harm] {
+  claim every pub method except [confirm_repair] {
     if is_naming_unsafe_split(@dialog, @open) {
       is_naming_unsafe_split(old @dialog, old @open) and identical(@open, old @open)
     }
   }
 
   // In the same way, no use leaves a locked color until the tester confirms that very split.
-  claim every pub method except [confirm_harm, undo] {
-    is_naming_locked_split(old @dialog, old @open, old @review.document.palette)
+  claim every pub method except [confirm_repair, undo] {
+    is_naming_locked_split(old @dialog, old @open)
       or keeps_locked_uses(old @review.document.palette, @review.document.palette)
   }
-  claim every pub method except [confirm_harm] {
-    if is_naming_locked_split(@dialog, @open, @review.document.palette) {
-      is_naming_locked_split(old @dialog, old @open, old @review.document.palette) and identical(@open, old @open)
+  claim every pub method except [confirm_repair] {
+    if is_naming_locked_split(@dialog, @open) {
+      is_naming_locked_split(old @dialog, old @open) and identical(@open, old @open)
     }
   }
 
   // No other action changes the palette or its history.
   claim every pub method except [
     choose_repair,
-    confirm_harm,
+    confirm_repair,
     submit_split_name,
     submit_symbol,
     undo,
@@ -73,12 +73,11 @@ spec fn is_naming_unsafe_split(dialog: Dialog?, open: OpenPair?) -> Bool {
     and not offer.is_safe
 }
 
-spec fn is_naming_locked_split(dialog: Dialog?, open: OpenPair?, current: Palette) -> Bool {
+spec fn is_naming_locked_split(dialog: Dialog?, open: OpenPair?) -> Bool {
   dialog == :name_split
     and open is some(pair)
     and pair.chosen() is some(offer)
-    and offer.repair.site.pair < current.pairs.size
-    and current.colors[offer.repair.site.color(current)].is_locked
+    and offer.leaves_lock
 }
 
 pub fn App.new(take source: Source) -> App {
@@ -180,23 +179,24 @@ spec fn App.only_asks(self, earlier: App, dialog: Dialog) -> Bool {
   @dialog == dialog and identical(@review, earlier.review) and identical(@open, earlier.open)
 }
 
-// Starts on the selected repair. One that isn't safe has to be confirmed.
+// Starts on the selected repair. One that isn't safe, or splits a locked color, has to be
+// confirmed.
 pub fn App.choose_repair(edit self) {
   claim match (old self).chosen() {
     none => identical(self, old self)
-    some(offer) if offer.is_safe => @has_accepted(old self)
-    some(_) => @only_asks(old self, :confirm_harm)
+    some(offer) if offer.is_safe and not offer.leaves_lock => @has_accepted(old self)
+    some(_) => @only_asks(old self, :confirm_repair)
   }
 
   chosen = @chosen() else return
-  if chosen.is_safe { @accept_repair() } else { @ask(:confirm_harm) }
+  if chosen.needs_confirming() { @ask(:confirm_repair) } else { @accept_repair() }
 }
 
-pub fn App.confirm_harm(edit self) {
-  spec was_asked = old @dialog == :confirm_harm and (old self).chosen() is not none
+pub fn App.confirm_repair(edit self) {
+  spec was_asked = old @dialog == :confirm_repair and (old self).chosen() is not none
   claim if was_asked { @has_accepted(old self) } else { identical(self, old self) }
 
-  if @dialog == :confirm_harm { @accept_repair() }
+  if @dialog == :confirm_repair { @accept_repair() }
 }
 
 fn App.accept_repair(edit self) {
@@ -234,6 +234,10 @@ fn App.apply_repair(edit self, name: Str) {
 
   claim if (old self).chosen() is some(offer) and offer.is_safe {
     breaks_no_pair(old @review.document.palette, @review.document.palette)
+  }
+
+  claim if (old self).chosen() is some(offer) and not offer.leaves_lock {
+    keeps_locked_uses(old @review.document.palette, @review.document.palette)
   }
 
   chosen = @chosen() else return

@@ -25,7 +25,7 @@ pub fn show(edit app: App) {
   match app.dialog else return {
     :help => help(edit app)
     :all_pairs => all_pairs(edit app)
-    :confirm_harm => confirm_harm(edit app)
+    :confirm_repair => confirm_repair(edit app)
     :confirm_quit => confirm_quit(edit app)
     :confirm_overwrite => confirm_overwrite(edit app)
     :name_split => if ask_for_text(edit app, "Name the new color") { app.submit_split_name() }
@@ -68,20 +68,41 @@ fn pair_row(review: Review, at: Size) {
   })
 }
 
-fn confirm_harm(edit app: App) {
+fn confirm_repair(edit app: App) {
   chosen = app.chosen() else return
-  broken = chosen.titles(app.palette(), each => each.outcome is :breaks)
-  ui.dialog("harm", "This repair isn't safe", width, () => {
-    ui.text("These pairs would fail where they pass now, and be queued:")
-    ui.scroll_list(
-      "broken",
-      broken.size,
-      height: :fixed(min(broken.size, 8)),
-      at => ui.label("✗ {broken[at]}", style: bad),
-    )
-    if ui.is_pressed(:char('y'), help: "apply anyway") { app.confirm_harm() }
+  current = app.palette()
+  locked_name: Text? = if chosen.leaves_lock {
+    current.colors[chosen.repair.site.color(current)].name
+  } else {
+    none
+  }
+
+  broken = chosen.titles(current, each => each.outcome is :breaks)
+  (title, action) = if chosen.is_safe {
+    ("Split off a locked color?", "split anyway")
+  } else {
+    ("This repair isn't safe", "apply anyway")
+  }
+
+  ui.dialog("confirm", title, width, () => {
+    if locked_name is some(name) {
+      ui.text("{name} is locked. Some of its uses would be recolored.")
+    }
+
+    if not broken.is_empty() { broken_pairs(broken) }
+    if ui.is_pressed(:char('y'), help: action) { app.confirm_repair() }
     footer(edit app)
   })
+}
+
+fn broken_pairs(titles: [Text]) {
+  ui.text("These pairs would fail where they pass now, and be queued:")
+  ui.scroll_list(
+    "broken",
+    titles.size,
+    height: :fixed(min(titles.size, 8)),
+    at => ui.label("✗ {titles[at]}", style: bad),
+  )
 }
 
 fn confirm_quit(edit app: App) {

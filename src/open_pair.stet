@@ -24,13 +24,21 @@ pub spec fn OpenPair.describes(self, current: Palette) -> Bool {
   }
 }
 
-// It starts on the widest scope that has a safe repair, which keeps the palette small.
+// It starts on the widest scope that has a safe repair of an unlocked color, or failing that any
+// safe repair. That keeps the palette small.
 pub fn OpenPair.new(current: Palette, pair: Size) -> OpenPair {
   require pair < current.pairs.size
   claim result.pair == pair and result.describes(current)
   claim every other: Scope {
+    if has_safe_unlocked(result.offers(other)) {
+      has_safe_unlocked(result.offers(result.scope)) and Int(result.scope) <= Int(other)
+    }
+  }
+
+  claim every other: Scope {
     if result.offers(other).any(offer => offer.is_safe) {
-      result.offers(result.scope).any(offer => offer.is_safe) and Int(result.scope) <= Int(other)
+      result.offers(result.scope).any(offer => offer.is_safe)
+        and (Int(result.scope) <= Int(other) or has_safe_unlocked(result.offers(result.scope)))
     }
   }
 
@@ -40,10 +48,15 @@ pub fn OpenPair.new(current: Palette, pair: Size) -> OpenPair {
   }
 
   by_scope = Map.of(Scope.all, scope => (scope, suggest.suggestions(current, pair, scope)))
-  scope = Scope.all.first_where(each => by_scope[each].any(offer => offer.is_safe))
+  scope = Scope.all.first_where(each => has_safe_unlocked(by_scope[each]))
+    else Scope.all.first_where(each => by_scope[each].any(offer => offer.is_safe))
     else Scope.all.first_where(each => not by_scope[each].is_empty())
     else Scope.shared
   OpenPair { pair, scope, by_scope: Frozen.of(by_scope) }
+}
+
+fn has_safe_unlocked(offers: [Preview]) -> Bool {
+  offers.any(offer => offer.is_safe and not offer.leaves_lock)
 }
 
 pub fn OpenPair.offers(self, scope: Scope) -> [Preview] { @by_scope.value[scope] }

@@ -181,11 +181,13 @@ spec fn some_passing_pair_fails(before: Palette, after: Palette) -> Bool {
   }
 }
 
-// `step` is the distance from the old value to the new. `own` is the effect on the pair that's
-// being repaired, and `others` has each other pair that the repair reaches, the harmed ones first.
+// `leaves_lock` says that it splits uses off a locked color. `step` is the distance from the old
+// value to the new. `own` is the effect on the pair that's being repaired, and `others` has each
+// other pair that the repair reaches, the harmed ones first.
 pub type Preview {
   pub readonly repair: Repair,
   pub readonly is_safe: Bool,
+  pub readonly leaves_lock: Bool,
   pub readonly step: Score,
   pub readonly own: Effect,
   pub readonly others: List<Effect>,
@@ -196,6 +198,7 @@ pub fn Preview.new(before: Palette, repair: Repair) -> Preview {
   claim if succeeds {
     result.repair == repair
       and result.is_safe == not some_passing_pair_fails(before, repair.applied_to(before))
+      and result.leaves_lock == before.colors[repair.site.color(before)].is_locked
   }
 
   // A safe repair queues only a pair that it takes below a score that was accepted.
@@ -272,14 +275,12 @@ pub fn Preview.new(before: Palette, repair: Repair) -> Preview {
     }
   }
 
+  original = before.colors[site.color(before)]
   Preview {
     repair,
     is_safe: breaks_nothing(before, after),
-    step: Metric.distance.score(
-      check.typical,
-      before.colors[site.color(before)].value,
-      repair.value,
-    ),
+    leaves_lock: original.is_locked,
+    step: Metric.distance.score(check.typical, original.value, repair.value),
     own: effect_on(site.pair, before, after),
     others,
   }
@@ -304,6 +305,8 @@ pub proof fn is_safe_by_any_name(offer: Preview, name: Str, before: Palette) {
 
   repair.name_changes_no_check(offer.repair, name, before)
 }
+
+pub fn Preview.needs_confirming(self) -> Bool { not @is_safe or @leaves_lock }
 
 pub fn Preview.harms_others(self) -> Bool { @others.any(each => each.outcome.influence is :harms) }
 

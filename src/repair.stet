@@ -166,6 +166,11 @@ pub fn Repair.applied_to(self, before: Palette) -> Palette {
     }
   }
 
+  // No use leaves a locked color, unless that's the color that it splits.
+  claim if succeeds and not before.colors[@site.color(before)].is_locked {
+    keeps_locked_uses(before, result)
+  }
+
   // It changes one color's value, or adds one unlocked color.
   claim if succeeds {
     changed = @site.color(before)

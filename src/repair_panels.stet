@@ -80,6 +80,7 @@ fn offer_row(current: Palette, offer: Preview) {
       width: :fixed(5),
     )
     ui.label("{offer.repair.value} Δ{offer.step}", width: :fixed(15))
+    if offer.leaves_lock { ui.label("locked", style: bad) }
     ui.label(summary(current, offer), width: :fill)
   })
 }

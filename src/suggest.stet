@@ -21,8 +21,9 @@ const min_variety = 5.0
 
 const suggestions_per_side = 3
 
-// Repairs that make the pair pass under every vision. Safe ones come first, with those that harm
-// nothing ahead of those that make a failing pair worse. Within each group the smallest is first.
+// Repairs that make the pair pass under every vision. Safe ones come first. Among those, and among
+// the rest, splits off a locked color come last. After that, those that harm nothing are ahead of
+// those that make a failing pair worse, and the smallest is first.
 pub fn suggestions(current: Palette, pair: Size, scope: Scope) -> List<Preview> {
   require pair < current.pairs.size
   claim every offer in result {
@@ -45,7 +46,7 @@ pub fn suggestions(current: Palette, pair: Size, scope: Scope) -> List<Preview> 
     }
   }
 
-  previews.sorted_by(each => (not each.is_safe, each.harms_others(), each.step))
+  previews.sorted_by(each => (not each.is_safe, each.leaves_lock, each.harms_others(), each.step))
 }
 
 // The nearest fix, the nearest that breaks nothing, and the nearest that also fixes all else that

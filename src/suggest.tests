@@ -72,7 +72,8 @@ fn expect_good_suggestions(before: Palette, pair: Size, scope: Scope) {
 
   groups = offered.map(offer => {
     worsens = offer.others.any(each => each.outcome is :worsens)
-    (if not offer.is_safe { 2 } else if worsens { 1 } else { 0 }, offer.step)
+    is_locked = before.colors[offer.repair.site.color(before)].is_locked
+    (not offer.is_safe, is_locked, not offer.is_safe or worsens, offer.step)
   })
 
   expect groups.is_sorted()

@@ -353,7 +353,7 @@ fn Tester.make(edit self, move: Move) {
   expect locked.all(name => screen.contains("{name} is locked"))
 
   needs_yes = is_unsafe or not locked.is_empty()
-  expect (@app.dialog == :confirm_harm) == needs_yes
+  expect (@app.dialog == :confirm_repair) == needs_yes
   if needs_yes { _ = @press("y") }
   if @app.dialog is none { return }
   if move is :try_value(_, paint) { _ = @press("{paint.value()}") }
@@ -609,4 +609,11 @@ test "one question says that a split is of a locked color and isn't safe" {
   expect screen.contains("panel is locked") and screen.contains("This repair isn't safe")
   expect screen.contains("✗ HUD: Health")
   expect tester.press("y").contains("Name the new color")
+}
+
+test "if only a locked color has a safe repair, a pair opens on the widest scope with one" {
+  locked = game().colors.map(each => NamedColor { ..each, is_locked: true })
+  var tester = Tester.new(Palette.new(locked, fixtures.visions, game().pairs))
+  expect tester.press("").contains("[Split for screen") and tester.app.chosen()?.is_safe == true
+  expect tester.press("\r").contains("red is locked")
 }

@@ -129,6 +129,12 @@ def failing_checks(palette):
     return {(each["pair"], vision) for each in findings(palette) for vision in each["scores"]}
 
 
+def locked_uses(palette):
+    locked = {color["name"] for color in palette["colors"] if color["locked"]}
+    sides = "front", "back"
+    return {(pair["name"], side) for pair in palette["pairs"] for side in sides if pair[side] in locked}
+
+
 def review(palette, keys):
     with open("game.json", "w") as file:
         json.dump(palette, file)
@@ -158,9 +164,14 @@ def review(palette, keys):
 signal.alarm(120)
 before = large_palette()
 
-# Enter takes the first suggestion and its name, and never confirms an unsafe repair.
+# Enter takes the first suggestion and its name, but stops at a split off a locked color.
 # Esc closes any dialog that the last one opened.
-after = review(before, b"\r" * 20 + b"\x1bsq")
+unconfirmed = review(before, b"\r" * 20 + b"\x1bsq")
+assert unconfirmed["repairs"] and locked_uses(unconfirmed) == locked_uses(before)
+
+# A y confirms that split. Elsewhere it does nothing, or ends a new color's name.
+after = review(before, b"\ry" * 20 + b"\x1bsq")
+assert locked_uses(after) < locked_uses(before)
 
 assert len(after["repairs"]) >= 10, after["repairs"]
 assert failing_checks(after) < failing_checks(before)
