@@ -617,3 +617,20 @@ test "if only a locked color has a safe repair, a pair opens on the widest scope
   expect tester.press("").contains("[Split for screen") and tester.app.chosen()?.is_safe == true
   expect tester.press("\r").contains("red is locked")
 }
+
+test "a row that says better shows a score that rose" {
+  var tester = Tester.open(`
+    {
+      "colors": [{"name": "mana", "value": "#000040"}, {"name": "night", "value": "#000000"}],
+      "visions": [{"name": "Red only", "matrix": [[1, 0, 0], [1, 0, 0], [1, 0, 0]]}],
+      "pairs": [
+        {"screen": "HUD", "name": "Mana", "front": "mana", "back": "night", "contrast": 4.5},
+        {"screen": "Map", "name": "Wells", "front": "mana", "back": "night", "contrast": 3}
+      ]
+    }
+    `)
+  expect tester.press("").contains("HUD: Mana · 1 of 2")
+  row = tester.try_shared("f", "#0000ff").lines().first_where(line => line.contains("Map: Wells"))
+    else panic("it has no row")
+  expect row.contains(each("better", "1.07→2.44", "Typical"))
+}
