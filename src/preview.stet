@@ -75,7 +75,7 @@ spec fn Effect.is_borne_out(self, minimum: Score) -> Bool {
     :breaks => @after < minimum <= @before
     :worsens => @after < @before < minimum
     :fixes => @before < minimum <= @after
-    :improves => @before <= @after < minimum
+    :improves => @before < @after and @before < minimum
     :still_fails => @before == @after and @after < minimum
     :still_passes => @before >= minimum and @after >= minimum
   }

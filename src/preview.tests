@@ -82,6 +82,7 @@ fn model_effect(before: Palette, at: Size, values: (Rgb, Rgb)) -> Effect {
   shown = lowest_first.filter(each => match outcome {
     :breaks => each.passed
     :worsens => each.now < each.was
+    :improves => not each.passed and each.now > each.was
     else => true
   })[0]
 
