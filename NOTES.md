@@ -22,7 +22,7 @@
 - Scores are shown rounded down, and a score that equals its target, to about 14 digits, passes. A transformed color is clipped to what a screen can show, but isn't rounded before it's measured.
 - A repair harms a pair if it breaks it, or lowers a score that fails. It helps if it fixes it, or raises a failing score and lowers none. So a safe repair can harm a pair that already fails.
 - Above its rows, a preview counts and names the pairs that rely on a symbol and would return to the queue, the open pair among them. Their rows are marked ◆.
-- An effect's row shows one vision: the lowest-scoring of those that break or worsen, the one that was worst if the pair is fixed, and otherwise the one that's worst afterward. So a row can say "better" beside a score that didn't move.
+- An effect's row shows one vision: the lowest-scoring afterward of those that break or worsen, or for "better", of those that failed and rose. It's the one that was worst if the pair is fixed, and otherwise the one that's worst afterward. A tie goes to the first.
 - Each side of a pair gets up to three suggestions in each scope, none more than 15 farther off than that side's nearest fix. The safe ones are listed first. Among those, and again among the unsafe, splits off a locked color come last. Within each group the harmless come first, and then the smallest.
 - A pair opens on the widest scope that has a safe repair of an unlocked color. Failing that, it's the widest with a safe repair, and then the widest with any.
 - A use may be split off a locked color. The offer's row says "locked", and the split, suggested or typed, waits for `y` before it asks for a name. The question names the color, and if the split is also unsafe, one question says both.

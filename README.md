@@ -56,7 +56,7 @@ These hold for any palette, and for every action that finishes. They take the sc
 
 **Previews**
 - A preview calls a repair safe exactly when it makes no pair fail under a vision where that pair passed. A safe repair queues no pair but one that it takes below a score that you accepted with a symbol.
-- It lists every pair whose colors would change. Each has its true outcome and colors, and its true scores under the vision that's named.
+- It lists every pair whose colors would change. Each has its true outcome and colors, and its true scores under the vision that's named. "Better" stands beside a failing score that rose, and "worse" beside one that fell.
 - It says exactly which pairs with a symbol would return to the queue. Any other pair that would join the queue is listed as breaking.
 - The previews on offer are always of the current palette.
 - Applying makes the very repair that's selected, and the name that you give a split changes no pair's colors. An unsafe one waits for `y`. Apart from an undo, nothing else makes a passing pair fail.

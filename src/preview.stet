@@ -97,6 +97,7 @@ fn effect_on(pair: Size, before: Palette, after: Palette) -> Effect {
   worst_now = now.find_min_by(score => score) else panic("a palette has a vision")
   newly_failing = after.failing_visions(pair).filter(each => before.passes(pair, each))
   sinking = after.failing_visions(pair).filter(each => now[each] < was[each])
+  rising = before.failing_visions(pair).filter(each => now[each] > was[each])
 
   prove before.passes(pair, worst_was) == every at in 0..was.size { before.passes(pair, at) }
   prove after.passes(pair, worst_now) == every at in 0..was.size { after.passes(pair, at) }
@@ -117,8 +118,8 @@ fn effect_on(pair: Size, before: Palette, after: Palette) -> Effect {
     (Outcome.fixes, worst_was)
   } else if sinking.min_by(each => now[each]) is some(lowered) {
     (Outcome.worsens, lowered)
-  } else if before.failing_visions(pair).any(each => now[each] > was[each]) {
-    (Outcome.improves, worst_now)
+  } else if rising.min_by(each => now[each]) is some(raised) {
+    (Outcome.improves, raised)
   } else {
     (Outcome.still_fails, worst_now)
   }
