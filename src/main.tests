@@ -116,6 +116,18 @@ test "one tester's save doesn't replace another's unless they say so" with scena
   })
 }
 
+test "save and quit still quits if it has to ask about overwriting" with scenarios {
+  with_example(() => {
+    program = start()
+    press(program, "\r", "Fixed")
+    scenarios.write_file("game.json", "theirs")
+    press(program, "qs", "has changed the file")
+    program.type_text("o")
+    expect program.wait_for_exit(5s) == 0
+    expect scenarios.read_file("game.json") is some(saved) and saved.contains("Changed team-")
+  })
+}
+
 test "interrupted work goes in a new file each time, and the palette is left alone" with scenarios {
   with_example(() => {
     first = start()

@@ -267,6 +267,14 @@ test "a save that fails says so, and doesn't quit" {
   expect not tester.session.has_quit() and saved_palette() == game()
 }
 
+test "going back from the question about overwriting calls off the quit" {
+  var tester = Tester.new(game())
+  _ = tester.press("\r")
+  io.save("game.json", "theirs")
+  expect tester.press("qs{escape}so").contains("Saved")
+  expect not tester.session.has_quit() and saved_palette() == tester.app.palette()
+}
+
 test "a failed save that can't be taken back says so, and an undo doesn't hide it" {
   var tester = Tester.new(game())
   Fs.syncs_before_failure = 1
