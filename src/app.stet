@@ -7,13 +7,16 @@ import ./repair { Repair, Side, keeps_locked_uses }
 import ./review { Review }
 import ./source { Source }
 
+// What the tester wants once a save has succeeded.
+pub type AfterSave = stay | quit
+
 pub type Dialog =
   | confirm_repair
   | name_split
   | type_value(Side)
   | describe_symbol
   | confirm_quit
-  | confirm_overwrite
+  | confirm_overwrite(AfterSave)
   | all_pairs
   | help
 
@@ -326,8 +329,9 @@ pub fn App.has_unsaved_work(self) -> Bool {
   @source.is_in_doubt() or @review.document != @source.saved
 }
 
-// Returns whether it saved. If it didn't, the screen says why.
-pub fn App.save(edit self, overwrites: Bool = false) -> Bool {
+// Returns whether it saved. If it didn't, the screen says why. If it has to ask first, the question
+// keeps `next`.
+pub fn App.save(edit self, next: AfterSave, overwrites: Bool = false) -> Bool {
   // Saving and quitting never leaves work behind.
   claim if result {
     identical(@source.saved, @review.document) and not @source.is_in_doubt()
@@ -336,7 +340,7 @@ pub fn App.save(edit self, overwrites: Bool = false) -> Bool {
   @close_dialog()
   @source.save(@review.document, overwrites) catch e {
     if e.reason is :changed {
-      @ask(:confirm_overwrite)
+      @ask(:confirm_overwrite(next))
     } else if @source.is_in_doubt() {
       @notice = "The file may be the old one or the new, so save again: {e.reason}"
     } else {

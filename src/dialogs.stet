@@ -1,6 +1,6 @@
 // The questions and lists that open in front of the main screen.
 import extra/term_ui as ui
-import ./app { App }
+import ./app { AfterSave, App }
 import ./review { Review }
 import ./swatches { bad, chip }
 
@@ -27,7 +27,7 @@ pub fn show(edit app: App) {
     :all_pairs => all_pairs(edit app)
     :confirm_repair => confirm_repair(edit app)
     :confirm_quit => confirm_quit(edit app)
-    :confirm_overwrite => confirm_overwrite(edit app)
+    :confirm_overwrite(next) => confirm_overwrite(edit app, next)
     :name_split => if ask_for_text(edit app, "Name the new color") { app.submit_split_name() }
     :type_value(side) => if ask_for_text(edit app, "Try a {side.name} color", "#rrggbb") {
       app.submit_value(side)
@@ -108,16 +108,23 @@ fn broken_pairs(titles: [Text]) {
 fn confirm_quit(edit app: App) {
   ui.dialog("quit", "Save before you quit?", width, () => {
     ui.text("You've made decisions since the last save.")
-    if ui.is_pressed(:char('s'), help: "save and quit") and app.save() { ui.quit() }
+    if ui.is_pressed(:char('s'), help: "save and quit") and app.save(:quit) { ui.quit() }
     if ui.is_pressed(:char('d'), help: "discard and quit") { ui.quit() }
     footer(edit app)
   })
 }
 
-fn confirm_overwrite(edit app: App) {
+fn confirm_overwrite(edit app: App, next: AfterSave) {
   ui.dialog("overwrite", "Not saved", width, () => {
     ui.text("Something else has changed the file. Saving over it would lose those changes.")
-    if ui.is_pressed(:char('o'), help: "overwrite") { _ = app.save(overwrites: true) }
+    if ui.is_pressed(
+      :char('o'),
+      help: if next is :quit { "overwrite and quit" } else { "overwrite" },
+    ) {
+      is_saved = app.save(next, overwrites: true)
+      if is_saved and next is :quit { ui.quit() }
+    }
+
     footer(edit app)
   })
 }

@@ -43,7 +43,7 @@ fn handle_keys(edit app: App) {
   if ui.is_pressed(:char('p')) { app.browse(-1) }
   if ui.is_pressed(:char('a'), help: "all") { app.list_pairs() }
   if ui.is_pressed(:char('u'), help: "undo") { app.undo() }
-  if ui.is_pressed(:char('s'), help: "save") { _ = app.save() }
+  if ui.is_pressed(:char('s'), help: "save") { _ = app.save(:stay) }
   if ui.is_pressed(:char('?'), help: "help") { app.ask(:help) }
   if ui.is_pressed(:char('q'), help: "quit") {
     if app.has_unsaved_work() { app.ask(:confirm_quit) } else { ui.quit() }
