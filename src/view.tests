@@ -692,3 +692,16 @@ test "a row that says better shows a score that rose" {
     else panic("it has no row")
   expect row.contains(each("better", "1.07→2.44", "Typical"))
 }
+
+test "visions whose names differ only at the end read differently in the effects' rows" {
+  renamed = fixtures.example.utf8_lossy()
+    .replace("Protanopia", "Deuteranomaly 40%")
+    .replace("Deuteranopia", "Protanomaly 40%")
+    .replace("Tritanopia", "Deuteranomaly 80%")
+  var tester = Tester.open(renamed), screens = ""
+  for _ in 0..8 {
+    for key in ["n", down, down, down] { screens.add(tester.press(key)) }
+  }
+
+  for name in ["Deuter…ly 40%", "Protan…ly 40%", "Deuter…ly 80%"] { expect screens.contains(name) }
+}
