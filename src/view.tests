@@ -705,3 +705,19 @@ test "visions whose names differ only at the end read differently in the effects
 
   for name in ["Deuter…ly 40%", "Protan…ly 40%", "Deuter…ly 80%"] { expect screens.contains(name) }
 }
+
+test "wherever a vision is named, it keeps its start and its end, and is whole if it fits" {
+  name = "St" + each("x", "色").repeat(each(0, 4, 9, 10, 90)) + "9%"
+  visions = List.filled_by(each(1, 3), at => Vision { ..fixtures.protanopia, name: "{name}{at}" })
+  current = Palette.new(game().colors, [check.typical] + visions, [
+    game().pairs[fixtures.health],
+    game().pairs[fixtures.health],
+  ])
+  var tester = Tester.new(current, (each(80, 81, 133), 24))
+  words = tester.press("").words().filter(word => word.starts_with("St"))
+
+  // Each has a tile, and the first is in the effect's row too.
+  expect words.size == visions.size + 1
+  expect words.all(word => word.contains("9%"))
+  if unicode.display_width(name) < 13 { expect words.all(word => word.starts_with(name)) }
+}
