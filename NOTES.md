@@ -33,6 +33,6 @@
 - A file with an unknown field, a color that isn't #rrggbb, two colors or two visions of one name, or a matrix weight beyond ±1000 is refused. Its `findings` have no effect on a review.
 - A save asks before it replaces a file that something else has changed, and quitting asks about unsaved work. A save follows symbolic links, refuses a pipe or a device, and leaves a file's other hard links with the old contents.
 - "Save and quit" quits once its save succeeds, even if it had to ask about overwriting. It stays if the save fails or I go back. A plain save never quits.
-- A color's name that doesn't fit beside its value loses its start. The title of the effects says which side the selected repair replaces.
+- A color's name that doesn't fit beside its value loses its start. A vision's name that doesn't fit, in an effect's row or above its swatches, loses its middle. The title of the effects says which side the selected repair replaces.
 - After Ctrl-C, a hangup or SIGTERM, unsaved work goes to a new tooclose-unsaved-N.json in the working folder. A signal drops any keys that are still waiting, and a second one doesn't stop that file from being written.
 - The exit code is 0 after a quit, 1 if the file or the terminal can't be used, 2 for a wrong command line and 130 after Ctrl-C.

@@ -143,6 +143,8 @@ fn effect_row(current: Palette, effect: Effect) {
     ui.styled_text([was, arrow, now], wraps: false, width: :fixed(9))
     ui.label("{effect.before.text().pad_start(5)}→{effect.after}", width: :fixed(11))
     ui.label("≥{minimum.pad_end(3)}", style: muted)
-    ui.label(vision.name, style: muted, width: :percent(18))
+    ui.with_size(width: :percent(18), height: :fit, (columns, _) => {
+      ui.label(swatches.short_name(vision, columns), style: muted)
+    })
   })
 }

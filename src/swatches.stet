@@ -1,5 +1,6 @@
 // Draws a pair as each kind of vision sees it. Every verdict has a mark or a word as well as a
 // color, since the tester may not see the color either.
+import unicode
 import extra/term_ui as ui
 import extra/tui { Run, Style }
 import ./check { Vision }
@@ -45,7 +46,10 @@ pub fn Comparison.show(self, current: Palette, edit page: Size) {
 
 fn Comparison.tile(self, current: Palette, vision: Vision) {
   ui.column(width: :fill, () => {
-    ui.label(vision.name, align: :center)
+    ui.with_size(
+      height: :fit,
+      (columns, _) => ui.label(short_name(vision, columns), align: :center),
+    )
     ui.row(() => {
       @swatch(current.pairs[@pair], vision, current.values(@pair))
       if @proposed is some(values) {
@@ -70,6 +74,14 @@ fn Comparison.swatch(self, pair: Pair, vision: Vision, values: (Rgb, Rgb)) {
 
     ui.styled_text([verdict], wraps: false, align: :center)
   })
+}
+
+// A name that's too wide loses its middle, since it often starts with a kind of vision and ends
+// with a strength.
+pub fn short_name(vision: Vision, columns: Size) -> Text {
+  if unicode.display_width(vision.name) <= columns { return vision.name }
+  start = unicode.truncate(vision.name, columns / 2, ellipsis: "")
+  start + unicode.truncate_start(vision.name, columns - unicode.display_width(start))
 }
 
 // A swatch that fits in a line of text.

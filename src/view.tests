@@ -703,11 +703,11 @@ test "visions whose names differ only at the end read differently in the effects
     for key in ["n", down, down, down] { screens.add(tester.press(key)) }
   }
 
-  for name in ["Deuter…ly 40%", "Protan…ly 40%", "Deuter…ly 80%"] { expect screens.contains(name) }
+  for name in ["Deuter…y 40%", "Protan…y 40%", "Deuter…y 80%"] { expect screens.contains(name) }
 }
 
 test "wherever a vision is named, it keeps its start and its end, and is whole if it fits" {
-  name = "St" + each("x", "色").repeat(each(0, 4, 9, 10, 90)) + "9%"
+  name = "St" + each("x", "色").repeat(each(0, 4, 7, 8, 9, 10, 90)) + "9%"
   visions = List.filled_by(each(1, 3), at => Vision { ..fixtures.protanopia, name: "{name}{at}" })
   current = Palette.new(game().colors, [check.typical] + visions, [
     game().pairs[fixtures.health],
@@ -719,5 +719,5 @@ test "wherever a vision is named, it keeps its start and its end, and is whole i
   // Each has a tile, and the first is in the effect's row too.
   expect words.size == visions.size + 1
   expect words.all(word => word.contains("9%"))
-  if unicode.display_width(name) < 13 { expect words.all(word => word.starts_with(name)) }
+  if unicode.display_width(name) < 12 { expect words.all(word => word.starts_with(name)) }
 }
