@@ -721,3 +721,15 @@ test "wherever a vision is named, it keeps its start and its end, and is whole i
   expect words.all(word => word.contains("9%"))
   if unicode.display_width(name) < 12 { expect words.all(word => word.starts_with(name)) }
 }
+
+test "each dialog that takes text says that Enter confirms" {
+  expect screen_after(each("f", "b", "r", "nn\r")).contains("enter confirm")
+}
+
+test "apply and symbol are offered only while a pair is open" {
+  var tester = Tester.new(Palette.new(game().colors, fixtures.visions, [game().pairs[hint]]))
+  empty = tester.press("r\r")
+  expect empty.contains("The queue is empty") and empty.contains("u undo")
+  expect not empty.contains(each("enter apply", "r symbol"))
+  expect tester.press("a\r").contains("enter apply  r symbol")
+}
