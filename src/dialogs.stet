@@ -2,7 +2,7 @@
 import extra/term_ui as ui
 import ./app { AfterSave, App }
 import ./review { Review }
-import ./swatches { bad, chip }
+import ./swatches { bad, chip, muted }
 
 const width = ui.Length.fixed(64)
 
@@ -134,14 +134,18 @@ fn ask_for_text(edit app: App, title: Str, placeholder: Str = "") -> Bool {
   var is_submitted = false
   ui.dialog(title, title, width, () => {
     is_submitted = ui.text_input("answer", edit app.typed, placeholder)
-    footer(edit app)
+    footer(edit app, input_hint: "enter confirm")
   })
 
   is_submitted
 }
 
-fn footer(edit app: App) {
+// `key_help` leaves out the keys that an input takes, so those need a hint of their own.
+fn footer(edit app: App, input_hint: Str = "") {
   ui.text(app.notice, style: bad)
   if ui.is_pressed(:escape, help: "go back") { app.close_dialog() }
-  ui.key_help()
+  ui.row(gap: 2, () => {
+    if not input_hint.is_empty() { ui.label(input_hint, style: muted) }
+    ui.key_help()
+  })
 }
