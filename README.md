@@ -21,6 +21,8 @@ It's laid out for 80 by 24 or larger.
 | a | List all pairs, and open any of them. |
 | u, s, q, ? | Undo, save, quit, help. |
 
+The search for repairs is a quick one, so "0 safe" means that none was found, and not that there is none. You can still try a color of your own.
+
 ## The file
 
 ```json
@@ -78,9 +80,9 @@ Each time a palette is made, it's checked to have a vision, and every color that
 ## What's only tested
 
 - The scores, in both metrics and both spaces, against published values and separate arithmetic, and that they're the same on terminals with fewer colors.
-- The order of a preview's rows, that each names the worst vision for its outcome, the summary of screens helped and harmed, and Δ.
+- The order of a preview's rows, which vision each one names, the summary of screens helped and harmed, and Δ.
 - That each suggestion fixes its pair, and their order. The search samples a few thousand colors, so it can miss a nearer fix, or a safe one.
-- That the screen shows the selected preview, and that each key starts the action listed above.
+- That the screen shows the selected preview and names a locked color before it's split, and that each key starts the action listed above.
 - That what's saved reads back the same, with the right findings and accepted scores, that an older file's excuses take the scores that it opens with, and that damaged files are handled.
 - That a failed save leaves the file as it was, whichever disk call fails, and that two testers can't overwrite each other unasked. A crash during a save leaves the old file or the new one, whole. So does a disk that fails again while the old file is being put back, and then the screen says so.
 - That quitting asks about unsaved work, that "save and quit" quits just when its save succeeds, and that Ctrl-C or a signal puts unsaved work in a new file, even if the program is busy or is stopped twice.
