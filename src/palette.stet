@@ -91,6 +91,23 @@ pub fn Palette.new(
   pairs: [Pair],
 ) -> Palette {
   require visions.size > 0, pairs.all(pair => pair.front < colors.size and pair.back < colors.size)
+  claim result.colors == colors and identical(result.visions, visions)
+
+  // It changes nothing about a pair but its excuses, and keeps just those that still stand.
+  claim result.pairs.size == pairs.size
+  claim every at, pair in pairs {
+    kept = result.pairs[at]
+    kept == Pair { ..pair, symbol: kept.symbol } and kept.symbol?.note == pair.symbol?.note
+  }
+
+  claim every at, pair in pairs {
+    every vision in 0..visions.size {
+      still_stands = pair.accepted(vision) is some(accepted)
+        and pair.score(colors, visions[vision]) >= accepted
+        and not pair.passes(colors, visions[vision])
+      result.pairs[at].accepted(vision) == if still_stands { pair.accepted(vision) } else { none }
+    }
+  }
 
   current = pairs.map(pair => pair.without_spent_excuses(colors, visions))
   Palette { colors, visions, pairs: current }
@@ -154,6 +171,8 @@ pub fn Palette.needs_review(self, pair: Size) -> Bool {
 
 // Whether the pair fails, but only in ways that its symbol excuses.
 pub fn Palette.relies_on_symbol(self, pair: Size) -> Bool {
+  require pair < @pairs.size
+
   @pairs[pair].has_excuse() and not @needs_review(pair)
 }
 
