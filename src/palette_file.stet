@@ -36,8 +36,14 @@ data PairEntry is Json {
   symbol: SymbolEntry?,
 }
 
-// `scores` has the score that was accepted under each vision in `excuses`. Older files lack it.
-data SymbolEntry { note: Text, excuses: List<Text>, scores: Map<Text, Score>? }
+// `scores` has the score that was accepted under each vision in `excuses`, and `metric` says what
+// those scores measure. Older files lack them.
+data SymbolEntry {
+  note: Text,
+  metric: check.Metric?,
+  excuses: List<Text>,
+  scores: Map<Text, Score>?,
+}
 
 // A pair that fails, with its score under each vision that it fails under.
 data Finding is Json {
@@ -76,7 +82,10 @@ pub fn parse(bytes: [u8]) -> Document {
   pairs = file.pairs.map(entry => {
     pair = entry.resolve(names)
     symbol = entry.symbol else return pair
-    Pair { ..pair, symbol: symbol.resolve(names, vision => pair.score(colors, visions[vision])) }
+    Pair {
+      ..pair,
+      symbol: symbol.resolve(names, pair, vision => pair.score(colors, visions[vision])),
+    }
   })
 
   Document { palette: Palette.new(colors, visions, pairs), repairs: file.repairs }
@@ -116,8 +125,13 @@ fn PairEntry.invalid(self, problem: Str) -> Invalid {
   Invalid { message: "the pair \"{@screen}: {@name}\" {problem}" }
 }
 
-// A vision that has since been taken out of the file, or out of the scores, isn't excused.
-fn SymbolEntry.resolve(self, names: Names, present_score: fn(Size) -> Score) -> Symbol {
+// A vision that has since been taken out of the file, or out of the scores, isn't excused. Nor is
+// any, if the scores are for another kind of target than the pair has now.
+fn SymbolEntry.resolve(self, names: Names, pair: Pair, present_score: fn(Size) -> Score) -> Symbol {
+  if @metric is some(metric) and metric != pair.target.metric {
+    return Symbol { note: @note, excused: Map() }
+  }
+
   excuses = @excuses.filter_map(name => {
     vision = try names.visions.get(name)
     (vision, if @scores is some(scores) { try scores.get(name) } else { present_score(vision) })
@@ -160,14 +174,14 @@ fn pair_entry(current: Palette, pair: Pair) -> PairEntry {
     contrast: if pair.target.metric is :contrast { pair.target.minimum } else { none },
     distance: if pair.target.metric is :distance { pair.target.minimum } else { none },
     sample: pair.sample,
-    symbol: pair.symbol.map(symbol => symbol_entry(current, symbol)),
+    symbol: pair.symbol.map(symbol => symbol_entry(current, pair, symbol)),
   }
 }
 
-fn symbol_entry(current: Palette, symbol: Symbol) -> SymbolEntry {
+fn symbol_entry(current: Palette, pair: Pair, symbol: Symbol) -> SymbolEntry {
   scores =
     Map.of_pairs(symbol.excused.map((vision, score) => (current.visions[vision].name, score)))
-  SymbolEntry { note: symbol.note, excuses: scores.keys(), scores }
+  SymbolEntry { note: symbol.note, metric: pair.target.metric, excuses: scores.keys(), scores }
 }
 
 // The queue, and then the pairs that are waiting for a symbol.

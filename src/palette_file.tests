@@ -43,11 +43,34 @@ test "a symbol in the file doesn't excuse a vision that it doesn't name" {
 
 test "a symbol's scores are saved, and a vision that's missing from them isn't excused" {
   saved = Document { palette: palette_in(small).with_symbol(0, "star") }.to_json()
-  symbol = `{"note":"star","excuses":["Dim"],"scores":{"Dim":1.91}}`
+  symbol = `{"note":"star","metric":"contrast","excuses":["Dim"],"scores":{"Dim":1.91}}`
   expect saved.contains(symbol) and palette_in(saved).queue().is_empty()
 
   edited = symbol.replace(`"Dim":1.91`, each(`"Dim":1.92`, `"Gone":1.91`, ""))
   expect palette_in(saved.replace(symbol, edited)).queue() == [0]
+}
+
+test "a symbol's excuses end if its pair's kind of target is changed, but not its number" {
+  (kind, other) = each((`"contrast":`, `"distance":`), (`"distance":`, `"contrast":`))
+  dim = small.replace("#FF0000", "#100000").replace(`"contrast": 4.5`, "{kind}20")
+  saved = Document { palette: palette_in(dim).with_symbol(0, "star") }.to_json()
+  expect palette_in(saved.replace("{kind}20", "{kind}21")).relies_on_symbol(0)
+
+  // With nothing accepted above 0, it can't be a lower score that ends the excuses.
+  scores = json.encode(json.decode<PaletteFile>(saved).findings[0].scores)
+  lenient = saved.replace(scores, `{"Typical":0,"Dim":0}`)
+  expect palette_in(lenient).relies_on_symbol(0)
+  changed = parse(lenient.replace(kind, other))
+  expect changed.palette.pairs[0].symbol == Symbol { note: "star", excused: Map() }
+  expect palette_in(changed.to_json().replace(other, kind)).queue() == [0]
+}
+
+test "an older file's symbol takes the kind of target that it opens with" {
+  scores = each("", `, "scores": {"Dim": 1.91}`)
+  symbol = `"symbol": {"note": "star", "excuses": ["Dim"]` + scores + "}"
+  older = parse(small.replace(`"contrast": 4.5`, `"distance": 50, ` + symbol))
+  expect older.palette.relies_on_symbol(0)
+  expect older.to_json().contains(`"note":"star","metric":"distance"`)
 }
 
 test "a mistake in the names is explained" {
