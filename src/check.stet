@@ -1,7 +1,7 @@
 // One check: whether two stored colors meet a target, as one kind of vision sees them. Nothing here
 // can reach the terminal, so what that can display has no say in a score.
 import json { Json }
-import ./color { Light, Rgb }
+import ./color { Light, Rgb, Rgba }
 
 // Real matrices have weights near 1. The bound keeps infinities and NaN out of every score.
 pub type Weight = F64 where -1000.0 <= it <= 1000.0, "must be from -1000 to 1000"
@@ -47,6 +47,30 @@ pub type Score = Decimal(2) where 0 <= it <= 200
 pub table Metric | lowest: Score {
   contrast       | 1
   distance       | 0
+}
+
+// A pair's two colors, and a scene that's behind them.
+pub data Layers { front: Rgba, back: Rgba, scene: Rgb }
+
+// How the front and the back look. For a contrast, the front lies on the back. For a distance they
+// stand side by side.
+pub fn Metric.blend(self, layers: Layers) -> (Rgb, Rgb) {
+  back = layers.back.laid_on(layers.scene)
+  match self {
+    :contrast => (layers.front.laid_on(back), back)
+    :distance => (layers.front.laid_on(layers.scene), back)
+  }
+}
+
+// Whether a translucent color would lie directly on the scene.
+pub fn Metric.needs_scene(self, front: Rgba, back: Rgba) -> Bool {
+  claim if not result {
+    every scene: Rgb {
+      @blend(Layers { front, back, scene }) == @blend(Layers { front, back, scene: color.black })
+    }
+  }
+
+  not back.is_opaque() or (self is :distance and not front.is_opaque())
 }
 
 // Floats can put an exact 7 just below 7, which would round down to 6.99. This is several times

@@ -1,4 +1,4 @@
-import ./fixtures { deuteranopia, far_apart, hex, protanopia, readable }
+import ./fixtures { deuteranopia, far_apart, hex, protanopia, readable, rgba }
 
 test "one step in a stored color decides a check" {
   expect readable.is_met(typical, hex("#767676"), color.white)
@@ -46,6 +46,29 @@ test "under any matrix, a score is its measure rounded down, and is never clampe
 ) {
   measured = metric.hundredths(vision, front, back)
   expect F64(metric.score(vision, front, back).units) == measured.floor()
+}
+
+fn blended(metric: Metric, front: Str, back: Str, scene: Str) -> Text {
+  (top, under) = metric.blend(Layers { front: rgba(front), back: rgba(back), scene: hex(scene) })
+  "{top} {under}"
+}
+
+test "for a contrast, the back lies on the scene and the front on that" {
+  expect blended(:contrast, "#ffffff", "#00000066", "#101820") == "#ffffff #0a0e13"
+  expect blended(:contrast, "#ffffff", "#00000066", "#f0f0f0") == "#ffffff #909090"
+  expect blended(:contrast, "#ffffff80", "#00000066", "#f0f0f0") == "#c8c8c8 #909090"
+}
+
+test "for a distance, each lies on the scene" {
+  expect blended(:distance, "#e5534b80", "#57a33e80", "#101820") == "#7b3636 #345e2f"
+  expect blended(:distance, "#e5534b80", "#57a33e80", "#f0f0f0") == "#eaa19d #a3c997"
+}
+
+test "a scene is needed just if it can show through" {
+  (front, back) = (rgba(each("#ff0000", "#ff0000fe")), rgba(each("#00ff00", "#00ff00fe")))
+  metric = each(Metric.all)
+  looks = [color.black, color.white].map(scene => metric.blend(Layers { front, back, scene }))
+  expect metric.needs_scene(front, back) == (looks[0] != looks[1])
 }
 
 test "progress runs from equal colors to the target, in either metric" {

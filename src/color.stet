@@ -1,14 +1,13 @@
 // Colors as the palette stores them, and the two ways to measure how far apart they look.
 import colors
 
-// An opaque sRGB color, exactly as it's stored.
+// An opaque sRGB color.
 pub data Rgb { red: u8, green: u8, blue: u8 }
 
 pub const black = Rgb { red: 0, green: 0, blue: 0 }
 pub const white = Rgb { red: 255, green: 255, blue: 255 }
 
-// Reads #rrggbb. CSS's other forms are refused, since most would have to be rounded, and a
-// translucent color has no contrast of its own.
+// Reads #rrggbb. CSS's other forms are refused, since most would have to be rounded.
 pub fn Rgb.parse(text: Str) -> Rgb? {
   if text.size != 7 or not text.starts_with("#") { return none }
   from_std(try colors.parse(text))
@@ -21,6 +20,47 @@ pub Rgb is Shown {
 pub Rgb is FromText {
   misfit = "must be a color written as #rrggbb"
   fn read(text: Str) -> Rgb? { Rgb.parse(text) }
+}
+
+// A color of the palette, exactly as it's stored.
+pub data Rgba { rgb: Rgb, opacity: u8 = 255 }
+
+pub fn Rgba.is_opaque(self) -> Bool { @opacity == 255 }
+
+// Reads #rrggbb, which is opaque, or #rrggbbaa.
+pub fn Rgba.parse(text: Str) -> Rgba? {
+  rgb = try Rgb.parse(try text.slice(0, 7))
+  match text.size {
+    7 => Rgba { rgb }
+    9 => Rgba { rgb, opacity: u8(try text[7..].parse_digits(16)) }
+    else => none
+  }
+}
+
+pub Rgba is Shown {
+  fn text(self) -> Text {
+    if @is_opaque() { "{@rgb}" } else { "{@rgb}{@opacity.hex(2)}" }
+  }
+}
+
+// How it looks on top of another color. As in most games, the stored values are mixed, not light.
+pub fn Rgba.laid_on(self, under: Rgb) -> Rgb {
+  claim if @is_opaque() { result == @rgb }
+
+  Rgb {
+    red: mix(@opacity, @rgb.red, under.red),
+    green: mix(@opacity, @rgb.green, under.green),
+    blue: mix(@opacity, @rgb.blue, under.blue),
+  }
+}
+
+fn mix(opacity: Int, top: Int, under: Int) -> u8 {
+  require 0 <= opacity <= 255, 0 <= top <= 255, 0 <= under <= 255
+
+  // It's less than half a step from the exact mix, so it's the nearest whole value.
+  claim 2 * (255 * Int(result) - (opacity * top + (255 - opacity) * under)).abs() < 255
+
+  u8((opacity * top + (255 - opacity) * under + 127) / 255)
 }
 
 fn from_std(color: colors.Color) -> Rgb {

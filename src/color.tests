@@ -1,4 +1,4 @@
-import ./fixtures { hex }
+import ./fixtures { hex, rgba }
 
 test "a color reads back as it was written" (color: Rgb) { expect Rgb.parse("{color}") == color }
 
@@ -6,6 +6,28 @@ test "only #rrggbb is a color" {
   expect Rgb.parse("#FF8000") == Rgb { red: 255, green: 128, blue: 0 }
   expect Rgb.parse(each("", "#", "ff8000", "#f80", "#ff800080", "#gg0000", "#+12345", "crimson"))
     is none
+}
+
+test "a stored color reads back as it was written" (color: Rgba) {
+  expect Rgba.parse("{color}") == color
+}
+
+test "a stored color may have an opacity, and is written without it if it's opaque" {
+  expect rgba("#FF80000A") == Rgba { rgb: hex("#ff8000"), opacity: 10 }
+  expect "{rgba("#FF80000A")}" == "#ff80000a" and "{rgba("#ff800000")}" == "#ff800000"
+  expect "{rgba(each("#ff8000", "#ff8000FF"))}" == "#ff8000"
+  expect Rgba.parse(
+    each("", "#f808", "#ff80008", "#ff8000800", "#ff8000+8", "#ff8000 8", "#ff8000é")
+  ) is none
+  expect Rgba.parse(each("#ff800é8", "#gg000080", "ff800080")) is none
+}
+
+test "each channel of a laying is the nearest to the exact mix" (top: Rgba, under: Rgb) {
+  share = F64(top.opacity) / 255.0
+  for at, channel in top.laid_on(under).channels() {
+    exact = share * top.rgb.channels()[at] + (1.0 - share) * under.channels()[at]
+    expect 255.0 * (channel - exact).abs() < 0.5
+  }
 }
 
 test "a color survives the trip through light and through Oklab" (color: Rgb) {

@@ -1,12 +1,14 @@
 // Values that several modules' tests share.
 import ./check { Matrix, Metric, Score, Space, Target, Vision }
-import ./color { Rgb }
+import ./color { Rgb, Rgba }
 import ./palette { NamedColor, Pair, Palette, Sample, Symbol }
 import ./repair { Repair, Scope, Side, Site }
 
 pub const example: [u8] = embed "../examples/skirmish.json"
 
 pub fn hex(text: Str) -> Rgb { Rgb.parse(text) else panic("{text} isn't a color") }
+
+pub fn rgba(text: Str) -> Rgba { Rgba.parse(text) else panic("{text} isn't a color") }
 
 pub const readable = Target { metric: :contrast, minimum: 4.5 }
 pub const far_apart = Target { metric: :distance, minimum: 15 }
