@@ -72,6 +72,21 @@ pub fn game() -> Palette {
   ])
 }
 
+// A panel that reads well at night, and not on snow.
+pub const hud = `
+  {
+    "colors": [
+      {"name": "text", "value": "#ffffff"},
+      {"name": "panel", "value": "#000000"},
+      {"name": "night", "value": "#101820"},
+      {"name": "snow", "value": "#f0f0f0"}
+    ],
+    "pairs": [
+      {"screen": "HUD", "name": "Score", "front": "text", "back": "panel", "contrast": 4.5, "over": ["night", "snow"]}
+    ]
+  }
+  `
+
 pub fn repaired(before: Palette, pair: Size, side: Side, scope: Scope, value: Str) -> Palette {
   Repair.new(before, Site { pair, side, scope }, hex(value)).applied_to(before)
 }
@@ -144,6 +159,7 @@ pub data PairSketch {
   screen: Screen,
   front: Pick,
   back: Pick,
+  scenes: [Pick?; 3]?,
   metric: Metric,
   strictness: Strictness,
   sample: Sample,
@@ -157,6 +173,7 @@ fn PairSketch.pair(self, name: Str, colors: [NamedColor], all_visions: [Vision])
     name,
     front,
     back,
+    scenes: Set.of((@scenes else [none; 3]).filter_map(pick => pick?.among(colors.size))).keys(),
     target: @strictness.target(@metric, colors[front].value, colors[back].value),
     sample: @sample,
   }

@@ -11,12 +11,14 @@ pub type Sample = text | markers
 // the visions whose failures the tester saw, each with the score that they accepted.
 pub data Symbol { note: Text, excused: Map<Size, Score> }
 
-// A place where two colors meet. `front` and `back` are positions in the palette's colors.
+// A place where two colors meet. `front`, `back` and the scenes that may be behind them are
+// positions in the palette's colors.
 pub data Pair {
   screen: Text,
   name: Text,
   front: Size,
   back: Size,
+  scenes: List<Size> = [],
   target: Target,
   sample: Sample = :text,
   symbol: Symbol? = none,
@@ -24,10 +26,16 @@ pub data Pair {
 
 pub fn Pair.title(self) -> Text { "{@screen}: {@name}" }
 
+// Whether every color that it uses is one of these.
+pub fn Pair.fits(self, colors: [NamedColor]) -> Bool {
+  @front < colors.size and @back < colors.size and @scenes.all(scene => scene < colors.size)
+}
+
 // Whether they agree in all that no decision changes.
 pub spec fn Pair.is_same_place(self, other: Pair) -> Bool {
   @screen == other.screen
     and @name == other.name
+    and @scenes.size == other.scenes.size
     and @target == other.target
     and @sample == other.sample
 }
@@ -40,13 +48,13 @@ pub fn Pair.is_excused(self, vision: Size) -> Bool { @accepted(vision) is not no
 pub fn Pair.has_excuse(self) -> Bool { @symbol is some(symbol) and not symbol.excused.is_empty() }
 
 pub fn Pair.passes(self, colors: [NamedColor], vision: Vision) -> Bool {
-  require @front < colors.size and @back < colors.size
+  require @fits(colors)
 
   @target.is_met(vision, colors[@front].value, colors[@back].value)
 }
 
 pub fn Pair.score(self, colors: [NamedColor], vision: Vision) -> Score {
-  require @front < colors.size and @back < colors.size
+  require @fits(colors)
 
   @target.metric.score(vision, colors[@front].value, colors[@back].value)
 }
@@ -54,7 +62,7 @@ pub fn Pair.score(self, colors: [NamedColor], vision: Vision) -> Score {
 // An excuse ends as soon as its check passes or scores lower than was accepted, so that it can't
 // hide a later failure or a worse one.
 fn Pair.without_spent_excuses(self, colors: [NamedColor], visions: [Vision]) -> Pair {
-  require @front < colors.size and @back < colors.size
+  require @fits(colors)
 
   symbol = @symbol else return self
   var excused = copy symbol.excused
@@ -70,7 +78,7 @@ pub type Palette {
   pub readonly colors: List<NamedColor>,
   pub readonly visions: List<Vision>,
   pub readonly pairs: List<Pair>,
-} where visions.size > 0, pairs.all(pair => pair.front < colors.size and pair.back < colors.size)
+} where visions.size > 0, pairs.all(pair => pair.fits(colors))
   // Only a check that exists, and fails now, but no worse than was accepted, can be excused.
   claim every pair in @pairs {
     if pair.symbol is some(symbol) {
@@ -90,7 +98,7 @@ pub fn Palette.new(
   take visions: List<Vision>,
   pairs: [Pair],
 ) -> Palette {
-  require visions.size > 0, pairs.all(pair => pair.front < colors.size and pair.back < colors.size)
+  require visions.size > 0, pairs.all(pair => pair.fits(colors))
   claim result.colors == colors and identical(result.visions, visions)
 
   // It changes nothing about a pair but its excuses, and keeps just those that still stand.

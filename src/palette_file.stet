@@ -30,6 +30,7 @@ data PairEntry is Json {
   name: Text,
   front: Text,
   back: Text,
+  over: List<Text>?,
   contrast: Contrast?,
   distance: Distance?,
   sample: Sample?,
@@ -116,9 +117,21 @@ fn PairEntry.resolve(self, names: Names) -> Pair {
     name: @name,
     front: names.colors.get(@front) else fail @invalid("uses an unknown color, \"{@front}\""),
     back: names.colors.get(@back) else fail @invalid("uses an unknown color, \"{@back}\""),
+    scenes: @scenes(names),
     target,
     sample: @sample else if target.metric is :distance { :markers } else { :text },
   }
+}
+
+fn PairEntry.scenes(self, names: Names) -> List<Size> {
+  var scenes = Set<Size>()
+  for name in @over else return [] {
+    scene = names.colors.get(name) else fail @invalid("has an unknown scene, \"{name}\"")
+    if scenes.has(scene) { fail @invalid("has the scene \"{name}\" twice") }
+    scenes.add(scene)
+  }
+
+  scenes.keys()
 }
 
 fn PairEntry.invalid(self, problem: Str) -> Invalid {
@@ -171,6 +184,11 @@ fn pair_entry(current: Palette, pair: Pair) -> PairEntry {
     name: pair.name,
     front: current.colors[pair.front].name,
     back: current.colors[pair.back].name,
+    over: if pair.scenes.is_empty() {
+      none
+    } else {
+      pair.scenes.map(scene => current.colors[scene].name)
+    },
     contrast: if pair.target.metric is :contrast { pair.target.minimum } else { none },
     distance: if pair.target.metric is :distance { pair.target.minimum } else { none },
     sample: pair.sample,

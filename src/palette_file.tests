@@ -1,4 +1,4 @@
-import ./fixtures { Sketch, example, hex }
+import ./fixtures { Sketch, example, hex, hud }
 
 const small = `
   {
@@ -10,9 +10,9 @@ const small = `
 
 fn palette_in(bytes: [u8]) -> Palette { parse(bytes).palette }
 
-// Why the small file is refused after this edit.
-fn refusal(from: Str, to: Str) -> Text {
-  _ = palette_in(small.replace(from, to)) catch e { return e.message }
+// Why the file is refused after this edit.
+fn refusal(from: Str, to: Str, file: Str = small) -> Text {
+  _ = palette_in(file.replace(from, to)) catch e { return e.message }
   "accepted"
 }
 
@@ -82,6 +82,20 @@ test "a mistake in the names is explained" {
     == `the pair "HUD: Score" uses an unknown color, "sea"`
   expect refusal(`"contrast": 4.5`, each(`"sample": "text"`, `"contrast": 3, "distance": 9`))
     == `the pair "HUD: Score" needs either a contrast or a distance`
+}
+
+test "a pair's scenes are colors of the palette, and are saved only if it has some" {
+  expect palette_in(hud).pairs[0].scenes == [2, 3]
+  expect parse(hud).to_json().contains(`"over":["night","snow"]`)
+  expect not parse(small.replace("4.5", each("4.5", `4.5, "over": []`))).to_json().contains("over")
+}
+
+test "a mistake in a pair's scenes names the pair" {
+  (over, problem) = each(
+    (`, "over": ["night", "fog"]`, `has an unknown scene, "fog"`),
+    (`, "over": ["snow", "snow"]`, `has the scene "snow" twice`),
+  )
+  expect refusal(`, "over": ["night", "snow"]`, over, hud) == `the pair "HUD: Score" ` + problem
 }
 
 test "a mistake in a field says which one" {

@@ -135,12 +135,6 @@ fn effect_on(pair: Size, before: Palette, after: Palette) -> Effect {
   }
 }
 
-fn reaches_pair(site: Site, current: Palette, pair: Size) -> Bool {
-  require site.pair < current.pairs.size, pair < current.pairs.size
-
-  site.reaches(current, pair, :front) or site.reaches(current, pair, :back)
-}
-
 fn effects_on_others(site: Site, before: Palette, after: Palette) -> List<Effect> {
   require site.pair < before.pairs.size
   proved require asks_the_same(before, after)
@@ -149,13 +143,13 @@ fn effects_on_others(site: Site, before: Palette, after: Palette) -> List<Effect
   }
 
   claim every pair in 0..before.pairs.size {
-    if pair != site.pair and reaches_pair(site, before, pair) {
+    if pair != site.pair and site.reaches_pair(before, pair) {
       any effect in result { effect.pair == pair }
     }
   }
 
   positions(before.pairs.size)
-    .filter(pair => pair != site.pair and reaches_pair(site, before, pair))
+    .filter(pair => pair != site.pair and site.reaches_pair(before, pair))
     .map(pair => effect_on(pair, before, after))
     .sorted_by(each => Int(each.outcome))
 }
@@ -254,7 +248,7 @@ pub fn Preview.new(before: Palette, repair: Repair) -> Preview {
   after = repair.applied_to(before)
   others = effects_on_others(site, before, after)
   prove every pair in 0..before.pairs.size {
-    if not reaches_pair(site, before, pair) {
+    if not site.reaches_pair(before, pair) {
       value_at(after, pair, :front) == value_at(before, pair, :front)
         and value_at(after, pair, :back) == value_at(before, pair, :back)
         and after.values(pair) == before.values(pair)
@@ -264,14 +258,14 @@ pub fn Preview.new(before: Palette, repair: Repair) -> Preview {
   prove every pair in 0..before.pairs.size {
     every vision in 0..before.visions.size {
       if before.passes(pair, vision) and not after.passes(pair, vision) {
-        reaches_pair(site, before, pair) and true_outcome(pair, before, after) is :breaks
+        site.reaches_pair(before, pair) and true_outcome(pair, before, after) is :breaks
       }
     }
   }
 
   prove every pair in 0..before.pairs.size {
     if after.needs_review(pair) and not before.needs_review(pair) {
-      reaches_pair(site, before, pair)
+      site.reaches_pair(before, pair)
         and (true_outcome(pair, before, after) is :breaks or before.relies_on_symbol(pair))
     }
   }

@@ -117,7 +117,10 @@ fn model_effects(before: Palette, site: Site, value: Rgb) -> List<Effect> {
       (covers_front and pair.front == changed, covers_back and pair.back == changed)
     front = if gets_front { value } else { before.colors[pair.front].value }
     back = if gets_back { value } else { before.colors[pair.back].value }
-    if gets_front or gets_back { effects.push(model_effect(before, at, (front, back))) }
+    gets_scene = site.scope is not :pair and covers_back and pair.scenes.has(changed)
+    if gets_front or gets_back or gets_scene {
+      effects.push(model_effect(before, at, (front, back)))
+    }
   }
 
   effects

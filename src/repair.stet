@@ -46,11 +46,41 @@ pub fn Site.reaches(self, current: Palette, pair: Size, side: Side) -> Bool {
   }
 }
 
+// Whether it gives its value to that one of the pair's scenes.
+pub fn Site.reaches_scene(self, current: Palette, pair: Size, scene: Size) -> Bool {
+  require @pair < current.pairs.size,
+    pair < current.pairs.size,
+    scene < current.pairs[pair].scenes.size
+  spec is_same_color = current.pairs[pair].scenes[scene] == @side.of(current.pairs[@pair])
+  spec is_same_screen = current.pairs[pair].screen == current.pairs[@pair].screen
+  claim if @scope is :shared { result == is_same_color }
+  claim if @scope is :screen { result == (is_same_color and is_same_screen) }
+  claim if @scope is :pair { not result }
+
+  current.pairs[pair].scenes[scene] == @color(current) and match @scope {
+    :shared => true
+    :screen => current.pairs[pair].screen == current.pairs[@pair].screen
+    :pair => false
+  }
+}
+
+// Whether it gives its value to any color that the pair uses.
+pub fn Site.reaches_pair(self, current: Palette, pair: Size) -> Bool {
+  require @pair < current.pairs.size, pair < current.pairs.size
+
+  @reaches(current, pair, :front)
+    or @reaches(current, pair, :back)
+    or any scene in 0..current.pairs[pair].scenes.size { @reaches_scene(current, pair, scene) }
+}
+
 fn Site.leaves_a_use(self, current: Palette) -> Bool {
   require @pair < current.pairs.size
 
   any at, pair in current.pairs {
     Side.all.any(side => side.of(pair) == @color(current) and not @reaches(current, at, side))
+      or any scene, used in pair.scenes {
+        used == @color(current) and not @reaches_scene(current, at, scene)
+      }
   }
 }
 
@@ -60,6 +90,9 @@ spec fn Site.takes_every_use(self, current: Palette) -> Bool {
   every at, pair in current.pairs {
     (pair.front != @color(current) or @reaches(current, at, :front))
       and (pair.back != @color(current) or @reaches(current, at, :back))
+      and every scene, used in pair.scenes {
+        used != @color(current) or @reaches_scene(current, at, scene)
+      }
   }
 }
 
@@ -106,7 +139,9 @@ pub fn Repair.new(current: Palette, site: Site, value: Rgb) -> Repair {
 fn has_color(current: Palette, name: Str) -> Bool { current.colors.any(each => each.name == name) }
 
 spec fn is_used(current: Palette, color: Int) -> Bool {
-  any pair in current.pairs { pair.front == color or pair.back == color }
+  any pair in current.pairs {
+    pair.front == color or pair.back == color or any scene in pair.scenes { scene == color }
+  }
 }
 
 // Each locked color is as it was, and still has a use if it had one.
@@ -125,18 +160,27 @@ pub spec fn keeps_locked_uses(before: Palette, after: Palette) -> Bool {
     every side: Side {
       if before.colors[side.of(pair)].is_locked { side.of(after.pairs[at]) == side.of(pair) }
     }
+      and every scene, used in pair.scenes {
+        if before.colors[used].is_locked { after.pairs[at].scenes.get(scene) == used }
+      }
   }
 }
 
-// Whether they have the same visions, and the same target for each pair.
+// Whether they have the same visions, and the same target and number of scenes for each pair.
 pub spec fn asks_the_same(before: Palette, after: Palette) -> Bool {
   identical(after.visions, before.visions)
     and after.pairs.size == before.pairs.size
-    and every at, pair in before.pairs { after.pairs[at].target == pair.target }
+    and every at, pair in before.pairs {
+      after.pairs[at].target == pair.target and after.pairs[at].scenes.size == pair.scenes.size
+    }
 }
 
 pub spec fn value_at(current: Palette, pair: Size, side: Side) -> Rgb? {
   current.colors.get(side.of(try current.pairs.get(pair)))?.value
+}
+
+pub spec fn scene_at(current: Palette, pair: Size, scene: Size) -> Rgb? {
+  current.colors.get(try (try current.pairs.get(pair)).scenes.get(scene))?.value
 }
 
 pub fn Repair.applied_to(self, before: Palette) -> Palette {
@@ -155,6 +199,19 @@ pub fn Repair.applied_to(self, before: Palette) -> Palette {
       every side: Side {
         value_at(result, pair, side)
           == if @site.reaches(before, pair, side) { @value } else { value_at(before, pair, side) }
+      }
+    }
+  }
+
+  claim if succeeds {
+    every at, pair in before.pairs {
+      every scene in 0..pair.scenes.size {
+        scene_at(result, at, scene)
+          == if @site.reaches_scene(before, at, scene) {
+            @value
+          } else {
+            scene_at(before, at, scene)
+          }
       }
     }
   }
@@ -239,7 +296,7 @@ pub proof fn name_changes_no_check(repair: Repair, name: Str, before: Palette) {
   }
 }
 
-// The pair, with each side that's reached pointing to a color added at the palette's end.
+// The pair, with each use that's reached pointing to a color added at the palette's end.
 fn Site.pair_after_split(self, before: Palette, at: Size) -> Pair {
   require @pair < before.pairs.size, at < before.pairs.size
 
@@ -248,5 +305,10 @@ fn Site.pair_after_split(self, before: Palette, at: Size) -> Pair {
     ..pair,
     front: if @reaches(before, at, :front) { added } else { pair.front },
     back: if @reaches(before, at, :back) { added } else { pair.back },
+    scenes: List.filled_by(pair.scenes.size, scene => if @reaches_scene(before, at, scene) {
+      added
+    } else {
+      pair.scenes[scene]
+    }),
   }
 }

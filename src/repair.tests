@@ -1,4 +1,4 @@
-import ./fixtures { ammo, game, gray, health, hex, hint, panel, price, repaired, teams }
+import ./fixtures { ammo, game, gray, health, hex, hint, panel, paper, price, repaired, teams }
 
 fn fronts(current: Palette) -> List<Text> {
   current.pairs.map(pair => current.colors[pair.front].name)
@@ -64,4 +64,27 @@ test "a pair with a symbol rejoins the queue if it's fixed, and then broken as i
   fixed = repaired(game().with_symbol(hint, "outline"), ammo, :front, :shared, "#999999")
   broken = repaired(fixed, price, :front, :shared, "#666666")
   expect broken.queue().has(hint) and broken.pairs[hint].symbol?.note == "outline"
+}
+
+// The price is on paper, which is otherwise only a scene: its own, and one on this screen.
+fn with_paper_as_scene(screen: Str) -> Palette {
+  Palette.new(game().colors, fixtures.visions, [
+    Pair { ..game().pairs[price], scenes: [paper] },
+    Pair { ..game().pairs[hint], screen, scenes: [gray, paper] },
+  ])
+}
+
+fn scenes(current: Palette) -> List<Text> {
+  current.pairs.map(pair => pair.scenes.map(scene => current.colors[scene].name).join(" "))
+}
+
+test "a split for the screen moves that screen's scenes, and another's keep the color in use" {
+  after = repaired(with_paper_as_scene("HUD"), 0, :back, :screen, "#ffffff")
+  expect scenes(after) == ["paper-shop", "gray paper"]
+  expect repaired(with_paper_as_scene("Shop"), 0, :back, :screen, "#ffffff") fails :last_use
+}
+
+test "a split for the pair moves no scene, not even its own" {
+  after = repaired(with_paper_as_scene("Shop"), 0, :back, :pair, "#ffffff")
+  expect scenes(after) == ["paper", "gray paper"] and after.pairs[0].back != paper
 }

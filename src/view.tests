@@ -398,6 +398,11 @@ fn Tester.locks_at_stake(self) -> List<Text> {
       named = was.colors[side.of(pair)]
       if named.is_locked and side.of(now.pairs[at]) != side.of(pair) { names.push(named.name) }
     }
+
+    for scene, used in pair.scenes {
+      named = was.colors[used]
+      if named.is_locked and now.pairs[at].scenes[scene] != used { names.push(named.name) }
+    }
   }
 
   names
