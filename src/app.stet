@@ -280,7 +280,7 @@ pub fn App.submit_value(edit self, side: Side) {
 
 pub fn App.ask_for_symbol(edit self) {
   pair = (@open else return).pair
-  if @palette().failing_visions(pair).is_empty() {
+  if @palette().failures(pair).is_empty() {
     @notice = "This pair passes, so it doesn't need a symbol."
   } else {
     @ask(:describe_symbol, @palette().pairs[pair].symbol?.note else "")

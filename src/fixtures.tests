@@ -1,7 +1,7 @@
 // Values that several modules' tests share.
 import ./check { Matrix, Metric, Score, Space, Target, Vision }
 import ./color { Rgb, Rgba }
-import ./palette { NamedColor, Pair, Palette, Sample, Symbol }
+import ./palette { NamedColor, Pair, Palette, Sample, Symbol, Viewing }
 import ./repair { Repair, Scope, Side, Site }
 
 pub const example: [u8] = embed "../examples/skirmish.json"
@@ -33,6 +33,9 @@ pub const deuteranopia = Vision {
 }
 
 pub const visions: List<Vision> = [check.typical, protanopia, deuteranopia]
+
+// The viewings under these visions, of a pair that has no scenes.
+pub fn under(positions: [Size]) -> List<Viewing> { positions.map(vision => Viewing { vision }) }
 
 // The positions of the colors in `game`.
 pub const panel = 0
@@ -153,8 +156,8 @@ fn Strictness.target(self, metric: Metric, front: Rgb, back: Rgb) -> Target {
 
 pub type Screen = hud | map | shop
 
-// `excuses` gives the pair a symbol, and says which visions that excuses. Each was accepted at a
-// score that's so many hundredths below the present one.
+// `excuses` gives the pair a symbol, and says which visions and scenes that excuses. Each was
+// accepted at a score that's so many hundredths below the present one.
 pub data PairSketch {
   screen: Screen,
   front: Pick,
@@ -163,7 +166,7 @@ pub data PairSketch {
   metric: Metric,
   strictness: Strictness,
   sample: Sample,
-  excuses: [u8?; 5]?,
+  excuses: [[u8?; 3]; 5]?,
 }
 
 fn PairSketch.pair(self, name: Str, colors: [NamedColor], all_visions: [Vision]) -> Pair {
@@ -179,10 +182,14 @@ fn PairSketch.pair(self, name: Str, colors: [NamedColor], all_visions: [Vision])
   }
 
   excuses = @excuses else return plain
-  var excused = Map<Size, Score>()
-  for at, vision in all_visions {
-    margin = excuses[at] else continue
-    excused[at] = Score.units(max(plain.score(colors, vision).units - margin, 0))
+  var excused = Map<Viewing, Score>()
+  for vision in 0..all_visions.size {
+    for scene in 0..plain.scene_count() {
+      margin = excuses[vision][scene] else continue
+      viewing = Viewing { vision, scene }
+      excused[viewing] =
+        Score.units(max(plain.score(colors, all_visions, viewing).units - margin, 0))
+    }
   }
 
   Pair { ..plain, symbol: Symbol { note: "icon", excused } }

@@ -7,9 +7,13 @@ pub data NamedColor { name: Text, value: Rgb, is_locked: Bool = false }
 // How a pair's swatches are drawn.
 pub type Sample = text | markers
 
-// A tester's request that a pair be told apart by more than color. `excused` has the positions of
-// the visions whose failures the tester saw, each with the score that they accepted.
-pub data Symbol { note: Text, excused: Map<Size, Score> }
+// One of the ways that a pair is checked. `vision` is a position in the palette's visions, and
+// `scene` in the pair's scenes. A pair that has none is checked once for each vision, as scene 0.
+pub data Viewing { vision: Size, scene: Size = 0 }
+
+// A tester's request that a pair be told apart by more than color. `excused` has the viewings whose
+// failures the tester saw, each with the score that they accepted.
+pub data Symbol { note: Text, excused: Map<Viewing, Score> }
 
 // A place where two colors meet. `front`, `back` and the scenes that may be behind them are
 // positions in the palette's colors.
@@ -40,23 +44,29 @@ pub spec fn Pair.is_same_place(self, other: Pair) -> Bool {
     and @sample == other.sample
 }
 
-// The lowest score that its symbol excuses under this vision.
-pub fn Pair.accepted(self, vision: Size) -> Score? { (try @symbol).excused.get(vision) }
+pub fn Pair.scene_count(self) -> Size { max(@scenes.size, 1) }
 
-pub fn Pair.is_excused(self, vision: Size) -> Bool { @accepted(vision) is not none }
+pub fn Pair.has_viewing(self, visions: [Vision], viewing: Viewing) -> Bool {
+  viewing.vision < visions.size and viewing.scene < @scene_count()
+}
+
+// The lowest score that its symbol excuses in this viewing.
+pub fn Pair.accepted(self, viewing: Viewing) -> Score? { (try @symbol).excused.get(viewing) }
+
+pub fn Pair.is_excused(self, viewing: Viewing) -> Bool { @accepted(viewing) is not none }
 
 pub fn Pair.has_excuse(self) -> Bool { @symbol is some(symbol) and not symbol.excused.is_empty() }
 
-pub fn Pair.passes(self, colors: [NamedColor], vision: Vision) -> Bool {
-  require @fits(colors)
+pub fn Pair.passes(self, colors: [NamedColor], visions: [Vision], viewing: Viewing) -> Bool {
+  require @fits(colors), @has_viewing(visions, viewing)
 
-  @target.is_met(vision, colors[@front].value, colors[@back].value)
+  @score(colors, visions, viewing) >= @target.minimum
 }
 
-pub fn Pair.score(self, colors: [NamedColor], vision: Vision) -> Score {
-  require @fits(colors)
+pub fn Pair.score(self, colors: [NamedColor], visions: [Vision], viewing: Viewing) -> Score {
+  require @fits(colors), @has_viewing(visions, viewing)
 
-  @target.metric.score(vision, colors[@front].value, colors[@back].value)
+  @target.metric.score(visions[viewing.vision], colors[@front].value, colors[@back].value)
 }
 
 // An excuse ends as soon as its check passes or scores lower than was accepted, so that it can't
@@ -66,8 +76,9 @@ fn Pair.without_spent_excuses(self, colors: [NamedColor], visions: [Vision]) -> 
 
   symbol = @symbol else return self
   var excused = copy symbol.excused
-  excused.retain((vision, accepted) => {
-    vision < visions.size and accepted <= @score(colors, visions[vision]) < @target.minimum
+  excused.retain((viewing, accepted) => {
+    @has_viewing(visions, viewing)
+      and accepted <= @score(colors, visions, viewing) < @target.minimum
   })
 
   Pair { ..self, symbol: Symbol { note: symbol.note, excused } }
@@ -81,14 +92,11 @@ pub type Palette {
 } where visions.size > 0, pairs.all(pair => pair.fits(colors))
   // Only a check that exists, and fails now, but no worse than was accepted, can be excused.
   claim every pair in @pairs {
-    if pair.symbol is some(symbol) {
-      every vision, _ in symbol.excused { vision < @visions.size }
-    }
-  }
-  claim every pair in @pairs {
-    every at, vision in @visions {
-      if pair.accepted(at) is some(accepted) {
-        not pair.passes(@colors, vision) and pair.score(@colors, vision) >= accepted
+    every viewing: Viewing {
+      if pair.accepted(viewing) is some(accepted) {
+        pair.has_viewing(@visions, viewing)
+          and not pair.passes(@colors, @visions, viewing)
+          and pair.score(@colors, @visions, viewing) >= accepted
       }
     }
   }
@@ -109,11 +117,12 @@ pub fn Palette.new(
   }
 
   claim every at, pair in pairs {
-    every vision in 0..visions.size {
-      still_stands = pair.accepted(vision) is some(accepted)
-        and pair.score(colors, visions[vision]) >= accepted
-        and not pair.passes(colors, visions[vision])
-      result.pairs[at].accepted(vision) == if still_stands { pair.accepted(vision) } else { none }
+    every viewing: Viewing {
+      still_stands = pair.accepted(viewing) is some(accepted)
+        and pair.has_viewing(visions, viewing)
+        and pair.score(colors, visions, viewing) >= accepted
+        and not pair.passes(colors, visions, viewing)
+      result.pairs[at].accepted(viewing) == if still_stands { pair.accepted(viewing) } else { none }
     }
   }
 
@@ -121,10 +130,27 @@ pub fn Palette.new(
   Palette { colors, visions, pairs: current }
 }
 
-pub fn Palette.passes(self, pair: Size, vision: Size) -> Bool {
-  require pair < @pairs.size, vision < @visions.size
+pub fn Palette.has_viewing(self, pair: Size, viewing: Viewing) -> Bool {
+  pair < @pairs.size and @pairs[pair].has_viewing(@visions, viewing)
+}
 
-  @pairs[pair].passes(@colors, @visions[vision])
+// Each vision over each of the pair's scenes. A tie goes to the first, so they're in order of
+// vision and then of scene.
+pub fn Palette.viewings(self, pair: Size) -> List<Viewing> {
+  require pair < @pairs.size
+  claim every viewing: Viewing { result.has(viewing) == @has_viewing(pair, viewing) }
+
+  every_viewing(@visions.size, @pairs[pair].scene_count())
+}
+
+fn every_viewing(visions: Size, scenes: Size) -> List<Viewing> {
+  positions(visions).flat_map(vision => positions(scenes).map(scene => Viewing { vision, scene }))
+}
+
+pub fn Palette.passes(self, pair: Size, viewing: Viewing) -> Bool {
+  require @has_viewing(pair, viewing)
+
+  @pairs[pair].passes(@colors, @visions, viewing)
 }
 
 // The values of the pair's front and back colors.
@@ -134,24 +160,28 @@ pub fn Palette.values(self, pair: Size) -> (Rgb, Rgb) {
   (@colors[@pairs[pair].front].value, @colors[@pairs[pair].back].value)
 }
 
-pub spec fn Palette.score(self, pair: Size, vision: Size) -> Score {
-  require pair < @pairs.size, vision < @visions.size
+pub fn Palette.score(self, pair: Size, viewing: Viewing) -> Score {
+  require @has_viewing(pair, viewing)
 
-  place = @pairs[pair]
-  place.target.metric.score(@visions[vision], @colors[place.front].value, @colors[place.back].value)
+  @pairs[pair].score(@colors, @visions, viewing)
 }
 
-// The pair's score under each vision, in order.
+// The pair's score in each of its viewings, in order.
 pub fn Palette.scores(self, pair: Size) -> List<Score> {
   require pair < @pairs.size
-  claim result.size == @visions.size
-  claim every vision, score in result {
-    score == @score(pair, vision)
-      and @passes(pair, vision) == (score >= @pairs[pair].target.minimum)
+  claim result.size == @viewings(pair).size
+  claim every at, viewing in @viewings(pair) {
+    result[at] == @score(pair, viewing)
+      and @passes(pair, viewing) == (result[at] >= @pairs[pair].target.minimum)
   }
 
-  (front, back) = @values(pair)
-  @visions.map(vision => @pairs[pair].target.metric.score(vision, front, back))
+  @viewings(pair).map(viewing => @score(pair, viewing))
+}
+
+// The scene that the pair scores lowest over, under this vision.
+pub fn Palette.worst_scene(self, pair: Size, vision: Size) -> Viewing {
+  @viewings(pair).filter(each => each.vision == vision).min_by(each => @score(pair, each))
+    else panic("the palette has that vision")
 }
 
 pub fn Palette.worst_score(self, pair: Size) -> Score {
@@ -161,20 +191,28 @@ pub fn Palette.worst_score(self, pair: Size) -> Score {
   @scores(pair).min() else panic("a palette has a vision")
 }
 
-pub fn Palette.failing_visions(self, pair: Size) -> List<Size> {
+pub fn Palette.failures(self, pair: Size) -> List<Viewing> {
   require pair < @pairs.size
-  claim every vision in result { vision < @visions.size }
-  claim every vision in 0..@visions.size { result.has(vision) == not @passes(pair, vision) }
+  claim every viewing: Viewing {
+    result.has(viewing) == (@has_viewing(pair, viewing) and not @passes(pair, viewing))
+  }
 
-  positions(@visions.size).filter(vision => not @passes(pair, vision))
+  @viewings(pair).filter(viewing => not @passes(pair, viewing))
+}
+
+// The score of each of the pair's failures.
+pub fn Palette.failing_scores(self, pair: Size) -> Map<Viewing, Score> {
+  require pair < @pairs.size
+
+  Map.of(@failures(pair), viewing => (viewing, @score(pair, viewing)))
 }
 
 pub fn Palette.needs_review(self, pair: Size) -> Bool {
   require pair < @pairs.size
 
-  any vision in 0..@visions.size {
-    not @passes(pair, vision) and not @pairs[pair].is_excused(vision)
-  }
+  @viewings(pair).any(viewing => {
+    not @passes(pair, viewing) and not @pairs[pair].is_excused(viewing)
+  })
 }
 
 // Whether the pair fails, but only in ways that its symbol excuses.
@@ -184,7 +222,7 @@ pub fn Palette.relies_on_symbol(self, pair: Size) -> Bool {
   @pairs[pair].has_excuse() and not @needs_review(pair)
 }
 
-// How near the pair comes to its target, under the vision that it's worst for.
+// How near the pair comes to its target, where it's worst.
 fn Palette.progress(self, pair: Size) -> Int { @pairs[pair].target.progress(@worst_score(pair)) }
 
 spec fn Palette.share(self, pair: Size) -> check.Share {
@@ -207,9 +245,12 @@ pub fn Palette.queue(self) -> List<Size> {
   // No failure goes unseen: it's queued, or a symbol was requested for it at no higher a score.
   claim every at, pair in @pairs {
     every vision in 0..@visions.size {
-      @passes(at, vision)
-        or result.has(at)
-        or (pair.accepted(vision) is some(accepted) and @score(at, vision) >= accepted)
+      every scene in 0..max(pair.scenes.size, 1) {
+        viewing = Viewing { vision, scene }
+        @passes(at, viewing)
+          or result.has(at)
+          or (pair.accepted(viewing) is some(accepted) and @score(at, viewing) >= accepted)
+      }
     }
   }
 
@@ -244,9 +285,9 @@ pub fn Palette.with_symbol(self, pair: Size, note: Str) -> Palette {
   }
 
   claim result.pairs[pair].symbol is some(symbol) and symbol.note == note
-  claim every vision in 0..@visions.size {
-    result.pairs[pair].accepted(vision)
-      == if @passes(pair, vision) { none } else { @score(pair, vision) }
+  claim every viewing in @viewings(pair) {
+    result.pairs[pair].accepted(viewing)
+      == if @passes(pair, viewing) { none } else { @score(pair, viewing) }
   }
 
   // It takes this pair off the queue, and neither hides another nor adds one.
@@ -254,10 +295,8 @@ pub fn Palette.with_symbol(self, pair: Size, note: Str) -> Palette {
     result.needs_review(at) == (at != pair and @needs_review(at))
   }
 
-  scores = @scores(pair)
-  excused = Map.of(@failing_visions(pair), vision => (vision, scores[vision]))
   var pairs = copy @pairs
-  pairs[pair].symbol = Symbol { note, excused }
+  pairs[pair].symbol = Symbol { note, excused: @failing_scores(pair) }
   Palette.new(@colors, @visions, pairs)
 }
 
@@ -270,10 +309,10 @@ pub proof fn symbol_hides_nothing_worse(
 ) {
   require pair < seen.pairs.size, colors.size == seen.colors.size
   claim if Palette.new(colors, seen.visions, seen.with_symbol(pair, note).pairs) returns later {
-    every vision in 0..seen.visions.size {
+    every viewing in seen.viewings(pair) {
       later.needs_review(pair)
-        or later.score(pair, vision) >= seen.score(pair, vision)
-        or later.passes(pair, vision)
+        or later.score(pair, viewing) >= seen.score(pair, viewing)
+        or later.passes(pair, viewing)
     }
   }
 }

@@ -1,10 +1,10 @@
-import ./fixtures { Sketch, ammo, game, health, hex, hint, price, teams }
+import ./fixtures { Sketch, ammo, game, health, hex, hint, price, teams, under }
 
 test "a pair is checked under every vision" {
-  expect game().failing_visions(hint) == [0, 1, 2]
-  expect game().failing_visions(price).is_empty()
-  expect game().failing_visions(health) == [1]
-  expect game().failing_visions(teams) == [2]
+  expect game().failures(hint) == under([0, 1, 2])
+  expect game().failures(price).is_empty()
+  expect game().failures(health) == under([1])
+  expect game().failures(teams) == under([2])
 }
 
 test "the queue has the failing pairs, the worst first and ties in order" {
@@ -33,13 +33,13 @@ test "a palette with no pairs has an empty queue" {
 test "a symbol takes a pair off the queue, though it still fails" {
   marked = game().with_symbol(teams, "circle and triangle")
   expect marked.queue() == [health, hint, ammo]
-  expect marked.failing_visions(teams) == [2]
+  expect marked.failures(teams) == under([2])
 }
 
 test "a symbol excuses only failures that the tester saw, and only while they last" {
   seen = Pair {
     ..game().pairs[health],
-    symbol: Symbol { note: "heart", excused: Map.of_pairs([(2, 1)]) },
+    symbol: Symbol { note: "heart", excused: Map.of_pairs([(Viewing { vision: 2 }, 1)]) },
   }
 
   reopened = Palette.new(game().colors, fixtures.visions, [seen])
@@ -58,4 +58,12 @@ test "shares that differ by less than a millionth aren't a tie" {
 
   // Each misses by 0.01, which is a larger part of the lighter color's target.
   expect Palette.new(colors, [check.typical], pairs.reversed()).queue() == [1, 0]
+}
+
+test "a pair is checked under each vision over each of its scenes, in that order" {
+  layered = Pair { ..game().pairs[teams], scenes: [1, 0] }
+  current = Palette.new(game().colors, fixtures.visions, [layered])
+  expect current.viewings(0).map(each => (each.vision, each.scene))
+    == [(0, 0), (0, 1), (1, 0), (1, 1), (2, 0), (2, 1)]
+  expect current.failures(0) == current.viewings(0)[4..]
 }

@@ -3,7 +3,7 @@
 import json { Json }
 import ./check { Score, Target, Vision }
 import ./color { Rgb }
-import ./palette { NamedColor, Pair, Palette, Sample, Symbol }
+import ./palette { NamedColor, Pair, Palette, Sample, Symbol, Viewing }
 
 // What a file holds. `repairs` has a sentence for each repair that has been made, in order.
 pub data Document { palette: Palette, repairs: List<Text> = [] }
@@ -37,23 +37,29 @@ data PairEntry is Json {
   symbol: SymbolEntry?,
 }
 
-// `scores` has the score that was accepted under each vision in `excuses`, and `metric` says what
-// those scores measure. Older files lack them.
+// Scores by vision. A pair with scenes has `scene_scores` instead, by vision and then by scene.
+type Scores = Map<Text, Score>
+type SceneScores = Map<Text, Scores>
+
+// The scores are those that were accepted under the visions in `excuses`, and `metric` says what
+// they measure. Older files lack them.
 data SymbolEntry {
   note: Text,
   metric: check.Metric?,
   excuses: List<Text>,
-  scores: Map<Text, Score>?,
+  scores: Scores?,
+  scene_scores: SceneScores?,
 }
 
-// A pair that fails, with its score under each vision that it fails under.
+// A pair that fails, with the score of each failure.
 data Finding is Json {
   pair: Text,
   status: FindingStatus,
   symbol: Text?,
   metric: check.Metric,
   target: Score,
-  scores: Map<Text, Score>,
+  scores: Scores?,
+  scene_scores: SceneScores?,
 }
 
 type FindingStatus = needs_review | needs_symbol
@@ -83,10 +89,7 @@ pub fn parse(bytes: [u8]) -> Document {
   pairs = file.pairs.map(entry => {
     pair = entry.resolve(names)
     symbol = entry.symbol else return pair
-    Pair {
-      ..pair,
-      symbol: symbol.resolve(names, pair, vision => pair.score(colors, visions[vision])),
-    }
+    Pair { ..pair, symbol: symbol.resolve(names, pair, colors, visions) }
   })
 
   Document { palette: Palette.new(colors, visions, pairs), repairs: file.repairs }
@@ -138,19 +141,34 @@ fn PairEntry.invalid(self, problem: Str) -> Invalid {
   Invalid { message: "the pair \"{@screen}: {@name}\" {problem}" }
 }
 
-// A vision that has since been taken out of the file, or out of the scores, isn't excused. Nor is
-// any, if the scores are for another kind of target than the pair has now.
-fn SymbolEntry.resolve(self, names: Names, pair: Pair, present_score: fn(Size) -> Score) -> Symbol {
-  if @metric is some(metric) and metric != pair.target.metric {
-    return Symbol { note: @note, excused: Map() }
+// A vision or a scene that has since been taken out of the file, or out of the scores, isn't
+// excused. Nor is any, if the scores are for another kind of target than the pair has now.
+fn SymbolEntry.resolve(
+  self,
+  names: Names,
+  pair: Pair,
+  colors: [NamedColor],
+  visions: [Vision],
+) -> Symbol {
+  var symbol = Symbol { note: @note, excused: Map() }
+  if @metric is some(metric) and metric != pair.target.metric { return symbol }
+  for name in @excuses {
+    vision = names.visions.get(name) else continue
+    for scene in 0..pair.scene_count() {
+      viewing = Viewing { vision, scene }
+      accepted = if not pair.scenes.is_empty() {
+        @scene_scores?.get(name)?.get(colors[pair.scenes[scene]].name)
+      } else if @scores is none and @scene_scores is none {
+        some(pair.score(colors, visions, viewing))
+      } else {
+        @scores?.get(name)
+      }
+
+      if accepted is some(score) { symbol.excused[viewing] = score }
+    }
   }
 
-  excuses = @excuses.filter_map(name => {
-    vision = try names.visions.get(name)
-    (vision, if @scores is some(scores) { try scores.get(name) } else { present_score(vision) })
-  })
-
-  Symbol { note: @note, excused: Map.of_pairs(excuses) }
+  symbol
 }
 
 // Each entry gets one line, so that a repair makes a small diff.
@@ -197,9 +215,24 @@ fn pair_entry(current: Palette, pair: Pair) -> PairEntry {
 }
 
 fn symbol_entry(current: Palette, pair: Pair, symbol: Symbol) -> SymbolEntry {
-  scores =
-    Map.of_pairs(symbol.excused.map((vision, score) => (current.visions[vision].name, score)))
-  SymbolEntry { note: symbol.note, metric: pair.target.metric, excuses: scores.keys(), scores }
+  excuses = Set.of(symbol.excused.map((viewing, _) => current.visions[viewing.vision].name)).keys()
+  (scores, scene_scores) = by_name(current, pair, symbol.excused)
+  SymbolEntry { note: symbol.note, metric: pair.target.metric, excuses, scores, scene_scores }
+}
+
+fn by_name(current: Palette, pair: Pair, scores: Map<Viewing, Score>) -> (Scores?, SceneScores?) {
+  if pair.scenes.is_empty() {
+    named = scores.map((viewing, score) => (current.visions[viewing.vision].name, score))
+    return (Map.of_pairs(named), none)
+  }
+
+  var by_vision = SceneScores()
+  for viewing, score in scores {
+    edit by_scene = by_vision.get_or_insert(current.visions[viewing.vision].name, Map())
+    by_scene[current.colors[pair.scenes[viewing.scene]].name] = score
+  }
+
+  (none, by_vision)
 }
 
 // The queue, and then the pairs that are waiting for a symbol.
@@ -210,13 +243,15 @@ fn findings(current: Palette) -> List<Finding> {
 }
 
 fn finding(current: Palette, at: Size, status: FindingStatus) -> Finding {
-  (pair, scores) = (current.pairs[at], current.scores(at))
+  pair = current.pairs[at]
+  (scores, scene_scores) = by_name(current, pair, current.failing_scores(at))
   Finding {
     pair: pair.title(),
     status,
     symbol: pair.symbol?.note,
     metric: pair.target.metric,
     target: pair.target.minimum,
-    scores: Map.of(current.failing_visions(at), each => (current.visions[each].name, scores[each])),
+    scores,
+    scene_scores,
   }
 }

@@ -1,4 +1,4 @@
-import ./fixtures { Sketch, example, hex, hud }
+import ./fixtures { Sketch, example, hex, hud, under }
 
 const small = `
   {
@@ -26,7 +26,7 @@ test "a file gives its colors and pairs, and its visions after typical vision" {
     == [("Typical", :linear), ("Dim", :srgb)]
   expect parsed.pairs
     == [Pair { screen: "HUD", name: "Score", front: 0, back: 1, target: fixtures.readable }]
-  expect parsed.failing_visions(0) == [1]
+  expect parsed.failures(0) == under([1])
 }
 
 test "a pair with a distance is drawn as markers" {
@@ -163,11 +163,35 @@ test "the findings have each failing pair once, and none that passes" (sketch: S
   current = sketch.palette()
   queue = current.queue()
   excused = palette.positions(current.pairs.size).filter(pair => {
-    not queue.has(pair) and not current.failing_visions(pair).is_empty()
+    not queue.has(pair) and not current.failures(pair).is_empty()
   })
 
   saved = json.decode<PaletteFile>(Document { palette: current }.to_json())
   expect saved.findings.map(each => (each.pair, each.status))
     == queue.map(pair => (current.pairs[pair].title(), FindingStatus.needs_review))
       + excused.map(pair => (current.pairs[pair].title(), FindingStatus.needs_symbol))
+}
+
+// The small file with these scenes, as it's saved after a request for a symbol.
+fn marked_over(scenes: Str) -> Text {
+  current = palette_in(small.replace("4.5", `4.5, "over": ` + scenes))
+  Document { palette: current.with_symbol(0, "star") }.to_json()
+}
+
+test "a pair with scenes saves its findings and its accepted scores by vision and scene" {
+  saved = marked_over(`["sky", "ink"]`)
+  scores = `"scene_scores":{"Dim":{"sky":1.91,"ink":1.91}}`
+  expect saved.contains(`"excuses":["Dim"],` + scores) and saved.contains(`"target":4.50,` + scores)
+  expect palette_in(saved).queue().is_empty()
+}
+
+test "a symbol excuses no scene that it wasn't requested over, nor the lack of one" {
+  (requested, edited) =
+    each((`["sky"]`, `["sky","ink"]`), (`["sky"]`, `["ink"]`), (`["sky"]`, "[]"))
+  expect palette_in(marked_over(requested).replace(requested, edited)).queue() == [0]
+
+  older = small.replace("4.5", `4.5, "symbol": {"note": "star", "excuses": ["Dim"]}`)
+  plain = each(older, marked_over("[]"))
+  expect palette_in(plain).queue().is_empty()
+  expect palette_in(plain.replace(`"front":`, `"over": ["sky"], "front":`)).queue() == [0]
 }

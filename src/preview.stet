@@ -2,7 +2,7 @@
 // differ from the real thing.
 import ./check { Metric, Score }
 import ./color { Rgb }
-import ./palette { Palette, positions }
+import ./palette { Palette, Viewing, positions }
 import ./repair { Repair, Site, asks_the_same, value_at }
 
 pub type Influence = harms | helps | neither
@@ -17,13 +17,13 @@ pub table Outcome | label: Str | influence: Influence {
   still_passes    | "✓ passes" | :neither
 }
 
-// `before` and `after` are scores under `vision`, which is the one that best explains the outcome.
+// `before` and `after` are scores in `viewing`, which is the one that best explains the outcome.
 // `values` are the front and back colors that the pair would have. `returns_to_queue` says that it
 // relies on a symbol now, and would need review again.
 pub data Effect {
   pair: Size,
   outcome: Outcome,
-  vision: Size,
+  viewing: Viewing,
   before: Score,
   after: Score,
   values: (Rgb, Rgb),
@@ -32,24 +32,22 @@ pub data Effect {
 
 // The rules for harm and help, as NOTES.md words them.
 spec fn true_outcome(pair: Size, before: Palette, after: Palette) -> Outcome {
-  require pair < before.pairs.size,
-    pair < after.pairs.size,
-    after.visions.size == before.visions.size
+  require pair < before.pairs.size, asks_the_same(before, after)
 
-  count = before.visions.size
-  if any at in 0..count { before.passes(pair, at) and not after.passes(pair, at) } {
+  viewings = before.viewings(pair)
+  if any each in viewings { before.passes(pair, each) and not after.passes(pair, each) } {
     return :breaks
   }
 
-  if every at in 0..count { before.passes(pair, at) } { return :still_passes }
-  if every at in 0..count { after.passes(pair, at) } { return :fixes }
+  if every each in viewings { before.passes(pair, each) } { return :still_passes }
+  if every each in viewings { after.passes(pair, each) } { return :fixes }
 
-  lowers_a_failure = any at in 0..count {
-    not before.passes(pair, at) and after.score(pair, at) < before.score(pair, at)
+  lowers_a_failure = any each in viewings {
+    not before.passes(pair, each) and after.score(pair, each) < before.score(pair, each)
   }
 
-  raises_a_failure = any at in 0..count {
-    not before.passes(pair, at) and after.score(pair, at) > before.score(pair, at)
+  raises_a_failure = any each in viewings {
+    not before.passes(pair, each) and after.score(pair, each) > before.score(pair, each)
   }
 
   if lowers_a_failure { :worsens } else if raises_a_failure { :improves } else { :still_fails }
@@ -57,13 +55,11 @@ spec fn true_outcome(pair: Size, before: Palette, after: Palette) -> Outcome {
 
 // Whether all that it says of its pair is so.
 spec fn Effect.is_true_of(self, before: Palette, after: Palette) -> Bool {
-  @pair < before.pairs.size
-    and @pair < after.pairs.size
-    and @vision < before.visions.size
-    and after.visions.size == before.visions.size
+  before.has_viewing(@pair, @viewing)
+    and asks_the_same(before, after)
     and @outcome == true_outcome(@pair, before, after)
-    and @before == before.score(@pair, @vision)
-    and @after == after.score(@pair, @vision)
+    and @before == before.score(@pair, @viewing)
+    and @after == after.score(@pair, @viewing)
     and @values == after.values(@pair)
     and @returns_to_queue == (before.relies_on_symbol(@pair) and after.needs_review(@pair))
     and @is_borne_out(before.pairs[@pair].target.minimum)
@@ -86,39 +82,28 @@ spec fn Effect.warns_of(self, pair: Size) -> Bool {
 }
 
 fn effect_on(pair: Size, before: Palette, after: Palette) -> Effect {
-  require pair < before.pairs.size,
-    pair < after.pairs.size,
-    after.visions.size == before.visions.size
-  proved require after.pairs[pair].target == before.pairs[pair].target
+  require pair < before.pairs.size
+  proved require asks_the_same(before, after)
   claim result.pair == pair and result.is_true_of(before, after)
 
+  (viewings, minimum) = (before.viewings(pair), before.pairs[pair].target.minimum)
   (was, now) = (before.scores(pair), after.scores(pair))
   worst_was = was.find_min_by(score => score) else panic("a palette has a vision")
   worst_now = now.find_min_by(score => score) else panic("a palette has a vision")
-  newly_failing = after.failing_visions(pair).filter(each => before.passes(pair, each))
-  sinking = after.failing_visions(pair).filter(each => now[each] < was[each])
-  rising = before.failing_visions(pair).filter(each => now[each] > was[each])
+  all = positions(viewings.size)
+  newly_failing = all.filter(at => now[at] < minimum <= was[at])
+  sinking = all.filter(at => now[at] < minimum and now[at] < was[at])
+  rising = all.filter(at => was[at] < minimum and now[at] > was[at])
 
-  prove before.passes(pair, worst_was) == every at in 0..was.size { before.passes(pair, at) }
-  prove after.passes(pair, worst_now) == every at in 0..was.size { after.passes(pair, at) }
-  prove every at in 0..was.size {
-    newly_failing.has(at) == (before.passes(pair, at) and not after.passes(pair, at))
-  }
-
-  prove every at in 0..was.size {
-    sinking.has(at)
-      == (not after.passes(pair, at) and after.score(pair, at) < before.score(pair, at))
-  }
-
-  (outcome, vision) = if newly_failing.min_by(each => now[each]) is some(broken) {
+  (outcome, shown) = if newly_failing.min_by(at => now[at]) is some(broken) {
     (Outcome.breaks, broken)
-  } else if before.passes(pair, worst_was) {
+  } else if was[worst_was] >= minimum {
     (Outcome.still_passes, worst_now)
-  } else if after.passes(pair, worst_now) {
+  } else if now[worst_now] >= minimum {
     (Outcome.fixes, worst_was)
-  } else if sinking.min_by(each => now[each]) is some(lowered) {
+  } else if sinking.min_by(at => now[at]) is some(lowered) {
     (Outcome.worsens, lowered)
-  } else if rising.min_by(each => now[each]) is some(raised) {
+  } else if rising.min_by(at => now[at]) is some(raised) {
     (Outcome.improves, raised)
   } else {
     (Outcome.still_fails, worst_now)
@@ -127,9 +112,9 @@ fn effect_on(pair: Size, before: Palette, after: Palette) -> Effect {
   Effect {
     pair,
     outcome,
-    vision,
-    before: was[vision],
-    after: now[vision],
+    viewing: viewings[shown],
+    before: was[shown],
+    after: now[shown],
     values: after.values(pair),
     returns_to_queue: before.relies_on_symbol(pair) and after.needs_review(pair),
   }
@@ -155,23 +140,25 @@ fn effects_on_others(site: Site, before: Palette, after: Palette) -> List<Effect
 }
 
 fn breaks_nothing(before: Palette, after: Palette) -> Bool {
-  require after.pairs.size == before.pairs.size, after.visions.size == before.visions.size
+  proved require asks_the_same(before, after)
   claim result == not some_passing_pair_fails(before, after)
 
   every pair in 0..before.pairs.size {
-    every vision in 0..before.visions.size {
-      after.passes(pair, vision) or not before.passes(pair, vision)
-    }
+    before.viewings(pair).all(viewing => {
+      after.passes(pair, viewing) or not before.passes(pair, viewing)
+    })
   }
 }
 
-// The rule for a safe repair, as SPEC.md words it.
+// The rule for a safe repair, as NOTES.md words it.
 spec fn some_passing_pair_fails(before: Palette, after: Palette) -> Bool {
-  require after.pairs.size == before.pairs.size, after.visions.size == before.visions.size
+  require asks_the_same(before, after)
 
   any pair in 0..before.pairs.size {
-    any vision in 0..before.visions.size {
-      before.passes(pair, vision) and not after.passes(pair, vision)
+    any viewing: Viewing {
+      before.has_viewing(pair, viewing)
+        and before.passes(pair, viewing)
+        and not after.passes(pair, viewing)
     }
   }
 }
@@ -201,9 +188,9 @@ pub fn Preview.new(before: Palette, repair: Repair) -> Preview {
     applied = repair.applied_to(before)
     every pair in 0..before.pairs.size {
       if applied.needs_review(pair) and not before.needs_review(pair) {
-        any vision in 0..before.visions.size {
-          before.pairs[pair].accepted(vision) is some(accepted)
-            and applied.score(pair, vision) < accepted
+        any viewing in before.viewings(pair) {
+          before.pairs[pair].accepted(viewing) is some(accepted)
+            and applied.score(pair, viewing) < accepted
         }
       }
     }
@@ -256,8 +243,8 @@ pub fn Preview.new(before: Palette, repair: Repair) -> Preview {
   }
 
   prove every pair in 0..before.pairs.size {
-    every vision in 0..before.visions.size {
-      if before.passes(pair, vision) and not after.passes(pair, vision) {
+    every viewing in before.viewings(pair) {
+      if before.passes(pair, viewing) and not after.passes(pair, viewing) {
         site.reaches_pair(before, pair) and true_outcome(pair, before, after) is :breaks
       }
     }

@@ -36,7 +36,7 @@ test "pairs that stay on their side of the target are reported too" {
 test "it isn't safe to make a failing pair fail under one more vision" {
   darker = recolor_front(teams, :shared, "#e01010")
   expect not darker.is_safe
-  expect darker.others[0] is Effect { outcome: :breaks, vision: 0, .. }
+  expect darker.others[0] is Effect { outcome: :breaks, viewing: Viewing { vision: 0, .. }, .. }
   expect darker.others[0].pair == health and darker.others[0].after < 4.5 <= darker.others[0].before
 }
 
@@ -56,8 +56,8 @@ test "a repair that breaks only its own pair isn't safe" {
   expect not recolor_front(price, :pair, "#ffffff").is_safe
 }
 
-// One vision's view of a pair, before and after a repair.
-data ModelCheck { vision: Size, was: Score, now: Score, passed: Bool, passes: Bool }
+// One vision's view of a pair over one scene, before and after a repair.
+data ModelCheck { viewing: Viewing, was: Score, now: Score, passed: Bool, passes: Bool }
 
 fn model_outcome(checks: [ModelCheck]) -> Outcome {
   if checks.any(each => each.passed and not each.passes) { return :breaks }
@@ -71,11 +71,15 @@ fn model_effect(before: Palette, at: Size, values: (Rgb, Rgb)) -> Effect {
   pair = before.pairs[at]
   (front, back) = (before.colors[pair.front].value, before.colors[pair.back].value)
   (metric, minimum) = (pair.target.metric, pair.target.minimum)
-  checks = List.filled_by(before.visions.size, vision => {
-    was = metric.score(before.visions[vision], front, back)
-    now = metric.score(before.visions[vision], values.0, values.1)
-    ModelCheck { vision, was, now, passed: was >= minimum, passes: now >= minimum }
-  })
+  var checks = List<ModelCheck>()
+  for vision, seer in before.visions {
+    for scene in 0..max(pair.scenes.size, 1) {
+      was = metric.score(seer, front, back)
+      now = metric.score(seer, values.0, values.1)
+      viewing = Viewing { vision, scene }
+      checks.push(ModelCheck { viewing, was, now, passed: was >= minimum, passes: now >= minimum })
+    }
+  }
 
   outcome = model_outcome(checks)
   lowest_first = checks.sorted_by(each => if outcome is :fixes { each.was } else { each.now })
@@ -88,12 +92,14 @@ fn model_effect(before: Palette, at: Size, values: (Rgb, Rgb)) -> Effect {
 
   failing = checks.filter(each => not each.passed)
   returns_to_queue = not failing.is_empty()
-    and failing.all(each => pair.is_excused(each.vision))
-    and checks.any(each => not each.passes and each.now < (pair.accepted(each.vision) else minimum))
+    and failing.all(each => pair.is_excused(each.viewing))
+    and checks.any(
+      each => not each.passes and each.now < (pair.accepted(each.viewing) else minimum)
+    )
   Effect {
     pair: at,
     outcome,
-    vision: shown.vision,
+    viewing: shown.viewing,
     before: shown.was,
     after: shown.now,
     values,

@@ -250,11 +250,12 @@ pub fn Repair.applied_to(self, before: Palette) -> Palette {
   // than was accepted.
   claim if succeeds {
     every at, pair in before.pairs {
-      every vision in 0..before.visions.size {
-        still_stands = pair.accepted(vision) is some(accepted)
-          and result.score(at, vision) >= accepted
-          and not result.passes(at, vision)
-        result.pairs[at].accepted(vision) == if still_stands { pair.accepted(vision) } else { none }
+      every viewing in before.viewings(at) {
+        still_stands = pair.accepted(viewing) is some(accepted)
+          and result.score(at, viewing) >= accepted
+          and not result.passes(at, viewing)
+        result.pairs[at].accepted(viewing)
+          == if still_stands { pair.accepted(viewing) } else { none }
       }
     }
   }
@@ -262,8 +263,8 @@ pub fn Repair.applied_to(self, before: Palette) -> Palette {
   // A pair that it breaks needs review, whatever was decided about that pair before.
   claim if succeeds {
     every pair in 0..before.pairs.size {
-      every vision in 0..before.visions.size {
-        if before.passes(pair, vision) and not result.passes(pair, vision) {
+      every viewing in before.viewings(pair) {
+        if before.passes(pair, viewing) and not result.passes(pair, viewing) {
           result.needs_review(pair)
         }
       }
@@ -289,8 +290,8 @@ pub proof fn name_changes_no_check(repair: Repair, name: Str, before: Palette) {
   claim if repair.applied_to(before) returns previewed
       and Repair { ..repair, name }.applied_to(before) returns named {
     every pair in 0..before.pairs.size {
-      named.values(pair) == previewed.values(pair) and every vision in 0..before.visions.size {
-        named.passes(pair, vision) == previewed.passes(pair, vision)
+      named.values(pair) == previewed.values(pair) and every viewing in before.viewings(pair) {
+        named.passes(pair, viewing) == previewed.passes(pair, viewing)
       }
     }
   }

@@ -51,7 +51,7 @@ fn scope_tabs(open: OpenPair) {
 }
 
 fn explain_no_offers(current: Palette, open: OpenPair) {
-  if current.failing_visions(open.pair).is_empty() {
+  if current.failures(open.pair).is_empty() {
     return ui.label("This pair passes under every vision.")
   }
 
@@ -129,7 +129,7 @@ fn returning_pairs(current: Palette, offer: Preview) {
 }
 
 fn effect_row(current: Palette, effect: Effect) {
-  (pair, vision) = (current.pairs[effect.pair], current.visions[effect.vision])
+  (pair, vision) = (current.pairs[effect.pair], current.visions[effect.viewing.vision])
   was = swatches.small(pair.sample, vision, current.values(effect.pair))
   now = swatches.small(pair.sample, vision, effect.values)
   minimum = pair.target.minimum.text().without_trailing_zeros()

@@ -68,9 +68,9 @@ pub fn Review.apply(edit self, repair: Repair) {
 
   // Every pair that it breaks is in the queue.
   claim every pair in 0..@document.palette.pairs.size {
-    every vision in 0..@document.palette.visions.size {
-      if (old @document.palette).passes(pair, vision) {
-        @document.palette.passes(pair, vision) or @queue.has(pair)
+    every viewing in (old @document.palette).viewings(pair) {
+      if (old @document.palette).passes(pair, viewing) {
+        @document.palette.passes(pair, viewing) or @queue.has(pair)
       }
     }
   }

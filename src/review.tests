@@ -2,6 +2,7 @@ import random
 import ./check { Score }
 import ./color { Rgb }
 import ./fixtures { Paint, Pick, Sketch, ammo, game, health, hex, hint, price, teams }
+import ./palette { Viewing }
 import ./repair { Scope, Side, Site }
 
 fn fresh() -> Review { Review.new(Document { palette: game() }) }
@@ -50,15 +51,15 @@ test "the pairs that are counted as excused are those that fail and aren't queue
 ) {
   current = sketch.palette()
   review = Review.new(Document { palette: current })
-  failing = palette.positions(current.pairs.size)
-    .count(pair => not current.failing_visions(pair).is_empty())
+  failing =
+    palette.positions(current.pairs.size).count(pair => not current.failures(pair).is_empty())
   expect review.excused_count() == failing - review.queue.size
 }
 
 type Step = request(Pick) | repair(Pick, Paint) | undo | reopen | edit_by_hand(Pick, Paint)
 
-// The score that the tester accepted for a pair under a vision, for as long as that stands.
-type Accepted = Map<(Size, Size), Score>
+// The score that the tester accepted for a pair in a viewing, for as long as that stands.
+type Accepted = Map<(Size, Viewing), Score>
 
 // The review that opens from a save, once this color has been given that value in the file.
 fn Review.reopened(self, color: Size, value: Rgb) -> Review {
@@ -74,8 +75,8 @@ fn follow_excuses(opened: Palette, steps: [Step]) -> Int {
   var review = Review.new(Document { palette: opened })
   var accepted = Accepted(), earlier = List<Accepted>(), lowered = 0
   for at, pair in opened.pairs {
-    for vision in 0..opened.visions.size {
-      if pair.accepted(vision) is some(score) { accepted[(at, vision)] = score }
+    for viewing in opened.viewings(at) {
+      if pair.accepted(viewing) is some(score) { accepted[(at, viewing)] = score }
     }
   }
 
@@ -86,7 +87,7 @@ fn follow_excuses(opened: Palette, steps: [Step]) -> Int {
         pair = pick.among(was.pairs.size)
         review.request_symbol(pair, "star")
         earlier.push(accepted)
-        for vision, score in was.scores(pair) { accepted[(pair, vision)] = score }
+        for viewing in was.viewings(pair) { accepted[(pair, viewing)] = was.score(pair, viewing) }
       }
       :repair(pick, paint) => {
         sites = fixtures.open_sites(was)
@@ -111,12 +112,13 @@ fn follow_excuses(opened: Palette, steps: [Step]) -> Int {
     now = review.document.palette
     for at, pair in now.pairs {
       var is_due = false
-      for vision, score in now.scores(at) {
-        is_lower = accepted.get((at, vision)) is some(lowest) and score < lowest
+      for viewing in now.viewings(at) {
+        score = now.score(at, viewing)
+        is_lower = accepted.get((at, viewing)) is some(lowest) and score < lowest
         is_failing = score < pair.target.minimum
         if is_lower { lowered += 1 }
-        if is_lower or not is_failing { _ = accepted.swap_remove((at, vision)) }
-        if is_failing and not accepted.has((at, vision)) { is_due = true }
+        if is_lower or not is_failing { _ = accepted.swap_remove((at, viewing)) }
+        if is_failing and not accepted.has((at, viewing)) { is_due = true }
       }
 
       expect review.queue.has(at) == is_due

@@ -3,7 +3,7 @@
 import math { tau }
 import ./check { Target, Vision }
 import ./color { Oklab, Rgb }
-import ./palette { Palette }
+import ./palette { Palette, Viewing }
 import ./preview { Preview }
 import ./repair { Repair, Scope, Side, Site }
 
@@ -21,7 +21,7 @@ const min_variety = 5.0
 
 const suggestions_per_side = 3
 
-// Repairs that make the pair pass under every vision. Safe ones come first. Among those, and among
+// Repairs that make the pair pass in every viewing. Safe ones come first. Among those, and among
 // the rest, splits off a locked color come last. After that, those that harm nothing are ahead of
 // those that make a failing pair worse, and the smallest is first.
 pub fn suggestions(current: Palette, pair: Size, scope: Scope) -> List<Preview> {
@@ -31,7 +31,7 @@ pub fn suggestions(current: Palette, pair: Size, scope: Scope) -> List<Preview> 
   }
 
   var previews = List<Preview>()
-  if current.failing_visions(pair).is_empty() { return previews }
+  if current.failures(pair).is_empty() { return previews }
   for side in Side.all {
     invariant every offer in previews {
       offer.is_of(current) and offer.repair.site.is_for(pair, scope)
@@ -54,7 +54,7 @@ pub fn suggestions(current: Palette, pair: Size, scope: Scope) -> List<Preview> 
 fn best_values(current: Palette, site: Site) -> List<Rgb> {
   var reached = reached_checks(current, site)
   var own = reached.filter(each => each.pair == site.pair)
-  var passing = reached.filter(each => current.passes(each.pair, each.vision))
+  var passing = reached.filter(each => current.passes(each.pair, each.viewing))
 
   original = current.colors[site.color(current)].value
   all_fixes = candidates(original).filter(value => all_pass(edit own, current.visions, value))
@@ -101,15 +101,15 @@ fn line(a: F64, b: F64, steps: Size) -> List<Rgb> {
 }
 
 // A check that a repair would affect. A side is none if it would get the new value.
-data Reached { pair: Size, vision: Size, target: Target, front: Rgb?, back: Rgb? }
+data Reached { pair: Size, viewing: Viewing, target: Target, front: Rgb?, back: Rgb? }
 
 fn reached_checks(current: Palette, site: Site) -> List<Reached> {
   var checks = List<Reached>()
   for at, pair in current.pairs {
     (front, back) = (kept_value(current, site, at, :front), kept_value(current, site, at, :back))
     if front is not none and back is not none { continue }
-    for vision in 0..current.visions.size {
-      checks.push(Reached { pair: at, vision, target: pair.target, front, back })
+    for viewing in current.viewings(at) {
+      checks.push(Reached { pair: at, viewing, target: pair.target, front, back })
     }
   }
 
@@ -125,7 +125,11 @@ fn kept_value(current: Palette, site: Site, pair: Size, side: Side) -> Rgb? {
 // keeps the search quick when a color has thousands of uses.
 fn all_pass(edit checks: List<Reached>, visions: [Vision], value: Rgb) -> Bool {
   failed = checks.find_where(each => {
-    not each.target.is_met(visions[each.vision], each.front else value, each.back else value)
+    not each.target.is_met(
+      visions[each.viewing.vision],
+      each.front else value,
+      each.back else value,
+    )
   }) else return true
 
   for at in reverse 0..failed { checks.swap(at, at + 1) }

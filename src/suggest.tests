@@ -67,7 +67,7 @@ test "pure white is found when nothing less will do" {
 fn expect_good_suggestions(before: Palette, pair: Size, scope: Scope) {
   offered = suggestions(before, pair, scope)
   for offer in offered {
-    expect offer.repair.applied_to(before).failing_visions(pair).is_empty()
+    expect offer.repair.applied_to(before).failures(pair).is_empty()
   }
 
   groups = offered.map(offer => {

@@ -28,8 +28,9 @@ pub fn Comparison.show(self, current: Palette, edit page: Size) {
     per_page = max(1, (columns + 2) / min_tile_width)
     var order = palette.positions(current.visions.size)
     pages = order.size.ceil_div(per_page)
-    scores = current.scores(@pair)
-    if pages > 1 { order.sort_by(vision => scores[vision]) }
+    if pages > 1 {
+      order.sort_by(vision => current.score(@pair, current.worst_scene(@pair, vision)))
+    }
 
     ui.row(gap: 2, () => {
       for vision in order[page % pages * per_page..].first_items(per_page) {

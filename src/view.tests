@@ -144,7 +144,7 @@ test "the rows show the selected preview's value, outcomes, scores and visions" 
     expect rows[at].contains(effect.outcome.label)
     expect rows[at].contains(current.pairs[effect.pair].title())
     expect rows[at].contains("{effect.before}→{effect.after}")
-    expect rows[at].contains(current.visions[effect.vision].name)
+    expect rows[at].contains(current.visions[effect.viewing.vision].name)
   }
 }
 
@@ -429,7 +429,7 @@ fn expect_as_previewed(offer: Preview, before: Palette, after: Palette) {
   for pair in 0..before.pairs.size {
     if effects.first_where(each => each.pair == pair) is some(effect) {
       expect after.values(pair) == effect.values
-        and after.scores(pair)[effect.vision] == effect.after
+        and after.score(pair, effect.viewing) == effect.after
     } else {
       expect after.values(pair) == before.values(pair)
     }
@@ -470,7 +470,7 @@ fn play(opened: Palette, moves: [Move]) -> Int {
     }
 
     for pair in 0..now.pairs.size {
-      if move is not :undo and now.failing_visions(pair).any(each => was.passes(pair, each)) {
+      if move is not :undo and now.failures(pair).any(each => was.passes(pair, each)) {
         expect move is :apply and offer?.is_safe == false and after.queue.has(pair)
         broken += 1
       }
