@@ -1,9 +1,9 @@
 // The state of the interface, and what a tester can do to it. It knows nothing about the screen.
-import ./color { Rgb }
+import ./color { Rgba }
 import ./open_pair { OpenPair }
-import ./palette { Palette }
+import ./palette { Flaw, Palette }
 import ./preview { Preview, breaks_no_pair }
-import ./repair { Repair, Side, keeps_locked_uses }
+import ./repair { Refusal, Repair, Side, keeps_locked_uses }
 import ./review { Review }
 import ./source { Source }
 
@@ -245,8 +245,12 @@ fn App.apply_repair(edit self, name: Str) {
 
   chosen = @chosen() else return
   proof preview.is_safe_by_any_name(chosen, name, @review.document.palette)
-  @review.apply(Repair { ..chosen.repair, name }) catch refusal {
-    @notice = refusal.message
+  @review.apply(Repair { ..chosen.repair, name }) catch e {
+    @notice = match e {
+      Refusal(refusal) => refusal.message
+      Flaw(_) => panic("the repair was previewed, and its name makes no flaw")
+    }
+
     return
   }
 
@@ -265,14 +269,19 @@ pub fn App.ask_for_value(edit self, side: Side) {
 }
 
 pub fn App.submit_value(edit self, side: Side) {
-  value = Rgb.parse("#{@typed.trim().trim_prefix("#")}") else {
-    @notice = "Write the color as #rrggbb."
+  value = Rgba.parse("#{@typed.trim().trim_prefix("#")}") else {
+    @notice = "Write the color as #rrggbb or #rrggbbaa."
     return
   }
 
   edit open = @open else return
-  open.try_value(@review.document.palette, side, value) catch _ {
-    panic("the site wasn't refused when the dialog opened")
+  open.try_value(@review.document.palette, side, value) catch e {
+    @notice = match e {
+      Flaw(flaw) => "That color is refused: {flaw.message}."
+      Refusal(_) => panic("the site wasn't refused when the dialog opened")
+    }
+
+    return
   }
 
   @close_dialog()

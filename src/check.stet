@@ -90,6 +90,12 @@ pub fn Metric.score(self, vision: Vision, front: Rgb, back: Rgb) -> Score {
   Score.units(@hundredths(vision, front, back).to_int_clamped(0, 20_000))
 }
 
+// A vision sees the finished blends.
+pub fn Metric.score_blend(self, vision: Vision, layers: Layers) -> Score {
+  (front, back) = @blend(layers)
+  @score(vision, front, back)
+}
+
 pub data Target { metric: Metric, minimum: Score }
 
 pub fn Target.is_met(self, vision: Vision, front: Rgb, back: Rgb) -> Bool {

@@ -17,11 +17,6 @@ pub Rgb is Shown {
   fn text(self) -> Text { "#{@red.hex(2)}{@green.hex(2)}{@blue.hex(2)}" }
 }
 
-pub Rgb is FromText {
-  misfit = "must be a color written as #rrggbb"
-  fn read(text: Str) -> Rgb? { Rgb.parse(text) }
-}
-
 // A color of the palette, exactly as it's stored.
 pub data Rgba { rgb: Rgb, opacity: u8 = 255 }
 
@@ -41,6 +36,11 @@ pub Rgba is Shown {
   fn text(self) -> Text {
     if @is_opaque() { "{@rgb}" } else { "{@rgb}{@opacity.hex(2)}" }
   }
+}
+
+pub Rgba is FromText {
+  misfit = "must be a color written as #rrggbb or #rrggbbaa"
+  fn read(text: Str) -> Rgba? { Rgba.parse(text) }
 }
 
 // How it looks on top of another color. As in most games, the stored values are mixed, not light.

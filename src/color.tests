@@ -12,6 +12,10 @@ test "a stored color reads back as it was written" (color: Rgba) {
   expect Rgba.parse("{color}") == color
 }
 
+test "an older file's color reads as it did, and is written as it was" (rgb: Rgb) {
+  expect Rgba.parse("{rgb}") == Rgba { rgb, opacity: 255 } and "{Rgba { rgb }}" == "{rgb}"
+}
+
 test "a stored color may have an opacity, and is written without it if it's opaque" {
   expect rgba("#FF80000A") == Rgba { rgb: hex("#ff8000"), opacity: 10 }
   expect "{rgba("#FF80000A")}" == "#ff80000a" and "{rgba("#ff800000")}" == "#ff800000"

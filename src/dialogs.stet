@@ -29,7 +29,11 @@ pub fn show(edit app: App) {
     :confirm_quit => confirm_quit(edit app)
     :confirm_overwrite(next) => confirm_overwrite(edit app, next)
     :name_split => if ask_for_text(edit app, "Name the new color") { app.submit_split_name() }
-    :type_value(side) => if ask_for_text(edit app, "Try a {side.name} color", "#rrggbb") {
+    :type_value(side) => if ask_for_text(
+      edit app,
+      "Try a {side.name} color",
+      "#rrggbb or #rrggbbaa",
+    ) {
       app.submit_value(side)
     }
     :describe_symbol => if ask_for_text(edit app, "Request a symbol", "what it should be") {
@@ -56,8 +60,8 @@ fn all_pairs(edit app: App) {
 
 fn pair_row(review: Review, at: Size) {
   current = review.document.palette
-  (front, back) = current.values(at)
   (target, worst) = (current.pairs[at].target, current.worst_score(at))
+  (front, back) = target.metric.blend(current.values(at)[current.worst_scene(at)])
   passes = worst >= target.minimum
   verdict = swatches.marked("{worst} {if passes { "≥" } else { "<" }} {target.minimum}", passes)
   ui.row(gap: 1, () => {

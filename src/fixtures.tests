@@ -1,5 +1,5 @@
 // Values that several modules' tests share.
-import ./check { Matrix, Metric, Score, Space, Target, Vision }
+import ./check { Layers, Matrix, Metric, Score, Space, Target, Vision }
 import ./color { Rgb, Rgba }
 import ./palette { NamedColor, Pair, Palette, Sample, Symbol, Viewing }
 import ./repair { Repair, Scope, Side, Site }
@@ -53,11 +53,11 @@ pub const ammo = 4    // is the hint's twin
 
 pub fn game() -> Palette {
   colors: List<NamedColor> = [
-    NamedColor { name: "panel", value: hex("#101010"), is_locked: true },
-    NamedColor { name: "paper", value: hex("#f0f0f0") },
-    NamedColor { name: "gray", value: hex("#666666") },
-    NamedColor { name: "red", value: hex("#ff2020") },
-    NamedColor { name: "green", value: hex("#40b030") },
+    NamedColor { name: "panel", value: rgba("#101010"), is_locked: true },
+    NamedColor { name: "paper", value: rgba("#f0f0f0") },
+    NamedColor { name: "gray", value: rgba("#666666") },
+    NamedColor { name: "red", value: rgba("#ff2020") },
+    NamedColor { name: "green", value: rgba("#40b030") },
   ]
   Palette.new(colors, visions, [
     Pair { screen: "HUD", name: "Hint", front: gray, back: panel, target: readable },
@@ -80,7 +80,7 @@ pub const hud = `
   {
     "colors": [
       {"name": "text", "value": "#ffffff"},
-      {"name": "panel", "value": "#000000"},
+      {"name": "panel", "value": "#00000066"},
       {"name": "night", "value": "#101820"},
       {"name": "snow", "value": "#f0f0f0"}
     ],
@@ -91,7 +91,7 @@ pub const hud = `
   `
 
 pub fn repaired(before: Palette, pair: Size, side: Side, scope: Scope, value: Str) -> Palette {
-  Repair.new(before, Site { pair, side, scope }, hex(value)).applied_to(before)
+  Repair.new(before, Site { pair, side, scope }, rgba(value)).applied_to(before)
 }
 
 // Every site where a repair is allowed.
@@ -109,16 +109,19 @@ pub data Pick { number: u8 }
 pub fn Pick.among(self, count: Size) -> Size { Int(@number) % count }
 
 // Generated bytes lean toward zero, so half of the colors are scattered, or most would be dark.
-pub type Paint = exactly(Rgb) | scattered(u32)
+pub type Paint = exactly(Rgb) | scattered(u32) | translucent(u32, opacity: u8)
 
-pub fn Paint.value(self) -> Rgb {
+pub fn Paint.value(self) -> Rgba {
   match self {
-    :exactly(value) => value
-    :scattered(seed) => {
-      bytes = (seed *% 0x9e3779b1).be_bytes()
-      Rgb { red: bytes[0], green: bytes[1], blue: bytes[2] }
-    }
+    :exactly(rgb) => Rgba { rgb }
+    :scattered(seed) => Rgba { rgb: scatter(seed) }
+    :translucent(seed, opacity) => Rgba { rgb: scatter(seed), opacity: opacity *% 101 }
   }
+}
+
+fn scatter(seed: u32) -> Rgb {
+  bytes = (seed *% 0x9e3779b1).be_bytes()
+  Rgb { red: bytes[0], green: bytes[1], blue: bytes[2] }
 }
 
 // A wild matrix clips nearly every color, so a mild one has weights from -1 to 2, in tenths.
@@ -138,12 +141,12 @@ fn MatrixSketch.matrix(self) -> Matrix {
   }
 }
 
-// A target that's just met, or just missed, is so under typical vision.
+// A target that's just met, or just missed, is so under typical vision, over the first scene.
 pub type Strictness = usual | just_met | just_missed | anywhere(u16)
 
-fn Strictness.target(self, metric: Metric, front: Rgb, back: Rgb) -> Target {
+fn Strictness.target(self, metric: Metric, layers: Layers) -> Target {
   (usual, highest) = if metric is :contrast { (readable, 2100) } else { (far_apart, 10_000) }
-  score = metric.score(check.typical, front, back)
+  score = metric.score_blend(check.typical, layers)
   hundredths = match self {
     :usual => return usual
     :just_met => score.units
@@ -171,16 +174,25 @@ pub data PairSketch {
 
 fn PairSketch.pair(self, name: Str, colors: [NamedColor], all_visions: [Vision]) -> Pair {
   (front, back) = (@front.among(colors.size), @back.among(colors.size))
-  plain = Pair {
+  opaque = palette.positions(colors.size).filter(at => colors[at].value.is_opaque())
+  var scenes = Set.of(
+    (@scenes else [none; 3]).filter_map(pick => opaque[(try pick).among(opaque.size)])
+  ).keys()
+  if scenes.is_empty() and @metric.needs_scene(colors[front].value, colors[back].value) {
+    scenes.push(opaque[0])
+  }
+
+  place = Pair {
     screen: @screen.name,
     name,
     front,
     back,
-    scenes: Set.of((@scenes else [none; 3]).filter_map(pick => pick?.among(colors.size))).keys(),
-    target: @strictness.target(@metric, colors[front].value, colors[back].value),
+    scenes,
+    target: readable,
     sample: @sample,
   }
 
+  plain = Pair { ..place, target: @strictness.target(@metric, place.layers(colors, 0)) }
   excuses = @excuses else return plain
   var excused = Map<Viewing, Score>()
   for vision in 0..all_visions.size {
@@ -203,10 +215,13 @@ pub type PairSketches = List<PairSketch> where 1 <= it.size <= 10
 pub data Sketch { colors: ColorSketches, visions: VisionSketches, pairs: PairSketches }
 
 pub fn Sketch.palette(self) -> Palette {
-  colors = List.filled_by(@colors.size, at => {
+  var colors = List.filled_by(@colors.size, at => {
     (paint, is_locked) = @colors[at]
     NamedColor { name: "color {at}", value: paint.value(), is_locked }
   })
+
+  // A scene has to be opaque.
+  if colors.all(each => not each.value.is_opaque()) { colors[0].value.opacity = 255 }
 
   supplied = List.filled_by(@visions.size, at => {
     (weights, space) = @visions[at]

@@ -1,5 +1,5 @@
 // The pair that's on the screen, and the repairs on offer for it.
-import ./color { Rgb }
+import ./color { Rgba }
 import ./palette { Palette }
 import ./preview { Preview }
 import ./repair { Repair, Scope, Side, Site }
@@ -71,7 +71,7 @@ pub fn OpenPair.shift_scope(edit self, places: Int) {
 pub fn OpenPair.site(self, side: Side) -> Site { Site { pair: @pair, side, scope: @scope } }
 
 // Puts a value of the tester's own at the top of the offers, and selects it.
-pub fn OpenPair.try_value(edit self, current: Palette, side: Side, value: Rgb) {
+pub fn OpenPair.try_value(edit self, current: Palette, side: Side, value: Rgba) {
   claim if (old self).describes(current) { @describes(current) }
 
   offer = Preview.new(current, Repair.new(current, @site(side), value))

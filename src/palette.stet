@@ -1,8 +1,8 @@
 // A game's colors, the places where they meet, and the queue of those that need a decision.
-import ./check { Score, Target, Vision }
-import ./color { Rgb }
+import ./check { Layers, Score, Target, Vision }
+import ./color { Rgba }
 
-pub data NamedColor { name: Text, value: Rgb, is_locked: Bool = false }
+pub data NamedColor { name: Text, value: Rgba, is_locked: Bool = false }
 
 // How a pair's swatches are drawn.
 pub type Sample = text | markers
@@ -57,6 +57,36 @@ pub fn Pair.is_excused(self, viewing: Viewing) -> Bool { @accepted(viewing) is n
 
 pub fn Pair.has_excuse(self) -> Bool { @symbol is some(symbol) and not symbol.excused.is_empty() }
 
+// Why a pair's colors can't be blended.
+pub data Flaw { message: Text }
+
+pub fn Pair.flaw(self, colors: [NamedColor]) -> Flaw? {
+  require @fits(colors)
+
+  problem: Text = if @scenes.first_where(scene => not colors[scene].value.is_opaque())
+      is some(scene) {
+    "can't have a translucent scene, \"{colors[scene].name}\""
+  } else if @scenes.is_empty()
+      and @target.metric.needs_scene(colors[@front].value, colors[@back].value) {
+    "needs scenes in \"over\" for a translucent color to lie on"
+  } else {
+    return none
+  }
+
+  Flaw { message: "the pair \"{@title()}\" {problem}" }
+}
+
+// A pair that has no scenes hides whatever is behind it, so black will do for one.
+pub fn Pair.layers(self, colors: [NamedColor], scene: Size) -> Layers {
+  require @fits(colors), scene < @scene_count()
+
+  Layers {
+    front: colors[@front].value,
+    back: colors[@back].value,
+    scene: if @scenes.is_empty() { color.black } else { colors[@scenes[scene]].value.rgb },
+  }
+}
+
 pub fn Pair.passes(self, colors: [NamedColor], visions: [Vision], viewing: Viewing) -> Bool {
   require @fits(colors), @has_viewing(visions, viewing)
 
@@ -66,7 +96,7 @@ pub fn Pair.passes(self, colors: [NamedColor], visions: [Vision], viewing: Viewi
 pub fn Pair.score(self, colors: [NamedColor], visions: [Vision], viewing: Viewing) -> Score {
   require @fits(colors), @has_viewing(visions, viewing)
 
-  @target.metric.score(visions[viewing.vision], colors[@front].value, colors[@back].value)
+  @target.metric.score_blend(visions[viewing.vision], @layers(colors, viewing.scene))
 }
 
 // An excuse ends as soon as its check passes or scores lower than was accepted, so that it can't
@@ -89,7 +119,7 @@ pub type Palette {
   pub readonly colors: List<NamedColor>,
   pub readonly visions: List<Vision>,
   pub readonly pairs: List<Pair>,
-} where visions.size > 0, pairs.all(pair => pair.fits(colors))
+} where visions.size > 0, pairs.all(pair => pair.fits(colors) and pair.flaw(colors) is none)
   // Only a check that exists, and fails now, but no worse than was accepted, can be excused.
   claim every pair in @pairs {
     every viewing: Viewing {
@@ -106,7 +136,7 @@ pub fn Palette.new(
   take visions: List<Vision>,
   pairs: [Pair],
 ) -> Palette {
-  require visions.size > 0, pairs.all(pair => pair.fits(colors))
+  require visions.size > 0, pairs.all(pair => pair.fits(colors) and pair.flaw(colors) is none)
   claim result.colors == colors and identical(result.visions, visions)
 
   // It changes nothing about a pair but its excuses, and keeps just those that still stand.
@@ -153,11 +183,11 @@ pub fn Palette.passes(self, pair: Size, viewing: Viewing) -> Bool {
   @pairs[pair].passes(@colors, @visions, viewing)
 }
 
-// The values of the pair's front and back colors.
-pub fn Palette.values(self, pair: Size) -> (Rgb, Rgb) {
+// The values of the pair's colors, over each of its scenes.
+pub fn Palette.values(self, pair: Size) -> List<Layers> {
   require pair < @pairs.size
 
-  (@colors[@pairs[pair].front].value, @colors[@pairs[pair].back].value)
+  List.filled_by(@pairs[pair].scene_count(), scene => @pairs[pair].layers(@colors, scene))
 }
 
 pub fn Palette.score(self, pair: Size, viewing: Viewing) -> Score {
@@ -178,10 +208,9 @@ pub fn Palette.scores(self, pair: Size) -> List<Score> {
   @viewings(pair).map(viewing => @score(pair, viewing))
 }
 
-// The scene that the pair scores lowest over, under this vision.
-pub fn Palette.worst_scene(self, pair: Size, vision: Size) -> Viewing {
-  @viewings(pair).filter(each => each.vision == vision).min_by(each => @score(pair, each))
-    else panic("the palette has that vision")
+// The scene that the pair has its lowest score over.
+pub fn Palette.worst_scene(self, pair: Size) -> Size {
+  @viewings(pair).min_by(each => @score(pair, each))?.scene else panic("a palette has a vision")
 }
 
 pub fn Palette.worst_score(self, pair: Size) -> Score {

@@ -1,4 +1,4 @@
-import ./fixtures { Sketch, ammo, game, health, hex, hint, price, teams, under }
+import ./fixtures { Sketch, ammo, game, health, rgba, hint, price, teams, under }
 
 test "a pair is checked under every vision" {
   expect game().failures(hint) == under([0, 1, 2])
@@ -49,9 +49,9 @@ test "a symbol excuses only failures that the tester saw, and only while they la
 
 test "shares that differ by less than a millionth aren't a tie" {
   colors =
-    ["#ffffff", "#0a0a0a", "#090909"].map(value => NamedColor { name: value, value: hex(value) })
+    ["#ffffff", "#0a0a0a", "#090909"].map(value => NamedColor { name: value, value: rgba(value) })
   pairs = [1, 2].map(front => {
-    score = check.Metric.distance.score(check.typical, colors[front].value, color.white)
+    score = check.Metric.distance.score(check.typical, colors[front].value.rgb, color.white)
     target = Target { metric: :distance, minimum: score + 0.01 }
     Pair { screen: "Map", name: "Teams", front, back: 0, target }
   })

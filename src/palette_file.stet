@@ -2,7 +2,7 @@
 // as the palette, so that one is never saved without the other.
 import json { Json }
 import ./check { Score, Target, Vision }
-import ./color { Rgb }
+import ./color { Rgba }
 import ./palette { NamedColor, Pair, Palette, Sample, Symbol, Viewing }
 
 // What a file holds. `repairs` has a sentence for each repair that has been made, in order.
@@ -20,7 +20,7 @@ data PaletteFile {
 
 PaletteFile is Json { is_saved = true }
 
-data ColorEntry is Json { name: Text, value: Rgb, locked: Bool = false }
+data ColorEntry is Json { name: Text, value: Rgba, locked: Bool = false }
 
 type Contrast = Score where 1 <= it <= 21
 type Distance = Score where 0 <= it <= 100
@@ -88,6 +88,7 @@ pub fn parse(bytes: [u8]) -> Document {
 
   pairs = file.pairs.map(entry => {
     pair = entry.resolve(names)
+    if pair.flaw(colors) is some(flaw) { fail Invalid { message: flaw.message } }
     symbol = entry.symbol else return pair
     Pair { ..pair, symbol: symbol.resolve(names, pair, colors, visions) }
   })

@@ -1,4 +1,4 @@
-import ./fixtures { Sketch, example, hex, hud, under }
+import ./fixtures { Sketch, example, rgba, hud, under }
 
 const small = `
   {
@@ -19,8 +19,8 @@ fn refusal(from: Str, to: Str, file: Str = small) -> Text {
 test "a file gives its colors and pairs, and its visions after typical vision" {
   parsed = palette_in(small)
   expect parsed.colors == [
-    NamedColor { name: "ink", value: hex("#ff0000") },
-    NamedColor { name: "sky", value: color.black, is_locked: true },
+    NamedColor { name: "ink", value: rgba("#ff0000") },
+    NamedColor { name: "sky", value: rgba("#000000"), is_locked: true },
   ]
   expect parsed.visions.map(each => (each.name, each.space))
     == [("Typical", :linear), ("Dim", :srgb)]
@@ -94,12 +94,33 @@ test "a mistake in a pair's scenes names the pair" {
   (over, problem) = each(
     (`, "over": ["night", "fog"]`, `has an unknown scene, "fog"`),
     (`, "over": ["snow", "snow"]`, `has the scene "snow" twice`),
+    (`, "over": ["panel"]`, `can't have a translucent scene, "panel"`),
+    (`, "over": []`, `needs scenes in "over" for a translucent color to lie on`),
+    ("", `needs scenes in "over" for a translucent color to lie on`),
   )
   expect refusal(`, "over": ["night", "snow"]`, over, hud) == `the pair "HUD: Score" ` + problem
 }
 
+test "a translucent front needs no scenes on an opaque back, but does beside one" {
+  file = hud
+    .replace(`, "over": ["night", "snow"]`, "")
+    .replace("#00000066", "#000000ff")
+    .replace("#ffffff", "#ffffff80")
+  expect palette_in(file).scores(0) == [5.31] and palette_in(file).queue().is_empty()
+  expect parse(file)
+    .to_json()
+    .contains(each(`"panel","value":"#000000"`, `"text","value":"#ffffff80"`))
+  expect refusal("contrast", "distance", file).contains(`"HUD: Score" needs scenes`)
+}
+
+test "a finding has just the scenes that its pair fails over" {
+  expect palette_in(hud).scores(0) == [19.35, 3.19]
+  expect parse(hud).to_json().contains(`"target":4.50,"scene_scores":{"Typical":{"snow":3.19}}}`)
+}
+
 test "a mistake in a field says which one" {
-  expect refusal("#FF0000", "#FF000080") == `"colors[0].value": must be a color written as #rrggbb`
+  expect refusal("#FF0000", "#FF00008")
+    == `"colors[0].value": must be a color written as #rrggbb or #rrggbbaa`
   expect refusal("locked", "lokced").contains("lokced")
   expect refusal("4.5", each("0.9", "22", "4.505")).contains("pairs[0].contrast")
   expect refusal("0.5", each("1e308", `"NaN"`, "0.5, 0")).contains("visions[0].matrix[0]")

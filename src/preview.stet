@@ -1,7 +1,6 @@
 // What a repair would do. It's worked out by making the repair on a copy, so that a preview can't
 // differ from the real thing.
-import ./check { Metric, Score }
-import ./color { Rgb }
+import ./check { Layers, Metric, Score }
 import ./palette { Palette, Viewing, positions }
 import ./repair { Repair, Site, asks_the_same, value_at }
 
@@ -18,15 +17,15 @@ pub table Outcome | label: Str | influence: Influence {
 }
 
 // `before` and `after` are scores in `viewing`, which is the one that best explains the outcome.
-// `values` are the front and back colors that the pair would have. `returns_to_queue` says that it
-// relies on a symbol now, and would need review again.
+// `values` are the colors that the pair would have, over each scene. `returns_to_queue` says that
+// it relies on a symbol now, and would need review again.
 pub data Effect {
   pair: Size,
   outcome: Outcome,
   viewing: Viewing,
   before: Score,
   after: Score,
-  values: (Rgb, Rgb),
+  values: List<Layers>,
   returns_to_queue: Bool,
 }
 
@@ -163,9 +162,24 @@ spec fn some_passing_pair_fails(before: Palette, after: Palette) -> Bool {
   }
 }
 
-// `leaves_lock` says that it splits uses off a locked color. `step` is the distance from the old
-// value to the new. `own` is the effect on the pair that's being repaired, and `others` has each
-// other pair that the repair reaches, the harmed ones first.
+// The farthest that the repaired side's look moves in its own pair, over any scene.
+fn greatest_step(site: Site, before: Palette, after: Palette) -> Score {
+  metric = before.pairs[site.pair].target.metric
+  (was, now) = (before.values(site.pair), after.values(site.pair))
+  steps = positions(was.size).map(
+    scene => Metric.distance.score(
+      check.typical,
+      site.side.look(metric.blend(was[scene])),
+      site.side.look(metric.blend(now[scene])),
+    )
+  )
+
+  steps.max() else panic("a pair is checked at least once")
+}
+
+// `leaves_lock` says that it splits uses off a locked color. `step` is how different the new
+// value looks from the old. `own` is the effect on the pair that's being repaired, and `others` has
+// each other pair that the repair reaches, the harmed ones first.
 pub type Preview {
   pub readonly repair: Repair,
   pub readonly is_safe: Bool,
@@ -257,12 +271,11 @@ pub fn Preview.new(before: Palette, repair: Repair) -> Preview {
     }
   }
 
-  original = before.colors[site.color(before)]
   Preview {
     repair,
     is_safe: breaks_nothing(before, after),
-    leaves_lock: original.is_locked,
-    step: Metric.distance.score(check.typical, original.value, repair.value),
+    leaves_lock: before.colors[site.color(before)].is_locked,
+    step: greatest_step(site, before, after),
     own: effect_on(site.pair, before, after),
     others,
   }

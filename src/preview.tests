@@ -1,10 +1,10 @@
-import ./color { Rgb }
-import ./fixtures { Paint, Sketch, ammo, game, health, hex, hint, price, teams }
+import ./color { Rgb, Rgba }
+import ./fixtures { Paint, Sketch, ammo, game, health, rgba, hint, price, teams }
 import ./palette_file
 import ./repair { Scope }
 
 fn recolor_front(pair: Size, scope: Scope, value: Str) -> Preview {
-  Preview.new(game(), Repair.new(game(), Site { pair, side: :front, scope }, hex(value)))
+  Preview.new(game(), Repair.new(game(), Site { pair, side: :front, scope }, rgba(value)))
 }
 
 fn Preview.outcomes(self) -> List<(Size, Outcome)> {
@@ -47,7 +47,7 @@ test "a failing pair that sinks under one vision is harmed, even if its worst sc
   }
 
   before = Palette.new(game().colors, fixtures.visions, [strict])
-  grayed = Repair.new(before, Site { pair: 0, side: :front, scope: :shared }, hex("#777777"))
+  grayed = Repair.new(before, Site { pair: 0, side: :front, scope: :shared }, rgba("#777777"))
   expect grayed.applied_to(before).worst_score(0) > before.worst_score(0)
   expect Preview.new(before, grayed).own.outcome is :worsens
 }
@@ -67,15 +67,43 @@ fn model_outcome(checks: [ModelCheck]) -> Outcome {
   if checks.all(each => each.passed or each.now == each.was) { :still_fails } else { :improves }
 }
 
-fn model_effect(before: Palette, at: Size, values: (Rgb, Rgb)) -> Effect {
+// The values of a pair's colors.
+data ModelPair { metric: Metric, front: Rgba, back: Rgba, scenes: List<Rgba> }
+
+fn model_pair(current: Palette, at: Size) -> ModelPair {
+  (pair, colors) = (current.pairs[at], current.colors)
+  ModelPair {
+    metric: pair.target.metric,
+    front: colors[pair.front].value,
+    back: colors[pair.back].value,
+    scenes: pair.scenes.map(scene => colors[scene].value),
+  }
+}
+
+fn ModelPair.is_refused(self) -> Bool {
+  on_scene: List<Rgba> = if @metric is :contrast { [@back] } else { [@front, @back] }
+  (if @scenes.is_empty() { on_scene } else { @scenes }).any(each => each.opacity < 255)
+}
+
+// Without scenes, it's tried over white, where the program uses black.
+fn ModelPair.looks(self, scene: Size) -> (Rgb, Rgb) {
+  behind = @scenes.get(scene)?.rgb else color.white
+  back = @back.laid_on(behind)
+  (@front.laid_on(if @metric is :contrast { back } else { behind }), back)
+}
+
+fn ModelPair.score(self, vision: check.Vision, scene: Size) -> Score {
+  @metric.score(vision, @looks(scene).0, @looks(scene).1)
+}
+
+fn model_effect(before: Palette, at: Size, repaired: ModelPair) -> Effect {
   pair = before.pairs[at]
-  (front, back) = (before.colors[pair.front].value, before.colors[pair.back].value)
-  (metric, minimum) = (pair.target.metric, pair.target.minimum)
+  minimum = pair.target.minimum
   var checks = List<ModelCheck>()
   for vision, seer in before.visions {
     for scene in 0..max(pair.scenes.size, 1) {
-      was = metric.score(seer, front, back)
-      now = metric.score(seer, values.0, values.1)
+      was = model_pair(before, at).score(seer, scene)
+      now = repaired.score(seer, scene)
       viewing = Viewing { vision, scene }
       checks.push(ModelCheck { viewing, was, now, passed: was >= minimum, passes: now >= minimum })
     }
@@ -96,6 +124,13 @@ fn model_effect(before: Palette, at: Size, values: (Rgb, Rgb)) -> Effect {
     and checks.any(
       each => not each.passes and each.now < (pair.accepted(each.viewing) else minimum)
     )
+  scenes: List<Rgb> = if pair.scenes.is_empty() {
+    [color.black]
+  } else {
+    repaired.scenes.map(each => each.rgb)
+  }
+
+  values = scenes.map(scene => Layers { front: repaired.front, back: repaired.back, scene })
   Effect {
     pair: at,
     outcome,
@@ -107,11 +142,11 @@ fn model_effect(before: Palette, at: Size, values: (Rgb, Rgb)) -> Effect {
   }
 }
 
-// The effect on each pair that the repair reaches, in the file's order.
-fn model_effects(before: Palette, site: Site, value: Rgb) -> List<Effect> {
+// Each pair that the repair reaches, as it would become, in the file's order.
+fn model_repair(before: Palette, site: Site, value: Rgba) -> Map<Size, ModelPair> {
   own = before.pairs[site.pair]
   changed = if site.side is :front { own.front } else { own.back }
-  var effects = List<Effect>()
+  var reached = Map<Size, ModelPair>()
   for at, pair in before.pairs {
     (covers_front, covers_back) = match site.scope {
       :shared => (true, true)
@@ -119,25 +154,49 @@ fn model_effects(before: Palette, site: Site, value: Rgb) -> List<Effect> {
       :pair => (at == site.pair and site.side is :front, at == site.pair and site.side is :back)
     }
 
+    var repaired = model_pair(before, at)
     (gets_front, gets_back) =
       (covers_front and pair.front == changed, covers_back and pair.back == changed)
-    front = if gets_front { value } else { before.colors[pair.front].value }
-    back = if gets_back { value } else { before.colors[pair.back].value }
-    gets_scene = site.scope is not :pair and covers_back and pair.scenes.has(changed)
-    if gets_front or gets_back or gets_scene {
-      effects.push(model_effect(before, at, (front, back)))
+    gets_scene = if site.scope is not :pair and covers_back {
+      pair.scenes.find(changed)
+    } else {
+      none
     }
+
+    if gets_front { repaired.front = value }
+    if gets_back { repaired.back = value }
+    if gets_scene is some(scene) { repaired.scenes[scene] = value }
+    if gets_front or gets_back or gets_scene is not none { reached[at] = repaired }
   }
 
-  effects
+  reached
+}
+
+fn model_step(side: repair.Side, was: ModelPair, now: ModelPair) -> Score {
+  var greatest: Score = 0
+  for scene in 0..max(was.scenes.size, 1) {
+    (one, other) = (was.looks(scene), now.looks(scene))
+    (from, to) = if side is :front { (one.0, other.0) } else { (one.1, other.1) }
+    greatest = max(greatest, Metric.distance.score(check.typical, from, to))
+  }
+
+  greatest
 }
 
 // Compares the previews of this value at every site with the model, and returns the outcomes met.
-fn compare_with_model(before: Palette, value: Rgb) -> Set<Outcome> {
+fn compare_with_model(before: Palette, value: Rgba) -> Set<Outcome> {
   var outcomes = Set<Outcome>()
   for site in fixtures.open_sites(before) {
-    shown = Preview.new(before, Repair.new(before, site, value))
-    effects = model_effects(before, site, value)
+    reached = model_repair(before, site, value)
+    refused = reached.keys().first_where(at => reached[at].is_refused())
+    shown = Preview.new(before, Repair.new(before, site, value)) catch palette.Flaw(flaw) {
+      expect refused is some(at) and flaw.message.contains(before.pairs[at].title())
+      continue
+    }
+
+    expect refused is none
+    expect shown.step == model_step(site.side, model_pair(before, site.pair), reached[site.pair])
+    effects = reached.map((at, repaired) => model_effect(before, at, repaired))
     others = effects.filter(each => each.pair != site.pair)
     expect [shown.own] == effects.filter(each => each.pair == site.pair)
     expect shown.others

@@ -1,5 +1,5 @@
 // The one way that a color in a palette changes, and the rules that it keeps.
-import ./color { Rgb }
+import ./color { Rgb, Rgba }
 import ./palette { NamedColor, Pair, Palette }
 
 pub type Side = front | back
@@ -9,6 +9,14 @@ pub fn Side.of(self, pair: Pair) -> Size {
   match self {
     :front => pair.front
     :back => pair.back
+  }
+}
+
+// This side of a blend.
+pub fn Side.look(self, blend: (Rgb, Rgb)) -> Rgb {
+  match self {
+    :front => blend.0
+    :back => blend.1
   }
 }
 
@@ -117,10 +125,10 @@ pub fn Site.refusal(self, current: Palette) -> Refusal? {
 }
 
 // `name` is for the color that a split adds. A shared color keeps its own.
-pub data Repair { site: Site, value: Rgb, name: Text }
+pub data Repair { site: Site, value: Rgba, name: Text }
 
 // Names a split after its color and its screen, as in "gray-hud" or "gray-hud-2".
-pub fn Repair.new(current: Palette, site: Site, value: Rgb) -> Repair {
+pub fn Repair.new(current: Palette, site: Site, value: Rgba) -> Repair {
   claim result.site == site and result.value == value
 
   original = current.colors[site.color(current)].name
@@ -175,19 +183,32 @@ pub spec fn asks_the_same(before: Palette, after: Palette) -> Bool {
     }
 }
 
-pub spec fn value_at(current: Palette, pair: Size, side: Side) -> Rgb? {
+pub spec fn value_at(current: Palette, pair: Size, side: Side) -> Rgba? {
   current.colors.get(side.of(try current.pairs.get(pair)))?.value
 }
 
-pub spec fn scene_at(current: Palette, pair: Size, scene: Size) -> Rgb? {
+pub spec fn scene_at(current: Palette, pair: Size, scene: Size) -> Rgba? {
   current.colors.get(try (try current.pairs.get(pair)).scenes.get(scene))?.value
+}
+
+// Whether a translucent value would become one of the pair's scenes, or lie on one that it lacks.
+spec fn Repair.spoils(self, before: Palette, at: Size) -> Bool {
+  require @site.pair < before.pairs.size, at < before.pairs.size
+
+  pair = before.pairs[at]
+  lies_on_scene = @site.reaches(before, at, :back)
+    or (pair.target.metric is :distance and @site.reaches(before, at, :front))
+  @value.opacity < 255
+    and ((pair.scenes.size == 0 and lies_on_scene)
+      or any scene in 0..pair.scenes.size { @site.reaches_scene(before, at, scene) })
 }
 
 pub fn Repair.applied_to(self, before: Palette) -> Palette {
   require @site.pair < before.pairs.size
   claim fails
     == (@site.refusal(before) is not none
-      or (@site.scope is not :shared and has_color(before, @name)))
+      or (@site.scope is not :shared and has_color(before, @name))
+      or any pair in 0..before.pairs.size { @spoils(before, pair) })
   claim if succeeds { keeps_locks(before, result) }
 
   // The checks themselves stay as they were, so a repair can't pass by changing the question.
@@ -275,12 +296,20 @@ pub fn Repair.applied_to(self, before: Palette) -> Palette {
   var colors = copy before.colors
   if @site.scope is :shared {
     colors[@site.color(before)].value = @value
-    return Palette.new(colors, before.visions, before.pairs)
+    return recolored(before, colors, before.pairs)
   }
 
   if has_color(before, @name) { fail Refusal.name_taken }
   colors.push(NamedColor { name: @name, value: @value })
   pairs = List.filled_by(before.pairs.size, pair => @site.pair_after_split(before, pair))
+  recolored(before, colors, pairs)
+}
+
+fn recolored(before: Palette, take colors: List<NamedColor>, pairs: [Pair]) -> Palette {
+  for pair in pairs {
+    if pair.flaw(colors) is some(flaw) { fail flaw }
+  }
+
   Palette.new(colors, before.visions, pairs)
 }
 

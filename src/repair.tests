@@ -1,4 +1,4 @@
-import ./fixtures { ammo, game, gray, health, hex, hint, panel, paper, price, repaired, teams }
+import ./fixtures { ammo, game, gray, health, rgba, hint, panel, paper, price, repaired, teams }
 
 fn fronts(current: Palette) -> List<Text> {
   current.pairs.map(pair => current.colors[pair.front].name)
@@ -6,14 +6,14 @@ fn fronts(current: Palette) -> List<Text> {
 
 test "changing a shared color fixes some pairs, and queues one that it breaks" {
   after = repaired(game(), hint, :front, :shared, "#999999")
-  expect after.colors[gray].value == hex("#999999") and after.colors.size == 5
+  expect after.colors[gray].value == rgba("#999999") and after.colors.size == 5
   expect after.queue() == [teams, price, health]
 }
 
 test "a split for the screen moves that screen's uses" {
   after = repaired(game(), hint, :front, :screen, "#999999")
   expect fronts(after) == ["gray-hud", "gray", "red", "red", "gray-hud"]
-  expect after.colors == game().colors + [NamedColor { name: "gray-hud", value: hex("#999999") }]
+  expect after.colors == game().colors + [NamedColor { name: "gray-hud", value: rgba("#999999") }]
   expect after.queue() == [teams, health]
 }
 
@@ -26,7 +26,7 @@ test "a split for the pair moves one use, and each split gets a name of its own"
 
 test "a split can't take another color's name" {
   site = Site { pair: hint, side: :front, scope: :pair }
-  expect Repair { site, value: color.white, name: "panel" }.applied_to(game()) fails :name_taken
+  expect Repair { site, value: rgba("#ffffff"), name: "panel" }.applied_to(game()) fails :name_taken
 }
 
 test "a locked color can't be changed, but a use can be split off it" {
@@ -34,7 +34,7 @@ test "a locked color can't be changed, but a use can be split off it" {
   after = repaired(game(), hint, :back, :pair, "#000000")
   expect after.colors[panel] == game().colors[panel]
   expect after.colors[after.pairs[hint].back]
-    == NamedColor { name: "panel-hud", value: color.black }
+    == NamedColor { name: "panel-hud", value: rgba("#000000") }
 }
 
 test "a split can't take every use of a color" {

@@ -63,7 +63,11 @@ fn explain_no_offers(current: Palette, open: OpenPair) {
 }
 
 fn offer_row(current: Palette, offer: Preview) {
-  original = current.colors[offer.repair.site.color(current)]
+  site = offer.repair.site
+  original = current.colors[site.color(current)]
+  (metric, scene) = (current.pairs[site.pair].target.metric, current.worst_scene(site.pair))
+  was = site.side.look(metric.blend(current.values(site.pair)[scene]))
+  now = site.side.look(metric.blend(offer.own.values[scene]))
   ui.row(gap: 1, () => {
     ui.styled_text(
       [marked(if offer.is_safe { "safe" } else { "unsafe" }, offer.is_safe)],
@@ -74,11 +78,7 @@ fn offer_row(current: Palette, offer: Preview) {
       ui.label(unicode.truncate_start(original.name, columns))
     })
 
-    ui.styled_text(
-      [chip(original.value), arrow, chip(offer.repair.value)],
-      wraps: false,
-      width: :fixed(5),
-    )
+    ui.styled_text([chip(was), arrow, chip(now)], wraps: false, width: :fixed(5))
     ui.label("{offer.repair.value} Δ{offer.step}", width: :fixed(15))
     if offer.leaves_lock { ui.label("locked", style: bad) }
     ui.label(summary(current, offer), width: :fill)
@@ -130,8 +130,8 @@ fn returning_pairs(current: Palette, offer: Preview) {
 
 fn effect_row(current: Palette, effect: Effect) {
   (pair, vision) = (current.pairs[effect.pair], current.visions[effect.viewing.vision])
-  was = swatches.small(pair.sample, vision, current.values(effect.pair))
-  now = swatches.small(pair.sample, vision, effect.values)
+  was = swatches.small(pair, vision, current.values(effect.pair)[effect.viewing.scene])
+  now = swatches.small(pair, vision, effect.values[effect.viewing.scene])
   minimum = pair.target.minimum.text().without_trailing_zeros()
   ui.row(gap: 1, () => {
     ui.label(

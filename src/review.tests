@@ -1,14 +1,14 @@
 import random
 import ./check { Score }
-import ./color { Rgb }
-import ./fixtures { Paint, Pick, Sketch, ammo, game, health, hex, hint, price, teams }
+import ./color { Rgba }
+import ./fixtures { Paint, Pick, Sketch, ammo, game, health, rgba, hint, price, teams }
 import ./palette { Viewing }
 import ./repair { Scope, Side, Site }
 
 fn fresh() -> Review { Review.new(Document { palette: game() }) }
 
 fn hint_repair(side: Side, scope: Scope) -> Repair {
-  Repair.new(game(), Site { pair: hint, side, scope }, hex("#999999"))
+  Repair.new(game(), Site { pair: hint, side, scope }, rgba("#999999"))
 }
 
 test "a repair updates the queue, and is recorded with what it broke and fixed" {
@@ -62,7 +62,7 @@ type Step = request(Pick) | repair(Pick, Paint) | undo | reopen | edit_by_hand(P
 type Accepted = Map<(Size, Viewing), Score>
 
 // The review that opens from a save, once this color has been given that value in the file.
-fn Review.reopened(self, color: Size, value: Rgb) -> Review {
+fn Review.reopened(self, color: Size, value: Rgba) -> Review {
   named = @document.palette.colors[color]
   entry = `"name":"` + named.name + `","value":"`
   file = @document.to_json().replace("{entry}{named.value}", "{entry}{value}")
@@ -92,7 +92,8 @@ fn follow_excuses(opened: Palette, steps: [Step]) -> Int {
       :repair(pick, paint) => {
         sites = fixtures.open_sites(was)
         if sites.is_empty() { continue }
-        review.apply(Repair.new(was, sites[pick.among(sites.size)], paint.value()))
+        repair = Repair.new(was, sites[pick.among(sites.size)], paint.value())
+        review.apply(repair) catch palette.Flaw(_) { continue }
         earlier.push(accepted)
       }
       :undo => {
@@ -104,7 +105,11 @@ fn follow_excuses(opened: Palette, steps: [Step]) -> Int {
         earlier.clear()
       }
       :edit_by_hand(pick, paint) => {
-        review = review.reopened(pick.among(was.colors.size), paint.value())
+        review = review.reopened(pick.among(was.colors.size), paint.value()) catch e {
+          expect not paint.value().is_opaque() and e.message.contains("translucent")
+          continue
+        }
+
         earlier.clear()
       }
     }

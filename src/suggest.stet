@@ -1,8 +1,8 @@
 // Searches for nearby colors that fix a pair. The search only proposes: whether a repair is called
 // safe is decided by its Preview.
 import math { tau }
-import ./check { Target, Vision }
-import ./color { Oklab, Rgb }
+import ./check { Layers, Target, Vision }
+import ./color { Oklab, Rgb, Rgba }
 import ./palette { Palette, Viewing }
 import ./preview { Preview }
 import ./repair { Repair, Scope, Side, Site }
@@ -41,7 +41,7 @@ pub fn suggestions(current: Palette, pair: Size, scope: Scope) -> List<Preview> 
     if site.refusal(current) is not none { continue }
     for value in best_values(current, site) {
       previews.push(Preview.new(current, Repair.new(current, site, value)) catch _ {
-        panic("the site isn't refused, and a new repair's name is free")
+        panic("the site isn't refused, the name is free and the value is no less opaque")
       })
     }
   }
@@ -51,7 +51,7 @@ pub fn suggestions(current: Palette, pair: Size, scope: Scope) -> List<Preview> 
 
 // The nearest fix, the nearest that breaks nothing, and the nearest that also fixes all else that
 // it reaches. Where those coincide, fixes that look different make up the number.
-fn best_values(current: Palette, site: Site) -> List<Rgb> {
+fn best_values(current: Palette, site: Site) -> List<Rgba> {
   var reached = reached_checks(current, site)
   var own = reached.filter(each => each.pair == site.pair)
   var passing = reached.filter(each => current.passes(each.pair, each.viewing))
@@ -62,7 +62,7 @@ fn best_values(current: Palette, site: Site) -> List<Rgb> {
   limit = gap(original, nearest) + max_detour
   fixes = all_fixes.filter(value => gap(original, value) <= limit)
 
-  var chosen: List<Rgb> = [nearest]
+  var chosen: List<Rgba> = [nearest]
   harmless = fixes.first_where(value => all_pass(edit passing, current.visions, value))
   if harmless is some(value) { chosen.push_unique(value) }
   complete = fixes.first_where(value => all_pass(edit reached, current.visions, value))
@@ -77,11 +77,11 @@ fn best_values(current: Palette, site: Site) -> List<Rgb> {
   chosen
 }
 
-fn gap(one: Rgb, other: Rgb) -> F64 { color.distance(one.light(), other.light()) }
+fn gap(one: Rgba, other: Rgba) -> F64 { color.distance(one.rgb.light(), other.rgb.light()) }
 
-// Colors that can be stored exactly, the nearest first.
-fn candidates(original: Rgb) -> List<Rgb> {
-  center = original.light().oklab()
+// Colors of the same opacity that can be stored exactly, the nearest first.
+fn candidates(original: Rgba) -> List<Rgba> {
+  center = original.rgb.light().oklab()
   var found = Set.of([color.black, color.white])
   found.extend(line(center.a, center.b, own_line_steps))
   for radius in ring_radii {
@@ -93,43 +93,59 @@ fn candidates(original: Rgb) -> List<Rgb> {
     }
   }
 
-  found.map(value => (gap(original, value), value)).sorted_by(each => each.0).map(each => each.1)
+  values = found.map(rgb => Rgba { ..original, rgb })
+  values.map(value => (gap(original, value), value)).sorted_by(each => each.0).map(each => each.1)
 }
 
 fn line(a: F64, b: F64, steps: Size) -> List<Rgb> {
   List.filled_by(steps + 1, step => Oklab { lightness: F64(step) / F64(steps), a, b }.rounded())
 }
 
-// A check that a repair would affect. A side is none if it would get the new value.
-data Reached { pair: Size, viewing: Viewing, target: Target, front: Rgb?, back: Rgb? }
+// A check that a repair would affect. A color is none if it would get the new value.
+data Reached {
+  pair: Size,
+  viewing: Viewing,
+  target: Target,
+  front: Rgba?,
+  back: Rgba?,
+  scene: Rgb?,
+}
+
+fn Reached.blend(self, value: Rgba) -> (Rgb, Rgb) {
+  @target.metric.blend(Layers {
+    front: @front else value,
+    back: @back else value,
+    scene: @scene else value.rgb,
+  })
+}
 
 fn reached_checks(current: Palette, site: Site) -> List<Reached> {
   var checks = List<Reached>()
   for at, pair in current.pairs {
-    (front, back) = (kept_value(current, site, at, :front), kept_value(current, site, at, :back))
-    if front is not none and back is not none { continue }
+    if not site.reaches_pair(current, at) { continue }
     for viewing in current.viewings(at) {
-      checks.push(Reached { pair: at, viewing, target: pair.target, front, back })
+      layers = pair.layers(current.colors, viewing.scene)
+      is_scene = not pair.scenes.is_empty() and site.reaches_scene(current, at, viewing.scene)
+      checks.push(Reached {
+        pair: at,
+        viewing,
+        target: pair.target,
+        front: if site.reaches(current, at, :front) { none } else { layers.front },
+        back: if site.reaches(current, at, :back) { none } else { layers.back },
+        scene: if is_scene { none } else { layers.scene },
+      })
     }
   }
 
   checks
 }
 
-fn kept_value(current: Palette, site: Site, pair: Size, side: Side) -> Rgb? {
-  if site.reaches(current, pair, side) { return none }
-  current.colors[side.of(current.pairs[pair])].value
-}
-
 // A check that rules one value out usually rules out the next, so it's moved to the front. That
 // keeps the search quick when a color has thousands of uses.
-fn all_pass(edit checks: List<Reached>, visions: [Vision], value: Rgb) -> Bool {
+fn all_pass(edit checks: List<Reached>, visions: [Vision], value: Rgba) -> Bool {
   failed = checks.find_where(each => {
-    not each.target.is_met(
-      visions[each.viewing.vision],
-      each.front else value,
-      each.back else value,
-    )
+    (front, back) = each.blend(value)
+    not each.target.is_met(visions[each.viewing.vision], front, back)
   }) else return true
 
   for at in reverse 0..failed { checks.swap(at, at + 1) }

@@ -1,4 +1,4 @@
-import ./fixtures { Pick, Sketch, game, gray, hex, hint, panel, paper, price, readable, teams }
+import ./fixtures { Pick, Sketch, game, gray, rgba, hint, panel, paper, price, readable, teams }
 import ./palette { NamedColor, Pair }
 import ./palette_file
 
@@ -6,9 +6,9 @@ import ./palette_file
 fn text_on_both(value: Str, on_black: check.Score, on_white: check.Score) -> Palette {
   Palette.new(
     [
-      NamedColor { name: "panel", value: color.black, is_locked: true },
-      NamedColor { name: "paper", value: color.white, is_locked: true },
-      NamedColor { name: "gray", value: hex(value) },
+      NamedColor { name: "panel", value: rgba("#000000"), is_locked: true },
+      NamedColor { name: "paper", value: rgba("#ffffff"), is_locked: true },
+      NamedColor { name: "gray", value: rgba(value) },
     ],
     [check.typical],
     [text_on(panel, on_black), text_on(paper, on_white)],
@@ -21,7 +21,7 @@ fn text_on(back: Size, minimum: check.Score) -> Pair {
 
 test "a color that just misses its target gets a tiny repair" {
   best = suggestions(text_on_both("#777777", 3, 4.5), 1, :shared)[0]
-  expect best.repair.value == hex("#767676") and best.is_safe
+  expect best.repair.value == rgba("#767676") and best.is_safe
 }
 
 test "a safe repair comes before a smaller one that breaks a pair" {
@@ -60,7 +60,7 @@ test "nothing is offered for a pair that passes, or that no color can fix" {
 
 test "pure white is found when nothing less will do" {
   expect suggestions(text_on_both("#0000ff", 21, 1), 0, :shared).map(each => each.repair.value)
-    == [color.white]
+    == [rgba("#ffffff")]
 }
 
 // The rules for suggestions in NOTES.md, with its numbers.

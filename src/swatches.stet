@@ -3,7 +3,7 @@
 import unicode
 import extra/term_ui as ui
 import extra/tui { Run, Style }
-import ./check { Vision }
+import ./check { Layers, Metric, Score, Vision }
 import ./color { Rgb }
 import ./palette { Pair, Palette, Sample }
 
@@ -20,7 +20,7 @@ table sample_rows(sample: Sample) -> [Str; 3] {
 }
 
 // A pair as it is, and as it's proposed. A flat swatch has only the middle row of its sample.
-pub data Comparison { pair: Size, proposed: (Rgb, Rgb)?, is_flat: Bool }
+pub data Comparison { pair: Size, proposed: List<Layers>?, is_flat: Bool }
 
 // One tile for each vision. If they don't all fit, they're split into pages, the worst first.
 pub fn Comparison.show(self, current: Palette, edit page: Size) {
@@ -28,8 +28,9 @@ pub fn Comparison.show(self, current: Palette, edit page: Size) {
     per_page = max(1, (columns + 2) / min_tile_width)
     var order = palette.positions(current.visions.size)
     pages = order.size.ceil_div(per_page)
+    (metric, values) = (current.pairs[@pair].target.metric, current.values(@pair))
     if pages > 1 {
-      order.sort_by(vision => current.score(@pair, current.worst_scene(@pair, vision)))
+      order.sort_by(vision => lowest(metric, current.visions[vision], values).score)
     }
 
     ui.row(gap: 2, () => {
@@ -61,11 +62,19 @@ fn Comparison.tile(self, current: Palette, vision: Vision) {
   })
 }
 
-fn Comparison.swatch(self, pair: Pair, vision: Vision, values: (Rgb, Rgb)) {
-  (front, back) = values
-  (rows, style) = (sample_rows(pair.sample), seen_style(vision, values))
-  score = pair.target.metric.score(vision, front, back)
-  verdict = marked("{score}", pair.target.is_met(vision, front, back))
+data SceneScore { scene: Size, score: Score }
+
+// The scene that scores lowest under this vision, and the first on a tie.
+fn lowest(metric: Metric, vision: Vision, values: [Layers]) -> SceneScore {
+  scores = values.map(layers => metric.score_blend(vision, layers))
+  scene = scores.find_min_by(score => score) else panic("a pair is checked at least once")
+  SceneScore { scene, score: scores[scene] }
+}
+
+fn Comparison.swatch(self, pair: Pair, vision: Vision, values: [Layers]) {
+  worst = lowest(pair.target.metric, vision, values)
+  (rows, style) = (sample_rows(pair.sample), seen_style(pair, vision, values[worst.scene]))
+  verdict = marked("{worst.score}", worst.score >= pair.target.minimum)
   ui.column(width: :fill, () => {
     ui.column(style: style, () => {
       for at, row in rows {
@@ -86,8 +95,11 @@ pub fn short_name(vision: Vision, columns: Size) -> Text {
 }
 
 // A swatch that fits in a line of text.
-pub fn small(sample: Sample, vision: Vision, values: (Rgb, Rgb)) -> Run {
-  Run { text: if sample is :text { " Aa " } else { " ▐▌ " }, style: seen_style(vision, values) }
+pub fn small(pair: Pair, vision: Vision, layers: Layers) -> Run {
+  Run {
+    text: if pair.sample is :text { " Aa " } else { " ▐▌ " },
+    style: seen_style(pair, vision, layers),
+  }
 }
 
 // It's the same color in front and behind, so that a selected row's reverse video leaves it alone.
@@ -99,11 +111,9 @@ pub fn marked(text: Str, is_good: Bool) -> Run {
   if is_good { Run { text: "✓ {text}", style: good } } else { Run { text: "✗ {text}", style: bad } }
 }
 
-fn seen_style(vision: Vision, values: (Rgb, Rgb)) -> Style {
-  Style {
-    color: ink(vision.sees(values.0).rounded()),
-    background: ink(vision.sees(values.1).rounded()),
-  }
+fn seen_style(pair: Pair, vision: Vision, layers: Layers) -> Style {
+  (front, back) = pair.target.metric.blend(layers)
+  Style { color: ink(vision.sees(front).rounded()), background: ink(vision.sees(back).rounded()) }
 }
 
 fn ink(value: Rgb) -> tui.Color { :rgb(value.red, value.green, value.blue) }

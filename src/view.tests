@@ -218,18 +218,18 @@ test "r requests a symbol, and the pair comes back with it if a repair breaks it
 
 test "a color that's typed in is previewed like any other, and isn't applied yet" {
   var tester = Tester.new(game())
-  expect tester.press("nn{left}fsilver\r").contains("Write the color as #rrggbb.")
+  expect tester.press("nn{left}fsilver\r").contains("Write the color as #rrggbb or #rrggbbaa.")
   lines = tester.press("{erase_line}999999\r").lines()
   expect lines.any(line => line.contains("✗ unsafe") and line.contains("#999999"))
   expect tester.app.palette() == game()
   _ = tester.press("\ry")
-  expect tester.app.palette().colors[gray].value == fixtures.hex("#999999")
+  expect tester.app.palette().colors[gray].value == fixtures.rgba("#999999")
 }
 
 test "a color that's typed in is selected, whichever was before" {
   var tester = Tester.new(game())
   _ = tester.press("{down}{down}f#123456\r")
-  expect tester.app.chosen()?.repair.value == fixtures.hex("#123456")
+  expect tester.app.chosen()?.repair.value == fixtures.rgba("#123456")
 }
 
 test "a request that's left blank is for any symbol" {
@@ -663,7 +663,7 @@ test "a split off a locked color waits for a y before its name" {
   after = tester.app.palette()
   logo = after.pairs.first_where(pair => pair.title() == "Title: Logo") else panic("it's gone")
   expect after.colors[logo.front]
-    == NamedColor { name: "brand-gold", value: fixtures.hex("#e8b030"), is_locked: true }
+    == NamedColor { name: "brand-gold", value: fixtures.rgba("#e8b030"), is_locked: true }
 }
 
 test "one question says that a split is of a locked color and isn't safe" {
