@@ -88,3 +88,13 @@ test "a split for the pair moves no scene, not even its own" {
   after = repaired(with_paper_as_scene("Shop"), 0, :back, :pair, "#ffffff")
   expect scenes(after) == ["paper", "gray paper"] and after.pairs[0].back != paper
 }
+
+test "a symbol's excuse follows a scene that's split off" {
+  marked = Palette.new(game().colors, fixtures.visions, [
+    Pair { ..game().pairs[price], screen: "HUD" },
+    Pair { ..game().pairs[hint], scenes: [paper] },
+    game().pairs[price],
+  ]).with_symbol(1, "star")
+  after = repaired(marked, 0, :back, :screen, "#ffffff")
+  expect scenes(after)[1] == "paper-hud" and after.relies_on_symbol(1)
+}

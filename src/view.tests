@@ -738,3 +738,78 @@ test "apply and symbol are offered only while a pair is open" {
   expect not empty.contains(each("enter apply", "r symbol"))
   expect tester.press("a\r").contains("enter apply  r symbol")
 }
+
+test "a color that passes over one scene and fails over another isn't safe" {
+  var tester = Tester.open(fixtures.hud)
+  lines = tester.try_shared("f", "#000000").lines()
+  expect lines.any(line => line.contains("✗ unsafe") and line.contains("#000000 Δ"))
+  expect tester.press("\r\r").contains("This repair isn't safe")
+  expect tester.app.palette().scores(0) == [19.35, 3.19]
+  expect tester.press("y").contains("Broke HUD: Score")
+  expect tester.app.palette().scores(0) == [1.08, 6.57]
+}
+
+test "a typed color is taken as written, so six digits are opaque" {
+  (typed, opacity) = each(("#000000", 255), ("000000ff", 255), ("#000000C0", 0xc0))
+  var tester = Tester.open(fixtures.hud)
+  _ = tester.try_shared("b", typed)
+  expect tester.press("\r").contains("0 to review")
+  expect tester.app.palette().colors[1].value.opacity == opacity
+}
+
+// HUD: Score passes, and Map: Tracks is on the color of one of its scenes.
+fn at_tracks(file: Str = fixtures.hud) -> Tester {
+  tracks = `{"screen": "Map", "name": "Tracks", "front": "mud", "back": "snow", "contrast": 4.5}`
+  var tester = Tester.open(
+    file
+      .replace("#00000066", "#00000082")
+      .replace(`"colors": [`, `"colors": [{"name": "mud", "value": "#767676"},`)
+      .replace(`"snow"]}`, `"snow"]}, ` + tracks)
+  )
+  expect tester.press("").contains(each("Map: Tracks · 1 of 1", "✗ 3.98"))
+  tester
+}
+
+test "a repair that breaks a pair through its scene isn't safe, unless it's split off" {
+  var tester = at_tracks()
+  lines = tester.try_shared("b", "#ffffff").lines()
+  expect lines.any(line => line.contains("✗ unsafe") and line.contains("#ffffff Δ"))
+  row = ["BREAKS", "HUD: Score", "4.54→4.11", "Typical"]
+  expect lines.any(line => row.all(part => line.contains(part)))
+
+  expect tester.press("{right}b#ffffff\r").contains("[Split for screen")
+  expect tester.press("\r\rs").contains("0 to review")
+  expect io.read_text("game.json").contains(each(`"over":["night","snow"]`, `"back":"snow-map"`))
+}
+
+test "a typed color that can't be blended is refused in every scope, by its pair's name" {
+  (shifts, pair) = each((0, "HUD: Score"), (1, "Map: Tracks"), (2, "Map: Tracks"))
+  var tester = at_tracks()
+  before = copy tester.app.palette()
+  screen = tester.press("{right.repeat(shifts)}b#ffffff80\r\r")
+  expect screen.contains("That color is refused") and screen.contains(pair)
+  expect not tester.press(escape).contains("#ffffff80") and tester.app.palette() == before
+}
+
+test "a split off a locked scene waits for a y" {
+  var tester = at_tracks(fixtures.hud.replace(`"#f0f0f0"`, `"#f0f0f0", "locked": true`))
+  expect tester.press("b").contains("That color is locked.")
+  expect tester.press("{right}b#ffffff\r\r").contains("snow is locked")
+}
+
+test "a symbol holds each scene to its own score, and to its kind of target" {
+  (from, to, count) = each(
+    ("#101820", "#202830", 0),
+    ("#101820", "#d0d0d0", 1),
+    ("#f0f0f0", "#f4f4f4", 1),
+    (`["night","snow"]`, `["snow","night"]`, 0),
+    (`"contrast":4.50`, `"contrast":7`, 0),
+    (`"contrast":4.50`, `"distance":50`, 1),
+  )
+  var tester = Tester.open(fixtures.hud)
+  _ = tester.press("rstar\rqs")
+  saved = io.read_text("game.json")
+  expect saved.contains(from)
+  var reopened = Tester.open(saved.replace(from, to))
+  expect reopened.press("").contains("{count} to review")
+}
