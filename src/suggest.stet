@@ -14,11 +14,12 @@ const ring_line_steps = 100
 const ring_radii = [0.02, 0.04, 0.07, 0.11, 0.16]
 const lines_per_ring = 8
 
-// These two are distances, as `color.distance` gives them. A value that's much farther off than the
+// These two are distances, as a Ruler gives them. A value that's much farther off than the
 // nearest fix isn't a small repair, and one that's close to another suggestion isn't a real choice.
 const max_detour = 15.0
 const min_variety = 5.0
 
+// A translucent side may get one more, which changes its opacity.
 const suggestions_per_side = 3
 
 // Repairs that make the pair pass in every viewing. Safe ones come first. Among those, and among
@@ -49,18 +50,43 @@ pub fn suggestions(current: Palette, pair: Size, scope: Scope) -> List<Preview> 
   previews.sorted_by(each => (not each.is_safe, each.leaves_lock, each.harms_others(), each.step))
 }
 
+fn best_values(current: Palette, site: Site) -> List<Rgba> {
+  reached = reached_checks(current, site)
+  own = reached.filter(each => each.pair == site.pair)
+  original = current.colors[site.color(current)].value
+  var values = recolorings(current, site.side, original, own, reached)
+  if more_opaque(current.visions, original, own) is some(value) { values.push(value) }
+  values
+}
+
+// The same color at the least higher opacity that passes. A score can fall and then rise as the
+// opacity grows, so each is tried in turn.
+fn more_opaque(visions: [Vision], original: Rgba, take own: List<Reached>) -> Rgba? {
+  for opacity in Int(original.opacity) + 1..=255 {
+    value = Rgba { ..original, opacity: u8(opacity) }
+    if all_pass(edit own, visions, value) { return value }
+  }
+
+  none
+}
+
 // The nearest fix, the nearest that breaks nothing, and the nearest that also fixes all else that
 // it reaches. Where those coincide, fixes that look different make up the number.
-fn best_values(current: Palette, site: Site) -> List<Rgba> {
-  var reached = reached_checks(current, site)
-  var own = reached.filter(each => each.pair == site.pair)
+fn recolorings(
+  current: Palette,
+  side: Side,
+  original: Rgba,
+  take own: List<Reached>,
+  take reached: List<Reached>,
+) -> List<Rgba> {
   var passing = reached.filter(each => current.passes(each.pair, each.viewing))
+  ruler = Ruler { side, scenes: own.filter(each => each.viewing.vision == 0) }
 
-  original = current.colors[site.color(current)].value
-  all_fixes = candidates(original).filter(value => all_pass(edit own, current.visions, value))
+  all_fixes =
+    candidates(original, ruler).filter(value => all_pass(edit own, current.visions, value))
   nearest = all_fixes.first() else return []
-  limit = gap(original, nearest) + max_detour
-  fixes = all_fixes.filter(value => gap(original, value) <= limit)
+  limit = ruler.gap(original, nearest) + max_detour
+  fixes = all_fixes.filter(value => ruler.gap(original, value) <= limit)
 
   var chosen: List<Rgba> = [nearest]
   harmless = fixes.first_where(value => all_pass(edit passing, current.visions, value))
@@ -70,17 +96,28 @@ fn best_values(current: Palette, site: Site) -> List<Rgba> {
 
   for value in fixes {
     if chosen.size >= suggestions_per_side { break }
-    if chosen.any(other => gap(other, value) < min_variety) { continue }
+    if chosen.any(other => ruler.gap(other, value) < min_variety) { continue }
     if harmless is none or all_pass(edit passing, current.visions, value) { chosen.push(value) }
   }
 
   chosen
 }
 
-fn gap(one: Rgba, other: Rgba) -> F64 { color.distance(one.rgb.light(), other.rgb.light()) }
+// Measures as Δ does, but without rounding. It has one of the pair's checks for each scene.
+data Ruler { side: Side, scenes: List<Reached> }
+
+fn Ruler.gap(self, one: Rgba, other: Rgba) -> F64 {
+  var greatest = 0.0
+  for scene in @scenes {
+    (from, to) = (@side.look(scene.blend(one)), @side.look(scene.blend(other)))
+    greatest = max(greatest, color.distance(from.light(), to.light()))
+  }
+
+  greatest
+}
 
 // Colors of the same opacity that can be stored exactly, the nearest first.
-fn candidates(original: Rgba) -> List<Rgba> {
+fn candidates(original: Rgba, ruler: Ruler) -> List<Rgba> {
   center = original.rgb.light().oklab()
   var found = Set.of([color.black, color.white])
   found.extend(line(center.a, center.b, own_line_steps))
@@ -94,7 +131,10 @@ fn candidates(original: Rgba) -> List<Rgba> {
   }
 
   values = found.map(rgb => Rgba { ..original, rgb })
-  values.map(value => (gap(original, value), value)).sorted_by(each => each.0).map(each => each.1)
+  values
+    .map(value => (ruler.gap(original, value), value))
+    .sorted_by(each => each.0)
+    .map(each => each.1)
 }
 
 fn line(a: F64, b: F64, steps: Size) -> List<Rgb> {

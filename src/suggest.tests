@@ -63,6 +63,21 @@ test "pure white is found when nothing less will do" {
     == [rgba("#ffffff")]
 }
 
+// The one suggestion that changes an opacity, if there's to be one, found by making each repair.
+fn least_more_opaque(before: Palette, site: Site) -> List<Rgba> {
+  if site.refusal(before) is not none or before.failures(site.pair).is_empty() { return [] }
+  original = before.colors[site.color(before)].value
+  for opacity in 0..256 {
+    if opacity <= original.opacity { continue }
+    value = Rgba { rgb: original.rgb, opacity: u8(opacity) }
+    if Repair.new(before, site, value).applied_to(before).failures(site.pair).is_empty() {
+      return [value]
+    }
+  }
+
+  []
+}
+
 // The rules for suggestions in NOTES.md, with its numbers.
 fn expect_good_suggestions(before: Palette, pair: Size, scope: Scope) {
   offered = suggestions(before, pair, scope)
@@ -78,7 +93,15 @@ fn expect_good_suggestions(before: Palette, pair: Size, scope: Scope) {
 
   expect groups.is_sorted()
   for side in Side.all {
-    on_side = offered.filter(offer => offer.repair.site.side == side)
+    site = Site { pair, side, scope }
+    original = before.colors[site.color(before)].value
+    values = offered.filter(offer => offer.repair.site == site).map(offer => offer.repair.value)
+    expect values.filter(value => value.opacity != original.opacity)
+      == least_more_opaque(before, site)
+
+    on_side = offered.filter(
+      offer => offer.repair.site == site and offer.repair.value.opacity == original.opacity
+    )
     expect on_side.size <= 3
       and Set.of(on_side.map(offer => offer.repair.value)).size == on_side.size
     expect on_side.all(far => on_side.all(near => far.step.units <= near.step.units + 1500))
@@ -97,4 +120,43 @@ test "suggestions fix their pair, and are few, near and in order" (
 test "the example's suggestions keep those rules too" {
   skirmish = palette_file.parse(fixtures.example).palette
   expect_good_suggestions(skirmish, each(skirmish.queue()), each(Scope.all))
+}
+
+// The shared repairs of the panel, in the HUD's file after these edits.
+fn panel_offers(edits: [(Str, Str)]) -> List<Preview> {
+  var file: Text = fixtures.hud
+  for (from, to) in edits { file = file.replace(from, to) }
+  current = palette_file.parse(file).palette
+  expect_good_suggestions(current, 0, :shared)
+  suggestions(current, 0, :shared).filter(each => each.repair.site.side is :back)
+}
+
+test "a translucent color is offered at the least opacity that passes, however far off that is" {
+  [offer] = panel_offers([]) else panic("no color is darker than black")
+  expect offer.repair.value == rgba("#00000082") and offer.is_safe and offer.step == 8.75
+  expect offer.own.after == 4.54
+  expect panel_offers([("4.5", "21")]).map(each => each.repair.value) == [rgba("#000000")]
+}
+
+test "its other suggestions keep its opacity, and all are in one order" {
+  offered = panel_offers([("#00000066", "#404860a0")])
+  expect offered.size == 4 and offered.count(each => each.repair.value.opacity == 0xa0) == 3
+  expect offered.map(each => each.step).is_sorted()
+}
+
+test "a color that can't be seen at all can only be made more opaque" {
+  expect panel_offers([("#00000066", "#00000000")]).map(each => each.repair.value)
+    == [rgba("#00000082")]
+}
+
+test "an opacity is found that passes where both lower and higher ones fail" {
+  // As the panel darkens it helps over night, but over snow it passes through the text's own gray.
+  edits: List<(Str, Str)> = [
+    ("#ffffff", "#767676"),
+    ("#101820", "#585858"),
+    ("#00000066", "#00000001"),
+    ("4.5", "1.7"),
+  ]
+  raised = panel_offers(edits).filter(each => each.repair.value.opacity > 1)
+  expect raised.size == 1 and raised[0].repair.value.opacity < 0x40
 }

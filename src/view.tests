@@ -813,3 +813,17 @@ test "a symbol holds each scene to its own score, and to its kind of target" {
   var reopened = Tester.open(saved.replace(from, to))
   expect reopened.press("").contains("{count} to review")
 }
+
+test "a panel that's made more opaque is saved so, and leaves nothing to review" {
+  var tester = Tester.open(fixtures.hud)
+  lines = tester.press("").lines()
+  expect lines.any(line => line.contains("✓ safe") and line.contains("#00000082 Δ8.75"))
+  while tester.app.chosen()?.repair.value != fixtures.rgba("#00000082") { _ = tester.press(down) }
+  expect tester.press("").contains("✓ 4.54")
+  expect tester.press("\r").contains("Changed panel from #00000066 to #00000082.")
+  _ = tester.press("qs")
+
+  var reopened = Tester.open(io.read("game.json"))
+  expect reopened.press("").contains("0 to review")
+  expect reopened.app.palette().colors[1].value == fixtures.rgba("#00000082")
+}
