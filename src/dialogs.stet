@@ -17,8 +17,8 @@ const help_text = """
   a     list all pairs, and open any of them
   u s q undo, save, quit
 
-  A safe repair makes no pair fail under any vision where it passed. It may still harm a pair that fails already, and so return one with a symbol to the queue.
-  Δ is how far the color moves. Black to white is about 100.
+  A safe repair makes no pair fail where it passed, under any vision or over any scene. It may still harm a pair that fails already, and so return one with a symbol to the queue.
+  Δ is how different it looks. Black to white is about 100.
   """
 
 pub fn show(edit app: App) {

@@ -46,6 +46,10 @@ pub spec fn Pair.is_same_place(self, other: Pair) -> Bool {
 
 pub fn Pair.scene_count(self) -> Size { max(@scenes.size, 1) }
 
+pub fn Pair.scene_name(self, colors: [NamedColor], scene: Size) -> Text? {
+  if @scenes.is_empty() { none } else { colors[@scenes[scene]].name }
+}
+
 pub fn Pair.has_viewing(self, visions: [Vision], viewing: Viewing) -> Bool {
   viewing.vision < visions.size and viewing.scene < @scene_count()
 }

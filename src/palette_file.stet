@@ -157,8 +157,8 @@ fn SymbolEntry.resolve(
     vision = names.visions.get(name) else continue
     for scene in 0..pair.scene_count() {
       viewing = Viewing { vision, scene }
-      accepted = if not pair.scenes.is_empty() {
-        @scene_scores?.get(name)?.get(colors[pair.scenes[scene]].name)
+      accepted = if pair.scene_name(colors, scene) is some(scene_name) {
+        @scene_scores?.get(name)?.get(scene_name)
       } else if @scores is none and @scene_scores is none {
         some(pair.score(colors, visions, viewing))
       } else {

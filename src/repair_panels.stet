@@ -32,7 +32,15 @@ pub fn offers(edit app: App) {
     scope_tabs(open)
     offered = open.offers(open.scope)
     if offered.is_empty() { explain_no_offers(current, open) }
-    selected = ui.list("offers", offered.size, open.selected, at => offer_row(current, offered[at]))
+
+    // There's room for "#rrggbb Δ100.00", and for two more digits if any value has them.
+    value_columns = if offered.all(each => each.repair.value.is_opaque()) { 15 } else { 17 }
+    selected = ui.list(
+      "offers",
+      offered.size,
+      open.selected,
+      at => offer_row(current, offered[at], value_columns),
+    )
     app.select(selected)
   })
 }
@@ -62,7 +70,7 @@ fn explain_no_offers(current: Palette, open: OpenPair) {
   }
 }
 
-fn offer_row(current: Palette, offer: Preview) {
+fn offer_row(current: Palette, offer: Preview, value_columns: Size) {
   site = offer.repair.site
   original = current.colors[site.color(current)]
   (metric, scene) = (current.pairs[site.pair].target.metric, current.worst_scene(site.pair))
@@ -79,7 +87,7 @@ fn offer_row(current: Palette, offer: Preview) {
     })
 
     ui.styled_text([chip(was), arrow, chip(now)], wraps: false, width: :fixed(5))
-    ui.label("{offer.repair.value} Δ{offer.step}", width: :fixed(15))
+    ui.label("{offer.repair.value} Δ{offer.step}", width: :fixed(value_columns))
     if offer.leaves_lock { ui.label("locked", style: bad) }
     ui.label(summary(current, offer), width: :fill)
   })
@@ -112,7 +120,14 @@ pub fn effects(app: App) {
 
       // A list with another name starts at its top, which is where the harm is.
       name = "effects of {chosen.repair}"
-      ui.scroll_list(name, chosen.others.size, at => effect_row(current, chosen.others[at]))
+      ui.with_size((columns, _) => {
+        scene_columns = min(widest_scene(current, chosen.others), columns / 8)
+        ui.scroll_list(
+          name,
+          chosen.others.size,
+          at => effect_row(current, chosen.others[at], scene_columns),
+        )
+      })
     },
   )
 }
@@ -128,7 +143,15 @@ fn returning_pairs(current: Palette, offer: Preview) {
   )
 }
 
-fn effect_row(current: Palette, effect: Effect) {
+// The scenes' column takes its room from the titles, so it's no wider than it has to be.
+fn widest_scene(current: Palette, effects: [Effect]) -> Size {
+  names = effects.filter_map(
+    each => current.pairs[each.pair].scene_name(current.colors, each.viewing.scene)
+  )
+  names.map(name => unicode.display_width(name)).max() else 0
+}
+
+fn effect_row(current: Palette, effect: Effect, scene_columns: Size) {
   (pair, vision) = (current.pairs[effect.pair], current.visions[effect.viewing.vision])
   was = swatches.small(pair, vision, current.values(effect.pair)[effect.viewing.scene])
   now = swatches.small(pair, vision, effect.values[effect.viewing.scene])
@@ -144,7 +167,16 @@ fn effect_row(current: Palette, effect: Effect) {
     ui.label("{effect.before.text().pad_start(5)}→{effect.after}", width: :fixed(11))
     ui.label("≥{minimum.pad_end(3)}", style: muted)
     ui.with_size(width: :percent(18), height: :fit, (columns, _) => {
-      ui.label(swatches.short_name(vision, columns), style: muted)
+      ui.label(swatches.short_name(vision.name, columns), style: muted)
     })
+
+    if scene_columns > 0 {
+      scene = pair.scene_name(current.colors, effect.viewing.scene) else ""
+      ui.label(
+        swatches.short_name(scene, scene_columns),
+        style: muted,
+        width: :fixed(scene_columns),
+      )
+    }
   })
 }

@@ -50,13 +50,13 @@ fn Comparison.tile(self, current: Palette, vision: Vision) {
   ui.column(width: :fill, () => {
     ui.with_size(
       height: :fit,
-      (columns, _) => ui.label(short_name(vision, columns), align: :center),
+      (columns, _) => ui.label(short_name(vision.name, columns), align: :center),
     )
     ui.row(() => {
-      @swatch(current.pairs[@pair], vision, current.values(@pair))
+      @swatch(current, vision, current.values(@pair))
       if @proposed is some(values) {
         ui.column(padding: (0, if @is_flat { 0 } else { 1 }), () => ui.label("→"))
-        @swatch(current.pairs[@pair], vision, values)
+        @swatch(current, vision, values)
       }
     })
   })
@@ -71,7 +71,8 @@ fn lowest(metric: Metric, vision: Vision, values: [Layers]) -> SceneScore {
   SceneScore { scene, score: scores[scene] }
 }
 
-fn Comparison.swatch(self, pair: Pair, vision: Vision, values: [Layers]) {
+fn Comparison.swatch(self, current: Palette, vision: Vision, values: [Layers]) {
+  pair = current.pairs[@pair]
   worst = lowest(pair.target.metric, vision, values)
   (rows, style) = (sample_rows(pair.sample), seen_style(pair, vision, values[worst.scene]))
   verdict = marked("{worst.score}", worst.score >= pair.target.minimum)
@@ -83,15 +84,21 @@ fn Comparison.swatch(self, pair: Pair, vision: Vision, values: [Layers]) {
     })
 
     ui.styled_text([verdict], wraps: false, align: :center)
+    if pair.scene_name(current.colors, worst.scene) is some(name) {
+      ui.with_size(
+        height: :fit,
+        (columns, _) => ui.label(short_name(name, columns), align: :center),
+      )
+    }
   })
 }
 
-// A name that's too wide loses its middle, since it often starts with a kind of vision and ends
-// with a strength.
-pub fn short_name(vision: Vision, columns: Size) -> Text {
-  if unicode.display_width(vision.name) <= columns { return vision.name }
-  start = unicode.truncate(vision.name, columns / 2, ellipsis: "")
-  start + unicode.truncate_start(vision.name, columns - unicode.display_width(start))
+// A name that's too wide loses its middle, since it often starts with a kind of vision or a place,
+// and ends with a strength or a time of day.
+pub fn short_name(name: Str, columns: Size) -> Text {
+  if unicode.display_width(name) <= columns { return name }
+  start = unicode.truncate(name, columns / 2, ellipsis: "")
+  start + unicode.truncate_start(name, columns - unicode.display_width(start))
 }
 
 // A swatch that fits in a line of text.

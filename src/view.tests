@@ -9,6 +9,7 @@ import ./preview { Preview }
 import ./repair { Side }
 import ./source { Source }
 import ./suggest
+import ./color
 
 with Fs, Disk, FileInfo, FileControl = FakeDisk.new(), Log = FakeLog.new()
 
@@ -774,7 +775,7 @@ test "a repair that breaks a pair through its scene isn't safe, unless it's spli
   var tester = at_tracks()
   lines = tester.try_shared("b", "#ffffff").lines()
   expect lines.any(line => line.contains("✗ unsafe") and line.contains("#ffffff Δ"))
-  row = ["BREAKS", "HUD: Score", "4.54→4.11", "Typical"]
+  row = ["BREAKS", "HUD: Score", "4.54→4.11", "Typical", "snow"]
   expect lines.any(line => row.all(part => line.contains(part)))
 
   expect tester.press("{right}b#ffffff\r").contains("[Split for screen")
@@ -826,4 +827,107 @@ test "a panel that's made more opaque is saved so, and leaves nothing to review"
   var reopened = Tester.open(io.read("game.json"))
   expect reopened.press("").contains("0 to review")
   expect reopened.app.palette().colors[1].value == fixtures.rgba("#00000082")
+}
+
+// The colors of each large swatch, from left to right, as in "#ffffff on #000000".
+fn Tester.swatches(edit self, sample: Str = "Aa 12") -> List<Text> {
+  runs = @frame().runs().flat_map(row => row.filter(run => run.text.contains(sample)))
+  runs.map(run => "{written(run.style.color)} on {written(run.style.background)}")
+}
+
+fn written(ink: tui.Color) -> Text {
+  :rgb(red, green, blue) = ink else panic("a swatch has exact colors")
+  "{color.Rgb { red, green, blue }}"
+}
+
+// The score and the scene's name that are under each large swatch, from left to right.
+fn Tester.captions(edit self) -> List<Text> {
+  lines = @press("").lines().map(line => line.words().filter(word => not "│✓✗".contains(word)))
+  (scores, scenes) = (lines[7], lines[8])
+  expect scores.size == scenes.size
+  List.filled_by(scores.size, at => "{scores[at]} {scenes[at]}")
+}
+
+test "a swatch shows the blend over the scene that scores lowest, its score and its name" {
+  (text, look, score) = each(("#ffffff", "#ffffff", "3.19"), ("#ffffff80", "#c8c8c8", "1.90"))
+  var tester = Tester.open(fixtures.hud.replace("#ffffff", text))
+  expect tester.press("").contains(each("1 to review", "text {text} on panel #00000066"))
+  expect tester.swatches()[0] == "{look} on #909090" and tester.captions()[0] == "{score} snow"
+}
+
+test "the swatch after a repair has its own lowest scene, and the first on a tie" {
+  var tester = Tester.open(fixtures.hud)
+  _ = tester.try_shared("f", "#000000")
+  expect tester.swatches() == ["#ffffff on #909090", "#000000 on #0a0e13"]
+  expect tester.captions() == ["3.19 snow", "1.08 night"]
+  _ = tester.try_shared("b", "#000000")
+  expect tester.captions() == ["3.19 snow", "21.00 night"]
+}
+
+test "each vision has its own lowest scene, and the finding has every failing one" {
+  colors = [
+    ("red", "#e5534b80"),
+    ("green", "#57a33e80"),
+    ("night", "#101820"),
+    ("snow", "#f0f0f0"),
+  ].map(((name, value)) => NamedColor { name, value: fixtures.rgba(value) })
+  target = check.Target { metric: :distance, minimum: 12 }
+  zones = palette.Pair {
+    screen: "Map",
+    name: "Zones",
+    front: 0,
+    back: 1,
+    scenes: [2, 3],
+    target,
+    sample: :markers,
+  }
+
+  deuteranopia = palette_file.parse(fixtures.example).palette.visions[2]
+  var tester = Tester.new(Palette.new(colors, [check.typical, deuteranopia], [zones]))
+  expect tester.swatches("████")[0] == "#eaa19d on #a3c997"
+  expect tester.captions()[0] == "14.28 snow" and tester.captions()[2] == "0.93 night"
+  _ = tester.press("s")
+  expect io.read_text("game.json")
+    .contains(`"scene_scores":{"Deuteranopia":{"night":0.93,"snow":1.50}}}`)
+}
+
+test "the small swatches and the chips show blends too" {
+  var tester = at_tracks()
+  _ = tester.try_shared("b", "#ffffff")
+  small = tester.frame().runs().flat_map(row => row.filter(run => run.text == " Aa "))
+  expect small.map(run => written(run.style.background)) == ["#767676", "#7d7d7d"]
+
+  var hud = Tester.open(fixtures.hud)
+  _ = hud.press(each("", "a"))
+  chips =
+    hud.frame().runs().flat_map(row => row.filter(run => run.style.color == run.style.background))
+  expect chips.any(run => run.style.color == :rgb(0x90, 0x90, 0x90))
+  expect not chips.any(run => run.style.color == :rgb(0, 0, 0))
+}
+
+test "at 80 by 24, every digit shows, and a scene's name keeps its start and its end" {
+  scene = "St" + each("x", "色").repeat(each(0, 2, 90)) + "9%"
+  hud = palette_file.parse(
+    fixtures.hud.replace("snow", scene).replace("#ffffff", "#fffffffe")
+  ).palette
+  locked = hud.colors.map(each => NamedColor { ..each, is_locked: true })
+  visions = palette_file.parse(fixtures.example).palette.visions
+  var tester =
+    Tester.new(Palette.new(locked, visions, List.filled(3, hud.pairs[0])).with_symbol(0, "star"))
+  screen = tester.press("a{up}\rb#fffffffe\r")
+  expect screen.contains("#fffffffe (locked) on panel #00000066 (locked)")
+  expect screen.words().list().join(" ").contains("#fffffffe Δ83.52 locked")
+  expect screen.words().list().count(word => word.starts_with("St") and word.ends_with("9%")) >= 4
+}
+
+test "an effect's row names its scene beside its vision, and cuts a long name's middle" {
+  current = copy at_tracks().app.palette()
+  colors = current.colors.map(each => NamedColor { ..each, name: "{each.name}-field-at-noon" })
+  var renamed = Tester.new(Palette.new(colors, current.visions, current.pairs))
+  lines = renamed.try_shared("b", "#ffffff").lines()
+  expect lines.any(
+    line => ["HUD: Score", "4.54→4.11", "≥4.5", "Typical", "snow…noon"].all(
+      part => line.contains(part)
+    )
+  )
 }
