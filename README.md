@@ -6,14 +6,14 @@ A full-screen review queue for a game's color pairs. It shows the worst pair as 
     cp examples/skirmish.json tmp/game.json
     tmp/main tmp/game.json
 
-It's laid out for 80 by 24 or larger.
+It's laid out for 80 by 24 or larger. For a translucent HUD, try examples/overlay.json.
 
 | Key | What it does |
 |-|-|
-| ↑ ↓ | Choose a replacement color. Δ is how far it is from the old one. |
+| ↑ ↓ | Choose a replacement color. Δ is how different it looks from the old one. |
 | ← → | Choose where it goes: the shared color, a new color for this screen, or a new one for this pair. |
 | Enter | Apply it. One that isn't safe lists what it breaks, and waits for `y`. A split off a locked color says "locked", and waits for `y` too. |
-| f, b | Preview a front or a back color of your own. |
+| f, b | Preview a front or a back color of your own. Six digits are opaque. |
 | r | Request a symbol instead. |
 | Tab | Move to the list of effects to scroll it, or back. |
 | n, p | Go to the next or the previous pair in the queue. |
@@ -45,7 +45,21 @@ The search for repairs is a quick one, so "0 safe" means that none was found, an
 - **A pair has one target,** with at most two decimals. `contrast` is WCAG 2's ratio, from 1 to 21. `distance` is measured in Oklab, where black to white is about 100. It counts hue too, so it suits rival markers. `"sample": "text"` or `"markers"` chooses how the swatches look.
 - **A vision is a matrix** whose rows give red, green and blue. It multiplies linear light, or with `"space": "srgb"` the stored values. The untransformed colors are always checked too, as "Typical". The example's matrices are from Machado, Oliveira and Fernandes (2009).
 - **Saving rewrites this file.** It adds `repairs`, a record of what you changed, and `findings`, each pair that still fails with its scores and any symbol requested. Open it again to carry on.
-- **A symbol is saved on its pair,** with the scores that you accepted: `"symbol": {"note": "star", "excuses": ["Typical"], "scores": {"Typical": 2.68}}`. If a repair or an edit by hand takes one lower, the pair is back in the queue.
+- **A symbol is saved on its pair,** with the scores that you accepted: `"symbol": {"note": "star", "metric": "contrast", "excuses": ["Typical"], "scores": {"Typical": 2.68}}`. If a repair or an edit by hand takes one lower, or you change the pair from `contrast` to `distance` or back, it's in the queue again.
+
+## Translucent colors
+
+A color may be `#rrggbbaa`, where `aa` is its opacity. One that ends in `ff` is opaque, and is saved with six digits. A pair lists the scenes that may be behind it, which are opaque colors of the palette:
+
+```json
+{"screen": "HUD", "name": "Score", "front": "text", "back": "panel", "over": ["night", "snow"], "contrast": 4.5}
+```
+
+- **The blend.** In a `contrast` pair, the back lies on the scene, and the front lies on that result. In a `distance` pair they stand side by side, each on the scene. Each laying gives, for each stored channel, (aa × top + (255 − aa) × under) / 255, rounded to the nearest whole value. A vision transforms the finished blends. So a panel of #00000066 looks #0a0e13 over a night of #101820, and #909090 over snow of #f0f0f0, and white text on it scores 19.35 and 3.19.
+- **A pair needs scenes** only if a translucent color would lie directly on one. A file that lacks them is refused, and so is a typed color that would leave a pair without them, or make a scene translucent.
+- **A pair is checked under each vision over each scene,** and ranked by its lowest score. Each swatch shows the scene that scores lowest. Its findings and its symbol have `"scene_scores": {"Typical": {"snow": 3.19}}` in place of `scores`.
+- **Being a scene is a use of a color.** A change of the shared color reaches it, and so does a split for its screen, but a split for a pair doesn't.
+- **Suggestions keep a color's opacity,** except for one: the same color at the least higher opacity that fixes the pair. For that panel it's #00000082.
 
 ## What's proved
 

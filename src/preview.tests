@@ -222,10 +222,10 @@ test "a preview agrees with a plain model" (sketch: Sketch, paint: Paint) {
   _ = compare_with_model(sketch.palette(), paint.value())
 }
 
-test "the example's previews agree with the model, and between them have every outcome" {
-  skirmish = palette_file.parse(fixtures.example).palette
+test "an example's previews agree with the model, and between them have every outcome" {
+  example = palette_file.parse(each(fixtures.example, fixtures.overlay)).palette
   var outcomes = Set<Outcome>()
-  for named in skirmish.colors { outcomes.add_all(compare_with_model(skirmish, named.value)) }
+  for named in example.colors { outcomes.add_all(compare_with_model(example, named.value)) }
   expect outcomes == Set.of(Outcome.all)
 }
 

@@ -140,7 +140,7 @@ test "a failure is out of the queue just while it's no worse than was accepted" 
   _ = follow_excuses(sketch.palette(), steps)
 }
 
-test "that holds through a long review of the example, in which many excuses end" {
+test "that holds through a long review of an example, in which many excuses end" {
   var rng = random.new(each(1, 2)), steps = List<Step>()
   for _ in 0..300 {
     pick = Pick { number: u8(rng.below(256)) }
@@ -149,5 +149,6 @@ test "that holds through a long review of the example, in which many excuses end
     steps.push(kinds[rng.below(kinds.size)])
   }
 
-  expect follow_excuses(palette_file.parse(fixtures.example).palette, steps) >= 10
+  example = palette_file.parse(each(fixtures.example, fixtures.overlay)).palette
+  expect follow_excuses(example, steps) >= 10
 }

@@ -117,9 +117,9 @@ test "suggestions fix their pair, and are few, near and in order" (
   expect_good_suggestions(sketch.palette(), pick.among(sketch.pairs.size), scope)
 }
 
-test "the example's suggestions keep those rules too" {
-  skirmish = palette_file.parse(fixtures.example).palette
-  expect_good_suggestions(skirmish, each(skirmish.queue()), each(Scope.all))
+test "the examples' suggestions keep those rules too" {
+  example = palette_file.parse(each(fixtures.example, fixtures.overlay)).palette
+  expect_good_suggestions(example, each(example.queue()), each(Scope.all))
 }
 
 // The shared repairs of the panel, in the HUD's file after these edits.

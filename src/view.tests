@@ -506,7 +506,7 @@ test "the rules hold through a long and reckless session" {
   }
 
   moves.grow_by(50, :undo)
-  expect play(palette_file.parse(fixtures.example).palette, moves) >= 3
+  expect play(palette_file.parse(each(fixtures.example, fixtures.overlay)).palette, moves) >= 3
 }
 
 test "the arrows choose a color again after a dialog, or a visit to the effects" {
