@@ -63,6 +63,36 @@ def large_palette():
     }
 
 
+def with_scenes(palette):
+    """Most of its colors become translucent. The scenes are among the backs that stay opaque."""
+    rng = random.Random(2)
+    scenes = ["c0", "c1", "c2", "c5"]
+    return {
+        **palette,
+        "colors": [
+            color if color["name"] in scenes
+            else {**color, "value": f"{color['value']}{rng.randrange(96, 255):02x}"}
+            for color in palette["colors"]
+        ],
+        "pairs": [{**pair, "over": rng.sample(scenes, 3)} for pair in palette["pairs"]],
+    }
+
+
+@cache
+def laid_on(top, under):
+    *channels, opacity = bytes.fromhex(top[1:].ljust(8, "f"))
+    mixes = zip(channels, bytes.fromhex(under[1:]))
+    return "#" + bytes(round((opacity * a + (255 - opacity) * b) / 255) for a, b in mixes).hex()
+
+
+def looks(pair, values, scene):
+    front, back = values[pair["front"]], values[pair["back"]]
+    if scene is None:
+        return front, back
+    back = laid_on(back, values[scene])
+    return laid_on(front, back if "contrast" in pair else values[scene]), back
+
+
 def times(matrix, channels):
     return [sum(weight * channel for weight, channel in zip(row, channels)) for row in matrix]
 
@@ -97,9 +127,17 @@ def distance(one, other):
     return 100 * math.dist(oklab(one), oklab(other))
 
 
+def failures(finding):
+    """Each score, by its vision and its scene."""
+    if "scores" in finding:
+        return {(vision, None): score for vision, score in finding["scores"].items()}
+    by_vision = finding["scene_scores"].items()
+    return {(vision, scene): score for vision, each in by_vision for scene, score in each.items()}
+
+
 def share_of_target(finding):
     lowest = 1 if finding["metric"] == "contrast" else 0
-    worst, target = Fraction(str(min(finding["scores"].values()))), Fraction(str(finding["target"]))
+    worst, target = Fraction(str(min(failures(finding).values()))), Fraction(str(finding["target"]))
     return (worst - lowest) / (target - lowest)
 
 
@@ -111,28 +149,35 @@ def findings(palette):
         metric, measure = ("contrast", contrast) if "contrast" in pair else ("distance", distance)
         scores = {}
         for vision in VISIONS:
-            score = measure(seen(values[pair["front"]], vision), seen(values[pair["back"]], vision))
-            if score < pair[metric]:
-                scores[vision] = math.floor(100 * score) / 100
+            for scene in pair.get("over", [None]):
+                score = measure(*(seen(look, vision) for look in looks(pair, values, scene)))
+                if score < pair[metric]:
+                    scores.setdefault(vision, {})[scene] = math.floor(100 * score) / 100
+        if "over" not in pair:
+            scores = {vision: each[None] for vision, each in scores.items()}
         if scores:
             found.append({
                 "pair": f"{pair['screen']}: {pair['name']}",
                 "status": "needs_review",
                 "metric": metric,
                 "target": pair[metric],
-                "scores": scores,
+                "scene_scores" if "over" in pair else "scores": scores,
             })
     return sorted(found, key=share_of_target)
 
 
 def failing_checks(palette):
-    return {(each["pair"], vision) for each in findings(palette) for vision in each["scores"]}
+    return {(each["pair"], where) for each in findings(palette) for where in failures(each)}
 
 
 def locked_uses(palette):
     locked = {color["name"] for color in palette["colors"] if color["locked"]}
-    sides = "front", "back"
-    return {(pair["name"], side) for pair in palette["pairs"] for side in sides if pair[side] in locked}
+    return {
+        (pair["name"], use)
+        for pair in palette["pairs"]
+        for use, name in enumerate([pair["front"], pair["back"], *pair.get("over", [])])
+        if name in locked
+    }
 
 
 def review(palette, keys):
@@ -161,24 +206,40 @@ def review(palette, keys):
         return json.load(file)
 
 
+def check_review(before):
+    # Enter takes the first suggestion and its name, but stops at a split off a locked color.
+    # Esc closes any dialog that the last one opened.
+    unconfirmed = review(before, b"\r" * 20 + b"\x1bsq")
+    assert unconfirmed["repairs"] and locked_uses(unconfirmed) == locked_uses(before)
+
+    # A y confirms that split. Elsewhere it does nothing, or ends a new color's name.
+    after = review(before, b"\ry" * 20 + b"\x1bsq")
+    assert locked_uses(after) < locked_uses(before)
+
+    assert len(after["repairs"]) >= 10, after["repairs"]
+    assert failing_checks(after) < failing_checks(before)
+    assert all(color in after["colors"] for color in before["colors"] if color["locked"])
+    assert after["visions"] == before["visions"]
+    check_saved(after)
+
+
+def check_saved(after):
+    for saved, expected in zip(after["findings"], findings(after), strict=True):
+        assert saved == expected, (saved, expected)
+
+    # The saved file opens again, and a second save changes nothing.
+    assert review(after, b"sq") == after
+
+
+def check_review_over_scenes(before):
+    after = review(before, b"\ry" * 6 + b"\x1bsq")
+    assert len(after["repairs"]) >= 3, after["repairs"]
+    assert all(color in after["colors"] for color in before["colors"] if color["locked"])
+    assert len(failing_checks(after)) < len(failing_checks(before))
+    check_saved(after)
+
+
 signal.alarm(120)
-before = large_palette()
-
-# Enter takes the first suggestion and its name, but stops at a split off a locked color.
-# Esc closes any dialog that the last one opened.
-unconfirmed = review(before, b"\r" * 20 + b"\x1bsq")
-assert unconfirmed["repairs"] and locked_uses(unconfirmed) == locked_uses(before)
-
-# A y confirms that split. Elsewhere it does nothing, or ends a new color's name.
-after = review(before, b"\ry" * 20 + b"\x1bsq")
-assert locked_uses(after) < locked_uses(before)
-
-assert len(after["repairs"]) >= 10, after["repairs"]
-assert failing_checks(after) < failing_checks(before)
-assert all(color in after["colors"] for color in before["colors"] if color["locked"])
-assert after["visions"] == before["visions"]
-for saved, expected in zip(after["findings"], findings(after), strict=True):
-    assert saved == expected, (saved, expected)
-
-# The saved file opens again, and a second save changes nothing.
-assert review(after, b"sq") == after
+check_review(large_palette())
+signal.alarm(120)
+check_review_over_scenes(with_scenes(large_palette()))
