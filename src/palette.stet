@@ -178,7 +178,7 @@ pub fn Palette.viewings(self, pair: Size) -> List<Viewing> {
 }
 
 fn every_viewing(visions: Size, scenes: Size) -> List<Viewing> {
-  positions(visions).flat_map(vision => positions(scenes).map(scene => Viewing { vision, scene }))
+  List.filled_by(visions * scenes, at => Viewing { vision: at / scenes, scene: at % scenes })
 }
 
 pub fn Palette.passes(self, pair: Size, viewing: Viewing) -> Bool {

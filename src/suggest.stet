@@ -86,7 +86,7 @@ fn recolorings(
     candidates(original, ruler).filter(value => all_pass(edit own, current.visions, value))
   nearest = all_fixes.first() else return []
   limit = ruler.gap(original, nearest) + max_detour
-  fixes = all_fixes.filter(value => ruler.gap(original, value) <= limit)
+  fixes = all_fixes[..all_fixes.partition_point(value => ruler.gap(original, value) <= limit)]
 
   var chosen: List<Rgba> = [nearest]
   harmless = fixes.first_where(value => all_pass(edit passing, current.visions, value))
