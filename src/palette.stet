@@ -61,20 +61,24 @@ pub fn Pair.is_excused(self, viewing: Viewing) -> Bool { @accepted(viewing) is n
 
 pub fn Pair.has_excuse(self) -> Bool { @symbol is some(symbol) and not symbol.excused.is_empty() }
 
+// Whether its scenes are opaque, and it has some if it needs them.
+pub fn Pair.can_blend(self, colors: [NamedColor]) -> Bool {
+  require @fits(colors)
+
+  if @scenes.is_empty() {
+    not @target.metric.needs_scene(colors[@front].value, colors[@back].value)
+  } else {
+    @scenes.all(scene => colors[scene].value.is_opaque())
+  }
+}
+
 // Why a pair's colors can't be blended.
 pub data Flaw { message: Text }
 
-pub fn Pair.flaw(self, colors: [NamedColor]) -> Flaw? {
-  require @fits(colors)
-
-  problem: Text = if @scenes.first_where(scene => not colors[scene].value.is_opaque())
-      is some(scene) {
-    "can't have a translucent scene, \"{colors[scene].name}\""
-  } else if @scenes.is_empty()
-      and @target.metric.needs_scene(colors[@front].value, colors[@back].value) {
-    "needs scenes in \"over\" for a translucent color to lie on"
-  } else {
-    return none
+pub fn Pair.flaw(self, colors: [NamedColor]) -> Flaw {
+  problem: Text = match @scenes.first_where(scene => not colors[scene].value.is_opaque()) {
+    some(scene) => "can't have a translucent scene, \"{colors[scene].name}\""
+    none => "needs scenes in \"over\" for a translucent color to lie on"
   }
 
   Flaw { message: "the pair \"{@title()}\" {problem}" }
@@ -123,7 +127,7 @@ pub type Palette {
   pub readonly colors: List<NamedColor>,
   pub readonly visions: List<Vision>,
   pub readonly pairs: List<Pair>,
-} where visions.size > 0, pairs.all(pair => pair.fits(colors) and pair.flaw(colors) is none)
+} where visions.size > 0, pairs.all(pair => pair.fits(colors) and pair.can_blend(colors))
   // Only a check that exists, and fails now, but no worse than was accepted, can be excused.
   claim every pair in @pairs {
     every viewing: Viewing {
@@ -140,7 +144,7 @@ pub fn Palette.new(
   take visions: List<Vision>,
   pairs: [Pair],
 ) -> Palette {
-  require visions.size > 0, pairs.all(pair => pair.fits(colors) and pair.flaw(colors) is none)
+  require visions.size > 0, pairs.all(pair => pair.fits(colors) and pair.can_blend(colors))
   claim result.colors == colors and identical(result.visions, visions)
 
   // It changes nothing about a pair but its excuses, and keeps just those that still stand.
@@ -178,7 +182,19 @@ pub fn Palette.viewings(self, pair: Size) -> List<Viewing> {
 }
 
 fn every_viewing(visions: Size, scenes: Size) -> List<Viewing> {
-  List.filled_by(visions * scenes, at => Viewing { vision: at / scenes, scene: at % scenes })
+  require scenes > 0
+  claim every viewing: Viewing {
+    result.has(viewing) == (viewing.vision < visions and viewing.scene < scenes)
+  }
+
+  all = List.filled_by(visions * scenes, at => Viewing { vision: at / scenes, scene: at % scenes })
+  prove every viewing: Viewing {
+    if viewing.vision < visions and viewing.scene < scenes {
+      all.get(viewing.vision * scenes + viewing.scene) == viewing
+    }
+  }
+
+  all
 }
 
 pub fn Palette.passes(self, pair: Size, viewing: Viewing) -> Bool {
@@ -242,10 +258,23 @@ pub fn Palette.failing_scores(self, pair: Size) -> Map<Viewing, Score> {
 
 pub fn Palette.needs_review(self, pair: Size) -> Bool {
   require pair < @pairs.size
+  claim result == any viewing: Viewing {
+    @has_viewing(pair, viewing)
+      and not @passes(pair, viewing)
+      and @pairs[pair].accepted(viewing) is none
+  }
 
-  @viewings(pair).any(viewing => {
-    not @passes(pair, viewing) and not @pairs[pair].is_excused(viewing)
-  })
+  any vision in 0..@visions.size {
+    any scene in 0..@pairs[pair].scene_count() {
+      @is_unexcused_failure(pair, Viewing { vision, scene })
+    }
+  }
+}
+
+fn Palette.is_unexcused_failure(self, pair: Size, viewing: Viewing) -> Bool {
+  require @has_viewing(pair, viewing)
+
+  not @passes(pair, viewing) and not @pairs[pair].is_excused(viewing)
 }
 
 // Whether the pair fails, but only in ways that its symbol excuses.
@@ -258,16 +287,10 @@ pub fn Palette.relies_on_symbol(self, pair: Size) -> Bool {
 // How near the pair comes to its target, where it's worst.
 fn Palette.progress(self, pair: Size) -> Int { @pairs[pair].target.progress(@worst_score(pair)) }
 
-spec fn Palette.share(self, pair: Size) -> check.Share {
+spec fn Palette.share(self, pair: Size, worst: Score) -> check.Share {
   require pair < @pairs.size
 
-  @pairs[pair].target.share(@worst_score(pair))
-}
-
-spec fn Palette.goes_before(self, one: Size, other: Size) -> Bool {
-  require one < @pairs.size, other < @pairs.size
-
-  @share(one).is_below(@share(other)) or (one < other and not @share(other).is_below(@share(one)))
+  @pairs[pair].target.share(worst)
 }
 
 // The positions of the pairs that need review, the worst first. Ties keep the file's order.
@@ -289,17 +312,22 @@ pub fn Palette.queue(self) -> List<Size> {
 
   // Each pair is worse than all that follow it, or else is as bad and comes first in the file.
   claim every later in 0..result.size {
-    every earlier in 0..later { @goes_before(result[earlier], result[later]) }
+    every earlier in 0..later {
+      one = @share(result[earlier], @worst_score(result[earlier]))
+      other = @share(result[later], @worst_score(result[later]))
+      one.is_below(other) or (result[earlier] < result[later] and not other.is_below(one))
+    }
   }
 
   waiting = positions(@pairs.size).filter(pair => @needs_review(pair))
   progress = positions(@pairs.size).map(pair => @progress(pair))
   prove every one in waiting {
     every other in waiting {
-      (progress[one] < progress[other]) == @share(one).is_below(@share(other))
+      (progress[one] < progress[other])
+        == @share(one, @worst_score(one)).is_below(@share(other, @worst_score(other)))
     }
   } by {
-    check.rounding_keeps_order(@share(one), @share(other))
+    check.rounding_keeps_order(@share(one, @worst_score(one)), @share(other, @worst_score(other)))
   }
 
   waiting.sorted_by(pair => progress[pair])
@@ -341,6 +369,7 @@ pub proof fn symbol_hides_nothing_worse(
   colors: [NamedColor],
 ) {
   require pair < seen.pairs.size, colors.size == seen.colors.size
+  require seen.pairs.all(each => each.can_blend(colors))
   claim if Palette.new(colors, seen.visions, seen.with_symbol(pair, note).pairs) returns later {
     every viewing in seen.viewings(pair) {
       later.needs_review(pair)

@@ -88,7 +88,7 @@ pub fn parse(bytes: [u8]) -> Document {
 
   pairs = file.pairs.map(entry => {
     pair = entry.resolve(names)
-    if pair.flaw(colors) is some(flaw) { fail Invalid { message: flaw.message } }
+    if not pair.can_blend(colors) { fail Invalid { message: pair.flaw(colors).message } }
     symbol = entry.symbol else return pair
     Pair { ..pair, symbol: symbol.resolve(names, pair, colors, visions) }
   })

@@ -2,7 +2,7 @@
 // differ from the real thing.
 import ./check { Layers, Metric, Score }
 import ./palette { Palette, Viewing, positions }
-import ./repair { Repair, Site, asks_the_same, value_at }
+import ./repair { Repair, Site, asks_the_same }
 
 pub type Influence = harms | helps | neither
 
@@ -29,24 +29,38 @@ pub data Effect {
   returns_to_queue: Bool,
 }
 
+spec fn is_broken(pair: Size, viewing: Viewing, before: Palette, after: Palette) -> Bool {
+  require asks_the_same(before, after)
+
+  before.has_viewing(pair, viewing)
+    and before.passes(pair, viewing)
+    and not after.passes(pair, viewing)
+}
+
+spec fn passes_everywhere(current: Palette, pair: Size) -> Bool {
+  every viewing: Viewing {
+    if current.has_viewing(pair, viewing) { current.passes(pair, viewing) }
+  }
+}
+
 // The rules for harm and help, as NOTES.md words them.
 spec fn true_outcome(pair: Size, before: Palette, after: Palette) -> Outcome {
   require pair < before.pairs.size, asks_the_same(before, after)
 
-  viewings = before.viewings(pair)
-  if any each in viewings { before.passes(pair, each) and not after.passes(pair, each) } {
-    return :breaks
+  if any each: Viewing { is_broken(pair, each, before, after) } { return :breaks }
+  if passes_everywhere(before, pair) { return :still_passes }
+  if passes_everywhere(after, pair) { return :fixes }
+
+  lowers_a_failure = any each: Viewing {
+    before.has_viewing(pair, each)
+      and not before.passes(pair, each)
+      and after.score(pair, each) < before.score(pair, each)
   }
 
-  if every each in viewings { before.passes(pair, each) } { return :still_passes }
-  if every each in viewings { after.passes(pair, each) } { return :fixes }
-
-  lowers_a_failure = any each in viewings {
-    not before.passes(pair, each) and after.score(pair, each) < before.score(pair, each)
-  }
-
-  raises_a_failure = any each in viewings {
-    not before.passes(pair, each) and after.score(pair, each) > before.score(pair, each)
+  raises_a_failure = any each: Viewing {
+    before.has_viewing(pair, each)
+      and not before.passes(pair, each)
+      and after.score(pair, each) > before.score(pair, each)
   }
 
   if lowers_a_failure { :worsens } else if raises_a_failure { :improves } else { :still_fails }
@@ -94,6 +108,35 @@ fn effect_on(pair: Size, before: Palette, after: Palette) -> Effect {
   sinking = all.filter(at => now[at] < minimum and now[at] < was[at])
   rising = all.filter(at => was[at] < minimum and now[at] > was[at])
 
+  prove after.viewings(pair) == viewings
+  prove every each: Viewing {
+    if before.has_viewing(pair, each) {
+      any at in 0..viewings.size {
+        viewings[at] == each
+          and was[at] == before.score(pair, each)
+          and now[at] == after.score(pair, each)
+      }
+    }
+  }
+
+  prove every at, each in viewings {
+    before.has_viewing(pair, each)
+      and was[at] == before.score(pair, each)
+      and now[at] == after.score(pair, each)
+  }
+
+  prove (was[worst_was] >= minimum) == passes_everywhere(before, pair)
+  prove (now[worst_now] >= minimum) == passes_everywhere(after, pair)
+  prove every at, each in viewings {
+    newly_failing.has(at) == is_broken(pair, each, before, after)
+  }
+
+  prove every at in 0..viewings.size {
+    sinking.has(at) == (now[at] < minimum and now[at] < was[at])
+  }
+
+  prove every at in 0..viewings.size { rising.has(at) == (was[at] < minimum and now[at] > was[at]) }
+
   (outcome, shown) = if newly_failing.min_by(at => now[at]) is some(broken) {
     (Outcome.breaks, broken)
   } else if was[worst_was] >= minimum {
@@ -138,27 +181,12 @@ fn effects_on_others(site: Site, before: Palette, after: Palette) -> List<Effect
     .sorted_by(each => Int(each.outcome))
 }
 
-fn breaks_nothing(before: Palette, after: Palette) -> Bool {
-  proved require asks_the_same(before, after)
-  claim result == not some_passing_pair_fails(before, after)
-
-  every pair in 0..before.pairs.size {
-    before.viewings(pair).all(viewing => {
-      after.passes(pair, viewing) or not before.passes(pair, viewing)
-    })
-  }
-}
-
 // The rule for a safe repair, as NOTES.md words it.
 spec fn some_passing_pair_fails(before: Palette, after: Palette) -> Bool {
   require asks_the_same(before, after)
 
   any pair in 0..before.pairs.size {
-    any viewing: Viewing {
-      before.has_viewing(pair, viewing)
-        and before.passes(pair, viewing)
-        and not after.passes(pair, viewing)
-    }
+    any viewing: Viewing { is_broken(pair, viewing, before, after) }
   }
 }
 
@@ -193,7 +221,8 @@ pub fn Preview.new(before: Palette, repair: Repair) -> Preview {
   require repair.site.pair < before.pairs.size
   claim if succeeds {
     result.repair == repair
-      and result.is_safe == not some_passing_pair_fails(before, repair.applied_to(before))
+      and repair.applied_to(before) returns applied
+      and result.is_safe == not some_passing_pair_fails(before, applied)
       and result.leaves_lock == before.colors[repair.site.color(before)].is_locked
   }
 
@@ -202,7 +231,7 @@ pub fn Preview.new(before: Palette, repair: Repair) -> Preview {
     applied = repair.applied_to(before)
     every pair in 0..before.pairs.size {
       if applied.needs_review(pair) and not before.needs_review(pair) {
-        any viewing in before.viewings(pair) {
+        any viewing: Viewing {
           before.pairs[pair].accepted(viewing) is some(accepted)
             and applied.score(pair, viewing) < accepted
         }
@@ -247,18 +276,11 @@ pub fn Preview.new(before: Palette, repair: Repair) -> Preview {
 
   site = repair.site
   after = repair.applied_to(before)
-  others = effects_on_others(site, before, after)
+  (own, others) = (effect_on(site.pair, before, after), effects_on_others(site, before, after))
+  is_safe = own.outcome is not :breaks and others.all(effect => effect.outcome is not :breaks)
   prove every pair in 0..before.pairs.size {
-    if not site.reaches_pair(before, pair) {
-      value_at(after, pair, :front) == value_at(before, pair, :front)
-        and value_at(after, pair, :back) == value_at(before, pair, :back)
-        and after.values(pair) == before.values(pair)
-    }
-  }
-
-  prove every pair in 0..before.pairs.size {
-    every viewing in before.viewings(pair) {
-      if before.passes(pair, viewing) and not after.passes(pair, viewing) {
+    every viewing: Viewing {
+      if is_broken(pair, viewing, before, after) {
         site.reaches_pair(before, pair) and true_outcome(pair, before, after) is :breaks
       }
     }
@@ -273,18 +295,25 @@ pub fn Preview.new(before: Palette, repair: Repair) -> Preview {
 
   Preview {
     repair,
-    is_safe: breaks_nothing(before, after),
+    is_safe,
     leaves_lock: before.colors[site.color(before)].is_locked,
     step: greatest_step(site, before, after),
-    own: effect_on(site.pair, before, after),
+    own,
     others,
   }
+}
+
+// To a proof, this is none if the call doesn't return, which it can't rule out for long lists.
+fn try_preview(current: Palette, repair: Repair) -> Preview? {
+  require repair.site.pair < current.pairs.size
+
+  Preview.new(current, repair) catch _ { none }
 }
 
 // Whether this is what `Preview.new` gives for that palette, so that all of its claims apply.
 pub spec fn Preview.is_of(self, current: Palette) -> Bool {
   @repair.site.pair < current.pairs.size
-    and Preview.new(current, @repair) returns fresh
+    and try_preview(current, @repair) is some(fresh)
     and fresh == self
 }
 

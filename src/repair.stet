@@ -1,6 +1,6 @@
 // The one way that a color in a palette changes, and the rules that it keeps.
 import ./color { Rgb, Rgba }
-import ./palette { NamedColor, Pair, Palette }
+import ./palette { NamedColor, Pair, Palette, Viewing }
 
 pub type Side = front | back
 
@@ -183,6 +183,16 @@ pub spec fn asks_the_same(before: Palette, after: Palette) -> Bool {
     }
 }
 
+pub spec fn keeps_pair(before: Palette, after: Palette, pair: Size) -> Bool {
+  require pair < before.pairs.size, asks_the_same(before, after)
+
+  after.values(pair) == before.values(pair) and every viewing: Viewing {
+    if before.has_viewing(pair, viewing) {
+      after.score(pair, viewing) == before.score(pair, viewing)
+    }
+  }
+}
+
 pub spec fn value_at(current: Palette, pair: Size, side: Side) -> Rgba? {
   current.colors.get(side.of(try current.pairs.get(pair)))?.value
 }
@@ -237,6 +247,13 @@ pub fn Repair.applied_to(self, before: Palette) -> Palette {
     }
   }
 
+  // A pair that it doesn't reach has the same colors, and so the same scores.
+  claim if succeeds {
+    every pair in 0..before.pairs.size {
+      if not @site.reaches_pair(before, pair) { keeps_pair(before, result, pair) }
+    }
+  }
+
   // A split changes nothing on another screen.
   claim if succeeds and @site.scope is not :shared {
     every at, pair in before.pairs {
@@ -271,7 +288,7 @@ pub fn Repair.applied_to(self, before: Palette) -> Palette {
   // than was accepted.
   claim if succeeds {
     every at, pair in before.pairs {
-      every viewing in before.viewings(at) {
+      every viewing: Viewing {
         still_stands = pair.accepted(viewing) is some(accepted)
           and result.score(at, viewing) >= accepted
           and not result.passes(at, viewing)
@@ -284,8 +301,10 @@ pub fn Repair.applied_to(self, before: Palette) -> Palette {
   // A pair that it breaks needs review, whatever was decided about that pair before.
   claim if succeeds {
     every pair in 0..before.pairs.size {
-      every viewing in before.viewings(pair) {
-        if before.passes(pair, viewing) and not result.passes(pair, viewing) {
+      every viewing: Viewing {
+        if before.has_viewing(pair, viewing)
+            and before.passes(pair, viewing)
+            and not result.passes(pair, viewing) {
           result.needs_review(pair)
         }
       }
@@ -306,10 +325,7 @@ pub fn Repair.applied_to(self, before: Palette) -> Palette {
 }
 
 fn recolored(before: Palette, take colors: List<NamedColor>, pairs: [Pair]) -> Palette {
-  for pair in pairs {
-    if pair.flaw(colors) is some(flaw) { fail flaw }
-  }
-
+  if pairs.first_where(pair => not pair.can_blend(colors)) is some(pair) { fail pair.flaw(colors) }
   Palette.new(colors, before.visions, pairs)
 }
 
@@ -319,8 +335,10 @@ pub proof fn name_changes_no_check(repair: Repair, name: Str, before: Palette) {
   claim if repair.applied_to(before) returns previewed
       and Repair { ..repair, name }.applied_to(before) returns named {
     every pair in 0..before.pairs.size {
-      named.values(pair) == previewed.values(pair) and every viewing in before.viewings(pair) {
-        named.passes(pair, viewing) == previewed.passes(pair, viewing)
+      named.values(pair) == previewed.values(pair) and every viewing: Viewing {
+        if before.has_viewing(pair, viewing) {
+          named.passes(pair, viewing) == previewed.passes(pair, viewing)
+        }
       }
     }
   }

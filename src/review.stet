@@ -1,5 +1,5 @@
 // A tester's decisions about a palette, and undoing them.
-import ./palette { Palette }
+import ./palette { Palette, Viewing }
 import ./palette_file { Document }
 import ./preview { Outcome, Preview }
 import ./repair { Repair, keeps_locks }
@@ -68,8 +68,9 @@ pub fn Review.apply(edit self, repair: Repair) {
 
   // Every pair that it breaks is in the queue.
   claim every pair in 0..@document.palette.pairs.size {
-    every viewing in (old @document.palette).viewings(pair) {
-      if (old @document.palette).passes(pair, viewing) {
+    every viewing: Viewing {
+      if (old @document.palette).has_viewing(pair, viewing)
+          and (old @document.palette).passes(pair, viewing) {
         @document.palette.passes(pair, viewing) or @queue.has(pair)
       }
     }
