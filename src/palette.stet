@@ -1,6 +1,6 @@
 // A game's colors, the places where they meet, and the queue of those that need a decision.
 import ./check { Layers, Score, Target, Vision }
-import ./color { Rgba }
+import ./color { Rgb, Rgba }
 
 pub data NamedColor { name: Text, value: Rgba, is_locked: Bool = false }
 
@@ -376,6 +376,29 @@ pub proof fn symbol_hides_nothing_worse(
         or later.score(pair, viewing) >= seen.score(pair, viewing)
         or later.passes(pair, viewing)
     }
+  }
+}
+
+// No vision or scene goes unchecked, and each score is for the colors in the palette. A pair
+// without scenes would score the same over any.
+pub proof fn scores_every_scene(current: Palette, at: Size, vision: Size, anything: Rgb) {
+  require at < current.pairs.size, vision < current.visions.size
+
+  spec pair = current.pairs[at]
+  spec (front, back) = (current.colors[pair.front].value, current.colors[pair.back].value)
+  claim every scene, used in pair.scenes {
+    layers = Layers { front, back, scene: current.colors[used].value.rgb }
+    current.colors[used].value.opacity == 255
+      and current.has_viewing(at, Viewing { vision, scene })
+      and current.score(at, Viewing { vision, scene })
+        == pair.target.metric.score_blend(current.visions[vision], layers)
+  }
+
+  claim if pair.scenes.is_empty() {
+    layers = Layers { front, back, scene: anything }
+    current.has_viewing(at, Viewing { vision })
+      and current.score(at, Viewing { vision })
+        == pair.target.metric.score_blend(current.visions[vision], layers)
   }
 }
 
