@@ -63,41 +63,43 @@ A color may be `#rrggbbaa`, where `aa` is its opacity. One that ends in `ff` is 
 
 ## What's proved
 
-These hold for any palette, and for every action that finishes. They take the score of two colors as given, since that arithmetic is only tested. They stop at the program's state, so drawing it is only tested too.
+These hold for any palette, and for every action that finishes. They take the blend and the score of two colors as given, since that arithmetic is only tested. They stop at the program's state, so drawing it is only tested too.
 
 **Repairs and locks**
-- A repair gives its value to every use of the color, to its uses on that screen, or to that one use, as you chose. It changes no other use's value, no target and no vision.
-- A color that's locked when a review begins keeps its name, value and lock through any repairs, symbols and undos. Its uses can be split off, but no series of splits takes the last.
+- A repair gives its value to every use of the color, to its uses on that screen, or to that one use, as you chose, and scenes count as uses. It changes no other use's value, no target and no vision.
+- Locks, names and last uses aside, a repair is refused exactly when it would make a scene translucent, or lay a translucent color on scenes that a pair lacks.
+- A color that's locked when a review begins keeps its name, value, opacity and lock through any repairs, symbols and undos. Its uses can be split off, but no series of splits takes the last.
 - A split off a locked color waits for `y`. No other repair, and no symbol, takes a use from a locked color.
 
 **Previews**
-- A preview calls a repair safe exactly when it makes no pair fail under a vision where that pair passed. A safe repair queues no pair but one that it takes below a score that you accepted with a symbol.
-- It lists every pair whose colors would change. Each has its true outcome and colors, and its true scores under the vision that's named. "Better" stands beside a failing score that rose, and "worse" beside one that fell.
+- A preview calls a repair safe exactly when it makes no pair fail under a vision and over a scene where that pair passed, even a pair that uses the color only as a scene. A safe repair queues no pair but one that it takes below a score that you accepted with a symbol.
+- It lists every pair whose colors or scenes would change. Each has its true outcome and colors, and its true scores under the vision and over the scene that are named. "Better" stands beside a failing score that rose, and "worse" beside one that fell.
 - It says exactly which pairs with a symbol would return to the queue. Any other pair that would join the queue is listed as breaking.
 - The previews on offer are always of the current palette.
 - Applying makes the very repair that's selected, and the name that you give a split changes no pair's colors. An unsafe one waits for `y`. Apart from an undo, nothing else makes a passing pair fail.
 
 **The queue**
-- A pair is in it exactly when it has a failure that no symbol excuses. It runs from the worst pair to the least bad, with ties in the file's order.
+- A pair is scored under every vision over every one of its scenes. One without scenes would score the same over any.
+- A pair is in it exactly when it has a failure, under some vision and over some scene, that no symbol excuses there. It runs from the worst pair to the least bad, with ties in the file's order.
 - A pair that a repair breaks is in it afterward, even if it had a symbol.
 - A failure is excused only while its score is no lower than the accepted one. A repair ends just the excuses whose checks it fixes or takes lower than that, and changes no accepted score.
 
 **Symbols, undo and saving**
-- Requesting a symbol excuses the open pair under the visions that it fails now, at their present scores, and changes no color, target, vision or other pair.
+- Requesting a symbol excuses the open pair under the visions and over the scenes where it fails now, at their present scores, and changes no color, target, vision or other pair.
 - Undo takes back one decision, and restores the palette, the symbols, the record of repairs and the queue exactly.
 - Only a save replaces a file, and a save counts only once its write has succeeded.
 
 ## What's checked as it runs
 
-Each time a palette is made, it's checked to have a vision, and every color that its pairs use.
+Each time a palette is made, it's checked to have a vision, every color that its pairs use, only opaque scenes, and scenes for each pair that needs them.
 
 ## What's only tested
 
-- The scores, in both metrics and both spaces, against published values and separate arithmetic, and that they're the same on terminals with fewer colors.
-- The order of a preview's rows, which vision each one names, the summary of screens helped and harmed, and Δ.
-- That each suggestion fixes its pair, and their order. The search samples a few thousand colors, so it can miss a nearer fix, or a safe one.
-- That the screen shows the selected preview and names a locked color before it's split, and that each key starts the action listed above.
-- That what's saved reads back the same, with the right findings and accepted scores, that an older file's excuses take the scores that it opens with, and that damaged files are handled.
+- The blends and the scores, in both metrics and both spaces, against published values and separate arithmetic, and that they're the same on terminals with fewer colors.
+- The order of a preview's rows, which vision and scene each one names, the summary of screens helped and harmed, and Δ.
+- That each suggestion fixes its pair, that a higher opacity is the least that does, and their order. The search samples a few thousand colors, so it can miss a nearer fix, or a safe one.
+- That the screen shows the selected preview, shows each swatch over its lowest scene, and names a locked color before it's split, and that each key starts the action listed above.
+- That what's saved reads back the same, with the right findings and accepted scores, that an older file's excuses take the scores that it opens with, that a new kind of target ends a symbol's excuses, and that damaged files are handled.
 - That a failed save leaves the file as it was, whichever disk call fails, and that two testers can't overwrite each other unasked. A crash during a save leaves the old file or the new one, whole. So does a disk that fails again while the old file is being put back, and then the screen says so.
 - That quitting asks about unsaved work, that "save and quit" quits just when its save succeeds, and that Ctrl-C or a signal puts unsaved work in a new file, even if the program is busy or is stopped twice.
 - Size: with 5,000 pairs, a decision takes about a third of a second.
