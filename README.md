@@ -102,4 +102,4 @@ Each time a palette is made, it's checked to have a vision, every color that its
 - That what's saved reads back the same, with the right findings and accepted scores, that an older file's excuses take the scores that it opens with, that a new kind of target ends a symbol's excuses, and that damaged files are handled.
 - That a failed save leaves the file as it was, whichever disk call fails, and that two testers can't overwrite each other unasked. A crash during a save leaves the old file or the new one, whole. So does a disk that fails again while the old file is being put back, and then the screen says so.
 - That quitting asks about unsaved work, that "save and quit" quits just when its save succeeds, and that Ctrl-C or a signal puts unsaved work in a new file, even if the program is busy or is stopped twice.
-- Size: with 5,000 pairs, a decision takes about a third of a second.
+- Size: with 5,000 pairs, a decision takes about a tenth of a second, or a quarter if each has three scenes.
