@@ -1,7 +1,8 @@
 # Notes
 
 ## Open questions
-- **Should a symbol that was requested before its pair had scenes excuse them?** It doesn't, since I accepted nothing over those scenes, so the pair is back in the queue when I add `over`. That goes for an older symbol with no `scores` too. The alternative is to hold every scene to the vision's one accepted score.
+- **May a name take a locked color's last use?** It may not, since rule 2 says so, and so "Change shared" stays closed to a locked color. To retire one, I unlock it in the file.
+- **What if a name moves a pair's scene to a color that's already one of its scenes?** The two become one, so that I can retire a near-duplicate scene. The alternative is to refuse the name.
 
 ## Rules that always hold
 1. A repair that's called safe makes no pair fail under a vision and over a scene where it passed. That holds for a pair that already fails elsewhere, and for one that uses the color only as a scene.
@@ -13,6 +14,8 @@
 7. What I save is what I get back, and a save that fails leaves my file as it was. The exception is a second disk failure while the old file is being put back. Then the screen says that the file may be the old one or the new, and the work counts as unsaved until a save succeeds.
 8. A pair is out of the queue only if, under every vision and over every one of its scenes, it passes or scores no lower than I accepted there, also after an undo, or saving and reopening.
 9. No use leaves a locked color without my `y`.
+10. Choosing a color by name adds no color, removes none, and changes no color's name, value or lock.
+11. Where both are allowed, a name previews with the same verdict and scores as that color's digits in the same scope.
 
 ## Other rules
 - The worst pair is the one whose lowest score, under any vision and over any scene, is the smallest share of the way from two equal colors to its target. Ties keep the file's order, and the worst pair comes up after each decision.
@@ -25,11 +28,16 @@
 - Each side of a pair gets up to three suggestions in each scope that keep its opacity, none with a Δ more than 15 above the nearest of them. A translucent side gets one more, however far off: the same color at the least higher opacity that makes the pair pass everywhere, if there is one. The safe ones are listed first. Among those, and again among the unsafe, splits off a locked color come last. Within each group the harmless come first, and then the smallest.
 - A pair opens on the widest scope that has a safe repair of an unlocked color. Failing that, it's the widest with a safe repair, and then the widest with any.
 - Changing a shared color reaches its uses as a scene, and so does a split for their screen. A split for a pair moves only the front or the back, and no repair is offered for a scene.
-- A typed color is taken as written, so six digits are opaque. It's refused if it would make a scene translucent, or leave a pair without scenes that it needs. The first such pair in the file is named.
-- A use may be split off a locked color. The offer's row says "locked", and the split, suggested or typed, waits for `y` before it asks for a name. The question names the color, and if the split is also unsafe, one question says both.
+- Typed text that's exactly a color's name, once trimmed, means that color, and anything else is read as digits, of which six are opaque. Text that's neither, or that names the color which that side has, is refused, and I can type again.
+- A typed color or name is refused if it would make a scene translucent, or leave a pair without scenes that it needs. The first such pair in the file is named.
+- A name moves the uses in its scope, scenes included, to that color, which may be locked. It may take an unlocked color's last use, which a split by digits may not. So there `f` and `b` open their prompt, and digits are refused once they're typed. Where a lock rules out both, the prompt doesn't open.
+- A name's record reads "Used snow #f4f6fa in place of muted #5f6678", and then "everywhere.", "for HUD." or "for HUD: Key hints."
+- Two scenes of a pair that a name has made one are saved once, in the earlier place. That scene is excused only where both still are, down to the higher of their accepted scores.
+- A use may be split off a locked color. The offer's row says "locked", and the split, suggested or typed, waits for `y` before it asks for a name. The question names the color, and if the split is also unsafe, one question says both. A name that takes uses from a locked color is marked and confirmed in the same way.
 - A color that's split off is unlocked, and needs a name that no other color has.
 - A symbol excuses each vision and scene where its pair failed when it was requested, down to the score there. A lower score ends that excuse, and so does passing. Only a new request, which excuses the present scores, or an undo brings it back. The request itself stays on the pair, and one left blank reads "any symbol".
-- A symbol in the file that has no scores, as in an older file, takes those that the file opens with if its pair has no scenes, and that isn't unsaved work. If it has scores, a vision or a scene that's missing from them isn't excused. The file knows a scene by its name, and an excuse follows a scene that's split off.
+- A symbol in the file that has no scores, as in an older file, takes those that the file opens with if its pair has no scenes, and that isn't unsaved work. If it has scores, a vision or a scene that's missing from them isn't excused. The file knows a scene by its name, and an excuse follows a scene that's split off or moved by name.
+- A symbol that was requested before its pair had scenes excuses none of them.
 - A symbol's excuses end if I change its pair from `contrast` to `distance` by hand, or back. Changing only the number doesn't end them. An older file's symbols take the kind of target that they open with.
 - Undo goes back exactly, so it also restores what a symbol excused. It reaches past a save, but not into an earlier run.
 - A file with an unknown field, a color that isn't #rrggbb or #rrggbbaa, two colors or two visions of one name, or a matrix weight beyond ±1000 is refused. So is one with a pair that lacks scenes that it needs, or has an unknown, repeated or translucent one, and the message names that pair. An empty `over` is no scenes. A file's `findings` have no effect on a review.
@@ -37,5 +45,6 @@
 - "Save and quit" quits once its save succeeds, even if it had to ask about overwriting. It stays if the save fails or I go back. A plain save never quits.
 - Each swatch, before or after, shows the blend over the scene that scores lowest under its vision, the first on a tie, with that score and the scene's name. The chips in a list show the blends over the scene where their pair scores lowest now.
 - A color's name that doesn't fit beside its value loses its start. A vision's or a scene's name that doesn't fit, in an effect's row or by its swatches, loses its middle. The title of the effects says which side the selected repair replaces.
+- If that would make two of a pair's scenes read the same, its cut names show the parts where they differ instead, as in "…night" and "daylight". If even those don't fit, each begins with its place in `over`, as in "2:lev…ht". A preview calls a scene by the name that it has before the repair.
 - After Ctrl-C, a hangup or SIGTERM, unsaved work goes to a new tooclose-unsaved-N.json in the working folder, and nowhere else. If it can't be written there, it's lost, and a message says so. A signal drops any keys that are still waiting, and a second one doesn't stop that file from being written.
 - The exit code is 0 after a quit, 1 if the file or the terminal can't be used, 2 for a wrong command line and 130 after Ctrl-C.
