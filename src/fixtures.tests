@@ -92,16 +92,29 @@ pub const hud = `
   `
 
 pub fn repaired(before: Palette, pair: Size, side: Side, scope: Scope, value: Str) -> Palette {
-  Repair.new(before, Site { pair, side, scope }, rgba(value)).applied_to(before)
+  Repair.new(before, Site { pair, side, scope }, :digits(rgba(value))).applied_to(before)
 }
 
-// Every site where a repair is allowed.
-pub fn open_sites(current: Palette) -> List<Site> {
-  sites = palette.positions(current.pairs.size).flat_map(pair => {
+// The palette once the uses in this scope have gone to that color.
+pub fn moved(before: Palette, pair: Size, side: Side, scope: Scope, color: Size) -> Palette {
+  Repair.new(before, Site { pair, side, scope }, :named(color)).applied_to(before)
+}
+
+// The value of a repair that was suggested, or typed as digits.
+pub fn digits_of(repair: Repair) -> Rgba {
+  :digits(value) = repair.replacement else panic("it names a color")
+  value
+}
+
+pub fn all_sites(current: Palette) -> List<Site> {
+  palette.positions(current.pairs.size).flat_map(pair => {
     Side.all.flat_map(side => Scope.all.map(scope => Site { pair, side, scope }))
   })
+}
 
-  sites.filter(site => site.refusal(current) is none)
+// Every site where digits are allowed.
+pub fn open_sites(current: Palette) -> List<Site> {
+  all_sites(current).filter(site => site.refusal(current) is none)
 }
 
 // A generated choice from a list whose size is generated too.

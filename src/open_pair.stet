@@ -74,7 +74,7 @@ pub fn OpenPair.site(self, side: Side) -> Site { Site { pair: @pair, side, scope
 pub fn OpenPair.try_value(edit self, current: Palette, side: Side, value: Rgba) {
   claim if (old self).describes(current) { @describes(current) }
 
-  offer = Preview.new(current, Repair.new(current, @site(side), value))
+  offer = Preview.new(current, Repair.new(current, @site(side), :digits(value)))
   prove offer.is_of(current)
   scope = @scope
   @by_scope.edit_value(offers => offers[scope].insert(0, offer))

@@ -205,7 +205,7 @@ fn greatest_step(site: Site, before: Palette, after: Palette) -> Score {
   steps.max() else panic("a pair is checked at least once")
 }
 
-// `leaves_lock` says that it splits uses off a locked color. `step` is how different the new
+// `leaves_lock` says that it takes uses from a locked color. `step` is how different the new
 // value looks from the old. `own` is the effect on the pair that's being repaired, and `others` has
 // each other pair that the repair reaches, the harmed ones first.
 pub type Preview {
@@ -218,7 +218,7 @@ pub type Preview {
 }
 
 pub fn Preview.new(before: Palette, repair: Repair) -> Preview {
-  require repair.site.pair < before.pairs.size
+  require repair.fits(before)
   claim if succeeds {
     result.repair == repair
       and repair.applied_to(before) returns applied
@@ -305,16 +305,14 @@ pub fn Preview.new(before: Palette, repair: Repair) -> Preview {
 
 // To a proof, this is none if the call doesn't return, which it can't rule out for long lists.
 fn try_preview(current: Palette, repair: Repair) -> Preview? {
-  require repair.site.pair < current.pairs.size
+  require repair.fits(current)
 
   Preview.new(current, repair) catch _ { none }
 }
 
 // Whether this is what `Preview.new` gives for that palette, so that all of its claims apply.
 pub spec fn Preview.is_of(self, current: Palette) -> Bool {
-  @repair.site.pair < current.pairs.size
-    and try_preview(current, @repair) is some(fresh)
-    and fresh == self
+  @repair.fits(current) and try_preview(current, @repair) is some(fresh) and fresh == self
 }
 
 pub spec fn breaks_no_pair(before: Palette, after: Palette) -> Bool {

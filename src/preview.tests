@@ -4,7 +4,7 @@ import ./palette_file
 import ./repair { Scope }
 
 fn recolor_front(pair: Size, scope: Scope, value: Str) -> Preview {
-  Preview.new(game(), Repair.new(game(), Site { pair, side: :front, scope }, rgba(value)))
+  Preview.new(game(), Repair.new(game(), Site { pair, side: :front, scope }, :digits(rgba(value))))
 }
 
 fn Preview.outcomes(self) -> List<(Size, Outcome)> {
@@ -47,7 +47,8 @@ test "a failing pair that sinks under one vision is harmed, even if its worst sc
   }
 
   before = Palette.new(game().colors, fixtures.visions, [strict])
-  grayed = Repair.new(before, Site { pair: 0, side: :front, scope: :shared }, rgba("#777777"))
+  grayed =
+    Repair.new(before, Site { pair: 0, side: :front, scope: :shared }, :digits(rgba("#777777")))
   expect grayed.applied_to(before).worst_score(0) > before.worst_score(0)
   expect Preview.new(before, grayed).own.outcome is :worsens
 }
@@ -183,13 +184,41 @@ fn model_step(side: repair.Side, was: ModelPair, now: ModelPair) -> Score {
   greatest
 }
 
-// Compares the previews of this value at every site with the model, and returns the outcomes met.
-fn compare_with_model(before: Palette, value: Rgba) -> Set<Outcome> {
+// A name is allowed unless that side has it already, or it would leave a locked color with no use.
+fn allows_name(before: Palette, site: Site, named: Size) -> Bool {
+  own = before.pairs[site.pair]
+  replaced = if site.side is :front { own.front } else { own.back }
+  uses = before.pairs.flat_map(pair => {
+    (pair.scenes + [pair.front, pair.back]).filter(used => used == replaced).map(_ => pair.screen)
+  })
+
+  is_retired = match site.scope {
+    :shared => true
+    :screen => uses.all(screen => screen == own.screen)
+    :pair => uses.size == 1
+  }
+
+  named != replaced and not (is_retired and before.colors[replaced].is_locked)
+}
+
+// Compares the previews at every site with the model, and returns the outcomes met.
+fn compare_with_model(before: Palette, replacement: repair.Replacement) -> Set<Outcome> {
   var outcomes = Set<Outcome>()
-  for site in fixtures.open_sites(before) {
+  for site in fixtures.all_sites(before) {
+    tried = Repair.new(before, site, replacement)
+    (value, is_allowed) = match replacement {
+      :digits(digits) => (digits, site.refusal(before) is none)
+      :named(at) => (before.colors[at].value, allows_name(before, site, at))
+    }
+
+    if not is_allowed {
+      expect Preview.new(before, tried) fails repair.Refusal(_)
+      continue
+    }
+
     reached = model_repair(before, site, value)
     refused = reached.keys().first_where(at => reached[at].is_refused())
-    shown = Preview.new(before, Repair.new(before, site, value)) catch palette.Flaw(flaw) {
+    shown = Preview.new(before, tried) catch palette.Flaw(flaw) {
       expect refused is some(at) and flaw.message.contains(before.pairs[at].title())
       continue
     }
@@ -219,14 +248,28 @@ fn screens_of(before: Palette, effects: [Effect]) -> Set<Text> {
 }
 
 test "a preview agrees with a plain model" (sketch: Sketch, paint: Paint) {
-  _ = compare_with_model(sketch.palette(), paint.value())
+  _ = compare_with_model(sketch.palette(), :digits(paint.value()))
+}
+
+test "a name's preview agrees with that model too" (sketch: Sketch, pick: fixtures.Pick) {
+  _ = compare_with_model(sketch.palette(), :named(pick.among(sketch.colors.size)))
 }
 
 test "an example's previews agree with the model, and between them have every outcome" {
   example = palette_file.parse(each(fixtures.example, fixtures.overlay)).palette
   var outcomes = Set<Outcome>()
-  for named in example.colors { outcomes.add_all(compare_with_model(example, named.value)) }
+  for named in example.colors {
+    outcomes.add_all(compare_with_model(example, :digits(named.value)))
+  }
+
   expect outcomes == Set.of(Outcome.all)
+}
+
+test "so do the previews of its colors' names" {
+  example = palette_file.parse(each(fixtures.example, fixtures.overlay)).palette
+  var outcomes = Set<Outcome>()
+  for at in 0..example.colors.size { outcomes.add_all(compare_with_model(example, :named(at))) }
+  expect outcomes.has(:breaks) and outcomes.has(:fixes)
 }
 
 test "a repair's size is the distance from the old value, under typical vision" {

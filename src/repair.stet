@@ -20,8 +20,7 @@ pub fn Side.look(self, blend: (Rgb, Rgb)) -> Rgb {
   }
 }
 
-// Which uses get the new value. `shared` changes the color itself. The others split a new color off
-// it, for its uses on the pair's screen or for that pair alone.
+// Which of a color's uses are repaired: all of them, those on the pair's screen, or that one alone.
 pub type Scope = shared | screen | pair
 
 // What a repair replaces: the color on one side of a pair, as far as the scope goes.
@@ -108,15 +107,16 @@ pub table Refusal | message: Str {
   locked          | "That color is locked."
   last_use        | "That would leave the color with no use, so it can't be split here."
   name_taken      | "Another color has that name."
+  same_color      | "That side has that color already."
 }
 
-// Why no repair can be made here. A split that took every use of a color would be a change of that
+// Why no digits can be given here. A split that took every use of a color would be a change of that
 // color by another name, and so a way around its lock.
 pub fn Site.refusal(self, current: Palette) -> Refusal? {
   require @pair < current.pairs.size
   claim (result == :locked) == (@scope is :shared and current.colors[@color(current)].is_locked)
   claim (result == :last_use) == (@scope is not :shared and @takes_every_use(current))
-  claim result != :name_taken
+  claim result != :name_taken and result != :same_color
 
   match @scope {
     :shared => if current.colors[@color(current)].is_locked { :locked } else { none }
@@ -124,16 +124,28 @@ pub fn Site.refusal(self, current: Palette) -> Refusal? {
   }
 }
 
-// `name` is for the color that a split adds. A shared color keeps its own.
-pub data Repair { site: Site, value: Rgba, name: Text }
+// Why no repair at all can be made here. A name may take a color's last use, unless it's locked.
+pub fn Site.lock_refusal(self, current: Palette) -> Refusal? {
+  require @pair < current.pairs.size
+
+  if current.colors[@color(current)].is_locked { @refusal(current) } else { none }
+}
+
+// What the uses get. Digits change a shared color, and otherwise split a new color off it. `named`
+// is the position of a color that the palette already has, which the uses move to.
+pub type Replacement = digits(Rgba) | named(Size)
+
+// `name` is for the color that a split adds. Any other repair ignores it.
+pub data Repair { site: Site, replacement: Replacement, name: Text = "" }
 
 // Names a split after its color and its screen, as in "gray-hud" or "gray-hud-2".
-pub fn Repair.new(current: Palette, site: Site, value: Rgba) -> Repair {
-  claim result.site == site and result.value == value
+pub fn Repair.new(current: Palette, site: Site, replacement: Replacement) -> Repair {
+  claim result.site == site and result.replacement == replacement
+
+  unnamed = Repair { site, replacement }
+  if not unnamed.is_split() { return unnamed }
 
   original = current.colors[site.color(current)].name
-  if site.scope is :shared { return Repair { site, value, name: original } }
-
   stem = "{original}-{current.pairs[site.pair].screen.lower_ascii().replace(" ", "-")}"
   var name = stem, number = 1
   while has_color(current, name) {
@@ -141,7 +153,36 @@ pub fn Repair.new(current: Palette, site: Site, value: Rgba) -> Repair {
     name = "{stem}-{number}"
   }
 
-  Repair { site, value, name }
+  Repair { site, replacement, name }
+}
+
+// Whether its pair, and any color that it names, are in this palette.
+pub fn Repair.fits(self, current: Palette) -> Bool {
+  @site.pair < current.pairs.size and match @replacement {
+    :digits(_) => true
+    :named(color) => color < current.colors.size
+  }
+}
+
+pub fn Repair.is_split(self) -> Bool { @replacement is :digits(_) and @site.scope is not :shared }
+
+pub fn Repair.value(self, current: Palette) -> Rgba {
+  require @fits(current)
+
+  match @replacement {
+    :digits(value) => value
+    :named(color) => current.colors[color].value
+  }
+}
+
+fn Repair.refusal(self, current: Palette) -> Refusal? {
+  require @fits(current)
+
+  match @replacement {
+    :digits(_) => @site.refusal(current)
+    :named(color) if color == @site.color(current) => :same_color
+    :named(_) => @site.lock_refusal(current)
+  }
 }
 
 fn has_color(current: Palette, name: Str) -> Bool { current.colors.any(each => each.name == name) }
@@ -203,21 +244,21 @@ pub spec fn scene_at(current: Palette, pair: Size, scene: Size) -> Rgba? {
 
 // Whether a translucent value would become one of the pair's scenes, or lie on one that it lacks.
 spec fn Repair.spoils(self, before: Palette, at: Size) -> Bool {
-  require @site.pair < before.pairs.size, at < before.pairs.size
+  require @fits(before), at < before.pairs.size
 
   pair = before.pairs[at]
   lies_on_scene = @site.reaches(before, at, :back)
     or (pair.target.metric is :distance and @site.reaches(before, at, :front))
-  @value.opacity < 255
+  @value(before).opacity < 255
     and ((pair.scenes.size == 0 and lies_on_scene)
       or any scene in 0..pair.scenes.size { @site.reaches_scene(before, at, scene) })
 }
 
 pub fn Repair.applied_to(self, before: Palette) -> Palette {
-  require @site.pair < before.pairs.size
+  require @fits(before)
   claim fails
-    == (@site.refusal(before) is not none
-      or (@site.scope is not :shared and has_color(before, @name))
+    == (@refusal(before) is not none
+      or (@is_split() and has_color(before, @name))
       or any pair in 0..before.pairs.size { @spoils(before, pair) })
   claim if succeeds { keeps_locks(before, result) }
 
@@ -229,7 +270,11 @@ pub fn Repair.applied_to(self, before: Palette) -> Palette {
     every pair in 0..before.pairs.size {
       every side: Side {
         value_at(result, pair, side)
-          == if @site.reaches(before, pair, side) { @value } else { value_at(before, pair, side) }
+          == if @site.reaches(before, pair, side) {
+            @value(before)
+          } else {
+            value_at(before, pair, side)
+          }
       }
     }
   }
@@ -239,7 +284,7 @@ pub fn Repair.applied_to(self, before: Palette) -> Palette {
       every scene in 0..pair.scenes.size {
         scene_at(result, at, scene)
           == if @site.reaches_scene(before, at, scene) {
-            @value
+            @value(before)
           } else {
             scene_at(before, at, scene)
           }
@@ -254,26 +299,26 @@ pub fn Repair.applied_to(self, before: Palette) -> Palette {
     }
   }
 
-  // A split changes nothing on another screen.
+  // A repair for a screen or a pair changes nothing on another screen.
   claim if succeeds and @site.scope is not :shared {
     every at, pair in before.pairs {
       if pair.screen != before.pairs[@site.pair].screen { result.values(at) == before.values(at) }
     }
   }
 
-  // No use leaves a locked color, unless that's the color that it splits.
+  // No use leaves a locked color, unless that's the color that it replaces.
   claim if succeeds and not before.colors[@site.color(before)].is_locked {
     keeps_locked_uses(before, result)
   }
 
-  // It changes one color's value, or adds one unlocked color.
-  claim if succeeds {
+  // Digits change one color's value, or add one unlocked color.
+  claim if succeeds and @replacement is :digits(value) {
     changed = @site.color(before)
     result.colors
       == if @site.scope is :shared {
-        before.colors.with_item_at(changed, NamedColor { ..before.colors[changed], value: @value })
+        before.colors.with_item_at(changed, NamedColor { ..before.colors[changed], value })
       } else {
-        before.colors + [NamedColor { name: @name, value: @value, is_locked: false }]
+        before.colors + [NamedColor { name: @name, value, is_locked: false }]
       }
   }
 
@@ -311,17 +356,20 @@ pub fn Repair.applied_to(self, before: Palette) -> Palette {
     }
   }
 
-  if @site.refusal(before) is some(reason) { fail reason }
+  if @refusal(before) is some(reason) { fail reason }
   var colors = copy before.colors
-  if @site.scope is :shared {
-    colors[@site.color(before)].value = @value
-    return recolored(before, colors, before.pairs)
+  match @replacement {
+    :named(color) => recolored(before, colors, @site.pairs_moved_to(before, color))
+    :digits(value) if @site.scope is :shared => {
+      colors[@site.color(before)].value = value
+      recolored(before, colors, before.pairs)
+    }
+    :digits(value) => {
+      if has_color(before, @name) { fail Refusal.name_taken }
+      colors.push(NamedColor { name: @name, value })
+      recolored(before, colors, @site.pairs_moved_to(before, before.colors.size))
+    }
   }
-
-  if has_color(before, @name) { fail Refusal.name_taken }
-  colors.push(NamedColor { name: @name, value: @value })
-  pairs = List.filled_by(before.pairs.size, pair => @site.pair_after_split(before, pair))
-  recolored(before, colors, pairs)
 }
 
 fn recolored(before: Palette, take colors: List<NamedColor>, pairs: [Pair]) -> Palette {
@@ -331,7 +379,7 @@ fn recolored(before: Palette, take colors: List<NamedColor>, pairs: [Pair]) -> P
 
 // A split is previewed before the tester names it, so the name mustn't matter.
 pub proof fn name_changes_no_check(repair: Repair, name: Str, before: Palette) {
-  require repair.site.pair < before.pairs.size
+  require repair.fits(before)
   claim if repair.applied_to(before) returns previewed
       and Repair { ..repair, name }.applied_to(before) returns named {
     every pair in 0..before.pairs.size {
@@ -344,17 +392,23 @@ pub proof fn name_changes_no_check(repair: Repair, name: Str, before: Palette) {
   }
 }
 
-// The pair, with each use that's reached pointing to a color added at the palette's end.
-fn Site.pair_after_split(self, before: Palette, at: Size) -> Pair {
+// The pairs, with each use that's reached pointing to this color.
+fn Site.pairs_moved_to(self, before: Palette, color: Size) -> List<Pair> {
+  require @pair < before.pairs.size
+
+  List.filled_by(before.pairs.size, at => @pair_moved_to(before, at, color))
+}
+
+fn Site.pair_moved_to(self, before: Palette, at: Size, color: Size) -> Pair {
   require @pair < before.pairs.size, at < before.pairs.size
 
-  (pair, added) = (before.pairs[at], before.colors.size)
+  pair = before.pairs[at]
   Pair {
     ..pair,
-    front: if @reaches(before, at, :front) { added } else { pair.front },
-    back: if @reaches(before, at, :back) { added } else { pair.back },
+    front: if @reaches(before, at, :front) { color } else { pair.front },
+    back: if @reaches(before, at, :back) { color } else { pair.back },
     scenes: List.filled_by(pair.scenes.size, scene => if @reaches_scene(before, at, scene) {
-      added
+      color
     } else {
       pair.scenes[scene]
     }),

@@ -1,4 +1,6 @@
-import ./fixtures { ammo, game, gray, health, rgba, hint, panel, paper, price, repaired, teams }
+import ./fixtures {
+  ammo, game, gray, health, rgba, hint, moved, panel, paper, price, repaired, teams,
+}
 
 fn fronts(current: Palette) -> List<Text> {
   current.pairs.map(pair => current.colors[pair.front].name)
@@ -26,7 +28,9 @@ test "a split for the pair moves one use, and each split gets a name of its own"
 
 test "a split can't take another color's name" {
   site = Site { pair: hint, side: :front, scope: :pair }
-  expect Repair { site, value: rgba("#ffffff"), name: "panel" }.applied_to(game()) fails :name_taken
+  expect Repair { site, replacement: :digits(rgba("#ffffff")), name: "panel" }.applied_to(
+    game()
+  ) fails :name_taken
 }
 
 test "a locked color can't be changed, but a use can be split off it" {
@@ -97,4 +101,40 @@ test "a symbol's excuse follows a scene that's split off" {
   ]).with_symbol(1, "star")
   after = repaired(marked, 0, :back, :screen, "#ffffff")
   expect scenes(after)[1] == "paper-hud" and after.relies_on_symbol(1)
+}
+
+test "a name moves the uses in its scope, and leaves the colors as they were" {
+  (scope, expected) = each(
+    (Scope.shared, "paper paper red red paper"),
+    (Scope.screen, "paper gray red red paper"),
+    (Scope.pair, "paper gray red red gray"),
+  )
+  after = moved(game(), hint, :front, scope, paper)
+  expect fronts(after).join(" ") == expected and after.colors == game().colors
+}
+
+test "a name may be a locked color's, and may take an unlocked color's last use" {
+  after = moved(game(), teams, :back, each(Scope.all), panel)
+  expect after.pairs[teams].back == panel and after.colors == game().colors
+}
+
+test "a name can't take a locked color's last use" {
+  expect moved(game(), hint, :back, :shared, paper) fails :locked
+  expect moved(game(), hint, :back, :screen, paper) fails :last_use
+  twice = moved(moved(game(), hint, :back, :pair, paper), ammo, :back, :pair, paper)
+  expect moved(twice, health, :back, :pair, paper) fails :last_use
+}
+
+test "a side can't be given the color that it has" {
+  expect moved(game(), hint, :front, each(Scope.all), gray) fails :same_color
+}
+
+test "a name moves the scenes in its scope" {
+  (scope, expected) = each(
+    (Scope.shared, "red, gray red"),
+    (Scope.screen, "red, gray paper"),
+    (Scope.pair, "paper, gray paper"),
+  )
+  after = moved(with_paper_as_scene("HUD"), 0, :back, scope, fixtures.red)
+  expect scenes(after).join(", ") == expected
 }

@@ -34,7 +34,12 @@ pub fn offers(edit app: App) {
     if offered.is_empty() { explain_no_offers(current, open) }
 
     // There's room for "#rrggbb Δ100.00", and for two more digits if any value has them.
-    value_columns = if offered.all(each => each.repair.value.is_opaque()) { 15 } else { 17 }
+    value_columns = if offered.all(each => each.repair.value(current).is_opaque()) {
+      15
+    } else {
+      17
+    }
+
     selected = ui.list(
       "offers",
       offered.size,
@@ -87,7 +92,7 @@ fn offer_row(current: Palette, offer: Preview, value_columns: Size) {
     })
 
     ui.styled_text([chip(was), arrow, chip(now)], wraps: false, width: :fixed(5))
-    ui.label("{offer.repair.value} Δ{offer.step}", width: :fixed(value_columns))
+    ui.label("{offer.repair.value(current)} Δ{offer.step}", width: :fixed(value_columns))
     if offer.leaves_lock { ui.label("locked", style: bad) }
     ui.label(summary(current, offer), width: :fill)
   })

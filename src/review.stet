@@ -14,7 +14,7 @@ pub type Review {
   pub readonly queue: List<Size>,
 }
   // A color that was locked when the review began is the same after any decisions and undos, and
-  // no series of splits takes its last use.
+  // no series of repairs takes its last use.
   claim keeps_locks(@opened.palette, @document.palette)
   claim every decision in @decisions { keeps_locks(@opened.palette, decision.before.palette) }
   claim every method { identical(@opened, old @opened) }
@@ -51,7 +51,7 @@ pub spec fn Review.follows(self, earlier: Review, pair: Size) -> Bool {
 }
 
 pub fn Review.apply(edit self, repair: Repair) {
-  require repair.site.pair < @document.palette.pairs.size
+  require repair.fits(@document.palette)
   claim if fails { identical(self, old self) }
   claim if succeeds {
     identical(@document.palette, repair.applied_to(old @document.palette))
@@ -121,11 +121,17 @@ pub fn Review.undo(edit self) -> Size? {
 fn describe(repair: Repair, before: Palette) -> Text {
   original = before.colors[repair.site.color(before)]
   pair = before.pairs[repair.site.pair]
-  split = "Split {repair.name} {repair.value} off {original.name} {original.value}"
-  action = match repair.site.scope {
-    :shared => "Changed {original.name} from {original.value} to {repair.value}."
-    :screen => "{split} for {pair.screen}."
-    :pair => "{split} for {pair.title()}."
+  (value, replaced) = (repair.value(before), "{original.name} {original.value}")
+  extent: Text = match repair.site.scope {
+    :shared => "everywhere"
+    :screen => "for {pair.screen}"
+    :pair => "for {pair.title()}"
+  }
+
+  action = match repair.replacement {
+    :named(color) => "Used {before.colors[color].name} {value} in place of {replaced} {extent}."
+    :digits(_) if repair.is_split() => "Split {repair.name} {value} off {replaced} {extent}."
+    :digits(_) => "Changed {original.name} from {original.value} to {value}."
   }
 
   effects = Preview.new(before, repair)

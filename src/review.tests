@@ -8,7 +8,7 @@ import ./repair { Scope, Side, Site }
 fn fresh() -> Review { Review.new(Document { palette: game() }) }
 
 fn hint_repair(side: Side, scope: Scope) -> Repair {
-  Repair.new(game(), Site { pair: hint, side, scope }, rgba("#999999"))
+  Repair.new(game(), Site { pair: hint, side, scope }, :digits(rgba("#999999")))
 }
 
 test "a repair updates the queue, and is recorded with what it broke and fixed" {
@@ -27,6 +27,18 @@ test "a split is recorded with its scope" {
   var review = fresh()
   review.apply(hint_repair(:front, scope))
   expect review.document.repairs == ["Split gray-hud #999999 off gray #666666 for {ending}"]
+}
+
+test "a name is recorded with both colors and its scope" {
+  (scope, ending) = each(
+    (Scope.shared, "everywhere. Broke Shop: Price. Fixed HUD: Hint; HUD: Ammo."),
+    (Scope.screen, "for HUD. Fixed HUD: Hint; HUD: Ammo."),
+    (Scope.pair, "for HUD: Hint. Fixed HUD: Hint."),
+  )
+  var review = fresh()
+  review.apply(Repair.new(game(), Site { pair: hint, side: :front, scope }, :named(fixtures.paper)))
+  expect review.document.repairs == ["Used paper #f0f0f0 in place of gray #666666 {ending}"]
+  expect review.undo() == hint and review == fresh()
 }
 
 test "a refused repair leaves nothing to undo" {
@@ -92,7 +104,7 @@ fn follow_excuses(opened: Palette, steps: [Step]) -> Int {
       :repair(pick, paint) => {
         sites = fixtures.open_sites(was)
         if sites.is_empty() { continue }
-        repair = Repair.new(was, sites[pick.among(sites.size)], paint.value())
+        repair = Repair.new(was, sites[pick.among(sites.size)], :digits(paint.value()))
         review.apply(repair) catch palette.Flaw(_) { continue }
         earlier.push(accepted)
       }

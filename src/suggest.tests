@@ -1,4 +1,6 @@
-import ./fixtures { Pick, Sketch, game, gray, rgba, hint, panel, paper, price, readable, teams }
+import ./fixtures {
+  digits_of, Pick, Sketch, game, gray, rgba, hint, panel, paper, price, readable, teams,
+}
 import ./palette { NamedColor, Pair }
 import ./palette_file
 
@@ -21,7 +23,7 @@ fn text_on(back: Size, minimum: check.Score) -> Pair {
 
 test "a color that just misses its target gets a tiny repair" {
   best = suggestions(text_on_both("#777777", 3, 4.5), 1, :shared)[0]
-  expect best.repair.value == rgba("#767676") and best.is_safe
+  expect digits_of(best.repair) == rgba("#767676") and best.is_safe
 }
 
 test "a safe repair comes before a smaller one that breaks a pair" {
@@ -59,7 +61,7 @@ test "nothing is offered for a pair that passes, or that no color can fix" {
 }
 
 test "pure white is found when nothing less will do" {
-  expect suggestions(text_on_both("#0000ff", 21, 1), 0, :shared).map(each => each.repair.value)
+  expect suggestions(text_on_both("#0000ff", 21, 1), 0, :shared).map(each => digits_of(each.repair))
     == [rgba("#ffffff")]
 }
 
@@ -70,7 +72,7 @@ fn least_more_opaque(before: Palette, site: Site) -> List<Rgba> {
   for opacity in 0..256 {
     if opacity <= original.opacity { continue }
     value = Rgba { rgb: original.rgb, opacity: u8(opacity) }
-    if Repair.new(before, site, value).applied_to(before).failures(site.pair).is_empty() {
+    if Repair.new(before, site, :digits(value)).applied_to(before).failures(site.pair).is_empty() {
       return [value]
     }
   }
@@ -95,15 +97,16 @@ fn expect_good_suggestions(before: Palette, pair: Size, scope: Scope) {
   for side in Side.all {
     site = Site { pair, side, scope }
     original = before.colors[site.color(before)].value
-    values = offered.filter(offer => offer.repair.site == site).map(offer => offer.repair.value)
+    values =
+      offered.filter(offer => offer.repair.site == site).map(offer => digits_of(offer.repair))
     expect values.filter(value => value.opacity != original.opacity)
       == least_more_opaque(before, site)
 
     on_side = offered.filter(
-      offer => offer.repair.site == site and offer.repair.value.opacity == original.opacity
+      offer => offer.repair.site == site and digits_of(offer.repair).opacity == original.opacity
     )
     expect on_side.size <= 3
-      and Set.of(on_side.map(offer => offer.repair.value)).size == on_side.size
+      and Set.of(on_side.map(offer => digits_of(offer.repair))).size == on_side.size
     expect on_side.all(far => on_side.all(near => far.step.units <= near.step.units + 1500))
   }
 }
@@ -133,19 +136,19 @@ fn panel_offers(edits: [(Str, Str)]) -> List<Preview> {
 
 test "a translucent color is offered at the least opacity that passes, however far off that is" {
   [offer] = panel_offers([]) else panic("no color is darker than black")
-  expect offer.repair.value == rgba("#00000082") and offer.is_safe and offer.step == 8.75
+  expect digits_of(offer.repair) == rgba("#00000082") and offer.is_safe and offer.step == 8.75
   expect offer.own.after == 4.54
-  expect panel_offers([("4.5", "21")]).map(each => each.repair.value) == [rgba("#000000")]
+  expect panel_offers([("4.5", "21")]).map(each => digits_of(each.repair)) == [rgba("#000000")]
 }
 
 test "its other suggestions keep its opacity, and all are in one order" {
   offered = panel_offers([("#00000066", "#404860a0")])
-  expect offered.size == 4 and offered.count(each => each.repair.value.opacity == 0xa0) == 3
+  expect offered.size == 4 and offered.count(each => digits_of(each.repair).opacity == 0xa0) == 3
   expect offered.map(each => each.step).is_sorted()
 }
 
 test "a color that can't be seen at all can only be made more opaque" {
-  expect panel_offers([("#00000066", "#00000000")]).map(each => each.repair.value)
+  expect panel_offers([("#00000066", "#00000000")]).map(each => digits_of(each.repair))
     == [rgba("#00000082")]
 }
 
@@ -157,6 +160,6 @@ test "an opacity is found that passes where both lower and higher ones fail" {
     ("#00000066", "#00000001"),
     ("4.5", "1.7"),
   ]
-  raised = panel_offers(edits).filter(each => each.repair.value.opacity > 1)
-  expect raised.size == 1 and raised[0].repair.value.opacity < 0x40
+  raised = panel_offers(edits).filter(each => digits_of(each.repair).opacity > 1)
+  expect raised.size == 1 and digits_of(raised[0].repair).opacity < 0x40
 }

@@ -3,7 +3,7 @@ import io
 import random
 import system { FakeDisk, FakeLog }
 import ./check { Vision }
-import ./fixtures { Paint, game, gray, hint, price, teams }
+import ./fixtures { Paint, digits_of, game, gray, hint, price, teams }
 import ./palette_file { Document }
 import ./preview { Preview }
 import ./repair { Side }
@@ -40,6 +40,8 @@ fn Tester.press(edit self, keys: Str) -> Text {
   @session.send_keys(keys, uses_alt: false)
   @frame().text()
 }
+
+fn Tester.chosen_value(self) -> color.Rgba? { (try @app.chosen()).repair.value(@app.palette()) }
 
 fn screen_after(keys: Str) -> Text {
   var tester = Tester.new(game())
@@ -131,7 +133,7 @@ test "the rows show the selected preview's value, outcomes, scores and visions" 
   chosen = tester.app.chosen() else panic("each of these pairs has repairs")
   verdict = if chosen.is_safe { "✓ safe" } else { "✗ unsafe" }
   expect lines.any(
-    line => line.contains(verdict) and line.contains("{chosen.repair.value} Δ{chosen.step}")
+    line => line.contains(verdict) and line.contains("{digits_of(chosen.repair)} Δ{chosen.step}")
   )
 
   pair = chosen.own.pair
@@ -230,7 +232,7 @@ test "a color that's typed in is previewed like any other, and isn't applied yet
 test "a color that's typed in is selected, whichever was before" {
   var tester = Tester.new(game())
   _ = tester.press("{down}{down}f#123456\r")
-  expect tester.app.chosen()?.repair.value == fixtures.rgba("#123456")
+  expect tester.chosen_value() == fixtures.rgba("#123456")
 }
 
 test "a request that's left blank is for any symbol" {
@@ -643,7 +645,9 @@ test "a pair opens on a safe repair of an unlocked color, and a locked color's c
   for name in ["parchment", "brand-gold"] {
     for _ in 0..3 {
       chosen = copy tester.app.chosen() else panic("it has six offers")
-      row = tester.press("").lines().first_where(line => line.contains("{chosen.repair.value} Δ"))
+      row = tester.press("")
+          .lines()
+          .first_where(line => line.contains("{digits_of(chosen.repair)} Δ"))
         else panic("the selected offer isn't in sight")
       expect row.contains(name) and row.contains("locked") == (name == "brand-gold")
       _ = tester.press(down)
@@ -819,7 +823,7 @@ test "a panel that's made more opaque is saved so, and leaves nothing to review"
   var tester = Tester.open(fixtures.hud)
   lines = tester.press("").lines()
   expect lines.any(line => line.contains("✓ safe") and line.contains("#00000082 Δ8.75"))
-  while tester.app.chosen()?.repair.value != fixtures.rgba("#00000082") { _ = tester.press(down) }
+  while tester.chosen_value() != fixtures.rgba("#00000082") { _ = tester.press(down) }
   expect tester.press("").contains("✓ 4.54")
   expect tester.press("\r").contains("Changed panel from #00000066 to #00000082.")
   _ = tester.press("qs")
