@@ -16,7 +16,8 @@ pub data Viewing { vision: Size, scene: Size = 0 }
 pub data Symbol { note: Text, excused: Map<Viewing, Score> }
 
 // A place where two colors meet. `front`, `back` and the scenes that may be behind them are
-// positions in the palette's colors.
+// positions in the palette's colors. A scene keeps its place through every repair, so two may come
+// to be one color. They're then named and saved as one.
 pub data Pair {
   screen: Text,
   name: Text,
@@ -48,6 +49,11 @@ pub fn Pair.scene_count(self) -> Size { max(@scenes.size, 1) }
 
 pub fn Pair.scene_name(self, colors: [NamedColor], scene: Size) -> Text? {
   if @scenes.is_empty() { none } else { colors[@scenes[scene]].name }
+}
+
+// Each name once, in order.
+pub fn Pair.scene_names(self, colors: [NamedColor]) -> List<Text> {
+  Set.of(@scenes).map(scene => colors[scene].name)
 }
 
 pub fn Pair.has_viewing(self, visions: [Vision], viewing: Viewing) -> Bool {

@@ -203,11 +203,7 @@ fn pair_entry(current: Palette, pair: Pair) -> PairEntry {
     name: pair.name,
     front: current.colors[pair.front].name,
     back: current.colors[pair.back].name,
-    over: if pair.scenes.is_empty() {
-      none
-    } else {
-      pair.scenes.map(scene => current.colors[scene].name)
-    },
+    over: if pair.scenes.is_empty() { none } else { pair.scene_names(current.colors) },
     contrast: if pair.target.metric is :contrast { pair.target.minimum } else { none },
     distance: if pair.target.metric is :distance { pair.target.minimum } else { none },
     sample: pair.sample,
@@ -216,9 +212,20 @@ fn pair_entry(current: Palette, pair: Pair) -> PairEntry {
 }
 
 fn symbol_entry(current: Palette, pair: Pair, symbol: Symbol) -> SymbolEntry {
-  excuses = Set.of(symbol.excused.map((viewing, _) => current.visions[viewing.vision].name)).keys()
-  (scores, scene_scores) = by_name(current, pair, symbol.excused)
+  var excused = copy symbol.excused
+  excused.retain((viewing, accepted) => is_strictest(pair, viewing, accepted))
+  excuses = Set.of(excused.map((viewing, _) => current.visions[viewing.vision].name)).keys()
+  (scores, scene_scores) = by_name(current, pair, excused)
   SymbolEntry { note: symbol.note, metric: pair.target.metric, excuses, scores, scene_scores }
+}
+
+// The file has one accepted score for scenes that have become one color, and it mustn't excuse what
+// any of them doesn't.
+fn is_strictest(pair: Pair, viewing: Viewing, accepted: Score) -> Bool {
+  every scene, used in pair.scenes {
+    used != pair.scenes[viewing.scene]
+      or (pair.accepted(Viewing { ..viewing, scene }) is some(other) and other <= accepted)
+  }
 }
 
 fn by_name(current: Palette, pair: Pair, scores: Map<Viewing, Score>) -> (Scores?, SceneScores?) {

@@ -216,3 +216,46 @@ test "a symbol excuses no scene that it wasn't requested over, nor the lack of o
   expect palette_in(plain).queue().is_empty()
   expect palette_in(plain.replace(`"front":`, `"over": ["sky"], "front":`)).queue() == [0]
 }
+
+// HUD: Score has a symbol with these scores. Then its first scene, the color of Map: Tracks's back,
+// goes to its second.
+fn with_scenes_merged(accepted: Str) -> Palette {
+  symbol = `"symbol": {"note": "star", "excuses": ["Typical"], "scene_scores": {"Typical": `
+    + accepted
+    + "}}"
+  tracks = `{"screen": "Map", "name": "Tracks", "front": "text", "back": "night", "contrast": 1}`
+  file = hud.replace("#101820", "#f1f1f1").replace(`"snow"]}`, `"snow"], ` + "{symbol}}, {tracks}")
+  fixtures.moved(palette_in(file), 1, :back, :shared, 3)
+}
+
+test "two scenes that a name has made one are saved once, and excused only as far as both were" {
+  (accepted, kept) = each(
+    (`{"night": 3.1, "snow": 2}`, some(Score.units(310))),
+    (`{"night": 2, "snow": 3.1}`, some(Score.units(310))),
+    (`{"night": 2}`, none),
+    (`{"snow": 2}`, none),
+  )
+  merged = with_scenes_merged(accepted)
+  reopened = palette_in(Document { palette: merged }.to_json())
+  expect reopened.pairs[0].scene_names(reopened.colors) == ["snow"]
+  expect reopened.pairs[0].accepted(Viewing { vision: 0 }) == kept
+  expect reopened.queue() == merged.queue() and reopened.queue().is_empty() == (kept is not none)
+}
+
+test "after any name, what's saved reads back with the same colors, uses and findings" (
+  sketch: Sketch,
+  pick: fixtures.Pick,
+) {
+  before = sketch.palette()
+  for site in fixtures.all_sites(before) {
+    named = pick.among(before.colors.size)
+    after = fixtures.moved(before, site.pair, site.side, site.scope, named) catch _ { continue }
+    reopened = palette_in(Document { palette: after }.to_json())
+    expect reopened.colors == before.colors and findings(reopened) == findings(after)
+    for at, pair in after.pairs {
+      (read_back, scenes) = (reopened.pairs[at], Set.of(pair.scenes).keys())
+      symbol = if scenes == pair.scenes { pair.symbol } else { read_back.symbol }
+      expect read_back == Pair { ..pair, scenes, symbol }
+    }
+  }
+}
