@@ -1,9 +1,8 @@
 // The state of the interface, and what a tester can do to it. It knows nothing about the screen.
-import ./color { Rgba }
 import ./open_pair { OpenPair }
 import ./palette { Flaw, Palette }
 import ./preview { Preview, breaks_no_pair }
-import ./repair { Refusal, Repair, Side, keeps_locked_uses }
+import ./repair { Refusal, Repair, Replacement, Side, keeps_locked_uses }
 import ./review { Review }
 import ./source { Source }
 
@@ -49,7 +48,7 @@ pub type App {
     }
   }
 
-  // In the same way, no use leaves a locked color until the tester confirms that very split.
+  // In the same way, no use leaves a locked color until the tester confirms that very repair.
   claim every pub method except [confirm_repair, undo] {
     is_naming_locked_split(old @dialog, old @open)
       or keeps_locked_uses(old @review.document.palette, @review.document.palette)
@@ -168,10 +167,10 @@ spec fn App.has_applied(self, earlier: App, name: Str) -> Bool {
     and @review.follows(earlier.review, offer.repair.site.pair)
 }
 
-// Whether the selected change of a shared color was made, or the selected split awaits its name.
+// Whether the selected repair was made, or is a split and awaits its name.
 spec fn App.has_accepted(self, earlier: App) -> Bool {
   earlier.chosen() is some(offer)
-    and if offer.repair.site.scope is :shared {
+    and if offer.repair.replacement is :named(_) or offer.repair.site.scope is :shared {
       @has_applied(earlier, offer.repair.name)
     } else {
       @only_asks(earlier, :name_split)
@@ -182,7 +181,7 @@ spec fn App.only_asks(self, earlier: App, dialog: Dialog) -> Bool {
   @dialog == dialog and identical(@review, earlier.review) and identical(@open, earlier.open)
 }
 
-// Starts on the selected repair. One that isn't safe, or splits a locked color, has to be
+// Starts on the selected repair. One that isn't safe, or takes uses from a locked color, has to be
 // confirmed.
 pub fn App.choose_repair(edit self) {
   claim match (old self).chosen() {
@@ -205,11 +204,7 @@ pub fn App.confirm_repair(edit self) {
 fn App.accept_repair(edit self) {
   chosen = @chosen() else return
   name = chosen.repair.name
-  if chosen.repair.site.scope is :shared {
-    @apply_repair(name)
-  } else {
-    @open_dialog(:name_split, name)
-  }
+  if chosen.repair.is_split() { @open_dialog(:name_split, name) } else { @apply_repair(name) }
 }
 
 spec fn App.can_apply(self, name: Str) -> Bool {
@@ -261,7 +256,7 @@ fn App.apply_repair(edit self, name: Str) {
 
 pub fn App.ask_for_value(edit self, side: Side) {
   site = (@open else return).site(side)
-  if site.refusal(@palette()) is some(refusal) {
+  if site.lock_refusal(@palette()) is some(refusal) {
     @notice = refusal.message
   } else {
     @ask(:type_value(side))
@@ -269,16 +264,16 @@ pub fn App.ask_for_value(edit self, side: Side) {
 }
 
 pub fn App.submit_value(edit self, side: Side) {
-  value = Rgba.parse("#{@typed.trim().trim_prefix("#")}") else {
-    @notice = "Write the color as #rrggbb or #rrggbbaa."
+  replacement = Replacement.parse(@palette(), @typed) else {
+    @notice = "That's neither a color's name nor #rrggbb or #rrggbbaa."
     return
   }
 
   edit open = @open else return
-  open.try_value(@review.document.palette, side, value) catch e {
+  open.try_value(@review.document.palette, side, replacement) catch e {
     @notice = match e {
       Flaw(flaw) => "That color is refused: {flaw.message}."
-      Refusal(_) => panic("the site wasn't refused when the dialog opened")
+      Refusal(refusal) => refusal.message
     }
 
     return

@@ -10,7 +10,7 @@ const help_text = """
   ↑ ↓   choose a replacement color
   ← →   change the shared color, or split a new one off
   Enter apply the repair
-  f b   try a front or a back color of your own
+  f b   try a front or a back color, by its name or its digits
   r     request a symbol instead
   Tab   move to the effects, to scroll them
   n p   go to the next or the previous pair in the queue
@@ -32,7 +32,7 @@ pub fn show(edit app: App) {
     :type_value(side) => if ask_for_text(
       edit app,
       "Try a {side.name} color",
-      "#rrggbb or #rrggbbaa",
+      "a color's name, #rrggbb or #rrggbbaa",
     ) {
       app.submit_value(side)
     }
@@ -82,10 +82,12 @@ fn confirm_repair(edit app: App) {
   }
 
   broken = chosen.titles(current, each => each.outcome is :breaks)
-  (title, action) = if chosen.is_safe {
+  (title, action) = if not chosen.is_safe {
+    ("This repair isn't safe", "apply anyway")
+  } else if chosen.repair.is_split() {
     ("Split off a locked color?", "split anyway")
   } else {
-    ("This repair isn't safe", "apply anyway")
+    ("Move uses off a locked color?", "move anyway")
   }
 
   ui.dialog("confirm", title, width, () => {

@@ -1,8 +1,7 @@
 // The pair that's on the screen, and the repairs on offer for it.
-import ./color { Rgba }
 import ./palette { Palette }
 import ./preview { Preview }
-import ./repair { Repair, Scope, Side, Site }
+import ./repair { Repair, Replacement, Scope, Side, Site }
 import ./suggest
 
 // It describes one palette, so it has to be made again after every decision.
@@ -70,11 +69,11 @@ pub fn OpenPair.shift_scope(edit self, places: Int) {
 
 pub fn OpenPair.site(self, side: Side) -> Site { Site { pair: @pair, side, scope: @scope } }
 
-// Puts a value of the tester's own at the top of the offers, and selects it.
-pub fn OpenPair.try_value(edit self, current: Palette, side: Side, value: Rgba) {
+// Puts a color of the tester's own at the top of the offers, and selects it.
+pub fn OpenPair.try_value(edit self, current: Palette, side: Side, replacement: Replacement) {
   claim if (old self).describes(current) { @describes(current) }
 
-  offer = Preview.new(current, Repair.new(current, @site(side), :digits(value)))
+  offer = Preview.new(current, Repair.new(current, @site(side), replacement))
   prove offer.is_of(current)
   scope = @scope
   @by_scope.edit_value(offers => offers[scope].insert(0, offer))

@@ -135,6 +135,13 @@ pub fn Site.lock_refusal(self, current: Palette) -> Refusal? {
 // is the position of a color that the palette already has, which the uses move to.
 pub type Replacement = digits(Rgba) | named(Size)
 
+// What a tester means by this text. A name comes first, since it may look like digits.
+pub fn Replacement.parse(current: Palette, typed: Str) -> Replacement? {
+  text = typed.trim()
+  if current.colors.find_where(each => each.name == text) is some(color) { return :named(color) }
+  :digits(try Rgba.parse("#{text.trim_prefix("#")}"))
+}
+
 // `name` is for the color that a split adds. Any other repair ignores it.
 pub data Repair { site: Site, replacement: Replacement, name: Text = "" }
 

@@ -23,6 +23,9 @@ table influence_style(influence: Influence) -> Style {
 
 const arrow = Run { text: "→" }
 
+// At 80 columns, this leaves room in an offer's row for its value, its Δ and "locked".
+const max_name_columns = 20
+
 pub fn offers(edit app: App) {
   if ui.is_pressed(:left) { app.shift_scope(-1) }
   if ui.is_pressed(:right) { app.shift_scope(1) }
@@ -92,6 +95,10 @@ fn offer_row(current: Palette, offer: Preview, value_columns: Size) {
     })
 
     ui.styled_text([chip(was), arrow, chip(now)], wraps: false, width: :fixed(5))
+    if offer.repair.replacement is :named(color) {
+      ui.label(unicode.truncate_start(current.colors[color].name, max_name_columns))
+    }
+
     ui.label("{offer.repair.value(current)} Δ{offer.step}", width: :fixed(value_columns))
     if offer.leaves_lock { ui.label("locked", style: bad) }
     ui.label(summary(current, offer), width: :fill)

@@ -221,7 +221,8 @@ test "r requests a symbol, and the pair comes back with it if a repair breaks it
 
 test "a color that's typed in is previewed like any other, and isn't applied yet" {
   var tester = Tester.new(game())
-  expect tester.press("nn{left}fsilver\r").contains("Write the color as #rrggbb or #rrggbbaa.")
+  expect tester.press("nn{left}fsilver\r")
+    .contains("neither a color's name nor #rrggbb or #rrggbbaa.")
   lines = tester.press("{erase_line}999999\r").lines()
   expect lines.any(line => line.contains("✗ unsafe") and line.contains("#999999"))
   expect tester.app.palette() == game()
@@ -373,6 +374,7 @@ type Move =
   | symbol
   | undo
   | try_value(Side, Paint)
+  | try_name(Side, fixtures.Pick)
   | save
   | open_above
 
@@ -384,8 +386,8 @@ fn Move.keys(self) -> Text {
     :apply => "\r"
     :symbol => "r"
     :undo => "u"
-    :try_value(:front, _) => "f"
-    :try_value(:back, _) => "b"
+    :try_value(:front, _) | :try_name(:front, _) => "f"
+    :try_value(:back, _) | :try_name(:back, _) => "b"
     :save => "s"
     :open_above => "a{up}\r"
   }
@@ -423,6 +425,11 @@ fn Tester.make(edit self, move: Move) {
   if needs_yes { _ = @press("y") }
   if @app.dialog is none { return }
   if move is :try_value(_, paint) { _ = @press("{paint.value()}") }
+  if move is :try_name(_, pick) {
+    name = copy @app.palette().colors[pick.among(@app.palette().colors.size)].name
+    _ = @press(name)
+  }
+
   _ = @press("\r{escape}")
 }
 
@@ -436,6 +443,17 @@ fn expect_as_previewed(offer: Preview, before: Palette, after: Palette) {
     } else {
       expect after.values(pair) == before.values(pair)
     }
+  }
+}
+
+// Scenes that a name has made one read back as one, which palette_file's tests look at closely.
+fn expect_saved(saved: Document) {
+  reopened = Source.open("game.json").saved
+  if saved.palette.pairs.all(pair => Set.of(pair.scenes).size == pair.scenes.size) {
+    expect reopened.value == saved
+  } else {
+    expect io.read_text("game.json") == saved.to_json()
+    expect reopened.palette.queue() == saved.palette.queue()
   }
 }
 
@@ -459,6 +477,7 @@ fn play(opened: Palette, moves: [Move]) -> Int {
 
     if move is :apply and offer is some(shown) {
       expect_as_previewed(shown, was, now)
+      if shown.repair.replacement is :named(_) { expect now.colors == was.colors }
       returned = after.queue.count(pair => was.relies_on_symbol(pair))
       warning = "{returned} with a symbol would return to the queue"
       expect if returned > 0 {
@@ -481,7 +500,7 @@ fn play(opened: Palette, moves: [Move]) -> Int {
 
     if tester.app.chosen() is some(next) { expect next == Preview.new(now, next.repair) }
     if move is :save { saved = after.document }
-    expect Source.open("game.json").saved == saved
+    expect_saved(saved)
     expect tester.press("").contains("unsaved") == (after.document != saved)
   }
 
@@ -508,6 +527,19 @@ test "the rules hold through a long and reckless session" {
   }
 
   moves.grow_by(50, :undo)
+  expect play(palette_file.parse(each(fixtures.example, fixtures.overlay)).palette, moves) >= 3
+}
+
+test "the rules hold through a session of names" {
+  set_time_limit(120s)
+  var rng = random.new(1), moves = List<Move>()
+  asides = [Move.browse, :shift_scope, :symbol, :save, :open_above]
+  for _ in 0..15 {
+    pick = fixtures.Pick { number: u8(rng.below(256)) }
+    moves.extend([asides[rng.below(asides.size)], :try_name(Side.all[rng.below(2)], pick), :apply])
+  }
+
+  moves.grow_by(30, :undo)
   expect play(palette_file.parse(each(fixtures.example, fixtures.overlay)).palette, moves) >= 3
 }
 
@@ -934,4 +966,161 @@ test "an effect's row names its scene beside its vision, and cuts a long name's 
       part => line.contains(part)
     )
   )
+}
+
+// Opens the pair with this title, on the scope with that one.
+fn Tester.go_to(edit self, title: Str, scope: Str) {
+  pair = @app.palette().pairs.find_where(each => each.title() == title) else panic("no such pair")
+  @app.open_pair(pair)
+  while not @press("").contains("[{scope}") { _ = @press(left) }
+}
+
+fn at_pair(title: Str, scope: Str, file: [u8] = fixtures.example) -> Tester {
+  var tester = Tester.open(file)
+  tester.go_to(title, scope)
+  tester
+}
+
+// Whether one line of the screen has all of these.
+fn has_row(screen: Str, parts: [Str]) -> Bool {
+  screen.lines().any(line => parts.all(part => line.contains(part)))
+}
+
+// The scores under the first vision's swatches, before and after.
+fn typical_scores(screen: Str) -> Text {
+  screen.lines()[7].words().filter(word => word.has('.'))[..2].join("→")
+}
+
+// The names of a pair's colors in the saved file, as in "snow on panel".
+fn saved_colors(title: Str) -> Text {
+  saved = saved_palette()
+  pair = saved.pairs.first_where(each => each.title() == title) else panic("no such pair")
+  "{saved.colors[pair.front].name} on {saved.colors[pair.back].name}"
+}
+
+fn example_colors() -> List<NamedColor> { palette_file.parse(fixtures.example).palette.colors }
+
+test "a name is previewed, applied at once, saved and undone" {
+  var tester = at_pair("HUD: Key hints", "Split for screen")
+  screen = tester.press("f{each("snow", "  snow ")}\r")
+  expect has_row(screen, ["✓ safe", "muted", "snow #f4f6fa Δ"]) and screen.contains("8 to review")
+  expect typical_scores(screen) == "2.76→14.66"
+  expect has_row(screen, ["fixed", "HUD: Empty slots", "2.75→14.78"])
+
+  expect tester.press("\rs").contains("6 to review") and saved_palette().colors == example_colors()
+  expect saved_colors(each("HUD: Key hints", "HUD: Empty slots")) == "snow on panel"
+  expect saved_colors("Shop: Item details") == "muted on parchment"
+  expect io.read_text("game.json")
+    .contains("\"Used snow #f4f6fa in place of muted #5f6678 for HUD.")
+  expect tester.press("u").contains("8 to review")
+}
+
+test "uses that were moved by name are that color's like any other" {
+  var tester = at_pair("HUD: Key hints", "Split for screen")
+  _ = tester.press("fsnow\r\r")
+  tester.go_to("HUD: Score", "Change shared")
+  screen = tester.press("f#808080\r")
+  expect has_row(screen, ["BREAKS", "HUD: Key hints", "14.48→3.95", "Protanopia"])
+  expect has_row(screen, ["passes", "HUD: Empty slots", "14.48→3.95", "Protanopia"])
+}
+
+test "an unsafe name waits for a y, and the color that it retires stays in the palette" {
+  var tester = at_pair("HUD: Key hints", "Change shared")
+  screen = tester.press("fsnow\r")
+  expect has_row(screen, ["✗ unsafe", "snow #f4f6fa"])
+  expect has_row(screen, ["BREAKS", "Shop: Item details", "4.73→1.13", "Deuteranopia"])
+  expect tester.press("\r\r").contains("This repair isn't safe")
+  expect tester.press("ys").contains("6 to review") and saved_palette().colors == example_colors()
+
+  saved = io.read_text("game.json")
+  expect not saved.contains(each(`"front":"muted"`, `"back":"muted"`))
+  expect saved.contains("\"Used snow #f4f6fa in place of muted #5f6678 everywhere.")
+}
+
+test "a locked color can be named without a question" {
+  var tester = at_pair("Shop: Prices", "Split for pair")
+  screen = tester.press("bpanel\r")
+  expect has_row(screen, ["✓ safe", "panel #1b2233"]) and typical_scores(screen) == "1.58→8.07"
+  expect not has_row(screen, ["panel #1b2233", "locked"])
+  expect tester.press("\r").contains("7 to review")
+}
+
+test "a name may take a color's last use, and digits may not" {
+  var tester = at_pair("Map: Green on terrain", "Split for screen")
+  expect tester.press("b#1b2233\r").contains("That would leave the color with no use")
+  screen = tester.press("{erase_line}panel\r")
+  expect has_row(screen, ["✓ safe", "panel #1b2233"])
+  expect has_row(screen, ["passes", "Map: Blue on terrain", "4.22→4.82"])
+  _ = tester.press("\rs")
+  expect saved_palette().colors == example_colors()
+  expect not io.read_text("game.json").contains(each(`"front":"terrain"`, `"back":"terrain"`))
+}
+
+test "a name takes a locked color's uses only after a y, and never its last" {
+  var tester = at_pair("Shop: Prices", "Split for pair")
+  expect has_row(tester.press("fpanel\r"), ["✓ safe", "panel #1b2233", "locked"])
+  screen = tester.press("\r\r")
+  expect screen.contains("brand-gold is locked") and screen.contains("y move anyway")
+  expect not tester.app.has_unsaved_work()
+  expect tester.press("y").contains("Used panel #1b2233 in place of brand-gold")
+
+  (scope, reason) = each(("Change shared", "is locked."), ("Split for pair", "with no use"))
+  tester.go_to("Title: Logo", scope)
+  expect tester.press("f").contains(reason) and tester.app.dialog is none
+}
+
+test "text that's no color, or the side's own, is refused, and can be typed again" {
+  (typed, reason) =
+    each(("fog", "neither"), ("Snow", "neither"), ("muted", "has that color already"))
+  var tester = at_pair("HUD: Key hints", "Change shared")
+  expect tester.press("f{typed}\r").contains(reason)
+  expect has_row(tester.press("{erase_line}snow\r"), ["snow #f4f6fa Δ"])
+}
+
+test "a name that looks like digits is a name" {
+  (typed, value) = each(("facade", "#ffffff"), ("#facade", "#facade"))
+  facade = `"colors": [{"name": "facade", "value": "#ffffff"},`
+  file = fixtures.example.utf8_lossy().replace(`"colors": [`, facade)
+  var tester = at_pair("HUD: Key hints", "Change shared", file)
+  expect tester.press("f{typed}\r").contains("{value} Δ")
+  expect tester.chosen_value() == fixtures.rgba(value)
+}
+
+test "a name is previewed over the pair's scenes" {
+  var tester = at_pair("HUD: Key hints", "Split for pair", fixtures.overlay)
+  expect has_row(tester.press("ftext\r"), ["✓ safe", "text #ffffff"])
+  expect tester.captions()[..2] == ["2.37 snow", "3.19 snow"]
+}
+
+test "a name that can't be blended is refused as its digits are" {
+  (scope, pair) = each(
+    ("Change shared", "HUD: Score"),
+    ("Split for screen", "Map: Zones"),
+    ("Split for pair", "Map: Tracks"),
+  )
+  var tester = at_pair("Map: Tracks", scope, fixtures.overlay)
+  screen = tester.press("b{each("panel", "#00000066")}\r")
+  expect has_row(screen, ["That color is refused", pair])
+    and tester.app.dialog == :type_value(:back)
+}
+
+test "a scene can be retired for another of the same pair, and the file opens again" {
+  var tester = at_pair("Map: Tracks", "Change shared", fixtures.overlay)
+  _ = tester.press("bnight\r\rys")
+  expect io.read_text("game.json").contains(each(`"over":["night"]`, `"over":["night","forest"]`))
+  expect saved_colors("Map: Tracks") == "mud on night"
+  expect saved_palette().queue() == tester.app.review.queue
+}
+
+test "a long name in an offer's row hides neither its value nor a lock" {
+  name = each("x", "色").repeat(90) + "9"
+  file =
+    fixtures.overlay.utf8_lossy().replace("zone-red", name).replace(`b3"`, `b3", "locked": true`)
+  var tester = at_pair("HUD: Key hints", "Split for pair", file)
+  expect has_row(tester.press("f{name}\r"), ["9 #e5534b80 Δ", "locked"])
+}
+
+test "the prompt and the help mention names" {
+  expect screen_after(each("f", "b")).contains("a color's name")
+  expect screen_after("?").contains("by its name or its digits")
 }
