@@ -3,6 +3,7 @@ import unicode
 import extra/term_ui as ui
 import extra/tui { Run, Style }
 import ./app { App }
+import ./labels
 import ./open_pair { OpenPair }
 import ./palette { Palette }
 import ./preview { Effect, Influence, Preview }
@@ -179,13 +180,12 @@ fn effect_row(current: Palette, effect: Effect, scene_columns: Size) {
     ui.label("{effect.before.text().pad_start(5)}→{effect.after}", width: :fixed(11))
     ui.label("≥{minimum.pad_end(3)}", style: muted)
     ui.with_size(width: :percent(18), height: :fit, (columns, _) => {
-      ui.label(swatches.short_name(vision.name, columns), style: muted)
+      ui.label(labels.short_name(vision.name, columns), style: muted)
     })
 
     if scene_columns > 0 {
-      scene = pair.scene_name(current.colors, effect.viewing.scene) else ""
       ui.label(
-        swatches.short_name(scene, scene_columns),
+        swatches.scene_label(current, pair, effect.viewing.scene, scene_columns),
         style: muted,
         width: :fixed(scene_columns),
       )

@@ -1,10 +1,10 @@
 // Draws a pair as each kind of vision sees it. Every verdict has a mark or a word as well as a
 // color, since the tester may not see the color either.
-import unicode
 import extra/term_ui as ui
 import extra/tui { Run, Style }
 import ./check { Layers, Metric, Score, Vision }
 import ./color { Rgb }
+import ./labels { distinct_name, short_name }
 import ./palette { Pair, Palette, Sample }
 
 pub const good = Style { color: :cyan }
@@ -84,21 +84,20 @@ fn Comparison.swatch(self, current: Palette, vision: Vision, values: [Layers]) {
     })
 
     ui.styled_text([verdict], wraps: false, align: :center)
-    if pair.scene_name(current.colors, worst.scene) is some(name) {
+    if not pair.scenes.is_empty() {
       ui.with_size(
         height: :fit,
-        (columns, _) => ui.label(short_name(name, columns), align: :center),
+        (columns, _) => ui.label(scene_label(current, pair, worst.scene, columns), align: :center),
       )
     }
   })
 }
 
-// A name that's too wide loses its middle, since it often starts with a kind of vision or a place,
-// and ends with a strength or a time of day.
-pub fn short_name(name: Str, columns: Size) -> Text {
-  if unicode.display_width(name) <= columns { return name }
-  start = unicode.truncate(name, columns / 2, ellipsis: "")
-  start + unicode.truncate_start(name, columns - unicode.display_width(start))
+// The scene's name, cut so that it can be told from the pair's others. It's empty if there are
+// none.
+pub fn scene_label(current: Palette, pair: Pair, scene: Size, columns: Size) -> Text {
+  name = pair.scene_name(current.colors, scene) else return ""
+  distinct_name(name, pair.scene_names(current.colors), columns)
 }
 
 // A swatch that fits in a line of text.

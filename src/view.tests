@@ -1124,3 +1124,21 @@ test "the prompt and the help mention names" {
   expect screen_after(each("f", "b")).contains("a color's name")
   expect screen_after("?").contains("by its name or its digits")
 }
+
+fn in_the_desert(title: Str) -> Tester {
+  file = fixtures.overlay.utf8_lossy()
+    .replace(`"night"`, `"level-desert-night"`)
+    .replace(`"snow"`, `"level-desert-daylight"`)
+  at_pair(title, "Change shared", file)
+}
+
+test "scenes whose names have the same ends are told apart under the swatches" {
+  var tester = in_the_desert("Map: Zones")
+  expect tester.captions()[0] == "14.28 daylight" and tester.captions()[4] == "0.93 …night"
+}
+
+test "they're told apart in the effects' rows too" {
+  (value, label) = each(("#000000", "…night"), ("#fefefe", "…daylight"))
+  var tester = in_the_desert("Chat: Messages")
+  expect has_row(tester.press("f{value}\r"), ["HUD: Score", "≥4.5", label])
+}
