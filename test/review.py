@@ -63,10 +63,9 @@ def large_palette():
     }
 
 
-def with_scenes(palette):
+def with_scenes(palette, scenes=("c0", "c1", "c2", "c5")):
     """Most of its colors become translucent. The scenes are among the backs that stay opaque."""
     rng = random.Random(2)
-    scenes = ["c0", "c1", "c2", "c5"]
     return {
         **palette,
         "colors": [
@@ -239,7 +238,29 @@ def check_review_over_scenes(before):
     check_saved(after)
 
 
+def check_names(palette):
+    """Retires the worst pair's back for c5, and some pairs have both as scenes."""
+    before = {**palette, "colors": [{**color, "locked": False} for color in palette["colors"]]}
+    worst = findings(before)[0]["pair"]
+    back = next(p["back"] for p in before["pairs"] if f"{p['screen']}: {p['name']}" == worst)
+
+    def used(name):
+        return "c5" if name == back else name
+
+    # One of the three scopes is the shared one, wherever the pair opens.
+    tries = (review(before, b"\x1b[C" * shifts + b"bc5\r\rysq") for shifts in range(3))
+    after = next(each for each in tries if " everywhere." in each["repairs"][0])
+    assert after["colors"] == before["colors"]
+    for was, now in zip(before["pairs"], after["pairs"], strict=True):
+        assert (now["front"], now["back"]) == (used(was["front"]), used(was["back"]))
+        assert now["over"] == list(dict.fromkeys(map(used, was["over"])))
+    assert any(len(pair["over"]) < 3 for pair in after["pairs"])
+    check_saved(after)
+
+
 signal.alarm(120)
 check_review(large_palette())
 signal.alarm(120)
 check_review_over_scenes(with_scenes(large_palette()))
+signal.alarm(120)
+check_names(with_scenes(large_palette(), [f"c{at}" for at in range(6)]))
