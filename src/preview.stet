@@ -312,6 +312,8 @@ fn try_preview(current: Palette, repair: Repair) -> Preview? {
 
 // Whether this is what `Preview.new` gives for that palette, so that all of its claims apply.
 pub spec fn Preview.is_of(self, current: Palette) -> Bool {
+  opaque
+
   @repair.fits(current) and try_preview(current, @repair) is some(fresh) and fresh == self
 }
 
@@ -325,7 +327,49 @@ pub proof fn is_safe_by_any_name(offer: Preview, name: Str, before: Palette) {
     breaks_no_pair(before, after)
   }
 
-  repair.name_changes_no_check(offer.repair, name, before)
+  repair.value_decides_checks(offer.repair, Repair { ..offer.repair, name }, before)
+}
+
+// Where both are allowed, a name previews with the same verdict and scores as its color's digits.
+pub proof fn name_previews_as_digits(
+  by_name: Preview,
+  by_digits: Preview,
+  color: Size,
+  before: Palette,
+) {
+  require by_name.is_of(before),
+    by_digits.is_of(before),
+    by_name.repair.site == by_digits.repair.site
+  require by_name.repair.replacement == :named(color), color < before.colors.size
+  require by_digits.repair.replacement == :digits(before.colors[color].value)
+  claim by_name.is_safe == by_digits.is_safe and by_name.leaves_lock == by_digits.leaves_lock
+  claim by_name.own.values == by_digits.own.values
+  claim if by_name.repair.applied_to(before) returns named
+      and by_digits.repair.applied_to(before) returns typed {
+    every pair in 0..before.pairs.size {
+      every viewing: Viewing {
+        if before.has_viewing(pair, viewing) {
+          named.score(pair, viewing) == typed.score(pair, viewing)
+        }
+      }
+    }
+  }
+
+  repair.value_decides_checks(by_name.repair, by_digits.repair, before)
+  prove by_name.repair.applied_to(before) returns named
+    and asks_the_same(before, named)
+    and by_name.is_safe == not some_passing_pair_fails(before, named)
+  prove by_digits.repair.applied_to(before) returns typed
+    and asks_the_same(before, typed)
+    and by_digits.is_safe == not some_passing_pair_fails(before, typed)
+  prove if by_name.repair.applied_to(before) returns named
+      and by_digits.repair.applied_to(before) returns typed {
+    every pair in 0..before.pairs.size {
+      every viewing: Viewing {
+        is_broken(pair, viewing, before, named) == is_broken(pair, viewing, before, typed)
+      }
+    }
+  }
 }
 
 pub fn Preview.needs_confirming(self) -> Bool { not @is_safe or @leaves_lock }

@@ -127,6 +127,9 @@ pub fn Site.refusal(self, current: Palette) -> Refusal? {
 // Why no repair at all can be made here. A name may take a color's last use, unless it's locked.
 pub fn Site.lock_refusal(self, current: Palette) -> Refusal? {
   require @pair < current.pairs.size
+  claim (result is not none)
+    == (current.colors[@color(current)].is_locked
+      and (@scope is :shared or @takes_every_use(current)))
 
   if current.colors[@color(current)].is_locked { @refusal(current) } else { none }
 }
@@ -263,10 +266,13 @@ spec fn Repair.spoils(self, before: Palette, at: Size) -> Bool {
 
 pub fn Repair.applied_to(self, before: Palette) -> Palette {
   require @fits(before)
-  claim fails
-    == (@refusal(before) is not none
-      or (@is_split() and has_color(before, @name))
-      or any pair in 0..before.pairs.size { @spoils(before, pair) })
+  spec is_ruled_out = match @replacement {
+    :digits(_) =>
+      @site.refusal(before) is not none or (@site.scope is not :shared and has_color(before, @name))
+    :named(color) => color == @site.color(before) or @site.lock_refusal(before) is not none
+  }
+
+  claim fails == (is_ruled_out or any pair in 0..before.pairs.size { @spoils(before, pair) })
   claim if succeeds { keeps_locks(before, result) }
 
   // The checks themselves stay as they were, so a repair can't pass by changing the question.
@@ -329,6 +335,20 @@ pub fn Repair.applied_to(self, before: Palette) -> Palette {
       }
   }
 
+  // A name changes no color. The uses in its scope become the named color's, and no others move.
+  claim if succeeds and @replacement is :named(color) {
+    result.colors == before.colors and every at, pair in before.pairs {
+      every side: Side {
+        side.of(result.pairs[at])
+          == if @site.reaches(before, at, side) { color } else { side.of(pair) }
+      }
+        and every scene, used in pair.scenes {
+          result.pairs[at].scenes[scene]
+            == if @site.reaches_scene(before, at, scene) { color } else { used }
+        }
+    }
+  }
+
   // Each pair keeps its description and its symbol.
   claim if succeeds {
     every at, pair in before.pairs {
@@ -384,15 +404,17 @@ fn recolored(before: Palette, take colors: List<NamedColor>, pairs: [Pair]) -> P
   Palette.new(colors, before.visions, pairs)
 }
 
-// A split is previewed before the tester names it, so the name mustn't matter.
-pub proof fn name_changes_no_check(repair: Repair, name: Str, before: Palette) {
-  require repair.fits(before)
-  claim if repair.applied_to(before) returns previewed
-      and Repair { ..repair, name }.applied_to(before) returns named {
+// Only the site and the value matter to the checks. So a split can be previewed before the tester
+// names it, and a color's name scores as its digits do.
+pub proof fn value_decides_checks(one: Repair, other: Repair, before: Palette) {
+  require one.fits(before), other.fits(before)
+  require one.site == other.site, one.value(before) == other.value(before)
+  claim if one.applied_to(before) returns first and other.applied_to(before) returns second {
     every pair in 0..before.pairs.size {
-      named.values(pair) == previewed.values(pair) and every viewing: Viewing {
+      first.values(pair) == second.values(pair) and every viewing: Viewing {
         if before.has_viewing(pair, viewing) {
-          named.passes(pair, viewing) == previewed.passes(pair, viewing)
+          first.score(pair, viewing) == second.score(pair, viewing)
+            and first.passes(pair, viewing) == second.passes(pair, viewing)
         }
       }
     }
