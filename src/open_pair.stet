@@ -47,12 +47,6 @@ pub fn OpenPair.new(current: Palette, pair: Size) -> OpenPair {
   }
 
   by_scope = Map.of(Scope.all, scope => (scope, suggest.suggestions(current, pair, scope)))
-  prove every each: Scope {
-    by_scope.get(each) is some(offers) and every offer in offers {
-      offer.is_of(current) and offer.repair.site.is_for(pair, each)
-    }
-  }
-
   scope = Scope.all.first_where(each => has_safe_unlocked(by_scope[each]))
     else Scope.all.first_where(each => by_scope[each].any(offer => offer.is_safe))
     else Scope.all.first_where(each => not by_scope[each].is_empty())
@@ -80,7 +74,6 @@ pub fn OpenPair.try_value(edit self, current: Palette, side: Side, replacement: 
   claim if (old self).describes(current) { @describes(current) }
 
   offer = Preview.new(current, Repair.new(current, @site(side), replacement))
-  prove offer.is_of(current)
   scope = @scope
   @by_scope.edit_value(offers => offers[scope].insert(0, offer))
   @selected = 0

@@ -1,4 +1,4 @@
-// The one way that a color in a palette changes, and the rules that it keeps.
+// The one way that a palette's colors or their uses change, and the rules that it keeps.
 import ./color { Rgb, Rgba }
 import ./palette { NamedColor, Pair, Palette, Viewing }
 
