@@ -1,6 +1,6 @@
 # Colors Too Close to Call
 
-A full-screen review queue for a game's color pairs. It shows the worst pair as each kind of vision sees it, suggests nearby colors that fix it, and shows which other screens each one would help or harm. You change the shared color, split off a new one or request a symbol, and then save.
+A full-screen review queue for a game's color pairs. It shows the worst pair as each kind of vision sees it, suggests nearby colors that fix it, and shows which other screens each one would help or harm. You change the shared color, split off a new one, use one that the palette already has or request a symbol, and then save.
 
     stet build
     cp examples/skirmish.json tmp/game.json
@@ -12,8 +12,8 @@ It's laid out for 80 by 24 or larger. For a translucent HUD, try examples/overla
 |-|-|
 | ↑ ↓ | Choose a replacement color. Δ is how different it looks from the old one. |
 | ← → | Choose where it goes: the shared color, a new color for this screen, or a new one for this pair. |
-| Enter | Apply it. One that isn't safe lists what it breaks, and waits for `y`. A split off a locked color says "locked", and waits for `y` too. |
-| f, b | Preview a front or a back color of your own. Six digits are opaque. |
+| Enter | Apply it. One that isn't safe lists what it breaks, and waits for `y`. One that takes uses from a locked color says "locked", and waits for `y` too. |
+| f, b | Preview a front or a back color: the name of one in the palette, or digits of your own. Six digits are opaque. |
 | r | Request a symbol instead. |
 | Tab | Move to the list of effects to scroll it, or back. |
 | n, p | Go to the next or the previous pair in the queue. |
@@ -22,6 +22,12 @@ It's laid out for 80 by 24 or larger. For a translucent HUD, try examples/overla
 | u, s, q, ? | Undo, save, quit, help. |
 
 The search for repairs is a quick one, so "0 safe" means that none was found, and not that there is none. You can still try a color of your own.
+
+## Using a color that the palette has
+
+At `f` or `b`, type a color's exact name, such as `snow`. The uses in the chosen scope go to that color, even if it's locked, and no color is added or changed. A name comes before digits, so if a color is called `facade`, write `#facade` for the digits.
+
+A name may take a color's last use, which is how to retire a near-duplicate. The unused color stays in the palette. A locked color keeps its last use, though, and gives up any other only after your `y`. If a pair had both colors as scenes, it's left with the one that you named.
 
 ## The file
 
@@ -57,7 +63,7 @@ A color may be `#rrggbbaa`, where `aa` is its opacity. One that ends in `ff` is 
 
 - **The blend.** In a `contrast` pair, the back lies on the scene, and the front lies on that result. In a `distance` pair they stand side by side, each on the scene. Each laying gives, for each stored channel, (aa × top + (255 − aa) × under) / 255, rounded to the nearest whole value. A vision transforms the finished blends. So a panel of #00000066 looks #0a0e13 over a night of #101820, and #909090 over snow of #f0f0f0, and white text on it scores 19.35 and 3.19.
 - **A pair needs scenes** only if a translucent color would lie directly on one. A file that lacks them is refused, and so is a typed color that would leave a pair without them, or make a scene translucent.
-- **A pair is checked under each vision over each scene,** and ranked by its lowest score. Each swatch shows the scene that scores lowest. Its findings and its symbol have `"scene_scores": {"Typical": {"snow": 3.19}}` in place of `scores`.
+- **A pair is checked under each vision over each scene,** and ranked by its lowest score. Each swatch shows the scene that scores lowest, and a long name is cut so that you can tell it from the pair's other scenes. Its findings and its symbol have `"scene_scores": {"Typical": {"snow": 3.19}}` in place of `scores`.
 - **Being a scene is a use of a color.** A change of the shared color reaches it, and so does a split for its screen, but a split for a pair doesn't.
 - **Suggestions keep a color's opacity,** except for one: the same color at the least higher opacity that fixes the pair. For that panel it's #00000082.
 
@@ -67,14 +73,16 @@ These hold for any palette, and for every action that finishes. They take the bl
 
 **Repairs and locks**
 - A repair gives its value to every use of the color, to its uses on that screen, or to that one use, as you chose, and scenes count as uses. It changes no other use's value, no target and no vision.
-- Locks, names and last uses aside, a repair is refused exactly when it would make a scene translucent, or lay a translucent color on scenes that a pair lacks.
-- A color that's locked when a review begins keeps its name, value, opacity and lock through any repairs, symbols and undos. Its uses can be split off, but no series of splits takes the last.
-- A split off a locked color waits for `y`. No other repair, and no symbol, takes a use from a locked color.
+- Choosing a color by name adds no color, removes none, and changes no color's name, value or lock. The uses in its scope become that color's, and no others move.
+- Apart from a lock, a split that takes a last use or a name that's taken, and naming the color that a side already has, a repair is refused exactly when it would make a scene translucent, or lay a translucent color on scenes that a pair lacks.
+- A color that's locked when a review begins keeps its name, value, opacity and lock through any repairs, symbols and undos. Its uses can be split off or moved by name, but no series of repairs takes the last.
+- A repair that replaces a locked color, by a split or by name, waits for `y`. No other repair, and no symbol, takes a use from a locked color.
 
 **Previews**
 - A preview calls a repair safe exactly when it makes no pair fail under a vision and over a scene where that pair passed, even a pair that uses the color only as a scene. A safe repair queues no pair but one that it takes below a score that you accepted with a symbol.
 - It lists every pair whose colors or scenes would change. Each has its true outcome and colors, and its true scores under the vision and over the scene that are named. "Better" stands beside a failing score that rose, and "worse" beside one that fell.
 - It says exactly which pairs with a symbol would return to the queue. Any other pair that would join the queue is listed as breaking.
+- Where both are allowed, a name previews with the same verdict as that color's digits in the same scope, and gives every pair the same scores.
 - The previews on offer are always of the current palette.
 - Applying makes the very repair that's selected, and the name that you give a split changes no pair's colors. An unsafe one waits for `y`. Apart from an undo, nothing else makes a passing pair fail.
 
@@ -98,8 +106,9 @@ Each time a palette is made, it's checked to have a vision, every color that its
 - The blends and the scores, in both metrics and both spaces, against published values and separate arithmetic, and that they're the same on terminals with fewer colors.
 - The order of a preview's rows, which vision and scene each one names, the summary of screens helped and harmed, and Δ.
 - That each suggestion fixes its pair, that a higher opacity is the least that does, and their order. The search samples a few thousand colors, so it can miss a nearer fix, or a safe one.
-- That the screen shows the selected preview, shows each swatch over its lowest scene, and names a locked color before it's split, and that each key starts the action listed above.
-- That what's saved reads back the same, with the right findings and accepted scores, that an older file's excuses take the scores that it opens with, that a new kind of target ends a symbol's excuses, and that damaged files are handled.
+- That the screen shows the selected preview, shows each swatch over its lowest scene, and names a locked color before it loses a use, and that each key starts the action listed above.
+- Which color typed text means, the words in the record of repairs, and that a pair's scenes get different labels.
+- That what's saved reads back the same, with the right findings and accepted scores, that two scenes which a name has made one are saved once and excuse no more than before, that an older file's excuses take the scores that it opens with, that a new kind of target ends a symbol's excuses, and that damaged files are handled.
 - That a failed save leaves the file as it was, whichever disk call fails, and that two testers can't overwrite each other unasked. A crash during a save leaves the old file or the new one, whole. So does a disk that fails again while the old file is being put back, and then the screen says so.
 - That quitting asks about unsaved work, that "save and quit" quits just when its save succeeds, and that Ctrl-C or a signal puts unsaved work in a new file, even if the program is busy or is stopped twice.
 - Size: with 5,000 pairs, a decision takes about a tenth of a second, or a quarter if each has three scenes.
