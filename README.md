@@ -69,18 +69,23 @@ A color may be `#rrggbbaa`, where `aa` is its opacity. One that ends in `ff` is 
 
 ## What's proved
 
-These hold for any palette, and for every action that finishes. They take the blend and the score of two colors as given, since that arithmetic is only tested. They stop at the program's state, so drawing it is only tested too.
+These hold for any palette, and for every action that finishes. They're about the review that the program holds in memory. Reading the file, turning what you type into a repair, the arithmetic of blends and scores, drawing the screen and the saved file's contents are only tested.
 
 **Repairs and locks**
 - A repair gives its value to every use of the color, to its uses on that screen, or to that one use, as you chose, and scenes count as uses. It changes no other use's value, no target and no vision.
 - Choosing a color by name adds no color, removes none, and changes no color's name, value or lock. The uses in its scope become that color's, and no others move.
-- Apart from a lock, a split that takes a last use or a name that's taken, and naming the color that a side already has, a repair is refused exactly when it would make a scene translucent, or lay a translucent color on scenes that a pair lacks.
+- A repair is refused exactly when it would:
+  - change a locked color, or take its last use
+  - split off a color's last use, or give the new color a name that's taken
+  - name the color that the side already has
+  - make a scene translucent, or leave a pair without scenes that it needs.
 - A color that's locked when a review begins keeps its name, value, opacity and lock through any repairs, symbols and undos. Its uses can be split off or moved by name, but no series of repairs takes the last.
 - A repair that replaces a locked color, by a split or by name, waits for `y`. No other repair, and no symbol, takes a use from a locked color.
 
 **Previews**
-- A preview calls a repair safe exactly when it makes no pair fail under a vision and over a scene where that pair passed, even a pair that uses the color only as a scene. A safe repair queues no pair but one that it takes below a score that you accepted with a symbol.
-- It lists every pair whose colors or scenes would change. Each has its true outcome and colors, and its true scores under the vision and over the scene that are named. "Better" stands beside a failing score that rose, and "worse" beside one that fell.
+- A preview calls a repair safe exactly when it makes no pair fail under a vision and over a scene where that pair passed, even a pair that uses the color only as a scene. If the repair replaces a scene, the pair is then checked over the new one, and no longer over the old.
+- A safe repair adds a pair to the queue only by taking it below a score that you accepted with a symbol.
+- A preview lists every pair whose colors or scenes would change in value. Each has its true outcome and colors, and its true scores under one vision and over one scene. If a name replaces that scene, the new score is over the named color, though the row shows the old scene's name. "Better" stands beside a failing score that rose, and "worse" beside one that fell.
 - It says exactly which pairs with a symbol would return to the queue. Any other pair that would join the queue is listed as breaking.
 - Where both are allowed, a name previews with the same verdict as that color's digits in the same scope, and gives every pair the same scores.
 - The previews on offer are always of the current palette.
@@ -88,9 +93,9 @@ These hold for any palette, and for every action that finishes. They take the bl
 
 **The queue**
 - A pair is scored under every vision over every one of its scenes. One without scenes would score the same over any.
-- A pair is in it exactly when it has a failure, under some vision and over some scene, that no symbol excuses there. It runs from the worst pair to the least bad, with ties in the file's order.
-- A pair that a repair breaks is in it afterward, even if it had a symbol.
-- A failure is excused only while its score is no lower than the accepted one. A repair ends just the excuses whose checks it fixes or takes lower than that, and changes no accepted score.
+- A pair is in the queue exactly when it fails under some vision and over some scene, and no symbol excuses that failure. The queue runs from the worst pair to the least bad, with ties in the file's order.
+- A pair that a repair breaks is in the queue afterward, even if it had a symbol.
+- A symbol excuses a failure only while it scores no lower than you accepted. A repair ends an excuse just when it fixes that failure or takes it below that score. It changes no accepted score.
 
 **Symbols, undo and saving**
 - Requesting a symbol excuses the open pair under the visions and over the scenes where it fails now, at their present scores, and changes no color, target, vision or other pair.
@@ -107,8 +112,11 @@ Each time a palette is made, it's checked to have a vision, every color that its
 - The order of a preview's rows, which vision and scene each one names, the summary of screens helped and harmed, and Δ.
 - That each suggestion fixes its pair, that a higher opacity is the least that does, and their order. The search samples a few thousand colors, so it can miss a nearer fix, or a safe one.
 - That the screen shows the selected preview, shows each swatch over its lowest scene, and names a locked color before it loses a use, and that each key starts the action listed above.
-- Which color typed text means, the words in the record of repairs, and that a pair's scenes get different labels.
-- That what's saved reads back the same, with the right findings and accepted scores, that two scenes which a name has made one are saved once and excuse no more than before, that an older file's excuses take the scores that it opens with, that a new kind of target ends a symbol's excuses, and that damaged files are handled.
+- Which color typed text means, and that `f` and `b` preview that color on that side, unless the repair is refused.
+- The words in the record of repairs.
+- That a pair's scenes get different labels. Nothing checks that a label can't be mistaken for another scene's name.
+- That what's saved reads back the same, with the right findings and accepted scores. Two scenes that a name has made one are saved once, and excuse no more than before.
+- That an older file's symbols accept the scores that it opens with, that a new kind of target ends a symbol's excuses, and that damaged files are handled.
 - That a failed save leaves the file as it was, whichever disk call fails, and that two testers can't overwrite each other unasked. A crash during a save leaves the old file or the new one, whole. So does a disk that fails again while the old file is being put back, and then the screen says so.
 - That quitting asks about unsaved work, that "save and quit" quits just when its save succeeds, and that Ctrl-C or a signal puts unsaved work in a new file, even if the program is busy or is stopped twice.
 - Size: with 5,000 pairs, a decision takes about a tenth of a second, or a quarter if each has three scenes.
