@@ -30,3 +30,39 @@ Each of these follows NOTES.md, but could hurt a tester.
 4. **A name can't take a locked color's last use** (an open question in NOTES.md), and the refusal doesn't mention the lock. In skirmish.json, move Shop: Prices off brand-gold, and press `f` on Title: Logo under "Split for pair". It says "That would leave the color with no use, so it can't be split here.", though the ticket says that a last use isn't in itself a reason to refuse.
 5. **Ctrl-C loses unsaved work if the working folder can't be written,** even where the palette's own folder can. I saw it with a working folder that had been deleted. A message says so.
 6. **A save leaves the file's other hard links with the old palette,** and says nothing of it.
+
+## 2027-01-08, a second look, where the review above didn't
+
+One bug: a signal can lose unsaved work, though only with a large palette. I found no wrong suggestion, score or verdict, and no panic. I didn't try the findings above again.
+
+### What I tried
+All of it was on the built program, in a terminal.
+- **Suggestions and what the screen says of them,** on 276 random palettes with locks, `srgb` visions, opacities from 00 to fe, a color on both sides of a pair, and a pair's own color as its scene. A separate model agreed on all 1,333 suggestions: that each fixes its pair, and its verdict, Δ, order, screens helped and harmed, and swatches' scores. It also agreed on 103 least opacities and 742 rows of effects.
+- **Files:** a byte-order mark, CRLF, UTF-16, Latin-1, repeated and misspelled fields, odd numbers, colors and matrices, and an empty palette. Each was read rightly or refused with a reason. Odd file names work, redirected input or output is refused, and a save keeps the file's mode.
+- **Stopping:** Ctrl-Z followed by `fg`, `bg`, `kill`, leaving the shell or closing the terminal. SIGQUIT, a signal while the terminal takes no output, and 40 hangups around a save. The work was saved or rescued each time.
+- **Size:** up to 30 visions, 400 scenes with long names, and 800 decisions in one run.
+
+### Bug: closing the terminal or SIGTERM during a slow step loses all unsaved work
+**Input.** This makes a 17 KB file from the translucent example, with 30 visions, and with Map: Zones checked over every gray:
+
+```python
+import json
+d = json.load(open("examples/overlay.json"))
+d["visions"] = [{**v, "name": f"{v['name']} {k}"} for v in d["visions"] for k in range(10)]
+d["colors"] += [{"name": f"g{i}", "value": "#" + f"{i:02x}" * 3} for i in range(256)]
+zones = d["pairs"][3]
+zones["over"] = [f"g{i}" for i in range(256)]
+d["pairs"] += [{**zones, "name": "Edges", "over": ["night"]}, {**zones, "screen": "Lobby", "over": ["night"]}]
+json.dump(d, open("tmp/game.json", "w"))
+```
+
+Open it, press `r`, type `star` and press Enter. The header says "unsaved". Press `a` and open Map: Zones again, which leaves the screen frozen for about 9 seconds. Within the first second, close the terminal or send SIGTERM.
+
+- **Right:** the symbol is in a new tooclose-unsaved-1.json. NOTES.md says so of a hangup and of SIGTERM, and README.md adds "even if the program is busy". A frozen screen is just when a tester would close the window.
+- **Seen:** about 5 seconds after the signal, the program ends with no such file, and game.json has no symbol. After SIGTERM it prints "stopped: the grace period after a signal ran out", and nothing says that work was lost.
+- **How far it goes:** it also happened with 200 grays (a 7-second step), and on requesting a second symbol among 20,000 pairs with 10 scenes and 30 visions. The work was rescued with 100 grays (4 seconds), after Ctrl-C in the 9-second step, and when the signal came after the step. A faster machine may need a larger file.
+
+### For the owner to decide
+1. **When a lock keeps the prompt shut, the name that I type runs as commands.** NOTES.md says that it doesn't open. In skirmish.json, request a symbol for the first pair. Then on Shop: Prices, under "Change shared", press `f`, and type `muted` and Enter. The `u` undoes the symbol, which can't be redone, and Enter changes team-red to #fd799e everywhere. By then "That color is locked." and "Undone." are both gone from the screen. Should the prompt open, and refuse there?
+2. **Two pairs can read the same in the effects' rows.** In overlay.json, rename snow to `level-snowfield`, HUD: Key hints to Inventory: Item name, and Chat: Messages to Inventory: Item count. At 80 by 24, on HUD: Score, try #00000033 as the shared back color. One "Inventory: Item…" is worse and the other "Inventory: Item…" passes. The repair is safe, so no question names the harmed pair in full.
+3. **Memory grows with every decision.** With 5,000 pairs of three scenes, it went from 18 MB to 1.3 GB over 800 requests for a symbol. Should undo have a limit?
