@@ -1142,3 +1142,35 @@ test "they're told apart in the effects' rows too" {
   var tester = in_the_desert("Chat: Messages")
   expect has_row(tester.press("f{value}\r"), ["HUD: Score", "≥4.5", label])
 }
+
+test "a lock doesn't keep the prompt shut, so a name isn't taken for commands" {
+  var tester = Tester.open(fixtures.example)
+  expect tester.press("r\r").contains("7 to review")
+  tester.go_to("Shop: Prices", "Change shared")
+  for keys in ["f", "muted\r"] {
+    expect tester.press(keys).contains(each("Try a front color", "brand-gold is locked."))
+  }
+
+  expect tester.press(escape).contains("7 to review · 1 with a symbol")
+  expect tester.app.dialog is none and tester.app.palette().colors == example_colors()
+}
+
+test "a pair that passes has a prompt for a symbol too, which refuses one" {
+  var tester = at_pair("HUD: Score", "Change shared")
+  for keys in ["r", "cross\r"] {
+    expect tester.press(keys).contains(each("Request a symbol", "needs no symbol"))
+  }
+
+  expect not tester.press(escape).contains("Request a symbol")
+  expect not tester.app.has_unsaved_work() and io.read("game.json") == fixtures.example
+}
+
+test "the prompt for a locked color's last use says so, and refuses names and digits" {
+  var tester = at_pair("Shop: Prices", "Split for pair")
+  expect tester.press("fmuted\r\ry").contains("Used muted")
+  tester.go_to("Title: Logo", "Split for pair")
+  for keys in ["f", "snow\r", "{erase_line}#ffffff\r"] {
+    expect tester.press(keys).contains("brand-gold is locked, and this is its last use.")
+    expect tester.app.dialog == :type_value(:front) and tester.app.chosen() is none
+  }
+}
