@@ -255,6 +255,9 @@ fn App.apply_repair(edit self, name: Str) {
 }
 
 pub fn App.ask_for_value(edit self, side: Side) {
+  // The tester is about to type, and without a prompt that would run as commands.
+  claim if old @open is not none { @only_asks(old self, :type_value(side)) }
+
   site = (@open else return).site(side)
   if site.lock_refusal(@palette()) is some(refusal) {
     @notice = refusal.message
@@ -283,6 +286,8 @@ pub fn App.submit_value(edit self, side: Side) {
 }
 
 pub fn App.ask_for_symbol(edit self) {
+  claim if old @open is not none { @only_asks(old self, :describe_symbol) }
+
   pair = (@open else return).pair
   if @palette().failures(pair).is_empty() {
     @notice = "This pair passes, so it doesn't need a symbol."

@@ -1174,3 +1174,39 @@ test "the prompt for a locked color's last use says so, and refuses names and di
     expect tester.app.dialog == :type_value(:front) and tester.app.chosen() is none
   }
 }
+
+// Opens a prompt, and types the key of every command into it, and then each answer until one is
+// accepted. It has to say why at once just if none is.
+fn Tester.expect_prompt(edit self, key: Str, answers: [Text]) {
+  (before, file) = (copy @app, io.read("game.json"))
+  _ = @press(key)
+  (prompt, reason) = (@app.dialog, copy @app.notice)
+  _ = @press("unpasvfbry?qd{up}{down}{left}{right}\t")
+  expect prompt is not none and @app.dialog == prompt and @app.open == before.open
+  for answer in answers {
+    expect @app.review == before.review and io.read("game.json") == file
+    _ = @press("{erase_line}{answer}\r")
+    if @app.dialog is none {
+      expect reason.is_empty()
+      return
+    }
+
+    expect @app.dialog == prompt and (reason.is_empty() or @app.notice == reason)
+  }
+
+  _ = @press(escape)
+  expect not reason.is_empty() and @app.dialog is none and @app.review == before.review
+}
+
+test "f, b and r always open a prompt, and nothing that's typed there runs as a command" (
+  sketch: fixtures.Sketch,
+  pick: fixtures.Pick,
+  shifts: fixtures.Pick,
+) {
+  set_time_limit(120s)
+  var tester = Tester.new(sketch.palette())
+  tester.app.open_pair(pick.among(sketch.pairs.size))
+  _ = tester.press(right.repeat(shifts.among(3)))
+  answers = sketch.palette().colors.map(each => each.name) + ["#123456"]
+  for key in ["f", "b", "r"] { tester.expect_prompt(key, answers) }
+}
