@@ -16,6 +16,7 @@
 9. No use leaves a locked color without my `y`.
 10. Choosing a color by name adds no color, removes none, and changes no color's name, value or lock.
 11. Where both are allowed, a name previews with the same verdict and scores as that color's digits in the same scope.
+12. While a pair is open, `f`, `b` and `r` open their prompt, and nothing that I type there runs as a command.
 
 ## Other rules
 - The worst pair is the one whose lowest score, under any vision and over any scene, is the smallest share of the way from two equal colors to its target. Ties keep the file's order, and the worst pair comes up after each decision.
@@ -30,7 +31,8 @@
 - Changing a shared color reaches its uses as a scene, and so does a split for their screen. A split for a pair moves only the front or the back, and no repair is offered for a scene.
 - Typed text that's exactly a color's name, once trimmed, means that color, and anything else is read as digits, of which six are opaque. Text that's neither, or that names the color which that side has, is refused, and I can type again.
 - A typed color or name is refused if it would make a scene translucent, or leave a pair without scenes that it needs. The first such pair in the file is named.
-- A name moves the uses in its scope, scenes included, to that color, which may be locked. It may take an unlocked color's last use, which a split by digits may not. So there `f` and `b` open their prompt, and digits are refused once they're typed. Where a lock rules out both, the prompt doesn't open.
+- A name moves the uses in its scope, scenes included, to that color, which may be locked. It may take an unlocked color's last use, which a split by digits may not. There digits are refused once they're typed.
+- If a prompt could accept nothing, it says why at once and refuses Enter. That's so where a lock rules out any repair, at a last use that no other color could take, and for a symbol on a pair that passes. While a question, a list or the help is in front of the pair, the keys are its own, and `f`, `b` and `r` do nothing.
 - A name's record reads "Used snow #f4f6fa in place of muted #5f6678", and then "everywhere.", "for HUD." or "for HUD: Key hints."
 - Two scenes of a pair that a name has made one are saved once, in the earlier place. That scene is excused only where both still are, down to the higher of their accepted scores.
 - A use may be split off a locked color. The offer's row says "locked", and the split, suggested or typed, waits for `y` before it asks for a name. The question names the color, and if the split is also unsafe, one question says both. A name that takes uses from a locked color is marked and confirmed in the same way.

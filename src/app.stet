@@ -258,15 +258,29 @@ pub fn App.ask_for_value(edit self, side: Side) {
   // The tester is about to type, and without a prompt that would run as commands.
   claim if old @open is not none { @only_asks(old self, :type_value(side)) }
 
-  site = (@open else return).site(side)
-  if site.lock_refusal(@palette()) is some(refusal) {
-    @notice = refusal.message
-  } else {
-    @ask(:type_value(side))
+  if @open is none { return }
+  @ask(:type_value(side))
+  if @why_no_value(side) is some(reason) { @notice = reason }
+}
+
+// Why this side would take no color, whatever was typed.
+fn App.why_no_value(self, side: Side) -> Text? {
+  (site, current) = ((try @open).site(side), @palette())
+  name = current.colors[site.color(current)].name
+  if site.lock_refusal(current) is some(refusal) {
+    return "{name} is locked{if refusal is :last_use { ", and this is its last use" } else { "" }}."
   }
+
+  if site.refusal(current) is none or site.allows_a_name(current) { return none }
+  "This is the last use of {name}, so it can't be split, and no other color can take its place."
 }
 
 pub fn App.submit_value(edit self, side: Side) {
+  if @why_no_value(side) is some(reason) {
+    @notice = reason
+    return
+  }
+
   replacement = Replacement.parse(@palette(), @typed) else {
     @notice = "That's neither a color's name nor #rrggbb or #rrggbbaa."
     return
@@ -289,16 +303,17 @@ pub fn App.ask_for_symbol(edit self) {
   claim if old @open is not none { @only_asks(old self, :describe_symbol) }
 
   pair = (@open else return).pair
-  if @palette().failures(pair).is_empty() {
-    @notice = "This pair passes, so it doesn't need a symbol."
-  } else {
-    @ask(:describe_symbol, @palette().pairs[pair].symbol?.note else "")
-  }
+  @ask(:describe_symbol, @palette().pairs[pair].symbol?.note else "")
+  if @palette().failures(pair).is_empty() { @notice = "This pair passes, so it needs no symbol." }
 }
 
 pub fn App.submit_symbol(edit self) {
+  spec is_needed =
+    old @open is some(open) and not (old @review.document.palette).failures(open.pair).is_empty()
+  claim if not is_needed { identical(self, old self) }
+
   // It's for the pair on the screen, and is one decision to undo.
-  claim if old @open is some(open) {
+  claim if is_needed and old @open is some(open) {
     @review.follows(old @review, open.pair)
       and @review.document.palette.pairs[open.pair].symbol is some(symbol)
       and identical(
@@ -308,6 +323,7 @@ pub fn App.submit_symbol(edit self) {
   }
 
   pair = (@open else return).pair
+  if @palette().failures(pair).is_empty() { return }
   @review.request_symbol(pair, if @typed.is_blank() { "any symbol" } else { @typed.trim() })
   @open = worst_pair(@review)
   @reset_view()

@@ -134,6 +134,14 @@ pub fn Site.lock_refusal(self, current: Palette) -> Refusal? {
   if current.colors[@color(current)].is_locked { @refusal(current) } else { none }
 }
 
+// Whether any color could be named here. If the most opaque of the others can't, none can.
+pub fn Site.allows_a_name(self, current: Palette) -> Bool {
+  others = palette.positions(current.colors.size).filter(color => color != @color(current))
+  best = others.max_by(color => current.colors[color].value.opacity) else return false
+  _ = Repair { site: self, replacement: :named(best) }.applied_to(current) catch _ { return false }
+  true
+}
+
 // What the uses get. Digits change a shared color, and otherwise split a new color off it. `named`
 // is the position of a color that the palette already has, which the uses move to.
 pub type Replacement = digits(Rgba) | named(Size)

@@ -243,7 +243,7 @@ test "a request that's left blank is for any symbol" {
 }
 
 test "a value can't be typed for a locked color" {
-  expect screen_after("nn{left}b").contains("That color is locked.")
+  expect screen_after("nn{left}b#123456\r").contains("panel is locked.")
 }
 
 fn saved_palette() -> Palette { Source.open("game.json").saved.palette }
@@ -346,8 +346,8 @@ test "the list of all pairs opens one that isn't in the queue" {
   expect lines.any(line => line.contains("Map: Teams") and line.contains("needs its symbol"))
   expect lines.any(line => line.contains("HUD: Hint") and line.contains("✗ 3.31 < 4.50"))
   expect tester.press("{up}\r").contains("Shop: Price · passes")
-  expect tester.press("r").contains("doesn't need a symbol")
-  expect tester.press("n").contains("HUD: Health · 1 of 3")
+  expect tester.press("r").contains("needs no symbol")
+  expect tester.press("{escape}n").contains("HUD: Health · 1 of 3")
 }
 
 test "? explains the keys and the words" {
@@ -423,6 +423,10 @@ fn Tester.make(edit self, move: Move) {
   needs_yes = is_unsafe or not locked.is_empty()
   expect (@app.dialog == :confirm_repair) == needs_yes
   if needs_yes { _ = @press("y") }
+  if move is :symbol | :try_value(_, _) | :try_name(_, _) {
+    expect (@app.dialog is none) == (@app.open is none)
+  }
+
   if @app.dialog is none { return }
   if move is :try_value(_, paint) { _ = @press("{paint.value()}") }
   if move is :try_name(_, pick) {
@@ -830,8 +834,8 @@ test "a typed color that can't be blended is refused in every scope, by its pair
 
 test "a split off a locked scene waits for a y" {
   var tester = at_tracks(fixtures.hud.replace(`"#f0f0f0"`, `"#f0f0f0", "locked": true`))
-  expect tester.press("b").contains("That color is locked.")
-  expect tester.press("{right}b#ffffff\r\r").contains("snow is locked")
+  expect tester.press("b").contains("snow is locked.")
+  expect tester.press("{escape}{right}b#ffffff\r\r").contains("snow is locked")
 }
 
 test "a symbol holds each scene to its own score, and to its kind of target" {
@@ -1064,9 +1068,9 @@ test "a name takes a locked color's uses only after a y, and never its last" {
   expect not tester.app.has_unsaved_work()
   expect tester.press("y").contains("Used panel #1b2233 in place of brand-gold")
 
-  (scope, reason) = each(("Change shared", "is locked."), ("Split for pair", "with no use"))
+  (scope, reason) = each(("Change shared", "is locked."), ("Split for pair", "its last use"))
   tester.go_to("Title: Logo", scope)
-  expect tester.press("f").contains(reason) and tester.app.dialog is none
+  expect tester.press("fsnow\r").contains(reason) and tester.app.dialog == :type_value(:front)
 }
 
 test "text that's no color, or the side's own, is refused, and can be typed again" {
@@ -1173,6 +1177,19 @@ test "the prompt for a locked color's last use says so, and refuses names and di
     expect tester.press(keys).contains("brand-gold is locked, and this is its last use.")
     expect tester.app.dialog == :type_value(:front) and tester.app.chosen() is none
   }
+}
+
+test "the prompt says at once if a last use has no other color to go to" {
+  var tester =
+    Tester.open(dim_hints.replace("#525252", "#52525280").replace("#000001", "#00000180"))
+  tester.go_to("HUD: Hints", "Split for screen")
+  expect not tester.press("b").contains("last use")
+
+  current = copy tester.app.palette()
+  var alone = Tester.new(Palette.new(current.colors, current.visions, [current.pairs[0]]))
+  alone.go_to("HUD: Hints", "Split for screen")
+  expect alone.press("b").contains("This is the last use of panel")
+  alone.expect_prompt("{escape}b", ["hint", "ink", "#123456"])
 }
 
 // Opens a prompt, and types the key of every command into it, and then each answer until one is
