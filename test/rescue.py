@@ -6,28 +6,13 @@ import signal
 import time
 from pathlib import Path
 
-from session import Session, enter_new_folder, symbols_in
+from session import CLOSED_WINDOW, CTRL_C, RESCUE, Session, enter_new_folder, symbols_in
 
-RESCUE = "tooclose-unsaved-1.json"
 SIGNALS = [signal.SIGTERM, signal.SIGINT, signal.SIGHUP]
-CLOSED_WINDOW = "a closed window"
-CTRL_C = b"\x03"
 LEAVE_FULL_SCREEN = b"\x1b[?1049l"
 
 # Each of these starts a search for repairs, and leaves the first decision in place.
 SLOW_KEYS = [b"n", b"p", b"a\r", b"r\ru"]
-
-
-def stop(session, how):
-    """Returns the exit code that should follow."""
-    if how == CTRL_C:
-        session.type(CTRL_C)
-        return 128 + signal.SIGINT
-    if how == CLOSED_WINDOW:
-        session.keyboard.close()
-        return 128 + signal.SIGHUP
-    session.program.send_signal(how)
-    return 128 + how
 
 
 def check_stop_while_busy(how, keys):
@@ -36,7 +21,7 @@ def check_stop_while_busy(how, keys):
     with Session() as session:
         session.type(keys * (3000 // len(keys)))
         time.sleep(0.2)
-        expected = stop(session, how)
+        expected = session.stop(how)
         assert session.wait_for_exit() == expected, (how, keys)
         assert "star" in symbols_in(RESCUE), (how, keys)
 
@@ -48,9 +33,9 @@ def check_stop_during_rescue(first, second):
     game = Path("game.json")
     game.write_text(json.dumps(json.loads(game.read_text()) | {"repairs": ["Changed."] * 100_000}))
     with Session() as session:
-        expected = stop(session, first)
+        expected = session.stop(first)
         session.wait_for(LEAVE_FULL_SCREEN)
-        if_after_rescue = stop(session, second)
+        if_after_rescue = session.stop(second)
         assert session.wait_for_exit() in (expected, if_after_rescue), (first, second)
         assert symbols_in(RESCUE) == ["star"], (first, second)
 

@@ -15,7 +15,9 @@ from pathlib import Path
 
 EXAMPLE = Path(__file__).resolve().parent.parent / "examples/skirmish.json"
 TOP = Path.cwd()
-PATIENCE_SECONDS = 20
+RESCUE = "tooclose-unsaved-1.json"
+CLOSED_WINDOW = "a closed window"
+CTRL_C = b"\x03"
 
 
 def enter_new_folder():
@@ -23,6 +25,26 @@ def enter_new_folder():
     os.chdir(tempfile.mkdtemp(dir=TOP))
     shutil.copyfile(EXAMPLE, "game.json")
     return Path.cwd()
+
+
+def over_every_gray(copies):
+    """The translucent example, where a search for the repairs of Map: Zones is slow.
+
+    It has so many copies of each vision.
+    """
+    game = json.loads(EXAMPLE.with_name("overlay.json").read_text())
+    game["visions"] = [
+        {**vision, "name": f"{vision['name']} {copy}"}
+        for vision in game["visions"]
+        for copy in range(copies)
+    ]
+    grays = [{"name": f"g{level}", "value": "#" + f"{level:02x}" * 3} for level in range(256)]
+    game["colors"] += grays
+    zones = game["pairs"][3]
+    zones["over"] = [gray["name"] for gray in grays]
+    at_night = {**zones, "over": ["night"]}
+    game["pairs"] += [{**at_night, "name": "Edges"}, {**at_night, "screen": "Lobby"}]
+    return game
 
 
 def symbols_in(path):
@@ -39,7 +61,8 @@ def start_as_a_shell_would():
 class Session:
     """A review that has one unsaved decision: a symbol, "star"."""
 
-    def __init__(self, path="game.json"):
+    def __init__(self, path="game.json", patience_seconds=20):
+        self.patience_seconds = patience_seconds
         keyboard, terminal = pty.openpty()
         fcntl.ioctl(terminal, termios.TIOCSWINSZ, struct.pack("4H", 24, 80, 0, 0))
         self.keyboard = os.fdopen(keyboard, "r+b", buffering=0)
@@ -68,6 +91,17 @@ class Session:
     def type(self, keys):
         self.keyboard.write(keys)
 
+    def stop(self, how):
+        """Returns the exit code that should follow."""
+        if how == CTRL_C:
+            self.type(CTRL_C)
+            return 128 + signal.SIGINT
+        if how == CLOSED_WINDOW:
+            self.keyboard.close()
+            return 128 + signal.SIGHUP
+        self.program.send_signal(how)
+        return 128 + how
+
     def read(self):
         if self.keyboard.closed:
             return time.sleep(0.01)
@@ -78,7 +112,7 @@ class Session:
             pass  # The program has closed the terminal.
 
     def wait_until(self, is_done):
-        deadline = time.monotonic() + PATIENCE_SECONDS
+        deadline = time.monotonic() + self.patience_seconds
         while not is_done():
             assert time.monotonic() < deadline, f"still waiting, after {self.output[-200:]}"
             self.read()

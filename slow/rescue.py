@@ -1,0 +1,32 @@
+#!/usr/bin/env python3
+"""Stops the built program on palettes that take many seconds even to open.
+
+Run it in an empty folder, with the built program's whole path in PROGRAM.
+"""
+import json
+import signal
+import sys
+import time
+from pathlib import Path
+
+sys.path.insert(0, str(Path(__file__).resolve().parent.parent / "test"))
+from session import CLOSED_WINDOW, RESCUE, Session, enter_new_folder, over_every_gray, symbols_in
+
+UP = b"\x1b[A"
+
+
+def check_stop_while_reopening(how):
+    enter_new_folder()
+    original = json.dumps(over_every_gray(copies=10))
+    Path("game.json").write_text(original)
+    with Session(patience_seconds=180) as session:
+        assert b"symbol for Map: Zones" in session.output
+        session.type(b"a" + UP * 3 + b"\r")
+        time.sleep(0.5)
+        expected = session.stop(how)
+        assert session.wait_for_exit() == expected, how
+    assert Path("game.json").read_text() == original and symbols_in(RESCUE) == ["star"], how
+
+
+for how in signal.SIGTERM, CLOSED_WINDOW:
+    check_stop_while_reopening(how)
