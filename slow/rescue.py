@@ -28,5 +28,21 @@ def check_stop_while_reopening(how):
     assert Path("game.json").read_text() == original and symbols_in(RESCUE) == ["star"], how
 
 
+def check_stop_while_deciding(how):
+    """Here it's the decision itself that's slow, since every pair is scored again for the queue."""
+    enter_new_folder()
+    game = over_every_gray(copies=10)
+    passing = {**game["pairs"][3], "front": "text", "back": "night", "distance": 1}
+    game["pairs"] = [game["pairs"][4]] * 2 + [passing] * 3000
+    Path("game.json").write_text(json.dumps(game))
+    with Session(patience_seconds=180) as session:
+        session.type(b"rdot\r")
+        session.wait_for_work(seconds=0.5)
+        expected = session.stop(how)
+        assert session.wait_for_exit() == expected, how
+    assert symbols_in(RESCUE) == ["star", "dot"], how
+
+
 for how in signal.SIGTERM, CLOSED_WINDOW:
     check_stop_while_reopening(how)
+    check_stop_while_deciding(how)

@@ -6,13 +6,23 @@ import signal
 import time
 from pathlib import Path
 
-from session import CLOSED_WINDOW, CTRL_C, RESCUE, Session, enter_new_folder, symbols_in
+from session import CLOSED_WINDOW, CTRL_C, RESCUE, Session
+from session import enter_new_folder, over_every_gray, symbols_in
 
 SIGNALS = [signal.SIGTERM, signal.SIGINT, signal.SIGHUP]
 LEAVE_FULL_SCREEN = b"\x1b[?1049l"
 
 # Each of these starts a search for repairs, and leaves the first decision in place.
 SLOW_KEYS = [b"n", b"p", b"a\r", b"r\ru"]
+
+# Each of these brings up a pair whose search takes minutes, and leaves these symbols and so many
+# repairs. The step that a decision ends with is no reason to lose it.
+ENDLESS_KEYS = [
+    (b"n", ["star"], 0),
+    (b"a\x1b[H" + b"\x1b[B" * 3 + b"\r", ["star"], 0),
+    (b"rdot\r", ["star", "dot"], 0),
+    (b"fsnow\r\r", ["star"], 1),
+]
 
 
 def check_stop_while_busy(how, keys):
@@ -24,6 +34,26 @@ def check_stop_while_busy(how, keys):
         expected = session.stop(how)
         assert session.wait_for_exit() == expected, (how, keys)
         assert "star" in symbols_in(RESCUE), (how, keys)
+
+
+def check_stop_during_search(how, keys, symbols, repairs):
+    enter_new_folder()
+
+    # These two are the worst pairs, and are quick to open.
+    game = over_every_gray(copies=60)
+    for name in "First", "Second":
+        game["colors"].append({"name": name, "value": "#000000"})
+        game["pairs"].append({"screen": name, "name": "Ink", "front": name, "back": name, "contrast": 3})
+    original = json.dumps(game)
+    Path("game.json").write_text(original)
+    with Session() as session:
+        session.type(keys)
+        session.wait_for_work(seconds=0.7)
+        expected = session.stop(how)
+        assert session.wait_for_exit() == expected, (how, keys)
+    assert Path("game.json").read_text() == original, (how, keys)
+    assert symbols_in(RESCUE) == symbols, (how, keys)
+    assert len(json.loads(Path(RESCUE).read_text())["repairs"]) == repairs, (how, keys)
 
 
 def check_stop_during_rescue(first, second):
@@ -42,6 +72,9 @@ def check_stop_during_rescue(first, second):
 
 for how, keys in itertools.product(SIGNALS + [CLOSED_WINDOW], SLOW_KEYS):
     check_stop_while_busy(how, keys)
+
+for how, case in itertools.product(SIGNALS + [CLOSED_WINDOW], ENDLESS_KEYS):
+    check_stop_during_search(how, *case)
 
 for first, second in itertools.product([CTRL_C] + SIGNALS, [CTRL_C] + SIGNALS + [CLOSED_WINDOW]):
     check_stop_during_rescue(first, second)

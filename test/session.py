@@ -120,6 +120,15 @@ class Session:
     def wait_for(self, text):
         self.wait_until(lambda: text in self.output)
 
+    def wait_for_work(self, seconds):
+        """Waits until the program has computed for this much longer, however busy the machine is."""
+        start = self.processor_seconds()
+        self.wait_until(lambda: self.processor_seconds() >= start + seconds)
+
+    def processor_seconds(self):
+        fields = Path(f"/proc/{self.program.pid}/stat").read_text().rpartition(")")[2].split()
+        return (int(fields[11]) + int(fields[12])) / os.sysconf("SC_CLK_TCK")
+
     def wait_for_exit(self):
         """Returns the exit code as a shell reports it."""
         self.wait_until(lambda: self.program.poll() is not None)
