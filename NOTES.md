@@ -17,6 +17,7 @@
 10. Choosing a color by name adds no color, removes none, and changes no color's name, value or lock.
 11. Where both are allowed, a name previews with the same verdict and scores as that color's digits in the same scope.
 12. While a pair is open, `f`, `b` and `r` open their prompt, and nothing that I type there runs as a command.
+13. After a hangup or SIGTERM, every decision that I'd finished is in the rescue file, however slow the step that was under way.
 
 ## Other rules
 - The worst pair is the one whose lowest score, under any vision and over any scene, is the smallest share of the way from two equal colors to its target. Ties keep the file's order, and the worst pair comes up after each decision.
@@ -49,4 +50,5 @@
 - A color's name that doesn't fit beside its value loses its start. A vision's or a scene's name that doesn't fit, in an effect's row or by its swatches, loses its middle. The title of the effects says which side the selected repair replaces.
 - If that would make two of a pair's scenes read the same, its cut names show the parts where they differ instead, as in "…night" and "daylight". If two still read the same, each cut name begins with its place in `over`, as in "2:lev…ht". A preview calls a scene by the name that it has before the repair.
 - After Ctrl-C, a hangup or SIGTERM, unsaved work goes to a new tooclose-unsaved-N.json in the working folder, and nowhere else. If it can't be written there, it's lost, and a message says so. A signal drops any keys that are still waiting, and a second one doesn't stop that file from being written.
+- A signal cuts a search for repairs short. A decision or an undo that's under way is finished first, however long that takes, and is in the rescue. If the terminal has stopped taking output, the rescue waits until it resumes or is closed. Ctrl-C is a key, so it waits for the step to end.
 - The exit code is 0 after a quit, 1 if the file or the terminal can't be used, 2 for a wrong command line and 130 after Ctrl-C.

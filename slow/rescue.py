@@ -28,7 +28,7 @@ def check_stop_while_reopening(how):
     assert Path("game.json").read_text() == original and symbols_in(RESCUE) == ["star"], how
 
 
-def check_stop_while_deciding(how):
+def check_stop_while_deciding(how, then=None):
     """Here it's the decision itself that's slow, since every pair is scored again for the queue."""
     enter_new_folder()
     game = over_every_gray(copies=10)
@@ -39,6 +39,9 @@ def check_stop_while_deciding(how):
         session.type(b"rdot\r")
         session.wait_for_work(seconds=0.5)
         expected = session.stop(how)
+        if then:
+            session.wait_for_work(seconds=0.5)
+            session.stop(then)
         assert session.wait_for_exit() == expected, how
     assert symbols_in(RESCUE) == ["star", "dot"], how
 
@@ -46,3 +49,5 @@ def check_stop_while_deciding(how):
 for how in signal.SIGTERM, CLOSED_WINDOW:
     check_stop_while_reopening(how)
     check_stop_while_deciding(how)
+
+check_stop_while_deciding(signal.SIGTERM, then=signal.SIGINT)

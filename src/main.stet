@@ -8,6 +8,7 @@ import sockets
 import system
 import tasks
 import terminal
+import unix
 import extra/term_ui as ui
 import ./app { App }
 import ./palette_file
@@ -22,8 +23,9 @@ data Options { file: cli.File }
 
 Options is cli.Cli { file as "FILE" }
 
-// How long the program has to finish after a signal such as SIGTERM.
-const time_to_stop = 5s
+// How long the screen has to close after a signal such as SIGTERM. Running out would end the
+// program before the rescue, and a decision on a large palette can outlast any limit.
+const time_to_stop = forever
 
 // No key uses Alt, so Esc and a quick second key can be read as two keys.
 const ui_options = ui.Options { uses_alt: false }
@@ -31,21 +33,31 @@ const ui_options = ui.Options { uses_alt: false }
 // Takes over the terminal, runs the view until it ends, and then puts the terminal back.
 fn run_on_screen(edit app: App) -> ui.Ending {
   has_true_color = terminal.palette(:output) is :true_color
-  (ending, received) = terminal.full_screen(time_to_stop, screen => with ScreenIo = screen.io() {
-    ui.run(edit app, ui_options, (edit draft, edit provider) => with ui.View = edit provider {
-      ui.intercept_keys(_ => quit_if_signaled())
-      view.show(edit draft, has_true_color)
-    })
-  })
+  ((ending, sigint), received) = terminal.full_screen(time_to_stop, screen => until_sigint(() => {
+    with ScreenIo = screen.io() {
+      ui.run(edit app, ui_options, (edit draft, edit provider) => with ui.View = edit provider {
+        ui.intercept_keys(_ => quit_if_signaled())
+        view.show(edit draft, has_true_color)
+      })
+    }
+  }))
 
   // If a signal stopped the program, it exits by that signal once main has returned.
-  signal = received else return ending
+  signal = received else sigint else return ending
   Signals.exit_with_signal(signal)
   :interrupted
 }
 
+// Cancels the screen at SIGINT, and keeps that signal from `full_screen`, which would kill the
+// program at once if it came after another.
+fn until_sigint(run: fn() -> ui.Ending) -> (ui.Ending, unix.SignalKind?) {
+  sockets.ignore_signals([:int], () => {
+    sockets.receive_signals([:int], signals => tasks.race(run, () => signals.next()))
+  })
+}
+
 // A signal is only noticed at a wait, and keys that were typed ahead are handled without one.
-// Quitting drops them, or they could use up the time to stop.
+// Quitting drops them, or they could hold up the rescue.
 fn quit_if_signaled() -> Bool {
   if tasks.yield_now() { return false }
   ui.quit()

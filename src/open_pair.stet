@@ -1,4 +1,5 @@
 // The pair that's on the screen, and the repairs on offer for it.
+import cores
 import ./palette { Palette }
 import ./preview { Preview }
 import ./repair { Repair, Replacement, Scope, Side, Site }
@@ -46,12 +47,23 @@ pub fn OpenPair.new(current: Palette, pair: Size) -> OpenPair {
     result.offers(other).is_empty() or result.chosen() is not none
   }
 
-  by_scope = Map.of(Scope.all, scope => (scope, suggest.suggestions(current, pair, scope)))
+  by_scope = Map.of(Scope.all, scope => (scope, search(current, pair, scope)))
   scope = Scope.all.first_where(each => has_safe_unlocked(by_scope[each]))
     else Scope.all.first_where(each => by_scope[each].any(offer => offer.is_safe))
     else Scope.all.first_where(each => not by_scope[each].is_empty())
     else Scope.shared
   OpenPair { pair, scope, by_scope: Frozen.of(by_scope) }
+}
+
+// The search can take minutes, so a signal cuts it short. That leaves no offers, but the screen is
+// closing, and the decision that brought this pair up is kept for the rescue.
+fn search(current: Palette, pair: Size, scope: Scope) -> List<Preview> {
+  require pair < current.pairs.size
+  claim every offer in result {
+    offer.is_of(current) and offer.repair.site.is_for(pair, scope)
+  }
+
+  cores.compute(() => suggest.suggestions(current, pair, scope)) else []
 }
 
 fn has_safe_unlocked(offers: [Preview]) -> Bool {
