@@ -1227,3 +1227,40 @@ test "f, b and r always open a prompt, and nothing that's typed there runs as a 
   answers = sketch.palette().colors.map(each => each.name) + ["#123456"]
   for key in ["f", "b", "r"] { tester.expect_prompt(key, answers) }
 }
+
+// What the dialog says, with its lines joined.
+fn question(screen: Str) -> Text {
+  inside = screen.lines()
+    .map(line => unicode.truncate_start(unicode.truncate(line, 71, ellipsis: ""), 62, ellipsis: ""))
+  inside.join(" ").words().list().join(" ")
+}
+
+test "a name that makes the open pair worse is safe, but says so and waits for a y" {
+  var tester = at_pair("HUD: Key hints", "Split for screen")
+  expect has_row(tester.press("fpanel\r"), ["✓ safe", "panel #1b2233", "harms HUD"])
+  expect question(tester.press("\r\r"))
+    .contains("HUD: Key hints falls from 2.76 to 1.00 under Typical.")
+  expect not tester.app.has_unsaved_work()
+  expect tester.press("y").contains("Used panel")
+}
+
+test "digits that make the open pair worse wait for a y before their name" {
+  var tester = at_pair("HUD: Key hints", "Split for pair")
+  expect has_row(tester.press("f#404040\r"), ["✓ safe", "#404040 Δ", "harms HUD"])
+  expect question(tester.press("\r\r")).contains("falls from 2.77 to 1.50 under Protanopia.")
+  expect tester.press("y").contains("Name the new color")
+}
+
+test "digits that still fail, but lower nothing, go straight to their name" {
+  var tester = at_pair("HUD: Key hints", "Split for pair")
+  screen = tester.press("f#707070\r")
+  expect typical_scores(screen) == "2.76→3.20" and not has_row(screen, ["#707070", "harms"])
+  expect tester.press("\r").contains("Name the new color")
+}
+
+test "a row that helps other pairs still says that it harms the open one" {
+  var tester = at_pair("Map: Tracks", "Change shared", fixtures.overlay)
+  expect has_row(tester.press("bforest\r"), ["✓ safe", "forest #3d5a36", "harms Map · helps HUD"])
+  expect question(tester.press("\r"))
+    .contains("Map: Tracks falls from 3.98 to 1.66 under Protanopia.")
+}
