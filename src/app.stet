@@ -1,7 +1,7 @@
 // The state of the interface, and what a tester can do to it. It knows nothing about the screen.
 import ./open_pair { OpenPair }
 import ./palette { Flaw, Palette }
-import ./preview { Preview, breaks_no_pair }
+import ./preview { Preview, breaks_no_pair, lowers_no_failure }
 import ./repair { Refusal, Repair, Replacement, Side, keeps_locked_uses }
 import ./review { Review }
 import ./source { Source }
@@ -59,6 +59,19 @@ pub type App {
     }
   }
 
+  // Nor does a failing score of the open pair fall.
+  claim every pub method except [confirm_repair, undo] {
+    is_naming_harmful_split(old @dialog, old @open)
+      or if old @open is some(open) {
+        lowers_no_failure(old @review.document.palette, @review.document.palette, open.pair)
+      }
+  }
+  claim every pub method except [confirm_repair] {
+    if is_naming_harmful_split(@dialog, @open) {
+      is_naming_harmful_split(old @dialog, old @open) and identical(@open, old @open)
+    }
+  }
+
   // No other action changes the palette or its history.
   claim every pub method except [
     choose_repair,
@@ -80,6 +93,13 @@ spec fn is_naming_locked_split(dialog: Dialog?, open: OpenPair?) -> Bool {
     and open is some(pair)
     and pair.chosen() is some(offer)
     and offer.leaves_lock
+}
+
+spec fn is_naming_harmful_split(dialog: Dialog?, open: OpenPair?) -> Bool {
+  dialog == :name_split
+    and open is some(pair)
+    and pair.chosen() is some(offer)
+    and offer.own.outcome is :breaks | :worsens
 }
 
 pub fn App.new(take source: Source) -> App {

@@ -321,6 +321,14 @@ pub spec fn breaks_no_pair(before: Palette, after: Palette) -> Bool {
   asks_the_same(before, after) and not some_passing_pair_fails(before, after)
 }
 
+pub spec fn lowers_no_failure(before: Palette, after: Palette, pair: Size) -> Bool {
+  asks_the_same(before, after) and every viewing: Viewing {
+    if before.has_viewing(pair, viewing) and not before.passes(pair, viewing) {
+      after.score(pair, viewing) >= before.score(pair, viewing)
+    }
+  }
+}
+
 pub proof fn is_safe_by_any_name(offer: Preview, name: Str, before: Palette) {
   require offer.is_of(before)
   claim if offer.is_safe and Repair { ..offer.repair, name }.applied_to(before) returns after {

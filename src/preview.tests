@@ -235,7 +235,8 @@ fn compare_with_model(before: Palette, replacement: repair.Replacement) -> Set<O
     harmed = others.filter(each => each.outcome is :breaks | :worsens)
     helped = others.filter(each => each.outcome is :fixes | :improves)
     expect shown.harms_others() == not harmed.is_empty()
-    expect Set.of(shown.screens(before, :harms)) == screens_of(before, harmed)
+    expect Set.of(shown.screens(before, :harms))
+      == screens_of(before, effects.filter(each => each.outcome is :breaks | :worsens))
     expect Set.of(shown.screens(before, :helps)) == screens_of(before, helped)
     outcomes.extend(others.map(each => each.outcome))
   }

@@ -413,14 +413,28 @@ fn Tester.locks_at_stake(self) -> List<Text> {
   names
 }
 
+// What the question has to say, if the selected repair would lower a failing score of its own pair
+// and break nothing there.
+fn Tester.fall_at_stake(self) -> Text? {
+  (was, repair) = (@app.palette(), (try @app.chosen()).repair)
+  (now, pair) = (repair.applied_to(was), repair.site.pair)
+  lowered = now.failures(pair).filter(each => now.score(pair, each) < was.score(pair, each))
+  if lowered.any(each => was.passes(pair, each)) { return none }
+  lowest = try lowered.min_by(each => now.score(pair, each))
+  vision = was.visions[lowest.vision].name
+  "from {was.score(pair, lowest)} to {now.score(pair, lowest)} under {vision}"
+}
+
 fn Tester.make(edit self, move: Move) {
   is_unsafe = move is :apply and @app.chosen()?.is_safe == false
   locked = if move is :apply { @locks_at_stake() } else { [] }
+  fall = if move is :apply { @fall_at_stake() } else { none }
   screen = @press(move.keys())
   expect screen.contains("This repair isn't safe") == is_unsafe
   expect locked.all(name => screen.contains("{name} is locked"))
+  if fall is some(words) { expect question(screen).contains(words) }
 
-  needs_yes = is_unsafe or not locked.is_empty()
+  needs_yes = is_unsafe or not locked.is_empty() or fall is not none
   expect (@app.dialog == :confirm_repair) == needs_yes
   if needs_yes { _ = @press("y") }
   if move is :symbol | :try_value(_, _) | :try_name(_, _) {
