@@ -18,11 +18,13 @@
 11. Where both are allowed, a name previews with the same verdict and scores as that color's digits in the same scope.
 12. While a pair is open, `f`, `b` and `r` open their prompt, and nothing that I type there runs as a command.
 13. After a hangup or SIGTERM, every decision that I'd finished is in the rescue file, however slow the step that was under way.
+14. No repair lowers a failing score of the open pair without my `y`.
 
 ## Other rules
 - The worst pair is the one whose lowest score, under any vision and over any scene, is the smallest share of the way from two equal colors to its target. Ties keep the file's order, and the worst pair comes up after each decision.
 - Scores are shown rounded down, and a score that equals its target, to about 14 digits, passes. A transformed color is clipped to what a screen can show, but isn't rounded before it's measured.
 - A repair harms a pair if it breaks it, or lowers a score that fails. It helps if it fixes it, or raises a failing score and lowers none. So a safe repair can harm a pair that already fails, and return it to the queue if it has a symbol.
+- An offer's row lists the open pair's screen as harmed, ahead of any other, if it harms that pair. It lists a screen as helped only for its other pairs. If the repair breaks nothing in the open pair, the question gives the lowered failing score that ends up lowest, before and after, with its vision and any scene.
 - Above its rows, a preview counts and names the pairs that rely on a symbol and would return to the queue, the open pair among them. Their rows are marked ◆.
 - An effect's row shows one vision and scene: the lowest-scoring afterward of those that break or worsen, or for "better", of those that failed and rose. It's the one that was worst if the pair is fixed, and otherwise the one that's worst afterward. A tie goes to the first vision, and then the first scene.
 - The search is a quick one that samples colors, so "0 safe" means that none was found. It looks for fixes that break nothing, but not for ones that also lower no failing score.
@@ -36,7 +38,8 @@
 - If a prompt could accept nothing, it says why at once and refuses Enter. That's so where a lock rules out any repair, at a last use that no other color could take, and for a symbol on a pair that passes. While a question, a list or the help is in front of the pair, the keys are its own, and `f`, `b` and `r` do nothing.
 - A name's record reads "Used snow #f4f6fa in place of muted #5f6678", and then "everywhere.", "for HUD." or "for HUD: Key hints."
 - Two scenes of a pair that a name has made one are saved once, in the earlier place. That scene is excused only where both still are, down to the higher of their accepted scores.
-- A use may be split off a locked color. The offer's row says "locked", and the split, suggested or typed, waits for `y` before it asks for a name. The question names the color, and if the split is also unsafe, one question says both. A name that takes uses from a locked color is marked and confirmed in the same way.
+- A use may be split off a locked color. The offer's row says "locked", and the split, suggested or typed, waits for `y` before it asks for a name. The question names the color. A name that takes uses from a locked color is marked and confirmed in the same way.
+- Where a repair needs `y` for several reasons, one question gives them all.
 - A color that's split off is unlocked, and needs a name that no other color has.
 - A symbol excuses each vision and scene where its pair failed when it was requested, down to the score there. A lower score ends that excuse, and so does passing. Only a new request, which excuses the present scores, or an undo brings it back. The request itself stays on the pair, and one left blank reads "any symbol".
 - A symbol in the file that has no scores, as in an older file, takes those that the file opens with if its pair has no scenes, and that isn't unsaved work. If it has scores, a vision or a scene that's missing from them isn't excused. The file knows a scene by its name, and an excuse follows a scene that's split off or moved by name.

@@ -201,12 +201,13 @@ spec fn App.only_asks(self, earlier: App, dialog: Dialog) -> Bool {
   @dialog == dialog and identical(@review, earlier.review) and identical(@open, earlier.open)
 }
 
-// Starts on the selected repair. One that isn't safe, or takes uses from a locked color, has to be
-// confirmed.
+// Starts on the selected repair. One that isn't safe, takes uses from a locked color or harms its
+// own pair has to be confirmed.
 pub fn App.choose_repair(edit self) {
   claim match (old self).chosen() {
     none => identical(self, old self)
-    some(offer) if offer.is_safe and not offer.leaves_lock => @has_accepted(old self)
+    some(offer) if offer.is_safe and not offer.leaves_lock and offer.own.outcome is not :worsens =>
+      @has_accepted(old self)
     some(_) => @only_asks(old self, :confirm_repair)
   }
 
@@ -256,6 +257,14 @@ fn App.apply_repair(edit self, name: Str) {
 
   claim if (old self).chosen() is some(offer) and not offer.leaves_lock {
     keeps_locked_uses(old @review.document.palette, @review.document.palette)
+  }
+
+  claim if (old self).chosen() is some(offer) and not offer.harms_own() {
+    lowers_no_failure(
+      old @review.document.palette,
+      @review.document.palette,
+      offer.repair.site.pair,
+    )
   }
 
   chosen = @chosen() else return

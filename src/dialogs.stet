@@ -1,6 +1,8 @@
 // The questions and lists that open in front of the main screen.
 import extra/term_ui as ui
 import ./app { AfterSave, App }
+import ./palette { Palette }
+import ./preview { Effect }
 import ./review { Review }
 import ./swatches { bad, chip, muted }
 
@@ -81,9 +83,12 @@ fn confirm_repair(edit app: App) {
     none
   }
 
+  fall = describe_fall(current, chosen.own)
   broken = chosen.titles(current, each => each.outcome is :breaks)
   (title, action) = if not chosen.is_safe {
     ("This repair isn't safe", "apply anyway")
+  } else if chosen.harms_own() {
+    ("Make this pair worse?", "apply anyway")
   } else if chosen.repair.is_split() {
     ("Split off a locked color?", "split anyway")
   } else {
@@ -95,10 +100,19 @@ fn confirm_repair(edit app: App) {
       ui.text("{name} is locked. Some of its uses would be recolored.")
     }
 
+    if fall is some(words) { ui.text(words) }
     if not broken.is_empty() { broken_pairs(broken) }
     if ui.is_pressed(:char('y'), help: action) { app.confirm_repair() }
     footer(edit app)
   })
+}
+
+// A pair that breaks is listed as that instead.
+fn describe_fall(current: Palette, effect: Effect) -> Text? {
+  if effect.outcome is not :worsens { return none }
+  (pair, vision) = (current.pairs[effect.pair], current.visions[effect.viewing.vision])
+  over = pair.scene_name(current.colors, effect.viewing.scene).map(name => " over {name}") else ""
+  "{pair.title()} falls from {effect.before} to {effect.after} under {vision.name}{over}."
 }
 
 fn broken_pairs(titles: [Text]) {

@@ -335,6 +335,11 @@ pub proof fn is_safe_by_any_name(offer: Preview, name: Str, before: Palette) {
     breaks_no_pair(before, after)
   }
 
+  claim if not offer.harms_own()
+      and Repair { ..offer.repair, name }.applied_to(before) returns after {
+    lowers_no_failure(before, after, offer.repair.site.pair)
+  }
+
   repair.value_decides_checks(offer.repair, Repair { ..offer.repair, name }, before)
 }
 
@@ -380,13 +385,16 @@ pub proof fn name_previews_as_digits(
   }
 }
 
-pub fn Preview.needs_confirming(self) -> Bool { not @is_safe or @leaves_lock }
+pub fn Preview.needs_confirming(self) -> Bool { not @is_safe or @leaves_lock or @harms_own() }
+
+pub fn Preview.harms_own(self) -> Bool { @own.outcome.influence is :harms }
 
 pub fn Preview.harms_others(self) -> Bool { @others.any(each => each.outcome.influence is :harms) }
 
-// The screens of the other pairs that it helps, or of those that it harms.
+// The screens of the other pairs that it helps, or of all that it harms, its own pair's first.
 pub fn Preview.screens(self, before: Palette, influence: Influence) -> List<Text> {
-  affected = @others.filter(effect => effect.outcome.influence == influence)
+  var affected = @others.filter(effect => effect.outcome.influence == influence)
+  if influence is :harms and @harms_own() { affected.insert(0, @own) }
   Set.of(affected.map(effect => before.pairs[effect.pair].screen)).keys()
 }
 

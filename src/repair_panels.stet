@@ -26,6 +26,7 @@ const arrow = Run { text: "→" }
 
 // At 80 columns, this leaves room in an offer's row for its value, its Δ and "locked".
 const max_name_columns = 20
+const min_name_columns = 6
 
 pub fn offers(edit app: App) {
   if ui.is_pressed(:left) { app.shift_scope(-1) }
@@ -96,14 +97,25 @@ fn offer_row(current: Palette, offer: Preview, value_columns: Size) {
     })
 
     ui.styled_text([chip(was), arrow, chip(now)], wraps: false, width: :fixed(5))
-    if offer.repair.replacement is :named(color) {
-      ui.label(unicode.truncate_start(current.colors[color].name, max_name_columns))
-    }
+    ui.with_size(height: :fit, (columns, _) => ui.row(gap: 1, () => {
+      if offer.repair.replacement is :named(color) {
+        room = name_columns(current, offer, columns - value_columns)
+        ui.label(unicode.truncate_start(current.colors[color].name, room))
+      }
 
-    ui.label("{offer.repair.value(current)} Δ{offer.step}", width: :fixed(value_columns))
-    if offer.leaves_lock { ui.label("locked", style: bad) }
-    ui.label(summary(current, offer), width: :fill)
+      ui.label("{offer.repair.value(current)} Δ{offer.step}", width: :fixed(value_columns))
+      if offer.leaves_lock { ui.label("locked", style: bad) }
+      ui.label(summary(current, offer), width: :fill)
+    }))
   })
+}
+
+// A long name gives way to the warning that the open pair is harmed, which has no row of its own.
+fn name_columns(current: Palette, offer: Preview, columns: Int) -> Size {
+  if not offer.harms_own() { return max_name_columns }
+  lock = if offer.leaves_lock { " locked" } else { "" }
+  rest = " {lock} harms {current.pairs[offer.own.pair].screen}…"
+  (columns - unicode.display_width(rest)).clamp(min_name_columns, max_name_columns)
 }
 
 // Which screens the repair harms and which it helps.

@@ -14,7 +14,7 @@ const min_rows_for_tall_swatches = 20
 
 // This runs again after every key, so change the state only inside a handler.
 pub fn show(edit app: App, has_true_color: Bool) {
-  // Only the y key confirms an unsafe repair, or one that takes uses from a locked color.
+  // Only the y key confirms a repair.
   claim before App.confirm_repair(_) {
     last ui.is_pressed(key, _, _) returned true and key == :char('y')
   }

@@ -626,7 +626,9 @@ fn Tester.try_hint(edit self, value: Str) -> Text {
 
 fn Tester.change_hint(edit self, value: Str) -> Text {
   _ = @try_hint(value)
-  @press("\r")
+
+  // A darker hint has to be confirmed.
+  @press("\ry")
 }
 
 test "a safe repair that makes a pair with a symbol worse returns it to the queue" {
@@ -649,7 +651,7 @@ test "a preview says that its own pair would return to the queue, but only if it
   _ = tester.change_hint("#666666")
   expect not tester.try_hint("#525252").contains("return to the queue")
   expect tester.try_hint("#515151").contains("would return to the queue: HUD: Hints")
-  _ = tester.press("\r")
+  _ = tester.press("\ry")
   expect not tester.try_hint("#505050").contains("return to the queue")
 }
 
@@ -1130,12 +1132,12 @@ test "a scene can be retired for another of the same pair, and the file opens ag
   expect saved_palette().queue() == tester.app.review.queue
 }
 
-test "a long name in an offer's row hides neither its value nor a lock" {
+test "a long name in an offer's row hides neither its value, a lock nor harm to its pair" {
   name = each("x", "色").repeat(90) + "9"
   file =
     fixtures.overlay.utf8_lossy().replace("zone-red", name).replace(`b3"`, `b3", "locked": true`)
   var tester = at_pair("HUD: Key hints", "Split for pair", file)
-  expect has_row(tester.press("f{name}\r"), ["9 #e5534b80 Δ", "locked"])
+  expect has_row(tester.press("f{name}\r"), ["9 #e5534b80 Δ", "locked", "harms HUD"])
 }
 
 test "the prompt and the help mention names" {
