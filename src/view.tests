@@ -1280,3 +1280,22 @@ test "a row that helps other pairs still says that it harms the open one" {
   expect question(tester.press("\r"))
     .contains("Map: Tracks falls from 3.98 to 1.66 under Protanopia.")
 }
+
+fn with_numbered_backgrounds(title: Str) -> Tester {
+  file = fixtures.overlay.utf8_lossy()
+    .replace(`"night"`, `"background1_night"`)
+    .replace(`"snow"`, `"background11_night"`)
+  at_pair(title, "Change shared", file)
+}
+
+test "a scene's name that's cut begins with its place in that pair's scenes" {
+  var tester = with_numbered_backgrounds("HUD: Score")
+  lowest = tester.captions().filter(caption => caption.starts_with("3.19 "))
+  expect lowest.size == 4 and lowest.all(caption => caption.starts_with("3.19 3:"))
+  expect has_row(tester.press(""), ["HUD: Key hints", " 3:"])
+  expect has_row(tester.press(""), ["Chat: Messages", " forest "])
+
+  tester.go_to("Map: Zones", "Change shared")
+  expect tester.captions()[0].starts_with("14.28 2:")
+    and tester.captions()[4].starts_with("0.93 1:")
+}
