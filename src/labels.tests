@@ -45,9 +45,18 @@ fn expect_told_apart(drawn: [Text], columns: Size) {
   names = Set.of(drawn).keys()
   labels = labels_of(names, columns)
   expect Set.of(labels).size == names.size and labels.all(label => fits(label, columns))
+  for at, name in names {
+    expect if fits(name, columns) {
+      labels[at] == name
+    } else {
+      labels[at].starts_with("{at + 1}:")
+    }
+  }
 }
 
-test "names that are much alike get different labels, which fit" (names: List<List<Piece>>) {
+test "names that are much alike are whole or numbered, and get different labels, which fit" (
+  names: List<List<Piece>>,
+) {
   texts = names.map(pieces => "level-" + pieces.map(piece => piece.text()).join("") + "-light")
   expect_told_apart(texts, each(7, 8, 9, 16))
 }
