@@ -51,7 +51,7 @@
 - "Save and quit" quits once its save succeeds, even if it had to ask about overwriting. It stays if the save fails or I go back. A plain save never quits.
 - Each swatch, before or after, shows the blend over the scene that scores lowest under its vision, the first on a tie, with that score and the scene's name. The chips in a list show the blends over the scene where their pair scores lowest now.
 - A color's name that doesn't fit beside its value loses its start. A vision's or a scene's name that doesn't fit, in an effect's row or by its swatches, loses its middle. The title of the effects says which side the selected repair replaces.
-- If that would make two of a pair's scenes read the same, its cut names show the parts where they differ instead, as in "…night" and "daylight". If two still read the same, each cut name begins with its place in `over`, as in "2:lev…ht". A preview calls a scene by the name that it has before the repair.
+- Every scene's name that's cut begins with its place in that pair's `over`, counting from 1, as in "2:lev…ht". One that fits has no number. A preview calls a scene by the name that it has before the repair.
 - After Ctrl-C, a hangup or SIGTERM, unsaved work goes to a new tooclose-unsaved-N.json in the working folder, and nowhere else. If it can't be written there, it's lost, and a message says so. A signal drops any keys that are still waiting, and a second one doesn't stop that file from being written.
 - A signal cuts a search for repairs short. A decision or an undo that's under way is finished first, however long that takes, and is in the rescue. If the terminal has stopped taking output, the rescue waits until it resumes or is closed. Ctrl-C is a key, so it waits for the step to end.
 - The exit code is 0 after a quit, 1 if the file or the terminal can't be used, 2 for a wrong command line and 130 after Ctrl-C.

@@ -63,7 +63,7 @@ A color may be `#rrggbbaa`, where `aa` is its opacity. One that ends in `ff` is 
 
 - **The blend.** In a `contrast` pair, the back lies on the scene, and the front lies on that result. In a `distance` pair they stand side by side, each on the scene. Each laying gives, for each stored channel, (aa × top + (255 − aa) × under) / 255, rounded to the nearest whole value. A vision transforms the finished blends. So a panel of #00000066 looks #0a0e13 over a night of #101820, and #909090 over snow of #f0f0f0, and white text on it scores 19.35 and 3.19.
 - **A pair needs scenes** only if a translucent color would lie directly on one. A file that lacks them is refused, and so is a typed color that would leave a pair without them, or make a scene translucent.
-- **A pair is checked under each vision over each scene,** and ranked by its lowest score. Each swatch shows the scene that scores lowest, and a long name is cut so that you can tell it from the pair's other scenes. Its findings and its symbol have `"scene_scores": {"Typical": {"snow": 3.19}}` in place of `scores`.
+- **A pair is checked under each vision over each scene,** and ranked by its lowest score. Each swatch shows the scene that scores lowest, with its name. A name that has to be cut begins with its place in the pair's `over`, as in "3:bac…ht". That number is what tells cut names apart, since the rest may read the same. Its findings and its symbol have `"scene_scores": {"Typical": {"snow": 3.19}}` in place of `scores`.
 - **Being a scene is a use of a color.** A change of the shared color reaches it, and so does a split for its screen, but a split for a pair doesn't.
 - **Suggestions keep a color's opacity,** except for one: the same color at the least higher opacity that fixes the pair. For that panel it's #00000082.
 
@@ -114,7 +114,7 @@ Each time a palette is made, it's checked to have a vision, every color that its
 - That the screen shows the selected preview, shows each swatch over its lowest scene, and names a locked color before it loses a use, and that each key starts the action listed above.
 - Which color typed text means, and that `f` and `b` preview that color on that side, unless the repair is refused.
 - The words in the record of repairs.
-- That a pair's scenes get different labels. Nothing checks that a label can't be mistaken for another scene's name.
+- That a scene's name is whole, or else begins with its place.
 - That what's saved reads back the same, with the right findings and accepted scores. Two scenes that a name has made one are saved once, and excuse no more than before.
 - That an older file's symbols accept the scores that it opens with, that a new kind of target ends a symbol's excuses, and that damaged files are handled.
 - That a failed save leaves the file as it was, whichever disk call fails, and that two testers can't overwrite each other unasked. A crash during a save leaves the old file or the new one, whole. So does a disk that fails again while the old file is being put back, and then the screen says so.

@@ -962,7 +962,8 @@ test "the small swatches and the chips show blends too" {
 }
 
 test "at 80 by 24, every digit shows, and a scene's name keeps its start and its end" {
-  scene = "St" + each("x", "色").repeat(each(0, 2, 90)) + "9%"
+  (repeats, start) = each((0, "St"), (2, "St"), (90, "2:St"))
+  scene = "St" + each("x", "色").repeat(repeats) + "9%"
   hud = palette_file.parse(
     fixtures.hud.replace("snow", scene).replace("#ffffff", "#fffffffe")
   ).palette
@@ -973,7 +974,7 @@ test "at 80 by 24, every digit shows, and a scene's name keeps its start and its
   screen = tester.press("a{up}\rb#fffffffe\r")
   expect screen.contains("#fffffffe (locked) on panel #00000066 (locked)")
   expect screen.words().list().join(" ").contains("#fffffffe Δ83.52 locked")
-  expect screen.words().list().count(word => word.starts_with("St") and word.ends_with("9%")) >= 4
+  expect screen.words().list().count(word => word.starts_with(start) and word.ends_with("9%")) >= 4
 }
 
 test "an effect's row names its scene beside its vision, and cuts a long name's middle" {
@@ -982,7 +983,7 @@ test "an effect's row names its scene beside its vision, and cuts a long name's 
   var renamed = Tester.new(Palette.new(colors, current.visions, current.pairs))
   lines = renamed.try_shared("b", "#ffffff").lines()
   expect lines.any(
-    line => ["HUD: Score", "4.54→4.11", "≥4.5", "Typical", "snow…noon"].all(
+    line => ["HUD: Score", "4.54→4.11", "≥4.5", "Typical", "2:sno…oon"].all(
       part => line.contains(part)
     )
   )
@@ -1154,11 +1155,11 @@ fn in_the_desert(title: Str) -> Tester {
 
 test "scenes whose names have the same ends are told apart under the swatches" {
   var tester = in_the_desert("Map: Zones")
-  expect tester.captions()[0] == "14.28 daylight" and tester.captions()[4] == "0.93 …night"
+  expect tester.captions()[0] == "14.28 2:lev…ht" and tester.captions()[4] == "0.93 1:lev…ht"
 }
 
 test "they're told apart in the effects' rows too" {
-  (value, label) = each(("#000000", "…night"), ("#fefefe", "…daylight"))
+  (value, label) = each(("#000000", "1:lev…ght"), ("#fefefe", "3:lev…ght"))
   var tester = in_the_desert("Chat: Messages")
   expect has_row(tester.press("f{value}\r"), ["HUD: Score", "≥4.5", label])
 }
