@@ -1300,3 +1300,66 @@ test "a scene's name that's cut begins with its place in that pair's scenes" {
   expect tester.captions()[0].starts_with("14.28 2:")
     and tester.captions()[4].starts_with("0.93 1:")
 }
+
+fn Tester.last_record(self) -> Text { @app.review.document.repairs.last() else "" }
+
+test "a name that replaces a scene says so in its row, waits for a y, and is recorded" {
+  var tester = at_pair("Map: Tracks", "Split for screen", fixtures.overlay)
+  screen = tester.press("btext\r")
+  expect has_row(screen, ["✓ safe", "text #ffffff"]) and typical_scores(screen) == "3.98→4.54"
+  expect has_row(screen, ["better", "Map: Zones", "1.50→1.59", "Deuteranopia", "snow→text"])
+  expect question(tester.press("\r\r"))
+    .contains("text replaces snow as a scene in 1 pair: Map: Zones")
+  expect tester.press(escape).contains("4 to review") and not tester.app.has_unsaved_work()
+  expect tester.press("\ry").contains("3 to review")
+  expect tester.last_record()
+    == "Used text #ffffff in place of snow #f0f0f0 for Map. Fixed Map: Tracks."
+      + " Replaced the scene snow with text in Map: Zones."
+}
+
+test "a name for one pair replaces no scene, and nor do digits" {
+  (scope, typed) = each(("Split for pair", "text\r"), ("Split for screen", "#ffffff\r\r"))
+  var tester = at_pair("Map: Tracks", scope, fixtures.overlay)
+  expect tester.press("b{typed}\r").contains("3 to review")
+  expect tester.last_record().ends_with("Fixed Map: Tracks.")
+}
+
+test "a scene that's replaced by another of the pair's is recorded in the file's order" {
+  var tester = at_pair("Map: Tracks", "Change shared", fixtures.overlay)
+  expect has_row(tester.press("bnight\r"), ["fixed", "HUD: Score", "3.19→19.35", "snow→night"])
+  _ = tester.press("\ry")
+  expect tester.last_record()
+    .ends_with(". Replaced the scene snow with night in HUD: Score; HUD: Key hints; Map: Zones.")
+}
+
+test "one question says that a name harms the open pair and replaces a scene" {
+  var tester = at_pair("Map: Tracks", "Change shared", fixtures.overlay)
+  screen = tester.press("bforest\r")
+  expect has_row(screen, ["fixed", "HUD: Score", "3.19→12.90", "Typical", "snow→forest"])
+  expect question(tester.press("\r")).contains(
+    each(
+      "Map: Tracks falls from 3.98 to 1.66 under Protanopia.",
+      "forest replaces snow as a scene in 3 pairs: HUD: Score HUD: Key hints Map: Zones",
+    )
+  )
+  expect tester.press("ys").contains("2 to review")
+  saved = saved_palette()
+  expect saved.pairs[0].scene_names(saved.colors) == ["night", "forest"]
+}
+
+// The open pair has its own back color, snow, as a scene.
+fn over_its_own_back(snow: Str, mud: Str) -> Tester {
+  file = fixtures.overlay.utf8_lossy()
+    .replace(`"back": "zone-green"`, `"back": "snow"`)
+    .replace(`["night", "snow"], "distance": 12`, `["night", "snow"], "distance": 40`)
+    .replace(`"snow"`, "\"{snow}\"")
+    .replace(`"mud"`, "\"{mud}\"")
+  at_pair("Map: Zones", "Change shared", file)
+}
+
+test "a swatch after a name is labeled with the scene that it's then over" {
+  var tester = over_its_own_back("snow", "mud")
+  _ = tester.press("bmud\r")
+  expect tester.captions()[..2].map(caption => copy caption.words().list()[1]) == ["snow", "mud"]
+  expect question(tester.press("\r")).contains("over snow→mud.")
+}
