@@ -2,7 +2,7 @@
 import ./open_pair { OpenPair }
 import ./palette { Flaw, Palette }
 import ./preview { Preview, breaks_no_pair, lowers_no_failure }
-import ./repair { Refusal, Repair, Replacement, Side, keeps_locked_uses }
+import ./repair { Refusal, Repair, Replacement, Side, keeps_locked_uses, keeps_scenes }
 import ./review { Review }
 import ./source { Source }
 
@@ -70,6 +70,11 @@ pub type App {
     if is_naming_harmful_split(@dialog, @open) {
       is_naming_harmful_split(old @dialog, old @open) and identical(@open, old @open)
     }
+  }
+
+  // Nor does another of the palette's colors take the place of a pair's scene.
+  claim every pub method except [confirm_repair, undo] {
+    keeps_scenes(old @review.document.palette, @review.document.palette)
   }
 
   // No other action changes the palette or its history.

@@ -233,6 +233,15 @@ pub spec fn keeps_locked_uses(before: Palette, after: Palette) -> Bool {
   }
 }
 
+// Each pair's scenes are the colors that they were, or else new ones that were split off them.
+pub spec fn keeps_scenes(before: Palette, after: Palette) -> Bool {
+  after.pairs.size == before.pairs.size and every at, pair in before.pairs {
+    every scene, used in pair.scenes {
+      after.pairs[at].scenes.get(scene) is some(now) and (now == used or now >= before.colors.size)
+    }
+  }
+}
+
 // Whether they have the same visions, and the same target and number of scenes for each pair.
 pub spec fn asks_the_same(before: Palette, after: Palette) -> Bool {
   identical(after.visions, before.visions)

@@ -6,7 +6,7 @@ import ./check { Vision }
 import ./fixtures { Paint, digits_of, game, gray, hint, price, teams }
 import ./palette_file { Document }
 import ./preview { Preview }
-import ./repair { Side }
+import ./repair { Scope, Side }
 import ./source { Source }
 import ./suggest
 import ./color
@@ -425,20 +425,43 @@ fn Tester.fall_at_stake(self) -> Text? {
   "from {was.score(pair, lowest)} to {now.score(pair, lowest)} under {vision}"
 }
 
+// The scene that the selected repair would give another color of the palette, that color, and the
+// titles of the pairs.
+fn Tester.scene_at_stake(self) -> (Text, Text, List<Text>)? {
+  was = @app.palette()
+  now = (try @app.chosen()).repair.applied_to(was)
+  if now.colors.size > was.colors.size { return none }
+  changed =
+    palette.positions(was.pairs.size).filter(at => now.pairs[at].scenes != was.pairs[at].scenes)
+  (from, to) = (was.pairs[try changed.first()].scenes, now.pairs[changed[0]].scenes)
+  scene = try palette.positions(from.size).first_where(at => from[at] != to[at])
+  titles = changed.map(at => was.pairs[at].title())
+  (was.colors[from[scene]].name, was.colors[to[scene]].name, titles)
+}
+
 fn Tester.make(edit self, move: Move) {
   is_unsafe = move is :apply and @app.chosen()?.is_safe == false
   locked = if move is :apply { @locks_at_stake() } else { [] }
   fall = if move is :apply { @fall_at_stake() } else { none }
+  swap = if move is :apply { @scene_at_stake() } else { none }
   screen = @press(move.keys())
   expect screen.contains("This repair isn't safe") == is_unsafe
   expect locked.all(name => screen.contains("{name} is locked"))
   if fall is some(words) { expect question(screen).contains(words) }
+  if swap is some((from, to, titles)) {
+    count = titles.size.with_noun("pair", "pairs")
+    expect question(screen).contains("{to} replaces {from} as a scene in {count}: {titles[0]}")
+  }
 
-  needs_yes = is_unsafe or not locked.is_empty() or fall is not none
+  needs_yes = is_unsafe or not locked.is_empty() or fall is not none or swap is not none
   expect (@app.dialog == :confirm_repair) == needs_yes
   if needs_yes { _ = @press("y") }
   if move is :symbol | :try_value(_, _) | :try_name(_, _) {
     expect (@app.dialog is none) == (@app.open is none)
+  }
+
+  if swap is some((from, to, titles)) {
+    expect @last_record().ends_with(" Replaced the scene {from} with {to} in {titles.join("; ")}.")
   }
 
   if @app.dialog is none { return }
@@ -1362,4 +1385,48 @@ test "a swatch after a name is labeled with the scene that it's then over" {
   _ = tester.press("bmud\r")
   expect tester.captions()[..2].map(caption => copy caption.words().list()[1]) == ["snow", "mud"]
   expect question(tester.press("\r")).contains("over snow→mud.")
+}
+
+// Checks the selected preview's labels against the palette that it would make.
+fn Tester.expect_true_scenes(edit self) {
+  (screen, was) = (@press(""), copy @app.palette())
+  offer = copy @app.chosen() else panic("a name was just tried")
+  now = offer.repair.applied_to(was)
+  for effect in offer.others {
+    from = was.pairs[effect.pair].scene_name(was.colors, effect.viewing.scene) else continue
+    to = now.pairs[effect.pair].scene_name(now.colors, effect.viewing.scene) else ""
+    label = if to == from { " {from} " } else { " {from}→{to} " }
+    expect has_row(screen, [was.pairs[effect.pair].title(), "→{effect.after}", label])
+  }
+
+  pair = offer.own.pair
+  if was.pairs[pair].scenes.is_empty() { return }
+  expect @captions() == palette.positions(was.visions.size).flat_map(vision => {
+    [was, now].map(current => lowest_caption(current, pair, vision))
+  })
+}
+
+fn lowest_caption(current: Palette, pair: Size, vision: Size) -> Text {
+  viewings = current.viewings(pair).filter(each => each.vision == vision)
+  lowest = viewings.min_by(each => current.score(pair, each)) else panic("it has scenes")
+  name = current.pairs[pair].scene_name(current.colors, lowest.scene) else ""
+  "{current.score(pair, lowest)} {name}"
+}
+
+test "whatever is named, and wherever, each score is labeled with the scene that it's over" {
+  set_time_limit(120s)
+  current = copy over_its_own_back("snow", "mud").app.palette()
+  var tester = Tester.new(current, (120, 50))
+  for pair in current.pairs {
+    tester.go_to(pair.title(), "Change shared")
+    for _ in Scope.all {
+      for keys in current.colors.flat_map(each => ["f{each.name}\r", "b{each.name}\r"]) {
+        _ = tester.press(keys)
+        if tester.app.dialog is none { tester.expect_true_scenes() }
+        _ = tester.press(escape)
+      }
+
+      _ = tester.press(right)
+    }
+  }
 }
