@@ -1,8 +1,7 @@
 # Notes
 
 ## Open questions
-- **May a name take a locked color's last use?** It may not, since rule 2 says so, and so "Change shared" stays closed to a locked color. To retire one, I unlock it in the file.
-- **What if a name moves a pair's scene to a color that's already one of its scenes?** The two become one, so that I can retire a near-duplicate scene. The alternative is to refuse the name.
+- **Which number does a cut name get when it replaces a scene?** In the preview it has its present place in that pair's `over`, or if it isn't there yet, the place of the scene that it replaces. So in that last case both sides of the arrow have one number, and the question gives the names in full. The alternative is to number them all as they'd be saved, which can shift the others.
 
 ## Rules that always hold
 1. A repair that's called safe makes no pair fail under a vision and over a scene where it passed. That holds for a pair that already fails elsewhere, and for one that uses the color only as a scene.
@@ -19,6 +18,7 @@
 12. While a pair is open, `f`, `b` and `r` open their prompt, and nothing that I type there runs as a command.
 13. After a hangup or SIGTERM, every decision that I'd finished is in the rescue file, however slow the step that was under way.
 14. No repair lowers a failing score of the open pair without my `y`.
+15. No name replaces a pair's scene without my `y`.
 
 ## Other rules
 - The worst pair is the one whose lowest score, under any vision and over any scene, is the smallest share of the way from two equal colors to its target. Ties keep the file's order, and the worst pair comes up after each decision.
@@ -34,9 +34,10 @@
 - Changing a shared color reaches its uses as a scene, and so does a split for their screen. A split for a pair moves only the front or the back, and no repair is offered for a scene.
 - Typed text that's exactly a color's name, once trimmed, means that color, and anything else is read as digits, of which six are opaque. Text that's neither, or that names the color which that side has, is refused, and I can type again.
 - A typed color or name is refused if it would make a scene translucent, or leave a pair without scenes that it needs. The first such pair in the file is named.
-- A name moves the uses in its scope, scenes included, to that color, which may be locked. It may take an unlocked color's last use, which a split by digits may not. There digits are refused once they're typed.
+- A name moves the uses in its scope, scenes included, to that color, which may be locked. It may take an unlocked color's last use, which a split by digits may not, but never a locked one's. At such a last use, digits are refused once they're typed.
 - If a prompt could accept nothing, it says why at once and refuses Enter. That's so where a lock rules out any repair, at a last use that no other color could take, and for a symbol on a pair that passes. While a question, a list or the help is in front of the pair, the keys are its own, and `f`, `b` and `r` do nothing.
-- A name's record reads "Used snow #f4f6fa in place of muted #5f6678", and then "everywhere.", "for HUD." or "for HUD: Key hints."
+- A name's record reads "Used snow #f4f6fa in place of muted #5f6678", and then "everywhere.", "for HUD." or "for HUD: Key hints." If it replaced a scene, it ends "Replaced the scene snow with night in HUD: Score; Map: Zones.", with the pairs in the file's order.
+- A name that replaces a scene waits for `y`, even if no score changes, and the question names both scenes and the pairs. A row whose scores are over that scene reads "snow→night", and the swatch after the repair has the new name.
 - Two scenes of a pair that a name has made one are saved once, in the earlier place. That scene is excused only where both still are, down to the higher of their accepted scores.
 - A use may be split off a locked color. The offer's row says "locked", and the split, suggested or typed, waits for `y` before it asks for a name. The question names the color. A name that takes uses from a locked color is marked and confirmed in the same way.
 - Where a repair needs `y` for several reasons, one question gives them all.
@@ -51,7 +52,7 @@
 - "Save and quit" quits once its save succeeds, even if it had to ask about overwriting. It stays if the save fails or I go back. A plain save never quits.
 - Each swatch, before or after, shows the blend over the scene that scores lowest under its vision, the first on a tie, with that score and the scene's name. The chips in a list show the blends over the scene where their pair scores lowest now.
 - A color's name that doesn't fit beside its value loses its start. A vision's or a scene's name that doesn't fit, in an effect's row or by its swatches, loses its middle. The title of the effects says which side the selected repair replaces.
-- Every scene's name that's cut begins with its place in that pair's `over`, counting from 1, as in "2:lev…ht". One that fits has no number. A preview calls a scene by the name that it has before the repair.
+- Every scene's name that's cut begins with its place in that pair's `over`, counting from 1, as in "2:lev…ht". One that fits has no number. A scene that digits change or split keeps its present name in the preview.
 - After Ctrl-C, a hangup or SIGTERM, unsaved work goes to a new tooclose-unsaved-N.json in the working folder, and nowhere else. If it can't be written there, it's lost, and a message says so. A signal drops any keys that are still waiting, and a second one doesn't stop that file from being written.
 - A signal cuts a search for repairs short. A decision or an undo that's under way is finished first, however long that takes, and is in the rescue. If the terminal has stopped taking output, the rescue waits until it resumes or is closed. Ctrl-C is a key, so it waits for the step to end.
 - The exit code is 0 after a quit, 1 if the file or the terminal can't be used, 2 for a wrong command line and 130 after Ctrl-C.

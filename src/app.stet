@@ -206,13 +206,16 @@ spec fn App.only_asks(self, earlier: App, dialog: Dialog) -> Bool {
   @dialog == dialog and identical(@review, earlier.review) and identical(@open, earlier.open)
 }
 
-// Starts on the selected repair. One that isn't safe, takes uses from a locked color or harms its
-// own pair has to be confirmed.
+// Starts on the selected repair. One that isn't safe, takes uses from a locked color, harms its own
+// pair or replaces a scene has to be confirmed.
 pub fn App.choose_repair(edit self) {
   claim match (old self).chosen() {
     none => identical(self, old self)
-    some(offer) if offer.is_safe and not offer.leaves_lock and offer.own.outcome is not :worsens =>
-      @has_accepted(old self)
+    some(offer)
+      if offer.is_safe
+        and not offer.leaves_lock
+        and offer.own.outcome is not :worsens
+        and offer.with_new_scene.is_empty() => @has_accepted(old self)
     some(_) => @only_asks(old self, :confirm_repair)
   }
 

@@ -2,7 +2,7 @@
 import extra/term_ui as ui
 import ./app { AfterSave, App }
 import ./palette { Palette }
-import ./preview { Effect }
+import ./preview { Preview, SceneChange }
 import ./review { Review }
 import ./swatches { bad, chip, muted }
 
@@ -83,45 +83,64 @@ fn confirm_repair(edit app: App) {
     none
   }
 
-  fall = describe_fall(current, chosen.own)
+  fall = describe_fall(current, chosen)
   broken = chosen.titles(current, each => each.outcome is :breaks)
+  scene_change = chosen.scene_change(current)
   (title, action) = if not chosen.is_safe {
     ("This repair isn't safe", "apply anyway")
   } else if chosen.harms_own() {
     ("Make this pair worse?", "apply anyway")
+  } else if not chosen.leaves_lock {
+    ("Replace a scene?", "replace it")
   } else if chosen.repair.is_split() {
     ("Split off a locked color?", "split anyway")
   } else {
     ("Move uses off a locked color?", "move anyway")
   }
 
+  // With both lists, the question still fits in 24 rows.
+  max_rows = if broken.is_empty() or scene_change is none { 8 } else { 6 }
   ui.dialog("confirm", title, width, () => {
     if locked_name is some(name) {
       ui.text("{name} is locked. Some of its uses would be recolored.")
     }
 
     if fall is some(words) { ui.text(words) }
-    if not broken.is_empty() { broken_pairs(broken) }
+    if not broken.is_empty() { broken_pairs(broken, max_rows) }
+    if scene_change is some(change) { replaced_scene(change, max_rows) }
     if ui.is_pressed(:char('y'), help: action) { app.confirm_repair() }
     footer(edit app)
   })
 }
 
-// A pair that breaks is listed as that instead.
-fn describe_fall(current: Palette, effect: Effect) -> Text? {
-  if effect.outcome is not :worsens { return none }
-  (pair, vision) = (current.pairs[effect.pair], current.visions[effect.viewing.vision])
-  over = pair.scene_name(current.colors, effect.viewing.scene).map(name => " over {name}") else ""
-  "{pair.title()} falls from {effect.before} to {effect.after} under {vision.name}{over}."
+// An open pair that breaks is listed as that instead.
+fn describe_fall(current: Palette, offer: Preview) -> Text? {
+  own = offer.own
+  if own.outcome is not :worsens { return none }
+  (pair, vision) = (current.pairs[own.pair], current.visions[own.viewing.vision])
+  scenes = offer.scene_names(current, own)
+  over = if scenes.is_empty() { "" } else { " over {scenes.join("→")}" }
+  "{pair.title()} falls from {own.before} to {own.after} under {vision.name}{over}."
 }
 
-fn broken_pairs(titles: [Text]) {
+fn broken_pairs(titles: [Text], max_rows: Size) {
   ui.text("These pairs would fail where they pass now, and be queued:")
   ui.scroll_list(
     "broken",
     titles.size,
-    height: :fixed(min(titles.size, 8)),
+    height: :fixed(min(titles.size, max_rows)),
     at => ui.label("✗ {titles[at]}", style: bad),
+  )
+}
+
+fn replaced_scene(change: SceneChange, max_rows: Size) {
+  count = change.titles.size
+  ui.text("{change.to} replaces {change.from} as a scene in {count.with_noun("pair", "pairs")}:")
+  ui.scroll_list(
+    "scenes",
+    count,
+    height: :fixed(min(count, max_rows)),
+    at => ui.label("  {change.titles[at]}"),
   )
 }
 

@@ -207,7 +207,8 @@ fn greatest_step(site: Site, before: Palette, after: Palette) -> Score {
 
 // `leaves_lock` says that it takes uses from a locked color. `step` is how different the new
 // value looks from the old. `own` is the effect on the pair that's being repaired, and `others` has
-// each other pair that the repair reaches, the harmed ones first.
+// each other pair that the repair reaches, the harmed ones first. `with_new_scene` has the pairs
+// where a name would replace a scene.
 pub type Preview {
   pub readonly repair: Repair,
   pub readonly is_safe: Bool,
@@ -215,6 +216,7 @@ pub type Preview {
   pub readonly step: Score,
   pub readonly own: Effect,
   pub readonly others: List<Effect>,
+  pub readonly with_new_scene: List<Size>,
 }
 
 pub fn Preview.new(before: Palette, repair: Repair) -> Preview {
@@ -300,6 +302,7 @@ pub fn Preview.new(before: Palette, repair: Repair) -> Preview {
     step: greatest_step(site, before, after),
     own,
     others,
+    with_new_scene: repair.pairs_with_new_scene(before),
   }
 }
 
@@ -385,7 +388,9 @@ pub proof fn name_previews_as_digits(
   }
 }
 
-pub fn Preview.needs_confirming(self) -> Bool { not @is_safe or @leaves_lock or @harms_own() }
+pub fn Preview.needs_confirming(self) -> Bool {
+  not @is_safe or @leaves_lock or @harms_own() or not @with_new_scene.is_empty()
+}
 
 pub fn Preview.harms_own(self) -> Bool { @own.outcome.influence is :harms }
 
@@ -396,6 +401,28 @@ pub fn Preview.screens(self, before: Palette, influence: Influence) -> List<Text
   var affected = @others.filter(effect => effect.outcome.influence == influence)
   if influence is :harms and @harms_own() { affected.insert(0, @own) }
   Set.of(affected.map(effect => before.pairs[effect.pair].screen)).keys()
+}
+
+// A scene that a name replaces, the named color, and the titles of the pairs that had that scene.
+pub data SceneChange { from: Text, to: Text, titles: List<Text> }
+
+pub fn Preview.scene_change(self, before: Palette) -> SceneChange? {
+  :named(color) = @repair.replacement else return none
+  if @with_new_scene.is_empty() { return none }
+  SceneChange {
+    from: before.colors[@repair.site.color(before)].name,
+    to: before.colors[color].name,
+    titles: @with_new_scene.map(pair => before.pairs[pair].title()),
+  }
+}
+
+// The name of the scene that the effect's scores are over, if its pair has any. If a name replaces
+// that scene, the new one follows it.
+pub fn Preview.scene_names(self, before: Palette, effect: Effect) -> List<Text> {
+  scene = effect.viewing.scene
+  name = before.pairs[effect.pair].scene_name(before.colors, scene) else return []
+  color = @repair.new_scene(before, effect.pair, scene) else return [name]
+  [name, before.colors[color].name]
 }
 
 // The titles of the pairs whose effects match, its own included.

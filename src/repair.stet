@@ -193,6 +193,26 @@ pub fn Repair.value(self, current: Palette) -> Rgba {
   }
 }
 
+// The color that it names, if that would take the place of this one of the pair's scenes.
+pub fn Repair.new_scene(self, current: Palette, pair: Size, scene: Size) -> Size? {
+  require @fits(current), pair < current.pairs.size
+
+  :named(color) = @replacement else return none
+  is_reached = scene < current.pairs[pair].scenes.size and @site.reaches_scene(current, pair, scene)
+  if is_reached { color } else { none }
+}
+
+// The pairs where it would replace a scene by name, in the file's order.
+pub fn Repair.pairs_with_new_scene(self, current: Palette) -> List<Size> {
+  require @fits(current)
+  claim if result.is_empty() and @applied_to(current) returns after { keeps_scenes(current, after) }
+
+  if @replacement is :digits(_) { return [] }
+  palette.positions(current.pairs.size).filter(pair => {
+    any scene in 0..current.pairs[pair].scenes.size { @site.reaches_scene(current, pair, scene) }
+  })
+}
+
 fn Repair.refusal(self, current: Palette) -> Refusal? {
   require @fits(current)
 

@@ -146,11 +146,11 @@ pub fn effects(app: App) {
       // A list with another name starts at its top, which is where the harm is.
       name = "effects of {chosen.repair}"
       ui.with_size((columns, _) => {
-        scene_columns = min(widest_scene(current, chosen.others), columns / 8)
+        scene_columns = scene_column_width(current, chosen, columns)
         ui.scroll_list(
           name,
           chosen.others.size,
-          at => effect_row(current, chosen.others[at], scene_columns),
+          at => effect_row(current, chosen, chosen.others[at], scene_columns),
         )
       })
     },
@@ -168,15 +168,31 @@ fn returning_pairs(current: Palette, offer: Preview) {
   )
 }
 
-// The scenes' column takes its room from the titles, so it's no wider than it has to be.
-fn widest_scene(current: Palette, effects: [Effect]) -> Size {
-  names = effects.filter_map(
-    each => current.pairs[each.pair].scene_name(current.colors, each.viewing.scene)
-  )
-  names.map(name => unicode.display_width(name)).max() else 0
+// The scenes' column takes its room from the titles, so it's no wider than it has to be. Out of a
+// row's columns, it may have an eighth for one name, and a fifth for two.
+fn scene_column_width(current: Palette, offer: Preview, columns: Size) -> Size {
+  widths = offer.others.map(effect => {
+    names = offer.scene_names(current, effect)
+    min(unicode.display_width(names.join("→")), columns / if names.size > 1 { 5 } else { 8 })
+  })
+
+  widths.max() else 0
 }
 
-fn effect_row(current: Palette, effect: Effect, scene_columns: Size) {
+// The scene that the row's scores are over, or "snow→night" if a name replaces it. Each of those
+// two has half of the room, and any that the other doesn't need.
+fn effect_scenes(current: Palette, offer: Preview, effect: Effect, columns: Size) -> Text {
+  (pair, scene) = (current.pairs[effect.pair], effect.viewing.scene)
+  color = offer.repair.new_scene(current, effect.pair, scene)
+    else return swatches.scene_label(current, pair, scene, columns)
+  room = columns - 1
+  spare = room - unicode.display_width(current.colors[color].name)
+  from = swatches.scene_label(current, pair, scene, max(room / 2, spare))
+  to = swatches.scene_label(current, pair, scene, max(room - unicode.display_width(from), 0), color)
+  "{from}→{to}"
+}
+
+fn effect_row(current: Palette, offer: Preview, effect: Effect, scene_columns: Size) {
   (pair, vision) = (current.pairs[effect.pair], current.visions[effect.viewing.vision])
   was = swatches.small(pair, vision, current.values(effect.pair)[effect.viewing.scene])
   now = swatches.small(pair, vision, effect.values[effect.viewing.scene])
@@ -197,7 +213,7 @@ fn effect_row(current: Palette, effect: Effect, scene_columns: Size) {
 
     if scene_columns > 0 {
       ui.label(
-        swatches.scene_label(current, pair, effect.viewing.scene, scene_columns),
+        effect_scenes(current, offer, effect, scene_columns),
         style: muted,
         width: :fixed(scene_columns),
       )

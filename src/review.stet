@@ -136,7 +136,12 @@ fn describe(repair: Repair, before: Palette) -> Text {
 
   effects = Preview.new(before, repair)
   broken = sentence("Broke", effects.titles(before, each => each.outcome is :breaks))
-  action + broken + sentence("Fixed", effects.titles(before, each => each.outcome is :fixes))
+  fixed = sentence("Fixed", effects.titles(before, each => each.outcome is :fixes))
+  scenes = effects.scene_change(before).map(change => {
+    sentence("Replaced the scene {change.from} with {change.to} in", change.titles)
+  })
+
+  action + broken + fixed + (scenes else "")
 }
 
 fn sentence(verb: Str, titles: [Text]) -> Text {

@@ -6,6 +6,8 @@ import ./check { Layers, Metric, Score, Vision }
 import ./color { Rgb }
 import ./labels { distinct_name, short_name }
 import ./palette { Pair, Palette, Sample }
+import ./preview { Preview }
+import ./repair { Repair }
 
 pub const good = Style { color: :cyan }
 pub const bad = Style { color: :yellow, bold: true }
@@ -20,7 +22,7 @@ table sample_rows(sample: Sample) -> [Str; 3] {
 }
 
 // A pair as it is, and as it's proposed. A flat swatch has only the middle row of its sample.
-pub data Comparison { pair: Size, proposed: List<Layers>?, is_flat: Bool }
+pub data Comparison { pair: Size, proposed: read Preview?, is_flat: Bool }
 
 // One tile for each vision. If they don't all fit, they're split into pages, the worst first.
 pub fn Comparison.show(self, current: Palette, edit page: Size) {
@@ -53,10 +55,10 @@ fn Comparison.tile(self, current: Palette, vision: Vision) {
       (columns, _) => ui.label(short_name(vision.name, columns), align: :center),
     )
     ui.row(() => {
-      @swatch(current, vision, current.values(@pair))
-      if @proposed is some(values) {
+      @swatch(current, vision, current.values(@pair), none)
+      if @proposed is some(offer) {
         ui.column(padding: (0, if @is_flat { 0 } else { 1 }), () => ui.label("→"))
-        @swatch(current, vision, values)
+        @swatch(current, vision, offer.own.values, offer.repair)
       }
     })
   })
@@ -71,7 +73,8 @@ fn lowest(metric: Metric, vision: Vision, values: [Layers]) -> SceneScore {
   SceneScore { scene, score: scores[scene] }
 }
 
-fn Comparison.swatch(self, current: Palette, vision: Vision, values: [Layers]) {
+// `repair` is the one that gives the pair these values, if they aren't its present ones.
+fn Comparison.swatch(self, current: Palette, vision: Vision, values: [Layers], repair: Repair?) {
   pair = current.pairs[@pair]
   worst = lowest(pair.target.metric, vision, values)
   (rows, style) = (sample_rows(pair.sample), seen_style(pair, vision, values[worst.scene]))
@@ -85,19 +88,29 @@ fn Comparison.swatch(self, current: Palette, vision: Vision, values: [Layers]) {
 
     ui.styled_text([verdict], wraps: false, align: :center)
     if not pair.scenes.is_empty() {
-      ui.with_size(
-        height: :fit,
-        (columns, _) => ui.label(scene_label(current, pair, worst.scene, columns), align: :center),
-      )
+      new_scene = repair?.new_scene(current, @pair, worst.scene)
+      ui.with_size(height: :fit, (columns, _) => {
+        ui.label(scene_label(current, pair, worst.scene, columns, new_scene), align: :center)
+      })
     }
   })
 }
 
 // The scene's name, cut so that it can be told from the pair's others. It's empty if there are
-// none.
-pub fn scene_label(current: Palette, pair: Pair, scene: Size, columns: Size) -> Text {
+// none. With `new_scene`, it's the name of that color, which takes the scene's place among them
+// unless it has one already.
+pub fn scene_label(
+  current: Palette,
+  pair: Pair,
+  scene: Size,
+  columns: Size,
+  new_scene: Size? = none,
+) -> Text {
   name = pair.scene_name(current.colors, scene) else return ""
-  distinct_name(name, pair.scene_names(current.colors), columns)
+  names = pair.scene_names(current.colors)
+  shown = current.colors[new_scene else pair.scenes[scene]].name
+  if names.has(shown) { return distinct_name(shown, names, columns) }
+  distinct_name(shown, names.map(each => if each == name { shown } else { each }), columns)
 }
 
 // A swatch that fits in a line of text.

@@ -84,7 +84,7 @@ fn pair_panel(review: Review, open: OpenPair, edit vision_page: Size, is_flat: B
       ui.label("{pair.target.metric.name} ≥ {pair.target.minimum}")
     })
 
-    comparison = Comparison { pair: open.pair, proposed: open.chosen()?.own.values, is_flat }
+    comparison = Comparison { pair: open.pair, proposed: open.chosen(), is_flat }
     comparison.show(current, edit vision_page)
     if pair.symbol is some(symbol) { ui.label("◆ Symbol requested: {symbol.note}") }
   })

@@ -1370,18 +1370,19 @@ test "one question says that a name harms the open pair and replaces a scene" {
   expect saved.pairs[0].scene_names(saved.colors) == ["night", "forest"]
 }
 
-// The open pair has its own back color, snow, as a scene.
-fn over_its_own_back(snow: Str, mud: Str) -> Tester {
+// The open pair has its own back color, snow, as a scene, and fails everywhere.
+fn over_its_own_back(snow: Str = "snow", mud: Str = "mud", night: Str = "night") -> Tester {
   file = fixtures.overlay.utf8_lossy()
     .replace(`"back": "zone-green"`, `"back": "snow"`)
-    .replace(`["night", "snow"], "distance": 12`, `["night", "snow"], "distance": 40`)
+    .replace(`["night", "snow"], "distance": 12`, `["night", "snow"], "distance": 90`)
     .replace(`"snow"`, "\"{snow}\"")
     .replace(`"mud"`, "\"{mud}\"")
+    .replace(`"night"`, "\"{night}\"")
   at_pair("Map: Zones", "Change shared", file)
 }
 
 test "a swatch after a name is labeled with the scene that it's then over" {
-  var tester = over_its_own_back("snow", "mud")
+  var tester = over_its_own_back()
   _ = tester.press("bmud\r")
   expect tester.captions()[..2].map(caption => copy caption.words().list()[1]) == ["snow", "mud"]
   expect question(tester.press("\r")).contains("over snow→mud.")
@@ -1415,7 +1416,7 @@ fn lowest_caption(current: Palette, pair: Size, vision: Size) -> Text {
 
 test "whatever is named, and wherever, each score is labeled with the scene that it's over" {
   set_time_limit(120s)
-  current = copy over_its_own_back("snow", "mud").app.palette()
+  current = copy over_its_own_back().app.palette()
   var tester = Tester.new(current, (120, 50))
   for pair in current.pairs {
     tester.go_to(pair.title(), "Change shared")
@@ -1429,4 +1430,35 @@ test "whatever is named, and wherever, each score is labeled with the scene that
       _ = tester.press(right)
     }
   }
+}
+
+test "both names of a scene that's replaced are numbered if they're cut" {
+  (typed, label) = each(
+    ("background1_night", "3:ba…ht→1:ba…ht"),
+    ("forest", "3:bac…ht→forest"),
+    ("background2_night", "3:ba…ht→3:ba…ht"),
+  )
+  var tester = over_its_own_back("background11_night", "background2_night", "background1_night")
+  tester.go_to("Map: Tracks", "Change shared")
+  expect has_row(tester.press("b{typed}\r"), ["HUD: Score", label])
+}
+
+test "a question with every reason gives them all in 24 rows" {
+  current = copy over_its_own_back().app.palette()
+  locked = current.colors.map(each => NamedColor { ..each, is_locked: true })
+  chat = palette.Pair { ..current.pairs[0], screen: "Map", front: 0, back: 2 }
+  pairs = current.pairs + List.filled(20, chat)
+  var tester = Tester.new(Palette.new(locked, current.visions, pairs))
+  tester.go_to("Map: Tracks", "Split for screen")
+  screen = question(tester.press("bforest\r\r"))
+  expect screen.contains(
+    each(
+      "This repair isn't safe",
+      "snow is locked",
+      "Map: Tracks falls from 3.98",
+      "✗ Map: Score",
+      "forest replaces snow as a scene in 21 pairs: Map: Zones",
+      "y apply anyway",
+    )
+  )
 }
