@@ -72,9 +72,14 @@ pub type App {
     }
   }
 
-  // Nor does another of the palette's colors take the place of a pair's scene.
+  // Nor does another of the palette's colors take the place of a pair's scene. Only a split is ever
+  // asked for a name, and it adds a color of its own.
   claim every pub method except [confirm_repair, undo] {
-    keeps_scenes(old @review.document.palette, @review.document.palette)
+    is_naming_no_split(old @dialog, old @open)
+      or keeps_scenes(old @review.document.palette, @review.document.palette)
+  }
+  claim every pub method {
+    if is_naming_no_split(@dialog, @open) { is_naming_no_split(old @dialog, old @open) }
   }
 
   // No other action changes the palette or its history.
@@ -105,6 +110,13 @@ spec fn is_naming_harmful_split(dialog: Dialog?, open: OpenPair?) -> Bool {
     and open is some(pair)
     and pair.chosen() is some(offer)
     and offer.own.outcome is :breaks | :worsens
+}
+
+spec fn is_naming_no_split(dialog: Dialog?, open: OpenPair?) -> Bool {
+  dialog == :name_split
+    and open is some(pair)
+    and pair.chosen() is some(offer)
+    and not offer.repair.is_split()
 }
 
 pub fn App.new(take source: Source) -> App {
@@ -220,6 +232,7 @@ pub fn App.choose_repair(edit self) {
   }
 
   chosen = @chosen() else return
+  prove @open is some(open) and open.pair == chosen.repair.site.pair
   if chosen.needs_confirming() { @ask(:confirm_repair) } else { @accept_repair() }
 }
 
@@ -273,6 +286,11 @@ fn App.apply_repair(edit self, name: Str) {
       @review.document.palette,
       offer.repair.site.pair,
     )
+  }
+
+  claim if (old self).chosen() is some(offer)
+      and (offer.with_new_scene.is_empty() or offer.repair.is_split()) {
+    keeps_scenes(old @review.document.palette, @review.document.palette)
   }
 
   chosen = @chosen() else return

@@ -2,7 +2,7 @@
 // differ from the real thing.
 import ./check { Layers, Metric, Score }
 import ./palette { Palette, Viewing, positions }
-import ./repair { Repair, Site, asks_the_same }
+import ./repair { Repair, Site, asks_the_same, keeps_scenes }
 
 pub type Influence = harms | helps | neither
 
@@ -269,6 +269,16 @@ pub fn Preview.new(before: Palette, repair: Repair) -> Preview {
     }
   }
 
+  // It lists just the pairs where a name changes which colors are the scenes.
+  claim if succeeds {
+    applied = repair.applied_to(before)
+    every at, pair in before.pairs {
+      result.with_new_scene.has(at)
+        == (repair.replacement is :named(_)
+          and any scene, used in pair.scenes { applied.pairs[at].scenes[scene] != used })
+    }
+  }
+
   // It's unsafe exactly when it lists a pair that breaks, so a warning always has one to name.
   claim if succeeds {
     result.is_safe
@@ -343,7 +353,16 @@ pub proof fn is_safe_by_any_name(offer: Preview, name: Str, before: Palette) {
     lowers_no_failure(before, after, offer.repair.site.pair)
   }
 
+  claim if (offer.with_new_scene.is_empty() or offer.repair.is_split())
+      and Repair { ..offer.repair, name }.applied_to(before) returns after {
+    keeps_scenes(before, after)
+  }
+
   repair.value_decides_checks(offer.repair, Repair { ..offer.repair, name }, before)
+  prove offer.repair.applied_to(before) returns previewed
+    and offer.own.pair == offer.repair.site.pair
+    and offer.own.is_true_of(before, previewed)
+    and if not offer.harms_own() { lowers_no_failure(before, previewed, offer.own.pair) }
 }
 
 // Where both are allowed, a name previews with the same verdict and scores as its color's digits.

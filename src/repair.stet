@@ -71,13 +71,19 @@ pub fn Site.reaches_scene(self, current: Palette, pair: Size, scene: Size) -> Bo
   }
 }
 
+fn Site.reaches_a_scene(self, current: Palette, pair: Size) -> Bool {
+  require @pair < current.pairs.size, pair < current.pairs.size
+
+  any scene in 0..current.pairs[pair].scenes.size { @reaches_scene(current, pair, scene) }
+}
+
 // Whether it gives its value to any color that the pair uses.
 pub fn Site.reaches_pair(self, current: Palette, pair: Size) -> Bool {
   require @pair < current.pairs.size, pair < current.pairs.size
 
   @reaches(current, pair, :front)
     or @reaches(current, pair, :back)
-    or any scene in 0..current.pairs[pair].scenes.size { @reaches_scene(current, pair, scene) }
+    or @reaches_a_scene(current, pair)
 }
 
 fn Site.leaves_a_use(self, current: Palette) -> Bool {
@@ -205,12 +211,12 @@ pub fn Repair.new_scene(self, current: Palette, pair: Size, scene: Size) -> Size
 // The pairs where it would replace a scene by name, in the file's order.
 pub fn Repair.pairs_with_new_scene(self, current: Palette) -> List<Size> {
   require @fits(current)
-  claim if result.is_empty() and @applied_to(current) returns after { keeps_scenes(current, after) }
+  claim every pair in 0..current.pairs.size {
+    result.has(pair) == (@replacement is :named(_) and @site.reaches_a_scene(current, pair))
+  }
 
   if @replacement is :digits(_) { return [] }
-  palette.positions(current.pairs.size).filter(pair => {
-    any scene in 0..current.pairs[pair].scenes.size { @site.reaches_scene(current, pair, scene) }
-  })
+  palette.positions(current.pairs.size).filter(pair => @site.reaches_a_scene(current, pair))
 }
 
 fn Repair.refusal(self, current: Palette) -> Refusal? {
@@ -371,6 +377,8 @@ pub fn Repair.applied_to(self, before: Palette) -> Palette {
         before.colors + [NamedColor { name: @name, value, is_locked: false }]
       }
   }
+
+  claim if succeeds and @replacement is :digits(_) { keeps_scenes(before, result) }
 
   // A name changes no color. The uses in its scope become the named color's, and no others move.
   claim if succeeds and @replacement is :named(color) {
