@@ -12,7 +12,7 @@ It's laid out for 80 by 24 or larger. For a translucent HUD, try examples/overla
 |-|-|
 | ↑ ↓ | Choose a replacement color. Δ is how different it looks from the old one. |
 | ← → | Choose where it goes: the shared color, a new color for this screen, or a new one for this pair. |
-| Enter | Apply it. One that isn't safe lists what it breaks, and waits for `y`. One that takes uses from a locked color says "locked", and waits for `y` too. |
+| Enter | Apply it. It waits for `y` if it isn't safe, takes uses from a locked color, lowers a failing score of the open pair or replaces a scene by name. One question gives every reason. |
 | f, b | Preview a front or a back color: the name of one in the palette, or digits of your own. Six digits are opaque. |
 | r | Request a symbol instead. |
 | Tab | Move to the list of effects to scroll it, or back. |
@@ -21,13 +21,17 @@ It's laid out for 80 by 24 or larger. For a translucent HUD, try examples/overla
 | a | List all pairs, and open any of them. |
 | u, s, q, ? | Undo, save, quit, help. |
 
+While a pair is open, `f`, `b` and `r` always open their prompt. If it can accept nothing, as for a locked color or a pair that needs no symbol, it says why, and Escape closes it.
+
 The search for repairs is a quick one, so "0 safe" means that none was found, and not that there is none. You can still try a color of your own.
 
 ## Using a color that the palette has
 
 At `f` or `b`, type a color's exact name, such as `snow`. The uses in the chosen scope go to that color, even if it's locked, and no color is added or changed. A name comes before digits, so if a color is called `facade`, write `#facade` for the digits.
 
-A name may take a color's last use, which is how to retire a near-duplicate. The unused color stays in the palette. A locked color keeps its last use, though, and gives up any other only after your `y`. If a pair had both colors as scenes, it's left with the one that you named.
+A name may take a color's last use, which is how to retire a near-duplicate. The unused color stays in the palette. A locked color keeps its last use, though, and gives up any other only after your `y`.
+
+If the color is also a scene, the name replaces it there, and those pairs are no longer checked over it. Their rows say so, as in "snow→night", the repair waits for your `y`, and its record names the scenes and the pairs. If a pair had both colors as scenes, it's left with the one that you named.
 
 ## The file
 
@@ -85,11 +89,13 @@ These hold for any palette, and for every action that finishes. They're about th
 **Previews**
 - A preview calls a repair safe exactly when it makes no pair fail under a vision and over a scene where that pair passed, even a pair that uses the color only as a scene. If the repair replaces a scene, the pair is then checked over the new one, and no longer over the old.
 - A safe repair adds a pair to the queue only by taking it below a score that you accepted with a symbol.
-- A preview lists every pair whose colors or scenes would change in value. Each has its true outcome and colors, and its true scores under one vision and over one scene. If a name replaces that scene, the new score is over the named color, though the row shows the old scene's name. "Better" stands beside a failing score that rose, and "worse" beside one that fell.
+- A preview lists every pair whose colors or scenes would change in value. Each has its true outcome and colors, and its true scores under one vision and over one scene. If a name replaces that scene, the new score is over the named color. "Better" stands beside a failing score that rose, and "worse" beside one that fell.
 - It says exactly which pairs with a symbol would return to the queue. Any other pair that would join the queue is listed as breaking.
 - Where both are allowed, a name previews with the same verdict as that color's digits in the same scope, and gives every pair the same scores.
+- It lists exactly the pairs where a name would replace a scene.
 - The previews on offer are always of the current palette.
 - Applying makes the very repair that's selected, and the name that you give a split changes no pair's colors. An unsafe one waits for `y`. Apart from an undo, nothing else makes a passing pair fail.
+- Apart from an undo, nothing lowers a failing score of the open pair, or gives a scene's place to another color of the palette, without your `y`. A repair that gives none of the four reasons to ask goes ahead without one.
 
 **The queue**
 - A pair is scored under every vision over every one of its scenes. One without scenes would score the same over any.
@@ -98,6 +104,7 @@ These hold for any palette, and for every action that finishes. They're about th
 - A symbol excuses a failure only while it scores no lower than you accepted. A repair ends an excuse just when it fixes that failure or takes it below that score. It changes no accepted score.
 
 **Symbols, undo and saving**
+- While a pair is open, asking to try a color or to request a symbol always opens that prompt. A request for a pair that passes changes nothing.
 - Requesting a symbol excuses the open pair under the visions and over the scenes where it fails now, at their present scores, and changes no color, target, vision or other pair.
 - Undo takes back one decision, and restores the palette, the symbols, the record of repairs and the queue exactly.
 - Only a save replaces a file, and a save counts only once its write has succeeded.
@@ -111,12 +118,13 @@ Each time a palette is made, it's checked to have a vision, every color that its
 - The blends and the scores, in both metrics and both spaces, against published values and separate arithmetic, and that they're the same on terminals with fewer colors.
 - The order of a preview's rows, which vision and scene each one names, the summary of screens helped and harmed, and Δ.
 - That each suggestion fixes its pair, that a higher opacity is the least that does, and their order. The search samples a few thousand colors, so it can miss a nearer fix, or a safe one.
-- That the screen shows the selected preview, shows each swatch over its lowest scene, and names a locked color before it loses a use, and that each key starts the action listed above.
+- That the screen shows the selected preview, shows each swatch over its lowest scene, labels each score with the scene that it's over, and gives every reason in a question, and that each key starts the action listed above.
+- That nothing typed at a prompt runs as a command, and that a prompt says why at once just when it can accept nothing.
 - Which color typed text means, and that `f` and `b` preview that color on that side, unless the repair is refused.
 - The words in the record of repairs.
 - That a scene's name is whole, or else begins with its place.
 - That what's saved reads back the same, with the right findings and accepted scores. Two scenes that a name has made one are saved once, and excuse no more than before.
 - That an older file's symbols accept the scores that it opens with, that a new kind of target ends a symbol's excuses, and that damaged files are handled.
 - That a failed save leaves the file as it was, whichever disk call fails, and that two testers can't overwrite each other unasked. A crash during a save leaves the old file or the new one, whole. So does a disk that fails again while the old file is being put back, and then the screen says so.
-- That quitting asks about unsaved work, that "save and quit" quits just when its save succeeds, and that Ctrl-C or a signal puts unsaved work in a new file, even if the program is busy or is stopped twice.
+- That quitting asks about unsaved work, that "save and quit" quits just when its save succeeds, and that Ctrl-C or a signal puts unsaved work in a new file, even if the program is in a slow step or is stopped twice. slow/rescue.py tries that on larger palettes. It takes minutes, so `stet test` leaves it out.
 - Size: with 5,000 pairs, a decision takes about a tenth of a second, or a quarter if each has three scenes.
