@@ -95,7 +95,7 @@ These hold for any palette, and for every action that finishes. They're about th
 - It lists exactly the pairs where a name would replace a scene.
 - The previews on offer are always of the current palette.
 - Applying makes the very repair that's selected, and the name that you give a split changes no pair's colors. An unsafe one waits for `y`. Apart from an undo, nothing else makes a passing pair fail.
-- Apart from an undo, nothing lowers a failing score of the open pair, or gives a scene's place to another color of the palette, without your `y`. A repair that gives none of the four reasons to ask goes ahead without one.
+- Apart from an undo, nothing lowers a failing score of the open pair, or gives a scene's place to another color of the palette, without your `y`. A repair with none of the four reasons for a question is accepted without one.
 
 **The queue**
 - A pair is scored under every vision over every one of its scenes. One without scenes would score the same over any.
