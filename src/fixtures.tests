@@ -4,7 +4,7 @@ import ./color { Rgb, Rgba }
 import ./palette { NamedColor, Pair, Palette, Sample, Symbol, Viewing }
 import ./repair { Repair, Scope, Side, Site }
 
-pub const example: [u8] = embed "../examples/skirmish.json"
+pub const skirmish: [u8] = embed "../examples/skirmish.json"
 pub const overlay: [u8] = embed "../examples/overlay.json"
 
 pub fn hex(text: Str) -> Rgb { Rgb.parse(text) else panic("{text} isn't a color") }

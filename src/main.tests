@@ -3,12 +3,12 @@ import extra/tui
 import server/scenarios { CommandResult, HostProcess, becomes_true, run_command, start_command }
 import ./fixtures
 
-fn with_example(settings: [Str] = [], scene: fn()) {
+fn with_skirmish(settings: [Str] = [], scene: fn()) {
   scenarios.run(
     main,
     autostart: false,
     settings: settings,
-    files: [("game.json", fixtures.example)],
+    files: [("game.json", fixtures.skirmish)],
     scene,
   )
 }
@@ -37,7 +37,7 @@ fn is_terminal_restored(program: HostProcess) -> Bool {
 }
 
 test "q quits, and the terminal is put back" with scenarios {
-  with_example(() => {
+  with_skirmish(() => {
     program = start()
     press(program, "", "Map: Red and green teams · 1 of 8")
     program.type_text("q")
@@ -46,7 +46,7 @@ test "q quits, and the terminal is put back" with scenarios {
 }
 
 test "Ctrl-C isn't a success, and leaves no file if there's nothing to keep" with scenarios {
-  with_example(() => {
+  with_skirmish(() => {
     program = start()
     program.type_text("\x03")
     expect program.wait_for_exit(5s) == 130
@@ -55,7 +55,7 @@ test "Ctrl-C isn't a success, and leaves no file if there's nothing to keep" wit
 }
 
 test "the terminal is put back after SIGTERM" with scenarios {
-  with_example(() => {
+  with_skirmish(() => {
     program = start()
     program.signal(:term)
     expect program.wait_for_exit(5s) == 143 and is_terminal_restored(program)
@@ -63,7 +63,7 @@ test "the terminal is put back after SIGTERM" with scenarios {
 }
 
 test "it says why it can't start" with scenarios {
-  with_example(() => {
+  with_skirmish(() => {
     no_terminal = run_command("game.json")
     expect no_terminal.exit_code == 1 and no_terminal.stderr.contains("can't use the terminal")
     expect run_command("").exit_code == 2
@@ -83,7 +83,7 @@ fn queue_size(name: Str) -> Int? {
 }
 
 test "a saved review carries on where it stopped" with scenarios {
-  with_example(() => {
+  with_skirmish(() => {
     first = start()
     press(first, "rshapes\rs", "Saved")
     first.signal(:kill)
@@ -92,7 +92,7 @@ test "a saved review carries on where it stopped" with scenarios {
 }
 
 test "one tester's save doesn't replace another's unless they say so" with scenarios {
-  with_example(() => {
+  with_skirmish(() => {
     (first, second) = (start(), start())
     press(first, "r\r", "7 to review")
     press(second, "r\rr\r", "6 to review")
@@ -117,7 +117,7 @@ test "one tester's save doesn't replace another's unless they say so" with scena
 }
 
 test "save and quit still quits if it has to ask about overwriting" with scenarios {
-  with_example(() => {
+  with_skirmish(() => {
     program = start()
     press(program, "\r", "Fixed")
     scenarios.write_file("game.json", "theirs")
@@ -129,7 +129,7 @@ test "save and quit still quits if it has to ask about overwriting" with scenari
 }
 
 test "interrupted work goes in a new file each time, and the palette is left alone" with scenarios {
-  with_example(() => {
+  with_skirmish(() => {
     first = start()
     press(first, "r\r", "7 to review")
     first.signal(:hup)
@@ -139,18 +139,18 @@ test "interrupted work goes in a new file each time, and the palette is left alo
     second.type_text("r\rr\r\x03")
     expect second.wait_for_exit(5s) == 130
     expect queue_size("tooclose-unsaved-1.json") == 7 and queue_size("tooclose-unsaved-2.json") == 6
-    expect scenarios.read_file("game.json") == fixtures.example.utf8_lossy()
+    expect scenarios.read_file("game.json") == fixtures.skirmish.utf8_lossy()
   })
 }
 
 test "the scores and the findings are the same whatever the terminal can show" with scenarios {
   setting = each("COLORTERM=truecolor", "TERM=xterm-256color", "TERM=xterm", "NO_COLOR=1")
-  with_example(["TERM=xterm", setting], () => {
+  with_skirmish(["TERM=xterm", setting], () => {
     program = start()
     press(program, "", "✗ 0.44")
     expect screen(program).contains("swatches aren't exact") == (setting != "COLORTERM=truecolor")
     press(program, "s", "Saved")
-    expect scenarios.read_file("game.json") == palette_file.parse(fixtures.example).to_json()
+    expect scenarios.read_file("game.json") == palette_file.parse(fixtures.skirmish).to_json()
   })
 }
 
@@ -175,7 +175,7 @@ fn has_finished_saving(program: HostProcess) -> Bool {
 }
 
 test "whatever fails, the file is whole, and is the one that the screen says" with scenarios {
-  with_example(() => {
+  with_skirmish(() => {
     program = start_with_unsaved_symbol()
     simulate(() => {
       program.type_text("s")
@@ -200,7 +200,7 @@ test "whatever fails, the file is whole, and is the one that the screen says" wi
 }
 
 test "a save that's canceled can still tell that the file is as it was" with scenarios {
-  with_example(() => {
+  with_skirmish(() => {
     program = start_with_unsaved_symbol()
     simulate(replay: "cancel(Disk.sync_yielding, 1)", () => press(program, "s", "Not saved"))
     expect scenarios.read_file("game.json") == one_locked_pair

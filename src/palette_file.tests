@@ -1,4 +1,4 @@
-import ./fixtures { Sketch, example, rgba, hud, under }
+import ./fixtures { Sketch, rgba, hud, skirmish, under }
 
 const small = `
   {
@@ -144,10 +144,10 @@ test "a damaged file is refused or can be checked, and never panics" (position: 
   expect parsed.queue().size <= 1
 }
 
-test "the example's queue and scores match a separate calculation" {
-  expect palette_in(example).queue() == [4, 11, 10, 2, 6, 1, 3, 9]
-  expect palette_in(example).scores(9) == [4.62, 4.46, 4.73, 4.58]
-  expect palette_in(example).scores(11) == [12.58, 4.19, 1.91, 13.06]
+test "the skirmish example's queue and scores match a separate calculation" {
+  expect palette_in(skirmish).queue() == [4, 11, 10, 2, 6, 1, 3, 9]
+  expect palette_in(skirmish).scores(9) == [4.62, 4.46, 4.73, 4.58]
+  expect palette_in(skirmish).scores(11) == [12.58, 4.19, 1.91, 13.06]
 }
 
 test "what's saved reads back the same" (

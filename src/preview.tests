@@ -257,7 +257,7 @@ test "a name's preview agrees with that model too" (sketch: Sketch, pick: fixtur
 }
 
 test "an example's previews agree with the model, and between them have every outcome" {
-  example = palette_file.parse(each(fixtures.example, fixtures.overlay)).palette
+  example = palette_file.parse(each(fixtures.skirmish, fixtures.overlay)).palette
   var outcomes = Set<Outcome>()
   for named in example.colors {
     outcomes.add_all(compare_with_model(example, :digits(named.value)))
@@ -267,7 +267,7 @@ test "an example's previews agree with the model, and between them have every ou
 }
 
 test "so do the previews of its colors' names" {
-  example = palette_file.parse(each(fixtures.example, fixtures.overlay)).palette
+  example = palette_file.parse(each(fixtures.skirmish, fixtures.overlay)).palette
   var outcomes = Set<Outcome>()
   for at in 0..example.colors.size { outcomes.add_all(compare_with_model(example, :named(at))) }
   expect outcomes.has(:breaks) and outcomes.has(:fixes)

@@ -161,6 +161,6 @@ test "that holds through a long review of an example, in which many excuses end"
     steps.push(kinds[rng.below(kinds.size)])
   }
 
-  example = palette_file.parse(each(fixtures.example, fixtures.overlay)).palette
+  example = palette_file.parse(each(fixtures.skirmish, fixtures.overlay)).palette
   expect follow_excuses(example, steps) >= 10
 }

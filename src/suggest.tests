@@ -34,7 +34,7 @@ test "a safe repair comes before a smaller one that breaks a pair" {
 }
 
 test "a safe repair that makes a failing pair worse comes after the harmless ones" {
-  skirmish = palette_file.parse(fixtures.example).palette
+  skirmish = palette_file.parse(fixtures.skirmish).palette
   safe = suggestions(skirmish, skirmish.queue()[0], :shared).filter(each => each.is_safe)
   expect safe.map(each => each.harms_others()) == [false, false, false, false, true]
 }
@@ -121,7 +121,7 @@ test "suggestions fix their pair, and are few, near and in order" (
 }
 
 test "the examples' suggestions keep those rules too" {
-  example = palette_file.parse(each(fixtures.example, fixtures.overlay)).palette
+  example = palette_file.parse(each(fixtures.skirmish, fixtures.overlay)).palette
   expect_good_suggestions(example, each(example.queue()), each(Scope.all))
 }
 

@@ -127,7 +127,7 @@ test "a repair shows the screens that it harms and helps, and each other use" {
 }
 
 test "the rows show the selected preview's value, outcomes, scores and visions" {
-  var tester = Tester.new(palette_file.parse(fixtures.example).palette, (120, 40))
+  var tester = Tester.new(palette_file.parse(fixtures.skirmish).palette, (120, 40))
   lines = tester.press(each("", "n", "nnn{left}") + down.repeat(each(0..4))).lines()
   current = tester.app.palette()
   chosen = tester.app.chosen() else panic("each of these pairs has repairs")
@@ -568,7 +568,7 @@ test "the rules hold through a long and reckless session" {
   }
 
   moves.grow_by(50, :undo)
-  expect play(palette_file.parse(each(fixtures.example, fixtures.overlay)).palette, moves) >= 3
+  expect play(palette_file.parse(each(fixtures.skirmish, fixtures.overlay)).palette, moves) >= 3
 }
 
 test "the rules hold through a session of names" {
@@ -581,7 +581,7 @@ test "the rules hold through a session of names" {
   }
 
   moves.grow_by(30, :undo)
-  expect play(palette_file.parse(each(fixtures.example, fixtures.overlay)).palette, moves) >= 3
+  expect play(palette_file.parse(each(fixtures.skirmish, fixtures.overlay)).palette, moves) >= 3
 }
 
 test "the arrows choose a color again after a dialog, or a visit to the effects" {
@@ -709,7 +709,7 @@ test "an older file's excuses take the scores that it opens with" {
 
 // The example, at a pair whose front color is the locked brand-gold.
 fn at_shop_prices() -> Tester {
-  var tester = Tester.open(fixtures.example)
+  var tester = Tester.open(fixtures.skirmish)
   expect tester.press("\r\r").contains("Shop: Prices · 1 of")
   tester
 }
@@ -779,7 +779,7 @@ test "a row that says better shows a score that rose" {
 }
 
 test "visions whose names differ only at the end read differently in the effects' rows" {
-  renamed = fixtures.example.utf8_lossy()
+  renamed = fixtures.skirmish.utf8_lossy()
     .replace("Protanopia", "Deuteranomaly 40%")
     .replace("Deuteranopia", "Protanomaly 40%")
     .replace("Tritanopia", "Deuteranomaly 80%")
@@ -961,7 +961,7 @@ test "each vision has its own lowest scene, and the finding has every failing on
     sample: :markers,
   }
 
-  deuteranopia = palette_file.parse(fixtures.example).palette.visions[2]
+  deuteranopia = palette_file.parse(fixtures.skirmish).palette.visions[2]
   var tester = Tester.new(Palette.new(colors, [check.typical, deuteranopia], [zones]))
   expect tester.swatches("████")[0] == "#eaa19d on #a3c997"
   expect tester.captions()[0] == "14.28 snow" and tester.captions()[2] == "0.93 night"
@@ -991,7 +991,7 @@ test "at 80 by 24, every digit shows, and a scene's name keeps its start and its
     fixtures.hud.replace("snow", scene).replace("#ffffff", "#fffffffe")
   ).palette
   locked = hud.colors.map(each => NamedColor { ..each, is_locked: true })
-  visions = palette_file.parse(fixtures.example).palette.visions
+  visions = palette_file.parse(fixtures.skirmish).palette.visions
   var tester =
     Tester.new(Palette.new(locked, visions, List.filled(3, hud.pairs[0])).with_symbol(0, "star"))
   screen = tester.press("a{up}\rb#fffffffe\r")
@@ -1019,7 +1019,7 @@ fn Tester.go_to(edit self, title: Str, scope: Str) {
   while not @press("").contains("[{scope}") { _ = @press(left) }
 }
 
-fn at_pair(title: Str, scope: Str, file: [u8] = fixtures.example) -> Tester {
+fn at_pair(title: Str, scope: Str, file: [u8] = fixtures.skirmish) -> Tester {
   var tester = Tester.open(file)
   tester.go_to(title, scope)
   tester
@@ -1042,7 +1042,7 @@ fn saved_colors(title: Str) -> Text {
   "{saved.colors[pair.front].name} on {saved.colors[pair.back].name}"
 }
 
-fn example_colors() -> List<NamedColor> { palette_file.parse(fixtures.example).palette.colors }
+fn skirmish_colors() -> List<NamedColor> { palette_file.parse(fixtures.skirmish).palette.colors }
 
 test "a name is previewed, applied at once, saved and undone" {
   var tester = at_pair("HUD: Key hints", "Split for screen")
@@ -1051,7 +1051,7 @@ test "a name is previewed, applied at once, saved and undone" {
   expect typical_scores(screen) == "2.76→14.66"
   expect has_row(screen, ["fixed", "HUD: Empty slots", "2.75→14.78"])
 
-  expect tester.press("\rs").contains("6 to review") and saved_palette().colors == example_colors()
+  expect tester.press("\rs").contains("6 to review") and saved_palette().colors == skirmish_colors()
   expect saved_colors(each("HUD: Key hints", "HUD: Empty slots")) == "snow on panel"
   expect saved_colors("Shop: Item details") == "muted on parchment"
   expect io.read_text("game.json")
@@ -1074,7 +1074,7 @@ test "an unsafe name waits for a y, and the color that it retires stays in the p
   expect has_row(screen, ["✗ unsafe", "snow #f4f6fa"])
   expect has_row(screen, ["BREAKS", "Shop: Item details", "4.73→1.13", "Deuteranopia"])
   expect tester.press("\r\r").contains("This repair isn't safe")
-  expect tester.press("ys").contains("6 to review") and saved_palette().colors == example_colors()
+  expect tester.press("ys").contains("6 to review") and saved_palette().colors == skirmish_colors()
 
   saved = io.read_text("game.json")
   expect not saved.contains(each(`"front":"muted"`, `"back":"muted"`))
@@ -1096,7 +1096,7 @@ test "a name may take a color's last use, and digits may not" {
   expect has_row(screen, ["✓ safe", "panel #1b2233"])
   expect has_row(screen, ["passes", "Map: Blue on terrain", "4.22→4.82"])
   _ = tester.press("\rs")
-  expect saved_palette().colors == example_colors()
+  expect saved_palette().colors == skirmish_colors()
   expect not io.read_text("game.json").contains(each(`"front":"terrain"`, `"back":"terrain"`))
 }
 
@@ -1124,7 +1124,7 @@ test "text that's no color, or the side's own, is refused, and can be typed agai
 test "a name that looks like digits is a name" {
   (typed, value) = each(("facade", "#ffffff"), ("#facade", "#facade"))
   facade = `"colors": [{"name": "facade", "value": "#ffffff"},`
-  file = fixtures.example.utf8_lossy().replace(`"colors": [`, facade)
+  file = fixtures.skirmish.utf8_lossy().replace(`"colors": [`, facade)
   var tester = at_pair("HUD: Key hints", "Change shared", file)
   expect tester.press("f{typed}\r").contains("{value} Δ")
   expect tester.chosen_value() == fixtures.rgba(value)
@@ -1188,7 +1188,7 @@ test "they're told apart in the effects' rows too" {
 }
 
 test "a lock doesn't keep the prompt shut, so a name isn't taken for commands" {
-  var tester = Tester.open(fixtures.example)
+  var tester = Tester.open(fixtures.skirmish)
   expect tester.press("r\r").contains("7 to review")
   tester.go_to("Shop: Prices", "Change shared")
   for keys in ["f", "muted\r"] {
@@ -1196,7 +1196,7 @@ test "a lock doesn't keep the prompt shut, so a name isn't taken for commands" {
   }
 
   expect tester.press(escape).contains("7 to review · 1 with a symbol")
-  expect tester.app.dialog is none and tester.app.palette().colors == example_colors()
+  expect tester.app.dialog is none and tester.app.palette().colors == skirmish_colors()
 }
 
 test "a pair that passes has a prompt for a symbol too, which refuses one" {
@@ -1206,7 +1206,7 @@ test "a pair that passes has a prompt for a symbol too, which refuses one" {
   }
 
   expect not tester.press(escape).contains("Request a symbol")
-  expect not tester.app.has_unsaved_work() and io.read("game.json") == fixtures.example
+  expect not tester.app.has_unsaved_work() and io.read("game.json") == fixtures.skirmish
 }
 
 test "the prompt for a locked color's last use says so, and refuses names and digits" {

@@ -8,7 +8,7 @@ import settings
 import tasks
 import extra/tui
 
-const example: [u8] = embed "../examples/skirmish.json"
+const skirmish: [u8] = embed "../examples/skirmish.json"
 
 // Plays the program's output on `screen`, which is a terminal emulator, until that shows `text`.
 fn wait_for(terminal: net.Conn, edit screen: tui.Pane, text: Str) {
@@ -28,7 +28,7 @@ fn main() {
     input_permit: exec.any_input(),
   }
 
-  io.save("game.json", example)
+  io.save("game.json", skirmish)
   :started(child) = exec.start("{program} game.json", options) else panic("it didn't start")
   terminal = Exec.stream(child, :input) else panic("it has no terminal")
   var screen = tui.Pane.new(80, 24, 0)
