@@ -17,6 +17,7 @@ const up = "\x1b[A"
 const down = "\x1b[B"
 const right = "\x1b[C"
 const left = "\x1b[D"
+const home = "\x1b[H"
 const escape = "\x1b"
 const erase_line = "\x15"
 
@@ -39,6 +40,21 @@ fn Tester.frame(edit self) -> tui.Frame {
 fn Tester.press(edit self, keys: Str) -> Text {
   @session.send_keys(keys, uses_alt: false)
   @frame().text()
+}
+
+// Opens the pair with this title from the list of all pairs, and then turns to the scope with that
+// one. Without a scope, it stays on the one that the pair opens on.
+fn Tester.go_to(edit self, title: Str, scope: Str? = none) {
+  pair = @app.palette().pairs.find_where(each => each.title() == title) else panic("no such pair")
+  _ = @press("a{home}{down.repeat(pair)}\r")
+  expect @app.open?.pair == pair
+  tab = scope else return
+  for _ in Scope.all {
+    if @press("").contains("[{tab}") { return }
+    _ = @press(left)
+  }
+
+  panic("no such scope")
 }
 
 fn Tester.chosen_value(self) -> color.Rgba? { (try @app.chosen()).repair.value(@app.palette()) }
@@ -636,27 +652,17 @@ fn with_symbol_for_hints() -> Tester {
   tester
 }
 
-// Previews a value for the open pair's shared color. The key is f or b.
-fn Tester.try_shared(edit self, key: Str, value: Str) -> Text {
-  while not @press("").contains("[Change shared") { _ = @press(left) }
-  @press("{key}{value}\r")
-}
-
-fn Tester.try_hint(edit self, value: Str) -> Text {
-  _ = @press("a{up}\r")
-  @try_shared("f", value)
-}
-
 fn Tester.change_hint(edit self, value: Str) -> Text {
-  _ = @try_hint(value)
+  @go_to("HUD: Hints", "Change shared")
 
   // A darker hint has to be confirmed.
-  @press("\ry")
+  @press("f{value}\r\ry")
 }
 
 test "a safe repair that makes a pair with a symbol worse returns it to the queue" {
   var tester = with_symbol_for_hints()
-  lines = tester.try_shared("b", "#525252").lines()
+  tester.go_to("Shop: Prices", "Change shared")
+  lines = tester.press("b#525252\r").lines()
   expect lines.any(line => line.contains("✓ safe") and line.contains("#525252"))
   expect lines.any(line => ["worse", "◆ HUD: Hints", "2.68→1.00"].all(part => line.contains(part)))
   expect tester.press("").contains("◆ 1 with a symbol would return to the queue: HUD: Hints")
@@ -672,10 +678,12 @@ test "a safe repair that makes a pair with a symbol worse returns it to the queu
 test "a preview says that its own pair would return to the queue, but only if it would" {
   var tester = with_symbol_for_hints()
   _ = tester.change_hint("#666666")
-  expect not tester.try_hint("#525252").contains("return to the queue")
-  expect tester.try_hint("#515151").contains("would return to the queue: HUD: Hints")
+  tester.go_to("HUD: Hints", "Change shared")
+  expect not tester.press("f#525252\r").contains("return to the queue")
+  expect tester.press("f#515151\r").contains("would return to the queue: HUD: Hints")
   _ = tester.press("\ry")
-  expect not tester.try_hint("#505050").contains("return to the queue")
+  tester.go_to("HUD: Hints", "Change shared")
+  expect not tester.press("f#505050\r").contains("return to the queue")
 }
 
 test "an excuse lasts down to the score at the request, and once ended needs a new request" {
@@ -707,16 +715,9 @@ test "an older file's excuses take the scores that it opens with" {
   expect tester.change_hint("#515151").contains("2 to review")
 }
 
-// The example, at a pair whose front color is the locked brand-gold.
-fn at_shop_prices() -> Tester {
-  var tester = Tester.open(fixtures.skirmish)
-  expect tester.press("\r\r").contains("Shop: Prices · 1 of")
-  tester
-}
-
 test "a pair opens on a safe repair of an unlocked color, and a locked color's come after" {
-  var tester = at_shop_prices()
-  expect tester.press("").contains("[Split for pair")
+  var tester = Tester.open(fixtures.skirmish)
+  expect tester.press("\r\r").contains(each("Shop: Prices · 1 of", "[Split for pair"))
   for name in ["parchment", "brand-gold"] {
     for _ in 0..3 {
       chosen = copy tester.app.chosen() else panic("it has six offers")
@@ -731,7 +732,8 @@ test "a pair opens on a safe repair of an unlocked color, and a locked color's c
 }
 
 test "a split off a locked color waits for a y before its name" {
-  var tester = at_shop_prices()
+  var tester = Tester.open(fixtures.skirmish)
+  tester.go_to("Shop: Prices")
   before = copy tester.app.palette()
   screen = tester.press(each(down.repeat(3), down.repeat(5), "f#000000\r") + "\r\r")
   expect screen.contains("brand-gold is locked") and screen.contains("y split anyway")
@@ -773,7 +775,8 @@ test "a row that says better shows a score that rose" {
     }
     `)
   expect tester.press("").contains("HUD: Mana · 1 of 2")
-  row = tester.try_shared("f", "#0000ff").lines().first_where(line => line.contains("Map: Wells"))
+  tester.go_to("HUD: Mana", "Change shared")
+  row = tester.press("f#0000ff\r").lines().first_where(line => line.contains("Map: Wells"))
     else panic("it has no row")
   expect row.contains(each("better", "1.07→2.44", "Typical"))
 }
@@ -821,7 +824,8 @@ test "apply and symbol are offered only while a pair is open" {
 
 test "a color that passes over one scene and fails over another isn't safe" {
   var tester = Tester.open(fixtures.hud)
-  lines = tester.try_shared("f", "#000000").lines()
+  tester.go_to("HUD: Score", "Change shared")
+  lines = tester.press("f#000000\r").lines()
   expect lines.any(line => line.contains("✗ unsafe") and line.contains("#000000 Δ"))
   expect tester.press("\r\r").contains("This repair isn't safe")
   expect tester.app.palette().scores(0) == [19.35, 3.19]
@@ -832,13 +836,14 @@ test "a color that passes over one scene and fails over another isn't safe" {
 test "a typed color is taken as written, so six digits are opaque" {
   (typed, opacity) = each(("#000000", 255), ("000000ff", 255), ("#000000C0", 0xc0))
   var tester = Tester.open(fixtures.hud)
-  _ = tester.try_shared("b", typed)
+  tester.go_to("HUD: Score", "Change shared")
+  _ = tester.press("b{typed}\r")
   expect tester.press("\r").contains("0 to review")
   expect tester.app.palette().colors[1].value.opacity == opacity
 }
 
 // HUD: Score passes, and Map: Tracks is on the color of one of its scenes.
-fn at_tracks(file: Str = fixtures.hud) -> Tester {
+fn hud_with_tracks(file: Str = fixtures.hud) -> Tester {
   tracks = `{"screen": "Map", "name": "Tracks", "front": "mud", "back": "snow", "contrast": 4.5}`
   var tester = Tester.open(
     file
@@ -851,8 +856,9 @@ fn at_tracks(file: Str = fixtures.hud) -> Tester {
 }
 
 test "a repair that breaks a pair through its scene isn't safe, unless it's split off" {
-  var tester = at_tracks()
-  lines = tester.try_shared("b", "#ffffff").lines()
+  var tester = hud_with_tracks()
+  tester.go_to("Map: Tracks", "Change shared")
+  lines = tester.press("b#ffffff\r").lines()
   expect lines.any(line => line.contains("✗ unsafe") and line.contains("#ffffff Δ"))
   row = ["BREAKS", "HUD: Score", "4.54→4.11", "Typical", "snow"]
   expect lines.any(line => row.all(part => line.contains(part)))
@@ -864,7 +870,7 @@ test "a repair that breaks a pair through its scene isn't safe, unless it's spli
 
 test "a typed color that can't be blended is refused in every scope, by its pair's name" {
   (shifts, pair) = each((0, "HUD: Score"), (1, "Map: Tracks"), (2, "Map: Tracks"))
-  var tester = at_tracks()
+  var tester = hud_with_tracks()
   before = copy tester.app.palette()
   screen = tester.press("{right.repeat(shifts)}b#ffffff80\r\r")
   expect screen.contains("That color is refused") and screen.contains(pair)
@@ -872,7 +878,7 @@ test "a typed color that can't be blended is refused in every scope, by its pair
 }
 
 test "a split off a locked scene waits for a y" {
-  var tester = at_tracks(fixtures.hud.replace(`"#f0f0f0"`, `"#f0f0f0", "locked": true`))
+  var tester = hud_with_tracks(fixtures.hud.replace(`"#f0f0f0"`, `"#f0f0f0", "locked": true`))
   expect tester.press("b").contains("snow is locked.")
   expect tester.press("{escape}{right}b#ffffff\r\r").contains("snow is locked")
 }
@@ -936,10 +942,11 @@ test "a swatch shows the blend over the scene that scores lowest, its score and 
 
 test "the swatch after a repair has its own lowest scene, and the first on a tie" {
   var tester = Tester.open(fixtures.hud)
-  _ = tester.try_shared("f", "#000000")
+  tester.go_to("HUD: Score", "Change shared")
+  _ = tester.press("f#000000\r")
   expect tester.swatches() == ["#ffffff on #909090", "#000000 on #0a0e13"]
   expect tester.captions() == ["3.19 snow", "1.08 night"]
-  _ = tester.try_shared("b", "#000000")
+  _ = tester.press("b#000000\r")
   expect tester.captions() == ["3.19 snow", "21.00 night"]
 }
 
@@ -971,8 +978,9 @@ test "each vision has its own lowest scene, and the finding has every failing on
 }
 
 test "the small swatches and the chips show blends too" {
-  var tester = at_tracks()
-  _ = tester.try_shared("b", "#ffffff")
+  var tester = hud_with_tracks()
+  tester.go_to("Map: Tracks", "Change shared")
+  _ = tester.press("b#ffffff\r")
   small = tester.frame().runs().flat_map(row => row.filter(run => run.text == " Aa "))
   expect small.map(run => written(run.style.background)) == ["#767676", "#7d7d7d"]
 
@@ -1001,28 +1009,16 @@ test "at 80 by 24, every digit shows, and a scene's name keeps its start and its
 }
 
 test "an effect's row names its scene beside its vision, and cuts a long name's middle" {
-  current = copy at_tracks().app.palette()
+  current = copy hud_with_tracks().app.palette()
   colors = current.colors.map(each => NamedColor { ..each, name: "{each.name}-field-at-noon" })
   var renamed = Tester.new(Palette.new(colors, current.visions, current.pairs))
-  lines = renamed.try_shared("b", "#ffffff").lines()
+  renamed.go_to("Map: Tracks", "Change shared")
+  lines = renamed.press("b#ffffff\r").lines()
   expect lines.any(
     line => ["HUD: Score", "4.54→4.11", "≥4.5", "Typical", "2:sno…oon"].all(
       part => line.contains(part)
     )
   )
-}
-
-// Opens the pair with this title, on the scope with that one.
-fn Tester.go_to(edit self, title: Str, scope: Str) {
-  pair = @app.palette().pairs.find_where(each => each.title() == title) else panic("no such pair")
-  @app.open_pair(pair)
-  while not @press("").contains("[{scope}") { _ = @press(left) }
-}
-
-fn at_pair(title: Str, scope: Str, file: [u8] = fixtures.skirmish) -> Tester {
-  var tester = Tester.open(file)
-  tester.go_to(title, scope)
-  tester
 }
 
 // Whether one line of the screen has all of these.
@@ -1045,7 +1041,8 @@ fn saved_colors(title: Str) -> Text {
 fn skirmish_colors() -> List<NamedColor> { palette_file.parse(fixtures.skirmish).palette.colors }
 
 test "a name is previewed, applied at once, saved and undone" {
-  var tester = at_pair("HUD: Key hints", "Split for screen")
+  var tester = Tester.open(fixtures.skirmish)
+  tester.go_to("HUD: Key hints", "Split for screen")
   screen = tester.press("f{each("snow", "  snow ")}\r")
   expect has_row(screen, ["✓ safe", "muted", "snow #f4f6fa Δ"]) and screen.contains("8 to review")
   expect typical_scores(screen) == "2.76→14.66"
@@ -1060,7 +1057,8 @@ test "a name is previewed, applied at once, saved and undone" {
 }
 
 test "uses that were moved by name are that color's like any other" {
-  var tester = at_pair("HUD: Key hints", "Split for screen")
+  var tester = Tester.open(fixtures.skirmish)
+  tester.go_to("HUD: Key hints", "Split for screen")
   _ = tester.press("fsnow\r\r")
   tester.go_to("HUD: Score", "Change shared")
   screen = tester.press("f#808080\r")
@@ -1069,7 +1067,8 @@ test "uses that were moved by name are that color's like any other" {
 }
 
 test "an unsafe name waits for a y, and the color that it retires stays in the palette" {
-  var tester = at_pair("HUD: Key hints", "Change shared")
+  var tester = Tester.open(fixtures.skirmish)
+  tester.go_to("HUD: Key hints", "Change shared")
   screen = tester.press("fsnow\r")
   expect has_row(screen, ["✗ unsafe", "snow #f4f6fa"])
   expect has_row(screen, ["BREAKS", "Shop: Item details", "4.73→1.13", "Deuteranopia"])
@@ -1082,7 +1081,8 @@ test "an unsafe name waits for a y, and the color that it retires stays in the p
 }
 
 test "a locked color can be named without a question" {
-  var tester = at_pair("Shop: Prices", "Split for pair")
+  var tester = Tester.open(fixtures.skirmish)
+  tester.go_to("Shop: Prices", "Split for pair")
   screen = tester.press("bpanel\r")
   expect has_row(screen, ["✓ safe", "panel #1b2233"]) and typical_scores(screen) == "1.58→8.07"
   expect not has_row(screen, ["panel #1b2233", "locked"])
@@ -1090,7 +1090,8 @@ test "a locked color can be named without a question" {
 }
 
 test "a name may take a color's last use, and digits may not" {
-  var tester = at_pair("Map: Green on terrain", "Split for screen")
+  var tester = Tester.open(fixtures.skirmish)
+  tester.go_to("Map: Green on terrain", "Split for screen")
   expect tester.press("b#1b2233\r").contains("That would leave the color with no use")
   screen = tester.press("{erase_line}panel\r")
   expect has_row(screen, ["✓ safe", "panel #1b2233"])
@@ -1101,7 +1102,8 @@ test "a name may take a color's last use, and digits may not" {
 }
 
 test "a name takes a locked color's uses only after a y, and never its last" {
-  var tester = at_pair("Shop: Prices", "Split for pair")
+  var tester = Tester.open(fixtures.skirmish)
+  tester.go_to("Shop: Prices", "Split for pair")
   expect has_row(tester.press("fpanel\r"), ["✓ safe", "panel #1b2233", "locked"])
   screen = tester.press("\r\r")
   expect screen.contains("brand-gold is locked") and screen.contains("y move anyway")
@@ -1116,7 +1118,8 @@ test "a name takes a locked color's uses only after a y, and never its last" {
 test "text that's no color, or the side's own, is refused, and can be typed again" {
   (typed, reason) =
     each(("fog", "neither"), ("Snow", "neither"), ("muted", "has that color already"))
-  var tester = at_pair("HUD: Key hints", "Change shared")
+  var tester = Tester.open(fixtures.skirmish)
+  tester.go_to("HUD: Key hints", "Change shared")
   expect tester.press("f{typed}\r").contains(reason)
   expect has_row(tester.press("{erase_line}snow\r"), ["snow #f4f6fa Δ"])
 }
@@ -1125,13 +1128,15 @@ test "a name that looks like digits is a name" {
   (typed, value) = each(("facade", "#ffffff"), ("#facade", "#facade"))
   facade = `"colors": [{"name": "facade", "value": "#ffffff"},`
   file = fixtures.skirmish.utf8_lossy().replace(`"colors": [`, facade)
-  var tester = at_pair("HUD: Key hints", "Change shared", file)
+  var tester = Tester.open(file)
+  tester.go_to("HUD: Key hints", "Change shared")
   expect tester.press("f{typed}\r").contains("{value} Δ")
   expect tester.chosen_value() == fixtures.rgba(value)
 }
 
 test "a name is previewed over the pair's scenes" {
-  var tester = at_pair("HUD: Key hints", "Split for pair", fixtures.overlay)
+  var tester = Tester.open(fixtures.overlay)
+  tester.go_to("HUD: Key hints", "Split for pair")
   expect has_row(tester.press("ftext\r"), ["✓ safe", "text #ffffff"])
   expect tester.captions()[..2] == ["2.37 snow", "3.19 snow"]
 }
@@ -1142,14 +1147,16 @@ test "a name that can't be blended is refused as its digits are" {
     ("Split for screen", "Map: Zones"),
     ("Split for pair", "Map: Tracks"),
   )
-  var tester = at_pair("Map: Tracks", scope, fixtures.overlay)
+  var tester = Tester.open(fixtures.overlay)
+  tester.go_to("Map: Tracks", scope)
   screen = tester.press("b{each("panel", "#00000066")}\r")
   expect has_row(screen, ["That color is refused", pair])
     and tester.app.dialog == :type_value(:back)
 }
 
 test "a scene can be retired for another of the same pair, and the file opens again" {
-  var tester = at_pair("Map: Tracks", "Change shared", fixtures.overlay)
+  var tester = Tester.open(fixtures.overlay)
+  tester.go_to("Map: Tracks", "Change shared")
   _ = tester.press("bnight\r\rys")
   expect io.read_text("game.json").contains(each(`"over":["night"]`, `"over":["night","forest"]`))
   expect saved_colors("Map: Tracks") == "mud on night"
@@ -1160,7 +1167,8 @@ test "a long name in an offer's row hides neither its value, a lock nor harm to 
   name = each("x", "色").repeat(90) + "9"
   file =
     fixtures.overlay.utf8_lossy().replace("zone-red", name).replace(`b3"`, `b3", "locked": true`)
-  var tester = at_pair("HUD: Key hints", "Split for pair", file)
+  var tester = Tester.open(file)
+  tester.go_to("HUD: Key hints", "Split for pair")
   expect has_row(tester.press("f{name}\r"), ["9 #e5534b80 Δ", "locked", "harms HUD"])
 }
 
@@ -1173,7 +1181,9 @@ fn in_the_desert(title: Str) -> Tester {
   file = fixtures.overlay.utf8_lossy()
     .replace(`"night"`, `"level-desert-night"`)
     .replace(`"snow"`, `"level-desert-daylight"`)
-  at_pair(title, "Change shared", file)
+  var tester = Tester.open(file)
+  tester.go_to(title, "Change shared")
+  tester
 }
 
 test "scenes whose names have the same ends are told apart under the swatches" {
@@ -1200,7 +1210,8 @@ test "a lock doesn't keep the prompt shut, so a name isn't taken for commands" {
 }
 
 test "a pair that passes has a prompt for a symbol too, which refuses one" {
-  var tester = at_pair("HUD: Score", "Change shared")
+  var tester = Tester.open(fixtures.skirmish)
+  tester.go_to("HUD: Score", "Change shared")
   for keys in ["r", "cross\r"] {
     expect tester.press(keys).contains(each("Request a symbol", "needs no symbol"))
   }
@@ -1210,7 +1221,8 @@ test "a pair that passes has a prompt for a symbol too, which refuses one" {
 }
 
 test "the prompt for a locked color's last use says so, and refuses names and digits" {
-  var tester = at_pair("Shop: Prices", "Split for pair")
+  var tester = Tester.open(fixtures.skirmish)
+  tester.go_to("Shop: Prices", "Split for pair")
   expect tester.press("fmuted\r\ry").contains("Used muted")
   tester.go_to("Title: Logo", "Split for pair")
   for keys in ["f", "snow\r", "{erase_line}#ffffff\r"] {
@@ -1276,7 +1288,8 @@ fn question(screen: Str) -> Text {
 }
 
 test "a name that makes the open pair worse is safe, but says so and waits for a y" {
-  var tester = at_pair("HUD: Key hints", "Split for screen")
+  var tester = Tester.open(fixtures.skirmish)
+  tester.go_to("HUD: Key hints", "Split for screen")
   expect has_row(tester.press("fpanel\r"), ["✓ safe", "panel #1b2233", "harms HUD"])
   expect question(tester.press("\r\r"))
     .contains("HUD: Key hints falls from 2.76 to 1.00 under Typical.")
@@ -1285,21 +1298,24 @@ test "a name that makes the open pair worse is safe, but says so and waits for a
 }
 
 test "digits that make the open pair worse wait for a y before their name" {
-  var tester = at_pair("HUD: Key hints", "Split for pair")
+  var tester = Tester.open(fixtures.skirmish)
+  tester.go_to("HUD: Key hints", "Split for pair")
   expect has_row(tester.press("f#404040\r"), ["✓ safe", "#404040 Δ", "harms HUD"])
   expect question(tester.press("\r\r")).contains("falls from 2.77 to 1.50 under Protanopia.")
   expect tester.press("y").contains("Name the new color")
 }
 
 test "digits that still fail, but lower nothing, go straight to their name" {
-  var tester = at_pair("HUD: Key hints", "Split for pair")
+  var tester = Tester.open(fixtures.skirmish)
+  tester.go_to("HUD: Key hints", "Split for pair")
   screen = tester.press("f#707070\r")
   expect typical_scores(screen) == "2.76→3.20" and not has_row(screen, ["#707070", "harms"])
   expect tester.press("\r").contains("Name the new color")
 }
 
 test "a row that helps other pairs still says that it harms the open one" {
-  var tester = at_pair("Map: Tracks", "Change shared", fixtures.overlay)
+  var tester = Tester.open(fixtures.overlay)
+  tester.go_to("Map: Tracks", "Change shared")
   expect has_row(tester.press("bforest\r"), ["✓ safe", "forest #3d5a36", "harms Map · helps HUD"])
   expect question(tester.press("\r"))
     .contains("Map: Tracks falls from 3.98 to 1.66 under Protanopia.")
@@ -1309,7 +1325,9 @@ fn with_numbered_backgrounds(title: Str) -> Tester {
   file = fixtures.overlay.utf8_lossy()
     .replace(`"night"`, `"background1_night"`)
     .replace(`"snow"`, `"background11_night"`)
-  at_pair(title, "Change shared", file)
+  var tester = Tester.open(file)
+  tester.go_to(title, "Change shared")
+  tester
 }
 
 test "a scene's name that's cut begins with its place in that pair's scenes" {
@@ -1327,7 +1345,8 @@ test "a scene's name that's cut begins with its place in that pair's scenes" {
 fn Tester.last_record(self) -> Text { @app.review.document.repairs.last() else "" }
 
 test "a name that replaces a scene says so in its row, waits for a y, and is recorded" {
-  var tester = at_pair("Map: Tracks", "Split for screen", fixtures.overlay)
+  var tester = Tester.open(fixtures.overlay)
+  tester.go_to("Map: Tracks", "Split for screen")
   screen = tester.press("btext\r")
   expect has_row(screen, ["✓ safe", "text #ffffff"]) and typical_scores(screen) == "3.98→4.54"
   expect has_row(screen, ["better", "Map: Zones", "1.50→1.59", "Deuteranopia", "snow→text"])
@@ -1342,13 +1361,15 @@ test "a name that replaces a scene says so in its row, waits for a y, and is rec
 
 test "a name for one pair replaces no scene, and nor do digits" {
   (scope, typed) = each(("Split for pair", "text\r"), ("Split for screen", "#ffffff\r\r"))
-  var tester = at_pair("Map: Tracks", scope, fixtures.overlay)
+  var tester = Tester.open(fixtures.overlay)
+  tester.go_to("Map: Tracks", scope)
   expect tester.press("b{typed}\r").contains("3 to review")
   expect tester.last_record().ends_with("Fixed Map: Tracks.")
 }
 
 test "a scene that's replaced by another of the pair's is recorded in the file's order" {
-  var tester = at_pair("Map: Tracks", "Change shared", fixtures.overlay)
+  var tester = Tester.open(fixtures.overlay)
+  tester.go_to("Map: Tracks", "Change shared")
   expect has_row(tester.press("bnight\r"), ["fixed", "HUD: Score", "3.19→19.35", "snow→night"])
   _ = tester.press("\ry")
   expect tester.last_record()
@@ -1356,7 +1377,8 @@ test "a scene that's replaced by another of the pair's is recorded in the file's
 }
 
 test "one question says that a name harms the open pair and replaces a scene" {
-  var tester = at_pair("Map: Tracks", "Change shared", fixtures.overlay)
+  var tester = Tester.open(fixtures.overlay)
+  tester.go_to("Map: Tracks", "Change shared")
   screen = tester.press("bforest\r")
   expect has_row(screen, ["fixed", "HUD: Score", "3.19→12.90", "Typical", "snow→forest"])
   expect question(tester.press("\r")).contains(
@@ -1378,7 +1400,9 @@ fn over_its_own_back(snow: Str = "snow", mud: Str = "mud", night: Str = "night")
     .replace(`"snow"`, "\"{snow}\"")
     .replace(`"mud"`, "\"{mud}\"")
     .replace(`"night"`, "\"{night}\"")
-  at_pair("Map: Zones", "Change shared", file)
+  var tester = Tester.open(file)
+  tester.go_to("Map: Zones", "Change shared")
+  tester
 }
 
 test "a swatch after a name is labeled with the scene that it's then over" {
