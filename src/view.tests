@@ -21,13 +21,15 @@ const home = "\x1b[H"
 const escape = "\x1b"
 const erase_line = "\x15"
 
+const usual_size = (80, 24)
+
 type Tester { app: App, session: ui.Session }
 
-fn Tester.new(opened: Palette, size: (Int, Int) = (80, 24)) -> Tester {
+fn Tester.new(opened: Palette, size: (Int, Int) = usual_size) -> Tester {
   Tester.open(Document { palette: opened }.to_json(), size)
 }
 
-fn Tester.open(file: [u8], size: (Int, Int) = (80, 24)) -> Tester {
+fn Tester.open(file: [u8], size: (Int, Int) = usual_size) -> Tester {
   io.save("game.json", file)
   Tester { app: App.new(Source.open("game.json")), session: ui.Session.new(size) }
 }
@@ -62,6 +64,17 @@ fn Tester.chosen_value(self) -> color.Rgba? { (try @app.chosen()).repair.value(@
 fn screen_after(keys: Str) -> Text {
   var tester = Tester.new(game())
   tester.press(keys)
+}
+
+// The file with new names for some of its colors or visions.
+fn renamed(file: [u8], names: [(Str, Str)]) -> Text {
+  var text = file.utf8_lossy()
+  for (from, to) in names { text = text.replace("\"{from}\"", "\"{to}\"") }
+  text
+}
+
+fn all_locked(colors: [NamedColor]) -> List<NamedColor> {
+  colors.map(each => NamedColor { ..each, is_locked: true })
 }
 
 test "the worst pair is shown first, with its colors and its target" {
@@ -136,25 +149,24 @@ test "the repair that's applied is the one that's selected" {
 }
 
 test "a repair shows the screens that it harms and helps, and each other use" {
-  lines = screen_after("nn{left}").lines()
-  expect lines.any(line => line.contains("✗ unsafe") and line.contains("harms Shop · helps HUD"))
-  expect lines.any(line => line.contains("BREAKS") and line.contains("Shop: Price"))
-  expect lines.any(line => line.contains("fixed") and line.contains("HUD: Ammo"))
+  screen = screen_after("nn{left}")
+  expect has_row(screen, ["✗ unsafe", "harms Shop · helps HUD"])
+  expect has_row(screen, ["BREAKS", "Shop: Price"])
+  expect has_row(screen, ["fixed", "HUD: Ammo"])
 }
 
 test "the rows show the selected preview's value, outcomes, scores and visions" {
   var tester = Tester.new(palette_file.parse(fixtures.skirmish).palette, (120, 40))
-  lines = tester.press(each("", "n", "nnn{left}") + down.repeat(each(0..4))).lines()
+  screen = tester.press(each("", "n", "nnn{left}") + down.repeat(each(0..4)))
   current = tester.app.palette()
   chosen = tester.app.chosen() else panic("each of these pairs has repairs")
   verdict = if chosen.is_safe { "✓ safe" } else { "✗ unsafe" }
-  expect lines.any(
-    line => line.contains(verdict) and line.contains("{digits_of(chosen.repair)} Δ{chosen.step}")
-  )
+  expect has_row(screen, [verdict, "{digits_of(chosen.repair)} Δ{chosen.step}"])
 
   pair = chosen.own.pair
   (was, now) = (current.scores(pair), chosen.repair.applied_to(current).scores(pair))
   scores = palette.positions(was.size).flat_map(vision => ["{was[vision]}", "{now[vision]}"])
+  lines = screen.lines()
   expect lines.any(line => line.words().filter(word => word.has('.')).join(" ") == scores.join(" "))
 
   rows = lines.filter(line => line.contains("→") and line.contains("≥"))
@@ -208,7 +220,7 @@ test "a split is offered first if no shared change is safe, and needs a free nam
 }
 
 test "a scope with nothing to offer says why" {
-  locked = game().colors.map(each => NamedColor { ..each, is_locked: true })
+  locked = all_locked(game().colors)
   var tester = Tester.new(Palette.new(locked, fixtures.visions, [game().pairs[teams]]))
   expect tester.press("\r").contains("red: That color is locked.")
   expect tester.press("{right}\r").contains("green: That would leave the color with no use")
@@ -239,8 +251,8 @@ test "a color that's typed in is previewed like any other, and isn't applied yet
   var tester = Tester.new(game())
   expect tester.press("nn{left}fsilver\r")
     .contains("neither a color's name nor #rrggbb or #rrggbbaa.")
-  lines = tester.press("{erase_line}999999\r").lines()
-  expect lines.any(line => line.contains("✗ unsafe") and line.contains("#999999"))
+  screen = tester.press("{erase_line}999999\r")
+  expect has_row(screen, ["✗ unsafe", "#999999"])
   expect tester.app.palette() == game()
   _ = tester.press("\ry")
   expect tester.app.palette().colors[gray].value == fixtures.rgba("#999999")
@@ -323,7 +335,7 @@ fn SaveModel.press(edit self, key: Str, is_disk_full: Bool) {
 
 test "whatever the keys, a save quits just if it succeeds and was made in order to quit" {
   set_time_limit(120s)
-  locked = game().colors.map(each => NamedColor { ..each, is_locked: true })
+  locked = all_locked(game().colors)
   var tester = Tester.new(Palette.new(locked, [check.typical], [game().pairs[hint]]))
   _ = tester.press("r\r")
   var model = SaveModel { is_file_changed: each(false, true) }
@@ -358,9 +370,9 @@ test "a failed save that can't be taken back says so, and an undo doesn't hide i
 
 test "the list of all pairs opens one that isn't in the queue" {
   var tester = Tester.new(game())
-  lines = tester.press("r\ra").lines()
-  expect lines.any(line => line.contains("Map: Teams") and line.contains("needs its symbol"))
-  expect lines.any(line => line.contains("HUD: Hint") and line.contains("✗ 3.31 < 4.50"))
+  screen = tester.press("r\ra")
+  expect has_row(screen, ["Map: Teams", "needs its symbol"])
+  expect has_row(screen, ["HUD: Hint", "✗ 3.31 < 4.50"])
   expect tester.press("{up}\r").contains("Shop: Price · passes")
   expect tester.press("r").contains("needs no symbol")
   expect tester.press("{escape}n").contains("HUD: Health · 1 of 3")
@@ -662,13 +674,13 @@ fn Tester.change_hint(edit self, value: Str) -> Text {
 test "a safe repair that makes a pair with a symbol worse returns it to the queue" {
   var tester = with_symbol_for_hints()
   tester.go_to("Shop: Prices", "Change shared")
-  lines = tester.press("b#525252\r").lines()
-  expect lines.any(line => line.contains("✓ safe") and line.contains("#525252"))
-  expect lines.any(line => ["worse", "◆ HUD: Hints", "2.68→1.00"].all(part => line.contains(part)))
-  expect tester.press("").contains("◆ 1 with a symbol would return to the queue: HUD: Hints")
+  screen = tester.press("b#525252\r")
+  expect has_row(screen, ["✓ safe", "#525252"])
+  expect has_row(screen, ["worse", "◆ HUD: Hints", "2.68→1.00"])
+  expect screen.contains("◆ 1 with a symbol would return to the queue: HUD: Hints")
 
-  screen = tester.press("\rs")
-  expect screen.contains("HUD: Hints · 1 of 1") and screen.contains("Symbol requested: star")
+  after = tester.press("\rs")
+  expect after.contains("HUD: Hints · 1 of 1") and after.contains("Symbol requested: star")
   expect io.read_text("game.json").contains(`{"pair":"HUD: Hints","status":"needs_review"`)
 
   expect tester.press("u").contains("Shop: Prices · 1 of 1")
@@ -757,7 +769,7 @@ test "one question says that a split is of a locked color and isn't safe" {
 }
 
 test "if only a locked color has a safe repair, a pair opens on the widest scope with one" {
-  locked = game().colors.map(each => NamedColor { ..each, is_locked: true })
+  locked = all_locked(game().colors)
   var tester = Tester.new(Palette.new(locked, fixtures.visions, game().pairs))
   expect tester.press("").contains("[Split for screen") and tester.app.chosen()?.is_safe == true
   expect tester.press("\r").contains("red is locked")
@@ -776,17 +788,16 @@ test "a row that says better shows a score that rose" {
     `)
   expect tester.press("").contains("HUD: Mana · 1 of 2")
   tester.go_to("HUD: Mana", "Change shared")
-  row = tester.press("f#0000ff\r").lines().first_where(line => line.contains("Map: Wells"))
-    else panic("it has no row")
-  expect row.contains(each("better", "1.07→2.44", "Typical"))
+  expect has_row(tester.press("f#0000ff\r"), ["better", "Map: Wells", "1.07→2.44", "Typical"])
 }
 
 test "visions whose names differ only at the end read differently in the effects' rows" {
-  renamed = fixtures.skirmish.utf8_lossy()
-    .replace("Protanopia", "Deuteranomaly 40%")
-    .replace("Deuteranopia", "Protanomaly 40%")
-    .replace("Tritanopia", "Deuteranomaly 80%")
-  var tester = Tester.open(renamed), screens = ""
+  file = renamed(fixtures.skirmish, [
+    ("Protanopia", "Deuteranomaly 40%"),
+    ("Deuteranopia", "Protanomaly 40%"),
+    ("Tritanopia", "Deuteranomaly 80%"),
+  ])
+  var tester = Tester.open(file), screens = ""
   for _ in 0..8 {
     for key in ["n", down, down, down] { screens.add(tester.press(key)) }
   }
@@ -825,8 +836,8 @@ test "apply and symbol are offered only while a pair is open" {
 test "a color that passes over one scene and fails over another isn't safe" {
   var tester = Tester.open(fixtures.hud)
   tester.go_to("HUD: Score", "Change shared")
-  lines = tester.press("f#000000\r").lines()
-  expect lines.any(line => line.contains("✗ unsafe") and line.contains("#000000 Δ"))
+  screen = tester.press("f#000000\r")
+  expect has_row(screen, ["✗ unsafe", "#000000 Δ"])
   expect tester.press("\r\r").contains("This repair isn't safe")
   expect tester.app.palette().scores(0) == [19.35, 3.19]
   expect tester.press("y").contains("Broke HUD: Score")
@@ -858,10 +869,9 @@ fn hud_with_tracks(file: Str = fixtures.hud) -> Tester {
 test "a repair that breaks a pair through its scene isn't safe, unless it's split off" {
   var tester = hud_with_tracks()
   tester.go_to("Map: Tracks", "Change shared")
-  lines = tester.press("b#ffffff\r").lines()
-  expect lines.any(line => line.contains("✗ unsafe") and line.contains("#ffffff Δ"))
-  row = ["BREAKS", "HUD: Score", "4.54→4.11", "Typical", "snow"]
-  expect lines.any(line => row.all(part => line.contains(part)))
+  screen = tester.press("b#ffffff\r")
+  expect has_row(screen, ["✗ unsafe", "#ffffff Δ"])
+  expect has_row(screen, ["BREAKS", "HUD: Score", "4.54→4.11", "Typical", "snow"])
 
   expect tester.press("{right}b#ffffff\r").contains("[Split for screen")
   expect tester.press("\r\rs").contains("0 to review")
@@ -902,8 +912,8 @@ test "a symbol holds each scene to its own score, and to its kind of target" {
 
 test "a panel that's made more opaque is saved so, and leaves nothing to review" {
   var tester = Tester.open(fixtures.hud)
-  lines = tester.press("").lines()
-  expect lines.any(line => line.contains("✓ safe") and line.contains("#00000082 Δ8.75"))
+  screen = tester.press("")
+  expect has_row(screen, ["✓ safe", "#00000082 Δ8.75"])
   while tester.chosen_value() != fixtures.rgba("#00000082") { _ = tester.press(down) }
   expect tester.press("").contains("✓ 4.54")
   expect tester.press("\r").contains("Changed panel from #00000066 to #00000082.")
@@ -925,10 +935,19 @@ fn written(ink: tui.Color) -> Text {
   "{color.Rgb { red, green, blue }}"
 }
 
+// The lines from the large swatches' scores on. Nothing above those has a verdict's mark.
+fn from_scores_on(screen: Str) -> List<Text> {
+  lines = screen.lines()
+  first =
+    lines.find_where(line => line.contains("✓") or line.contains("✗")) else panic("no pair is open")
+  lines[first..].map(line => "{line}")
+}
+
 // The score and the scene's name that are under each large swatch, from left to right.
 fn Tester.captions(edit self) -> List<Text> {
-  lines = @press("").lines().map(line => line.words().filter(word => not "│✓✗".contains(word)))
-  (scores, scenes) = (lines[7], lines[8])
+  lines = from_scores_on(@press(""))
+  words = lines.map(line => line.words().filter(word => not "│✓✗".contains(word)))
+  (scores, scenes) = (words[0], words[1])
   expect scores.size == scenes.size
   List.filled_by(scores.size, at => "{scores[at]} {scenes[at]}")
 }
@@ -998,7 +1017,7 @@ test "at 80 by 24, every digit shows, and a scene's name keeps its start and its
   hud = palette_file.parse(
     fixtures.hud.replace("snow", scene).replace("#ffffff", "#fffffffe")
   ).palette
-  locked = hud.colors.map(each => NamedColor { ..each, is_locked: true })
+  locked = all_locked(hud.colors)
   visions = palette_file.parse(fixtures.skirmish).palette.visions
   var tester =
     Tester.new(Palette.new(locked, visions, List.filled(3, hud.pairs[0])).with_symbol(0, "star"))
@@ -1011,14 +1030,10 @@ test "at 80 by 24, every digit shows, and a scene's name keeps its start and its
 test "an effect's row names its scene beside its vision, and cuts a long name's middle" {
   current = copy hud_with_tracks().app.palette()
   colors = current.colors.map(each => NamedColor { ..each, name: "{each.name}-field-at-noon" })
-  var renamed = Tester.new(Palette.new(colors, current.visions, current.pairs))
-  renamed.go_to("Map: Tracks", "Change shared")
-  lines = renamed.press("b#ffffff\r").lines()
-  expect lines.any(
-    line => ["HUD: Score", "4.54→4.11", "≥4.5", "Typical", "2:sno…oon"].all(
-      part => line.contains(part)
-    )
-  )
+  var tester = Tester.new(Palette.new(colors, current.visions, current.pairs))
+  tester.go_to("Map: Tracks", "Change shared")
+  screen = tester.press("b#ffffff\r")
+  expect has_row(screen, ["HUD: Score", "4.54→4.11", "≥4.5", "Typical", "2:sno…oon"])
 }
 
 // Whether one line of the screen has all of these.
@@ -1028,7 +1043,7 @@ fn has_row(screen: Str, parts: [Str]) -> Bool {
 
 // The scores under the first vision's swatches, before and after.
 fn typical_scores(screen: Str) -> Text {
-  screen.lines()[7].words().filter(word => word.has('.'))[..2].join("→")
+  from_scores_on(screen)[0].words().filter(word => word.has('.'))[..2].join("→")
 }
 
 // The names of a pair's colors in the saved file, as in "snow on panel".
@@ -1165,8 +1180,7 @@ test "a scene can be retired for another of the same pair, and the file opens ag
 
 test "a long name in an offer's row hides neither its value, a lock nor harm to its pair" {
   name = each("x", "色").repeat(90) + "9"
-  file =
-    fixtures.overlay.utf8_lossy().replace("zone-red", name).replace(`b3"`, `b3", "locked": true`)
+  file = renamed(fixtures.overlay, [("zone-red", name)]).replace(`b3"`, `b3", "locked": true`)
   var tester = Tester.open(file)
   tester.go_to("HUD: Key hints", "Split for pair")
   expect has_row(tester.press("f{name}\r"), ["9 #e5534b80 Δ", "locked", "harms HUD"])
@@ -1177,23 +1191,18 @@ test "the prompt and the help mention names" {
   expect screen_after("?").contains("by its name or its digits")
 }
 
-fn in_the_desert(title: Str) -> Tester {
-  file = fixtures.overlay.utf8_lossy()
-    .replace(`"night"`, `"level-desert-night"`)
-    .replace(`"snow"`, `"level-desert-daylight"`)
-  var tester = Tester.open(file)
-  tester.go_to(title, "Change shared")
-  tester
-}
+const desert_names = [("night", "level-desert-night"), ("snow", "level-desert-daylight")]
 
 test "scenes whose names have the same ends are told apart under the swatches" {
-  var tester = in_the_desert("Map: Zones")
+  var tester = Tester.open(renamed(fixtures.overlay, desert_names))
+  tester.go_to("Map: Zones", "Change shared")
   expect tester.captions()[0] == "14.28 2:lev…ht" and tester.captions()[4] == "0.93 1:lev…ht"
 }
 
 test "they're told apart in the effects' rows too" {
   (value, label) = each(("#000000", "1:lev…ght"), ("#fefefe", "3:lev…ght"))
-  var tester = in_the_desert("Chat: Messages")
+  var tester = Tester.open(renamed(fixtures.overlay, desert_names))
+  tester.go_to("Chat: Messages", "Change shared")
   expect has_row(tester.press("f{value}\r"), ["HUD: Score", "≥4.5", label])
 }
 
@@ -1280,10 +1289,15 @@ test "f, b and r always open a prompt, and nothing that's typed there runs as a 
   for key in ["f", "b", "r"] { tester.expect_prompt(key, answers) }
 }
 
-// What the dialog says, with its lines joined.
+// What the dialog says, with its lines joined. It's centered, and what's beside it is left out.
 fn question(screen: Str) -> Text {
-  inside = screen.lines()
-    .map(line => unicode.truncate_start(unicode.truncate(line, 71, ellipsis: ""), 62, ellipsis: ""))
+  (dialog_columns, border) = (64, 1)
+  right_edge = (usual_size.0 + dialog_columns) / 2 - border
+  inside = screen.lines().map(line => {
+    left_part = unicode.truncate(line, right_edge, ellipsis: "")
+    unicode.truncate_start(left_part, dialog_columns - 2 * border, ellipsis: "")
+  })
+
   inside.join(" ").words().list().join(" ")
 }
 
@@ -1321,17 +1335,15 @@ test "a row that helps other pairs still says that it harms the open one" {
     .contains("Map: Tracks falls from 3.98 to 1.66 under Protanopia.")
 }
 
-fn with_numbered_backgrounds(title: Str) -> Tester {
-  file = fixtures.overlay.utf8_lossy()
-    .replace(`"night"`, `"background1_night"`)
-    .replace(`"snow"`, `"background11_night"`)
-  var tester = Tester.open(file)
-  tester.go_to(title, "Change shared")
-  tester
-}
+const numbered_names = [
+  ("night", "background1_night"),
+  ("snow", "background11_night"),
+  ("mud", "background2_night"),
+]
 
 test "a scene's name that's cut begins with its place in that pair's scenes" {
-  var tester = with_numbered_backgrounds("HUD: Score")
+  var tester = Tester.open(renamed(fixtures.overlay, numbered_names))
+  tester.go_to("HUD: Score", "Change shared")
   lowest = tester.captions().filter(caption => caption.starts_with("3.19 "))
   expect lowest.size == 4 and lowest.all(caption => caption.starts_with("3.19 3:"))
   expect has_row(tester.press(""), ["HUD: Key hints", " 3:"])
@@ -1392,21 +1404,16 @@ test "one question says that a name harms the open pair and replaces a scene" {
   expect saved.pairs[0].scene_names(saved.colors) == ["night", "forest"]
 }
 
-// The open pair has its own back color, snow, as a scene, and fails everywhere.
-fn over_its_own_back(snow: Str = "snow", mud: Str = "mud", night: Str = "night") -> Tester {
-  file = fixtures.overlay.utf8_lossy()
+// The overlay, but Map: Zones has its own back color, snow, as a scene, and fails everywhere.
+fn zones_on_snow() -> Text {
+  fixtures.overlay.utf8_lossy()
     .replace(`"back": "zone-green"`, `"back": "snow"`)
-    .replace(`["night", "snow"], "distance": 12`, `["night", "snow"], "distance": 90`)
-    .replace(`"snow"`, "\"{snow}\"")
-    .replace(`"mud"`, "\"{mud}\"")
-    .replace(`"night"`, "\"{night}\"")
-  var tester = Tester.open(file)
-  tester.go_to("Map: Zones", "Change shared")
-  tester
+    .replace(`"distance": 12`, `"distance": 90`)
 }
 
 test "a swatch after a name is labeled with the scene that it's then over" {
-  var tester = over_its_own_back()
+  var tester = Tester.open(zones_on_snow())
+  tester.go_to("Map: Zones", "Change shared")
   _ = tester.press("bmud\r")
   expect tester.captions()[..2].map(caption => copy caption.words().list()[1]) == ["snow", "mud"]
   expect question(tester.press("\r")).contains("over snow→mud.")
@@ -1440,7 +1447,7 @@ fn lowest_caption(current: Palette, pair: Size, vision: Size) -> Text {
 
 test "whatever is named, and wherever, each score is labeled with the scene that it's over" {
   set_time_limit(120s)
-  current = copy over_its_own_back().app.palette()
+  current = palette_file.parse(zones_on_snow()).palette
   var tester = Tester.new(current, (120, 50))
   for pair in current.pairs {
     tester.go_to(pair.title(), "Change shared")
@@ -1462,14 +1469,14 @@ test "both names of a scene that's replaced are numbered if they're cut" {
     ("forest", "3:bac…ht→forest"),
     ("background2_night", "3:ba…ht→3:ba…ht"),
   )
-  var tester = over_its_own_back("background11_night", "background2_night", "background1_night")
+  var tester = Tester.open(renamed(zones_on_snow(), numbered_names))
   tester.go_to("Map: Tracks", "Change shared")
   expect has_row(tester.press("b{typed}\r"), ["HUD: Score", label])
 }
 
 test "a question with every reason gives them all in 24 rows" {
-  current = copy over_its_own_back().app.palette()
-  locked = current.colors.map(each => NamedColor { ..each, is_locked: true })
+  current = palette_file.parse(zones_on_snow()).palette
+  locked = all_locked(current.colors)
   chat = palette.Pair { ..current.pairs[0], screen: "Map", front: 0, back: 2 }
   pairs = current.pairs + List.filled(20, chat)
   var tester = Tester.new(Palette.new(locked, current.visions, pairs))
