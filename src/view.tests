@@ -1,4 +1,3 @@
-// A Session runs the view with no terminal.
 import io
 import random
 import system { FakeDisk, FakeLog }
@@ -10,72 +9,12 @@ import ./repair { Scope, Side }
 import ./source { Source }
 import ./suggest
 import ./color
+import ./screen_tests/tester {
+  Tester, all_locked, dim_hints, down, erase_line, escape, has_row, hud_with_tracks, left, question,
+  renamed, right, saved_palette, screen_after, skirmish_colors, typical_scores, up, zones_on_snow,
+}
 
 with Fs, Disk, FileInfo, FileControl = FakeDisk.new(), Log = FakeLog.new()
-
-const up = "\x1b[A"
-const down = "\x1b[B"
-const right = "\x1b[C"
-const left = "\x1b[D"
-const home = "\x1b[H"
-const escape = "\x1b"
-const erase_line = "\x15"
-
-const usual_size = (80, 24)
-
-type Tester { app: App, session: ui.Session }
-
-fn Tester.new(opened: Palette, size: (Int, Int) = usual_size) -> Tester {
-  Tester.open(Document { palette: opened }.to_json(), size)
-}
-
-fn Tester.open(file: [u8], size: (Int, Int) = usual_size) -> Tester {
-  io.save("game.json", file)
-  Tester { app: App.new(Source.open("game.json")), session: ui.Session.new(size) }
-}
-
-fn Tester.frame(edit self) -> tui.Frame {
-  @session.render((edit provider) => with ui.View = edit provider { show(edit @app, true) })
-}
-
-// Returns the text on the screen after these keys are typed.
-fn Tester.press(edit self, keys: Str) -> Text {
-  @session.send_keys(keys, uses_alt: false)
-  @frame().text()
-}
-
-// Opens the pair with this title from the list of all pairs, and then turns to the scope with that
-// one. Without a scope, it stays on the one that the pair opens on.
-fn Tester.go_to(edit self, title: Str, scope: Str? = none) {
-  pair = @app.palette().pairs.find_where(each => each.title() == title) else panic("no such pair")
-  _ = @press("a{home}{down.repeat(pair)}\r")
-  expect @app.open?.pair == pair
-  tab = scope else return
-  for _ in Scope.all {
-    if @press("").contains("[{tab}") { return }
-    _ = @press(left)
-  }
-
-  panic("no such scope")
-}
-
-fn Tester.chosen_value(self) -> color.Rgba? { (try @app.chosen()).repair.value(@app.palette()) }
-
-fn screen_after(keys: Str) -> Text {
-  var tester = Tester.new(game())
-  tester.press(keys)
-}
-
-// The file with new names for some of its colors or visions.
-fn renamed(file: [u8], names: [(Str, Str)]) -> Text {
-  var text = file.utf8_lossy()
-  for (from, to) in names { text = text.replace("\"{from}\"", "\"{to}\"") }
-  text
-}
-
-fn all_locked(colors: [NamedColor]) -> List<NamedColor> {
-  colors.map(each => NamedColor { ..each, is_locked: true })
-}
 
 test "the worst pair is shown first, with its colors and its target" {
   screen = screen_after("")
@@ -273,8 +212,6 @@ test "a request that's left blank is for any symbol" {
 test "a value can't be typed for a locked color" {
   expect screen_after("nn{left}b#123456\r").contains("panel is locked.")
 }
-
-fn saved_palette() -> Palette { Source.open("game.json").saved.palette }
 
 test "nothing is saved until s is pressed, and it can be pressed again" {
   var tester = Tester.new(game())
@@ -643,21 +580,6 @@ test "whatever the names, the screen has both values, the lock and the side that
   expect screen.contains("{replaced} color") and not screen.contains("{kept} color")
 }
 
-// HUD: Hints has a contrast of 2.68.
-const dim_hints = `
-  {
-    "colors": [
-      {"name": "panel", "value": "#000000"},
-      {"name": "hint", "value": "#525252"},
-      {"name": "ink", "value": "#000001", "locked": true}
-    ],
-    "pairs": [
-      {"screen": "HUD", "name": "Hints", "front": "hint", "back": "panel", "contrast": 4.5},
-      {"screen": "Shop", "name": "Prices", "front": "ink", "back": "panel", "contrast": 2.5}
-    ]
-  }
-  `
-
 fn with_symbol_for_hints() -> Tester {
   var tester = Tester.open(dim_hints)
   expect tester.press("nrstar\r").contains("Shop: Prices · 1 of 1")
@@ -853,19 +775,6 @@ test "a typed color is taken as written, so six digits are opaque" {
   expect tester.app.palette().colors[1].value.opacity == opacity
 }
 
-// HUD: Score passes, and Map: Tracks is on the color of one of its scenes.
-fn hud_with_tracks(file: Str = fixtures.hud) -> Tester {
-  tracks = `{"screen": "Map", "name": "Tracks", "front": "mud", "back": "snow", "contrast": 4.5}`
-  var tester = Tester.open(
-    file
-      .replace("#00000066", "#00000082")
-      .replace(`"colors": [`, `"colors": [{"name": "mud", "value": "#767676"},`)
-      .replace(`"snow"]}`, `"snow"]}, ` + tracks)
-  )
-  expect tester.press("").contains(each("Map: Tracks · 1 of 1", "✗ 3.98"))
-  tester
-}
-
 test "a repair that breaks a pair through its scene isn't safe, unless it's split off" {
   var tester = hud_with_tracks()
   tester.go_to("Map: Tracks", "Change shared")
@@ -933,23 +842,6 @@ fn Tester.swatches(edit self, sample: Str = "Aa 12") -> List<Text> {
 fn written(ink: tui.Color) -> Text {
   :rgb(red, green, blue) = ink else panic("a swatch has exact colors")
   "{color.Rgb { red, green, blue }}"
-}
-
-// The lines from the large swatches' scores on. Nothing above those has a verdict's mark.
-fn from_scores_on(screen: Str) -> List<Text> {
-  lines = screen.lines()
-  first =
-    lines.find_where(line => line.contains("✓") or line.contains("✗")) else panic("no pair is open")
-  lines[first..].map(line => "{line}")
-}
-
-// The score and the scene's name that are under each large swatch, from left to right.
-fn Tester.captions(edit self) -> List<Text> {
-  lines = from_scores_on(@press(""))
-  words = lines.map(line => line.words().filter(word => not "│✓✗".contains(word)))
-  (scores, scenes) = (words[0], words[1])
-  expect scores.size == scenes.size
-  List.filled_by(scores.size, at => "{scores[at]} {scenes[at]}")
 }
 
 test "a swatch shows the blend over the scene that scores lowest, its score and its name" {
@@ -1036,24 +928,12 @@ test "an effect's row names its scene beside its vision, and cuts a long name's 
   expect has_row(screen, ["HUD: Score", "4.54→4.11", "≥4.5", "Typical", "2:sno…oon"])
 }
 
-// Whether one line of the screen has all of these.
-fn has_row(screen: Str, parts: [Str]) -> Bool {
-  screen.lines().any(line => parts.all(part => line.contains(part)))
-}
-
-// The scores under the first vision's swatches, before and after.
-fn typical_scores(screen: Str) -> Text {
-  from_scores_on(screen)[0].words().filter(word => word.has('.'))[..2].join("→")
-}
-
 // The names of a pair's colors in the saved file, as in "snow on panel".
 fn saved_colors(title: Str) -> Text {
   saved = saved_palette()
   pair = saved.pairs.first_where(each => each.title() == title) else panic("no such pair")
   "{saved.colors[pair.front].name} on {saved.colors[pair.back].name}"
 }
-
-fn skirmish_colors() -> List<NamedColor> { palette_file.parse(fixtures.skirmish).palette.colors }
 
 test "a name is previewed, applied at once, saved and undone" {
   var tester = Tester.open(fixtures.skirmish)
@@ -1289,18 +1169,6 @@ test "f, b and r always open a prompt, and nothing that's typed there runs as a 
   for key in ["f", "b", "r"] { tester.expect_prompt(key, answers) }
 }
 
-// What the dialog says, with its lines joined. It's centered, and what's beside it is left out.
-fn question(screen: Str) -> Text {
-  (dialog_columns, border) = (64, 1)
-  right_edge = (usual_size.0 + dialog_columns) / 2 - border
-  inside = screen.lines().map(line => {
-    left_part = unicode.truncate(line, right_edge, ellipsis: "")
-    unicode.truncate_start(left_part, dialog_columns - 2 * border, ellipsis: "")
-  })
-
-  inside.join(" ").words().list().join(" ")
-}
-
 test "a name that makes the open pair worse is safe, but says so and waits for a y" {
   var tester = Tester.open(fixtures.skirmish)
   tester.go_to("HUD: Key hints", "Split for screen")
@@ -1354,8 +1222,6 @@ test "a scene's name that's cut begins with its place in that pair's scenes" {
     and tester.captions()[4].starts_with("0.93 1:")
 }
 
-fn Tester.last_record(self) -> Text { @app.review.document.repairs.last() else "" }
-
 test "a name that replaces a scene says so in its row, waits for a y, and is recorded" {
   var tester = Tester.open(fixtures.overlay)
   tester.go_to("Map: Tracks", "Split for screen")
@@ -1402,13 +1268,6 @@ test "one question says that a name harms the open pair and replaces a scene" {
   expect tester.press("ys").contains("2 to review")
   saved = saved_palette()
   expect saved.pairs[0].scene_names(saved.colors) == ["night", "forest"]
-}
-
-// The overlay, but Map: Zones has its own back color, snow, as a scene, and fails everywhere.
-fn zones_on_snow() -> Text {
-  fixtures.overlay.utf8_lossy()
-    .replace(`"back": "zone-green"`, `"back": "snow"`)
-    .replace(`"distance": 12`, `"distance": 90`)
 }
 
 test "a swatch after a name is labeled with the scene that it's then over" {
