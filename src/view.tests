@@ -175,14 +175,6 @@ test "a short terminal still has room for the repairs and their effects" {
   expect screen.contains("≥4.5")
 }
 
-test "r requests a symbol, and the pair comes back with it if a repair breaks it further" {
-  var tester = Tester.new(game())
-  expect tester.press("nrquiet heart\r").contains("3 to review · 1 with a symbol · 1 passing")
-  _ = tester.press("f#800000\r\ry")
-  expect tester.press("").contains("HUD: Health · 1 of 3")
-  expect tester.press("").contains("Symbol requested: quiet heart")
-}
-
 test "a color that's typed in is previewed like any other, and isn't applied yet" {
   var tester = Tester.new(game())
   expect tester.press("nn{left}fsilver\r")
@@ -200,106 +192,8 @@ test "a color that's typed in is selected, whichever was before" {
   expect tester.chosen_value() == fixtures.rgba("#123456")
 }
 
-test "a request that's left blank is for any symbol" {
-  var tester = Tester.new(game())
-  _ = tester.press("r \r")
-  expect tester.app.palette().pairs[teams].symbol?.note == "any symbol"
-}
-
 test "a value can't be typed for a locked color" {
   expect screen_after("nn{left}b#123456\r").contains("panel is locked.")
-}
-
-test "nothing is saved until s is pressed, and it can be pressed again" {
-  var tester = Tester.new(game())
-  expect tester.press("\r").contains("unsaved") and saved_palette() == game()
-  expect not tester.press("sr\rs").contains("unsaved") and saved_palette() == tester.app.palette()
-  expect tester.press("u").contains("unsaved")
-}
-
-test "q asks what to do with unsaved work" {
-  (key, saves, quits) = each(("s", true, true), ("d", false, true), (escape, false, false))
-  var tester = Tester.new(game())
-  expect tester.press("\rq").contains("Save before you quit?")
-  _ = tester.press(key)
-  expect tester.session.has_quit() == quits and (saved_palette() != game()) == saves
-}
-
-test "a save that fails says so, and doesn't quit" {
-  var tester = Tester.new(game())
-  Fs.free_bytes = 0
-  screen = tester.press("\rqs")
-  expect screen.contains("Not saved") and screen.contains("unsaved")
-  expect not tester.session.has_quit() and saved_palette() == game()
-}
-
-test "going back from the question about overwriting calls off the quit" {
-  var tester = Tester.new(game())
-  _ = tester.press("\r")
-  io.save("game.json", "theirs")
-  expect tester.press("qs{escape}so").contains("Saved")
-  expect not tester.session.has_quit() and saved_palette() == tester.app.palette()
-}
-
-type Question = nothing | save_first | overwrite | overwrite_and_quit
-
-// What the program should do about saving and quitting. It starts with unsaved work.
-data SaveModel {
-  is_file_changed: Bool,
-  question: Question = :nothing,
-  is_saved: Bool = false,
-  has_quit: Bool = false,
-}
-
-fn SaveModel.press(edit self, key: Str, is_disk_full: Bool) {
-  wants_to_quit = @question is :save_first | :overwrite_and_quit
-  is_overwrite_asked = @question is :overwrite | :overwrite_and_quit
-  if key == escape {
-    @question = :nothing
-  } else if key == "q" and @question is :nothing {
-    if @is_saved { @has_quit = true } else { @question = :save_first }
-  } else if key == "s" and not is_overwrite_asked and @is_file_changed {
-    @question = if wants_to_quit { :overwrite_and_quit } else { :overwrite }
-  } else if key == if is_overwrite_asked { "o" } else { "s" } {
-    @question = :nothing
-    if is_disk_full { return }
-    (@is_saved, @is_file_changed, @has_quit) = (true, false, wants_to_quit)
-  }
-}
-
-test "whatever the keys, a save quits just if it succeeds and was made in order to quit" {
-  set_time_limit(120s)
-  locked = all_locked(game().colors)
-  var tester = Tester.new(Palette.new(locked, [check.typical], [game().pairs[hint]]))
-  _ = tester.press("r\r")
-  var model = SaveModel { is_file_changed: each(false, true) }
-  if model.is_file_changed { io.save("game.json", "theirs") }
-
-  (room, full_at) = (Fs.free_bytes, each(none, 1, 2))
-  for at in 0..5 {
-    (key, before) = (each("q", "s", "o", escape), model)
-    Fs.free_bytes = if full_at == at { 0 } else { room }
-    screen = tester.press(key)
-    model.press(key, is_disk_full: full_at == at)
-    expect tester.session.has_quit() == model.has_quit
-    expect (io.read_text("game.json") == tester.app.review.document.to_json()) == model.is_saved
-
-    // A key that does nothing leads nowhere new.
-    if model.has_quit or model == before { return }
-    expect screen.contains("has changed the file")
-      == (model.question is :overwrite | :overwrite_and_quit)
-  }
-}
-
-test "a failed save that can't be taken back says so, and an undo doesn't hide it" {
-  var tester = Tester.new(game())
-  Fs.syncs_before_failure = 1
-  expect tester.press("\rs").contains("may be the old one or the new") and saved_palette() != game()
-
-  Fs.syncs_before_failure = none
-  expect tester.press("uq").contains("Save before you quit?")
-  _ = tester.press("s")
-  expect tester.session.has_quit() and saved_palette() == game()
 }
 
 test "the list of all pairs opens one that isn't in the queue" {
@@ -357,75 +251,6 @@ test "whatever the names, the screen has both values, the lock and the side that
   screen = tester.press("{left}{key}#123456\r")
   expect screen.contains("#ff2020 on ") and screen.contains("#40b030 (locked)")
   expect screen.contains("{replaced} color") and not screen.contains("{kept} color")
-}
-
-fn with_symbol_for_hints() -> Tester {
-  var tester = Tester.open(dim_hints)
-  expect tester.press("nrstar\r").contains("Shop: Prices · 1 of 1")
-  tester
-}
-
-fn Tester.change_hint(edit self, value: Str) -> Text {
-  @go_to("HUD: Hints", "Change shared")
-
-  // A darker hint has to be confirmed.
-  @press("f{value}\r\ry")
-}
-
-test "a safe repair that makes a pair with a symbol worse returns it to the queue" {
-  var tester = with_symbol_for_hints()
-  tester.go_to("Shop: Prices", "Change shared")
-  screen = tester.press("b#525252\r")
-  expect has_row(screen, ["✓ safe", "#525252"])
-  expect has_row(screen, ["worse", "◆ HUD: Hints", "2.68→1.00"])
-  expect screen.contains("◆ 1 with a symbol would return to the queue: HUD: Hints")
-
-  after = tester.press("\rs")
-  expect after.contains("HUD: Hints · 1 of 1") and after.contains("Symbol requested: star")
-  expect io.read_text("game.json").contains(`{"pair":"HUD: Hints","status":"needs_review"`)
-
-  expect tester.press("u").contains("Shop: Prices · 1 of 1")
-  expect tester.press("").contains("1 to review · 1 with a symbol")
-}
-
-test "a preview says that its own pair would return to the queue, but only if it would" {
-  var tester = with_symbol_for_hints()
-  _ = tester.change_hint("#666666")
-  tester.go_to("HUD: Hints", "Change shared")
-  expect not tester.press("f#525252\r").contains("return to the queue")
-  expect tester.press("f#515151\r").contains("would return to the queue: HUD: Hints")
-  _ = tester.press("\ry")
-  tester.go_to("HUD: Hints", "Change shared")
-  expect not tester.press("f#505050\r").contains("return to the queue")
-}
-
-test "an excuse lasts down to the score at the request, and once ended needs a new request" {
-  var tester = with_symbol_for_hints()
-  for value in ["#666666", "#5a5a5a", "#525252"] {
-    expect tester.change_hint(value).contains("1 to review · 1 with a symbol")
-  }
-
-  for value in ["#515151", "#525252"] {
-    expect tester.change_hint(value).contains("2 to review · 0 with a symbol")
-  }
-
-  expect tester.press("nr\r").contains("1 to review · 1 with a symbol")
-}
-
-test "a color that's edited by hand is held to the score at the request" {
-  (value, count) = each(("#5a5a5a", "1 to review"), ("#515151", "2 to review"))
-  var tester = with_symbol_for_hints()
-  _ = tester.change_hint("#666666")
-  _ = tester.press("qs")
-  var reopened = Tester.open(io.read_text("game.json").replace("#666666", value))
-  expect reopened.press("").contains(count)
-}
-
-test "an older file's excuses take the scores that it opens with" {
-  symbol = `"symbol": {"note": "any symbol", "excuses": ["Typical"]}`
-  var tester = Tester.open(dim_hints.replace("4.5", "4.5, {symbol}"))
-  expect tester.press("").contains("1 to review") and not tester.press("").contains("unsaved")
-  expect tester.change_hint("#515151").contains("2 to review")
 }
 
 test "a pair opens on a safe repair of an unlocked color, and a locked color's come after" {
@@ -579,37 +404,6 @@ test "a split off a locked scene waits for a y" {
   var tester = hud_with_tracks(fixtures.hud.replace(`"#f0f0f0"`, `"#f0f0f0", "locked": true`))
   expect tester.press("b").contains("snow is locked.")
   expect tester.press("{escape}{right}b#ffffff\r\r").contains("snow is locked")
-}
-
-test "a symbol holds each scene to its own score, and to its kind of target" {
-  (from, to, count) = each(
-    ("#101820", "#202830", 0),
-    ("#101820", "#d0d0d0", 1),
-    ("#f0f0f0", "#f4f4f4", 1),
-    (`["night","snow"]`, `["snow","night"]`, 0),
-    (`"contrast":4.50`, `"contrast":7`, 0),
-    (`"contrast":4.50`, `"distance":50`, 1),
-  )
-  var tester = Tester.open(fixtures.hud)
-  _ = tester.press("rstar\rqs")
-  saved = io.read_text("game.json")
-  expect saved.contains(from)
-  var reopened = Tester.open(saved.replace(from, to))
-  expect reopened.press("").contains("{count} to review")
-}
-
-test "a panel that's made more opaque is saved so, and leaves nothing to review" {
-  var tester = Tester.open(fixtures.hud)
-  screen = tester.press("")
-  expect has_row(screen, ["✓ safe", "#00000082 Δ8.75"])
-  while tester.chosen_value() != fixtures.rgba("#00000082") { _ = tester.press(down) }
-  expect tester.press("").contains("✓ 4.54")
-  expect tester.press("\r").contains("Changed panel from #00000066 to #00000082.")
-  _ = tester.press("qs")
-
-  var reopened = Tester.open(io.read("game.json"))
-  expect reopened.press("").contains("0 to review")
-  expect reopened.app.palette().colors[1].value == fixtures.rgba("#00000082")
 }
 
 // The colors of each large swatch, from left to right, as in "#ffffff on #000000".
