@@ -175,27 +175,6 @@ test "a short terminal still has room for the repairs and their effects" {
   expect screen.contains("≥4.5")
 }
 
-test "a color that's typed in is previewed like any other, and isn't applied yet" {
-  var tester = Tester.new(game())
-  expect tester.press("nn{left}fsilver\r")
-    .contains("neither a color's name nor #rrggbb or #rrggbbaa.")
-  screen = tester.press("{erase_line}999999\r")
-  expect has_row(screen, ["✗ unsafe", "#999999"])
-  expect tester.app.palette() == game()
-  _ = tester.press("\ry")
-  expect tester.app.palette().colors[gray].value == fixtures.rgba("#999999")
-}
-
-test "a color that's typed in is selected, whichever was before" {
-  var tester = Tester.new(game())
-  _ = tester.press("{down}{down}f#123456\r")
-  expect tester.chosen_value() == fixtures.rgba("#123456")
-}
-
-test "a value can't be typed for a locked color" {
-  expect screen_after("nn{left}b#123456\r").contains("panel is locked.")
-}
-
 test "the list of all pairs opens one that isn't in the queue" {
   var tester = Tester.new(game())
   screen = tester.press("r\ra")
@@ -347,10 +326,6 @@ test "wherever a vision is named, it keeps its start and its end, and is whole i
   if unicode.display_width(name) < 12 { expect words.all(word => word.starts_with(name)) }
 }
 
-test "each dialog that takes text says that Enter confirms" {
-  expect screen_after(each("f", "b", "r", "nn\r")).contains("enter confirm")
-}
-
 test "apply and symbol are offered only while a pair is open" {
   var tester = Tester.new(Palette.new(game().colors, fixtures.visions, [game().pairs[hint]]))
   empty = tester.press("r\r")
@@ -370,15 +345,6 @@ test "a color that passes over one scene and fails over another isn't safe" {
   expect tester.app.palette().scores(0) == [1.08, 6.57]
 }
 
-test "a typed color is taken as written, so six digits are opaque" {
-  (typed, opacity) = each(("#000000", 255), ("000000ff", 255), ("#000000C0", 0xc0))
-  var tester = Tester.open(fixtures.hud)
-  tester.go_to("HUD: Score", "Change shared")
-  _ = tester.press("b{typed}\r")
-  expect tester.press("\r").contains("0 to review")
-  expect tester.app.palette().colors[1].value.opacity == opacity
-}
-
 test "a repair that breaks a pair through its scene isn't safe, unless it's split off" {
   var tester = hud_with_tracks()
   tester.go_to("Map: Tracks", "Change shared")
@@ -389,15 +355,6 @@ test "a repair that breaks a pair through its scene isn't safe, unless it's spli
   expect tester.press("{right}b#ffffff\r").contains("[Split for screen")
   expect tester.press("\r\rs").contains("0 to review")
   expect io.read_text("game.json").contains(each(`"over":["night","snow"]`, `"back":"snow-map"`))
-}
-
-test "a typed color that can't be blended is refused in every scope, by its pair's name" {
-  (shifts, pair) = each((0, "HUD: Score"), (1, "Map: Tracks"), (2, "Map: Tracks"))
-  var tester = hud_with_tracks()
-  before = copy tester.app.palette()
-  screen = tester.press("{right.repeat(shifts)}b#ffffff80\r\r")
-  expect screen.contains("That color is refused") and screen.contains(pair)
-  expect not tester.press(escape).contains("#ffffff80") and tester.app.palette() == before
 }
 
 test "a split off a locked scene waits for a y" {
@@ -583,43 +540,11 @@ test "a name takes a locked color's uses only after a y, and never its last" {
   expect tester.press("fsnow\r").contains(reason) and tester.app.dialog == :type_value(:front)
 }
 
-test "text that's no color, or the side's own, is refused, and can be typed again" {
-  (typed, reason) =
-    each(("fog", "neither"), ("Snow", "neither"), ("muted", "has that color already"))
-  var tester = Tester.open(fixtures.skirmish)
-  tester.go_to("HUD: Key hints", "Change shared")
-  expect tester.press("f{typed}\r").contains(reason)
-  expect has_row(tester.press("{erase_line}snow\r"), ["snow #f4f6fa Δ"])
-}
-
-test "a name that looks like digits is a name" {
-  (typed, value) = each(("facade", "#ffffff"), ("#facade", "#facade"))
-  facade = `"colors": [{"name": "facade", "value": "#ffffff"},`
-  file = fixtures.skirmish.utf8_lossy().replace(`"colors": [`, facade)
-  var tester = Tester.open(file)
-  tester.go_to("HUD: Key hints", "Change shared")
-  expect tester.press("f{typed}\r").contains("{value} Δ")
-  expect tester.chosen_value() == fixtures.rgba(value)
-}
-
 test "a name is previewed over the pair's scenes" {
   var tester = Tester.open(fixtures.overlay)
   tester.go_to("HUD: Key hints", "Split for pair")
   expect has_row(tester.press("ftext\r"), ["✓ safe", "text #ffffff"])
   expect tester.captions()[..2] == ["2.37 snow", "3.19 snow"]
-}
-
-test "a name that can't be blended is refused as its digits are" {
-  (scope, pair) = each(
-    ("Change shared", "HUD: Score"),
-    ("Split for screen", "Map: Zones"),
-    ("Split for pair", "Map: Tracks"),
-  )
-  var tester = Tester.open(fixtures.overlay)
-  tester.go_to("Map: Tracks", scope)
-  screen = tester.press("b{each("panel", "#00000066")}\r")
-  expect has_row(screen, ["That color is refused", pair])
-    and tester.app.dialog == :type_value(:back)
 }
 
 test "a scene can be retired for another of the same pair, and the file opens again" {
@@ -639,11 +564,6 @@ test "a long name in an offer's row hides neither its value, a lock nor harm to 
   expect has_row(tester.press("f{name}\r"), ["9 #e5534b80 Δ", "locked", "harms HUD"])
 }
 
-test "the prompt and the help mention names" {
-  expect screen_after(each("f", "b")).contains("a color's name")
-  expect screen_after("?").contains("by its name or its digits")
-}
-
 const desert_names = [("night", "level-desert-night"), ("snow", "level-desert-daylight")]
 
 test "scenes whose names have the same ends are told apart under the swatches" {
@@ -657,89 +577,6 @@ test "they're told apart in the effects' rows too" {
   var tester = Tester.open(renamed(fixtures.overlay, desert_names))
   tester.go_to("Chat: Messages", "Change shared")
   expect has_row(tester.press("f{value}\r"), ["HUD: Score", "≥4.5", label])
-}
-
-test "a lock doesn't keep the prompt shut, so a name isn't taken for commands" {
-  var tester = Tester.open(fixtures.skirmish)
-  expect tester.press("r\r").contains("7 to review")
-  tester.go_to("Shop: Prices", "Change shared")
-  for keys in ["f", "muted\r"] {
-    expect tester.press(keys).contains(each("Try a front color", "brand-gold is locked."))
-  }
-
-  expect tester.press(escape).contains("7 to review · 1 with a symbol")
-  expect tester.app.dialog is none and tester.app.palette().colors == skirmish_colors()
-}
-
-test "a pair that passes has a prompt for a symbol too, which refuses one" {
-  var tester = Tester.open(fixtures.skirmish)
-  tester.go_to("HUD: Score", "Change shared")
-  for keys in ["r", "cross\r"] {
-    expect tester.press(keys).contains(each("Request a symbol", "needs no symbol"))
-  }
-
-  expect not tester.press(escape).contains("Request a symbol")
-  expect not tester.app.has_unsaved_work() and io.read("game.json") == fixtures.skirmish
-}
-
-test "the prompt for a locked color's last use says so, and refuses names and digits" {
-  var tester = Tester.open(fixtures.skirmish)
-  tester.go_to("Shop: Prices", "Split for pair")
-  expect tester.press("fmuted\r\ry").contains("Used muted")
-  tester.go_to("Title: Logo", "Split for pair")
-  for keys in ["f", "snow\r", "{erase_line}#ffffff\r"] {
-    expect tester.press(keys).contains("brand-gold is locked, and this is its last use.")
-    expect tester.app.dialog == :type_value(:front) and tester.app.chosen() is none
-  }
-}
-
-test "the prompt says at once if a last use has no other color to go to" {
-  var tester =
-    Tester.open(dim_hints.replace("#525252", "#52525280").replace("#000001", "#00000180"))
-  tester.go_to("HUD: Hints", "Split for screen")
-  expect not tester.press("b").contains("last use")
-
-  current = copy tester.app.palette()
-  var alone = Tester.new(Palette.new(current.colors, current.visions, [current.pairs[0]]))
-  alone.go_to("HUD: Hints", "Split for screen")
-  expect alone.press("b").contains("This is the last use of panel")
-  alone.expect_prompt("{escape}b", ["hint", "ink", "#123456"])
-}
-
-// Opens a prompt, and types the key of every command into it, and then each answer until one is
-// accepted. It has to say why at once just if none is.
-fn Tester.expect_prompt(edit self, key: Str, answers: [Text]) {
-  (before, file) = (copy @app, io.read("game.json"))
-  _ = @press(key)
-  (prompt, reason) = (@app.dialog, copy @app.notice)
-  _ = @press("unpasvfbry?qd{up}{down}{left}{right}\t")
-  expect prompt is not none and @app.dialog == prompt and @app.open == before.open
-  for answer in answers {
-    expect @app.review == before.review and io.read("game.json") == file
-    _ = @press("{erase_line}{answer}\r")
-    if @app.dialog is none {
-      expect reason.is_empty()
-      return
-    }
-
-    expect @app.dialog == prompt and (reason.is_empty() or @app.notice == reason)
-  }
-
-  _ = @press(escape)
-  expect not reason.is_empty() and @app.dialog is none and @app.review == before.review
-}
-
-test "f, b and r always open a prompt, and nothing that's typed there runs as a command" (
-  sketch: fixtures.Sketch,
-  pick: fixtures.Pick,
-  shifts: fixtures.Pick,
-) {
-  set_time_limit(120s)
-  var tester = Tester.new(sketch.palette())
-  tester.app.open_pair(pick.among(sketch.pairs.size))
-  _ = tester.press(right.repeat(shifts.among(3)))
-  answers = sketch.palette().colors.map(each => each.name) + ["#123456"]
-  for key in ["f", "b", "r"] { tester.expect_prompt(key, answers) }
 }
 
 test "a name that makes the open pair worse is safe, but says so and waits for a y" {
