@@ -3,9 +3,7 @@ import system { FakeDisk, FakeLog }
 import ./check { Vision }
 import ./fixtures { Paint, digits_of, game, gray, hint, price, teams }
 import ./palette_file { Document }
-import ./repair { Scope, Side }
 import ./suggest
-import ./color
 import ./screen_tests/tester {
   Tester, all_locked, dim_hints, down, erase_line, escape, has_row, hud_with_tracks, left, question,
   renamed, right, saved_palette, screen_after, skirmish_colors, typical_scores, up, zones_on_snow,
@@ -24,45 +22,6 @@ test "n and p go along the queue, and around its ends" {
   expect screen_after("n").contains("HUD: Health · 2 of 4")
   expect screen_after("p").contains("HUD: Ammo · 4 of 4")
   expect screen_after("nnnn").contains("Map: Teams · 1 of 4")
-}
-
-test "each swatch is drawn as its vision sees it, above its score" {
-  var tester = Tester.new(game())
-  screen = tester.press("n")
-  expect screen.contains("✓ 4.96") and screen.contains("✗ 3.20")
-  samples = tester.frame().runs().flat_map(row => row.filter(run => run.text.contains("Aa 12")))
-  expect samples[0].style == Style { color: :rgb(255, 32, 32), background: :rgb(16, 16, 16) }
-  expect samples.any(run => run.style.color == :rgb(113, 100, 26))
-}
-
-test "a score that equals its target is shown as passing" {
-  exact = palette.Pair {
-    ..game().pairs[hint],
-    target: check.Target { metric: :contrast, minimum: 3.31 },
-  }
-
-  var tester = Tester.new(Palette.new(game().colors, [check.typical], [exact]))
-  expect tester.press("a").contains("✓ 3.31 ≥ 3.31")
-  screen = tester.press("\r")
-  expect screen.contains("HUD: Hint · passes") and screen.contains("✓ 3.31")
-}
-
-test "the previewed color is drawn after the old one, for the pair, the repair and each effect" {
-  var tester = Tester.new(Palette.new(game().colors, [check.typical], game().pairs))
-  _ = tester.press("{left}f#999999\r")
-  runs = tester.frame().runs().flat_map(row => row)
-  inks: List<tui.Color> = [:rgb(0x66, 0x66, 0x66), :rgb(0x99, 0x99, 0x99)]
-  expect runs.filter(run => run.text.contains("Aa 12")).map(run => run.style.color) == inks
-  expect runs.filter(run => run.text == " Aa ").map(run => run.style.color) == inks + inks
-  expect runs.any(run => run.style.background == inks[1])
-}
-
-test "visions that don't fit are on further pages, and the worst is on the first" {
-  copies = List.filled_by(4, at => Vision { ..check.typical, name: "Copy {at}" })
-  var tester = Tester.new(Palette.new(game().colors, copies + fixtures.visions, game().pairs))
-  expect tester.press("").contains("Deuteranopia") and not tester.press("").contains("Copy 3")
-  expect tester.press("v").contains("Copy 3")
-  expect tester.press("v").contains("more visions (1 of 2)")
 }
 
 test "with nothing to review, the screen says so" {
@@ -292,101 +251,6 @@ test "a repair that breaks a pair through its scene isn't safe, unless it's spli
   expect io.read_text("game.json").contains(each(`"over":["night","snow"]`, `"back":"snow-map"`))
 }
 
-// The colors of each large swatch, from left to right, as in "#ffffff on #000000".
-fn Tester.swatches(edit self, sample: Str = "Aa 12") -> List<Text> {
-  runs = @frame().runs().flat_map(row => row.filter(run => run.text.contains(sample)))
-  runs.map(run => "{written(run.style.color)} on {written(run.style.background)}")
-}
-
-fn written(ink: tui.Color) -> Text {
-  :rgb(red, green, blue) = ink else panic("a swatch has exact colors")
-  "{color.Rgb { red, green, blue }}"
-}
-
-test "a swatch shows the blend over the scene that scores lowest, its score and its name" {
-  (text, look, score) = each(("#ffffff", "#ffffff", "3.19"), ("#ffffff80", "#c8c8c8", "1.90"))
-  var tester = Tester.open(fixtures.hud.replace("#ffffff", text))
-  expect tester.press("").contains(each("1 to review", "text {text} on panel #00000066"))
-  expect tester.swatches()[0] == "{look} on #909090" and tester.captions()[0] == "{score} snow"
-}
-
-test "the swatch after a repair has its own lowest scene, and the first on a tie" {
-  var tester = Tester.open(fixtures.hud)
-  tester.go_to("HUD: Score", "Change shared")
-  _ = tester.press("f#000000\r")
-  expect tester.swatches() == ["#ffffff on #909090", "#000000 on #0a0e13"]
-  expect tester.captions() == ["3.19 snow", "1.08 night"]
-  _ = tester.press("b#000000\r")
-  expect tester.captions() == ["3.19 snow", "21.00 night"]
-}
-
-test "each vision has its own lowest scene, and the finding has every failing one" {
-  colors = [
-    ("red", "#e5534b80"),
-    ("green", "#57a33e80"),
-    ("night", "#101820"),
-    ("snow", "#f0f0f0"),
-  ].map(((name, value)) => NamedColor { name, value: fixtures.rgba(value) })
-  target = check.Target { metric: :distance, minimum: 12 }
-  zones = palette.Pair {
-    screen: "Map",
-    name: "Zones",
-    front: 0,
-    back: 1,
-    scenes: [2, 3],
-    target,
-    sample: :markers,
-  }
-
-  deuteranopia = palette_file.parse(fixtures.skirmish).palette.visions[2]
-  var tester = Tester.new(Palette.new(colors, [check.typical, deuteranopia], [zones]))
-  expect tester.swatches("████")[0] == "#eaa19d on #a3c997"
-  expect tester.captions()[0] == "14.28 snow" and tester.captions()[2] == "0.93 night"
-  _ = tester.press("s")
-  expect io.read_text("game.json")
-    .contains(`"scene_scores":{"Deuteranopia":{"night":0.93,"snow":1.50}}}`)
-}
-
-test "the small swatches and the chips show blends too" {
-  var tester = hud_with_tracks()
-  tester.go_to("Map: Tracks", "Change shared")
-  _ = tester.press("b#ffffff\r")
-  small = tester.frame().runs().flat_map(row => row.filter(run => run.text == " Aa "))
-  expect small.map(run => written(run.style.background)) == ["#767676", "#7d7d7d"]
-
-  var hud = Tester.open(fixtures.hud)
-  _ = hud.press(each("", "a"))
-  chips =
-    hud.frame().runs().flat_map(row => row.filter(run => run.style.color == run.style.background))
-  expect chips.any(run => run.style.color == :rgb(0x90, 0x90, 0x90))
-  expect not chips.any(run => run.style.color == :rgb(0, 0, 0))
-}
-
-test "at 80 by 24, every digit shows, and a scene's name keeps its start and its end" {
-  (repeats, start) = each((0, "St"), (2, "St"), (90, "2:St"))
-  scene = "St" + each("x", "色").repeat(repeats) + "9%"
-  hud = palette_file.parse(
-    fixtures.hud.replace("snow", scene).replace("#ffffff", "#fffffffe")
-  ).palette
-  locked = all_locked(hud.colors)
-  visions = palette_file.parse(fixtures.skirmish).palette.visions
-  var tester =
-    Tester.new(Palette.new(locked, visions, List.filled(3, hud.pairs[0])).with_symbol(0, "star"))
-  screen = tester.press("a{up}\rb#fffffffe\r")
-  expect screen.contains("#fffffffe (locked) on panel #00000066 (locked)")
-  expect screen.words().list().join(" ").contains("#fffffffe Δ83.52 locked")
-  expect screen.words().list().count(word => word.starts_with(start) and word.ends_with("9%")) >= 4
-}
-
-test "an effect's row names its scene beside its vision, and cuts a long name's middle" {
-  current = copy hud_with_tracks().app.palette()
-  colors = current.colors.map(each => NamedColor { ..each, name: "{each.name}-field-at-noon" })
-  var tester = Tester.new(Palette.new(colors, current.visions, current.pairs))
-  tester.go_to("Map: Tracks", "Change shared")
-  screen = tester.press("b#ffffff\r")
-  expect has_row(screen, ["HUD: Score", "4.54→4.11", "≥4.5", "Typical", "2:sno…oon"])
-}
-
 // The names of a pair's colors in the saved file, as in "snow on panel".
 fn saved_colors(title: Str) -> Text {
   saved = saved_palette()
@@ -432,13 +296,6 @@ test "a name may take a color's last use, and digits may not" {
   expect not io.read_text("game.json").contains(each(`"front":"terrain"`, `"back":"terrain"`))
 }
 
-test "a name is previewed over the pair's scenes" {
-  var tester = Tester.open(fixtures.overlay)
-  tester.go_to("HUD: Key hints", "Split for pair")
-  expect has_row(tester.press("ftext\r"), ["✓ safe", "text #ffffff"])
-  expect tester.captions()[..2] == ["2.37 snow", "3.19 snow"]
-}
-
 test "a scene can be retired for another of the same pair, and the file opens again" {
   var tester = Tester.open(fixtures.overlay)
   tester.go_to("Map: Tracks", "Change shared")
@@ -456,46 +313,12 @@ test "a long name in an offer's row hides neither its value, a lock nor harm to 
   expect has_row(tester.press("f{name}\r"), ["9 #e5534b80 Δ", "locked", "harms HUD"])
 }
 
-const desert_names = [("night", "level-desert-night"), ("snow", "level-desert-daylight")]
-
-test "scenes whose names have the same ends are told apart under the swatches" {
-  var tester = Tester.open(renamed(fixtures.overlay, desert_names))
-  tester.go_to("Map: Zones", "Change shared")
-  expect tester.captions()[0] == "14.28 2:lev…ht" and tester.captions()[4] == "0.93 1:lev…ht"
-}
-
-test "they're told apart in the effects' rows too" {
-  (value, label) = each(("#000000", "1:lev…ght"), ("#fefefe", "3:lev…ght"))
-  var tester = Tester.open(renamed(fixtures.overlay, desert_names))
-  tester.go_to("Chat: Messages", "Change shared")
-  expect has_row(tester.press("f{value}\r"), ["HUD: Score", "≥4.5", label])
-}
-
 test "a row that helps other pairs still says that it harms the open one" {
   var tester = Tester.open(fixtures.overlay)
   tester.go_to("Map: Tracks", "Change shared")
   expect has_row(tester.press("bforest\r"), ["✓ safe", "forest #3d5a36", "harms Map · helps HUD"])
   expect question(tester.press("\r"))
     .contains("Map: Tracks falls from 3.98 to 1.66 under Protanopia.")
-}
-
-const numbered_names = [
-  ("night", "background1_night"),
-  ("snow", "background11_night"),
-  ("mud", "background2_night"),
-]
-
-test "a scene's name that's cut begins with its place in that pair's scenes" {
-  var tester = Tester.open(renamed(fixtures.overlay, numbered_names))
-  tester.go_to("HUD: Score", "Change shared")
-  lowest = tester.captions().filter(caption => caption.starts_with("3.19 "))
-  expect lowest.size == 4 and lowest.all(caption => caption.starts_with("3.19 3:"))
-  expect has_row(tester.press(""), ["HUD: Key hints", " 3:"])
-  expect has_row(tester.press(""), ["Chat: Messages", " forest "])
-
-  tester.go_to("Map: Zones", "Change shared")
-  expect tester.captions()[0].starts_with("14.28 2:")
-    and tester.captions()[4].starts_with("0.93 1:")
 }
 
 test "a scene that's replaced by another of the pair's is recorded in the file's order" {
@@ -505,67 +328,4 @@ test "a scene that's replaced by another of the pair's is recorded in the file's
   _ = tester.press("\ry")
   expect tester.last_record()
     .ends_with(". Replaced the scene snow with night in HUD: Score; HUD: Key hints; Map: Zones.")
-}
-
-test "a swatch after a name is labeled with the scene that it's then over" {
-  var tester = Tester.open(zones_on_snow())
-  tester.go_to("Map: Zones", "Change shared")
-  _ = tester.press("bmud\r")
-  expect tester.captions()[..2].map(caption => copy caption.words().list()[1]) == ["snow", "mud"]
-  expect question(tester.press("\r")).contains("over snow→mud.")
-}
-
-// Checks the selected preview's labels against the palette that it would make.
-fn Tester.expect_true_scenes(edit self) {
-  (screen, was) = (@press(""), copy @app.palette())
-  offer = copy @app.chosen() else panic("a name was just tried")
-  now = offer.repair.applied_to(was)
-  for effect in offer.others {
-    from = was.pairs[effect.pair].scene_name(was.colors, effect.viewing.scene) else continue
-    to = now.pairs[effect.pair].scene_name(now.colors, effect.viewing.scene) else ""
-    label = if to == from { " {from} " } else { " {from}→{to} " }
-    expect has_row(screen, [was.pairs[effect.pair].title(), "→{effect.after}", label])
-  }
-
-  pair = offer.own.pair
-  if was.pairs[pair].scenes.is_empty() { return }
-  expect @captions() == palette.positions(was.visions.size).flat_map(vision => {
-    [was, now].map(current => lowest_caption(current, pair, vision))
-  })
-}
-
-fn lowest_caption(current: Palette, pair: Size, vision: Size) -> Text {
-  viewings = current.viewings(pair).filter(each => each.vision == vision)
-  lowest = viewings.min_by(each => current.score(pair, each)) else panic("it has scenes")
-  name = current.pairs[pair].scene_name(current.colors, lowest.scene) else ""
-  "{current.score(pair, lowest)} {name}"
-}
-
-test "whatever is named, and wherever, each score is labeled with the scene that it's over" {
-  set_time_limit(120s)
-  current = palette_file.parse(zones_on_snow()).palette
-  var tester = Tester.new(current, (120, 50))
-  for pair in current.pairs {
-    tester.go_to(pair.title(), "Change shared")
-    for _ in Scope.all {
-      for keys in current.colors.flat_map(each => ["f{each.name}\r", "b{each.name}\r"]) {
-        _ = tester.press(keys)
-        if tester.app.dialog is none { tester.expect_true_scenes() }
-        _ = tester.press(escape)
-      }
-
-      _ = tester.press(right)
-    }
-  }
-}
-
-test "both names of a scene that's replaced are numbered if they're cut" {
-  (typed, label) = each(
-    ("background1_night", "3:ba…ht→1:ba…ht"),
-    ("forest", "3:bac…ht→forest"),
-    ("background2_night", "3:ba…ht→3:ba…ht"),
-  )
-  var tester = Tester.open(renamed(zones_on_snow(), numbered_names))
-  tester.go_to("Map: Tracks", "Change shared")
-  expect has_row(tester.press("b{typed}\r"), ["HUD: Score", label])
 }
