@@ -1,29 +1,17 @@
+// Small terminals, and long or odd names.
 import system { FakeDisk, FakeLog }
-import ./check { Vision }
-import ./fixtures { Paint, digits_of, game, gray, hint, price, teams }
-import ./screen_tests/tester {
-  Tester, all_locked, dim_hints, down, erase_line, escape, has_row, hud_with_tracks, left, question,
-  renamed, right, saved_palette, screen_after, skirmish_colors, typical_scores, up, zones_on_snow,
-}
+import unicode
+import ../check { Vision }
+import ../fixtures { game, teams }
+import ../palette { NamedColor, Palette }
+import ./tester { Tester, down, escape, has_row, left, renamed }
 
 with Fs, Disk, FileInfo, FileControl = FakeDisk.new(), Log = FakeLog.new()
 
-test "the worst pair is shown first, with its colors and its target" {
-  screen = screen_after("")
-  expect screen.contains("4 to review · 0 with a symbol · 1 passing")
-  expect screen.contains("Map: Teams · 1 of 4")
-  expect screen.contains("red #ff2020 on green #40b030") and screen.contains("distance ≥ 15.00")
-}
-
-test "n and p go along the queue, and around its ends" {
-  expect screen_after("n").contains("HUD: Health · 2 of 4")
-  expect screen_after("p").contains("HUD: Ammo · 4 of 4")
-  expect screen_after("nnnn").contains("Map: Teams · 1 of 4")
-}
-
-test "with nothing to review, the screen says so" {
-  var tester = Tester.new(Palette.new([], fixtures.visions, []))
-  expect tester.press("np").contains("The queue is empty")
+test "every screen can be drawn at any size" {
+  var tester = Tester.new(game(), each((1, 1), (16, 6), (40, 12), (300, 90)))
+  _ = tester.press("v?{escape}a{escape}r\rq{escape}")
+  expect tester.app.review.queue.size == 3
 }
 
 test "a short terminal still has room for the repairs and their effects" {
@@ -33,30 +21,10 @@ test "a short terminal still has room for the repairs and their effects" {
   expect screen.contains("≥4.5")
 }
 
-test "the list of all pairs opens one that isn't in the queue" {
-  var tester = Tester.new(game())
-  screen = tester.press("r\ra")
-  expect has_row(screen, ["Map: Teams", "needs its symbol"])
-  expect has_row(screen, ["HUD: Hint", "✗ 3.31 < 4.50"])
-  expect tester.press("{up}\r").contains("Shop: Price · passes")
-  expect tester.press("r").contains("needs no symbol")
-  expect tester.press("{escape}n").contains("HUD: Health · 1 of 3")
-}
-
-test "? explains the keys and the words" {
-  expect screen_after("?").contains("A safe repair makes")
-}
-
 test "a name from the file can't send codes to the terminal" {
   sly = palette.Pair { ..game().pairs[teams], name: "\x1b]0;title\x07" }
   var tester = Tester.new(Palette.new(game().colors, fixtures.visions, [sly]))
   expect not tester.press(each("", "a", "\r")).contains(escape)
-}
-
-test "every screen can be drawn at any size" {
-  var tester = Tester.new(game(), each((1, 1), (16, 6), (40, 12), (300, 90)))
-  _ = tester.press("v?{escape}a{escape}r\rq{escape}")
-  expect tester.app.review.queue.size == 3
 }
 
 // The worst pair of `game`, with these names for its colors. The back one is locked.
@@ -81,6 +49,14 @@ test "whatever the names, the screen has both values, the lock and the side that
   screen = tester.press("{left}{key}#123456\r")
   expect screen.contains("#ff2020 on ") and screen.contains("#40b030 (locked)")
   expect screen.contains("{replaced} color") and not screen.contains("{kept} color")
+}
+
+test "a long name in an offer's row hides neither its value, a lock nor harm to its pair" {
+  name = each("x", "色").repeat(90) + "9"
+  file = renamed(fixtures.overlay, [("zone-red", name)]).replace(`b3"`, `b3", "locked": true`)
+  var tester = Tester.open(file)
+  tester.go_to("HUD: Key hints", "Split for pair")
+  expect has_row(tester.press("f{name}\r"), ["9 #e5534b80 Δ", "locked", "harms HUD"])
 }
 
 test "visions whose names differ only at the end read differently in the effects' rows" {
@@ -111,20 +87,4 @@ test "wherever a vision is named, it keeps its start and its end, and is whole i
   expect words.size == visions.size + 1
   expect words.all(word => word.contains("9%"))
   if unicode.display_width(name) < 12 { expect words.all(word => word.starts_with(name)) }
-}
-
-test "apply and symbol are offered only while a pair is open" {
-  var tester = Tester.new(Palette.new(game().colors, fixtures.visions, [game().pairs[hint]]))
-  empty = tester.press("r\r")
-  expect empty.contains("The queue is empty") and empty.contains("u undo")
-  expect not empty.contains(each("enter apply", "r symbol"))
-  expect tester.press("a\r").contains("enter apply  r symbol")
-}
-
-test "a long name in an offer's row hides neither its value, a lock nor harm to its pair" {
-  name = each("x", "色").repeat(90) + "9"
-  file = renamed(fixtures.overlay, [("zone-red", name)]).replace(`b3"`, `b3", "locked": true`)
-  var tester = Tester.open(file)
-  tester.go_to("HUD: Key hints", "Split for pair")
-  expect has_row(tester.press("f{name}\r"), ["9 #e5534b80 Δ", "locked", "harms HUD"])
 }
