@@ -42,6 +42,27 @@ test "the list of all pairs opens one that isn't in the queue" {
   expect tester.press("{escape}n").contains("HUD: Health · 1 of 3")
 }
 
+test "a pair that passes has nothing to apply, and p goes from it to the worst pair" {
+  hints = `"muted", "back": "panel", "contrast": `
+  minimum = each("4.5", "21")
+  var tester = Tester.open(fixtures.skirmish.utf8_lossy().replace(hints + "4.5", hints + minimum))
+  tester.go_to("HUD: Score")
+  screen = tester.press("")
+  expect screen.contains("This pair passes under every vision.")
+  expect tester.press("\r") == screen and not tester.app.has_unsaved_work()
+  expect tester.press("p").contains("Map: Red and green teams · 1 of 8")
+}
+
 test "? explains the keys and the words" {
   expect screen_after("?").contains("A safe repair makes")
+}
+
+test "f, b and r do nothing behind the help or the list of all pairs" {
+  (key, title) = each(("?", "Help"), ("a", "All pairs"))
+  var tester = Tester.open(fixtures.skirmish)
+  first = tester.press("")
+  dialog = tester.press(key)
+  expect dialog.contains(title)
+  for ignored in ["f", "b", "r"] { expect tester.press(ignored) == dialog }
+  expect tester.press(escape) == first and not tester.app.has_unsaved_work()
 }

@@ -6,6 +6,7 @@ import ../palette { Palette }
 import ../palette_file
 import ./tester {
   Tester, all_locked, down, escape, has_row, hud_with_tracks, left, question, right, screen_after,
+  typical_scores,
 }
 
 with Fs, Disk, FileInfo, FileControl = FakeDisk.new(), Log = FakeLog.new()
@@ -38,6 +39,32 @@ test "a scope with nothing to offer says why" {
   var tester = Tester.new(Palette.new(locked, fixtures.visions, [game().pairs[teams]]))
   expect tester.press("\r").contains("red: That color is locked.")
   expect tester.press("{right}\r").contains("green: That would leave the color with no use")
+}
+
+test "each side has its own reason for having no offers" {
+  hints = `"muted", "back": "panel", "contrast": `
+  var tester = Tester.open(fixtures.skirmish.utf8_lossy().replace(hints + "4.5", hints + "21"))
+  tester.go_to("HUD: Key hints", "Change shared")
+  screen = tester.press("")
+  expect tester.app.chosen() is none
+  expect screen.contains("muted: No value was found that fixes this pair.")
+  expect screen.contains("panel: That color is locked.")
+}
+
+test "a color that was tried stays on offer until another pair is opened" {
+  var tester = Tester.open(fixtures.skirmish)
+  tester.go_to("HUD: Key hints")
+  expect tester.press("").contains("[Split for screen: 3 safe]")
+  expect tester.press("fsnow\r").contains("[Split for screen: 4 safe]")
+
+  back_again = tester.press("{down}{right}{left}")
+  expect tester.app.open?.selected == 0 and tester.chosen_value() == fixtures.rgba("#f4f6fa")
+  expect has_row(back_again, ["✓ safe", "snow #f4f6fa"])
+  expect typical_scores(back_again) == "2.76→14.66"
+
+  reopened = tester.press("np")
+  expect reopened.contains("HUD: Key hints · ") and reopened.contains("[Split for screen: 3 safe]")
+  expect not reopened.contains("snow")
 }
 
 test "the arrows choose a color again after a dialog, or a visit to the effects" {

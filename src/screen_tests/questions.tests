@@ -185,6 +185,31 @@ test "one question says that a name harms the open pair and replaces a scene" {
   expect saved.pairs[0].scene_names(saved.colors) == ["night", "forest"]
 }
 
+test "harm to the open pair titles the question ahead of a lock, and both are in it" {
+  var tester = Tester.open(fixtures.skirmish)
+  tester.go_to("Shop: Prices", "Split for pair")
+  expect tester.press("f#000000\r\r").contains("Split off a locked color?")
+  expect tester.press("{escape}fpanel\r\r").contains("Move uses off a locked color?")
+  asked = question(tester.press("{escape}fsnow\r\r"))
+  expect asked.contains("Make this pair worse?") and asked.contains("y apply anyway")
+  expect asked.contains("brand-gold is locked")
+  expect asked.contains("Shop: Prices falls from 1.51 to 1.13 under Deuteranopia.")
+}
+
+test "a lock titles the question ahead of a scene that's replaced, and both are in it" {
+  (is_locked, title, key) = each(
+    (false, "Replace a scene?", "y replace it"),
+    (true, "Move uses off a locked color?", "y move anyway"),
+  )
+  file = fixtures.overlay.utf8_lossy().replace(`"#f0f0f0"`, `"#f0f0f0", "locked": ` + "{is_locked}")
+  var tester = Tester.open(file)
+  tester.go_to("Map: Tracks", "Split for screen")
+  asked = question(tester.press("btext\r\r"))
+  expect asked.contains(title) and asked.contains(key)
+  expect asked.contains("snow is locked") == is_locked
+  expect asked.contains("text replaces snow as a scene in 1 pair: Map: Zones")
+}
+
 test "a question with every reason gives them all in 24 rows" {
   current = palette_file.parse(zones_on_snow()).palette
   locked = all_locked(current.colors)

@@ -4,7 +4,8 @@ import system { FakeDisk, FakeLog }
 import ../fixtures { game, gray, hint, price, teams }
 import ../suggest
 import ./tester {
-  Tester, down, erase_line, has_row, saved_palette, skirmish_colors, typical_scores,
+  Tester, down, erase_line, has_row, question, renamed, saved_palette, skirmish_colors,
+  typical_scores,
 }
 
 with Fs, Disk, FileInfo, FileControl = FakeDisk.new(), Log = FakeLog.new()
@@ -32,6 +33,16 @@ test "a split is offered first if no shared change is safe, and needs a free nam
   expect tester.press("{erase_line}quiet\r").contains("Split quiet")
   after = tester.app.palette()
   expect after.colors[after.pairs[hint].front].name == "quiet" and after.pairs[price].front == gray
+}
+
+test "a split is named after its screen, and its record has the open pair first" {
+  var tester = Tester.open(renamed(fixtures.skirmish, [("HUD", "Main Menu")]))
+  tester.go_to("Main Menu: Empty slots", "Split for screen")
+  expect question(tester.press("f#999999\r\r")).contains(" muted-main-menu ")
+  _ = tester.press("\r")
+  expect tester.last_record()
+    == "Split muted-main-menu #999999 off muted #5f6678 for Main Menu."
+      + " Fixed Main Menu: Empty slots; Main Menu: Key hints."
 }
 
 test "u takes a repair back, and returns to its pair" {

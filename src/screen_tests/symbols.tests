@@ -2,7 +2,7 @@
 import io
 import system { FakeDisk, FakeLog }
 import ../fixtures { game, teams }
-import ./tester { Tester, dim_hints, has_row }
+import ./tester { Tester, dim_hints, has_row, question, saved_palette }
 
 with Fs, Disk, FileInfo, FileControl = FakeDisk.new(), Log = FakeLog.new()
 
@@ -18,6 +18,19 @@ test "a request that's left blank is for any symbol" {
   var tester = Tester.new(game())
   _ = tester.press("r \r")
   expect tester.app.palette().pairs[teams].symbol?.note == "any symbol"
+}
+
+test "a second request starts from the first one's note, and can be undone" {
+  var tester = Tester.open(fixtures.skirmish)
+  _ = tester.press("rstar\r")
+  tester.go_to("Map: Red and green teams")
+  expect question(tester.press("r")).contains("star") and tester.app.typed == "star"
+  expect tester.press(" and ring\rs").contains("7 to review · 1 with a symbol")
+  expect saved_palette().pairs.filter_map(pair => pair.symbol?.note) == ["star and ring"]
+
+  screen = tester.press("u")
+  expect screen.contains("Undone.") and screen.contains("Symbol requested: star")
+  expect not screen.contains("ring")
 }
 
 fn with_symbol_for_hints() -> Tester {
