@@ -2,8 +2,9 @@
 import ./open_pair { OpenPair }
 import ./palette { Flaw, Palette }
 import ./preview { Preview, breaks_no_pair, lowers_no_failure }
-import ./repair { Refusal, Repair, Replacement, Side, keeps_locked_uses, keeps_scenes }
+import ./repair { Repair, Replacement, keeps_locked_uses, keeps_scenes }
 import ./review { Review }
+import ./site { Refusal, Side }
 import ./source { Source }
 
 // What the tester wants once a save has succeeded.

@@ -2,7 +2,8 @@
 import ./check { Layers, Matrix, Metric, Score, Space, Target, Vision }
 import ./color { Rgb, Rgba }
 import ./palette { NamedColor, Pair, Palette, Sample, Symbol, Viewing }
-import ./repair { Repair, Scope, Side, Site }
+import ./repair { Repair }
+import ./site { Scope, Side, Site }
 
 pub const skirmish: [u8] = embed "../examples/skirmish.json"
 pub const overlay: [u8] = embed "../examples/overlay.json"

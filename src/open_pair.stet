@@ -2,7 +2,8 @@
 import cores
 import ./palette { Palette }
 import ./preview { Preview }
-import ./repair { Repair, Replacement, Scope, Side, Site }
+import ./repair { Repair, Replacement }
+import ./site { Scope, Side, Site }
 import ./suggest
 
 // It describes one palette, so it has to be made again after every decision.

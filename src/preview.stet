@@ -2,7 +2,8 @@
 // differ from the real thing.
 import ./check { Layers, Metric, Score }
 import ./palette { Palette, Viewing, positions }
-import ./repair { Repair, Site, asks_the_same, keeps_scenes }
+import ./repair { Repair, asks_the_same, keeps_scenes }
+import ./site { Site }
 
 pub type Influence = harms | helps | neither
 

@@ -1,7 +1,7 @@
 import ./color { Rgb, Rgba }
 import ./fixtures { Paint, Sketch, ammo, game, health, rgba, hint, price, teams }
 import ./palette_file
-import ./repair { Scope }
+import ./site { Refusal, Scope, Side }
 
 fn recolor_front(pair: Size, scope: Scope, value: Str) -> Preview {
   Preview.new(game(), Repair.new(game(), Site { pair, side: :front, scope }, :digits(rgba(value))))
@@ -173,7 +173,7 @@ fn model_repair(before: Palette, site: Site, value: Rgba) -> Map<Size, ModelPair
   reached
 }
 
-fn model_step(side: repair.Side, was: ModelPair, now: ModelPair) -> Score {
+fn model_step(side: Side, was: ModelPair, now: ModelPair) -> Score {
   var greatest: Score = 0
   for scene in 0..max(was.scenes.size, 1) {
     (one, other) = (was.looks(scene), now.looks(scene))
@@ -212,7 +212,7 @@ fn compare_with_model(before: Palette, replacement: repair.Replacement) -> Set<O
     }
 
     if not is_allowed {
-      expect Preview.new(before, tried) fails repair.Refusal(_)
+      expect Preview.new(before, tried) fails Refusal(_)
       continue
     }
 

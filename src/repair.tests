@@ -1,6 +1,7 @@
 import ./fixtures {
   ammo, game, gray, health, rgba, hint, moved, panel, paper, price, repaired, teams,
 }
+import ./site { Scope }
 
 fn fronts(current: Palette) -> List<Text> {
   current.pairs.map(pair => current.colors[pair.front].name)

@@ -7,7 +7,7 @@ import ./labels
 import ./open_pair { OpenPair }
 import ./palette { Palette }
 import ./preview { Effect, Influence, Preview }
-import ./repair { Scope, Side }
+import ./site { Scope, Side }
 import ./swatches { bad, chip, good, marked, muted }
 
 table scope_title(scope: Scope) -> Str {

@@ -3,7 +3,7 @@ import ./check { Score }
 import ./color { Rgba }
 import ./fixtures { Paint, Pick, Sketch, ammo, game, health, rgba, hint, price, teams }
 import ./palette { Viewing }
-import ./repair { Scope, Side, Site }
+import ./site { Scope, Side, Site }
 
 fn fresh() -> Review { Review.new(Document { palette: game() }) }
 

@@ -5,7 +5,8 @@ import ./check { Layers, Target, Vision }
 import ./color { Oklab, Rgb, Rgba }
 import ./palette { Palette, Viewing }
 import ./preview { Preview }
-import ./repair { Repair, Scope, Side, Site }
+import ./repair { Repair }
+import ./site { Scope, Side, Site }
 
 // Candidates lie on lines from black to white in Oklab. One goes through the original color, and
 // has steps finer than a stored channel's. The others stand in rings around it.

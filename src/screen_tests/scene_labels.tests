@@ -3,7 +3,7 @@ import system { FakeDisk, FakeLog }
 import ../fixtures
 import ../palette { NamedColor, Palette }
 import ../palette_file
-import ../repair { Scope }
+import ../site { Scope }
 import ./tester {
   Tester, all_locked, escape, has_row, hud_with_tracks, question, renamed, right, up, zones_on_snow,
 }

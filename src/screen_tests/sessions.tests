@@ -6,8 +6,8 @@ import ../fixtures { Paint }
 import ../palette { Palette }
 import ../palette_file { Document }
 import ../preview { Preview }
-import ../repair { Side }
 import ../review { Review }
+import ../site { Side }
 import ../source { Source }
 import ./tester { Tester, down, escape, question, right, up }
 

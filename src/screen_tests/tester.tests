@@ -9,7 +9,7 @@ import ../color
 import ../fixtures { game }
 import ../palette { NamedColor, Palette }
 import ../palette_file { Document }
-import ../repair { Scope }
+import ../site { Scope }
 import ../source { Source }
 import ../view
 
