@@ -2,9 +2,11 @@
 import ./open_pair { OpenPair }
 import ./palette { Flaw, Palette }
 import ./preview { Preview, breaks_no_pair, lowers_no_failure }
-import ./repair { Repair, Replacement, keeps_locked_uses, keeps_scenes }
+import ./refusal { Refusal }
+import ./repair { Repair, keeps_locked_uses, keeps_scenes }
+import ./replacement { Replacement }
 import ./review { Review }
-import ./site { Refusal, Side }
+import ./site { Side }
 import ./source { Source }
 
 // What the tester wants once a save has succeeded.
@@ -298,7 +300,7 @@ fn App.apply_repair(edit self, name: Str) {
   proof preview.is_safe_by_any_name(chosen, name, @review.document.palette)
   @review.apply(Repair { ..chosen.repair, name }) catch e {
     @notice = match e {
-      Refusal(refusal) => refusal.message
+      Refusal(reason) => reason.message
       Flaw(_) => panic("the repair was previewed, and its name makes no flaw")
     }
 
@@ -316,23 +318,17 @@ pub fn App.ask_for_value(edit self, side: Side) {
 
   if @open is none { return }
   @ask(:type_value(side))
-  if @why_no_value(side) is some(reason) { @notice = reason }
+  if @dead_end(side) is some(reason) { @notice = reason }
 }
 
-// Why this side would take no color, whatever was typed.
-fn App.why_no_value(self, side: Side) -> Text? {
+// Why the prompt for this side can accept nothing.
+fn App.dead_end(self, side: Side) -> Text? {
   (site, current) = ((try @open).site(side), @palette())
-  name = current.colors[site.color(current)].name
-  if site.lock_refusal(current) is some(refusal) {
-    return "{name} is locked{if refusal is :last_use { ", and this is its last use" } else { "" }}."
-  }
-
-  if site.refusal(current) is none or site.allows_a_name(current) { return none }
-  "This is the last use of {name}, so it can't be split, and no other color can take its place."
+  (try refusal.dead_end(current, site)).message(current.colors[site.color(current)].name)
 }
 
 pub fn App.submit_value(edit self, side: Side) {
-  if @why_no_value(side) is some(reason) {
+  if @dead_end(side) is some(reason) {
     @notice = reason
     return
   }
@@ -346,7 +342,7 @@ pub fn App.submit_value(edit self, side: Side) {
   open.try_value(@review.document.palette, side, replacement) catch e {
     @notice = match e {
       Flaw(flaw) => "That color is refused: {flaw.message}."
-      Refusal(refusal) => refusal.message
+      Refusal(reason) => reason.message
     }
 
     return

@@ -2,6 +2,7 @@
 import ./check { Layers, Matrix, Metric, Score, Space, Target, Vision }
 import ./color { Rgb, Rgba }
 import ./palette { NamedColor, Pair, Palette, Sample, Symbol, Viewing }
+import ./refusal
 import ./repair { Repair }
 import ./site { Scope, Side, Site }
 
@@ -115,7 +116,7 @@ pub fn all_sites(current: Palette) -> List<Site> {
 
 // Every site where digits are allowed.
 pub fn open_sites(current: Palette) -> List<Site> {
-  all_sites(current).filter(site => site.refusal(current) is none)
+  all_sites(current).filter(site => refusal.of_any_digits(current, site) is none)
 }
 
 // A generated choice from a list whose size is generated too.

@@ -2,7 +2,8 @@
 import cores
 import ./palette { Palette }
 import ./preview { Preview }
-import ./repair { Repair, Replacement }
+import ./repair { Repair }
+import ./replacement { Replacement }
 import ./site { Scope, Side, Site }
 import ./suggest
 

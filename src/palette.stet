@@ -174,6 +174,8 @@ pub fn Palette.new(
   Palette { colors, visions, pairs: current }
 }
 
+pub fn Palette.has_color(self, name: Str) -> Bool { @colors.any(each => each.name == name) }
+
 pub fn Palette.has_viewing(self, pair: Size, viewing: Viewing) -> Bool {
   pair < @pairs.size and @pairs[pair].has_viewing(@visions, viewing)
 }

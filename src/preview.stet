@@ -309,7 +309,7 @@ pub fn Preview.new(before: Palette, repair: Repair) -> Preview {
   Preview {
     repair,
     is_safe,
-    leaves_lock: before.colors[site.color(before)].is_locked,
+    leaves_lock: site.is_locked(before),
     step: greatest_step(site, before, after),
     own,
     others,

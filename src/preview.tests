@@ -1,7 +1,9 @@
 import ./color { Rgb, Rgba }
 import ./fixtures { Paint, Sketch, ammo, game, health, rgba, hint, price, teams }
 import ./palette_file
-import ./site { Refusal, Scope, Side }
+import ./refusal { Refusal }
+import ./replacement { Replacement }
+import ./site { Scope, Side }
 
 fn recolor_front(pair: Size, scope: Scope, value: Str) -> Preview {
   Preview.new(game(), Repair.new(game(), Site { pair, side: :front, scope }, :digits(rgba(value))))
@@ -202,12 +204,12 @@ fn allows_name(before: Palette, site: Site, named: Size) -> Bool {
 }
 
 // Compares the previews at every site with the model, and returns the outcomes met.
-fn compare_with_model(before: Palette, replacement: repair.Replacement) -> Set<Outcome> {
+fn compare_with_model(before: Palette, replacement: Replacement) -> Set<Outcome> {
   var outcomes = Set<Outcome>()
   for site in fixtures.all_sites(before) {
     tried = Repair.new(before, site, replacement)
     (value, is_allowed) = match replacement {
-      :digits(digits) => (digits, site.refusal(before) is none)
+      :digits(digits) => (digits, refusal.of_any_digits(before, site) is none)
       :named(at) => (before.colors[at].value, allows_name(before, site, at))
     }
 

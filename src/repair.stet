@@ -1,18 +1,9 @@
 // The one way that a palette's colors or their uses change, and the rules that it keeps.
 import ./color { Rgba }
 import ./palette { NamedColor, Pair, Palette, Viewing }
-import ./site { Refusal, Side, Site }
-
-// What the uses get. Digits change a shared color, and otherwise split a new color off it. `named`
-// is the position of a color that the palette already has, which the uses move to.
-pub type Replacement = digits(Rgba) | named(Size)
-
-// What a tester means by this text. A name comes first, since it may look like digits.
-pub fn Replacement.parse(current: Palette, typed: Str) -> Replacement? {
-  text = typed.trim()
-  if current.colors.find_where(each => each.name == text) is some(color) { return :named(color) }
-  :digits(try Rgba.parse("#{text.trim_prefix("#")}"))
-}
+import ./refusal
+import ./replacement { Replacement }
+import ./site { Side, Site }
 
 // `name` is for the color that a split adds. Any other repair ignores it.
 pub data Repair { site: Site, replacement: Replacement, name: Text = "" }
@@ -27,7 +18,7 @@ pub fn Repair.new(current: Palette, site: Site, replacement: Replacement) -> Rep
   original = current.colors[site.color(current)].name
   stem = "{original}-{current.pairs[site.pair].screen.lower_ascii().replace(" ", "-")}"
   var name = stem, number = 1
-  while has_color(current, name) {
+  while current.has_color(name) {
     number += 1
     name = "{stem}-{number}"
   }
@@ -73,18 +64,6 @@ pub fn Repair.pairs_with_new_scene(self, current: Palette) -> List<Size> {
   if @replacement is :digits(_) { return [] }
   palette.positions(current.pairs.size).filter(pair => @site.reaches_a_scene(current, pair))
 }
-
-fn Repair.refusal(self, current: Palette) -> Refusal? {
-  require @fits(current)
-
-  match @replacement {
-    :digits(_) => @site.refusal(current)
-    :named(color) if color == @site.color(current) => :same_color
-    :named(_) => @site.lock_refusal(current)
-  }
-}
-
-fn has_color(current: Palette, name: Str) -> Bool { current.colors.any(each => each.name == name) }
 
 spec fn is_used(current: Palette, color: Int) -> Bool {
   any pair in current.pairs {
@@ -165,9 +144,9 @@ spec fn Repair.spoils(self, before: Palette, at: Size) -> Bool {
 pub fn Repair.applied_to(self, before: Palette) -> Palette {
   require @fits(before)
   spec is_ruled_out = match @replacement {
-    :digits(_) =>
-      @site.refusal(before) is not none or (@site.scope is not :shared and has_color(before, @name))
-    :named(color) => color == @site.color(before) or @site.lock_refusal(before) is not none
+    :digits(_) => refusal.of_any_digits(before, @site) is not none
+      or (@site.scope is not :shared and before.has_color(@name))
+    :named(color) => color == @site.color(before) or refusal.of_any_name(before, @site) is not none
   }
 
   claim fails == (is_ruled_out or any pair in 0..before.pairs.size { @spoils(before, pair) })
@@ -283,7 +262,7 @@ pub fn Repair.applied_to(self, before: Palette) -> Palette {
     }
   }
 
-  if @refusal(before) is some(reason) { fail reason }
+  if refusal.of_repair(before, @site, @replacement, @name) is some(reason) { fail reason }
   var colors = copy before.colors
   match @replacement {
     :named(color) => recolored(before, colors, @site.pairs_moved_to(before, color))
@@ -292,7 +271,6 @@ pub fn Repair.applied_to(self, before: Palette) -> Palette {
       recolored(before, colors, before.pairs)
     }
     :digits(value) => {
-      if has_color(before, @name) { fail Refusal.name_taken }
       colors.push(NamedColor { name: @name, value })
       recolored(before, colors, @site.pairs_moved_to(before, before.colors.size))
     }

@@ -7,6 +7,7 @@ import ./labels
 import ./open_pair { OpenPair }
 import ./palette { Palette }
 import ./preview { Effect, Influence, Preview }
+import ./refusal
 import ./site { Scope, Side }
 import ./swatches { bad, chip, good, marked, muted }
 
@@ -75,7 +76,8 @@ fn explain_no_offers(current: Palette, open: OpenPair) {
 
   for side in Side.all {
     site = open.site(side)
-    reason = site.refusal(current)?.message else "No value was found that fixes this pair."
+    reason =
+      refusal.of_any_digits(current, site)?.message else "No value was found that fixes this pair."
     ui.label("{current.colors[site.color(current)].name}: {reason}")
   }
 }

@@ -1,7 +1,6 @@
 // Where a repair is made, and which uses of a color it reaches from there.
 import ./color { Rgb }
 import ./palette { Pair, Palette }
-import ./repair { Repair }
 
 pub type Side = front | back
 
@@ -35,6 +34,12 @@ pub fn Site.color(self, current: Palette) -> Size {
   require @pair < current.pairs.size
 
   @side.of(current.pairs[@pair])
+}
+
+pub fn Site.is_locked(self, current: Palette) -> Bool {
+  require @pair < current.pairs.size
+
+  current.colors[@color(current)].is_locked
 }
 
 // Whether a repair here gives its value to that side of that pair.
@@ -131,43 +136,4 @@ fn Site.pair_moved_to(self, before: Palette, at: Size, color: Size) -> Pair {
       pair.scenes[scene]
     }),
   }
-}
-
-pub table Refusal | message: Str {
-  locked          | "That color is locked."
-  last_use        | "That would leave the color with no use, so it can't be split here."
-  name_taken      | "Another color has that name."
-  same_color      | "That side has that color already."
-}
-
-// Why no digits can be given here. A split that took every use of a color would be a change of that
-// color by another name, and so a way around its lock.
-pub fn Site.refusal(self, current: Palette) -> Refusal? {
-  require @pair < current.pairs.size
-  claim (result == :locked) == (@scope is :shared and current.colors[@color(current)].is_locked)
-  claim (result == :last_use) == (@scope is not :shared and @takes_every_use(current))
-  claim result != :name_taken and result != :same_color
-
-  match @scope {
-    :shared => if current.colors[@color(current)].is_locked { :locked } else { none }
-    :screen | :pair => if @leaves_a_use(current) { none } else { :last_use }
-  }
-}
-
-// Why no repair at all can be made here. A name may take a color's last use, unless it's locked.
-pub fn Site.lock_refusal(self, current: Palette) -> Refusal? {
-  require @pair < current.pairs.size
-  claim (result is not none)
-    == (current.colors[@color(current)].is_locked
-      and (@scope is :shared or @takes_every_use(current)))
-
-  if current.colors[@color(current)].is_locked { @refusal(current) } else { none }
-}
-
-// Whether any color could be named here. If the most opaque of the others can't, none can.
-pub fn Site.allows_a_name(self, current: Palette) -> Bool {
-  others = palette.positions(current.colors.size).filter(color => color != @color(current))
-  best = others.max_by(color => current.colors[color].value.opacity) else return false
-  _ = Repair { site: self, replacement: :named(best) }.applied_to(current) catch _ { return false }
-  true
 }

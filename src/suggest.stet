@@ -5,6 +5,7 @@ import ./check { Layers, Target, Vision }
 import ./color { Oklab, Rgb, Rgba }
 import ./palette { Palette, Viewing }
 import ./preview { Preview }
+import ./refusal
 import ./repair { Repair }
 import ./site { Scope, Side, Site }
 
@@ -40,7 +41,7 @@ pub fn suggestions(current: Palette, pair: Size, scope: Scope) -> List<Preview> 
     }
 
     site = Site { pair, side, scope }
-    if site.refusal(current) is not none { continue }
+    if refusal.of_any_digits(current, site) is not none { continue }
     for value in best_values(current, site) {
       previews.push(Preview.new(current, Repair.new(current, site, :digits(value))) catch _ {
         panic("the site isn't refused, the name is free and the value is no less opaque")

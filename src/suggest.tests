@@ -3,6 +3,7 @@ import ./fixtures {
 }
 import ./palette { NamedColor, Pair }
 import ./palette_file
+import ./refusal
 
 // Text of this color on locked black and on locked white, which need these contrasts.
 fn text_on_both(value: Str, on_black: check.Score, on_white: check.Score) -> Palette {
@@ -67,7 +68,10 @@ test "pure white is found when nothing less will do" {
 
 // The one suggestion that changes an opacity, if there's to be one, found by making each repair.
 fn least_more_opaque(before: Palette, site: Site) -> List<Rgba> {
-  if site.refusal(before) is not none or before.failures(site.pair).is_empty() { return [] }
+  if refusal.of_any_digits(before, site) is not none or before.failures(site.pair).is_empty() {
+    return []
+  }
+
   original = before.colors[site.color(before)].value
   for opacity in 0..256 {
     if opacity <= original.opacity { continue }
