@@ -15,7 +15,7 @@ pub type AfterSave = stay | quit
 pub type Dialog =
   | confirm_repair
   | name_split
-  | type_value(Side)
+  | type_color(Side)
   | describe_symbol
   | confirm_quit
   | confirm_overwrite(AfterSave)
@@ -199,10 +199,12 @@ pub fn App.close_dialog(edit self) {
   @notice.clear()
 }
 
-// Whether the one decision since `earlier` is the repair that was selected there, with this name.
-spec fn App.has_applied(self, earlier: App, name: Str) -> Bool {
+// Whether the one decision since `earlier` is the repair that was selected there.
+spec fn App.has_applied(self, earlier: App, split_name: Str) -> Bool {
   earlier.chosen() is some(offer)
-    and Repair { ..offer.repair, name }.applied_to(earlier.review.document.palette) returns after
+    and Repair { ..offer.repair, split_name }.applied_to(
+      earlier.review.document.palette
+    ) returns after
     and identical(@review.document.palette, after)
     and @review.follows(earlier.review, offer.repair.site.pair)
 }
@@ -211,7 +213,7 @@ spec fn App.has_applied(self, earlier: App, name: Str) -> Bool {
 spec fn App.has_accepted(self, earlier: App) -> Bool {
   earlier.chosen() is some(offer)
     and if offer.repair.replacement is :named(_) or offer.repair.site.scope is :shared {
-      @has_applied(earlier, offer.repair.name)
+      @has_applied(earlier, offer.repair.split_name)
     } else {
       @only_asks(earlier, :name_split)
     }
@@ -248,13 +250,13 @@ pub fn App.confirm_repair(edit self) {
 
 fn App.accept_repair(edit self) {
   chosen = @chosen() else return
-  name = chosen.repair.name
+  name = chosen.repair.split_name
   if chosen.repair.is_split() { @open_dialog(:name_split, name) } else { @apply_repair(name) }
 }
 
-spec fn App.can_apply(self, name: Str) -> Bool {
+spec fn App.can_apply(self, split_name: Str) -> Bool {
   @chosen() is some(offer)
-    and Repair { ..offer.repair, name }.applied_to(@review.document.palette) succeeds
+    and Repair { ..offer.repair, split_name }.applied_to(@review.document.palette) succeeds
 }
 
 pub fn App.submit_split_name(edit self) {
@@ -268,9 +270,9 @@ pub fn App.submit_split_name(edit self) {
   if name.is_empty() { @notice = "The new color needs a name." } else { @apply_repair(name) }
 }
 
-fn App.apply_repair(edit self, name: Str) {
-  claim if (old self).can_apply(name) {
-    @has_applied(old self, name) and @dialog is none
+fn App.apply_repair(edit self, split_name: Str) {
+  claim if (old self).can_apply(split_name) {
+    @has_applied(old self, split_name) and @dialog is none
   } else {
     identical(self, App { ..old self, notice: @notice })
   }
@@ -297,8 +299,8 @@ fn App.apply_repair(edit self, name: Str) {
   }
 
   chosen = @chosen() else return
-  proof preview.is_safe_by_any_name(chosen, name, @review.document.palette)
-  @review.apply(Repair { ..chosen.repair, name }) catch e {
+  proof preview.is_safe_by_any_name(chosen, split_name, @review.document.palette)
+  @review.apply(Repair { ..chosen.repair, split_name }) catch e {
     @notice = match e {
       Refusal(reason) => reason.message
       Flaw(_) => panic("the repair was previewed, and its name makes no flaw")
@@ -312,12 +314,12 @@ fn App.apply_repair(edit self, name: Str) {
   @notice = @review.document.repairs.last() else panic("a repair was just recorded")
 }
 
-pub fn App.ask_for_value(edit self, side: Side) {
+pub fn App.ask_for_color(edit self, side: Side) {
   // The tester is about to type, and without a prompt that would run as commands.
-  claim if old @open is not none { @only_asks(old self, :type_value(side)) }
+  claim if old @open is not none { @only_asks(old self, :type_color(side)) }
 
   if @open is none { return }
-  @ask(:type_value(side))
+  @ask(:type_color(side))
   if @dead_end(side) is some(reason) { @notice = reason }
 }
 
@@ -327,7 +329,7 @@ fn App.dead_end(self, side: Side) -> Text? {
   (try refusal.dead_end(current, site)).message(current.colors[site.color(current)].name)
 }
 
-pub fn App.submit_value(edit self, side: Side) {
+pub fn App.submit_color(edit self, side: Side) {
   if @dead_end(side) is some(reason) {
     @notice = reason
     return
@@ -339,7 +341,7 @@ pub fn App.submit_value(edit self, side: Side) {
   }
 
   edit open = @open else return
-  open.try_value(@review.document.palette, side, replacement) catch e {
+  open.try_color(@review.document.palette, side, replacement) catch e {
     @notice = match e {
       Flaw(flaw) => "That color is refused: {flaw.message}."
       Refusal(reason) => reason.message

@@ -31,12 +31,12 @@ pub fn show(edit app: App) {
     :confirm_quit => confirm_quit(edit app)
     :confirm_overwrite(next) => confirm_overwrite(edit app, next)
     :name_split => if ask_for_text(edit app, "Name the new color") { app.submit_split_name() }
-    :type_value(side) => if ask_for_text(
+    :type_color(side) => if ask_for_text(
       edit app,
       "Try a {side.name} color",
       "a color's name, #rrggbb or #rrggbbaa",
     ) {
-      app.submit_value(side)
+      app.submit_color(side)
     }
     :describe_symbol => if ask_for_text(edit app, "Request a symbol", "what it should be") {
       app.submit_symbol()

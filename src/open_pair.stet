@@ -84,7 +84,7 @@ pub fn OpenPair.shift_scope(edit self, places: Int) {
 pub fn OpenPair.site(self, side: Side) -> Site { Site { pair: @pair, side, scope: @scope } }
 
 // Puts a color of the tester's own at the top of the offers, and selects it.
-pub fn OpenPair.try_value(edit self, current: Palette, side: Side, replacement: Replacement) {
+pub fn OpenPair.try_color(edit self, current: Palette, side: Side, replacement: Replacement) {
   claim if (old self).describes(current) { @describes(current) }
 
   offer = Preview.new(current, Repair.new(current, @site(side), replacement))

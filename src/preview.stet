@@ -343,23 +343,24 @@ pub spec fn lowers_no_failure(before: Palette, after: Palette, pair: Size) -> Bo
   }
 }
 
-pub proof fn is_safe_by_any_name(offer: Preview, name: Str, before: Palette) {
+pub proof fn is_safe_by_any_name(offer: Preview, split_name: Str, before: Palette) {
   require offer.is_of(before)
-  claim if offer.is_safe and Repair { ..offer.repair, name }.applied_to(before) returns after {
+  claim if offer.is_safe
+      and Repair { ..offer.repair, split_name }.applied_to(before) returns after {
     breaks_no_pair(before, after)
   }
 
   claim if not offer.harms_own()
-      and Repair { ..offer.repair, name }.applied_to(before) returns after {
+      and Repair { ..offer.repair, split_name }.applied_to(before) returns after {
     lowers_no_failure(before, after, offer.repair.site.pair)
   }
 
   claim if (offer.with_new_scene.is_empty() or offer.repair.is_split())
-      and Repair { ..offer.repair, name }.applied_to(before) returns after {
+      and Repair { ..offer.repair, split_name }.applied_to(before) returns after {
     keeps_scenes(before, after)
   }
 
-  repair.value_decides_checks(offer.repair, Repair { ..offer.repair, name }, before)
+  repair.value_decides_checks(offer.repair, Repair { ..offer.repair, split_name }, before)
   prove offer.repair.applied_to(before) returns previewed
     and offer.own.pair == offer.repair.site.pair
     and offer.own.is_true_of(before, previewed)

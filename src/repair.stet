@@ -5,8 +5,8 @@ import ./refusal
 import ./replacement { Replacement }
 import ./site { Side, Site }
 
-// `name` is for the color that a split adds. Any other repair ignores it.
-pub data Repair { site: Site, replacement: Replacement, name: Text = "" }
+// `split_name` is for the color that a split adds. Any other repair ignores it.
+pub data Repair { site: Site, replacement: Replacement, split_name: Text = "" }
 
 // Names a split after its color and its screen, as in "gray-hud" or "gray-hud-2".
 pub fn Repair.new(current: Palette, site: Site, replacement: Replacement) -> Repair {
@@ -23,7 +23,7 @@ pub fn Repair.new(current: Palette, site: Site, replacement: Replacement) -> Rep
     name = "{stem}-{number}"
   }
 
-  Repair { site, replacement, name }
+  Repair { site, replacement, split_name: name }
 }
 
 // Whether its pair, and any color that it names, are in this palette.
@@ -145,7 +145,7 @@ pub fn Repair.applied_to(self, before: Palette) -> Palette {
   require @fits(before)
   spec is_ruled_out = match @replacement {
     :digits(_) => refusal.of_any_digits(before, @site) is not none
-      or (@site.scope is not :shared and before.has_color(@name))
+      or (@site.scope is not :shared and before.has_color(@split_name))
     :named(color) => color == @site.color(before) or refusal.of_any_name(before, @site) is not none
   }
 
@@ -208,7 +208,7 @@ pub fn Repair.applied_to(self, before: Palette) -> Palette {
       == if @site.scope is :shared {
         before.colors.with_item_at(changed, NamedColor { ..before.colors[changed], value })
       } else {
-        before.colors + [NamedColor { name: @name, value, is_locked: false }]
+        before.colors + [NamedColor { name: @split_name, value, is_locked: false }]
       }
   }
 
@@ -262,22 +262,23 @@ pub fn Repair.applied_to(self, before: Palette) -> Palette {
     }
   }
 
-  if refusal.of_repair(before, @site, @replacement, @name) is some(reason) { fail reason }
+  if refusal.of_repair(before, @site, @replacement, @split_name) is some(reason) { fail reason }
   var colors = copy before.colors
   match @replacement {
-    :named(color) => recolored(before, colors, @site.pairs_moved_to(before, color))
+    :named(color) => blendable_palette(before, colors, @site.pairs_moved_to(before, color))
     :digits(value) if @site.scope is :shared => {
       colors[@site.color(before)].value = value
-      recolored(before, colors, before.pairs)
+      blendable_palette(before, colors, before.pairs)
     }
     :digits(value) => {
-      colors.push(NamedColor { name: @name, value })
-      recolored(before, colors, @site.pairs_moved_to(before, before.colors.size))
+      colors.push(NamedColor { name: @split_name, value })
+      blendable_palette(before, colors, @site.pairs_moved_to(before, before.colors.size))
     }
   }
 }
 
-fn recolored(before: Palette, take colors: List<NamedColor>, pairs: [Pair]) -> Palette {
+// Fails with a Flaw for the first pair whose colors couldn't be blended.
+fn blendable_palette(before: Palette, take colors: List<NamedColor>, pairs: [Pair]) -> Palette {
   if pairs.first_where(pair => not pair.can_blend(colors)) is some(pair) { fail pair.flaw(colors) }
   Palette.new(colors, before.visions, pairs)
 }

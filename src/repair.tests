@@ -29,7 +29,7 @@ test "a split for the pair moves one use, and each split gets a name of its own"
 
 test "a split can't take another color's name" {
   site = Site { pair: hint, side: :front, scope: :pair }
-  expect Repair { site, replacement: :digits(rgba("#ffffff")), name: "panel" }.applied_to(
+  expect Repair { site, replacement: :digits(rgba("#ffffff")), split_name: "panel" }.applied_to(
     game()
   ) fails :name_taken
 }

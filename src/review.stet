@@ -130,7 +130,7 @@ fn describe(repair: Repair, before: Palette) -> Text {
 
   action = match repair.replacement {
     :named(color) => "Used {before.colors[color].name} {value} in place of {replaced} {extent}."
-    :digits(_) if repair.is_split() => "Split {repair.name} {value} off {replaced} {extent}."
+    :digits(_) if repair.is_split() => "Split {repair.split_name} {value} off {replaced} {extent}."
     :digits(_) => "Changed {original.name} from {original.value} to {value}."
   }
 

@@ -37,8 +37,8 @@ pub fn show(edit app: App, has_true_color: Bool) {
 fn handle_keys(edit app: App) {
   if app.open is not none {
     if ui.is_pressed(:enter, help: "apply") { app.choose_repair() }
-    if ui.is_pressed(:char('f')) { app.ask_for_value(:front) }
-    if ui.is_pressed(:char('b')) { app.ask_for_value(:back) }
+    if ui.is_pressed(:char('f')) { app.ask_for_color(:front) }
+    if ui.is_pressed(:char('b')) { app.ask_for_color(:back) }
     if ui.is_pressed(:char('r'), help: "symbol") { app.ask_for_symbol() }
   }
 

@@ -83,7 +83,7 @@ test "a name that can't be blended is refused as its digits are" {
   tester.go_to("Map: Tracks", scope)
   screen = tester.press("b{each("panel", "#00000066")}\r")
   expect has_row(screen, ["That color is refused", pair])
-    and tester.app.dialog == :type_value(:back)
+    and tester.app.dialog == :type_color(:back)
 }
 
 test "a value can't be typed for a locked color" {
@@ -109,7 +109,7 @@ test "the prompt for a locked color's last use says so, and refuses names and di
   tester.go_to("Title: Logo", "Split for pair")
   for keys in ["f", "snow\r", "{erase_line}#ffffff\r"] {
     expect tester.press(keys).contains("brand-gold is locked, and this is its last use.")
-    expect tester.app.dialog == :type_value(:front) and tester.app.chosen() is none
+    expect tester.app.dialog == :type_color(:front) and tester.app.chosen() is none
   }
 }
 

@@ -100,7 +100,7 @@ test "a name takes a locked color's uses only after a y, and never its last" {
 
   (scope, reason) = each(("Change shared", "is locked."), ("Split for pair", "its last use"))
   tester.go_to("Title: Logo", scope)
-  expect tester.press("fsnow\r").contains(reason) and tester.app.dialog == :type_value(:front)
+  expect tester.press("fsnow\r").contains(reason) and tester.app.dialog == :type_color(:front)
 }
 
 test "a locked color can be named without a question" {

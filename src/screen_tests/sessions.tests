@@ -20,7 +20,7 @@ type Move =
   | apply
   | symbol
   | undo
-  | try_value(Side, Paint)
+  | try_digits(Side, Paint)
   | try_name(Side, fixtures.Pick)
   | save
   | open_above
@@ -33,8 +33,8 @@ fn Move.keys(self) -> Text {
     :apply => "\r"
     :symbol => "r"
     :undo => "u"
-    :try_value(:front, _) | :try_name(:front, _) => "f"
-    :try_value(:back, _) | :try_name(:back, _) => "b"
+    :try_digits(:front, _) | :try_name(:front, _) => "f"
+    :try_digits(:back, _) | :try_name(:back, _) => "b"
     :save => "s"
     :open_above => "a{up}\r"
   }
@@ -103,7 +103,7 @@ fn Tester.make(edit self, move: Move) {
   needs_yes = is_unsafe or not locked.is_empty() or fall is not none or swap is not none
   expect (@app.dialog == :confirm_repair) == needs_yes
   if needs_yes { _ = @press("y") }
-  if move is :symbol | :try_value(_, _) | :try_name(_, _) {
+  if move is :symbol | :try_digits(_, _) | :try_name(_, _) {
     expect (@app.dialog is none) == (@app.open is none)
   }
 
@@ -112,7 +112,7 @@ fn Tester.make(edit self, move: Move) {
   }
 
   if @app.dialog is none { return }
-  if move is :try_value(_, paint) { _ = @press("{paint.value()}") }
+  if move is :try_digits(_, paint) { _ = @press("{paint.value()}") }
   if move is :try_name(_, pick) {
     name = copy @app.palette().colors[pick.among(@app.palette().colors.size)].name
     _ = @press(name)
@@ -209,7 +209,7 @@ test "the rules hold through a long and reckless session" {
     paint = Paint.scattered(u32(rng.below(1000)))
     moves.extend([
       asides[rng.below(asides.size)],
-      :try_value(Side.all[rng.below(2)], paint),
+      :try_digits(Side.all[rng.below(2)], paint),
       :apply,
     ])
   }
