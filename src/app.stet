@@ -1,11 +1,12 @@
 // The state of the interface, and what a tester can do to it. It knows nothing about the screen.
 import ./open_pair { OpenPair }
 import ./palette { Flaw, Palette }
-import ./preview { Preview, breaks_no_pair, lowers_no_failure }
+import ./preview { Preview }
 import ./refusal { Refusal }
-import ./repair { Repair, keeps_locked_uses, keeps_scenes }
+import ./repair { Repair }
 import ./replacement { Replacement }
 import ./review { Review }
+import ./rules { breaks_no_pair, keeps_locked_uses, keeps_scenes, lowers_no_failure }
 import ./site { Side }
 import ./source { Source }
 

@@ -2,7 +2,11 @@
 // differ from the real thing.
 import ./check { Layers, Metric, Score }
 import ./palette { Palette, Viewing, positions }
-import ./repair { Repair, asks_the_same, keeps_scenes }
+import ./repair { Repair }
+import ./rules {
+  asks_the_same, breaks_no_pair, is_broken, keeps_scenes, lowers_no_failure,
+  some_passing_pair_fails,
+}
 import ./site { Site }
 
 pub type Influence = harms | helps | neither
@@ -28,14 +32,6 @@ pub data Effect {
   after: Score,
   values: List<Layers>,
   returns_to_queue: Bool,
-}
-
-spec fn is_broken(pair: Size, viewing: Viewing, before: Palette, after: Palette) -> Bool {
-  require asks_the_same(before, after)
-
-  before.has_viewing(pair, viewing)
-    and before.passes(pair, viewing)
-    and not after.passes(pair, viewing)
 }
 
 spec fn passes_everywhere(current: Palette, pair: Size) -> Bool {
@@ -182,15 +178,6 @@ fn effects_on_others(site: Site, before: Palette, after: Palette) -> List<Effect
     .sorted_by(each => Int(each.outcome))
 }
 
-// The rule for a safe repair, as NOTES.md words it.
-spec fn some_passing_pair_fails(before: Palette, after: Palette) -> Bool {
-  require asks_the_same(before, after)
-
-  any pair in 0..before.pairs.size {
-    any viewing: Viewing { is_broken(pair, viewing, before, after) }
-  }
-}
-
 // The farthest that the repaired side's look moves in its own pair, over any scene.
 fn greatest_step(site: Site, before: Palette, after: Palette) -> Score {
   metric = before.pairs[site.pair].target.metric
@@ -329,18 +316,6 @@ pub spec fn Preview.is_of(self, current: Palette) -> Bool {
   opaque
 
   @repair.fits(current) and try_preview(current, @repair) is some(fresh) and fresh == self
-}
-
-pub spec fn breaks_no_pair(before: Palette, after: Palette) -> Bool {
-  asks_the_same(before, after) and not some_passing_pair_fails(before, after)
-}
-
-pub spec fn lowers_no_failure(before: Palette, after: Palette, pair: Size) -> Bool {
-  asks_the_same(before, after) and every viewing: Viewing {
-    if before.has_viewing(pair, viewing) and not before.passes(pair, viewing) {
-      after.score(pair, viewing) >= before.score(pair, viewing)
-    }
-  }
 }
 
 pub proof fn is_safe_by_any_name(offer: Preview, split_name: Str, before: Palette) {

@@ -3,6 +3,9 @@ import ./color { Rgba }
 import ./palette { NamedColor, Pair, Palette, Viewing }
 import ./refusal
 import ./replacement { Replacement }
+import ./rules {
+  asks_the_same, keeps_locked_uses, keeps_locks, keeps_pair, keeps_scenes, scene_at, value_at,
+}
 import ./site { Side, Site }
 
 // `split_name` is for the color that a split adds. Any other repair ignores it.
@@ -63,70 +66,6 @@ pub fn Repair.pairs_with_new_scene(self, current: Palette) -> List<Size> {
 
   if @replacement is :digits(_) { return [] }
   palette.positions(current.pairs.size).filter(pair => @site.reaches_a_scene(current, pair))
-}
-
-spec fn is_used(current: Palette, color: Int) -> Bool {
-  any pair in current.pairs {
-    pair.front == color or pair.back == color or any scene in pair.scenes { scene == color }
-  }
-}
-
-// Each locked color is as it was, and still has a use if it had one.
-pub spec fn keeps_locks(before: Palette, after: Palette) -> Bool {
-  every at, named in before.colors {
-    at < after.colors.size
-      and if named.is_locked {
-        after.colors[at] == named and if is_used(before, at) { is_used(after, at) }
-      }
-  }
-}
-
-// Each use of a locked color is still a use of that color.
-pub spec fn keeps_locked_uses(before: Palette, after: Palette) -> Bool {
-  after.pairs.size == before.pairs.size and every at, pair in before.pairs {
-    every side: Side {
-      if before.colors[side.of(pair)].is_locked { side.of(after.pairs[at]) == side.of(pair) }
-    }
-      and every scene, used in pair.scenes {
-        if before.colors[used].is_locked { after.pairs[at].scenes.get(scene) == used }
-      }
-  }
-}
-
-// Each pair's scenes are the colors that they were, or else new ones that were split off them.
-pub spec fn keeps_scenes(before: Palette, after: Palette) -> Bool {
-  after.pairs.size == before.pairs.size and every at, pair in before.pairs {
-    every scene, used in pair.scenes {
-      after.pairs[at].scenes.get(scene) is some(now) and (now == used or now >= before.colors.size)
-    }
-  }
-}
-
-// Whether they have the same visions, and the same target and number of scenes for each pair.
-pub spec fn asks_the_same(before: Palette, after: Palette) -> Bool {
-  identical(after.visions, before.visions)
-    and after.pairs.size == before.pairs.size
-    and every at, pair in before.pairs {
-      after.pairs[at].target == pair.target and after.pairs[at].scenes.size == pair.scenes.size
-    }
-}
-
-pub spec fn keeps_pair(before: Palette, after: Palette, pair: Size) -> Bool {
-  require pair < before.pairs.size, asks_the_same(before, after)
-
-  after.values(pair) == before.values(pair) and every viewing: Viewing {
-    if before.has_viewing(pair, viewing) {
-      after.score(pair, viewing) == before.score(pair, viewing)
-    }
-  }
-}
-
-pub spec fn value_at(current: Palette, pair: Size, side: Side) -> Rgba? {
-  current.colors.get(side.of(try current.pairs.get(pair)))?.value
-}
-
-pub spec fn scene_at(current: Palette, pair: Size, scene: Size) -> Rgba? {
-  current.colors.get(try (try current.pairs.get(pair)).scenes.get(scene))?.value
 }
 
 // Whether a translucent value would become one of the pair's scenes, or lie on one that it lacks.

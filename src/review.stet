@@ -2,7 +2,8 @@
 import ./palette { Palette, Viewing }
 import ./palette_file { Document }
 import ./preview { Outcome, Preview }
-import ./repair { Repair, keeps_locks }
+import ./repair { Repair }
+import ./rules { keeps_locks }
 
 // The pair that a decision was about, and the document as it was before.
 data Decision { pair: Size, before: Frozen<Document> }
