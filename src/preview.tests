@@ -1,4 +1,6 @@
+import ./check { Layers }
 import ./color { Rgb, Rgba }
+import ./effect { Outcome }
 import ./fixtures { Paint, Sketch, ammo, game, health, rgba, hint, price, teams }
 import ./palette_file
 import ./refusal { Refusal }

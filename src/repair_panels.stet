@@ -3,10 +3,11 @@ import unicode
 import extra/term_ui as ui
 import extra/tui { Run, Style }
 import ./app { App }
+import ./effect { Effect, Influence, Outcome }
 import ./labels
 import ./open_pair { OpenPair }
 import ./palette { Palette }
-import ./preview { Effect, Influence, Preview }
+import ./preview { Preview }
 import ./refusal
 import ./site { Scope, Side }
 import ./swatches { bad, chip, good, marked, muted }
@@ -15,6 +16,15 @@ table scope_title(scope: Scope) -> Str {
   :shared => "Change shared"
   :screen => "Split for screen"
   :pair   => "Split for pair"
+}
+
+table outcome_label(outcome: Outcome) -> Str {
+  :breaks       => "✗ BREAKS"
+  :worsens      => "✗ worse"
+  :fixes        => "✓ fixed"
+  :improves     => "✗ better"
+  :still_fails  => "✗ same"
+  :still_passes => "✓ passes"
 }
 
 table influence_style(influence: Influence) -> Style {
@@ -201,7 +211,7 @@ fn effect_row(current: Palette, offer: Preview, effect: Effect, scene_columns: S
   minimum = pair.target.minimum.text().without_trailing_zeros()
   ui.row(gap: 1, () => {
     ui.label(
-      effect.outcome.label,
+      outcome_label(effect.outcome),
       style: influence_style(effect.outcome.influence),
       width: :fixed(8),
     )

@@ -1,7 +1,7 @@
 // A tester's decisions about a palette, and undoing them.
 import ./palette { Palette, Viewing }
 import ./palette_file { Document }
-import ./preview { Outcome, Preview }
+import ./preview { Preview }
 import ./repair { Repair }
 import ./rules { keeps_locks }
 

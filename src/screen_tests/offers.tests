@@ -1,6 +1,7 @@
 // The repairs on offer, and the rows of their effects.
 import io
 import system { FakeDisk, FakeLog }
+import ../effect { Outcome }
 import ../fixtures { digits_of, game, teams }
 import ../palette { Palette }
 import ../palette_file
@@ -81,6 +82,15 @@ test "a repair shows the screens that it harms and helps, and each other use" {
   expect has_row(screen, ["fixed", "HUD: Ammo"])
 }
 
+table expected_label(outcome: Outcome) -> Str {
+  :breaks       => "✗ BREAKS"
+  :worsens      => "✗ worse"
+  :fixes        => "✓ fixed"
+  :improves     => "✗ better"
+  :still_fails  => "✗ same"
+  :still_passes => "✓ passes"
+}
+
 test "the rows show the selected preview's value, outcomes, scores and visions" {
   var tester = Tester.new(palette_file.parse(fixtures.skirmish).palette, (120, 40))
   screen = tester.press(each("", "n", "nnn{left}") + down.repeat(each(0..4)))
@@ -98,7 +108,7 @@ test "the rows show the selected preview's value, outcomes, scores and visions" 
   rows = lines.filter(line => line.contains("→") and line.contains("≥"))
   expect rows.size == chosen.others.size
   for at, effect in chosen.others {
-    expect rows[at].contains(effect.outcome.label)
+    expect rows[at].contains(expected_label(effect.outcome))
     expect rows[at].contains(current.pairs[effect.pair].title())
     expect rows[at].contains("{effect.before}→{effect.after}")
     expect rows[at].contains(current.visions[effect.viewing.vision].name)
