@@ -4,6 +4,7 @@ import ./app { AfterSave, App }
 import ./palette { Palette }
 import ./preview { Preview, SceneChange }
 import ./review { Review }
+import ./scored_scene { ScoredScene }
 import ./swatches { bad, chip, muted }
 
 const width = ui.Length.fixed(64)
@@ -118,8 +119,8 @@ fn describe_fall(current: Palette, offer: Preview) -> Text? {
   own = offer.own
   if own.outcome is not :worsens { return none }
   (pair, vision) = (current.pairs[own.pair], current.visions[own.viewing.vision])
-  scenes = offer.scene_names(current, own)
-  over = if scenes.is_empty() { "" } else { " over {scenes.join("→")}" }
+  scene = ScoredScene.of(current, own.pair, own.viewing.scene, offer.repair)
+  over = scene.map(each => " over {each.in_full(current)}") else ""
   "{pair.title()} falls from {own.before} to {own.after} under {vision.name}{over}."
 }
 

@@ -11,11 +11,10 @@ pub fn short_name(name: Str, columns: Size) -> Text {
 
 fn fits(name: Str, columns: Size) -> Bool { unicode.display_width(name) <= columns }
 
-// Shortens one of these names, which are all different. However it's cut, it might read as another,
-// so then it begins with its place among them.
-pub fn distinct_name(name: Str, among: [Text], columns: Size) -> Text {
+// Shortens one name out of a list. However it's cut, it might read as another, so then it begins
+// with its number in that list.
+pub fn numbered_name(name: Str, number: Size, columns: Size) -> Text {
   if fits(name, columns) { return name }
-  at = among.find_where(each => each == name) else panic("it's one of the names")
-  place = "{at + 1}:"
-  place + short_name(name, max(columns - place.size, 0))
+  prefix = "{number}:"
+  prefix + short_name(name, max(columns - prefix.size, 0))
 }

@@ -1,5 +1,5 @@
 fn labels_of(names: [Text], columns: Size = 8) -> List<Text> {
-  names.map(name => distinct_name(name, names, columns))
+  List.filled_by(names.size, at => numbered_name(names[at], at + 1, columns))
 }
 
 test "names are whole if they fit, and otherwise get their places and lose their middles" {

@@ -51,10 +51,8 @@ pub fn Pair.scene_name(self, colors: [NamedColor], scene: Size) -> Text? {
   if @scenes.is_empty() { none } else { colors[@scenes[scene]].name }
 }
 
-// Each name once, in order.
-pub fn Pair.scene_names(self, colors: [NamedColor]) -> List<Text> {
-  Set.of(@scenes).map(scene => colors[scene].name)
-}
+// Each of its scenes once, in order, as the file's `over` has them.
+pub fn Pair.distinct_scenes(self) -> List<Size> { Set.of(@scenes).keys() }
 
 pub fn Pair.has_viewing(self, visions: [Vision], viewing: Viewing) -> Bool {
   viewing.vision < visions.size and viewing.scene < @scene_count()

@@ -198,12 +198,13 @@ fn section<T: Json>(name: Str, entries: [T]) -> Text {
 }
 
 fn pair_entry(current: Palette, pair: Pair) -> PairEntry {
+  over = pair.distinct_scenes().map(scene => current.colors[scene].name)
   PairEntry {
     screen: pair.screen,
     name: pair.name,
     front: current.colors[pair.front].name,
     back: current.colors[pair.back].name,
-    over: if pair.scenes.is_empty() { none } else { pair.scene_names(current.colors) },
+    over: if over.is_empty() { none } else { over },
     contrast: if pair.target.metric is :contrast { pair.target.minimum } else { none },
     distance: if pair.target.metric is :distance { pair.target.minimum } else { none },
     sample: pair.sample,

@@ -237,7 +237,7 @@ test "two scenes that a name has made one are saved once, and excused only as fa
   )
   merged = with_scenes_merged(accepted)
   reopened = palette_in(Document { palette: merged }.to_json())
-  expect reopened.pairs[0].scene_names(reopened.colors) == ["snow"]
+  expect reopened.pairs[0].scenes.map(scene => reopened.colors[scene].name) == ["snow"]
   expect reopened.pairs[0].accepted(Viewing { vision: 0 }) == kept
   expect reopened.queue() == merged.queue() and reopened.queue().is_empty() == (kept is not none)
 }

@@ -263,15 +263,6 @@ pub fn Preview.scene_change(self, before: Palette) -> SceneChange? {
   }
 }
 
-// The name of the scene that the effect's scores are over, if its pair has any. If a name replaces
-// that scene, the new one follows it.
-pub fn Preview.scene_names(self, before: Palette, effect: Effect) -> List<Text> {
-  scene = effect.viewing.scene
-  name = before.pairs[effect.pair].scene_name(before.colors, scene) else return []
-  color = @repair.new_scene(before, effect.pair, scene) else return [name]
-  [name, before.colors[color].name]
-}
-
 // The titles of the pairs whose effects match, its own included.
 pub fn Preview.titles(self, before: Palette, matches: fn(Effect) -> Bool) -> List<Text> {
   ([@own] + @others).filter(matches).map(effect => before.pairs[effect.pair].title())

@@ -9,6 +9,7 @@ import ./open_pair { OpenPair }
 import ./palette { Palette }
 import ./preview { Preview }
 import ./refusal
+import ./scored_scene { ScoredScene }
 import ./site { Scope, Side }
 import ./swatches { bad, chip, good, marked, muted }
 
@@ -184,24 +185,12 @@ fn returning_pairs(current: Palette, offer: Preview) {
 // row's columns, it may have an eighth for one name, and a fifth for two.
 fn scene_column_width(current: Palette, offer: Preview, columns: Size) -> Size {
   widths = offer.others.map(effect => {
-    names = offer.scene_names(current, effect)
-    min(unicode.display_width(names.join("→")), columns / if names.size > 1 { 5 } else { 8 })
+    scene = ScoredScene.of(current, effect.pair, effect.viewing.scene, offer.repair) else return 0
+    room = columns / if scene.new_color is none { 8 } else { 5 }
+    min(unicode.display_width(scene.in_full(current)), room)
   })
 
   widths.max() else 0
-}
-
-// The scene that the row's scores are over, or "snow→night" if a name replaces it. Each of those
-// two has half of the room, and any that the other doesn't need.
-fn effect_scenes(current: Palette, offer: Preview, effect: Effect, columns: Size) -> Text {
-  (pair, scene) = (current.pairs[effect.pair], effect.viewing.scene)
-  color = offer.repair.new_scene(current, effect.pair, scene)
-    else return swatches.scene_label(current, pair, scene, columns)
-  room = columns - 1
-  spare = room - unicode.display_width(current.colors[color].name)
-  from = swatches.scene_label(current, pair, scene, max(room / 2, spare))
-  to = swatches.scene_label(current, pair, scene, max(room - unicode.display_width(from), 0), color)
-  "{from}→{to}"
 }
 
 fn effect_row(current: Palette, offer: Preview, effect: Effect, scene_columns: Size) {
@@ -224,8 +213,9 @@ fn effect_row(current: Palette, offer: Preview, effect: Effect, scene_columns: S
     })
 
     if scene_columns > 0 {
+      scene = ScoredScene.of(current, effect.pair, effect.viewing.scene, offer.repair)
       ui.label(
-        effect_scenes(current, offer, effect, scene_columns),
+        scene?.fitted(current, scene_columns) else "",
         style: muted,
         width: :fixed(scene_columns),
       )

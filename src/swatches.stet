@@ -4,10 +4,11 @@ import extra/term_ui as ui
 import extra/tui { Run, Style }
 import ./check { Layers, Metric, Score, Vision }
 import ./color { Rgb }
-import ./labels { distinct_name, short_name }
+import ./labels { short_name }
 import ./palette { Pair, Palette, Sample }
 import ./preview { Preview }
 import ./repair { Repair }
+import ./scored_scene { ScoredScene }
 
 pub const good = Style { color: :cyan }
 pub const bad = Style { color: :yellow, bold: true }
@@ -64,13 +65,13 @@ fn Comparison.tile(self, current: Palette, vision: Vision) {
   })
 }
 
-data SceneScore { scene: Size, score: Score }
+data Lowest { scene: Size, score: Score }
 
 // The scene that scores lowest under this vision, and the first on a tie.
-fn lowest(metric: Metric, vision: Vision, values: [Layers]) -> SceneScore {
+fn lowest(metric: Metric, vision: Vision, values: [Layers]) -> Lowest {
   scores = values.map(layers => metric.score_blend(vision, layers))
   scene = scores.find_min_by(score => score) else panic("a pair is checked at least once")
-  SceneScore { scene, score: scores[scene] }
+  Lowest { scene, score: scores[scene] }
 }
 
 // `repair` is the one that gives the pair these values, if they aren't its present ones.
@@ -87,30 +88,12 @@ fn Comparison.swatch(self, current: Palette, vision: Vision, values: [Layers], r
     })
 
     ui.styled_text([verdict], wraps: false, align: :center)
-    if not pair.scenes.is_empty() {
-      new_scene = repair?.new_scene(current, @pair, worst.scene)
+    if ScoredScene.of(current, @pair, worst.scene, repair) is some(scene) {
       ui.with_size(height: :fit, (columns, _) => {
-        ui.label(scene_label(current, pair, worst.scene, columns, new_scene), align: :center)
+        ui.label(scene.fitted_after(current, columns), align: :center)
       })
     }
   })
-}
-
-// The scene's name, cut so that it can be told from the pair's others. It's empty if there are
-// none. With `new_scene`, it's the name of that color, which takes the scene's place among them
-// unless it has one already.
-pub fn scene_label(
-  current: Palette,
-  pair: Pair,
-  scene: Size,
-  columns: Size,
-  new_scene: Size? = none,
-) -> Text {
-  name = pair.scene_name(current.colors, scene) else return ""
-  names = pair.scene_names(current.colors)
-  shown = current.colors[new_scene else pair.scenes[scene]].name
-  if names.has(shown) { return distinct_name(shown, names, columns) }
-  distinct_name(shown, names.map(each => if each == name { shown } else { each }), columns)
 }
 
 // A swatch that fits in a line of text.

@@ -182,7 +182,7 @@ test "one question says that a name harms the open pair and replaces a scene" {
   )
   expect tester.press("ys").contains("2 to review")
   saved = saved_palette()
-  expect saved.pairs[0].scene_names(saved.colors) == ["night", "forest"]
+  expect saved.pairs[0].scenes.map(scene => saved.colors[scene].name) == ["night", "forest"]
 }
 
 test "harm to the open pair titles the question ahead of a lock, and both are in it" {
