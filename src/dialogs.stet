@@ -1,8 +1,9 @@
 // The questions and lists that open in front of the main screen.
 import extra/term_ui as ui
+import ./affected { SceneChange }
 import ./app { AfterSave, App }
 import ./palette { Palette }
-import ./preview { Preview, SceneChange }
+import ./preview { Preview }
 import ./review { Review }
 import ./scored_scene { ScoredScene }
 import ./swatches { bad, chip, muted }
@@ -85,8 +86,8 @@ fn confirm_repair(edit app: App) {
   }
 
   fall = describe_fall(current, chosen)
-  broken = chosen.titles(current, each => each.outcome is :breaks)
-  scene_change = chosen.scene_change(current)
+  broken = affected.titles(chosen, current, each => each.outcome is :breaks)
+  scene_change = affected.scene_change(chosen, current)
   (title, action) = if not chosen.is_safe {
     ("This repair isn't safe", "apply anyway")
   } else if chosen.harms_own() {

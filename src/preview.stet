@@ -1,7 +1,7 @@
 // What a repair would do. It's worked out by making the repair on a copy, so that a preview can't
 // differ from the real thing.
 import ./check { Metric, Score }
-import ./effect { Effect, Influence, effect_on, true_outcome }
+import ./effect { Effect, effect_on, true_outcome }
 import ./palette { Palette, Viewing, positions }
 import ./repair { Repair }
 import ./rules {
@@ -9,40 +9,6 @@ import ./rules {
   some_passing_pair_fails,
 }
 import ./site { Site }
-
-fn effects_on_others(site: Site, before: Palette, after: Palette) -> List<Effect> {
-  require site.pair < before.pairs.size
-  proved require asks_the_same(before, after)
-  claim every effect in result {
-    effect.pair != site.pair and effect.is_true_of(before, after)
-  }
-
-  claim every pair in 0..before.pairs.size {
-    if pair != site.pair and site.reaches_pair(before, pair) {
-      any effect in result { effect.pair == pair }
-    }
-  }
-
-  positions(before.pairs.size)
-    .filter(pair => pair != site.pair and site.reaches_pair(before, pair))
-    .map(pair => effect_on(pair, before, after))
-    .sorted_by(each => Int(each.outcome))
-}
-
-// The farthest that the repaired side's look moves in its own pair, over any scene.
-fn greatest_step(site: Site, before: Palette, after: Palette) -> Score {
-  metric = before.pairs[site.pair].target.metric
-  (was, now) = (before.values(site.pair), after.values(site.pair))
-  steps = positions(was.size).map(
-    scene => Metric.distance.score(
-      check.typical,
-      site.side.look(metric.blend(was[scene])),
-      site.side.look(metric.blend(now[scene])),
-    )
-  )
-
-  steps.max() else panic("a pair is checked at least once")
-}
 
 // `leaves_lock` says that it takes uses from a locked color. `step` is how different the new
 // value looks from the old. `own` is the effect on the pair that's being repaired, and `others` has
@@ -155,6 +121,48 @@ pub fn Preview.new(before: Palette, repair: Repair) -> Preview {
   }
 }
 
+pub fn Preview.needs_confirming(self) -> Bool {
+  not @is_safe or @leaves_lock or @harms_own() or not @with_new_scene.is_empty()
+}
+
+pub fn Preview.harms_own(self) -> Bool { @own.outcome.influence is :harms }
+
+pub fn Preview.harms_others(self) -> Bool { @others.any(each => each.outcome.influence is :harms) }
+
+fn effects_on_others(site: Site, before: Palette, after: Palette) -> List<Effect> {
+  require site.pair < before.pairs.size
+  proved require asks_the_same(before, after)
+  claim every effect in result {
+    effect.pair != site.pair and effect.is_true_of(before, after)
+  }
+
+  claim every pair in 0..before.pairs.size {
+    if pair != site.pair and site.reaches_pair(before, pair) {
+      any effect in result { effect.pair == pair }
+    }
+  }
+
+  positions(before.pairs.size)
+    .filter(pair => pair != site.pair and site.reaches_pair(before, pair))
+    .map(pair => effect_on(pair, before, after))
+    .sorted_by(each => Int(each.outcome))
+}
+
+// The farthest that the repaired side's look moves in its own pair, over any scene.
+fn greatest_step(site: Site, before: Palette, after: Palette) -> Score {
+  metric = before.pairs[site.pair].target.metric
+  (was, now) = (before.values(site.pair), after.values(site.pair))
+  steps = positions(was.size).map(
+    scene => Metric.distance.score(
+      check.typical,
+      site.side.look(metric.blend(was[scene])),
+      site.side.look(metric.blend(now[scene])),
+    )
+  )
+
+  steps.max() else panic("a pair is checked at least once")
+}
+
 // To a proof, this is none if the call doesn't return, which it can't rule out for long lists.
 fn try_preview(current: Palette, repair: Repair) -> Preview? {
   require repair.fits(current)
@@ -233,37 +241,4 @@ pub proof fn name_previews_as_digits(
       }
     }
   }
-}
-
-pub fn Preview.needs_confirming(self) -> Bool {
-  not @is_safe or @leaves_lock or @harms_own() or not @with_new_scene.is_empty()
-}
-
-pub fn Preview.harms_own(self) -> Bool { @own.outcome.influence is :harms }
-
-pub fn Preview.harms_others(self) -> Bool { @others.any(each => each.outcome.influence is :harms) }
-
-// The screens of the other pairs that it helps, or of all that it harms, its own pair's first.
-pub fn Preview.screens(self, before: Palette, influence: Influence) -> List<Text> {
-  var affected = @others.filter(effect => effect.outcome.influence == influence)
-  if influence is :harms and @harms_own() { affected.insert(0, @own) }
-  Set.of(affected.map(effect => before.pairs[effect.pair].screen)).keys()
-}
-
-// A scene that a name replaces, the named color, and the titles of the pairs that had that scene.
-pub data SceneChange { from: Text, to: Text, titles: List<Text> }
-
-pub fn Preview.scene_change(self, before: Palette) -> SceneChange? {
-  :named(color) = @repair.replacement else return none
-  if @with_new_scene.is_empty() { return none }
-  SceneChange {
-    from: before.colors[@repair.site.color(before)].name,
-    to: before.colors[color].name,
-    titles: @with_new_scene.map(pair => before.pairs[pair].title()),
-  }
-}
-
-// The titles of the pairs whose effects match, its own included.
-pub fn Preview.titles(self, before: Palette, matches: fn(Effect) -> Bool) -> List<Text> {
-  ([@own] + @others).filter(matches).map(effect => before.pairs[effect.pair].title())
 }

@@ -1,3 +1,4 @@
+import ./affected
 import ./check { Layers }
 import ./color { Rgb, Rgba }
 import ./effect { Outcome }
@@ -19,7 +20,8 @@ test "a repair that breaks another screen isn't safe, and says which" {
   lighter = recolor_front(hint, :shared, "#999999")
   expect not lighter.is_safe and lighter.own.outcome is :fixes
   expect lighter.outcomes() == [(price, :breaks), (ammo, :fixes)]
-  expect lighter.screens(game(), :harms) == ["Shop"] and lighter.screens(game(), :helps) == ["HUD"]
+  expect affected.screens(lighter, game(), :harms) == ["Shop"]
+    and affected.screens(lighter, game(), :helps) == ["HUD"]
 }
 
 test "the same value is safe when it's split off" {
@@ -239,9 +241,9 @@ fn compare_with_model(before: Palette, replacement: Replacement) -> Set<Outcome>
     harmed = others.filter(each => each.outcome is :breaks | :worsens)
     helped = others.filter(each => each.outcome is :fixes | :improves)
     expect shown.harms_others() == not harmed.is_empty()
-    expect Set.of(shown.screens(before, :harms))
+    expect Set.of(affected.screens(shown, before, :harms))
       == screens_of(before, effects.filter(each => each.outcome is :breaks | :worsens))
-    expect Set.of(shown.screens(before, :helps)) == screens_of(before, helped)
+    expect Set.of(affected.screens(shown, before, :helps)) == screens_of(before, helped)
     outcomes.extend(others.map(each => each.outcome))
   }
 

@@ -2,6 +2,7 @@
 import unicode
 import extra/term_ui as ui
 import extra/tui { Run, Style }
+import ./affected
 import ./app { App }
 import ./effect { Effect, Influence, Outcome }
 import ./labels
@@ -135,7 +136,7 @@ fn name_columns(current: Palette, offer: Preview, columns: Int) -> Size {
 fn summary(current: Palette, offer: Preview) -> Text {
   var parts = List<Text>()
   for influence in [Influence.harms, Influence.helps] {
-    screens = offer.screens(current, influence)
+    screens = affected.screens(offer, current, influence)
     if not screens.is_empty() { parts.push("{influence.name} {screens.join(", ")}") }
   }
 
@@ -173,7 +174,7 @@ pub fn effects(app: App) {
 // This stays above the rows, which leave out the open pair and may not all fit. If the titles don't
 // fit here, the count still does, and the rows have the same mark.
 fn returning_pairs(current: Palette, offer: Preview) {
-  titles = offer.titles(current, each => each.returns_to_queue)
+  titles = affected.titles(offer, current, each => each.returns_to_queue)
   if titles.is_empty() { return }
   ui.label(
     "◆ {titles.size} with a symbol would return to the queue: {titles.join("; ")}",

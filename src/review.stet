@@ -1,4 +1,5 @@
 // A tester's decisions about a palette, and undoing them.
+import ./affected
 import ./palette { Palette, Viewing }
 import ./palette_file { Document }
 import ./preview { Preview }
@@ -135,10 +136,10 @@ fn describe(repair: Repair, before: Palette) -> Text {
     :digits(_) => "Changed {original.name} from {original.value} to {value}."
   }
 
-  effects = Preview.new(before, repair)
-  broken = sentence("Broke", effects.titles(before, each => each.outcome is :breaks))
-  fixed = sentence("Fixed", effects.titles(before, each => each.outcome is :fixes))
-  scenes = effects.scene_change(before).map(change => {
+  offer = Preview.new(before, repair)
+  broken = sentence("Broke", affected.titles(offer, before, each => each.outcome is :breaks))
+  fixed = sentence("Fixed", affected.titles(offer, before, each => each.outcome is :fixes))
+  scenes = affected.scene_change(offer, before).map(change => {
     sentence("Replaced the scene {change.from} with {change.to} in", change.titles)
   })
 
