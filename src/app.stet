@@ -1,4 +1,5 @@
 // The state of the interface, and what a tester can do to it. It knows nothing about the screen.
+import ./concern { Concern, concerns_about, preview_raises_every_harm }
 import ./open_pair { OpenPair }
 import ./palette { Flaw, Palette }
 import ./preview { Preview }
@@ -6,7 +7,6 @@ import ./refusal { Refusal }
 import ./repair { Repair }
 import ./replacement { Replacement }
 import ./review { Review }
-import ./rules { breaks_no_pair, keeps_locked_uses, keeps_scenes, lowers_no_failure }
 import ./site { Side }
 import ./source { Source }
 
@@ -39,51 +39,35 @@ pub type App {
   // No preview is left over from an earlier palette.
   claim if @open is some(open) { open.describes(@review.document.palette) }
 
-  // Until the tester confirms the harm, nothing but an undo makes a passing pair fail.
+  // Until the tester confirms it, nothing but an undo does any of the harms that need a y. A split
+  // is made a step later, when it gets its name.
   claim every pub method except [confirm_repair, undo] {
-    is_naming_unsafe_split(old @dialog, old @open)
-      or breaks_no_pair(old @review.document.palette, @review.document.palette)
-  }
-
-  // An unsafe split gets as far as its name only once it's confirmed, and then can't be swapped.
-  claim every pub method except [confirm_repair] {
-    if is_naming_unsafe_split(@dialog, @open) {
-      is_naming_unsafe_split(old @dialog, old @open) and identical(@open, old @open)
+    every concern: Concern {
+      is_naming_despite(concern, old @dialog, old @open)
+        or concern.is_avoided(
+          old @review.document.palette,
+          @review.document.palette,
+          (old @open)?.pair,
+        )
     }
   }
 
-  // In the same way, no use leaves a locked color until the tester confirms that very repair.
-  claim every pub method except [confirm_repair, undo] {
-    is_naming_locked_split(old @dialog, old @open)
-      or keeps_locked_uses(old @review.document.palette, @review.document.palette)
-  }
+  // A split that would do one of them gets as far as its name only once it's confirmed.
   claim every pub method except [confirm_repair] {
-    if is_naming_locked_split(@dialog, @open) {
-      is_naming_locked_split(old @dialog, old @open) and identical(@open, old @open)
-    }
-  }
-
-  // Nor does a failing score of the open pair fall.
-  claim every pub method except [confirm_repair, undo] {
-    is_naming_harmful_split(old @dialog, old @open)
-      or if old @open is some(open) {
-        lowers_no_failure(old @review.document.palette, @review.document.palette, open.pair)
+    every concern: Concern {
+      if is_naming_despite(concern, @dialog, @open) {
+        is_naming_despite(concern, old @dialog, old @open)
       }
-  }
-  claim every pub method except [confirm_repair] {
-    if is_naming_harmful_split(@dialog, @open) {
-      is_naming_harmful_split(old @dialog, old @open) and identical(@open, old @open)
     }
   }
 
-  // Nor does another of the palette's colors take the place of a pair's scene. Only a split is ever
-  // asked for a name, and it adds a color of its own.
-  claim every pub method except [confirm_repair, undo] {
-    is_naming_no_split(old @dialog, old @open)
-      or keeps_scenes(old @review.document.palette, @review.document.palette)
-  }
+  // Only a split is asked for a name, and while it waits for one, it can't be swapped.
   claim every pub method {
-    if is_naming_no_split(@dialog, @open) { is_naming_no_split(old @dialog, old @open) }
+    if @dialog == :name_split and old @dialog == :name_split {
+      identical(@open, old @open)
+    } else if @dialog == :name_split {
+      @open is some(open) and open.chosen() is some(offer) and offer.repair.is_split()
+    }
   }
 
   // No other action changes the palette or its history.
@@ -95,32 +79,12 @@ pub type App {
     undo,
   ] { identical(@review, old @review) }
 
-spec fn is_naming_unsafe_split(dialog: Dialog?, open: OpenPair?) -> Bool {
+// Whether a split that raises this concern is waiting for its name.
+spec fn is_naming_despite(concern: Concern, dialog: Dialog?, open: OpenPair?) -> Bool {
   dialog == :name_split
     and open is some(pair)
     and pair.chosen() is some(offer)
-    and not offer.is_safe
-}
-
-spec fn is_naming_locked_split(dialog: Dialog?, open: OpenPair?) -> Bool {
-  dialog == :name_split
-    and open is some(pair)
-    and pair.chosen() is some(offer)
-    and offer.leaves_lock
-}
-
-spec fn is_naming_harmful_split(dialog: Dialog?, open: OpenPair?) -> Bool {
-  dialog == :name_split
-    and open is some(pair)
-    and pair.chosen() is some(offer)
-    and offer.own.outcome is :breaks | :worsens
-}
-
-spec fn is_naming_no_split(dialog: Dialog?, open: OpenPair?) -> Bool {
-  dialog == :name_split
-    and open is some(pair)
-    and pair.chosen() is some(offer)
-    and not offer.repair.is_split()
+    and concern.applies_to(offer)
 }
 
 pub fn App.new(take source: Source) -> App {
@@ -239,7 +203,7 @@ pub fn App.choose_repair(edit self) {
 
   chosen = @chosen() else return
   prove @open is some(open) and open.pair == chosen.repair.site.pair
-  if chosen.needs_confirming() { @ask(:confirm_repair) } else { @accept_repair() }
+  if concerns_about(chosen).is_empty() { @accept_repair() } else { @ask(:confirm_repair) }
 }
 
 pub fn App.confirm_repair(edit self) {
@@ -278,29 +242,19 @@ fn App.apply_repair(edit self, split_name: Str) {
     identical(self, App { ..old self, notice: @notice })
   }
 
-  claim if (old self).chosen() is some(offer) and offer.is_safe {
-    breaks_no_pair(old @review.document.palette, @review.document.palette)
-  }
-
-  claim if (old self).chosen() is some(offer) and not offer.leaves_lock {
-    keeps_locked_uses(old @review.document.palette, @review.document.palette)
-  }
-
-  claim if (old self).chosen() is some(offer) and not offer.harms_own() {
-    lowers_no_failure(
-      old @review.document.palette,
-      @review.document.palette,
-      offer.repair.site.pair,
-    )
-  }
-
-  claim if (old self).chosen() is some(offer)
-      and (offer.with_new_scene.is_empty() or offer.repair.is_split()) {
-    keeps_scenes(old @review.document.palette, @review.document.palette)
+  claim if (old self).chosen() is some(offer) {
+    every concern: Concern {
+      concern.applies_to(offer)
+        or concern.is_avoided(
+          old @review.document.palette,
+          @review.document.palette,
+          offer.repair.site.pair,
+        )
+    }
   }
 
   chosen = @chosen() else return
-  proof preview.is_safe_by_any_name(chosen, split_name, @review.document.palette)
+  proof preview_raises_every_harm(chosen, split_name, @review.document.palette)
   @review.apply(Repair { ..chosen.repair, split_name }) catch e {
     @notice = match e {
       Refusal(reason) => reason.message

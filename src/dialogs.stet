@@ -1,7 +1,8 @@
 // The questions and lists that open in front of the main screen.
 import extra/term_ui as ui
-import ./affected { SceneChange }
+import ./affected
 import ./app { AfterSave, App }
+import ./concern { Concern, concerns_about }
 import ./palette { Palette }
 import ./preview { Preview }
 import ./review { Review }
@@ -76,56 +77,57 @@ fn pair_row(review: Review, at: Size) {
   })
 }
 
+// The question's title, and what y would do.
+table heading(gravest: Concern, is_split: Bool) -> (Str, Str) {
+  :breaks_a_pair   | _     => ("This repair isn't safe", "apply anyway")
+  :harms_open_pair | _     => ("Make this pair worse?", "apply anyway")
+  :leaves_lock     | true  => ("Split off a locked color?", "split anyway")
+  :leaves_lock     | false => ("Move uses off a locked color?", "move anyway")
+  :replaces_scene  | _     => ("Replace a scene?", "replace it")
+}
+
 fn confirm_repair(edit app: App) {
   chosen = app.chosen() else return
-  current = app.palette()
-  locked_name: Text? = if chosen.leaves_lock {
-    current.colors[chosen.repair.site.color(current)].name
-  } else {
-    none
-  }
-
-  fall = describe_fall(current, chosen)
-  broken = affected.titles(chosen, current, each => each.outcome is :breaks)
-  scene_change = affected.scene_change(chosen, current)
-  (title, action) = if not chosen.is_safe {
-    ("This repair isn't safe", "apply anyway")
-  } else if chosen.harms_own() {
-    ("Make this pair worse?", "apply anyway")
-  } else if not chosen.leaves_lock {
-    ("Replace a scene?", "replace it")
-  } else if chosen.repair.is_split() {
-    ("Split off a locked color?", "split anyway")
-  } else {
-    ("Move uses off a locked color?", "move anyway")
-  }
+  concerns = concerns_about(chosen)
+  gravest = concerns.max_by(each => each.gravity) else panic("a question has a reason")
+  (title, action) = heading(gravest, chosen.repair.is_split())
 
   // With both lists, the question still fits in 24 rows.
-  max_rows = if broken.is_empty() or scene_change is none { 8 } else { 6 }
+  max_rows = if concerns.has(:breaks_a_pair) and concerns.has(:replaces_scene) { 6 } else { 8 }
   ui.dialog("confirm", title, width, () => {
-    if locked_name is some(name) {
-      ui.text("{name} is locked. Some of its uses would be recolored.")
-    }
-
-    if fall is some(words) { ui.text(words) }
-    if not broken.is_empty() { broken_pairs(broken, max_rows) }
-    if scene_change is some(change) { replaced_scene(change, max_rows) }
+    for concern in concerns { explain(app, concern, max_rows) }
     if ui.is_pressed(:char('y'), help: action) { app.confirm_repair() }
     footer(edit app)
   })
 }
 
+fn explain(app: App, concern: Concern, max_rows: Size) {
+  (current, offer) = (app.palette(), app.chosen() else return)
+  match concern {
+    :leaves_lock => explain_lock(current, offer)
+    :harms_open_pair => explain_fall(current, offer)
+    :breaks_a_pair => list_broken_pairs(current, offer, max_rows)
+    :replaces_scene => list_replaced_scenes(current, offer, max_rows)
+  }
+}
+
+fn explain_lock(current: Palette, offer: Preview) {
+  name = current.colors[offer.repair.site.color(current)].name
+  ui.text("{name} is locked. Some of its uses would be recolored.")
+}
+
 // An open pair that breaks is listed as that instead.
-fn describe_fall(current: Palette, offer: Preview) -> Text? {
+fn explain_fall(current: Palette, offer: Preview) {
   own = offer.own
-  if own.outcome is not :worsens { return none }
+  if own.outcome is :breaks { return }
   (pair, vision) = (current.pairs[own.pair], current.visions[own.viewing.vision])
   scene = ScoredScene.of(current, own.pair, own.viewing.scene, offer.repair)
   over = scene.map(each => " over {each.in_full(current)}") else ""
-  "{pair.title()} falls from {own.before} to {own.after} under {vision.name}{over}."
+  ui.text("{pair.title()} falls from {own.before} to {own.after} under {vision.name}{over}.")
 }
 
-fn broken_pairs(titles: [Text], max_rows: Size) {
+fn list_broken_pairs(current: Palette, offer: Preview, max_rows: Size) {
+  titles = affected.titles(offer, current, each => each.outcome is :breaks)
   ui.text("These pairs would fail where they pass now, and be queued:")
   ui.scroll_list(
     "broken",
@@ -135,7 +137,8 @@ fn broken_pairs(titles: [Text], max_rows: Size) {
   )
 }
 
-fn replaced_scene(change: SceneChange, max_rows: Size) {
+fn list_replaced_scenes(current: Palette, offer: Preview, max_rows: Size) {
+  change = affected.scene_change(offer, current) else panic("it replaces a scene")
   count = change.titles.size
   ui.text("{change.to} replaces {change.from} as a scene in {count.with_noun("pair", "pairs")}:")
   ui.scroll_list(

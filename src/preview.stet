@@ -4,10 +4,7 @@ import ./check { Metric, Score }
 import ./effect { Effect, effect_on, true_outcome }
 import ./palette { Palette, Viewing, positions }
 import ./repair { Repair }
-import ./rules {
-  asks_the_same, breaks_no_pair, is_broken, keeps_scenes, lowers_no_failure,
-  some_passing_pair_fails,
-}
+import ./rules { asks_the_same, is_broken, some_passing_pair_fails }
 import ./site { Site }
 
 // `leaves_lock` says that it takes uses from a locked color. `step` is how different the new
@@ -121,10 +118,6 @@ pub fn Preview.new(before: Palette, repair: Repair) -> Preview {
   }
 }
 
-pub fn Preview.needs_confirming(self) -> Bool {
-  not @is_safe or @leaves_lock or @harms_own() or not @with_new_scene.is_empty()
-}
-
 pub fn Preview.harms_own(self) -> Bool { @own.outcome.influence is :harms }
 
 pub fn Preview.harms_others(self) -> Bool { @others.any(each => each.outcome.influence is :harms) }
@@ -175,30 +168,6 @@ pub spec fn Preview.is_of(self, current: Palette) -> Bool {
   opaque
 
   @repair.fits(current) and try_preview(current, @repair) is some(fresh) and fresh == self
-}
-
-pub proof fn is_safe_by_any_name(offer: Preview, split_name: Str, before: Palette) {
-  require offer.is_of(before)
-  claim if offer.is_safe
-      and Repair { ..offer.repair, split_name }.applied_to(before) returns after {
-    breaks_no_pair(before, after)
-  }
-
-  claim if not offer.harms_own()
-      and Repair { ..offer.repair, split_name }.applied_to(before) returns after {
-    lowers_no_failure(before, after, offer.repair.site.pair)
-  }
-
-  claim if (offer.with_new_scene.is_empty() or offer.repair.is_split())
-      and Repair { ..offer.repair, split_name }.applied_to(before) returns after {
-    keeps_scenes(before, after)
-  }
-
-  repair.value_decides_checks(offer.repair, Repair { ..offer.repair, split_name }, before)
-  prove offer.repair.applied_to(before) returns previewed
-    and offer.own.pair == offer.repair.site.pair
-    and offer.own.is_true_of(before, previewed)
-    and if not offer.harms_own() { lowers_no_failure(before, previewed, offer.own.pair) }
 }
 
 // Where both are allowed, a name previews with the same verdict and scores as its color's digits.
