@@ -5,7 +5,7 @@ import os
 import threading
 from pathlib import Path
 
-from session import EXAMPLE, Session, enter_new_folder, symbols_in
+from session import RESCUE, SKIRMISH, Session, enter_new_folder, symbols_in
 
 
 def check_save_through(name, is_elsewhere, spell):
@@ -19,6 +19,7 @@ def check_save_through(name, is_elsewhere, spell):
 
     path = spell(name.format(folder=folder))
     with Session(path) as session:
+        session.request_star()
         session.type(b"sq")
         assert session.wait_for_exit() == 0, path
     assert symbols_in(folder / "game.json") == ["star"], path
@@ -28,11 +29,12 @@ def check_save_through(name, is_elsewhere, spell):
 def check_save_to_named_pipe():
     enter_new_folder()
     os.mkfifo("pipe")
-    threading.Thread(target=Path("pipe").write_bytes, args=[EXAMPLE.read_bytes()], daemon=True).start()
+    threading.Thread(target=Path("pipe").write_bytes, args=[SKIRMISH.read_bytes()], daemon=True).start()
     with Session("pipe") as session:
+        session.request_star()
         session.type(b"s\x03")
         assert session.wait_for_exit() == 130
-    assert symbols_in("tooclose-unsaved-1.json") == ["star"]
+    assert symbols_in(RESCUE) == ["star"]
 
 
 names = ["{folder}/game.json", "link.json", "chain.json", "assets/game.json"]

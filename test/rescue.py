@@ -7,7 +7,7 @@ import time
 from pathlib import Path
 
 from session import CLOSED_WINDOW, CTRL_C, RESCUE, Session
-from session import enter_new_folder, over_every_gray, symbols_in
+from session import enter_new_folder, keys_to_open, over_every_gray, symbols_in
 
 SIGNALS = [signal.SIGTERM, signal.SIGINT, signal.SIGHUP]
 LEAVE_FULL_SCREEN = b"\x1b[?1049l"
@@ -19,16 +19,17 @@ SLOW_KEYS = [b"n", b"p", b"a\r", b"r\ru"]
 # repairs. The step that a decision ends with is no reason to lose it.
 ENDLESS_KEYS = [
     (b"n", ["star"], 0),
-    (b"a\x1b[H" + b"\x1b[B" * 3 + b"\r", ["star"], 0),
+    (keys_to_open(over_every_gray(copies=1), "Map: Zones"), ["star"], 0),
     (b"rdot\r", ["star", "dot"], 0),
     (b"fsnow\r\r", ["star"], 1),
 ]
 
 
 def check_stop_while_busy(how, keys):
-    """A key that's held down leaves far more work than there's time for after a signal."""
+    """A key that's held down leaves many searches waiting, and a signal drops them."""
     enter_new_folder()
     with Session() as session:
+        session.request_star()
         session.type(keys * (3000 // len(keys)))
         time.sleep(0.2)
         expected = session.stop(how)
@@ -47,6 +48,7 @@ def check_stop_during_search(how, keys, symbols, repairs):
     original = json.dumps(game)
     Path("game.json").write_text(original)
     with Session() as session:
+        session.request_star()
         session.type(keys)
         session.wait_for_work(seconds=0.7)
         expected = session.stop(how)
@@ -63,6 +65,7 @@ def check_stop_during_rescue(first, second):
     game = Path("game.json")
     game.write_text(json.dumps(json.loads(game.read_text()) | {"repairs": ["Changed."] * 100_000}))
     with Session() as session:
+        session.request_star()
         expected = session.stop(first)
         session.wait_for(LEAVE_FULL_SCREEN)
         if_after_rescue = session.stop(second)

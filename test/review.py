@@ -1,19 +1,17 @@
 #!/usr/bin/env python3
 """Reviews a large palette in the built program, and checks what it saves by its own arithmetic."""
-import fcntl
 import json
 import math
-import os
-import pty
 import random
 import signal
-import struct
-import subprocess
-import termios
 from fractions import Fraction
 from functools import cache
+from pathlib import Path
+
+from session import Session, pair_titled, title_of
 
 PAIR_COUNT = 5000
+SECONDS_PER_CHECK = 120
 VISIONS = {
     "Typical": ("linear", [[1, 0, 0], [0, 1, 0], [0, 0, 1]]),
     "Protanopia": ("linear", [[0.152, 1.053, -0.205], [0.115, 0.786, 0.099], [-0.004, -0.048, 1.052]]),
@@ -156,7 +154,7 @@ def findings(palette):
             scores = {vision: each[None] for vision, each in scores.items()}
         if scores:
             found.append({
-                "pair": f"{pair['screen']}: {pair['name']}",
+                "pair": title_of(pair),
                 "status": "needs_review",
                 "metric": metric,
                 "target": pair[metric],
@@ -180,29 +178,13 @@ def locked_uses(palette):
 
 
 def review(palette, keys):
-    with open("game.json", "w") as file:
-        json.dump(palette, file)
-
-    keyboard, terminal = pty.openpty()
-    fcntl.ioctl(terminal, termios.TIOCSWINSZ, struct.pack("4H", 24, 80, 0, 0))
-    command = [os.environ["PROGRAM"], "game.json"]
-    program = subprocess.Popen(command, stdin=terminal, stdout=terminal)
-    os.close(terminal)
-
-    screen = b""
-    while b"review" not in screen:
-        screen += os.read(keyboard, 4096)
-
-    os.write(keyboard, keys)
-    try:
-        while os.read(keyboard, 4096):
-            pass
-    except OSError:
-        pass  # The program has closed the terminal.
-
-    assert program.wait() == 0
-    with open("game.json") as file:
-        return json.load(file)
+    """Returns what's in the file after these keys, which end by quitting."""
+    game = Path("game.json")
+    game.write_text(json.dumps(palette))
+    with Session(patience_seconds=SECONDS_PER_CHECK) as session:
+        session.type(keys)
+        assert session.wait_for_exit() == 0
+    return json.loads(game.read_text())
 
 
 def check_review(before):
@@ -242,7 +224,7 @@ def check_names(palette):
     """Retires the worst pair's back for c5, and some pairs have both as scenes."""
     before = {**palette, "colors": [{**color, "locked": False} for color in palette["colors"]]}
     worst = findings(before)[0]["pair"]
-    back = next(p["back"] for p in before["pairs"] if f"{p['screen']}: {p['name']}" == worst)
+    back = pair_titled(before, worst)["back"]
 
     def used(name):
         return "c5" if name == back else name
@@ -258,9 +240,9 @@ def check_names(palette):
     check_saved(after)
 
 
-signal.alarm(120)
+signal.alarm(SECONDS_PER_CHECK)
 check_review(large_palette())
-signal.alarm(120)
+signal.alarm(SECONDS_PER_CHECK)
 check_review_over_scenes(with_scenes(large_palette()))
-signal.alarm(120)
+signal.alarm(SECONDS_PER_CHECK)
 check_names(with_scenes(large_palette(), [f"c{at}" for at in range(6)]))

@@ -1,4 +1,4 @@
-"""Runs the built program on a terminal of its own, for the scripts in this folder."""
+"""Runs the built program on a terminal of its own, for the scripts in test/ and slow/."""
 import fcntl
 import json
 import os
@@ -13,18 +13,34 @@ import termios
 import time
 from pathlib import Path
 
-EXAMPLE = Path(__file__).resolve().parent.parent / "examples/skirmish.json"
+EXAMPLES = Path(__file__).resolve().parent.parent / "examples"
+SKIRMISH = EXAMPLES / "skirmish.json"
+OVERLAY = EXAMPLES / "overlay.json"
 TOP = Path.cwd()
 RESCUE = "tooclose-unsaved-1.json"
 CLOSED_WINDOW = "a closed window"
 CTRL_C = b"\x03"
+HOME, DOWN = b"\x1b[H", b"\x1b[B"
 
 
 def enter_new_folder():
-    """Moves to a folder that has only the example, as game.json."""
+    """Moves to a folder that has only the skirmish example, as game.json."""
     os.chdir(tempfile.mkdtemp(dir=TOP))
-    shutil.copyfile(EXAMPLE, "game.json")
+    shutil.copyfile(SKIRMISH, "game.json")
     return Path.cwd()
+
+
+def title_of(pair):
+    return f"{pair['screen']}: {pair['name']}"
+
+
+def pair_titled(game, title):
+    return next(pair for pair in game["pairs"] if title_of(pair) == title)
+
+
+def keys_to_open(game, title):
+    """They go by way of the list of all pairs."""
+    return b"a" + HOME + DOWN * game["pairs"].index(pair_titled(game, title)) + b"\r"
 
 
 def over_every_gray(copies):
@@ -32,7 +48,7 @@ def over_every_gray(copies):
 
     It has so many copies of each vision.
     """
-    game = json.loads(EXAMPLE.with_name("overlay.json").read_text())
+    game = json.loads(OVERLAY.read_text())
     game["visions"] = [
         {**vision, "name": f"{vision['name']} {copy}"}
         for vision in game["visions"]
@@ -40,7 +56,7 @@ def over_every_gray(copies):
     ]
     grays = [{"name": f"g{level}", "value": "#" + f"{level:02x}" * 3} for level in range(256)]
     game["colors"] += grays
-    zones = game["pairs"][3]
+    zones = pair_titled(game, "Map: Zones")
     zones["over"] = [gray["name"] for gray in grays]
     at_night = {**zones, "over": ["night"]}
     game["pairs"] += [{**at_night, "name": "Edges"}, {**at_night, "screen": "Lobby"}]
@@ -59,7 +75,7 @@ def start_as_a_shell_would():
 
 
 class Session:
-    """A review that has one unsaved decision: a symbol, "star"."""
+    """The program, at 80 by 24. Entering it waits for the first screen, and leaving it ends it."""
 
     def __init__(self, path="game.json", patience_seconds=20):
         self.patience_seconds = patience_seconds
@@ -79,8 +95,6 @@ class Session:
 
     def __enter__(self):
         self.wait_for(b"review")
-        self.type(b"rstar\r")
-        self.wait_for(b"Requested")
         return self
 
     def __exit__(self, *_):
@@ -90,6 +104,11 @@ class Session:
 
     def type(self, keys):
         self.keyboard.write(keys)
+
+    def request_star(self):
+        """Leaves one unsaved decision: a symbol, "star", for the open pair."""
+        self.type(b"rstar\r")
+        self.wait_for(b"Requested")
 
     def stop(self, how):
         """Returns the exit code that should follow."""
