@@ -2,11 +2,13 @@
 """Stops the built program at bad moments, which a simulation can't, as its work takes no time."""
 import itertools
 import json
+import os
+import shutil
 import signal
 import time
 from pathlib import Path
 
-from session import CLOSED_WINDOW, CTRL_C, RESCUE, Session
+from session import CLOSED_WINDOW, CTRL_C, RESCUE, SKIRMISH, Session
 from session import enter_new_folder, keys_to_open, over_every_gray, symbols_in
 
 SIGNALS = [signal.SIGTERM, signal.SIGINT, signal.SIGHUP]
@@ -23,6 +25,30 @@ ENDLESS_KEYS = [
     (b"rdot\r", ["star", "dot"], 0),
     (b"fsnow\r\r", ["star"], 1),
 ]
+
+
+def check_rescue_is_reported():
+    enter_new_folder()
+    with Session() as session:
+        session.request_star()
+        session.stop(CTRL_C)
+        session.wait_for(b"tooclose: your unsaved work is in tooclose-unsaved-1.json\r\n")
+        assert session.wait_for_exit() == 130
+    assert symbols_in(RESCUE) == ["star"]
+    assert Path("game.json").read_bytes() == SKIRMISH.read_bytes()
+
+
+def check_loss_is_reported():
+    """With the working folder gone, nothing is written anywhere else."""
+    game = enter_new_folder() / "game.json"
+    working_folder = enter_new_folder()
+    with Session(game) as session:
+        session.request_star()
+        shutil.rmtree(working_folder)
+        session.stop(CTRL_C)
+        session.wait_for(b"tooclose: your unsaved work was lost:")
+        assert session.wait_for_exit() == 130
+    assert os.listdir(game.parent) == ["game.json"] and game.read_bytes() == SKIRMISH.read_bytes()
 
 
 def check_stop_while_busy(how, keys):
@@ -72,6 +98,9 @@ def check_stop_during_rescue(first, second):
         assert session.wait_for_exit() in (expected, if_after_rescue), (first, second)
         assert symbols_in(RESCUE) == ["star"], (first, second)
 
+
+check_rescue_is_reported()
+check_loss_is_reported()
 
 for how, keys in itertools.product(SIGNALS + [CLOSED_WINDOW], SLOW_KEYS):
     check_stop_while_busy(how, keys)
