@@ -57,6 +57,6 @@
 
 ### Stopping
 - "Save and quit" quits once its save succeeds, even if it had to ask about overwriting. It stays if the save fails or I go back. A plain save never quits.
-- After Ctrl-C, a hangup or SIGTERM, unsaved work goes to a new tooclose-unsaved-N.json in the working folder, and nowhere else. If it can't be written there, it's lost, and a message says so.
+- After Ctrl-C, a hangup or SIGTERM, unsaved work is rescued to the working folder, and nowhere else. If it can't be written there, it's lost, and a message says so.
 - The rescue comes after a decision or an undo that's under way, however long that takes, and after a terminal that has stopped taking output resumes or is closed. A signal cuts a search for repairs short and drops any keys that are still waiting, and a second one doesn't stop the rescue. Ctrl-C is a key, so it waits for the step to end.
 - The exit code is 0 after a quit, 1 if the file or the terminal can't be used, 2 for a wrong command line and 130 after Ctrl-C.

@@ -45,6 +45,25 @@ test "q quits, and the terminal is put back" with scenarios {
   })
 }
 
+test "the README's first review goes as it says" with scenarios {
+  with_skirmish(() => {
+    program = start()
+    press(program, "", "#fd799e Δ12.35")
+    press(program, "\r", "Changed team-red from #e5534b to #fd799e.")
+    expect screen(program).contains("unsaved · 6 to review")
+    expect screen(program).contains("Loot: Rare and epic gems · 1 of 6")
+    press(program, "s", "Saved the palette and the findings.")
+    program.type_text("q")
+    expect program.wait_for_exit(5s) == 0
+
+    saved = scenarios.read_file("game.json") else panic("the file is gone")
+    expect saved.contains(`{"name":"team-red","value":"#fd799e","locked":false},`)
+    expect saved.contains("#fd799e. Fixed Map: Red and green teams; HUD: Low health.")
+    expect saved.contains(`"metric":"contrast","target":4.50,"scores":{"Protanopia":4.46}}`)
+    expect saved.count(`"status":"needs_review"`) == 6
+  })
+}
+
 test "Ctrl-C isn't a success, and leaves no file if there's nothing to keep" with scenarios {
   with_skirmish(() => {
     program = start()
