@@ -134,7 +134,7 @@ A color may be `#rrggbbaa`, where `aa` is its opacity. Six digits are opaque, an
 
 - The search for repairs samples a few thousand colors, so it can miss a nearer fix, or a safe one. "0 safe" means that none was found, and you can still try a color of your own.
 - Long names of visions can be cut so that they read alike, and so can pairs' titles in the effects' rows. A wider terminal shows more of them.
-- Memory grows with each decision, since undo has no limit. With 5,000 pairs of three scenes, 800 decisions took 1.3 GB. Saving and opening the file again frees it.
+- Memory grows with each decision, since undo has no limit. With 5,000 pairs of three scenes, 800 decisions took 1.3 GB. To free it, save and start the program again.
 - With 5,000 pairs, a decision takes about a tenth of a second, or a quarter if each has three scenes.
 
 ## What's proved
@@ -144,9 +144,9 @@ The compiler proves these for any palette, and for every action that finishes. T
 - **A repair does just what you chose.** It recolors the uses in its scope, and no others. It changes no target or vision, and a repair by name changes none of the palette's colors. It's refused only for the reasons given above, or if it names the color that's there already, or a split's name is taken.
 - **Locked colors never change,** and no series of repairs takes a locked color's last use.
 - **"Safe" is right.** A preview calls a repair safe exactly when no pair would fail under a vision and over a scene where it passed. If a name replaces a scene, the pair is judged over the new one.
-- **A preview tells the truth.** It's always of the current palette, and lists every pair whose colors would change, with its true outcome and scores. It also lists every pair that would join the queue or have a scene replaced. A name gets the same verdict and scores as that color's digits.
+- **A preview tells the truth.** It's always of the current palette, and lists every pair whose colors would change, with its true outcome, and its true scores under one vision and over one scene. It also lists every pair that would join the queue or have a scene replaced. Where both are allowed, a name gets the same verdict and scores as that color's digits.
 - **You get the repair that you selected,** whatever you name a split.
-- **Nothing does any of the four harms without your `y`,** apart from an undo. A repair that does none of them isn't asked about.
+- **Your `y` can't be skipped.** Without it, only an undo can make a passing pair fail, lower a failing score of the open pair, take a use from a locked color or replace a scene by name. A repair that has none of the four reasons isn't asked about.
 - **The queue misses nothing.** It has exactly the pairs with a failure that no symbol excuses, under any vision and over any scene, and the worst is first. A pair that a repair breaks is back in it, even if it had a symbol.
 - **A symbol hides only what you accepted.** It excuses its pair's failures at the time of the request, and each only while it scores no lower.
 - **Undo goes back exactly,** by one decision.
