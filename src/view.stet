@@ -5,7 +5,7 @@ import extra/tui { Style }
 import ./app { App }
 import ./dialogs
 import ./open_pair { OpenPair }
-import ./palette { NamedColor, Palette }
+import ./palette { NamedColor }
 import ./repair_panels
 import ./review { Review }
 import ./swatches { Comparison, muted }
